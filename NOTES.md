@@ -1,0 +1,38 @@
+# Notes
+
+## Open questions
+- **May a firm overbook itself?** The brief only says that accepting an offer mustn't overbook a
+  lender. We let a firm book more than it owns, or lower its stock, even after it has agreed to
+  lend, since that's how a need arises and how a breakage is recorded. The loan stands, and the firm
+  is shown how many it's short.
+- **Who is a partner?** Every firm that the coordinator has admitted. A firm can't pick among them.
+- **Do a firm's own bookings get transport days?** No. A booking takes just the days that were
+  entered, so the form asks for the days that the equipment is off the shelf.
+
+## Rules that must always hold
+Who may do what:
+- A visitor can only sign in, join or reset a password.
+- Someone with no firm sees the names and towns of the admitted firms, and nothing else. They can
+  register a firm or ask to join one.
+- Only a coordinator changes the equipment list, and admits or suspends a firm. An admin is a
+  coordinator who can also give out roles.
+- Only a firm's own people let someone into it. A coordinator can't.
+- Only a firm's own people change its details, stock, bookings, requests and offers.
+
+What stays private:
+- Nobody outside a firm sees its stock or its bookings, not even a coordinator.
+- A firm sees a partner's request only if it can spare at least one, or has made an offer on it.
+- An offer or a loan is seen only by the two firms that it's between.
+- An asker is never told who can see a request, or how many a partner could spare. All it learns is
+  whether an offer that was made to it still stands.
+
+Lending:
+- What a firm can spare is the lowest on any day of the loan, including the transport day on either
+  side: what it owns, less its own bookings and what it has agreed to lend.
+- Nobody offers more than they can spare, and no firm lends to itself.
+- A loan comes only from an offer that the asker accepted, and is never for more than was offered.
+- Accepting an offer never overbooks the lender, even if two are accepted at once.
+- A request is never overfilled, even if two offers are accepted at once.
+- An agreed loan can be canceled by either of its firms, and is never otherwise changed.
+
+## Other rules
