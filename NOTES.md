@@ -36,3 +36,5 @@ Lending:
 - An agreed loan can be canceled by either of its firms, and is never otherwise changed.
 
 ## Other rules
+- No two equipment types have the same name, whatever their capitals. A type is retired, and never
+  removed.

@@ -1,0 +1,43 @@
+// The frame around the screens that need an account.
+import avatar { Avatar }
+import icons { Icon }
+import router
+import ../../src/account
+import ./layout { Layout }
+
+pub view Shell(children: view()) in Layout {
+  live me = await Server.account.me()
+
+  task live { await Server.follow_changes() }
+
+  <div class="shell side">
+    <header class="dark">
+      <a class="brand" href="/"><Icon name={icons.spotlight}/>"Spare Lights"</a>
+      <nav>
+        <NavLink to="/" section="" icon={icons.layout_dashboard} label="Board"/>
+        if @me.is_coordinator {
+          <NavLink to="/equipment" section="equipment" icon={icons.list} label="Equipment"/>
+          <NavLink to="/people" section="people" icon={icons.users} label="People"/>
+        }
+      </nav>
+      <div class="row whoami">
+        <a href="/account" aria-label="Your account">
+          <Avatar name={@me.name}/>
+          <span class="wide-only">{@me.name}</span>
+        </a>
+        <button class="ghost icon end" aria-label="Sign out" on.click={Server.sign_out("/")}>
+          <Icon name={icons.log_out}/>
+        </button>
+      </div>
+    </header>
+    <main class="flow">children()</main>
+  </div>
+}
+
+// `section` is the first part of the path of each screen that the link stands for.
+view NavLink(to: Href, section: Str, icon: icons.Drawing, label: Str) {
+  <a href={to} aria-current={if (router.segments().first() else "") == section { "page" }}>
+    <Icon name={icon}/>
+    {label}
+  </a>
+}

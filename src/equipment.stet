@@ -1,0 +1,62 @@
+// The list of equipment types, which the coordinator keeps for every firm.
+import calls { Edit }
+import fields
+import unicode
+import extra/text_order
+import server/backend { Staff, Tx, User }
+import ../share/category { Category }
+import ./rows { Equipment, Name }
+import ./state { State }
+
+pub data TypeDetails { name: Name, category: Category }
+pub data EquipmentType { key id: Text, name: Name, category: Category, is_retired: Bool }
+
+pub EquipmentType is fields.Fields
+
+// Every type, by category and then by name.
+pub fn all_types(db: State) -> List<EquipmentType> {
+  var types = db.equipment.all().map(row => {
+    Equipment { name, category, is_retired } = row.value()
+    EquipmentType { id: row.key(), name, category, is_retired }
+  })
+
+  types.sort_by(it => (Int(it.category), text_order.sort_key(it.name)))
+  types
+}
+
+pub fn find(db: State, id: Str) -> Equipment {
+  db.equipment.get(id) else fail calls.not_found("That isn't on the equipment list.")
+}
+
+export query list(_user: User, db: State) -> List<EquipmentType> { all_types(db) }
+
+export mutation add(_: Staff, edit db: State, edit tx: Tx, details: TypeDetails) -> Text {
+  id = tx.new_id()
+  check_name_is_free(db, id, details.name)
+  db.equipment.insert(id, Equipment { name: details.name, category: details.category })
+  id
+}
+
+export mutation update(
+  _: Staff,
+  edit db: State,
+  id: Text,
+  change: Edit<TypeDetails>,
+) -> TypeDetails {
+  saved = find(db, id)
+  details = change.over(TypeDetails { name: saved.name, category: saved.category })
+  check_name_is_free(db, id, details.name)
+  db.equipment.put(id, Equipment { ..saved, name: details.name, category: details.category })
+  details
+}
+
+export mutation set_retired(_: Staff, edit db: State, id: Text, is_retired: Bool) {
+  db.equipment.put(id, Equipment { ..find(db, id), is_retired })
+}
+
+// Two entries for one fixture would hide a partner's stock from a request for the other.
+fn check_name_is_free(db: State, id: Str, name: Str) {
+  if db.equipment.find(it => it.name, unicode.name_key(name)) is some((other, _)) and other != id {
+    fail calls.invalid("That's already on the list.", field: "name")
+  }
+}
