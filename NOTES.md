@@ -38,3 +38,5 @@ Lending:
 ## Other rules
 - No two equipment types have the same name, whatever their capitals. A type is retired, and never
   removed.
+- A person belongs to one firm. No two firms have the same name, but a suspended one gives its up.
+- A firm that's turned down is removed, and its founder can register again.

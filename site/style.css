@@ -25,3 +25,5 @@ fieldset[name=code] { display: contents }
 .short-form { max-width: 28rem }
 .actions { --gap: 0.25rem; flex-wrap: nowrap; justify-content: end }
 .type-name { font-weight: 500 }
+.two-lines { display: grid; gap: 0.1rem }
+.two-lines > small { color: var(--muted-foreground) }

@@ -2,8 +2,11 @@ import server/access_test { Customer }
 import server/scenarios { anonymous }
 import server/two_worlds
 import ./account { joined, signed_in }
+import ./firms { applicant, details_of }
 import ./main { play }
 import ./people { invited }
+import ./rows { Name }
+import ./admissions
 
 // This fails if a user can see or change what's another's, or use what's only for staff. It finds
 // each export by itself, and what the app is meant to share is listed here.
@@ -44,10 +47,20 @@ fn set_up_users(name: Str) -> Customer {
   expect signed_out.post("/_calls/sign_out", "").status() == 204
   ((clerk, _), (leaver, leaver_id)) =
     (invited("clerk-{name}", :coordinator), invited("left-{name}", :coordinator))
+
+  firm = Name("{name} lights")
+  user.send(Server.firms.register(details_of(firm)))
+  user.send(Server.firms.withdraw())
+  user.send(Server.firms.register(details_of(firm)))
+  admin.send(Server.admissions.admit(applicant(firm)))
   Customer {
     people: [user],
     staff: [copy admin, copy clerk],  // They may see every user's data.
-    staff_only: ["/_calls/people/*", "/_calls/equipment/* except /_calls/equipment/list"],
+    staff_only: [
+      "/_calls/people/*",
+      "/_calls/admissions/*",
+      "/_calls/equipment/* except /_calls/equipment/list",
+    ],
     refused: [(signed_out, "/_calls/account/me"), (clerk, only_for_admins)],
     leavers: [(leaver, admin.new_call(Server.people.set_disabled(leaver_id, true)))],
   }

@@ -5,6 +5,7 @@ import unicode
 import extra/text_order
 import server/backend { Staff, Tx, User }
 import ../share/category { Category }
+import ./access
 import ./rows { Equipment, Name }
 import ./state { State }
 
@@ -28,7 +29,10 @@ pub fn find(db: State, id: Str) -> Equipment {
   db.equipment.get(id) else fail calls.not_found("That isn't on the equipment list.")
 }
 
-export query list(_user: User, db: State) -> List<EquipmentType> { all_types(db) }
+export query list(user: User, db: State) -> List<EquipmentType> {
+  access.check_may_list_equipment(db, user)
+  all_types(db)
+}
 
 export mutation add(_: Staff, edit db: State, edit tx: Tx, details: TypeDetails) -> Text {
   id = tx.new_id()

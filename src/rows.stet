@@ -22,3 +22,34 @@ pub EquipmentIndexes is store.Indexes<Text, Equipment> {
     @name.add_unique(unicode.name_key(equipment.name))
   }
 }
+
+// ## Firms
+
+pub type Phone = Text
+  where not it.is_blank() and it.char_count() <= 30, "Enter a number of up to 30 characters."
+
+// What a firm tells its partners about itself.
+pub data FirmDetails { name: Name, town: Name, phone: Phone }
+
+// A firm waits for the coordinator to admit it, and only an admitted one asks and offers.
+pub type Standing = waiting | admitted | suspended
+
+pub data Firm { details: FirmDetails, standing: Standing }
+
+pub data FirmIndexes { name: store.Index<Text> }
+
+pub FirmIndexes is store.Indexes<Text, Firm> {
+  // A suspended firm gives up its name, so that one whose people have all left can start again.
+  fn add_keys(edit self, _id: Text, firm: Firm) {
+    if firm.standing != :suspended { @name.add_unique(unicode.name_key(firm.details.name)) }
+  }
+}
+
+// A person's place in a firm. It gives them nothing until it's confirmed.
+pub data Seat { firm_id: Text, email: Text, is_confirmed: Bool }
+
+pub data SeatIndexes { firm: store.Index<Text> }
+
+pub SeatIndexes is store.Indexes<Text, Seat> {
+  fn add_keys(edit self, _user_id: Text, seat: Seat) { @firm.add(seat.firm_id) }
+}

@@ -4,12 +4,15 @@ import server/members
 import server/saved_state
 import server/store
 import ./roles { Role }
-import ./rows { Equipment, EquipmentIndexes, UserName }
+import ./rows { Equipment, EquipmentIndexes, Firm, FirmIndexes, Seat, SeatIndexes, UserName }
+import ./rules
 
 pub type State {
   // By user id. Show these to others, and not email addresses.
   pub names: store.Table<Text, UserName> = store.Table(),
   pub equipment: store.Table<Text, Equipment, store.InMemory, EquipmentIndexes> = store.Table(),
+  pub firms: store.Table<Text, Firm, store.InMemory, FirmIndexes> = store.Table(),
+  pub seats: store.Table<Text, Seat, store.InMemory, SeatIndexes> = store.Table(),  // by user id
 }
 
 pub State is store.Tables
@@ -34,7 +37,7 @@ pub State is saved_state.Stored {
   // This runs after every change, whichever mutation, job or sign-up made it. If a rule is broken,
   // nothing is saved. `stet prove` shows that no mutation breaks one that has a `proved require`.
   fn rules(before: State, after: State, edit tx: saved_state.Tx) {
-    State { names, equipment } = after
+    State { names, equipment, firms: _, seats: _ } = after
     is_coordinator = tx.role >= Role.coordinator.rank()
 
     only_own_name = names.all_changes(before.names, (member_id, _, _) => member_id == tx.user_id)
@@ -45,5 +48,27 @@ pub State is saved_state.Stored {
       equipment.all_changes(before.equipment, (_, _, row) => is_coordinator and row is not none),
     )
     proved require kept_equipment
+
+    kept_admissions = tx.keeps_rule(
+      "only a coordinator admits or suspends a firm",
+      rules.only_coordinator_admits(before, after, is_coordinator),
+    )
+    proved require kept_admissions
+
+    kept_details = tx.keeps_rule(
+      "only a firm's people change its details, and an admitted firm isn't removed",
+      rules.only_own_details(before, after, tx.user_id),
+    )
+    proved require kept_details
+
+    kept_seats = tx.keeps_rule(
+      "only a firm's people let someone into it",
+      rules.only_colleagues_let_in(before, after, tx.user_id),
+    )
+    proved require kept_seats
   }
+}
+
+pub fn State.works_at(self, user_id: Str, firm_id: Str) -> Bool {
+  @seats.get(user_id) is some(seat) and seat.is_confirmed and seat.firm_id == firm_id
 }

@@ -1,10 +1,26 @@
 // These tests break each rule on purpose. The mutations never do, so nothing else would notice if a
 // rule were weakened or removed.
+import ./rows { FirmDetails, Name, Standing }
 
 const coordinator = Role.coordinator.rank()
 
+fn firm(name: Name, standing: Standing = :admitted) -> Firm {
+  Firm { details: FirmDetails { name, town: "Leeds", phone: "0113 496" }, standing }
+}
+
+fn seat(firm_id: Str, is_confirmed: Bool = true) -> Seat {
+  Seat { firm_id, email: "", is_confirmed }
+}
+
+// Ann works at Arc, Bo at Beam and Cy at Cue. Di has only asked to join Arc.
 fn sample_state() -> State {
   var sample = State {}
+  for (user_id, firm_id) in [("ann", "arc"), ("bo", "beam"), ("cy", "cue")] {
+    sample.firms.insert(firm_id, firm(Name(firm_id)))
+    sample.seats.insert(user_id, seat(firm_id))
+  }
+
+  sample.seats.insert("di", seat("arc", is_confirmed: false))
   sample.equipment.insert("spot", Equipment { name: "Spot", category: :moving })
   sample
 }
@@ -38,4 +54,23 @@ test "only a coordinator changes the equipment list, and no type is removed" {
   expect allows("zoe", coordinator, db => db.equipment.put("hazer", hazer))
   expect refuses("equipment list", "ann", db => db.equipment.put(each("spot", "hazer"), hazer))
   expect refuses("equipment list", "zoe", coordinator, db => db.equipment.remove("spot"))
+}
+
+test "only a coordinator admits or suspends a firm" {
+  expect allows("ed", db => db.firms.put("new", firm("New", :waiting)))
+  expect refuses("admits", "ed", db => db.firms.put("new", firm("New")))
+  expect refuses("admits", "ann", db => db.firms.put("arc", firm("arc", :suspended)))
+  expect allows("zoe", coordinator, db => db.firms.put("arc", firm("arc", :suspended)))
+}
+
+test "only a firm's people change its details, and an admitted firm isn't removed" {
+  expect allows("ann", db => db.firms.put("arc", firm("Arclight")))
+  expect refuses("details", each("bo", "di"), coordinator, db => db.firms.put("arc", firm("X")))
+  expect refuses("details", "ann", coordinator, db => db.firms.remove("arc"))
+}
+
+test "only a firm's people let someone into it" {
+  expect allows("ann", db => db.seats.put("di", seat("arc")))
+  expect refuses("let someone", each("bo", "di"), db => db.seats.put("di", seat("arc")))
+  expect refuses("let someone", "zoe", coordinator, db => db.seats.put("zoe", seat("arc")))
 }

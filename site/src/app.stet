@@ -3,6 +3,7 @@ import calls { CallError }
 import icons { Icon }
 import site
 import ./account_screen
+import ./admissions_screen
 import ./equipment_screen
 import ./home_screen
 import ./layout { Layout }

@@ -1,10 +1,15 @@
-// The first screen.
+// The first screen, which depends on whether the person's firm is on the board yet.
 import ../../src/account
 import ./layout { Heading }
+import ./newcomer { ChooseFirm, WaitingForAdmission }
 import ./shell { Shell }
 
 view HomeScreen() at "/" in Shell {
   live me = await Server.account.me()
 
-  <Heading title="Board" about="Welcome, {@me.name}."/>
+  match @me.place {
+    :no_firm => <ChooseFirm me={@me}/>
+    :registered(firm) => <WaitingForAdmission firm={firm}/>
+    :working(firm) => <Heading title="Board" about={firm}/>
+  }
 }

@@ -1,4 +1,6 @@
 // What the screens share.
+import fields
+import extra/data_table
 import widgets/dialog
 import widgets/toasts
 import ./sign_in { SignInAgain }
@@ -28,4 +30,9 @@ pub view Heading(title: Str, about: Str, children: view()) {
     <hgroup><h1>{title}</h1><p>{about}</p></hgroup>
     children()
   </header>
+}
+
+// A table's paging buttons, which a short one can do without.
+pub view Pages<T: fields.Fields + Owned + Copy>(table: data_table.table<T>) {
+  if (table.total else 0) > 10 { <data_table.Footer table={table}/> }
 }

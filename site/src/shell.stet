@@ -17,6 +17,7 @@ pub view Shell(children: view()) in Layout {
         <NavLink to="/" section="" icon={icons.layout_dashboard} label="Board"/>
         if @me.is_coordinator {
           <NavLink to="/equipment" section="equipment" icon={icons.list} label="Equipment"/>
+          <NavLink to="/firms" section="firms" icon={icons.building_2} label="Firms"/>
           <NavLink to="/people" section="people" icon={icons.users} label="People"/>
         }
       </nav>

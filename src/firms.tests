@@ -1,0 +1,91 @@
+import calls { Seen }
+import test_tabs
+import server/scenarios { TestClient, becomes_true }
+import ./account { joined, signed_in }
+import ./admissions { Applicant }
+import ./main { play }
+import ./rows { Name }
+import ./equipment
+
+with scenarios
+
+pub fn details_of(name: Name) -> FirmDetails {
+  FirmDetails { name, town: "Leeds", phone: "0113 496" }
+}
+
+// The firm as the coordinator's list has it now.
+pub fn applicant(name: Str) -> Seen<Applicant> {
+  listed = signed_in("admin").send(Server.admissions.list())
+  Seen.of((listed.first_where(it => it.firm.details.name == name) else panic("not listed")).firm)
+}
+
+// Returns the founder of a new firm that has been admitted.
+pub fn founder(person: Str, firm: Name) -> TestClient {
+  client = joined(person)
+  client.send(Server.firms.register(details_of(firm)))
+  signed_in("admin").send(Server.admissions.admit(applicant(firm)))
+  client
+}
+
+test "a newcomer registers a firm, and gets in once the coordinator admits it" with test_tabs {
+  play(() => {
+    tab = joined("ann").open_tab("/")
+    tab.type("Firm's name", "Arc")
+    tab.type("Town", "York")
+    tab.type("Phone", "01904 496")
+    tab.click("Register the firm")
+    expect tab.is_visible("Arc is waiting for the coordinator")
+
+    office = signed_in("admin").open_tab("/firms")
+    expect office.is_visible("York · 01904 496") and office.is_visible("ann ann@example.com")
+    office.click("Admit Arc")
+    expect office.is_visible("Admitted")
+    expect becomes_true(15s, () => not tab.is_visible("Arc is waiting for the coordinator"))
+  })
+}
+
+test "a firm that's waiting can't see the equipment list, or admit itself" {
+  play(() => {
+    ann = joined("ann")
+    ann.send(Server.firms.register(details_of("Arc")))
+    expect ann.send(Server.equipment.list()) fails e and e.kind is :forbidden
+    expect ann.send(Server.admissions.admit(applicant("Arc"))) fails e and e.kind is :forbidden
+  })
+}
+
+test "a firm that's turned down or withdrawn frees its founder and its name" with test_tabs {
+  play(() => {
+    ann = joined("ann")
+    ann.send(Server.firms.register(details_of("Arc")))
+    office = signed_in("admin").open_tab("/firms")
+    office.click("Turn down Arc")
+    office.click("Turn down")
+    ann.send(Server.firms.register(details_of("Arc")))
+    ann.open_tab("/").click("Withdraw the registration")
+    expect ann.send(Server.account.me()).place is :no_firm
+  })
+}
+
+test "a firm that has been admitted can't be withdrawn or turned down" {
+  play(() => {
+    ann = founder("ann", "Arc")
+    expect ann.send(Server.firms.withdraw()) fails e and e.message == "That firm has been admitted."
+    expect signed_in("admin").send(Server.admissions.turn_down(applicant("Arc"))) fails e
+      and e.message == "That firm has been admitted."
+  })
+}
+
+test "a person has one firm, and a name belongs to one firm until it's suspended" {
+  play(() => {
+    (ann, bo, admin) = (founder("ann", "Arc"), joined("bo"), signed_in("admin"))
+    expect ann.send(Server.firms.register(details_of("Beam"))) fails e
+      and e.message.starts_with("You already belong to a firm")
+    expect bo.send(Server.firms.register(details_of("ARC"))) fails e
+      and e.message == "Another firm already has that name."
+
+    admin.send(Server.admissions.suspend(applicant("Arc")))
+    bo.send(Server.firms.register(details_of("ARC")))
+    expect admin.send(Server.admissions.admit(applicant("Arc"))) fails e
+      and e.message.starts_with("Another firm has taken this one's name")
+  })
+}

@@ -1,0 +1,27 @@
+// The tests that `State.rules` makes of each change. `user_id` is whoever is making it.
+import ./state { State }
+
+// ## Firms and their people
+
+pub fn only_coordinator_admits(before: State, after: State, is_coordinator: Bool) -> Bool {
+  after.firms.all_changes(before.firms, (_, old_firm, new_firm) => {
+    is_coordinator or (old_firm?.standing else :waiting) == (new_firm?.standing else :waiting)
+  })
+}
+
+pub fn only_own_details(before: State, after: State, user_id: Str) -> Bool {
+  after.firms.all_changes(before.firms, (id, old_firm, new_firm) => {
+    previous = old_firm else return true
+    firm = new_firm else return previous.standing == :waiting
+    firm.details == previous.details or before.works_at(user_id, id)
+  })
+}
+
+// Someone is confirmed in a firm by founding it, or by one of its people.
+pub fn only_colleagues_let_in(before: State, after: State, user_id: Str) -> Bool {
+  after.seats.all_changes(before.seats, (person_id, _, new_seat) => {
+    seat = new_seat else return true
+    is_founder = person_id == user_id and not before.firms.has(seat.firm_id)
+    not seat.is_confirmed or is_founder or before.works_at(user_id, seat.firm_id)
+  })
+}
