@@ -27,3 +27,8 @@ fieldset[name=code] { display: contents }
 .type-name { font-weight: 500 }
 .two-lines { display: grid; gap: 0.1rem }
 .two-lines > small { color: var(--muted-foreground) }
+
+/* Cards */
+.tiles { display: grid; grid-template-columns: repeat(auto-fill, minmax(min(100%, 17rem), 1fr)); gap: 0.75rem; padding: 0; list-style: none }
+.tiles > li { margin: 0 }
+.firm-card { display: flex; align-items: center; gap: 0.75rem; min-width: 0; overflow-wrap: anywhere }

@@ -3,6 +3,7 @@
 import calls
 import server/backend { User }
 import ./roles { Role }
+import ./rows { Seat }
 import ./state { State }
 
 pub fn is_coordinator(user: User) -> Bool { user.role >= Role.coordinator.rank() }
@@ -26,4 +27,10 @@ pub fn viewer(db: State, user: User) -> Viewer {
 
 pub fn check_may_list_equipment(db: State, user: User) {
   if not is_coordinator(user) { _ = viewer(db, user) }
+}
+
+// The seat of one of the firm's people, or of someone who has asked to join it.
+pub fn seat(db: State, viewer: Viewer, person_id: Str) -> Seat {
+  if db.seats.get(person_id) is some(found) and found.firm_id == viewer.firm_id { return found }
+  fail calls.not_found("They're no longer in your firm, or asking to join it.")
 }

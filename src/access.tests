@@ -2,6 +2,7 @@ import server/access_test { Customer }
 import server/scenarios { anonymous }
 import server/two_worlds
 import ./account { joined, signed_in }
+import ./colleagues { ask_to_join_firm, colleague, id_of_colleague }
 import ./firms { applicant, details_of }
 import ./main { play }
 import ./people { invited }
@@ -16,6 +17,10 @@ test "each route keeps users apart" with scenarios {
     :shared("/_calls/account/join"),
     :shared("/_calls/reset/*"),
     :shared("/_calls/equipment/list"),
+    :shared_reply("/_calls/firms/directory /_calls/firms/partners"),
+    :shared_input("/_calls/colleagues/ask_to_join", "firm_id"),
+    // Someone who has left a firm is a newcomer again.
+    :outlives_removal("/_calls/colleagues/ask_to_join /_calls/firms/directory"),
   ])
 }
 
@@ -53,8 +58,17 @@ fn set_up_users(name: Str) -> Customer {
   user.send(Server.firms.withdraw())
   user.send(Server.firms.register(details_of(firm)))
   admin.send(Server.admissions.admit(applicant(firm)))
+
+  (helper, mover) = (joined("new-{name}"), colleague(user, "moved-{name}"))
+  ask_to_join_firm(helper, firm)
+  helper.send(Server.colleagues.stop_asking())
+  ask_to_join_firm(helper, firm)
+  user.send(Server.colleagues.remove(id_of_colleague(user, "new-{name}")))
+  ask_to_join_firm(helper, firm)
+  user.send(Server.colleagues.let_in(id_of_colleague(user, "new-{name}")))
+  moving = user.new_call(Server.colleagues.remove(id_of_colleague(user, "moved-{name}")))
   Customer {
-    people: [user],
+    people: [user, helper],
     staff: [copy admin, copy clerk],  // They may see every user's data.
     staff_only: [
       "/_calls/people/*",
@@ -62,6 +76,9 @@ fn set_up_users(name: Str) -> Customer {
       "/_calls/equipment/* except /_calls/equipment/list",
     ],
     refused: [(signed_out, "/_calls/account/me"), (clerk, only_for_admins)],
-    leavers: [(leaver, admin.new_call(Server.people.set_disabled(leaver_id, true)))],
+    leavers: [
+      (leaver, admin.new_call(Server.people.set_disabled(leaver_id, true))),
+      (mover, moving),
+    ],
   }
 }

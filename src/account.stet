@@ -13,7 +13,7 @@ pub type UserName = rows.UserName
 pub fn name_of(db: State, user_id: Str) -> Text { db.names.get(user_id) else "" }
 
 // How far someone has got with a firm, and its name.
-pub type Place = no_firm | registered(Text) | working(Text)
+pub type Place = no_firm | asking(Text) | registered(Text) | working(Text)
 
 // What the page needs to know about the person who is signed in.
 pub data Me { name: Text, is_coordinator: Bool, place: Place }
@@ -21,7 +21,9 @@ pub data Me { name: Text, is_coordinator: Bool, place: Place }
 fn place_of(db: State, user: User) -> Place {
   seat = db.seats.get(user.id) else return :no_firm
   firm = db.firms.get(seat.firm_id) else return :no_firm
-  if firm.standing == :waiting {
+  if not seat.is_confirmed {
+    :asking(firm.details.name)
+  } else if firm.standing == :waiting {
     :registered(firm.details.name)
   } else {
     :working(firm.details.name)

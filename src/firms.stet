@@ -1,7 +1,9 @@
-// Registering a firm. The coordinator then decides on it, in admissions.stet.
-import calls
+// A firm's registration and details. The coordinator decides on it in admissions.stet.
+import calls { Edit }
 import unicode
+import extra/text_order
 import server/backend { Tx, User }
+import ./access
 import ./rows { Firm, FirmDetails, Seat }
 import ./state { State }
 
@@ -32,7 +34,10 @@ pub fn take_seat(edit db: State, tx: Tx, user: User, firm_id: Str, is_confirmed:
 // Removes a firm that was never admitted. All that it can have is its founder's seat.
 pub fn remove_waiting(edit db: State, id: Str) {
   if find(db, id).standing != :waiting { fail calls.invalid("That firm has been admitted.") }
-  for user_id in db.seats.all_with_key(it => it.firm, id).keys() { db.seats.remove(user_id) }
+  if db.seats.all_with_key(it => it.firm, id).keys().first() is some(founder_id) {
+    db.seats.remove(founder_id)
+  }
+
   db.firms.remove(id)
 }
 
@@ -47,4 +52,36 @@ export mutation register(user: User, edit db: State, edit tx: Tx, details: FirmD
 export mutation withdraw(user: User, edit db: State) {
   seat = db.seats.get(user.id) else return
   remove_waiting(edit db, seat.firm_id)
+}
+
+export query mine(user: User, db: State) -> FirmDetails {
+  find(db, access.viewer(db, user).firm_id).details
+}
+
+export mutation update(user: User, edit db: State, change: Edit<FirmDetails>) -> FirmDetails {
+  id = access.viewer(db, user).firm_id
+  firm = find(db, id)
+  details = change.over(firm.details)
+  if firm.standing != :suspended { check_name_is_free(db, id, details.name) }
+  db.firms.put(id, Firm { ..firm, details })
+  details
+}
+
+fn admitted(db: State) -> List<(Text, Firm)> {
+  var found = db.firms.all().to_list().filter(((_, firm)) => firm.standing == :admitted)
+  text_order.sort_by(edit found, ((_, firm)) => firm.details.name)
+  found
+}
+
+export query partners(user: User, db: State) -> List<FirmDetails> {
+  viewer = access.viewer(db, user)
+  admitted(db).filter(((id, _)) => id != viewer.firm_id).map(((_, firm)) => firm.details)
+}
+
+pub data DirectoryEntry { key id: Text, name: Text, town: Text }
+
+// This is all that a newcomer sees, so that they can find their own firm.
+export query directory(_user: User, db: State) -> List<DirectoryEntry> {
+  admitted(db)
+    .map(((id, firm)) => DirectoryEntry { id, name: firm.details.name, town: firm.details.town })
 }

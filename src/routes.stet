@@ -4,6 +4,7 @@ import server/http
 import ./account
 import ./account_mail
 import ./admissions
+import ./colleagues
 import ./equipment
 import ./firms
 import ./people
@@ -21,6 +22,7 @@ pub fn config() -> http.Config {
 pub fn add(edit router: backend.Router) {
   account.add_routes(edit router)
   admissions.add_routes(edit router)
+  colleagues.add_routes(edit router)
   equipment.add_routes(edit router)
   firms.add_routes(edit router)
   people.add_routes(edit router)

@@ -25,3 +25,13 @@ pub fn only_colleagues_let_in(before: State, after: State, user_id: Str) -> Bool
     not seat.is_confirmed or is_founder or before.works_at(user_id, seat.firm_id)
   })
 }
+
+// A seat is also lost when the coordinator turns down its firm, which removes that.
+pub fn only_colleagues_remove(before: State, after: State, user_id: Str) -> Bool {
+  after.seats.all_changes(before.seats, (person_id, old_seat, _) => {
+    seat = old_seat else return person_id == user_id
+    person_id == user_id
+      or before.works_at(user_id, seat.firm_id)
+      or not after.firms.has(seat.firm_id)
+  })
+}

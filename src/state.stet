@@ -66,6 +66,12 @@ pub State is saved_state.Stored {
       rules.only_colleagues_let_in(before, after, tx.user_id),
     )
     proved require kept_seats
+
+    kept_own_seats = tx.keeps_rule(
+      "people take their own seats, and only a colleague takes one away",
+      rules.only_colleagues_remove(before, after, tx.user_id),
+    )
+    proved require kept_own_seats
   }
 }
 

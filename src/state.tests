@@ -74,3 +74,10 @@ test "only a firm's people let someone into it" {
   expect refuses("let someone", each("bo", "di"), db => db.seats.put("di", seat("arc")))
   expect refuses("let someone", "zoe", coordinator, db => db.seats.put("zoe", seat("arc")))
 }
+
+test "people take their own seats, and only a colleague takes one away" {
+  expect allows("ed", db => db.seats.put("ed", seat("arc", is_confirmed: false)))
+  expect refuses("own seats", "ann", db => db.seats.put("ed", seat("arc")))
+  expect allows(each("ann", "di"), db => db.seats.remove("di"))
+  expect refuses("own seats", each("bo", "di"), coordinator, db => db.seats.remove("ann"))
+}

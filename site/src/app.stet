@@ -5,6 +5,7 @@ import site
 import ./account_screen
 import ./admissions_screen
 import ./equipment_screen
+import ./firm_screen
 import ./home_screen
 import ./layout { Layout }
 import ./people_screen

@@ -1,7 +1,7 @@
 // The first screen, which depends on whether the person's firm is on the board yet.
 import ../../src/account
 import ./layout { Heading }
-import ./newcomer { ChooseFirm, WaitingForAdmission }
+import ./newcomer { ChooseFirm, WaitingForAdmission, WaitingForColleague }
 import ./shell { Shell }
 
 view HomeScreen() at "/" in Shell {
@@ -9,6 +9,7 @@ view HomeScreen() at "/" in Shell {
 
   match @me.place {
     :no_firm => <ChooseFirm me={@me}/>
+    :asking(firm) => <WaitingForColleague firm={firm}/>
     :registered(firm) => <WaitingForAdmission firm={firm}/>
     :working(firm) => <Heading title="Board" about={firm}/>
   }

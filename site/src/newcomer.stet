@@ -2,6 +2,7 @@
 import editing { Draft }
 import icons { Icon }
 import ../../src/account { Me }
+import ../../src/colleagues
 import ../../src/firms
 import ../../src/rows { FirmDetails }
 import ./layout { Field, Heading }
@@ -19,7 +20,34 @@ pub view ChooseFirm(me: Me) {
       </span>
     </p>
   }
-  <div class="columns"><RegisterForm/></div>
+  <div class="columns">
+    <Directory/>
+    <RegisterForm/>
+  </div>
+}
+
+view Directory() {
+  live listed = Server.firms.directory()
+
+  <div class="card stack">
+    <h2>"My firm is already here"</h2>
+    <p class="muted">"Ask to join it, and one of your colleagues will let you in."</p>
+    if @listed?.is_empty() == true { <p class="empty">"No firm is on the board yet."</p> }
+    <ul class="list">
+      for firm in @listed else [] {
+        <li>
+          <div>{firm.name} <small>{firm.town}</small></div>
+          <button
+            class="small"
+            aria-label="Ask to join {firm.name}"
+            on.click={await Server.colleagues.ask_to_join(firm.id)}
+          >
+            "Ask to join"
+          </button>
+        </li>
+      }
+    </ul>
+  </div>
 }
 
 view RegisterForm() {
@@ -45,5 +73,14 @@ pub view WaitingForAdmission(firm: Str) {
     <h1>"{firm} is waiting for the coordinator"</h1>
     <p class="muted">"This page will change as soon as they admit it."</p>
     <button on.click={await Server.firms.withdraw()}>"Withdraw the registration"</button>
+  </div>
+}
+
+pub view WaitingForColleague(firm: Str) {
+  <div class="dead-end stack">
+    <Icon name={icons.hourglass}/>
+    <h1>"You've asked to join {firm}"</h1>
+    <p class="muted">"Any of your colleagues can let you in, under Our firm."</p>
+    <button on.click={await Server.colleagues.stop_asking()}>"Choose another firm"</button>
   </div>
 }

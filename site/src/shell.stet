@@ -15,6 +15,9 @@ pub view Shell(children: view()) in Layout {
       <a class="brand" href="/"><Icon name={icons.spotlight}/>"Spare Lights"</a>
       <nav>
         <NavLink to="/" section="" icon={icons.layout_dashboard} label="Board"/>
+        if @me.place is :working(_) {
+          <NavLink to="/firm" section="firm" icon={icons.warehouse} label="Our firm"/>
+        }
         if @me.is_coordinator {
           <NavLink to="/equipment" section="equipment" icon={icons.list} label="Equipment"/>
           <NavLink to="/firms" section="firms" icon={icons.building_2} label="Firms"/>

@@ -1,0 +1,86 @@
+import test_tabs { css }
+import server/scenarios { TestClient, becomes_true }
+import ./account { joined, signed_in }
+import ./firms { founder }
+import ./main { play }
+
+with scenarios
+
+pub fn ask_to_join_firm(person: TestClient, firm: Str) {
+  found = person.send(Server.firms.directory()).first_where(it => it.name == firm)
+  person.send(Server.colleagues.ask_to_join((found else panic("not listed")).id))
+}
+
+pub fn id_of_colleague(member: TestClient, name: Str) -> Text {
+  found = member.send(Server.colleagues.list()).first_where(it => it.name == name)
+  copy (found else panic("not listed")).id
+}
+
+// Returns someone new whom `member` has let into their firm.
+pub fn colleague(member: TestClient, name: Str) -> TestClient {
+  newcomer = joined(name)
+  ask_to_join_firm(newcomer, member.send(Server.firms.mine()).name)
+  member.send(Server.colleagues.let_in(id_of_colleague(member, name)))
+  newcomer
+}
+
+test "a newcomer asks to join, and sees the firm only once they're let in" with test_tabs {
+  play(() => {
+    (ann, di) = (founder("ann", "Arc"), joined("di"))
+    tab = di.open_tab("/")
+    tab.click("Ask to join Arc")
+    expect tab.is_visible("You've asked to join Arc")
+    expect di.send(Server.colleagues.list()) fails e and e.kind is :forbidden
+
+    ann.open_tab("/firm").click("Let di in")
+    expect becomes_true(15s, () => tab.is_visible("Our firm"))
+    tab.click("Our firm")
+    expect tab.texts(css(".people small")).sorted() == ["ann@example.com", "di@example.com"]
+  })
+}
+
+test "nobody is let in by themselves, another firm or the coordinator" {
+  play(() => {
+    (ann, bo, di) = (founder("ann", "Arc"), founder("bo", "Beam"), joined("di"))
+    ask_to_join_firm(di, "Arc")
+    letting_in = Server.colleagues.let_in(id_of_colleague(ann, "di"))
+    expect di.send(letting_in) fails e and e.kind is :forbidden
+    expect bo.send(letting_in) fails e and e.kind is :not_found
+    expect signed_in("admin").send(letting_in) fails e and e.kind is :forbidden
+
+    di.send(Server.colleagues.stop_asking())
+    expect ann.send(letting_in) fails e and e.kind is :not_found
+  })
+}
+
+test "someone who is removed loses the firm, and its last person can't leave" with test_tabs {
+  play(() => {
+    ann = founder("ann", "Arc")
+    di = colleague(ann, "di")
+    tab = ann.open_tab("/firm")
+    tab.click("Remove di")
+    tab.click("Remove")
+    expect di.send(Server.firms.mine()) fails e and e.kind is :forbidden
+
+    ask_to_join_firm(di, "Arc")
+    tab.click("Leave the firm")
+    tab.click("Leave")
+    expect tab.has_text(css("body"), "You're the firm's last person.")
+    expect ann.send(Server.account.me()).place is :working(_)
+  })
+}
+
+test "a firm's new details are shown to its partners" with test_tabs {
+  play(() => {
+    (ann, bo) = (founder("ann", "Arc"), founder("bo", "Beam"))
+    tab = ann.open_tab("/firm")
+    tab.type("Firm's name", "beam")
+    tab.click("Save details")
+    expect tab.is_visible("Another firm already has that name.")
+    tab.type("Firm's name", "Arclight")
+    tab.type("Town", "York")
+    tab.click("Save details")
+    expect bo.open_tab("/firm").texts(css(".partners .two-lines > *"))
+      == ["Arclight", "York · 0113 496"]
+  })
+}
