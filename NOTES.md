@@ -41,3 +41,5 @@ Lending:
 - A person belongs to one firm. No two firms have the same name, but a suspended one gives its up.
 - A firm that's turned down is removed, and its founder can register again.
 - All of a firm's people are equals. Any of them can remove another, but the last one can't leave.
+- Equipment that a firm has borrowed is never counted as spare.
+- A booking or a loan lasts two years at most.

@@ -9,6 +9,9 @@ pub type UserName = Text
 pub type Name = Text
   where not it.is_blank() and it.char_count() <= 80, "Enter a name of up to 80 characters."
 
+pub type Count = Int where 0 <= it <= 99_999, "Enter a number from 0 to 99,999."
+pub type Quantity = Int where 1 <= it <= 99_999, "Enter a number from 1 to 99,999."
+
 // ## Equipment
 
 // A type of equipment that every firm knows by the same name. It's retired and never removed,

@@ -1,0 +1,69 @@
+// How many of one type of equipment a firm has free. A day is a `time.Date.day_number`.
+import ../share/dates { Dates }
+import ./rows { Count, Quantity }
+
+// Some equipment that's spoken for, by a booking or a loan.
+pub data Hold { dates: Dates, quantity: Quantity }
+
+// All that a firm has and has promised of one type.
+pub data Shelf {
+  owned: Count = 0,
+  booked: List<Hold> = [],
+  lent: List<Hold> = [],
+  borrowed: List<Hold> = [],
+}
+
+fn in_use_on(holds: [Hold], day: Int) -> Int {
+  holds.sum(it => if it.dates.first_day() <= day <= it.dates.last_day() { it.quantity } else { 0 })
+}
+
+pub fn Shelf.booked_on(self, day: Int) -> Int { in_use_on(@booked, day) }
+pub fn Shelf.borrowed_on(self, day: Int) -> Int { in_use_on(@borrowed, day) }
+
+// A lender is without its equipment on the transport days too.
+pub fn Shelf.lent_on(self, day: Int) -> Int {
+  @lent.sum(it => if it.dates.out_day() <= day <= it.dates.back_day() { it.quantity } else { 0 })
+}
+
+// This is negative if the firm has promised more than it owns. It leaves out what's borrowed, so
+// that nobody lends on a partner's equipment.
+pub fn Shelf.free_on(self, day: Int) -> Int {
+  claim result == @owned - promised(self, day)
+
+  @owned - @booked_on(day) - @lent_on(day)
+}
+
+// How many the firm could lend for these dates.
+pub fn Shelf.spare(self, dates: Dates) -> Int {
+  // It's the lowest on any day of the loan, including its transport days, and is never negative.
+  spec first = dates.first.day_number() - 1
+  spec last = dates.last.day_number() + 1
+  claim every day in first..=last { result <= max(0, @owned - promised(self, day)) }
+  claim any day in first..=last { result == max(0, @owned - promised(self, day)) }
+
+  var lowest = @free_on(dates.out_day())
+  for day in dates.first_day()..=dates.back_day() { lowest = min(lowest, @free_on(day)) }
+  max(0, lowest)
+}
+
+// ## What's proved
+
+// What a firm needs on a day, in the brief's terms. It shares no code with what it checks.
+spec fn promised(shelf: Shelf, day: Int) -> Int {
+  shelf.booked.sum(hold => taken(hold, day, 0)) + shelf.lent.sum(hold => taken(hold, day, 1))
+}
+
+spec fn taken(hold: Hold, day: Int, transport_days: Int) -> Int {
+  is_too_early = day < hold.dates.first.day_number() - transport_days
+  is_too_late = day > hold.dates.last.day_number() + transport_days
+  if is_too_early or is_too_late { 0 } else { hold.quantity }
+}
+
+// The harm that mustn't happen: on no day at all does lending what's spare leave a firm needing
+// more than it owns, or make it any shorter than it was.
+pub proof fn lending_the_spare_never_overbooks(before: Shelf, loan: Hold, after: Shelf, day: Int) {
+  require loan.quantity <= before.spare(loan.dates)
+  require after.owned == before.owned and after.booked == before.booked
+  require after.lent == before.lent + [loan]
+  claim promised(after, day) <= max(before.owned, promised(before, day))
+}
