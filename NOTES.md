@@ -43,3 +43,6 @@ Lending:
 - All of a firm's people are equals. Any of them can remove another, but the last one can't leave.
 - Equipment that a firm has borrowed is never counted as spare.
 - A booking or a loan lasts two years at most.
+- A retired type can't go in a new booking or request. Those that have it carry on.
+- A booking can't be given dates that have wholly passed.
+- Days begin and end in the server's time zone.

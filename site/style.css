@@ -23,6 +23,8 @@ fieldset[name=code] { display: contents }
 
 /* Forms and tables */
 .short-form { max-width: 28rem }
+.long-form { max-width: 44rem }
+.pair { display: grid; grid-template-columns: repeat(2, minmax(0, 1fr)); gap: 1rem; align-items: start }
 .actions { --gap: 0.25rem; flex-wrap: nowrap; justify-content: end }
 .type-name { font-weight: 500 }
 .two-lines { display: grid; gap: 0.1rem }

@@ -2,23 +2,27 @@
 // test the user themselves.
 import calls
 import server/backend { User }
+import server/private_rows { Reader }
+import ./inventory
 import ./roles { Role }
-import ./rows { Seat }
+import ./rows { Booking, Count, Seat }
 import ./state { State }
 
 pub fn is_coordinator(user: User) -> Bool { user.role >= Role.coordinator.rank() }
 
 // Someone who works at a firm that has been admitted. Only this module can make one, so an export
 // can't skip the check, or ask as another firm.
-pub check Viewer { pub readonly firm_id: Text }
+pub check Viewer { pub readonly firm_id: Text, reader: Reader }
 
 pub fn find_viewer(db: State, user: User) -> Viewer? {
-  claim if result is some(found) { db.works_at(user.id, found.firm_id) }
+  claim if result is some(found) {
+    db.works_at(user.id, found.firm_id) and found.reader.owner == found.firm_id
+  }
 
   seat = try db.seats.get(user.id)
   firm = try db.firms.get(seat.firm_id)
   if not seat.is_confirmed or firm.standing == :waiting { return none }
-  Viewer { firm_id: seat.firm_id }
+  Viewer { firm_id: seat.firm_id, reader: private_rows.read_as(seat.firm_id) }
 }
 
 pub fn viewer(db: State, user: User) -> Viewer {
@@ -33,4 +37,23 @@ pub fn check_may_list_equipment(db: State, user: User) {
 pub fn seat(db: State, viewer: Viewer, person_id: Str) -> Seat {
   if db.seats.get(person_id) is some(found) and found.firm_id == viewer.firm_id { return found }
   fail calls.not_found("They're no longer in your firm, or asking to join it.")
+}
+
+// ## Stock and bookings
+// The Reader stays in this module, and only opens the viewer's own firm's rows.
+
+pub fn Viewer.owned(self, db: State, equipment_id: Str) -> Count {
+  inventory.owned(db, @reader, equipment_id)
+}
+
+// With their ids.
+pub fn Viewer.bookings(self, db: State) -> List<(Text, Booking)> {
+  stored = db.bookings.all().under(@firm_id).to_list()
+  stored.map((((_, id), row)) => (copy id, inventory.opened(row, @reader)))
+}
+
+pub fn Viewer.booking(self, db: State, id: Str) -> Booking {
+  stored = db.bookings.get((@firm_id, id))
+    else fail calls.not_found("That booking has been deleted, or isn't your firm's.")
+  inventory.opened(stored, @reader)
 }

@@ -2,18 +2,22 @@ import server/access_test { Customer }
 import server/scenarios { anonymous }
 import server/two_worlds
 import ./account { joined, signed_in }
+import ./bookings { job }
 import ./colleagues { ask_to_join_firm, colleague, id_of_colleague }
+import ./equipment { TypeDetails, add_type }
 import ./firms { applicant, details_of }
 import ./main { play }
 import ./people { invited }
 import ./rows { Name }
+import ./shelf { days }
+import ./stock { set_stock }
 import ./admissions
 
 // This fails if a user can see or change what's another's, or use what's only for staff. It finds
 // each export by itself, and what the app is meant to share is listed here.
 test "each route keeps users apart" with scenarios {
   set_time_limit(5m)
-  access_test.run(play, set_up_users, [
+  access_test.run(play_with_equipment, set_up_users, [
     :shared("/_calls/account/join"),
     :shared("/_calls/reset/*"),
     :shared("/_calls/equipment/list"),
@@ -45,6 +49,14 @@ const only_for_admins = """
   /_calls/people/set_disabled
   """
 
+// The equipment list is everyone's, so it's made once and not for each user.
+fn play_with_equipment(scene: fn()) {
+  play(() => {
+    _ = add_type("Spot")
+    scene()
+  })
+}
+
 // This is called for each of two users, on one server. If the test can't make an export work, it
 // prints a line to add here, and a release waits for that.
 fn set_up_users(name: Str) -> Customer {
@@ -54,6 +66,8 @@ fn set_up_users(name: Str) -> Customer {
     (invited("clerk-{name}", :coordinator), invited("left-{name}", :coordinator))
 
   firm = Name("{name} lights")
+  user.send(Server.firms.register(details_of(firm)))
+  admin.send(Server.admissions.turn_down(applicant(firm)))
   user.send(Server.firms.register(details_of(firm)))
   user.send(Server.firms.withdraw())
   user.send(Server.firms.register(details_of(firm)))
@@ -67,6 +81,12 @@ fn set_up_users(name: Str) -> Customer {
   ask_to_join_firm(helper, firm)
   user.send(Server.colleagues.let_in(id_of_colleague(user, "new-{name}")))
   moving = user.new_call(Server.colleagues.remove(id_of_colleague(user, "moved-{name}")))
+
+  listed = copy user.send(Server.equipment.list())[0]
+  (spot, spot_details) = (listed.id, TypeDetails { name: listed.name, category: listed.category })
+  _ = admin.send(Server.equipment.update(spot, calls.Edit.of(spot_details, spot_details)))
+  set_stock(user, spot, 12)
+  _ = user.send(Server.bookings.add(job(spot, 5, days(10, 12), Name("{name} gala"))))
   Customer {
     people: [user, helper],
     staff: [copy admin, copy clerk],  // They may see every user's data.

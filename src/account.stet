@@ -1,9 +1,10 @@
 // Joining, signing in, and a user's own account.
 import calls
-import server/backend { Password, Session, User }
+import server/backend { Now, Password, ServerZone, Session, User }
 import ../share/joining { anyone_may_join }
 import ./access
 import ./account_mail
+import ./calendar
 import ./roles { Role }
 import ./rows
 import ./state { database, State }
@@ -16,7 +17,7 @@ pub fn name_of(db: State, user_id: Str) -> Text { db.names.get(user_id) else "" 
 pub type Place = no_firm | asking(Text) | registered(Text) | working(Text)
 
 // What the page needs to know about the person who is signed in.
-pub data Me { name: Text, is_coordinator: Bool, place: Place }
+pub data Me { name: Text, is_coordinator: Bool, place: Place, today: Int }
 
 fn place_of(db: State, user: User) -> Place {
   seat = db.seats.get(user.id) else return :no_firm
@@ -30,11 +31,12 @@ fn place_of(db: State, user: User) -> Place {
   }
 }
 
-export query me(user: User, db: State) -> Me {
+export query me(user: User, db: State, now: Now, zone: ServerZone) -> Me {
   Me {
     name: name_of(db, user.id),
     is_coordinator: access.is_coordinator(user),
     place: place_of(db, user),
+    today: calendar.today(now, zone),
   }
 }
 

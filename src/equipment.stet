@@ -29,6 +29,18 @@ pub fn find(db: State, id: Str) -> Equipment {
   db.equipment.get(id) else fail calls.not_found("That isn't on the equipment list.")
 }
 
+pub fn name_of(db: State, id: Str) -> Text {
+  db.equipment.get(id)?.name else panic("a rule keeps every type")
+}
+
+// Refuses a type that can't go in a new booking or request.
+pub fn check_in_use(db: State, id: Str) {
+  found = find(db, id)
+  if found.is_retired {
+    fail calls.invalid("{found.name} has been retired by the coordinator.")
+  }
+}
+
 export query list(user: User, db: State) -> List<EquipmentType> {
   access.check_may_list_equipment(db, user)
   all_types(db)

@@ -4,12 +4,14 @@ import server/http
 import ./account
 import ./account_mail
 import ./admissions
+import ./bookings
 import ./colleagues
 import ./equipment
 import ./firms
 import ./people
 import ./reset
 import ./state { database }
+import ./stock
 
 // To keep one user from filling the server, add `calls_per_tenant` (`stet doc OVERLOAD`).
 pub fn config() -> http.Config {
@@ -22,11 +24,13 @@ pub fn config() -> http.Config {
 pub fn add(edit router: backend.Router) {
   account.add_routes(edit router)
   admissions.add_routes(edit router)
+  bookings.add_routes(edit router)
   colleagues.add_routes(edit router)
   equipment.add_routes(edit router)
   firms.add_routes(edit router)
   people.add_routes(edit router)
   reset.add_routes(edit router)
+  stock.add_routes(edit router)
   backend.add_sign_out(edit router, database)
   router.background(() => account_mail.send_codes(database))
   router.background(() => account_mail.send_links(database))

@@ -2,6 +2,7 @@
 import unicode
 import server/store
 import ../share/category { Category }
+import ../share/dates { Dates }
 
 pub type UserName = Text
   where not it.is_blank() and it.char_count() <= 100, "Enter a name of up to 100 characters."
@@ -55,4 +56,17 @@ pub data SeatIndexes { firm: store.Index<Text> }
 
 pub SeatIndexes is store.Indexes<Text, Seat> {
   fn add_keys(edit self, _user_id: Text, seat: Seat) { @firm.add(seat.firm_id) }
+}
+
+// ## What a firm keeps private
+
+pub data Stock { owned: Count }
+
+// `id` tells a line from the others while two people edit the booking.
+pub data BookingLine { id: Int, equipment_id: Text, quantity: Quantity }
+
+pub data Booking { title: Name, dates: Dates, lines: List<BookingLine> }
+
+pub fn Booking.quantity_of(self, equipment_id: Str) -> Int {
+  @lines.sum(line => if line.equipment_id == equipment_id { line.quantity } else { 0 })
 }

@@ -35,3 +35,17 @@ pub fn only_colleagues_remove(before: State, after: State, user_id: Str) -> Bool
       or not after.firms.has(seat.firm_id)
   })
 }
+
+// ## Stock and bookings
+
+pub fn only_own_stock(before: State, after: State, user_id: Str) -> Bool {
+  after.stock.all_changes(before.stock, ((firm_id, _), _, row) => {
+    before.works_at(user_id, firm_id) and (row is none or row?.owner == firm_id)
+  })
+}
+
+pub fn only_own_bookings(before: State, after: State, user_id: Str) -> Bool {
+  after.bookings.all_changes(before.bookings, ((firm_id, _), _, row) => {
+    before.works_at(user_id, firm_id) and (row is none or row?.owner == firm_id)
+  })
+}

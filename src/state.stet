@@ -1,10 +1,13 @@
 // What the server saves, and the rules that it follows. Rows are held in memory, and each change is
 // synced to a log on disk before the reply is sent.
 import server/members
+import server/private_rows { Private }
 import server/saved_state
 import server/store
 import ./roles { Role }
-import ./rows { Equipment, EquipmentIndexes, Firm, FirmIndexes, Seat, SeatIndexes, UserName }
+import ./rows {
+  Booking, Equipment, EquipmentIndexes, Firm, FirmIndexes, Seat, SeatIndexes, Stock, UserName,
+}
 import ./rules
 
 pub type State {
@@ -13,6 +16,10 @@ pub type State {
   pub equipment: store.Table<Text, Equipment, store.InMemory, EquipmentIndexes> = store.Table(),
   pub firms: store.Table<Text, Firm, store.InMemory, FirmIndexes> = store.Table(),
   pub seats: store.Table<Text, Seat, store.InMemory, SeatIndexes> = store.Table(),  // by user id
+
+  // A private row's owner is its firm, whose id also begins its key.
+  pub stock: store.Table<(Text, Text), Private<Stock>> = store.Table(),
+  pub bookings: store.Table<(Text, Text), Private<Booking>> = store.Table(),
 }
 
 pub State is store.Tables
@@ -37,7 +44,7 @@ pub State is saved_state.Stored {
   // This runs after every change, whichever mutation, job or sign-up made it. If a rule is broken,
   // nothing is saved. `stet prove` shows that no mutation breaks one that has a `proved require`.
   fn rules(before: State, after: State, edit tx: saved_state.Tx) {
-    State { names, equipment, firms: _, seats: _ } = after
+    State { names, equipment, firms: _, seats: _, stock: _, bookings: _ } = after
     is_coordinator = tx.role >= Role.coordinator.rank()
 
     only_own_name = names.all_changes(before.names, (member_id, _, _) => member_id == tx.user_id)
@@ -72,6 +79,13 @@ pub State is saved_state.Stored {
       rules.only_colleagues_remove(before, after, tx.user_id),
     )
     proved require kept_own_seats
+
+    kept_stock = tx.keeps_rule(
+      "only a firm's people change its stock or its bookings",
+      rules.only_own_stock(before, after, tx.user_id)
+        and rules.only_own_bookings(before, after, tx.user_id),
+    )
+    proved require kept_stock
   }
 }
 

@@ -1,6 +1,7 @@
 // These tests break each rule on purpose. The mutations never do, so nothing else would notice if a
 // rule were weakened or removed.
 import ./rows { FirmDetails, Name, Standing }
+import ./shelf { days }
 
 const coordinator = Role.coordinator.rank()
 
@@ -80,4 +81,25 @@ test "people take their own seats, and only a colleague takes one away" {
   expect refuses("own seats", "ann", db => db.seats.put("ed", seat("arc")))
   expect allows(each("ann", "di"), db => db.seats.remove("di"))
   expect refuses("own seats", each("bo", "di"), coordinator, db => db.seats.remove("ann"))
+}
+
+test "only a firm's people change its stock" {
+  row = Private("arc", Stock { owned: 3 })
+  expect allows("ann", db => db.stock.put(("arc", "spot"), row))
+  expect refuses(
+    "its stock",
+    each("bo", "di"),
+    coordinator,
+    db => db.stock.put(("arc", "spot"), row),
+  )
+  expect refuses("its stock", "ann", db => db.stock.put(("arc", "spot"), Private("beam", Stock {
+    owned: 3,
+  })))
+}
+
+test "only a firm's people change its bookings" {
+  gala = Booking { title: "Gala", dates: days(10, 12), lines: [] }
+  expect allows("ann", db => db.bookings.put(("arc", "1"), Private("arc", gala)))
+  expect refuses("bookings", "bo", db => db.bookings.put(("arc", "1"), Private("arc", gala)))
+  expect refuses("bookings", "bo", db => db.bookings.put(("beam", "1"), Private("arc", gala)))
 }

@@ -4,6 +4,8 @@ import icons { Icon }
 import site
 import ./account_screen
 import ./admissions_screen
+import ./booking_form
+import ./bookings_screen
 import ./equipment_screen
 import ./firm_screen
 import ./home_screen
@@ -11,6 +13,7 @@ import ./layout { Layout }
 import ./people_screen
 import ./reset_screens
 import ./sign_in { SignInForm }
+import ./stock_screen
 import ./welcome { Stage }
 
 const config = site.Config {}

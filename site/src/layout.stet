@@ -1,5 +1,6 @@
 // What the screens share.
 import fields
+import icons { Icon }
 import extra/data_table
 import widgets/dialog
 import widgets/toasts
@@ -35,4 +36,8 @@ pub view Heading(title: Str, about: Str, children: view()) {
 // A table's paging buttons, which a short one can do without.
 pub view Pages<T: fields.Fields + Owned + Copy>(table: data_table.table<T>) {
   if (table.total else 0) > 10 { <data_table.Footer table={table}/> }
+}
+
+pub view PrivateBadge() {
+  <span class="badge"><Icon name={icons.lock}/>"Only your firm sees this"</span>
 }

@@ -1,0 +1,3 @@
+.lines { display: grid; gap: 0.5rem; justify-items: start; margin: 0; padding: 0; border: 0 }
+.line { display: grid; grid-template-columns: minmax(0, 1fr) 6.5rem auto; gap: 0.25rem 0.5rem; align-items: start; width: 100% }
+.line :global(input) { width: 100% }

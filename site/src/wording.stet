@@ -1,0 +1,28 @@
+// How dates are written.
+import locale
+import messages
+import ../../share/dates { Dates, date_of }
+
+// Such as "Wed, Mar 10". It has the year too, unless that's the same as `today`'s.
+pub fn day_text(day: Int, today: Int) -> Text {
+  date = date_of(day)
+  style: messages.DateStyle = if date.year == date_of(today).year {
+    :month_and_day
+  } else {
+    :medium
+  }
+
+  "{locale.date(date, :short_weekday)}, {locale.date(date, style)}"
+}
+
+pub fn days_text(first: Int, last: Int, today: Int) -> Text {
+  if first == last {
+    day_text(first, today)
+  } else {
+    "{day_text(first, today)} – {day_text(last, today)}"
+  }
+}
+
+pub fn dates_text(dates: Dates, today: Int) -> Text {
+  days_text(dates.first_day(), dates.last_day(), today)
+}

@@ -1,0 +1,36 @@
+// How many of each type a firm owns.
+import calls { Edit }
+import fields
+import server/backend { User }
+import server/private_rows { Private }
+import ../share/category { Category }
+import ./access
+import ./equipment
+import ./rows { Count, Stock }
+import ./state { State }
+
+pub data StockLine { key id: Text, name: Text, category: Category, is_retired: Bool, owned: Count }
+
+pub StockLine is fields.Fields
+
+// A retired type is left out, unless the firm still owns some.
+export query list(user: User, db: State) -> List<StockLine> {
+  viewer = access.viewer(db, user)
+  lines = equipment.all_types(db).map(it => StockLine {
+    id: it.id,
+    name: it.name,
+    category: it.category,
+    is_retired: it.is_retired,
+    owned: viewer.owned(db, it.id),
+  })
+
+  lines.filter(it => it.owned > 0 or not it.is_retired)
+}
+
+export mutation set(user: User, edit db: State, equipment_id: Text, change: Edit<Count>) -> Count {
+  viewer = access.viewer(db, user)
+  _ = equipment.find(db, equipment_id)
+  owned = change.over(viewer.owned(db, equipment_id))
+  db.stock.put((viewer.firm_id, equipment_id), Private(viewer.firm_id, Stock { owned }))
+  owned
+}
