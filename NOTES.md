@@ -46,3 +46,6 @@ Lending:
 - A retired type can't go in a new booking or request. Those that have it carry on.
 - A booking can't be given dates that have wholly passed.
 - Days begin and end in the server's time zone.
+- A request can start tomorrow at the earliest, and takes offers until its first transport day ends.
+- A request's quantity and note can be changed, but not its type or dates. Closing it is final.
+- A suspended firm can't ask, offer or accept. It keeps its records, and its agreed loans stand.

@@ -25,6 +25,9 @@ fieldset[name=code] { display: contents }
 .short-form { max-width: 28rem }
 .long-form { max-width: 44rem }
 .pair { display: grid; grid-template-columns: repeat(2, minmax(0, 1fr)); gap: 1rem; align-items: start }
+.hint { display: flex; align-items: center; gap: 0.5rem; font-size: 0.92em }
+.hint > svg { flex: none }
+.note { padding-inline-start: 0.75rem; border-inline-start: 3px solid var(--border); white-space: pre-line; overflow-wrap: anywhere }
 .actions { --gap: 0.25rem; flex-wrap: nowrap; justify-content: end }
 .type-name { font-weight: 500 }
 .two-lines { display: grid; gap: 0.1rem }

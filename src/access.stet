@@ -5,7 +5,7 @@ import server/backend { User }
 import server/private_rows { Reader }
 import ./inventory
 import ./roles { Role }
-import ./rows { Booking, Count, Seat }
+import ./rows { Booking, Count, Request, Seat }
 import ./state { State }
 
 pub fn is_coordinator(user: User) -> Bool { user.role >= Role.coordinator.rank() }
@@ -27,6 +27,16 @@ pub fn find_viewer(db: State, user: User) -> Viewer? {
 
 pub fn viewer(db: State, user: User) -> Viewer {
   find_viewer(db, user) else fail calls.forbidden("That's only for firms that are on the board.")
+}
+
+// A viewer whose firm may ask, offer and accept. A suspended one only keeps its records.
+pub fn trader(db: State, user: User) -> Viewer {
+  found = viewer(db, user)
+  if not db.is_admitted(found.firm_id) {
+    fail calls.forbidden("The coordinator has suspended your firm, so it can't ask or offer.")
+  }
+
+  found
 }
 
 pub fn check_may_list_equipment(db: State, user: User) {
@@ -56,4 +66,18 @@ pub fn Viewer.booking(self, db: State, id: Str) -> Booking {
   stored = db.bookings.get((@firm_id, id))
     else fail calls.not_found("That booking has been deleted, or isn't your firm's.")
   inventory.opened(stored, @reader)
+}
+
+// ## Requests
+
+// With their ids.
+pub fn own_requests(db: State, viewer: Viewer) -> List<(Text, Request)> {
+  db.requests.all_with_key(it => it.asker, viewer.firm_id).to_list()
+}
+
+pub fn own_request(db: State, viewer: Viewer, id: Str) -> Request {
+  claim if succeeds { result.asker_id == viewer.firm_id }
+
+  if db.requests.get(id) is some(request) and request.asker_id == viewer.firm_id { return request }
+  fail calls.not_found("Your firm has no such request.")
 }

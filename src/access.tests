@@ -8,6 +8,7 @@ import ./equipment { TypeDetails, add_type }
 import ./firms { applicant, details_of }
 import ./main { play }
 import ./people { invited }
+import ./requests { ask }
 import ./rows { Name }
 import ./shelf { days }
 import ./stock { set_stock }
@@ -87,6 +88,7 @@ fn set_up_users(name: Str) -> Customer {
   _ = admin.send(Server.equipment.update(spot, calls.Edit.of(spot_details, spot_details)))
   set_stock(user, spot, 12)
   _ = user.send(Server.bookings.add(job(spot, 5, days(10, 12), Name("{name} gala"))))
+  _ = ask(user, spot, 6, days(20, 22))
   Customer {
     people: [user, helper],
     staff: [copy admin, copy clerk],  // They may see every user's data.

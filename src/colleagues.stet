@@ -22,9 +22,7 @@ export query list(user: User, db: State) -> List<Colleague> {
 }
 
 export mutation ask_to_join(user: User, edit db: State, edit tx: Tx, firm_id: Text) {
-  if db.firms.get(firm_id)?.standing != :admitted {
-    fail calls.not_found("That firm isn't on the board.")
-  }
+  if not db.is_admitted(firm_id) { fail calls.not_found("That firm isn't on the board.") }
 
   firms.take_seat(edit db, tx, user, firm_id, false)
 }

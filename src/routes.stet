@@ -9,6 +9,7 @@ import ./colleagues
 import ./equipment
 import ./firms
 import ./people
+import ./requests
 import ./reset
 import ./state { database }
 import ./stock
@@ -29,6 +30,7 @@ pub fn add(edit router: backend.Router) {
   equipment.add_routes(edit router)
   firms.add_routes(edit router)
   people.add_routes(edit router)
+  requests.add_routes(edit router)
   reset.add_routes(edit router)
   stock.add_routes(edit router)
   backend.add_sign_out(edit router, database)

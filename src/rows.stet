@@ -10,6 +10,7 @@ pub type UserName = Text
 pub type Name = Text
   where not it.is_blank() and it.char_count() <= 80, "Enter a name of up to 80 characters."
 
+pub type Note = Text where it.char_count() <= 500, "Keep the note to 500 characters."
 pub type Count = Int where 0 <= it <= 99_999, "Enter a number from 0 to 99,999."
 pub type Quantity = Int where 1 <= it <= 99_999, "Enter a number from 1 to 99,999."
 
@@ -69,4 +70,38 @@ pub data Booking { title: Name, dates: Dates, lines: List<BookingLine> }
 
 pub fn Booking.quantity_of(self, equipment_id: Str) -> Int {
   @lines.sum(line => if line.equipment_id == equipment_id { line.quantity } else { 0 })
+}
+
+// ## Requests
+
+// `filled` is how many have been agreed, in loans that haven't been canceled.
+pub data Request {
+  asker_id: Text,
+  equipment_id: Text,
+  dates: Dates,
+  quantity: Quantity,
+  note: Note,
+  filled: Count = 0,
+  is_closed: Bool = false,
+} where filled <= quantity
+
+pub type RequestStatus = open | filled | closed | expired
+
+// A request takes offers until the end of its first transport day.
+pub fn Request.is_live(self, today: Int) -> Bool { not @is_closed and today <= @dates.out_day() }
+
+pub fn Request.still_needed(self) -> Int { @quantity - @filled }
+
+pub fn Request.status(self, today: Int) -> RequestStatus {
+  if @still_needed() == 0 { return :filled }
+  if @is_live(today) { :open } else if @is_closed { :closed } else { :expired }
+}
+
+pub data RequestIndexes { asker: store.Index<Text>, live_until: store.Index<Int> }
+
+pub RequestIndexes is store.Indexes<Text, Request> {
+  fn add_keys(edit self, _id: Text, request: Request) {
+    @asker.add(request.asker_id)
+    if not request.is_closed { @live_until.add(request.dates.out_day()) }
+  }
 }

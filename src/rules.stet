@@ -1,4 +1,5 @@
 // The tests that `State.rules` makes of each change. `user_id` is whoever is making it.
+import ./rows { Request }
 import ./state { State }
 
 // ## Firms and their people
@@ -48,4 +49,24 @@ pub fn only_own_bookings(before: State, after: State, user_id: Str) -> Bool {
   after.bookings.all_changes(before.bookings, ((firm_id, _), _, row) => {
     before.works_at(user_id, firm_id) and (row is none or row?.owner == firm_id)
   })
+}
+
+// ## Requests, offers and loans
+
+// `filled` is left to the invariant that ties it to the loans, since a lender may cancel one.
+pub fn only_own_requests(before: State, after: State, user_id: Str) -> Bool {
+  after.requests.all_changes(before.requests, (_, old_request, new_request) => {
+    request = new_request else return false
+    is_asker = before.works_at(user_id, request.asker_id)
+    previous = old_request else return is_asker and before.is_admitted(request.asker_id)
+    is_same_need(previous, request) and (is_asker or is_worded_alike(previous, request))
+  })
+}
+
+fn is_same_need(a: Request, b: Request) -> Bool {
+  a.asker_id == b.asker_id and a.equipment_id == b.equipment_id and a.dates == b.dates
+}
+
+fn is_worded_alike(a: Request, b: Request) -> Bool {
+  a.quantity == b.quantity and a.note == b.note and a.is_closed == b.is_closed
 }

@@ -6,7 +6,8 @@ import server/saved_state
 import server/store
 import ./roles { Role }
 import ./rows {
-  Booking, Equipment, EquipmentIndexes, Firm, FirmIndexes, Seat, SeatIndexes, Stock, UserName,
+  Booking, Equipment, EquipmentIndexes, Firm, FirmIndexes, Request, RequestIndexes, Seat,
+  SeatIndexes, Stock, UserName,
 }
 import ./rules
 
@@ -20,6 +21,8 @@ pub type State {
   // A private row's owner is its firm, whose id also begins its key.
   pub stock: store.Table<(Text, Text), Private<Stock>> = store.Table(),
   pub bookings: store.Table<(Text, Text), Private<Booking>> = store.Table(),
+
+  pub requests: store.Table<Text, Request, store.InMemory, RequestIndexes> = store.Table(),
 }
 
 pub State is store.Tables
@@ -44,7 +47,7 @@ pub State is saved_state.Stored {
   // This runs after every change, whichever mutation, job or sign-up made it. If a rule is broken,
   // nothing is saved. `stet prove` shows that no mutation breaks one that has a `proved require`.
   fn rules(before: State, after: State, edit tx: saved_state.Tx) {
-    State { names, equipment, firms: _, seats: _, stock: _, bookings: _ } = after
+    State { names, equipment, firms: _, seats: _, stock: _, bookings: _, requests: _ } = after
     is_coordinator = tx.role >= Role.coordinator.rank()
 
     only_own_name = names.all_changes(before.names, (member_id, _, _) => member_id == tx.user_id)
@@ -86,9 +89,17 @@ pub State is saved_state.Stored {
         and rules.only_own_bookings(before, after, tx.user_id),
     )
     proved require kept_stock
+
+    kept_requests = tx.keeps_rule(
+      "only the asker changes a request, and never its type or dates",
+      rules.only_own_requests(before, after, tx.user_id),
+    )
+    proved require kept_requests
   }
 }
 
 pub fn State.works_at(self, user_id: Str, firm_id: Str) -> Bool {
   @seats.get(user_id) is some(seat) and seat.is_confirmed and seat.firm_id == firm_id
 }
+
+pub fn State.is_admitted(self, firm_id: Str) -> Bool { @firms.get(firm_id)?.standing == :admitted }

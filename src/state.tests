@@ -13,7 +13,15 @@ fn seat(firm_id: Str, is_confirmed: Bool = true) -> Seat {
   Seat { firm_id, email: "", is_confirmed }
 }
 
-// Ann works at Arc, Bo at Beam and Cy at Cue. Di has only asked to join Arc.
+const need = Request {
+  asker_id: "arc",
+  equipment_id: "spot",
+  dates: days(10, 12),
+  quantity: 10,
+  note: "",
+}
+
+// Ann works at Arc, which needs ten spots, Bo at Beam and Cy at Cue. Di has only asked to join Arc.
 fn sample_state() -> State {
   var sample = State {}
   for (user_id, firm_id) in [("ann", "arc"), ("bo", "beam"), ("cy", "cue")] {
@@ -22,6 +30,7 @@ fn sample_state() -> State {
   }
 
   sample.seats.insert("di", seat("arc", is_confirmed: false))
+  sample.requests.insert("need", need)
   sample.equipment.insert("spot", Equipment { name: "Spot", category: :moving })
   sample
 }
@@ -102,4 +111,21 @@ test "only a firm's people change its bookings" {
   expect allows("ann", db => db.bookings.put(("arc", "1"), Private("arc", gala)))
   expect refuses("bookings", "bo", db => db.bookings.put(("arc", "1"), Private("arc", gala)))
   expect refuses("bookings", "bo", db => db.bookings.put(("beam", "1"), Private("arc", gala)))
+}
+
+test "only the asker changes a request, and never its type or dates" {
+  expect allows("ann", db => db.requests.put("more", need))
+  expect refuses("the asker", each("bo", "di"), db => db.requests.put("more", need))
+
+  amended = each(
+    Request { ..need, quantity: 11 },
+    Request { ..need, note: "!" },
+    Request { ..need, is_closed: true },
+  )
+  expect allows("ann", db => db.requests.put("need", amended))
+  expect refuses("the asker", "bo", db => db.requests.put("need", amended))
+
+  moved = each(Request { ..need, dates: days(10, 13) }, Request { ..need, equipment_id: "wash" })
+  expect refuses("the asker", "ann", db => db.requests.put("need", moved))
+  expect refuses("the asker", "ann", db => db.requests.remove("need"))
 }

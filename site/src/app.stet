@@ -11,6 +11,8 @@ import ./firm_screen
 import ./home_screen
 import ./layout { Layout }
 import ./people_screen
+import ./request_screen
+import ./requests_screen
 import ./reset_screens
 import ./sign_in { SignInForm }
 import ./stock_screen

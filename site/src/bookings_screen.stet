@@ -1,10 +1,9 @@
 // The list of a firm's own bookings.
 import icons { Icon }
 import extra/data_table
-import widgets/tabs
 import ../../src/account
 import ../../src/bookings
-import ./layout { Heading, Pages, PrivateBadge }
+import ./layout { Heading, Pages, PrivateBadge, WhenTabs }
 import ./shell { Shell }
 import ./wording { dates_text }
 
@@ -22,18 +21,7 @@ view BookingsScreen(edit past: Bool = false) at "/bookings" in Shell {
     <PrivateBadge/>
     <a class="button primary" href="/bookings/new"><Icon name={icons.plus}/>"Add a booking"</a>
   </Heading>
-  <tabs.Tabs
-    id="when"
-    aria-label="When"
-    items={[false, true]}
-    selected={@past}
-    on.select={@past = value}
-  >
-    view label(is_past) {
-      if is_past { "Past" } else { "Upcoming" }
-    }
-  </tabs.Tabs>
-  <tabs.Panel id="when" class="stack">
+  <WhenTabs is_past={edit @past}>
     <data_table.Table table={@table} label="Bookings" empty="There are no bookings here.">
       view cell(booking, field) {
         match field {
@@ -44,5 +32,5 @@ view BookingsScreen(edit past: Bool = false) at "/bookings" in Shell {
       }
     </data_table.Table>
     <Pages table={@table}/>
-  </tabs.Panel>
+  </WhenTabs>
 }

@@ -3,6 +3,7 @@ import fields
 import icons { Icon }
 import extra/data_table
 import widgets/dialog
+import widgets/tabs
 import widgets/toasts
 import ./sign_in { SignInAgain }
 
@@ -40,4 +41,20 @@ pub view Pages<T: fields.Fields + Owned + Copy>(table: data_table.table<T>) {
 
 pub view PrivateBadge() {
   <span class="badge"><Icon name={icons.lock}/>"Only your firm sees this"</span>
+}
+
+// Switches a list between what's current and what's over.
+pub view WhenTabs(edit is_past: Bool, children: view()) {
+  <tabs.Tabs
+    id="when"
+    aria-label="When"
+    items={[false, true]}
+    selected={@is_past}
+    on.select={@is_past = value}
+  >
+    view label(past) {
+      if past { "Past" } else { "Current" }
+    }
+  </tabs.Tabs>
+  <tabs.Panel id="when" class="stack">children()</tabs.Panel>
 }

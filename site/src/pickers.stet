@@ -1,9 +1,10 @@
-// The fields for a type of equipment and for dates, which bookings and requests share.
+// The fields that the forms for bookings, requests and offers share.
 import editing { Draft }
 import text_search
 import widgets/combobox { Option }
 import ../../share/dates { Dates }
 import ../../src/equipment { EquipmentType }
+import ../../src/rows { Note }
 import ./layout { Field }
 
 // `saved_id` is the type that the form began with, which may have been retired since.
@@ -31,4 +32,8 @@ pub view DateFields(edit dates: Draft<Dates>) {
     <Field label="First day" type="date" value={edit @dates.first} required/>
     <Field label="Last day" type="date" value={edit @dates.last} required/>
   </div>
+}
+
+pub view NoteField(label: Str, edit note: Draft<Note>, ...textarea) {
+  <div><label>{label} <textarea value={edit @note} rows="2" ...></textarea></label></div>
 }

@@ -26,3 +26,9 @@ pub fn days_text(first: Int, last: Int, today: Int) -> Text {
 pub fn dates_text(dates: Dates, today: Int) -> Text {
   days_text(dates.first_day(), dates.last_day(), today)
 }
+
+pub fn short_day_text(day: Int) -> Text { locale.date(date_of(day), :month_and_day) }
+
+pub fn transport_text(dates: Dates) -> Text {
+  "Travels on {short_day_text(dates.out_day())} and {short_day_text(dates.back_day())}"
+}

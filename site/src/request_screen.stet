@@ -1,0 +1,79 @@
+// One of a firm's own requests.
+import calls
+import editing { Draft }
+import widgets/dialog
+import ../../src/account
+import ../../src/requests { Amendment, OwnRequest }
+import ./layout { Field, Heading }
+import ./pickers { NoteField }
+import ./request_parts { StatusBadge }
+import ./shell { Shell }
+import ./wording { dates_text, transport_text }
+
+view RequestScreen(id: Text) at "/requests/{id}" in Shell {
+  live me = await Server.account.me()
+  live request = await Server.requests.one(id)
+
+  <Heading
+    title="{@request.quantity} × {@request.equipment}"
+    about="{dates_text(@request.dates, @me.today)}. {transport_text(@request.dates)}."
+  >
+    <StatusBadge request={@request}/>
+    if @request.may_change { <Buttons request={@request}/> }
+  </Heading>
+  if not @request.note.is_blank() { <p class="note">{@request.note}</p> }
+  <dl class="stats">
+    <div><dt>"Asked for"</dt><dd>{@request.quantity}</dd></div>
+    <div><dt>"Agreed"</dt><dd>{@request.filled}</dd></div>
+    <div><dt>"Still to find"</dt><dd>{@request.quantity - @request.filled}</dd></div>
+  </dl>
+}
+
+view Buttons(request: OwnRequest) {
+  live decision = calls.deciding_on(request)
+  var is_amending = false
+
+  action close() {
+    skip if running
+
+    detail = "Partners won't be able to offer any more. The loans that you've agreed stand."
+    if await dialog.confirm(
+      "Close this request?",
+      detail,
+      accept: "Close it",
+      is_destructive: true,
+    ) {
+      await Server.requests.close(@decision.seen)
+    }
+  }
+
+  <button on.click={@is_amending = true}>"Change"</button>
+  <button on.click={close()}>"Close request"</button>
+  if @is_amending {
+    <AmendDialog request={request} on.close={@is_amending = false}/>
+  }
+}
+
+view AmendDialog(request: OwnRequest, on.close) {
+  var draft = Draft.of(Amendment { quantity: request.quantity, note: request.note })
+
+  <dialog.Dialog aria-label="Change the request" on.close={on.close()}>
+    <form
+      edits={edit @draft}
+      key={request.id}
+      on.submit={
+        await Server.requests.amend(request.id, form)
+        on.close()
+      }
+    >
+      <h2>"Change the request"</h2>
+      <p class="muted">"For other dates or another type, close it and post a new one."</p>
+      <Field label="How many" inputmode="numeric" value={edit @draft.quantity} required autofocus/>
+      <NoteField label="Note for partners" note={edit @draft.note}/>
+      <footer>
+        <button class="primary">"Save"</button>
+        <button type="button" on.click={on.close()}>"Cancel"</button>
+      </footer>
+    </form>
+  </dialog.Dialog>
+}

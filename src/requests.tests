@@ -1,0 +1,94 @@
+import calls { ExportCall }
+import test_tabs { css }
+import server/scenarios { TestClient, wait }
+import ./account { signed_in }
+import ./equipment { add_type }
+import ./firms { applicant, founder }
+import ./main { play }
+import ./shelf { days }
+import ./admissions
+
+with scenarios
+
+fn posting(equipment_id: Str, quantity: Quantity, dates: Dates) -> ExportCall<Text> {
+  Server.requests.post(NewRequest { equipment_id, quantity, dates, note: "" })
+}
+
+// Posts a request, and returns its id.
+pub fn ask(member: TestClient, equipment_id: Str, quantity: Quantity, dates: Dates) -> Text {
+  member.send(posting(equipment_id, quantity, dates))
+}
+
+pub fn close_request(member: TestClient, id: Str) {
+  member.send(Server.requests.close(Seen.of(member.send(Server.requests.one(id)))))
+}
+
+pub fn amending(id: Str, was: Quantity, now: Quantity) -> ExportCall<Amendment> {
+  Server.requests.amend(
+    id,
+    Edit.of(Amendment { quantity: was, note: "" }, Amendment { quantity: now, note: "" }),
+  )
+}
+
+test "a firm posts a need, changes it and closes it" with test_tabs {
+  play(() => {
+    (_, tab) = (add_type("Spot"), founder("ann", "Arc").open_tab("/requests"))
+    tab.click("Post a need")
+    tab.type("Equipment", "Spot")
+    tab.type("How many", "16")
+    tab.type("First day", "2027-03-10")
+    tab.type("Last day", "2027-03-14")
+    tab.click("Post the request")
+    expect tab.texts(css("hgroup > *"))
+      == ["16 × Spot", "Wed, Mar 10 – Sun, Mar 14. Travels on Mar 9 and Mar 15."]
+
+    tab.click("Change")
+    tab.type("How many", "18")
+    tab.click("Save")
+    expect tab.texts(css(".stats dd")) == ["18", "0", "18"]
+    tab.click("Close request")
+    tab.click("Close it")
+    expect tab.is_visible("Closed") and not tab.is_visible("Change")
+
+    tab.click("Requests")
+    expect tab.is_visible("There are no requests here.")
+    tab.click("Past")
+    expect tab.texts(css("tbody td")) == ["Spot", "Wed, Mar 10 – Sun, Mar 14", "0 of 18", "Closed"]
+  })
+}
+
+test "a request can start tomorrow but not today, and runs out after its transport day" {
+  play(() => {
+    (spot, ann) = (add_type("Spot"), founder("ann", "Arc"))
+    expect ann.send(posting(spot, 4, days(1, 3))) fails e and e.message.contains("start tomorrow")
+    id = ask(ann, spot, 4, days(2, 3))
+    wait(14h)
+    expect ann.send(Server.requests.one(id)).status == :open
+    wait(1h)
+    expect ann.send(Server.requests.one(id)).status == :expired
+    expect ann.send(amending(id, 4, 5)) fails e and e.message.starts_with("That request is over.")
+  })
+}
+
+test "a partner can't open, change or close a request as its own" {
+  play(() => {
+    (spot, ann, bo) = (add_type("Spot"), founder("ann", "Arc"), founder("bo", "Beam"))
+    id = ask(ann, spot, 4, days(10, 12))
+    closing = Server.requests.close(Seen.of(ann.send(Server.requests.one(id))))
+    expect bo.send(Server.requests.one(id)) fails e and e.kind is :not_found
+    expect bo.send(amending(id, 4, 5)) fails e and e.kind is :not_found
+    expect bo.send(closing) fails e and e.kind is :not_found
+  })
+}
+
+test "a suspended firm can't ask, and nobody can ask for a retired type" {
+  play(() => {
+    (spot, ann, admin) = (add_type("Spot"), founder("ann", "Arc"), signed_in("admin"))
+    admin.send(Server.admissions.suspend(applicant("Arc")))
+    expect ann.send(posting(spot, 4, days(10, 12))) fails e and e.message.contains("suspended")
+
+    admin.send(Server.admissions.admit(applicant("Arc")))
+    admin.send(Server.equipment.set_retired(spot, true))
+    expect ann.send(posting(spot, 4, days(10, 12))) fails e and e.message.contains("retired")
+  })
+}
