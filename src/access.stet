@@ -6,6 +6,7 @@ import server/private_rows { Reader }
 import ./inventory
 import ./roles { Role }
 import ./rows { Booking, Count, Request, Seat }
+import ./shelf { Shelf }
 import ./state { State }
 
 pub fn is_coordinator(user: User) -> Bool { user.role >= Role.coordinator.rank() }
@@ -56,6 +57,14 @@ pub fn Viewer.owned(self, db: State, equipment_id: Str) -> Count {
   inventory.owned(db, @reader, equipment_id)
 }
 
+pub fn Viewer.shelf(self, db: State, equipment_id: Str, from_day: Int) -> Shelf {
+  inventory.shelf(db, @reader, equipment_id, from_day)
+}
+
+pub fn Viewer.spare_for(self, db: State, request: Request) -> Int {
+  inventory.spare(db, @reader, request.equipment_id, request.dates)
+}
+
 // With their ids.
 pub fn Viewer.bookings(self, db: State) -> List<(Text, Booking)> {
   stored = db.bookings.all().under(@firm_id).to_list()
@@ -80,4 +89,20 @@ pub fn own_request(db: State, viewer: Viewer, id: Str) -> Request {
 
   if db.requests.get(id) is some(request) and request.asker_id == viewer.firm_id { return request }
   fail calls.not_found("Your firm has no such request.")
+}
+
+fn can_help(db: State, viewer: Viewer, request: Request, today: Int) -> Bool {
+  request.asker_id != viewer.firm_id
+    and request.status(today) == :open
+    and db.is_admitted(request.asker_id)
+    and db.is_admitted(viewer.firm_id)
+    and viewer.spare_for(db, request) > 0
+}
+
+// The partners' requests that the viewer may see, with their ids, soonest first.
+pub fn partner_requests(db: State, viewer: Viewer, today: Int) -> List<(Text, Request)> {
+  claim every (_, request) in result { viewer.spare_for(db, request) > 0 }
+
+  current = db.requests.all_by(it => it.out_day).from(today).to_list()
+  current.filter(((_, request)) => can_help(db, viewer, request, today))
 }

@@ -8,8 +8,8 @@ import ./equipment { TypeDetails, add_type }
 import ./firms { applicant, details_of }
 import ./main { play }
 import ./people { invited }
-import ./requests { ask }
-import ./rows { Name }
+import ./requests { NewRequest }
+import ./rows { Name, Note }
 import ./shelf { days }
 import ./stock { set_stock }
 import ./admissions
@@ -22,7 +22,7 @@ test "each route keeps users apart" with scenarios {
     :shared("/_calls/account/join"),
     :shared("/_calls/reset/*"),
     :shared("/_calls/equipment/list"),
-    :shared_reply("/_calls/firms/directory /_calls/firms/partners"),
+    :shared_reply("/_calls/firms/directory /_calls/firms/partners /_calls/lending/list"),
     :shared_input("/_calls/colleagues/ask_to_join", "firm_id"),
     // Someone who has left a firm is a newcomer again.
     :outlives_removal("/_calls/colleagues/ask_to_join /_calls/firms/directory"),
@@ -88,7 +88,14 @@ fn set_up_users(name: Str) -> Customer {
   _ = admin.send(Server.equipment.update(spot, calls.Edit.of(spot_details, spot_details)))
   set_stock(user, spot, 12)
   _ = user.send(Server.bookings.add(job(spot, 5, days(10, 12), Name("{name} gala"))))
-  _ = ask(user, spot, 6, days(20, 22))
+  need = NewRequest {
+    equipment_id: spot,
+    quantity: 6,
+    dates: days(20, 22),
+    note: Note("For {name}"),
+  }
+
+  _ = user.send(Server.requests.post(need))
   Customer {
     people: [user, helper],
     staff: [copy admin, copy clerk],  // They may see every user's data.

@@ -43,7 +43,7 @@ fn checked(db: State, details: BookingDetails, earlier: Booking?, today: Int) ->
     equipment_id = line.equipment_id else fail calls.invalid("Choose a type for each line.")
     name = equipment.find(db, equipment_id).name
     if not listed.add(equipment_id) { fail calls.invalid("{name} is on two lines.") }
-    if (earlier?.quantity_of(equipment_id) else 0) == 0 { equipment.check_in_use(db, equipment_id) }
+    if earlier?.quantity_of(equipment_id) is none { equipment.check_in_use(db, equipment_id) }
     lines.push(BookingLine { id: line.id, equipment_id, quantity: line.quantity })
   }
 

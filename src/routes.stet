@@ -8,6 +8,7 @@ import ./bookings
 import ./colleagues
 import ./equipment
 import ./firms
+import ./lending
 import ./people
 import ./requests
 import ./reset
@@ -29,6 +30,7 @@ pub fn add(edit router: backend.Router) {
   colleagues.add_routes(edit router)
   equipment.add_routes(edit router)
   firms.add_routes(edit router)
+  lending.add_routes(edit router)
   people.add_routes(edit router)
   requests.add_routes(edit router)
   reset.add_routes(edit router)

@@ -1,5 +1,6 @@
 // The rows that the server saves. A form shows the message that follows each `where`.
 import unicode
+import server/private_rows { Private }
 import server/store
 import ../share/category { Category }
 import ../share/dates { Dates }
@@ -68,8 +69,20 @@ pub data BookingLine { id: Int, equipment_id: Text, quantity: Quantity }
 
 pub data Booking { title: Name, dates: Dates, lines: List<BookingLine> }
 
-pub fn Booking.quantity_of(self, equipment_id: Str) -> Int {
-  @lines.sum(line => if line.equipment_id == equipment_id { line.quantity } else { 0 })
+pub fn Booking.quantity_of(self, equipment_id: Str) -> Quantity? {
+  @lines.first_where(line => line.equipment_id == equipment_id)?.quantity
+}
+
+pub data BookingIndexes { by_type: store.Index<(Text, Text, Int)> }
+
+pub BookingIndexes is store.Indexes<(Text, Text), Private<Booking>> {
+  // The key ends with the last day, so that a walk can skip the bookings that are over.
+  fn add_keys(edit self, _key: (Text, Text), row: Private<Booking>) {
+    booking = row.read_for_index(@by_type)
+    for line in booking.lines {
+      @by_type.add((row.owner, line.equipment_id, booking.dates.last_day()))
+    }
+  }
 }
 
 // ## Requests
@@ -97,11 +110,11 @@ pub fn Request.status(self, today: Int) -> RequestStatus {
   if @is_live(today) { :open } else if @is_closed { :closed } else { :expired }
 }
 
-pub data RequestIndexes { asker: store.Index<Text>, live_until: store.Index<Int> }
+pub data RequestIndexes { asker: store.Index<Text>, out_day: store.Index<Int> }
 
 pub RequestIndexes is store.Indexes<Text, Request> {
   fn add_keys(edit self, _id: Text, request: Request) {
     @asker.add(request.asker_id)
-    if not request.is_closed { @live_until.add(request.dates.out_day()) }
+    @out_day.add(request.dates.out_day())
   }
 }

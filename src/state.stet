@@ -6,8 +6,8 @@ import server/saved_state
 import server/store
 import ./roles { Role }
 import ./rows {
-  Booking, Equipment, EquipmentIndexes, Firm, FirmIndexes, Request, RequestIndexes, Seat,
-  SeatIndexes, Stock, UserName,
+  Booking, BookingIndexes, Equipment, EquipmentIndexes, Firm, FirmIndexes, Request, RequestIndexes,
+  Seat, SeatIndexes, Stock, UserName,
 }
 import ./rules
 
@@ -20,7 +20,8 @@ pub type State {
 
   // A private row's owner is its firm, whose id also begins its key.
   pub stock: store.Table<(Text, Text), Private<Stock>> = store.Table(),
-  pub bookings: store.Table<(Text, Text), Private<Booking>> = store.Table(),
+  pub bookings: store.Table<(Text, Text), Private<Booking>, store.InMemory, BookingIndexes> =
+    store.Table(),
 
   pub requests: store.Table<Text, Request, store.InMemory, RequestIndexes> = store.Table(),
 }

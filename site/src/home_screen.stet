@@ -1,6 +1,6 @@
 // The first screen, which depends on whether the person's firm is on the board yet.
 import ../../src/account
-import ./layout { Heading }
+import ./board { Board }
 import ./newcomer { ChooseFirm, WaitingForAdmission, WaitingForColleague }
 import ./shell { Shell }
 
@@ -11,6 +11,6 @@ view HomeScreen() at "/" in Shell {
     :no_firm => <ChooseFirm me={@me}/>
     :asking(firm) => <WaitingForColleague firm={firm}/>
     :registered(firm) => <WaitingForAdmission firm={firm}/>
-    :working(firm) => <Heading title="Board" about={firm}/>
+    :working(firm) => <Board firm={firm} me={@me}/>
   }
 }
