@@ -49,3 +49,5 @@ Lending:
 - A request can start tomorrow at the earliest, and takes offers until its first transport day ends.
 - A request's quantity and note can be changed, but not its type or dates. Closing it is final.
 - A suspended firm can't ask, offer or accept. It keeps its records, and its agreed loans stand.
+- A firm has one offer on a request at a time, for no more than is still needed. An offer holds
+  nothing back, so the same lights can be offered to two askers, and the first to accept gets them.

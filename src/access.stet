@@ -5,7 +5,7 @@ import server/backend { User }
 import server/private_rows { Reader }
 import ./inventory
 import ./roles { Role }
-import ./rows { Booking, Count, Request, Seat }
+import ./rows { Booking, Count, Offer, Request, Seat }
 import ./shelf { Shelf }
 import ./state { State }
 
@@ -13,12 +13,10 @@ pub fn is_coordinator(user: User) -> Bool { user.role >= Role.coordinator.rank()
 
 // Someone who works at a firm that has been admitted. Only this module can make one, so an export
 // can't skip the check, or ask as another firm.
-pub check Viewer { pub readonly firm_id: Text, reader: Reader }
+pub check Viewer { pub readonly firm_id: Text, reader: Reader } where reader.owner == firm_id
 
 pub fn find_viewer(db: State, user: User) -> Viewer? {
-  claim if result is some(found) {
-    db.works_at(user.id, found.firm_id) and found.reader.owner == found.firm_id
-  }
+  claim if result is some(found) { db.works_at(user.id, found.firm_id) }
 
   seat = try db.seats.get(user.id)
   firm = try db.firms.get(seat.firm_id)
@@ -77,7 +75,7 @@ pub fn Viewer.booking(self, db: State, id: Str) -> Booking {
   inventory.opened(stored, @reader)
 }
 
-// ## Requests
+// ## Requests and offers
 
 // With their ids.
 pub fn own_requests(db: State, viewer: Viewer) -> List<(Text, Request)> {
@@ -101,8 +99,37 @@ fn can_help(db: State, viewer: Viewer, request: Request, today: Int) -> Bool {
 
 // The partners' requests that the viewer may see, with their ids, soonest first.
 pub fn partner_requests(db: State, viewer: Viewer, today: Int) -> List<(Text, Request)> {
-  claim every (_, request) in result { viewer.spare_for(db, request) > 0 }
+  claim every (id, request) in result {
+    viewer.spare_for(db, request) > 0 or db.offers.has((id, viewer.firm_id))
+  }
 
   current = db.requests.all_by(it => it.out_day).from(today).to_list()
-  current.filter(((_, request)) => can_help(db, viewer, request, today))
+  current.filter(((id, request)) => {
+    can_help(db, viewer, request, today) or db.offers.has((id, viewer.firm_id))
+  })
+}
+
+// Every refusal has the same words, so that a firm learns nothing of a request that it can't see.
+pub fn request_to_help(db: State, viewer: Viewer, id: Str, today: Int) -> Request {
+  if db.requests.get(id) is some(request) and can_help(db, viewer, request, today) {
+    return request
+  }
+
+  fail calls.not_found("That request is no longer open, or you can't spare any on its dates.")
+}
+
+// The most that the viewer could offer now.
+pub fn most_to_offer(db: State, viewer: Viewer, request: Request, today: Int) -> Int {
+  if not can_help(db, viewer, request, today) { return 0 }
+  min(viewer.spare_for(db, request), request.still_needed())
+}
+
+pub fn find_own_offer(db: State, viewer: Viewer, request_id: Str) -> Offer? {
+  db.offers.get((request_id, viewer.firm_id))
+}
+
+pub fn own_offer(db: State, viewer: Viewer, request_id: Str) -> Offer {
+  find_own_offer(db, viewer, request_id) else fail calls.not_found(
+    "That offer has already been accepted or withdrawn. Check your loans."
+  )
 }

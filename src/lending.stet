@@ -1,14 +1,23 @@
-// The partners' requests that a firm can help with.
+// The partners' requests that a firm can help with, and its offers on them.
+import calls { Edit, Seen }
 import server/backend { Now, ServerZone, User }
 import ../share/dates { Dates }
 import ./access { Viewer }
 import ./calendar
 import ./equipment
 import ./firms
-import ./rows { FirmDetails, Request }
+import ./rows { FirmDetails, Note, Offer, Quantity, Request }
 import ./state { State }
 
-// `spare` and `free_by_day` are the viewer's own figures. The days include both transport days.
+pub data Terms { quantity: Quantity, note: Note }
+
+// An offer is `too_many` if its firm has less to spare than when it was made.
+pub type OfferState = waiting | declined | too_many | filled | closed | on_hold
+
+pub data OwnOffer { terms: Terms, state: OfferState }
+
+// The fields from `spare` on are the viewer's own. `free_by_day` includes both transport days, and
+// `most` is the most that they could offer now.
 pub data PartnerRequest {
   key id: Text,
   asker: FirmDetails,
@@ -18,9 +27,27 @@ pub data PartnerRequest {
   still_needed: Int,
   spare: Int,
   free_by_day: List<Int>,
+  most: Int,
+  offer: OwnOffer?,
 }
 
-fn PartnerRequest.new(db: State, viewer: Viewer, id: Str, request: Request) -> PartnerRequest {
+fn Terms.new(offer: Offer) -> Terms { Terms { quantity: offer.quantity, note: offer.note } }
+
+fn offer_state(db: State, viewer: Viewer, request: Request, offer: Offer) -> OfferState {
+  if offer.is_declined { return :declined }
+  if request.is_closed { return :closed }
+  if request.still_needed() == 0 { return :filled }
+  if not db.is_admitted(viewer.firm_id) or not db.is_admitted(request.asker_id) { return :on_hold }
+  if offer.quantity > viewer.spare_for(db, request) { :too_many } else { :waiting }
+}
+
+fn PartnerRequest.new(
+  db: State,
+  viewer: Viewer,
+  id: Str,
+  request: Request,
+  today: Int,
+) -> PartnerRequest {
   (out_day, back_day) = (request.dates.out_day(), request.dates.back_day())
   shelf = viewer.shelf(db, request.equipment_id, out_day)
   PartnerRequest {
@@ -32,12 +59,77 @@ fn PartnerRequest.new(db: State, viewer: Viewer, id: Str, request: Request) -> P
     still_needed: request.still_needed(),
     spare: shelf.spare(request.dates),
     free_by_day: List.filled_by(back_day - out_day + 1, i => max(0, shelf.free_on(out_day + i))),
+    most: access.most_to_offer(db, viewer, request, today),
+    offer: access.find_own_offer(db, viewer, id).map(offer => OwnOffer {
+      terms: Terms(offer),
+      state: offer_state(db, viewer, request, offer),
+    }),
   }
 }
 
 // The soonest come first.
 export query list(user: User, db: State, now: Now, zone: ServerZone) -> List<PartnerRequest> {
+  (viewer, today) = (access.viewer(db, user), calendar.today(now, zone))
+  visible = access.partner_requests(db, viewer, today)
+  visible.map(((id, request)) => PartnerRequest(db, viewer, id, request, today))
+}
+
+fn save_offer(
+  edit db: State,
+  viewer: Viewer,
+  request_id: Str,
+  terms: Terms,
+  now: Moment,
+  today: Int,
+) {
+  request = access.request_to_help(db, viewer, request_id, today)
+  spare = viewer.spare_for(db, request)
+  if terms.quantity > spare {
+    fail calls.invalid("You can only spare {spare} on these dates.", field: "quantity")
+  }
+
+  if terms.quantity > request.still_needed() {
+    fail calls.invalid("They only need {request.still_needed()} more.", field: "quantity")
+  }
+
+  offer = Offer { quantity: terms.quantity, note: terms.note, made_at: now }
+  db.offers.put((request_id, viewer.firm_id), offer)
+}
+
+export mutation offer(
+  user: User,
+  edit db: State,
+  now: Now,
+  zone: ServerZone,
+  request_id: Text,
+  terms: Terms,
+) {
+  viewer = access.trader(db, user)
+  if access.find_own_offer(db, viewer, request_id) is some(earlier) {
+    fail calls.invalid("Your firm has already offered {earlier.quantity}. Change that instead.")
+  }
+
+  save_offer(edit db, viewer, request_id, terms, now, calendar.today(now, zone))
+}
+
+// This needs the offer to be there still, or a change that crossed with its acceptance would make a
+// second one.
+export mutation revise(
+  user: User,
+  edit db: State,
+  now: Now,
+  zone: ServerZone,
+  request_id: Text,
+  change: Edit<Terms>,
+) -> Terms {
+  viewer = access.trader(db, user)
+  terms = change.over(Terms(access.own_offer(db, viewer, request_id)))
+  save_offer(edit db, viewer, request_id, terms, now, calendar.today(now, zone))
+  terms
+}
+
+export mutation withdraw(user: User, edit db: State, request_id: Text, seen: Seen<Terms>) {
   viewer = access.viewer(db, user)
-  visible = access.partner_requests(db, viewer, calendar.today(now, zone))
-  visible.map(((id, request)) => PartnerRequest(db, viewer, id, request))
+  seen.check_unchanged(Terms(access.own_offer(db, viewer, request_id)))
+  db.offers.remove((request_id, viewer.firm_id))
 }

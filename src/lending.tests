@@ -1,3 +1,4 @@
+import calls { ExportCall }
 import test_tabs { css }
 import server/scenarios { TestClient, becomes_true, wait }
 import ./account { signed_in }
@@ -98,5 +99,93 @@ test "a request leaves the board when it's closed or too late, or either firm is
     }
 
     expect spares(bo).is_empty()
+  })
+}
+
+// ## Offers
+
+pub fn offering(request_id: Str, quantity: Quantity) -> ExportCall<()> {
+  Server.lending.offer(request_id, Terms { quantity, note: "" })
+}
+
+pub fn revising(request_id: Str, was: Quantity, now: Quantity) -> ExportCall<Terms> {
+  change = Edit.of(Terms { quantity: was, note: "" }, Terms { quantity: now, note: "" })
+  Server.lending.revise(request_id, change)
+}
+
+pub fn offer_states(member: TestClient) -> List<OfferState> {
+  member.send(Server.lending.list()).filter_map(it => it.offer?.state)
+}
+
+test "a partner makes an offer, changes it and withdraws it" with test_tabs {
+  play(() => {
+    Cast { spot, ann, bo, cy } = three_firms()
+    _ = ask(ann, spot, 16, days(10, 12))
+    expect cy.open_tab("/").value("How many") == "8"
+
+    tab = bo.open_tab("/")
+    expect tab.value("How many") == "16"
+    tab.type("Terms", "$20 each")
+    tab.click("Offer")
+    expect tab.texts(css(".offer .two-lines > *"))
+      == ["You offered 16", "$20 each", "Waiting for Arc"]
+
+    tab.click("Change")
+    tab.type("How many", "12")
+    tab.click("Send")
+    expect tab.is_visible("You offered 12")
+    tab.click("Withdraw")
+    expect tab.is_visible("Offer") and offer_states(bo).is_empty()
+  })
+}
+
+test "nobody offers more than they can spare or than is needed, or offers twice" {
+  play(() => {
+    Cast { spot, ann, bo, cy } = three_firms()
+    id = ask(ann, spot, 16, days(10, 12))
+    expect cy.send(offering(id, 9)) fails e and e.message == "You can only spare 8 on these dates."
+    expect bo.send(offering(id, 17)) fails e and e.message == "They only need 16 more."
+    cy.send(offering(id, 8))
+    expect cy.send(offering(id, 1)) fails e and e.message.contains("already offered 8")
+    expect cy.send(revising(id, 8, 9)) fails e and e.message.starts_with("You can only spare 8")
+  })
+}
+
+test "an offer on a request that isn't shown is refused, as if there were no such request" {
+  play(() => {
+    Cast { spot, ann, bo, cy } = three_firms()
+    set_stock(ann, spot, 5)
+    book(cy, spot, 8, days(9, 9))
+    (id, closed, late) = (
+      ask(ann, spot, 16, days(10, 12)),
+      ask(ann, spot, 1, days(20, 21)),
+      ask(ann, spot, 1, days(2, 2)),
+    )
+    close_request(ann, closed)
+    wait(15h)
+    unknown = bo.post_call(offering("unknown", 1))
+    expect unknown.status() == 404
+    expect ann.post_call(offering(id, 1)).body == unknown.body
+    expect cy.post_call(offering(id, 1)).body == unknown.body
+    expect bo.post_call(offering(closed, 1)).body == unknown.body
+    expect bo.post_call(offering(late, 1)).body == unknown.body
+  })
+}
+
+test "a firm that has made an offer is told what has become of it" with test_tabs {
+  play(() => {
+    Cast { spot, ann, cy, .. } = three_firms()
+    id = ask(ann, spot, 16, days(10, 12))
+    cy.send(offering(id, 8))
+    book(cy, spot, 8, days(13, 13))
+    tab = cy.open_tab("/")
+    expect tab.is_visible("You can no longer spare that many") and not tab.is_visible("Change")
+
+    signed_in("admin").send(Server.admissions.suspend(applicant("Arc")))
+    expect offer_states(cy) == [:on_hold]
+    close_request(ann, id)
+    expect becomes_true(15s, () => tab.is_visible("The request is closed"))
+    tab.click("Dismiss")
+    expect spares(cy).is_empty()
   })
 }

@@ -85,7 +85,7 @@ pub BookingIndexes is store.Indexes<(Text, Text), Private<Booking>> {
   }
 }
 
-// ## Requests
+// ## Requests, offers and loans
 
 // `filled` is how many have been agreed, in loans that haven't been canceled.
 pub data Request {
@@ -118,3 +118,6 @@ pub RequestIndexes is store.Indexes<Text, Request> {
     @out_day.add(request.dates.out_day())
   }
 }
+
+// An offer holds nothing back, so the lender's stock is tested again when it's accepted.
+pub data Offer { quantity: Quantity, note: Note, made_at: Moment, is_declined: Bool = false }

@@ -6,8 +6,8 @@ import server/saved_state
 import server/store
 import ./roles { Role }
 import ./rows {
-  Booking, BookingIndexes, Equipment, EquipmentIndexes, Firm, FirmIndexes, Request, RequestIndexes,
-  Seat, SeatIndexes, Stock, UserName,
+  Booking, BookingIndexes, Equipment, EquipmentIndexes, Firm, FirmIndexes, Offer, Request,
+  RequestIndexes, Seat, SeatIndexes, Stock, UserName,
 }
 import ./rules
 
@@ -24,6 +24,7 @@ pub type State {
     store.Table(),
 
   pub requests: store.Table<Text, Request, store.InMemory, RequestIndexes> = store.Table(),
+  pub offers: store.Table<(Text, Text), Offer> = store.Table(),  // by request and lender
 }
 
 pub State is store.Tables
@@ -48,7 +49,8 @@ pub State is saved_state.Stored {
   // This runs after every change, whichever mutation, job or sign-up made it. If a rule is broken,
   // nothing is saved. `stet prove` shows that no mutation breaks one that has a `proved require`.
   fn rules(before: State, after: State, edit tx: saved_state.Tx) {
-    State { names, equipment, firms: _, seats: _, stock: _, bookings: _, requests: _ } = after
+    State { names, equipment, firms: _, seats: _, stock: _, bookings: _, requests: _, offers: _ } =
+      after
     is_coordinator = tx.role >= Role.coordinator.rank()
 
     only_own_name = names.all_changes(before.names, (member_id, _, _) => member_id == tx.user_id)
@@ -96,6 +98,18 @@ pub State is saved_state.Stored {
       rules.only_own_requests(before, after, tx.user_id),
     )
     proved require kept_requests
+
+    kept_offers = tx.keeps_rule(
+      "only the lender words an offer, and only the asker declines it",
+      rules.only_own_offers(before, after, tx.user_id),
+    )
+    proved require kept_offers
+
+    kept_within_spare = tx.keeps_rule(
+      "nobody offers more than they can spare",
+      rules.offers_are_spare(before, after, firm_id => private_rows.read_as(firm_id)),
+    )
+    proved require kept_within_spare
   }
 }
 

@@ -1,6 +1,6 @@
 // These tests break each rule on purpose. The mutations never do, so nothing else would notice if a
 // rule were weakened or removed.
-import ./rows { FirmDetails, Name, Standing }
+import ./rows { FirmDetails, Name, Quantity, Standing }
 import ./shelf { days }
 
 const coordinator = Role.coordinator.rank()
@@ -21,7 +21,12 @@ const need = Request {
   note: "",
 }
 
-// Ann works at Arc, which needs ten spots, Bo at Beam and Cy at Cue. Di has only asked to join Arc.
+fn offer_of(quantity: Quantity, is_declined: Bool = false) -> Offer {
+  Offer { quantity, note: "", made_at: Moment.epoch(), is_declined }
+}
+
+// Ann works at Arc, which needs ten spots, Bo at Beam and Cy at Cue. Those have eight each, and
+// Beam has offered six. Di has only asked to join Arc.
 fn sample_state() -> State {
   var sample = State {}
   for (user_id, firm_id) in [("ann", "arc"), ("bo", "beam"), ("cy", "cue")] {
@@ -31,6 +36,9 @@ fn sample_state() -> State {
 
   sample.seats.insert("di", seat("arc", is_confirmed: false))
   sample.requests.insert("need", need)
+  sample.stock.insert(("beam", "spot"), Private("beam", Stock { owned: 8 }))
+  sample.stock.insert(("cue", "spot"), Private("cue", Stock { owned: 8 }))
+  sample.offers.insert(("need", "beam"), offer_of(6))
   sample.equipment.insert("spot", Equipment { name: "Spot", category: :moving })
   sample
 }
@@ -128,4 +136,26 @@ test "only the asker changes a request, and never its type or dates" {
   moved = each(Request { ..need, dates: days(10, 13) }, Request { ..need, equipment_id: "wash" })
   expect refuses("the asker", "ann", db => db.requests.put("need", moved))
   expect refuses("the asker", "ann", db => db.requests.remove("need"))
+}
+
+test "only the lender words an offer, and only the asker declines it" {
+  expect allows("bo", db => db.offers.put(("need", "beam"), offer_of(7)))
+  expect refuses(
+    "words an offer",
+    each("ann", "cy"),
+    db => db.offers.put(("need", "beam"), offer_of(7)),
+  )
+  expect refuses("words an offer", "ann", db => db.offers.put(("need", "arc"), offer_of(1)))
+  expect allows("ann", db => db.offers.put(("need", "beam"), offer_of(6, is_declined: true)))
+  expect refuses(
+    "words an offer",
+    "cy",
+    db => db.offers.put(("need", "beam"), offer_of(6, is_declined: true)),
+  )
+  expect refuses("words an offer", "cy", db => db.offers.remove(("need", "beam")))
+}
+
+test "nobody offers more than they can spare" {
+  expect allows("cy", db => db.offers.put(("need", "cue"), offer_of(8)))
+  expect refuses("can spare", "cy", db => db.offers.put(("need", "cue"), offer_of(9)))
 }

@@ -3,13 +3,17 @@
 import ../../share/dates { date_of }
 import ../../src/lending { PartnerRequest }
 import ./firm_screen { FirmCard }
+import ./offer_form { Answer }
 import ./wording { dates_text, short_day_text }
 
 pub view PartnerRequestCard(request: PartnerRequest, today: Int) {
   <article class="card need" aria-label="{request.equipment} for {request.asker.name}">
     <div class="stack what">
       <hgroup>
-        <h3>"{request.still_needed} × {request.equipment}"</h3>
+        <h3>
+          if request.still_needed > 0 { "{request.still_needed} × " }
+          {request.equipment}
+        </h3>
         <p>{dates_text(request.dates, today)}</p>
       </hgroup>
       <FirmCard firm={request.asker}/>
@@ -18,6 +22,7 @@ pub view PartnerRequestCard(request: PartnerRequest, today: Int) {
     <div class="stack answer">
       <p class="spare">"You can spare " <strong>{request.spare}</strong></p>
       <DayStrip request={request}/>
+      <Answer request={request}/>
     </div>
   </article>
 }

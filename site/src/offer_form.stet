@@ -1,0 +1,86 @@
+// A firm's answer to a partner's request: the form for an offer, or what has become of it.
+import calls
+import editing { Draft }
+import widgets/toasts
+import ../../src/lending { OwnOffer, PartnerRequest, Terms }
+import ./layout { Field }
+
+pub view Answer(request: PartnerRequest) {
+  var is_editing = false
+
+  if request.offer is some(offer) {
+    if @is_editing and request.most > 0 {
+      <ReviseForm request={request} terms={offer.terms} on.close={@is_editing = false}/>
+    } else {
+      <OfferSummary request={request} offer={offer} on.edit={@is_editing = true}/>
+    }
+  } else {
+    <OfferForm request={request}/>
+  }
+}
+
+view OfferForm(request: PartnerRequest) {
+  <form
+    class="terms"
+    key={request.id}
+    on.submit={
+      await Server.lending.offer(request.id, form)
+      toasts.show("Your offer has gone to {request.asker.name}.", kind: :success)
+    }
+  >
+    <Field label="How many" name="quantity" inputmode="numeric" value="{request.most}" required/>
+    <Field label="Terms" name="note" placeholder="Rate, pickup (optional)"/>
+    <button class="primary">"Offer"</button>
+  </form>
+}
+
+view ReviseForm(request: PartnerRequest, terms: Terms, on.close) {
+  var draft = Draft.of(terms)
+
+  <form
+    class="terms"
+    edits={edit @draft}
+    key={request.id}
+    on.submit={
+      await Server.lending.revise(request.id, form)
+      on.close()
+    }
+  >
+    <Field label="How many" inputmode="numeric" value={edit @draft.quantity} required autofocus/>
+    <Field label="Terms" value={edit @draft.note} placeholder="Rate, pickup (optional)"/>
+    <button class="primary">"Send"</button>
+    <button type="button" class="ghost" on.click={on.close()}>"Cancel"</button>
+  </form>
+}
+
+view OfferSummary(request: PartnerRequest, offer: OwnOffer, on.edit) {
+  live decision = calls.deciding_on(offer.terms)
+
+  <div class="row offer">
+    <div class="two-lines">
+      <strong>"You offered {offer.terms.quantity}"</strong>
+      if not offer.terms.note.is_blank() { <small>{offer.terms.note}</small> }
+      match offer.state {
+        :waiting => <span class="status primary">"Waiting for {request.asker.name}"</span>
+        :declined => <span class="status">"Declined"</span>
+        :too_many => <span class="status danger">"You can no longer spare that many"</span>
+        :filled => <span class="status">"No longer needed"</span>
+        :closed => <span class="status">"The request is closed"</span>
+        :on_hold => <span class="status warning">"On hold while a firm is suspended"</span>
+      }
+    </div>
+    <div class="row actions end">
+      if request.most > 0 {
+        <button class="small" on.click={on.edit()}>
+          if offer.state == :declined { "Offer again" } else { "Change" }
+        </button>
+      }
+      <button
+        class="ghost small"
+        on.click={await Server.lending.withdraw(request.id, @decision.seen)}
+      >
+        if offer.state is :declined | :closed { "Dismiss" } else { "Withdraw" }
+      </button>
+    </div>
+  </div>
+}
