@@ -92,6 +92,8 @@ fn save_offer(
     fail calls.invalid("They only need {request.still_needed()} more.", field: "quantity")
   }
 
+  // The proof that nobody offers more than they can spare starts from this.
+  prove db.requests.get(request_id) is some(saved) and terms.quantity <= viewer.spare_for(db, saved)
   offer = Offer { quantity: terms.quantity, note: terms.note, made_at: now }
   db.offers.put((request_id, viewer.firm_id), offer)
 }

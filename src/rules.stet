@@ -1,7 +1,7 @@
 // The tests that `State.rules` makes of each change. `user_id` is whoever is making it.
 import server/private_rows { Reader }
 import ./inventory
-import ./rows { Request }
+import ./rows { Offer, Request }
 import ./state { State }
 
 // ## Firms and their people
@@ -76,21 +76,18 @@ fn is_worded_alike(a: Request, b: Request) -> Bool {
 // The asker may also remove an offer, which is what accepting it does.
 pub fn only_own_offers(before: State, after: State, user_id: Str) -> Bool {
   after.offers.all_changes(before.offers, ((request_id, lender_id), old_offer, new_offer) => {
-    request = before.requests.get(request_id) else return false
-    is_lender = before.works_at(user_id, lender_id) and lender_id != request.asker_id
-    is_asker = before.works_at(user_id, request.asker_id)
+    is_lender = before.works_at(user_id, lender_id)
+    is_asker = before.requests.get(request_id) is some(request)
+      and before.works_at(user_id, request.asker_id)
     offer = new_offer else return is_lender or is_asker
-    if not offer.is_declined { return is_lender }
+    if not offer.is_declined { return is_lender and not is_asker }
     is_asker and old_offer?.quantity == offer.quantity and old_offer?.note == offer.note
   })
 }
 
-pub fn offers_are_spare(before: State, after: State, reader_for: fn(Str) -> Reader) -> Bool {
-  after.offers.all_changes(before.offers, ((request_id, lender_id), _, new_offer) => {
-    offer = new_offer else return true
-    request = before.requests.get(request_id) else return false
-    offer.is_declined
-      or offer.quantity
-        <= inventory.spare(before, reader_for(lender_id), request.equipment_id, request.dates)
-  })
+pub fn is_spare(before: State, lender: Reader, request_id: Str, new_offer: Offer?) -> Bool {
+  offer = new_offer else return true
+  request = before.requests.get(request_id) else return false
+  offer.is_declined
+    or offer.quantity <= inventory.spare(before, lender, request.equipment_id, request.dates)
 }

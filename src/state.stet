@@ -107,7 +107,9 @@ pub State is saved_state.Stored {
 
     kept_within_spare = tx.keeps_rule(
       "nobody offers more than they can spare",
-      rules.offers_are_spare(before, after, firm_id => private_rows.read_as(firm_id)),
+      after.offers.all_changes(before.offers, ((request_id, lender_id), _, offer) => {
+        rules.is_spare(before, private_rows.read_as(lender_id), request_id, offer)
+      }),
     )
     proved require kept_within_spare
   }

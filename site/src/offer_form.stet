@@ -20,6 +20,7 @@ pub view Answer(request: PartnerRequest) {
 }
 
 view OfferForm(request: PartnerRequest) {
+  // allow(unchecked-edit): It only suggests a quantity, and the server won't replace an offer.
   <form
     class="terms"
     key={request.id}
