@@ -51,3 +51,7 @@ Lending:
 - A suspended firm can't ask, offer or accept. It keeps its records, and its agreed loans stand.
 - A firm has one offer on a request at a time, for no more than is still needed. An offer holds
   nothing back, so the same lights can be offered to two askers, and the first to accept gets them.
+- An asker may accept part of an offer, and the rest of it lapses.
+- An offer can only be accepted, even in part, while its lender can spare all of it. Otherwise an
+  asker could find out what a lender has by trying smaller numbers.
+- A lender whose offer is declined, or accepted, can offer again.

@@ -133,3 +133,33 @@ pub fn own_offer(db: State, viewer: Viewer, request_id: Str) -> Offer {
     "That offer has already been accepted or withdrawn. Check your loans."
   )
 }
+
+// The offers on one of the viewer's requests, with their lenders' ids.
+pub fn offers_received(db: State, viewer: Viewer, request_id: Str) -> List<(Text, Offer)> {
+  _ = own_request(db, viewer, request_id)
+  db.offers.all().under(request_id).map(row => (row.key().1, row.value()))
+}
+
+pub fn offer_received(db: State, viewer: Viewer, request_id: Str, lender_id: Str) -> Offer {
+  _ = own_request(db, viewer, request_id)
+  if db.offers.get((request_id, lender_id)) is some(offer) and not offer.is_declined {
+    return offer
+  }
+
+  fail calls.not_found("That offer has been withdrawn, or has already been answered.")
+}
+
+// Whether a lender can still spare all that it offered the viewer. This is the only place where a
+// call reads another firm's stock, and it takes no quantity that the asker could vary.
+pub fn offer_stands(db: State, viewer: Viewer, request_id: Str, lender_id: Str) -> Bool {
+  claim if result {
+    db.requests.get(request_id)?.asker_id == viewer.firm_id
+      and db.offers.has((request_id, lender_id))
+  }
+
+  request = db.requests.get(request_id) else return false
+  offer = db.offers.get((request_id, lender_id)) else return false
+  if request.asker_id != viewer.firm_id or not db.is_admitted(lender_id) { return false }
+  lender = private_rows.read_as(lender_id)
+  offer.quantity <= inventory.spare(db, lender, request.equipment_id, request.dates)
+}

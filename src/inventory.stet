@@ -23,11 +23,19 @@ fn booked(db: State, reader: Reader, equipment_id: Str, from_day: Int) -> List<H
   })
 }
 
+fn lent(db: State, firm_id: Str, equipment_id: Str, from_day: Int) -> List<Hold> {
+  of_type = db.loans.all_by(it => it.lent).under((firm_id, equipment_id))
+  of_type.from((firm_id, equipment_id, from_day))
+    .values()
+    .map(loan => Hold { dates: loan.dates, quantity: loan.quantity })
+}
+
 // This leaves out what's over before `from_day`, so its answers are only right from then on.
 pub fn shelf(db: State, reader: Reader, equipment_id: Str, from_day: Int) -> Shelf {
   Shelf {
     owned: owned(db, reader, equipment_id),
     booked: booked(db, reader, equipment_id, from_day),
+    lent: lent(db, reader.owner, equipment_id, from_day),
   }
 }
 

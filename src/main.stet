@@ -18,7 +18,11 @@ import ./routes
 import ./state { database }
 
 // Only these can look inside a firm's stock or bookings.
-claim never uses private_rows.read_as except [access.find_viewer, state.State.rules]
+claim never uses private_rows.read_as except [
+  access.find_viewer,
+  access.offer_stands,
+  state.State.rules,
+]
 
 fn main() {
   system.private_file_modes()  // so that this machine's other users can't read what it saves

@@ -5,6 +5,7 @@ import fields
 import server/backend { Now, ServerZone, Tx, User }
 import ../share/dates { Dates }
 import ./access
+import ./borrowing
 import ./calendar
 import ./equipment
 import ./rows { Note, Quantity, Request, RequestStatus }
@@ -27,7 +28,10 @@ pub data OwnRequest {
   may_change: Bool,
 }
 
-pub OwnRequest is fields.Fields
+// `offer_count` is how many offers could be accepted now.
+pub data ListedRequest { request: OwnRequest, offer_count: Int }
+
+pub ListedRequest is fields.Fields
 
 pub fn OwnRequest.new(db: State, id: Str, request: Request, today: Int) -> OwnRequest {
   OwnRequest {
@@ -54,13 +58,16 @@ export query list(
   now: Now,
   zone: ServerZone,
   is_past: Bool,
-) -> List<OwnRequest> {
-  today = calendar.today(now, zone)
-  var found = access.own_requests(db, access.viewer(db, user))
+) -> List<ListedRequest> {
+  (viewer, today) = (access.viewer(db, user), calendar.today(now, zone))
+  var found = access.own_requests(db, viewer)
   found.retain(((_, request)) => is_over(request, today) == is_past)
   found.sort_by(((_, request)) => request.dates.first_day())
   if is_past { found.reverse() }
-  found.map(((id, request)) => OwnRequest(db, id, request, today))
+  found.map(((id, request)) => ListedRequest {
+    request: OwnRequest(db, id, request, today),
+    offer_count: borrowing.waiting_offers(db, viewer, id, today).count(it => it.stands),
+  })
 }
 
 export query one(user: User, db: State, now: Now, zone: ServerZone, id: Text) -> OwnRequest {

@@ -5,6 +5,7 @@ import ./account
 import ./account_mail
 import ./admissions
 import ./bookings
+import ./borrowing
 import ./colleagues
 import ./equipment
 import ./firms
@@ -27,6 +28,7 @@ pub fn add(edit router: backend.Router) {
   account.add_routes(edit router)
   admissions.add_routes(edit router)
   bookings.add_routes(edit router)
+  borrowing.add_routes(edit router)
   colleagues.add_routes(edit router)
   equipment.add_routes(edit router)
   firms.add_routes(edit router)

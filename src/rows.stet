@@ -121,3 +121,23 @@ pub RequestIndexes is store.Indexes<Text, Request> {
 
 // An offer holds nothing back, so the lender's stock is tested again when it's accepted.
 pub data Offer { quantity: Quantity, note: Note, made_at: Moment, is_declined: Bool = false }
+
+// `note` has the terms of the offer that it came from.
+pub data Loan {
+  request_id: Text,
+  lender_id: Text,
+  borrower_id: Text,
+  equipment_id: Text,
+  dates: Dates,
+  quantity: Quantity,
+  note: Note,
+} where lender_id != borrower_id
+
+// These are by firm, type and the day that the equipment is back.
+pub data LoanIndexes { lent: store.Index<(Text, Text, Int)> }
+
+pub LoanIndexes is store.Indexes<Text, Loan> {
+  fn add_keys(edit self, _id: Text, loan: Loan) {
+    @lent.add((loan.lender_id, loan.equipment_id, loan.dates.back_day()))
+  }
+}

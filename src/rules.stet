@@ -1,7 +1,7 @@
 // The tests that `State.rules` makes of each change. `user_id` is whoever is making it.
 import server/private_rows { Reader }
 import ./inventory
-import ./rows { Offer, Request }
+import ./rows { Loan, Offer, Request }
 import ./state { State }
 
 // ## Firms and their people
@@ -90,4 +90,26 @@ pub fn is_spare(before: State, lender: Reader, request_id: Str, new_offer: Offer
   request = before.requests.get(request_id) else return false
   offer.is_declined
     or offer.quantity <= inventory.spare(before, lender, request.equipment_id, request.dates)
+}
+
+pub fn loans_are_agreed(before: State, after: State, user_id: Str) -> Bool {
+  after.loans.all_changes(before.loans, (_, old_loan, new_loan) => {
+    loan = new_loan else return false
+    old_loan is none
+      and before.works_at(user_id, loan.borrower_id)
+      and was_offered(before, loan)
+      and not after.offers.has((loan.request_id, loan.lender_id))
+  })
+}
+
+fn was_offered(before: State, loan: Loan) -> Bool {
+  request = before.requests.get(loan.request_id) else return false
+  offer = before.offers.get((loan.request_id, loan.lender_id)) else return false
+  not request.is_closed
+    and not offer.is_declined
+    and loan.borrower_id == request.asker_id
+    and loan.equipment_id == request.equipment_id
+    and loan.dates == request.dates
+    and loan.quantity <= offer.quantity
+    and loan.note == offer.note
 }

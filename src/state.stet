@@ -4,10 +4,11 @@ import server/members
 import server/private_rows { Private }
 import server/saved_state
 import server/store
+import ./inventory
 import ./roles { Role }
 import ./rows {
-  Booking, BookingIndexes, Equipment, EquipmentIndexes, Firm, FirmIndexes, Offer, Request,
-  RequestIndexes, Seat, SeatIndexes, Stock, UserName,
+  Booking, BookingIndexes, Equipment, EquipmentIndexes, Firm, FirmIndexes, Loan, LoanIndexes, Offer,
+  Request, RequestIndexes, Seat, SeatIndexes, Stock, UserName,
 }
 import ./rules
 
@@ -25,6 +26,7 @@ pub type State {
 
   pub requests: store.Table<Text, Request, store.InMemory, RequestIndexes> = store.Table(),
   pub offers: store.Table<(Text, Text), Offer> = store.Table(),  // by request and lender
+  pub loans: store.Table<Text, Loan, store.InMemory, LoanIndexes> = store.Table(),
 }
 
 pub State is store.Tables
@@ -49,8 +51,18 @@ pub State is saved_state.Stored {
   // This runs after every change, whichever mutation, job or sign-up made it. If a rule is broken,
   // nothing is saved. `stet prove` shows that no mutation breaks one that has a `proved require`.
   fn rules(before: State, after: State, edit tx: saved_state.Tx) {
-    State { names, equipment, firms: _, seats: _, stock: _, bookings: _, requests: _, offers: _ } =
-      after
+    State {
+      names,
+      equipment,
+      firms: _,
+      seats: _,
+      stock: _,
+      bookings: _,
+      requests: _,
+      offers: _,
+      loans: _,
+    } = after
+
     is_coordinator = tx.role >= Role.coordinator.rank()
 
     only_own_name = names.all_changes(before.names, (member_id, _, _) => member_id == tx.user_id)
@@ -112,6 +124,40 @@ pub State is saved_state.Stored {
       }),
     )
     proved require kept_within_spare
+
+    kept_agreement = tx.keeps_rule(
+      "a loan comes from an offer that the asker accepts, and is never changed",
+      rules.loans_are_agreed(before, after, tx.user_id),
+    )
+    proved require kept_agreement
+
+    // Two loans in one change could each fit by themselves, so it may only make one.
+    kept_lenders_whole = tx.keeps_rule(
+      "a loan never overbooks its lender",
+      after.loans.size() <= before.loans.size() + 1
+        and after.loans.all_changes(before.loans, (_, old_loan, new_loan) => {
+          loan = new_loan else return true
+          lender = private_rows.read_as(loan.lender_id)
+          old_loan is not none
+            or loan.quantity <= inventory.spare(before, lender, loan.equipment_id, loan.dates)
+        }),
+    )
+    proved require kept_lenders_whole
+  }
+
+  // A Request's type keeps `filled` within its quantity, so with this it's never overfilled.
+  fn invariants(before: State, after: State, edit checks: saved_state.Checks) {
+    loans_add_up = after.loans.totals_match(
+      before.loans,
+      key: loan => loan.request_id,
+      amount: loan => loan.quantity,
+      totals: after.requests,
+      totals_before: before.requests,
+      total: request => request.filled,
+    )
+    kept_totals =
+      checks.keeps_rule("a request is filled by just the sum of its loans", loans_add_up)
+    proved require kept_totals
   }
 }
 

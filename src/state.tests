@@ -43,9 +43,8 @@ fn sample_state() -> State {
   sample
 }
 
-// Returns the name of the rule that this edit of the sample would break, or none if it's allowed.
-fn broken_rule(user_id: Str, role: Int = 0, make_edit: fn(edit State)) -> Text? {
-  before = sample_state()
+// Returns the name of the rule that this edit would break, or none if it's allowed.
+fn broken_rule(before: State, user_id: Str, role: Int, make_edit: fn(edit State)) -> Text? {
   var after = copy before, tx = saved_state.fake_tx(user_id, Moment.epoch(), role)
   make_edit(edit after)
   saved_state.run_rules(before, after, edit tx)
@@ -53,12 +52,12 @@ fn broken_rule(user_id: Str, role: Int = 0, make_edit: fn(edit State)) -> Text? 
 }
 
 fn allows(user_id: Str, role: Int = 0, make_edit: fn(edit State)) -> Bool {
-  broken_rule(user_id, role, make_edit) is none
+  broken_rule(sample_state(), user_id, role, make_edit) is none
 }
 
 // Whether the edit is refused by a rule that has these words in its name.
 fn refuses(words: Str, user_id: Str, role: Int = 0, make_edit: fn(edit State)) -> Bool {
-  broken_rule(user_id, role, make_edit) is some(rule) and rule.contains(words)
+  broken_rule(sample_state(), user_id, role, make_edit) is some(rule) and rule.contains(words)
 }
 
 test "only a coordinator can set someone else's name" {
@@ -158,4 +157,63 @@ test "only the lender words an offer, and only the asker declines it" {
 test "nobody offers more than they can spare" {
   expect allows("cy", db => db.offers.put(("need", "cue"), offer_of(8)))
   expect refuses("can spare", "cy", db => db.offers.put(("need", "cue"), offer_of(9)))
+}
+
+fn loan_of(quantity: Quantity, lender_id: Str = "beam") -> Loan {
+  Loan {
+    request_id: "need",
+    lender_id,
+    borrower_id: "arc",
+    equipment_id: "spot",
+    dates: days(10, 12),
+    quantity,
+    note: "",
+  }
+}
+
+// Does what accepting an offer would, without any of its checks.
+fn force_loan(edit db: State, loan: Loan) {
+  db.offers.remove(("need", loan.lender_id))
+  _ = db.requests.update("need", request => { request.filled += loan.quantity })
+  db.loans.insert(loan.lender_id, loan)
+}
+
+test "a loan comes from an offer that the asker accepts" {
+  expect allows("ann", db => force_loan(edit db, loan_of(each(1, 6))))
+  expect refuses("an offer that", "bo", db => force_loan(edit db, loan_of(6)))
+  not_offered = each(
+    loan_of(7),
+    loan_of(1, "cue"),
+    Loan { ..loan_of(6), dates: days(10, 13) },
+    Loan { ..loan_of(6), equipment_id: "wash" },
+    Loan { ..loan_of(6), note: "Free" },
+  )
+  expect refuses("an offer that", "ann", db => force_loan(edit db, not_offered))
+}
+
+test "a loan never overbooks its lender" {
+  var before = sample_state()
+  before.stock.put(("beam", "spot"), Private("beam", Stock { owned: 5 }))
+  before.offers.put(("need", "cue"), offer_of(4))
+  expect broken_rule(before, "ann", 0, db => force_loan(edit db, loan_of(5))) is none
+  expect broken_rule(before, "ann", 0, db => force_loan(edit db, loan_of(6))) is some(rule)
+    and rule.contains("overbooks")
+  two_at_once = broken_rule(before, "ann", 0, db => {
+    force_loan(edit db, loan_of(1))
+    force_loan(edit db, loan_of(1, "cue"))
+  })
+
+  expect two_at_once is some(rule) and rule.contains("overbooks")
+}
+
+test "a request is filled by just the sum of its loans" {
+  expect refuses("sum of its loans", "ann", db => db.requests.put("need", Request {
+    ..need,
+    filled: 1,
+  }))
+
+  expect refuses("sum of its loans", "ann", db => {
+    force_loan(edit db, loan_of(6))
+    db.requests.put("need", need)
+  })
 }

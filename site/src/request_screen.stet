@@ -6,13 +6,16 @@ import ../../src/account
 import ../../src/requests { Amendment, OwnRequest }
 import ./layout { Field, Heading }
 import ./pickers { NoteField }
+import ./received_offer { ReceivedOfferCard }
 import ./request_parts { StatusBadge }
 import ./shell { Shell }
 import ./wording { dates_text, transport_text }
+import ../../src/borrowing
 
 view RequestScreen(id: Text) at "/requests/{id}" in Shell {
   live me = await Server.account.me()
   live request = await Server.requests.one(id)
+  live offers = await Server.borrowing.offers(id)
 
   <Heading
     title="{@request.quantity} × {@request.equipment}"
@@ -27,6 +30,19 @@ view RequestScreen(id: Text) at "/requests/{id}" in Shell {
     <div><dt>"Agreed"</dt><dd>{@request.filled}</dd></div>
     <div><dt>"Still to find"</dt><dd>{@request.quantity - @request.filled}</dd></div>
   </dl>
+  if @request.status == :open {
+    <section class="stack">
+      <h2>"Offers"</h2>
+      if @offers.is_empty() {
+        <p class="empty">
+          "No offer is waiting. Partners who can spare some see your request, but you aren't told who they are."
+        </p>
+      }
+      for offer in @offers key offer.proposal.lender_id {
+        <ReceivedOfferCard offer={offer} still_needed={@request.quantity - @request.filled}/>
+      }
+    </section>
+  }
 }
 
 view Buttons(request: OwnRequest) {

@@ -18,22 +18,25 @@ view RequestsScreen(edit past: Bool = false) at "/requests" in Shell {
   live me = await Server.account.me()
   live listed = await Server.requests.list(@past)
   live columns = [
-    data_table.column("equipment", "Equipment", cell_class: "wrap"),
-    data_table.column("dates.first", "Dates"),
+    data_table.column("request.equipment", "Equipment", cell_class: "wrap"),
+    data_table.column("request.dates.first", "Dates"),
     data_table.column("agreed", "Agreed", has_data: false),
-    data_table.column("status", "Status"),
+    data_table.column("request.status", "Status"),
   ]
-  live table = data_table.table(@listed, it => it.id, @columns)
+  live table = data_table.table(@listed, it => it.request.id, @columns)
 
   <Heading title="Requests" about="What you've asked your partners for."><PostLink/></Heading>
   <WhenTabs is_past={edit @past}>
     <data_table.Table table={@table} label="Requests" empty="There are no requests here.">
-      view cell(request, field) {
+      view cell(row, field) {
+        request = row.request
         match field {
-          "equipment" => <a class="row-link" href="/requests/{request.id}">{request.equipment}</a>
-          "dates.first" => "{dates_text(request.dates, @me.today)}"
+          "request.equipment" => <a class="row-link" href="/requests/{request.id}">
+            {request.equipment}
+          </a>
+          "request.dates.first" => "{dates_text(request.dates, @me.today)}"
           "agreed" => <Progress request={request}/>
-          else => <StatusBadge request={request}/>
+          else => <StatusBadge request={request} offer_count={row.offer_count}/>
         }
       }
     </data_table.Table>

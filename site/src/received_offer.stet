@@ -1,0 +1,50 @@
+// An offer that a partner has made on one of the firm's requests.
+import calls
+import widgets/relative_time { RelativeTime }
+import widgets/toasts
+import ../../src/borrowing { ReceivedOffer }
+import ./firm_screen { FirmCard }
+
+pub view ReceivedOfferCard(offer: ReceivedOffer, still_needed: Int) {
+  live proposal = offer.proposal
+  live lender = offer.lender.name
+  live decision = calls.deciding_on(@proposal)
+
+  <article class="card received" aria-label="Offer from {@lender}">
+    <FirmCard firm={offer.lender}/>
+    <div class="two-lines">
+      <strong class="amount">"Offers {@proposal.quantity}"</strong>
+      if not @proposal.note.is_blank() { <span>{@proposal.note}</span> }
+      <small><RelativeTime at={@proposal.made_at} is_past={true}/></small>
+    </div>
+    // allow(unchecked-edit): It only suggests a quantity, and the offer itself goes as a Seen.
+    <form
+      key={@proposal.made_at}
+      on.submit={
+        await Server.borrowing.accept(@decision.seen, form)
+        toasts.show("The loan from {@lender} is agreed.", kind: :success)
+      }
+    >
+      if offer.stands {
+        <input
+          name="quantity"
+          aria-label="How many from {@lender}"
+          inputmode="numeric"
+          value="{min(@proposal.quantity, still_needed)}"
+          required
+        />
+        <button class="primary" aria-label="Accept from {@lender}">"Accept"</button>
+      } else {
+        <span class="status danger">"No longer available"</span>
+      }
+      <button
+        type="button"
+        class="ghost"
+        aria-label="Decline {@lender}"
+        on.click={await Server.borrowing.decline(@decision.seen)}
+      >
+        "Decline"
+      </button>
+    </form>
+  </article>
+}

@@ -1,0 +1,128 @@
+// The offers that have been made to a firm, which it accepts or declines.
+import calls { Seen }
+import server/backend { Now, ServerZone, Tx, User }
+import ./access { Viewer }
+import ./calendar
+import ./firms
+import ./rows { FirmDetails, Loan, Note, Offer, Quantity, Request }
+import ./state { State }
+
+// What a decision is about. If the lender has changed any of it, the asker has to look again.
+pub data Proposal {
+  request_id: Text,
+  lender_id: Text,
+  quantity: Quantity,
+  note: Note,
+  made_at: Moment,
+}
+
+// `stands` is all that an asker ever learns of a lender's stock.
+pub data ReceivedOffer { proposal: Proposal, lender: FirmDetails, stands: Bool }
+
+fn Proposal.new(request_id: Str, lender_id: Str, offer: Offer) -> Proposal {
+  Proposal {
+    request_id,
+    lender_id,
+    quantity: offer.quantity,
+    note: offer.note,
+    made_at: offer.made_at,
+  }
+}
+
+// The offers that are waiting for an answer, oldest first. Only an open request has any.
+pub fn waiting_offers(
+  db: State,
+  viewer: Viewer,
+  request_id: Str,
+  today: Int,
+) -> List<ReceivedOffer> {
+  if access.own_request(db, viewer, request_id).status(today) != :open { return [] }
+  var found = access.offers_received(db, viewer, request_id)
+  found.retain(((_, offer)) => not offer.is_declined)
+  found.sort_by(((_, offer)) => offer.made_at)
+  found.map(((lender_id, offer)) => ReceivedOffer {
+    proposal: Proposal(request_id, lender_id, offer),
+    lender: firms.find(db, lender_id).details,
+    stands: access.offer_stands(db, viewer, request_id, lender_id),
+  })
+}
+
+export query offers(
+  user: User,
+  db: State,
+  now: Now,
+  zone: ServerZone,
+  request_id: Text,
+) -> List<ReceivedOffer> {
+  waiting_offers(db, access.viewer(db, user), request_id, calendar.today(now, zone))
+}
+
+fn unchanged_offer(db: State, viewer: Viewer, seen: Seen<Proposal>) -> Offer {
+  (request_id, lender_id) = (seen.value.request_id, seen.value.lender_id)
+  offer = access.offer_received(db, viewer, request_id, lender_id)
+  seen.check_unchanged(Proposal(request_id, lender_id, offer))
+  offer
+}
+
+fn check_can_take(request: Request, offer: Offer, quantity: Quantity, today: Int) {
+  // The rules would all hold if everything were refused, so this says exactly what's let through.
+  claim succeeds
+    == (not request.is_closed
+      and today < request.dates.first.day_number()
+      and quantity <= offer.quantity
+      and request.filled + quantity <= request.quantity)
+
+  match request.status(today) {
+    :filled => fail calls.invalid("This request has just been filled.")
+    :closed => fail calls.invalid("This request has been closed.")
+    :expired => fail calls.invalid("It's too late, since the transport day has passed.")
+    :open => {}
+  }
+
+  if quantity > request.still_needed() {
+    fail calls.invalid("You only need {request.still_needed()} more.", field: "quantity")
+  }
+
+  if quantity > offer.quantity {
+    fail calls.invalid("They only offered {offer.quantity}.", field: "quantity")
+  }
+}
+
+// Turns some or all of an offer into a loan. Changes are made one at a time, so of two that are
+// accepted at once, the second is tested against the first one's loan.
+export mutation accept(
+  user: User,
+  edit db: State,
+  edit tx: Tx,
+  zone: ServerZone,
+  seen: Seen<Proposal>,
+  quantity: Quantity,
+) {
+  viewer = access.trader(db, user)
+  (request_id, lender_id) = (seen.value.request_id, seen.value.lender_id)
+  request = access.own_request(db, viewer, request_id)
+  offer = unchanged_offer(db, viewer, seen)
+  check_can_take(request, offer, quantity, calendar.today(tx.now, zone))
+  if not access.offer_stands(db, viewer, request_id, lender_id) {
+    fail calls.invalid(
+      "{firms.find(db, lender_id).details.name} can no longer lend what it offered."
+    )
+  }
+
+  db.offers.remove((request_id, lender_id))
+  db.requests.put(request_id, Request { ..request, filled: request.filled + quantity })
+  db.loans.insert(tx.new_id(), Loan {
+    request_id,
+    lender_id,
+    borrower_id: viewer.firm_id,
+    equipment_id: request.equipment_id,
+    dates: request.dates,
+    quantity,
+    note: offer.note,
+  })
+}
+
+export mutation decline(user: User, edit db: State, seen: Seen<Proposal>) {
+  offer = unchanged_offer(db, access.viewer(db, user), seen)
+  db.offers.put((seen.value.request_id, seen.value.lender_id), Offer { ..offer, is_declined: true })
+}
