@@ -55,3 +55,6 @@ Lending:
 - An offer can only be accepted, even in part, while its lender can spare all of it. Otherwise an
   asker could find out what a lender has by trying smaller numbers.
 - A lender whose offer is declined, or accepted, can offer again.
+- A loan can be canceled until its first transport day ends. Its request then needs that many
+  again, and the offers that were still waiting come back, unless it has been closed.
+- Loans go by their dates. Nobody marks one as sent or returned.

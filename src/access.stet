@@ -5,7 +5,7 @@ import server/backend { User }
 import server/private_rows { Reader }
 import ./inventory
 import ./roles { Role }
-import ./rows { Booking, Count, Offer, Request, Seat }
+import ./rows { Booking, Count, Loan, Offer, Request, Seat }
 import ./shelf { Shelf }
 import ./state { State }
 
@@ -162,4 +162,25 @@ pub fn offer_stands(db: State, viewer: Viewer, request_id: Str, lender_id: Str) 
   if request.asker_id != viewer.firm_id or not db.is_admitted(lender_id) { return false }
   lender = private_rows.read_as(lender_id)
   offer.quantity <= inventory.spare(db, lender, request.equipment_id, request.dates)
+}
+
+// ## Loans
+
+// Those in which the viewer's firm lends or borrows, with their ids.
+pub fn own_loans(db: State, viewer: Viewer) -> List<(Text, Loan)> {
+  db.loans.all_with_key(it => it.firm, viewer.firm_id).to_list()
+}
+
+pub fn loans_for_request(db: State, viewer: Viewer, request_id: Str) -> List<(Text, Loan)> {
+  _ = own_request(db, viewer, request_id)
+  db.loans.all_with_key(it => it.request, request_id).to_list()
+}
+
+pub fn own_loan(db: State, viewer: Viewer, id: Str) -> Loan {
+  if db.loans.get(id) is some(loan)
+      and (loan.lender_id == viewer.firm_id or loan.borrower_id == viewer.firm_id) {
+    return loan
+  }
+
+  fail calls.not_found("Your firm has no such loan.")
 }

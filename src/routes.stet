@@ -10,6 +10,7 @@ import ./colleagues
 import ./equipment
 import ./firms
 import ./lending
+import ./loans
 import ./people
 import ./requests
 import ./reset
@@ -33,6 +34,7 @@ pub fn add(edit router: backend.Router) {
   equipment.add_routes(edit router)
   firms.add_routes(edit router)
   lending.add_routes(edit router)
+  loans.add_routes(edit router)
   people.add_routes(edit router)
   requests.add_routes(edit router)
   reset.add_routes(edit router)

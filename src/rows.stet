@@ -131,13 +131,21 @@ pub data Loan {
   dates: Dates,
   quantity: Quantity,
   note: Note,
+  canceled_by: Text? = none,  // a firm's id
 } where lender_id != borrower_id
 
-// These are by firm, type and the day that the equipment is back.
-pub data LoanIndexes { lent: store.Index<(Text, Text, Int)> }
+pub data LoanIndexes {
+  firm: store.Index<Text>,
+  request: store.Index<Text>,
+  lent: store.Index<(Text, Text, Int)>,  // by firm, type and the day that it's back
+}
 
 pub LoanIndexes is store.Indexes<Text, Loan> {
   fn add_keys(edit self, _id: Text, loan: Loan) {
+    @firm.add(loan.lender_id)
+    @firm.add(loan.borrower_id)
+    @request.add(loan.request_id)
+    if loan.canceled_by is not none { return }
     @lent.add((loan.lender_id, loan.equipment_id, loan.dates.back_day()))
   }
 }

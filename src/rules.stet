@@ -95,8 +95,8 @@ pub fn is_spare(before: State, lender: Reader, request_id: Str, new_offer: Offer
 pub fn loans_are_agreed(before: State, after: State, user_id: Str) -> Bool {
   after.loans.all_changes(before.loans, (_, old_loan, new_loan) => {
     loan = new_loan else return false
-    old_loan is none
-      and before.works_at(user_id, loan.borrower_id)
+    if old_loan is some(previous) { return is_cancellation(before, user_id, previous, loan) }
+    before.works_at(user_id, loan.borrower_id)
       and was_offered(before, loan)
       and not after.offers.has((loan.request_id, loan.lender_id))
   })
@@ -112,4 +112,11 @@ fn was_offered(before: State, loan: Loan) -> Bool {
     and loan.dates == request.dates
     and loan.quantity <= offer.quantity
     and loan.note == offer.note
+}
+
+fn is_cancellation(before: State, user_id: Str, previous: Loan, loan: Loan) -> Bool {
+  firm_id = loan.canceled_by else return false
+  previous == Loan { ..loan, canceled_by: none }
+    and before.works_at(user_id, firm_id)
+    and (firm_id == loan.lender_id or firm_id == loan.borrower_id)
 }

@@ -126,7 +126,7 @@ pub State is saved_state.Stored {
     proved require kept_within_spare
 
     kept_agreement = tx.keeps_rule(
-      "a loan comes from an offer that the asker accepts, and is never changed",
+      "a loan comes from an offer that the asker accepts, and is only changed by canceling it",
       rules.loans_are_agreed(before, after, tx.user_id),
     )
     proved require kept_agreement
@@ -150,7 +150,7 @@ pub State is saved_state.Stored {
     loans_add_up = after.loans.totals_match(
       before.loans,
       key: loan => loan.request_id,
-      amount: loan => loan.quantity,
+      amount: loan => if loan.canceled_by is none { loan.quantity } else { 0 },
       totals: after.requests,
       totals_before: before.requests,
       total: request => request.filled,

@@ -217,3 +217,21 @@ test "a request is filled by just the sum of its loans" {
     db.requests.put("need", need)
   })
 }
+
+test "a loan is only changed by one of its firms canceling it" {
+  var before = sample_state()
+  force_loan(edit before, loan_of(6))
+  (user_id, canceled_by, quantity, is_allowed) = each(
+    ("ann", "arc", 6, true),
+    ("bo", "beam", 6, true),
+    ("cy", "cue", 6, false),
+    ("ann", "beam", 6, false),
+    ("ann", "arc", 5, false),
+  )
+  outcome = broken_rule(before, user_id, 0, db => {
+    db.loans.put("beam", Loan { ..loan_of(quantity), canceled_by })
+    db.requests.put("need", need)
+  })
+
+  expect (outcome is none) == is_allowed
+}

@@ -10,6 +10,7 @@ import ./equipment_screen
 import ./firm_screen
 import ./home_screen
 import ./layout { Layout }
+import ./loans_screen
 import ./people_screen
 import ./request_screen
 import ./requests_screen

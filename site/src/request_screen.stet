@@ -5,17 +5,20 @@ import widgets/dialog
 import ../../src/account
 import ../../src/requests { Amendment, OwnRequest }
 import ./layout { Field, Heading }
+import ./loans_screen { LoanTable }
 import ./pickers { NoteField }
 import ./received_offer { ReceivedOfferCard }
 import ./request_parts { StatusBadge }
 import ./shell { Shell }
 import ./wording { dates_text, transport_text }
 import ../../src/borrowing
+import ../../src/loans
 
 view RequestScreen(id: Text) at "/requests/{id}" in Shell {
   live me = await Server.account.me()
   live request = await Server.requests.one(id)
   live offers = await Server.borrowing.offers(id)
+  live agreed = await Server.loans.for_request(id)
 
   <Heading
     title="{@request.quantity} × {@request.equipment}"
@@ -41,6 +44,12 @@ view RequestScreen(id: Text) at "/requests/{id}" in Shell {
       for offer in @offers key offer.proposal.lender_id {
         <ReceivedOfferCard offer={offer} still_needed={@request.quantity - @request.filled}/>
       }
+    </section>
+  }
+  if not @agreed.is_empty() {
+    <section class="stack">
+      <h2>"Loans"</h2>
+      <LoanTable listed={@agreed} today={@me.today}/>
     </section>
   }
 }

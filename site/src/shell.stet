@@ -17,6 +17,7 @@ pub view Shell(children: view()) in Layout {
         <NavLink to="/" section="" icon={icons.layout_dashboard} label="Board"/>
         if @me.place is :working(_) {
           <NavLink to="/requests" section="requests" icon={icons.megaphone} label="Requests"/>
+          <NavLink to="/loans" section="loans" icon={icons.truck} label="Loans"/>
           <NavLink to="/bookings" section="bookings" icon={icons.ticket} label="Bookings"/>
           <NavLink to="/stock" section="stock" icon={icons.boxes} label="Stock"/>
           <NavLink to="/firm" section="firm" icon={icons.warehouse} label="Our firm"/>

@@ -1,0 +1,103 @@
+// The loans that a firm has agreed, as the lender or as the borrower.
+import calls
+import fields
+import server/backend { Now, ServerZone, User }
+import ../share/dates { Dates }
+import ./access { Viewer }
+import ./calendar
+import ./equipment
+import ./firms
+import ./rows { FirmDetails, Loan, Request }
+import ./state { State }
+
+pub type Direction = borrowing | lending
+
+pub type Stage =
+  | agreed
+  | going_out
+  | on_loan
+  | coming_back
+  | finished
+  | canceled_by_us
+  | canceled_by_them
+
+pub data ListedLoan {
+  key id: Text,
+  direction: Direction,
+  partner: FirmDetails,
+  equipment: Text,
+  quantity: Int,
+  dates: Dates,
+  note: Text,
+  stage: Stage,
+}
+
+pub ListedLoan is fields.Fields
+
+fn stage_of(loan: Loan, viewer: Viewer, today: Int) -> Stage {
+  if loan.canceled_by is some(firm_id) {
+    return if firm_id == viewer.firm_id { :canceled_by_us } else { :canceled_by_them }
+  }
+
+  if today < loan.dates.out_day() { return :agreed }
+  if today == loan.dates.out_day() { return :going_out }
+  if today < loan.dates.back_day() { return :on_loan }
+  if today == loan.dates.back_day() { :coming_back } else { :finished }
+}
+
+fn ListedLoan.new(db: State, viewer: Viewer, id: Str, loan: Loan, today: Int) -> ListedLoan {
+  is_lender = loan.lender_id == viewer.firm_id
+  ListedLoan {
+    id,
+    direction: if is_lender { :lending } else { :borrowing },
+    partner: firms.find(db, if is_lender { loan.borrower_id } else { loan.lender_id }).details,
+    equipment: equipment.name_of(db, loan.equipment_id),
+    quantity: loan.quantity,
+    dates: loan.dates,
+    note: loan.note,
+    stage: stage_of(loan, viewer, today),
+  }
+}
+
+// Gives either the loans whose dates are over, latest first, or the rest, soonest first. A canceled
+// one stays with its dates, so that the other firm sees it.
+export query list(
+  user: User,
+  db: State,
+  now: Now,
+  zone: ServerZone,
+  is_past: Bool,
+) -> List<ListedLoan> {
+  (viewer, today) = (access.viewer(db, user), calendar.today(now, zone))
+  var found = access.own_loans(db, viewer)
+  found.retain(((_, loan)) => (loan.dates.back_day() < today) == is_past)
+  found.sort_by(((_, loan)) => loan.dates.first_day())
+  if is_past { found.reverse() }
+  found.map(((id, loan)) => ListedLoan(db, viewer, id, loan, today))
+}
+
+export query for_request(
+  user: User,
+  db: State,
+  now: Now,
+  zone: ServerZone,
+  request_id: Text,
+) -> List<ListedLoan> {
+  (viewer, today) = (access.viewer(db, user), calendar.today(now, zone))
+  found = access.loans_for_request(db, viewer, request_id)
+  found.map(((id, loan)) => ListedLoan(db, viewer, id, loan, today))
+}
+
+// This takes an id and not a Seen, since nothing else about a loan ever changes.
+export mutation cancel(user: User, edit db: State, now: Now, zone: ServerZone, id: Text) {
+  viewer = access.viewer(db, user)
+  loan = access.own_loan(db, viewer, id)
+  if loan.canceled_by is not none { fail calls.invalid("That loan has already been canceled.") }
+  if calendar.today(now, zone) > loan.dates.out_day() {
+    fail calls.invalid("That loan has begun, so it can't be canceled.")
+  }
+
+  request = db.requests.get(loan.request_id) else panic("a rule keeps every request")
+  db.requests.put(loan.request_id, Request { ..request, filled: request.filled - loan.quantity })
+  db.loans.put(id, Loan { ..loan, canceled_by: viewer.firm_id })
+}
