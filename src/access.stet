@@ -42,7 +42,13 @@ pub fn check_may_list_equipment(db: State, user: User) {
   if not is_coordinator(user) { _ = viewer(db, user) }
 }
 
-// The seat of one of the firm's people, or of someone who has asked to join it.
+// ## People
+
+// The seats of the firm's people and of those who have asked to join it, with their user ids.
+pub fn seats(db: State, viewer: Viewer) -> List<(Text, Seat)> {
+  db.seats.all_with_key(it => it.firm, viewer.firm_id).to_list()
+}
+
 pub fn seat(db: State, viewer: Viewer, person_id: Str) -> Seat {
   if db.seats.get(person_id) is some(found) and found.firm_id == viewer.firm_id { return found }
   fail calls.not_found("They're no longer in your firm, or asking to join it.")

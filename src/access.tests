@@ -22,7 +22,7 @@ test "each route keeps users apart" with scenarios {
     :shared("/_calls/account/join"),
     :shared("/_calls/reset/*"),
     :shared("/_calls/equipment/list"),
-    :shared_reply("/_calls/firms/directory /_calls/firms/partners /_calls/lending/list"),
+    :shared_reply("/_calls/firms/directory /_calls/firms/partners /_calls/board/overview"),
     :shared_input("/_calls/colleagues/ask_to_join", "firm_id"),
     // Someone who has left a firm is a newcomer again.
     :outlives_removal("/_calls/colleagues/ask_to_join /_calls/firms/directory"),

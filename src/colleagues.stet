@@ -12,7 +12,7 @@ pub data Colleague { key id: Text, name: Text, email: Text, is_confirmed: Bool, 
 // This includes those who have asked to join.
 export query list(user: User, db: State) -> List<Colleague> {
   viewer = access.viewer(db, user)
-  db.seats.all_with_key(it => it.firm, viewer.firm_id).to_list().map(((id, seat)) => Colleague {
+  access.seats(db, viewer).map(((id, seat)) => Colleague {
     id,
     name: account.name_of(db, id),
     email: seat.email,
@@ -43,7 +43,7 @@ export mutation remove(user: User, edit db: State, edit tx: Tx, person_id: Text)
   viewer = access.viewer(db, user)
   _ = access.seat(db, viewer, person_id)
   db.seats.remove(person_id)
-  if not db.seats.all_with_key(it => it.firm, viewer.firm_id).values().any(it => it.is_confirmed) {
+  if not access.seats(db, viewer).any(((_, seat)) => seat.is_confirmed) {
     fail calls.invalid("You're the firm's last person. Let a colleague in before you leave.")
   }
 

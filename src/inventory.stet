@@ -2,7 +2,7 @@
 // rules can get.
 import server/private_rows { Private, Reader }
 import ../share/dates { Dates }
-import ./rows { Count }
+import ./rows { Count, Loan }
 import ./shelf { Hold, Shelf }
 import ./state { State }
 
@@ -25,10 +25,15 @@ fn booked(db: State, reader: Reader, equipment_id: Str, from_day: Int) -> List<H
 
 fn lent(db: State, firm_id: Str, equipment_id: Str, from_day: Int) -> List<Hold> {
   of_type = db.loans.all_by(it => it.lent).under((firm_id, equipment_id))
-  of_type.from((firm_id, equipment_id, from_day))
-    .values()
-    .map(loan => Hold { dates: loan.dates, quantity: loan.quantity })
+  of_type.from((firm_id, equipment_id, from_day)).values().map(hold_of)
 }
+
+fn borrowed(db: State, firm_id: Str, equipment_id: Str, from_day: Int) -> List<Hold> {
+  of_type = db.loans.all_by(it => it.borrowed).under((firm_id, equipment_id))
+  of_type.from((firm_id, equipment_id, from_day)).values().map(hold_of)
+}
+
+fn hold_of(loan: Loan) -> Hold { Hold { dates: loan.dates, quantity: loan.quantity } }
 
 // This leaves out what's over before `from_day`, so its answers are only right from then on.
 pub fn shelf(db: State, reader: Reader, equipment_id: Str, from_day: Int) -> Shelf {
@@ -36,6 +41,7 @@ pub fn shelf(db: State, reader: Reader, equipment_id: Str, from_day: Int) -> She
     owned: owned(db, reader, equipment_id),
     booked: booked(db, reader, equipment_id, from_day),
     lent: lent(db, reader.owner, equipment_id, from_day),
+    borrowed: borrowed(db, reader.owner, equipment_id, from_day),
   }
 }
 

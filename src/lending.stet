@@ -68,8 +68,7 @@ fn PartnerRequest.new(
 }
 
 // The soonest come first.
-export query list(user: User, db: State, now: Now, zone: ServerZone) -> List<PartnerRequest> {
-  (viewer, today) = (access.viewer(db, user), calendar.today(now, zone))
+pub fn listed(db: State, viewer: Viewer, today: Int) -> List<PartnerRequest> {
   visible = access.partner_requests(db, viewer, today)
   visible.map(((id, request)) => PartnerRequest(db, viewer, id, request, today))
 }

@@ -10,6 +10,7 @@ import ./requests { ask, close_request }
 import ./shelf { days }
 import ./stock { set_stock }
 import ./admissions
+import ./board
 
 with scenarios
 
@@ -29,10 +30,12 @@ pub fn three_firms() -> Cast {
   cast
 }
 
-// What the member's firm could spare for each request that it's shown.
-pub fn spares(member: TestClient) -> List<Int> {
-  member.send(Server.lending.list()).map(it => it.spare)
+fn shown_to(member: TestClient) -> List<PartnerRequest> {
+  (member.send(Server.board.overview()) else panic("they have no firm")).partner_requests
 }
+
+// What the member's firm could spare for each request that it's shown.
+pub fn spares(member: TestClient) -> List<Int> { shown_to(member).map(it => it.spare) }
 
 test "a partner is shown what's free on each day, and the lowest" with test_tabs {
   play(() => {
@@ -114,7 +117,7 @@ pub fn revising(request_id: Str, was: Quantity, now: Quantity) -> ExportCall<Ter
 }
 
 pub fn offer_states(member: TestClient) -> List<OfferState> {
-  member.send(Server.lending.list()).filter_map(it => it.offer?.state)
+  shown_to(member).filter_map(it => it.offer?.state)
 }
 
 test "a partner makes an offer, changes it and withdraws it" with test_tabs {

@@ -61,6 +61,14 @@ fn ListedLoan.new(db: State, viewer: Viewer, id: Str, loan: Loan, today: Int) ->
 
 // Gives either the loans whose dates are over, latest first, or the rest, soonest first. A canceled
 // one stays with its dates, so that the other firm sees it.
+pub fn listed(db: State, viewer: Viewer, today: Int, is_past: Bool) -> List<ListedLoan> {
+  var found = access.own_loans(db, viewer)
+  found.retain(((_, loan)) => (loan.dates.back_day() < today) == is_past)
+  found.sort_by(((_, loan)) => loan.dates.first_day())
+  if is_past { found.reverse() }
+  found.map(((id, loan)) => ListedLoan(db, viewer, id, loan, today))
+}
+
 export query list(
   user: User,
   db: State,
@@ -68,12 +76,7 @@ export query list(
   zone: ServerZone,
   is_past: Bool,
 ) -> List<ListedLoan> {
-  (viewer, today) = (access.viewer(db, user), calendar.today(now, zone))
-  var found = access.own_loans(db, viewer)
-  found.retain(((_, loan)) => (loan.dates.back_day() < today) == is_past)
-  found.sort_by(((_, loan)) => loan.dates.first_day())
-  if is_past { found.reverse() }
-  found.map(((id, loan)) => ListedLoan(db, viewer, id, loan, today))
+  listed(db, access.viewer(db, user), calendar.today(now, zone), is_past)
 }
 
 export query for_request(

@@ -4,7 +4,7 @@ import calls { Edit, Seen }
 import fields
 import server/backend { Now, ServerZone, Tx, User }
 import ../share/dates { Dates }
-import ./access
+import ./access { Viewer }
 import ./borrowing
 import ./calendar
 import ./equipment
@@ -52,14 +52,7 @@ fn is_over(request: Request, today: Int) -> Bool {
 }
 
 // Gives either the requests that are over, latest first, or the rest, soonest first.
-export query list(
-  user: User,
-  db: State,
-  now: Now,
-  zone: ServerZone,
-  is_past: Bool,
-) -> List<ListedRequest> {
-  (viewer, today) = (access.viewer(db, user), calendar.today(now, zone))
+pub fn listed(db: State, viewer: Viewer, today: Int, is_past: Bool) -> List<ListedRequest> {
   var found = access.own_requests(db, viewer)
   found.retain(((_, request)) => is_over(request, today) == is_past)
   found.sort_by(((_, request)) => request.dates.first_day())
@@ -68,6 +61,16 @@ export query list(
     request: OwnRequest(db, id, request, today),
     offer_count: borrowing.waiting_offers(db, viewer, id, today).count(it => it.stands),
   })
+}
+
+export query list(
+  user: User,
+  db: State,
+  now: Now,
+  zone: ServerZone,
+  is_past: Bool,
+) -> List<ListedRequest> {
+  listed(db, access.viewer(db, user), calendar.today(now, zone), is_past)
 }
 
 export query one(user: User, db: State, now: Now, zone: ServerZone, id: Text) -> OwnRequest {

@@ -4,6 +4,7 @@ import server/http
 import ./account
 import ./account_mail
 import ./admissions
+import ./board
 import ./bookings
 import ./borrowing
 import ./colleagues
@@ -28,6 +29,7 @@ pub fn config() -> http.Config {
 pub fn add(edit router: backend.Router) {
   account.add_routes(edit router)
   admissions.add_routes(edit router)
+  board.add_routes(edit router)
   bookings.add_routes(edit router)
   borrowing.add_routes(edit router)
   colleagues.add_routes(edit router)

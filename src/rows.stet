@@ -137,7 +137,10 @@ pub data Loan {
 pub data LoanIndexes {
   firm: store.Index<Text>,
   request: store.Index<Text>,
-  lent: store.Index<(Text, Text, Int)>,  // by firm, type and the day that it's back
+
+  // These are by firm, type and the day that the equipment is back, and leave out what's canceled.
+  lent: store.Index<(Text, Text, Int)>,
+  borrowed: store.Index<(Text, Text, Int)>,
 }
 
 pub LoanIndexes is store.Indexes<Text, Loan> {
@@ -147,5 +150,6 @@ pub LoanIndexes is store.Indexes<Text, Loan> {
     @request.add(loan.request_id)
     if loan.canceled_by is not none { return }
     @lent.add((loan.lender_id, loan.equipment_id, loan.dates.back_day()))
+    @borrowed.add((loan.borrower_id, loan.equipment_id, loan.dates.back_day()))
   }
 }

@@ -33,6 +33,9 @@ pub fn Shelf.free_on(self, day: Int) -> Int {
   @owned - @booked_on(day) - @lent_on(day)
 }
 
+// What the firm has left for its own jobs, counting what it borrows. It's negative if it's short.
+pub fn Shelf.left_on(self, day: Int) -> Int { @free_on(day) + @borrowed_on(day) }
+
 // How many the firm could lend for these dates.
 pub fn Shelf.spare(self, dates: Dates) -> Int {
   // It's the lowest on any day of the loan, including its transport days, and is never negative.

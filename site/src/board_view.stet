@@ -1,0 +1,173 @@
+// The board, for someone whose firm has been admitted.
+import icons { Icon }
+import locale
+import ../../share/dates { date_of }
+import ../../src/board { Overview, Shortfall }
+import ../../src/lending { PartnerRequest }
+import ../../src/loans { Direction, ListedLoan }
+import ../../src/requests { ListedRequest }
+import ./layout { Heading }
+import ./partner_request { PartnerRequestCard }
+import ./request_parts { StatusBadge }
+import ./requests_screen { PostLink }
+import ./wording { dates_text, day_text, days_text }
+
+pub view Board(firm: Str, overview: Overview, today: Int) {
+  <Heading title="Board" about="{firm} · {locale.date(date_of(today), :full)}">
+    if not overview.is_suspended { <PostLink/> }
+  </Heading>
+  <Reminders overview={overview}/>
+  <div class="panels">
+    <Shortfalls shortfalls={overview.shortfalls} today={today}/>
+    <OpenRequests listed={overview.open_requests} today={today}/>
+    <Traveling loans={overview.traveling} today={today}/>
+  </div>
+  <PartnersNeed requests={overview.partner_requests} today={today}/>
+}
+
+view Reminders(overview: Overview) {
+  if overview.is_suspended {
+    <p class="alert danger">
+      "The coordinator has suspended your firm, so it can't ask or offer. Its agreed loans stand."
+    </p>
+  }
+  if not overview.has_stock {
+    <p class="alert primary">
+      <span>
+        <a href="/stock">"Enter your stock"</a> " to start seeing what your partners need."
+      </span>
+    </p>
+  }
+  if overview.people_asking > 0 {
+    <p class="alert warning">
+      <a href="/firm">
+        "{overview.people_asking.with_noun("person is", "people are")} asking to join your firm"
+      </a>
+    </p>
+  }
+}
+
+// A card with a list in it. `empty` takes the list's place if `count` is 0.
+view Panel(title: Str, icon: icons.Drawing, count: Int, empty: Str, children: view(), ...div) {
+  <div class="card panel" ...>
+    <h2><Icon name={icon}/>{title}</h2>
+    if count == 0 { <p class="muted">{empty}</p> } else { <ul class="list">children()</ul> }
+  </div>
+}
+
+view Shortfalls(shortfalls: [Shortfall], today: Int) {
+  <Panel
+    class="shortfalls"
+    title="Running short"
+    icon={icons.triangle_alert}
+    count={shortfalls.size}
+    empty="You have enough for all that you've booked and lent."
+  >
+    for it in shortfalls key (it.equipment_id, it.shortage.first_day) {
+      <ShortfallRow shortfall={it} today={today}/>
+    }
+  </Panel>
+}
+
+view ShortfallRow(shortfall: Shortfall, today: Int) {
+  shortage = shortfall.shortage
+  first_day = max(shortage.first_day, today + 1)
+
+  <li>
+    <div>
+      <strong class="danger">"{shortage.quantity} × {shortfall.equipment}"</strong>
+      <small>{days_text(shortage.first_day, shortage.last_day, today)}</small>
+      <small>
+        if shortfall.jobs.is_empty() {
+          "Promised to partners"
+        } else {
+          "For {shortfall.jobs.join(", ")}"
+        }
+      </small>
+    </div>
+    if shortfall.request_id is some(id) {
+      <a
+        class="button ghost small"
+        href="/requests/{id}"
+        aria-label="Asked for {shortfall.equipment}"
+      >
+        "Asked"
+      </a>
+    } else if first_day <= shortage.last_day {
+      <a
+        class="button small"
+        aria-label="Ask for {shortfall.equipment}"
+        href="/requests/new?type_id={shortfall.equipment_id}&short={shortage.quantity}&first={date_of(first_day)}&last={date_of(shortage.last_day)}"
+      >
+        "Ask"
+      </a>
+    }
+  </li>
+}
+
+view OpenRequests(listed: [ListedRequest], today: Int) {
+  <Panel
+    class="open-requests"
+    title="Your open requests"
+    icon={icons.megaphone}
+    count={listed.size}
+    empty="You aren't waiting for anything."
+  >
+    for it in listed key it.request.id {
+      request = it.request
+      <li>
+        <div>
+          <a href="/requests/{request.id}">"{request.quantity} × {request.equipment}"</a>
+          <small>{dates_text(request.dates, today)}</small>
+          <small>"{request.quantity - request.filled} still to find"</small>
+        </div>
+        <StatusBadge request={request} offer_count={it.offer_count}/>
+      </li>
+    }
+  </Panel>
+}
+
+view Traveling(loans: [ListedLoan], today: Int) {
+  <Panel
+    class="traveling"
+    title="On the road this week"
+    icon={icons.truck}
+    count={loans.size}
+    empty="No loan travels in the next seven days."
+  >
+    for loan in loans.sorted_by(next_trip) {
+      <li>
+        <div>
+          <a href="/loans">"{loan.quantity} × {loan.equipment}"</a>
+          <small>{day_text(next_trip(loan), today)}</small>
+          <small>
+            "{trip_words(loan.direction, loan.stage is :agreed | :going_out)} {loan.partner.name}"
+          </small>
+        </div>
+      </li>
+    }
+  </Panel>
+}
+
+fn next_trip(loan: ListedLoan) -> Int {
+  if loan.stage is :agreed | :going_out { loan.dates.out_day() } else { loan.dates.back_day() }
+}
+
+table trip_words(direction: Direction, is_outward: Bool) -> Str {
+  :lending   | true  => "Goes out to"
+  :lending   | false => "Comes back from"
+  :borrowing | true  => "Arrives from"
+  :borrowing | false => "Goes back to"
+}
+
+view PartnersNeed(requests: [PartnerRequest], today: Int) {
+  <section class="stack">
+    <h2>"Partners you can help"</h2>
+    if requests.is_empty() {
+      <p class="empty">
+        "Nobody needs anything that you have free. A request shows here only if you can spare some."
+      </p>
+    }
+    for request in requests { <PartnerRequestCard request={request} today={today}/> }
+  </section>
+}

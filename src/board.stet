@@ -1,0 +1,79 @@
+// The first screen: what a firm has to deal with, and whom it can help.
+import server/backend { Now, ServerZone, User }
+import ./access { Viewer }
+import ./calendar
+import ./equipment { EquipmentType }
+import ./lending { PartnerRequest }
+import ./loans { ListedLoan }
+import ./requests { ListedRequest }
+import ./shortages { Shortage }
+import ./state { State }
+
+// `jobs` are the firm's bookings of that type on those days, and `request_id` is an open request
+// that it has already posted for some of them.
+pub data Shortfall {
+  equipment_id: Text,
+  equipment: Text,
+  shortage: Shortage,
+  jobs: List<Text>,
+  request_id: Text?,
+}
+
+pub data Overview {
+  is_suspended: Bool,
+  has_stock: Bool,
+  people_asking: Int,
+  shortfalls: List<Shortfall>,
+  open_requests: List<ListedRequest>,
+  traveling: List<ListedLoan>,
+  partner_requests: List<PartnerRequest>,
+}
+
+fn shortfalls(db: State, viewer: Viewer, today: Int) -> List<Shortfall> {
+  bookings = viewer.bookings(db)
+  open = access.own_requests(db, viewer).filter(((_, request)) => request.status(today) == :open)
+  var found = List<Shortfall>()
+  for kind in equipment.all_types(db) {
+    for shortage in shortages.find(viewer.shelf(db, kind.id, today), today) {
+      jobs = bookings.filter(
+        ((_, it)) => it.quantity_of(kind.id) is not none and shortage.meets(it.dates)
+      )
+      asked = open.first_where(((_, it)) => it.equipment_id == kind.id and shortage.meets(it.dates))
+      found.push(Shortfall {
+        equipment_id: kind.id,
+        equipment: kind.name,
+        shortage,
+        jobs: jobs.map(((_, booking)) => Text(booking.title)),
+        request_id: asked?.0,
+      })
+    }
+  }
+
+  found.sort_by(it => it.shortage.first_day)
+  found
+}
+
+// Whether the loan goes out or comes back within a week.
+fn travels_soon(loan: ListedLoan, today: Int) -> Bool {
+  match loan.stage {
+    :agreed | :going_out => loan.dates.out_day() < today + 7
+    :on_loan | :coming_back => loan.dates.back_day() < today + 7
+    else => false
+  }
+}
+
+// This is none for someone whose firm isn't on the board, who gets a welcome instead.
+export query overview(user: User, db: State, now: Now, zone: ServerZone) -> Overview? {
+  viewer = try access.find_viewer(db, user)
+  today = calendar.today(now, zone)
+  Overview {
+    is_suspended: not db.is_admitted(viewer.firm_id),
+    has_stock: db.stock.count_under(viewer.firm_id) > 0,
+    people_asking: access.seats(db, viewer).count(((_, seat)) => not seat.is_confirmed),
+    shortfalls: shortfalls(db, viewer, today),
+    open_requests: requests.listed(db, viewer, today, false)
+      .filter(it => it.request.status == :open),
+    traveling: loans.listed(db, viewer, today, false).filter(loan => travels_soon(loan, today)),
+    partner_requests: lending.listed(db, viewer, today),
+  }
+}

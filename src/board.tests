@@ -1,0 +1,81 @@
+import test_tabs { css }
+import server/scenarios { wait }
+import ./account { joined }
+import ./bookings { book, job }
+import ./colleagues { ask_to_join_firm }
+import ./lending { Cast, offering, three_firms }
+import ./loans { lend }
+import ./main { play }
+import ./requests { ask }
+import ./shelf { days }
+import ./stock { set_stock }
+
+with scenarios
+
+test "a booking that empties the shelves leads to a request, and loans end the shortage"
+    with test_tabs {
+  play(() => {
+    Cast { spot, bo, cy, .. } = three_firms()
+    _ = cy.send(Server.bookings.add(job(spot, 20, days(10, 12), "Tosca")))
+    book(cy, spot, 1, days(20, 21))
+    tab = cy.open_tab("/")
+    expect tab.texts(css(".shortfalls li div > *"))
+      == ["12 × Spot", "Wed, Mar 10 – Fri, Mar 12", "For Tosca"]
+
+    tab.click("Ask for Spot")
+    expect tab.value("Equipment") == "Spot"
+    tab.click("Post the request")
+    id = copy cy.send(Server.requests.list(false))[0].request.id
+    lend(bo, cy, id, 5)
+    bo.send(offering(id, 7))
+    tab.visit("/")
+    expect tab.texts(css(".shortfalls strong")) == ["7 × Spot"] and tab.is_visible("Asked for Spot")
+    expect tab.texts(css(".open-requests li :is(a, small, .badge)"))
+      == ["12 × Spot", "Wed, Mar 10 – Fri, Mar 12", "7 still to find", "1 offer"]
+
+    tab.click(css(".open-requests a"))
+    tab.click("Accept from Beam")
+    tab.click("Board")
+    expect tab.is_visible("You have enough for all that you've booked and lent.")
+    expect tab.is_visible("You aren't waiting for anything.")
+  })
+}
+
+test "a lender that lowers its stock is shown that it's short, and the loan stands" with test_tabs {
+  play(() => {
+    Cast { spot, ann, bo, .. } = three_firms()
+    lend(bo, ann, ask(ann, spot, 18, days(10, 12)), 18)
+    set_stock(bo, spot, 15)
+    expect bo.open_tab("/").texts(css(".shortfalls li div > *"))
+      == ["3 × Spot", "Tue, Mar 9 – Sat, Mar 13", "Promised to partners"]
+  })
+}
+
+test "the board lists the trips of the next seven days, in order" with test_tabs {
+  play(() => {
+    Cast { spot, ann, bo, .. } = three_firms()
+    lend(bo, ann, ask(ann, spot, 1, days(2, 7)), 1)
+    lend(bo, ann, ask(ann, spot, 2, days(5, 20)), 2)
+    lend(bo, ann, ask(ann, spot, 3, days(10, 11)), 3)
+    wait(24h)
+    expect bo.open_tab("/").texts(css(".traveling li div > *")) == [
+      "2 × Spot",
+      "Thu, Mar 4",
+      "Goes out to Arc",
+      "1 × Spot",
+      "Mon, Mar 8",
+      "Comes back from Arc",
+    ]
+    expect ann.open_tab("/").texts(css(".traveling small:last-child"))
+      == ["Arrives from Beam", "Goes back to Beam"]
+  })
+}
+
+test "the board reminds a firm to enter its stock, and of who is asking to join" with test_tabs {
+  play(() => {
+    Cast { ann, bo, .. } = three_firms()
+    ask_to_join_firm(joined("di"), "Beam")
+    expect ann.open_tab("/").texts(css(".alert a")) == ["Enter your stock"]
+    expect bo.open_tab("/").texts(css(".alert a")) == ["1 person is asking to join your firm"]
+  })
+}

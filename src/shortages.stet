@@ -1,0 +1,53 @@
+// The days on which a firm has promised more than it has.
+import ../share/dates { Dates }
+import ./shelf { Shelf }
+
+// An unbroken run of days on which the firm is short. `quantity` is the most on any of them.
+pub data Shortage { first_day: Int, last_day: Int, quantity: Int }
+
+pub fn Shortage.meets(self, dates: Dates) -> Bool {
+  dates.first_day() <= @last_day and @first_day <= dates.last_day()
+}
+
+// Those from `from_day` on, soonest first.
+pub fn find(shelf: Shelf, from_day: Int) -> List<Shortage> {
+  var found = List<Shortage>()
+  starts = days_of_change(shelf, from_day)
+
+  // Nothing is held after the last change, so the firm can't be short then.
+  for i in 1..starts.size {
+    var shortage = Shortage {
+      first_day: starts[i - 1],
+      last_day: starts[i] - 1,
+      quantity: -shelf.left_on(starts[i - 1]),
+    }
+
+    if shortage.quantity <= 0 { continue }
+    if found.last()?.last_day == shortage.first_day - 1 and found.pop() is some(earlier) {
+      shortage.first_day = earlier.first_day
+      shortage.quantity = max(shortage.quantity, earlier.quantity)
+    }
+
+    found.push(shortage)
+  }
+
+  found
+}
+
+// `from_day`, and each later day on which a hold begins or has just ended, in order. Going by these
+// keeps the work small however far ahead a booking is.
+fn days_of_change(shelf: Shelf, from_day: Int) -> List<Int> {
+  var days: List<Int> = [from_day]
+  for hold in shelf.booked + shelf.borrowed {
+    days.extend([hold.dates.first_day(), hold.dates.last_day() + 1])
+  }
+
+  for hold in shelf.lent {
+    days.extend([hold.dates.out_day(), hold.dates.back_day() + 1])
+  }
+
+  days.retain(day => day >= from_day)
+  days.sort()
+  days.dedup()
+  days
+}
