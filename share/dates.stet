@@ -21,3 +21,6 @@ pub fn Dates.out_day(self) -> Int { @first_day() - 1 }
 pub fn Dates.back_day(self) -> Int { @last_day() + 1 }
 
 pub fn date_of(day: Int) -> time.Date { time.Date.from_day_number(day) }
+
+// How many days the calendar shows at once.
+pub const calendar_days = 28

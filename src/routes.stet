@@ -13,6 +13,7 @@ import ./firms
 import ./lending
 import ./loans
 import ./people
+import ./planning
 import ./requests
 import ./reset
 import ./state { database }
@@ -38,6 +39,7 @@ pub fn add(edit router: backend.Router) {
   lending.add_routes(edit router)
   loans.add_routes(edit router)
   people.add_routes(edit router)
+  planning.add_routes(edit router)
   requests.add_routes(edit router)
   reset.add_routes(edit router)
   stock.add_routes(edit router)

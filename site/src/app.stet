@@ -6,6 +6,7 @@ import ./account_screen
 import ./admissions_screen
 import ./booking_form
 import ./bookings_screen
+import ./calendar_screen
 import ./equipment_screen
 import ./firm_screen
 import ./home_screen

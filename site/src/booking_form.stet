@@ -4,11 +4,13 @@ import editing { Draft }
 import icons { Icon }
 import router
 import widgets/dialog
-import ../../src/bookings { BookingDetails, Line }
+import ../../share/dates { Dates }
+import ../../src/bookings { BookingDetails, OwnBooking }
 import ../../src/equipment { EquipmentType }
 import ./layout { Field, Heading }
 import ./pickers { DateFields, TypePicker }
 import ./shell { Shell }
+import ../../src/planning
 
 view NewBookingScreen() at "/bookings/new" in Shell {
   live types = await Server.equipment.list()
@@ -24,7 +26,7 @@ view NewBookingScreen() at "/bookings/new" in Shell {
       router.push("/bookings")
     }
   >
-    <BookingFields booking={edit @draft} types={@types} saved_lines={[]}/>
+    <BookingFields booking={edit @draft} types={@types} saved={none}/>
   </form>
 }
 
@@ -64,14 +66,14 @@ view EditBookingScreen(id: Text) at "/bookings/{id}" in Shell {
       router.push("/bookings")
     }
   >
-    <BookingFields booking={edit @draft} types={@types} saved_lines={@booking.details.lines}/>
+    <BookingFields booking={edit @draft} types={@types} saved={@booking}/>
   </form>
 }
 
 view BookingFields(
   edit booking: Draft<BookingDetails>,
   types: [EquipmentType],
-  saved_lines: [Line],
+  saved: OwnBooking?,
 ) {
   <Field label="Job" value={edit @booking.title} required placeholder="Show and venue"/>
   <DateFields dates={edit @booking.dates}/>
@@ -84,7 +86,9 @@ view BookingFields(
             label="Type {i + 1}"
             id={edit @booking.lines[i].equipment_id}
             types={types}
-            saved_id={saved_lines.first_where(it => it.id == line.id.value())?.equipment_id}
+            saved_id={
+              saved?.details.lines.first_where(it => it.id == line.id.value())?.equipment_id
+            }
           />
         </div>
         <div>
@@ -104,6 +108,15 @@ view BookingFields(
         >
           <Icon name={icons.x}/>
         </button>
+        if line.equipment_id.value() is some(equipment_id)
+            and @booking.dates.value() is some(dates) {
+          <Availability
+            equipment_id={equipment_id}
+            dates={dates}
+            wanted={line.quantity.value() else 0}
+            booking_id={saved?.id}
+          />
+        }
       </div>
     }
     <button
@@ -119,4 +132,18 @@ view BookingFields(
     <button class="primary">"Save booking"</button>
     <button type="button" on.click={router.push("/bookings")}>"Cancel"</button>
   </footer>
+}
+
+view Availability(equipment_id: Text, dates: Dates, wanted: Int, booking_id: Text?) {
+  live available = Server.planning.available(equipment_id, dates, booking_id)
+
+  if @available is some(free) {
+    if wanted > free {
+      <span class="status danger">
+        "{free} free on these dates, so you'll be {wanted - free} short"
+      </span>
+    } else {
+      <span class="status success">"{free} free on these dates"</span>
+    }
+  }
 }

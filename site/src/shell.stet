@@ -18,6 +18,7 @@ pub view Shell(children: view()) in Layout {
         if @me.place is :working(_) {
           <NavLink to="/requests" section="requests" icon={icons.megaphone} label="Requests"/>
           <NavLink to="/loans" section="loans" icon={icons.truck} label="Loans"/>
+          <NavLink to="/calendar" section="calendar" icon={icons.calendar_range} label="Calendar"/>
           <NavLink to="/bookings" section="bookings" icon={icons.ticket} label="Bookings"/>
           <NavLink to="/stock" section="stock" icon={icons.boxes} label="Stock"/>
           <NavLink to="/firm" section="firm" icon={icons.warehouse} label="Our firm"/>

@@ -1,0 +1,49 @@
+import test_tabs { css }
+import server/scenarios
+import ./bookings { book, job }
+import ./equipment { add_type }
+import ./lending { Cast, three_firms }
+import ./loans { lend }
+import ./main { play }
+import ./requests { ask }
+import ./shelf { days }
+
+with scenarios
+
+test "the calendar counts bookings, loans with their transport days, and what's borrowed"
+    with test_tabs {
+  play(() => {
+    Cast { spot, ann, bo, cy } = three_firms()
+    _ = add_type("Wash")
+    lend(cy, ann, ask(ann, spot, 3, days(3, 4)), 3)
+    book(cy, spot, 5, days(5, 6))
+    book(cy, spot, 12, days(8, 9))
+    lend(bo, cy, ask(cy, spot, 6, days(9, 10)), 6)
+
+    tab = cy.open_tab("/calendar")
+    expect tab.texts(css("td .two-lines > *")) == ["Spot", "Own 8"]
+    expect tab.texts(css("td .day"))[..11].join(" ") == "8 5 5 5 0 3 8 -4 2 14 8"
+    expect tab.texts(css("td .level-short")) == ["-4"]
+      and tab.texts(css("td .level-empty")) == ["0"]
+    expect tab.attribute(css("td .level-empty"), "data-tip") == "Mar 5: own 8, booked 5, lent 3"
+    expect tab.texts(css("th[aria-current] b")) == ["1"]
+
+    tab.click("Later")
+    expect tab.is_visible("Mar 15 – Apr 11, 2027") and tab.count(css("td .level-idle")) == 28
+  })
+}
+
+test "a booking's form says what's free, counting loans but not the booking itself" with test_tabs {
+  play(() => {
+    Cast { spot, ann, bo, .. } = three_firms()
+    lend(bo, ann, ask(ann, spot, 6, days(13, 14)), 6)
+    id = bo.send(Server.bookings.add(job(spot, 14, days(10, 12))))
+
+    tab = bo.open_tab("/bookings/{id}")
+    expect tab.texts(css(".line .status")) == ["14 free on these dates"]
+    tab.type("How many 1", "17")
+    expect tab.texts(css(".line .status")) == ["14 free on these dates, so you'll be 3 short"]
+    tab.type("Last day", "2027-03-11")
+    expect tab.texts(css(".line .status")) == ["20 free on these dates"]
+  })
+}
