@@ -6,6 +6,7 @@ import extra/text_order
 import server/backend { Staff, Tx, User }
 import ../share/category { Category }
 import ./access
+import ./common_types { common_types }
 import ./rows { Equipment, Name }
 import ./state { State }
 
@@ -51,6 +52,15 @@ export mutation add(_: Staff, edit db: State, edit tx: Tx, details: TypeDetails)
   check_name_is_free(db, id, details.name)
   db.equipment.insert(id, Equipment { name: details.name, category: details.category })
   id
+}
+
+// Leaves out those that are already listed.
+export mutation add_common_types(_: Staff, edit db: State, edit tx: Tx) {
+  for (category, name) in common_types {
+    if db.equipment.find(it => it.name, unicode.name_key(name)) is none {
+      db.equipment.insert(tx.new_id(), Equipment { name, category })
+    }
+  }
 }
 
 export mutation update(

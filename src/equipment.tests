@@ -51,3 +51,14 @@ test "only a coordinator changes the list" {
     expect anonymous().send(Server.equipment.list()) fails e and e.kind is :signed_out
   })
 }
+
+test "a coordinator can start an empty list with common types, each of them once" with test_tabs {
+  play(() => {
+    admin = signed_in("admin")
+    tab = admin.open_tab("/equipment")
+    tab.click("Add common types")
+    expect tab.count(css(".type-name")) == 20 and not tab.is_visible("Add common types")
+    admin.send(Server.equipment.add_common_types())
+    expect admin.send(Server.equipment.list()).size == 20
+  })
+}

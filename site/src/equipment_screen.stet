@@ -37,6 +37,16 @@ view EquipmentScreen() at "/equipment" in Shell {
       </button>
     }
   </Heading>
+  if @me.is_coordinator and @types.is_empty() {
+    <div class="alert primary row">
+      <span>
+        "Start with twenty types that many firms own. You can rename or retire any of them."
+      </span>
+      <button class="end" on.click={await Server.equipment.add_common_types()}>
+        "Add common types"
+      </button>
+    </div>
+  }
   <DataTable table={@table} label="Equipment types" empty="The list is empty.">
     view cell(row, field) {
       match field {
