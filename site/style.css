@@ -18,10 +18,22 @@ fieldset[name=code] { display: contents }
 .whoami { flex-wrap: nowrap }
 .whoami > a { display: flex; align-items: center; gap: 0.5rem; min-width: 0; color: inherit; text-decoration: none }
 .whoami .wide-only { overflow: hidden; text-overflow: ellipsis; white-space: nowrap }
-.dead-end { justify-items: center; padding-top: 20vh; text-align: center }
-.dead-end > svg { width: 3rem; height: 3rem; margin-inline: auto; color: var(--muted-foreground) }
+.dead-end { padding-top: 20vh; text-align: center }
+.dead-end > * { align-self: center; justify-self: center; margin-inline: auto }
+.dead-end > svg { width: 3rem; height: 3rem; color: var(--muted-foreground) }
+
+.flow > .alert { max-width: none; margin-bottom: 1.25rem }
+.flow > .note { margin-bottom: 1.5rem }
+
+/* Someone who has a firm and coordinates too has more links than a phone has room for. */
+@media (width < 48rem) {
+  .shell > header > nav { justify-content: start; overflow-x: auto }
+  .shell > header > nav > a { min-width: 3.3rem }
+}
 
 /* Forms and tables */
+[role=combobox] { width: 100% }
+td:has(> .two-lines, > .firm-card) { padding-block: 0.55rem }
 .short-form { max-width: 28rem }
 .long-form { max-width: 44rem }
 .pair { display: grid; grid-template-columns: repeat(2, minmax(0, 1fr)); gap: 1rem; align-items: start }

@@ -44,10 +44,10 @@ test "an asker accepts offers until the need is filled" with test_tabs {
     expect tab.texts(css(".received .amount")) == ["Offers 6", "Offers 15"]
 
     tab.click("Accept from Cue")
-    expect tab.texts(css(".stats dd")) == ["16", "6", "10"]
+    expect tab.texts(css(".stats dd")) == ["16", "6", "10", "Open"]
     expect tab.value("How many from Beam") == "10"
     tab.click("Accept from Beam")
-    expect tab.texts(css(".stats dd")) == ["16", "16", "0"] and tab.is_visible("Filled")
+    expect tab.texts(css(".stats dd")) == ["16", "16", "0", "Filled"]
     expect spares(bo).is_empty() and spares(cy).is_empty()
   })
 }

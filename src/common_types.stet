@@ -13,14 +13,14 @@ pub const common_types: List<(Category, Name)> = [
   (:led, "Chroma-Q Color Force II 72"),
   (:led, "ETC Source Four LED Lustr"),
   (:led, "GLP JDC1 Strobe"),
-  (:conventional, "2 kW Fresnel"),
+  (:conventional, "Fresnel (2 kW)"),
   (:conventional, "ETC Source Four 750 W"),
   (:conventional, "PAR 64"),
   (:followspot, "Robert Juliat Cyrano"),
   (:control, "ETC Eos Ion Xe"),
   (:control, "grandMA3 light"),
-  (:power, "24-way dimmer rack"),
-  (:rigging, "1 t chain hoist"),
-  (:rigging, "3 m box truss"),
+  (:power, "Dimmer rack (24-way)"),
+  (:rigging, "Chain hoist (1 t)"),
+  (:rigging, "Box truss (3 m)"),
   (:effects, "MDG ATMe hazer"),
 ]

@@ -47,10 +47,10 @@ test "a partner is shown what's free on each day, and the lowest" with test_tabs
 
     tab = bo.open_tab("/")
     expect tab.texts(css(".need hgroup > *")) == ["16 × Spot", "Wed, Mar 10 – Fri, Mar 12"]
-    expect tab.texts(css(".strip small")) == ["9", "10", "11", "12", "13"]
+    expect tab.texts(css(".strip small")) == ["Tu 9", "We 10", "Th 11", "Fr 12", "Sa 13"]
     expect tab.texts(css(".strip b")) == ["17", "12", "15", "20", "11"]
-    expect tab.texts(css(".strip .transport small")) == ["9", "13"]
-    expect tab.texts(css(".strip .lowest small")) == ["13"]
+    expect tab.texts(css(".strip .transport small")) == ["Tu 9", "Sa 13"]
+    expect tab.texts(css(".strip .lowest small")) == ["Sa 13"]
     expect tab.is_visible("You can spare 11")
   })
 }

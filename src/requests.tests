@@ -45,7 +45,7 @@ test "a firm posts a need, changes it and closes it" with test_tabs {
     tab.click("Change")
     tab.type("How many", "18")
     tab.click("Save")
-    expect tab.texts(css(".stats dd")) == ["18", "0", "18"]
+    expect tab.texts(css(".stats dd")) == ["18", "0", "18", "Open"]
     tab.click("Close request")
     tab.click("Close it")
     expect tab.is_visible("Closed") and not tab.is_visible("Change")

@@ -91,7 +91,7 @@ view ShortfallRow(shortfall: Shortfall, today: Int) {
         href="/requests/{id}"
         aria-label="Asked for {shortfall.equipment}"
       >
-        "Asked"
+        "Asked" <Icon name={icons.chevron_right}/>
       </a>
     } else if first_day <= shortage.last_day {
       <a

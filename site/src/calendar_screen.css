@@ -18,3 +18,7 @@
 .legend { display: flex; flex-wrap: wrap; gap: 0.25rem 1rem; margin-block: 0; padding: 0; list-style: none; font-size: 0.85rem; color: var(--muted-foreground) }
 .legend li { display: flex; align-items: center; gap: 0.4rem; margin: 0 }
 .legend .day { width: 0.9rem; height: 0.9rem }
+
+@media (width < 48rem) {
+  .calendar :global(:is(th, td):first-child) { min-width: 8rem; font-size: 0.85rem; white-space: normal }
+}

@@ -7,7 +7,7 @@ import ../../src/account
 import ../../src/planning { CalendarRow, DayFigures }
 import ./layout { Heading, Pages, PrivateBadge }
 import ./shell { Shell }
-import ./wording { short_day_text }
+import ./wording { short_day_text, weekday_text }
 
 view CalendarScreen(start: Day? = none) at "/calendar" in Shell {
   live me = await Server.account.me()
@@ -79,7 +79,7 @@ view DayHeader(day: Int, today: Int) {
     class.weekend={date.weekday() > 5}
     aria-current={if day == today { "date" }}
   >
-    <small>{locale.date(date, :short_weekday).first_bytes(2)}</small>
+    <small>{weekday_text(day)}</small>
     <b>{date.day}</b>
   </th>
 }

@@ -11,7 +11,7 @@ import ./shell { Shell }
 
 pub fn category_column() -> data_table.Column {
   options = Category.all.map(it => FilterOption { value: it.name, label: it.label })
-  data_table.column("category", "Category", options: options)
+  data_table.column("category", "Category", options: options, cell_class: "wide-only")
 }
 
 view EquipmentScreen() at "/equipment" in Shell {

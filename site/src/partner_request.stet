@@ -4,7 +4,7 @@ import ../../share/dates { date_of }
 import ../../src/lending { PartnerRequest }
 import ./firm_screen { FirmCard }
 import ./offer_form { Answer }
-import ./wording { dates_text, short_day_text }
+import ./wording { dates_text, short_day_text, weekday_text }
 
 pub view PartnerRequestCard(request: PartnerRequest, today: Int) {
   <article class="card need" aria-label="{request.equipment} for {request.asker.name}">
@@ -28,7 +28,7 @@ pub view PartnerRequestCard(request: PartnerRequest, today: Int) {
 }
 
 // A longer strip has no room for each day's figures.
-const max_labeled_days = 16
+const max_labeled_days = 12
 
 // A bar for how many the firm has free on each day, so that it's plain which day sets the limit.
 view DayStrip(request: PartnerRequest) {
@@ -50,10 +50,16 @@ view DayStrip(request: PartnerRequest) {
           <span class="well">
             <span class="bar" style.height="{free * 100 / @highest}%"></span>
           </span>
-          if @is_labeled { <small>{date_of(day).day}</small> }
+          if @is_labeled { <small>"{weekday_text(day)} {date_of(day).day}"</small> }
         </li>
       }
     </ol>
+    if not @is_labeled {
+      <small class="ends">
+        <span>{short_day_text(request.dates.out_day())}</span>
+        <span>{short_day_text(request.dates.back_day())}</span>
+      </small>
+    }
     <figcaption class="muted">
       "Free on your shelves each day. The striped days are for transport."
     </figcaption>

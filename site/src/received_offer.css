@@ -1,4 +1,5 @@
 .received { display: grid; grid-template-columns: minmax(0, 1fr) minmax(0, 1fr) 17rem; gap: 0.75rem 1.5rem; align-items: center; overflow-wrap: anywhere }
+.received > :global(*) { margin: 0 }
 .amount { font-size: 1.1rem }
 form { display: flex; flex-flow: row wrap; gap: 0.5rem; align-items: center; justify-content: end }
 form input { width: 4.5rem; text-align: end }

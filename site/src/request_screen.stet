@@ -24,7 +24,6 @@ view RequestScreen(id: Text) at "/requests/{id}" in Shell {
     title="{@request.quantity} × {@request.equipment}"
     about="{dates_text(@request.dates, @me.today)}. {transport_text(@request.dates)}."
   >
-    <StatusBadge request={@request}/>
     if @request.may_change { <Buttons request={@request}/> }
   </Heading>
   if not @request.note.is_blank() { <p class="note">{@request.note}</p> }
@@ -32,6 +31,7 @@ view RequestScreen(id: Text) at "/requests/{id}" in Shell {
     <div><dt>"Asked for"</dt><dd>{@request.quantity}</dd></div>
     <div><dt>"Agreed"</dt><dd>{@request.filled}</dd></div>
     <div><dt>"Still to find"</dt><dd>{@request.quantity - @request.filled}</dd></div>
+    <div><dt>"Status"</dt><dd class="standing"><StatusBadge request={@request}/></dd></div>
   </dl>
   if @request.status == :open {
     <section class="stack">

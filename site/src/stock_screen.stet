@@ -12,7 +12,7 @@ view StockScreen() at "/stock" in Shell {
   live columns = [
     data_table.column("name", "Type"),
     category_column(),
-    data_table.column("owned", "We own", searchable: false),
+    data_table.column("owned", "We own", cell_class: "card-top", searchable: false),
   ]
   live table = data_table.table(@lines, it => it.id, @columns)
 

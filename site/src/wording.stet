@@ -32,3 +32,6 @@ pub fn short_day_text(day: Int) -> Text { locale.date(date_of(day), :month_and_d
 pub fn transport_text(dates: Dates) -> Text {
   "Travels on {short_day_text(dates.out_day())} and {short_day_text(dates.back_day())}"
 }
+
+// Such as "We", for a narrow column.
+pub fn weekday_text(day: Int) -> Text { locale.date(date_of(day), :short_weekday).first_bytes(2) }
