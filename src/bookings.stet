@@ -16,7 +16,10 @@ pub data Line { key id: Int, equipment_id: Text?, quantity: Quantity }
 pub data BookingDetails { title: Name, dates: Dates, lines: List<Line> }
 pub data OwnBooking { key id: Text, details: BookingDetails }
 
-pub data ListedBooking { key id: Text, title: Text, dates: Dates, equipment: Text }
+// `short` is the most that the firm lacks of this type on any of the booking's remaining days.
+pub data ListedLine { equipment: Text, quantity: Int, short: Int }
+
+pub data ListedBooking { key id: Text, title: Text, dates: Dates, lines: List<ListedLine> }
 
 pub ListedBooking is fields.Fields
 
@@ -28,6 +31,25 @@ fn BookingDetails.new(booking: Booking) -> BookingDetails {
   })
 
   BookingDetails { title: booking.title, dates: booking.dates, lines }
+}
+
+fn ListedLine.new(
+  db: State,
+  viewer: Viewer,
+  line: BookingLine,
+  dates: Dates,
+  today: Int,
+) -> ListedLine {
+  first_day = max(dates.first_day(), today)
+  var short = 0
+  if first_day <= dates.last_day() {
+    short = max(
+      0,
+      -viewer.shelf(db, line.equipment_id, first_day).least_left(first_day, dates.last_day()),
+    )
+  }
+
+  ListedLine { equipment: equipment.name_of(db, line.equipment_id), quantity: line.quantity, short }
 }
 
 // `earlier` is the booking that's being edited. It may keep a date or a type that a new one can't.
@@ -62,8 +84,8 @@ export query list(
   zone: ServerZone,
   is_past: Bool,
 ) -> List<ListedBooking> {
-  today = calendar.today(now, zone)
-  var found = access.viewer(db, user).bookings(db)
+  (viewer, today) = (access.viewer(db, user), calendar.today(now, zone))
+  var found = viewer.bookings(db)
   found.retain(((_, booking)) => (booking.dates.last_day() < today) == is_past)
   found.sort_by(((_, booking)) => booking.dates.first_day())
   if is_past { found.reverse() }
@@ -71,9 +93,7 @@ export query list(
     id,
     title: booking.title,
     dates: booking.dates,
-    equipment: booking.lines
-      .map(it => "{it.quantity} × {equipment.name_of(db, it.equipment_id)}")
-      .join(", "),
+    lines: booking.lines.map(line => ListedLine(db, viewer, line, booking.dates, today)),
   })
 }
 

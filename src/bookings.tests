@@ -6,6 +6,7 @@ import ./equipment { add_type }
 import ./firms { founder }
 import ./main { play }
 import ./shelf { days }
+import ./stock { set_stock }
 
 with scenarios
 
@@ -24,7 +25,9 @@ pub fn book(member: TestClient, equipment_id: Str, quantity: Quantity, dates: Da
 
 test "a firm adds a booking of two types, edits it and deletes it" with test_tabs {
   play(() => {
-    (_, _, ann) = (add_type("Spot"), add_type("Wash"), founder("ann", "Arc"))
+    (spot, wash, ann) = (add_type("Spot"), add_type("Wash"), founder("ann", "Arc"))
+    set_stock(ann, spot, 9)
+    set_stock(ann, wash, 6)
     tab = ann.open_tab("/bookings")
     tab.click("Add a booking")
     tab.type("Job", "Tosca")
@@ -37,7 +40,7 @@ test "a firm adds a booking of two types, edits it and deletes it" with test_tab
     tab.type("How many 2", "6")
     tab.click("Save booking")
     expect tab.texts(css("tbody td"))
-      == ["Tosca", "Wed, Mar 10 – Sun, Mar 14", "12 × Spot, 6 × Wash"]
+      == ["Tosca", "Wed, Mar 10 – Sun, Mar 14", "12 × Spot 3 short 6 × Wash"]
 
     tab.click("Tosca")
     expect tab.value("Type 2") == "Wash"

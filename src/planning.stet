@@ -41,8 +41,8 @@ export query weeks(user: User, db: State, now: Now, zone: ServerZone, start: Day
   Calendar { first_day, rows }
 }
 
-// The most of one type that a booking could take without leaving the firm short. The booking that's
-// being edited doesn't count against itself.
+// The most of one type that a booking could take without leaving the firm short, which is negative
+// if it's short already. The booking that's being edited doesn't count against itself.
 export query available(
   user: User,
   db: State,
@@ -59,7 +59,5 @@ export query available(
     if own is some(position) { _ = shelf.booked.remove(position) }
   }
 
-  var lowest = shelf.left_on(dates.first_day())
-  for day in dates.first_day()..=dates.last_day() { lowest = min(lowest, shelf.left_on(day)) }
-  max(0, lowest)
+  shelf.least_left(dates.first_day(), dates.last_day())
 }

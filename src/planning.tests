@@ -1,4 +1,4 @@
-import test_tabs { css }
+import test_tabs { css, wait }
 import server/scenarios
 import ./bookings { book, job }
 import ./equipment { add_type }
@@ -45,5 +45,9 @@ test "a booking's form says what's free, counting loans but not the booking itse
     expect tab.texts(css(".line .status")) == ["14 free on these dates, so you'll be 3 short"]
     tab.type("Last day", "2027-03-11")
     expect tab.texts(css(".line .status")) == ["20 free on these dates"]
+
+    book(bo, spot, 23, days(11, 11))
+    wait(5s)
+    expect tab.texts(css(".line .status")) == ["0 free on these dates, so you'll be 20 short"]
   })
 }

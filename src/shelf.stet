@@ -36,6 +36,12 @@ pub fn Shelf.free_on(self, day: Int) -> Int {
 // What the firm has left for its own jobs, counting what it borrows. It's negative if it's short.
 pub fn Shelf.left_on(self, day: Int) -> Int { @free_on(day) + @borrowed_on(day) }
 
+pub fn Shelf.least_left(self, first_day: Int, last_day: Int) -> Int {
+  var least = @left_on(first_day)
+  for day in first_day..=last_day { least = min(least, @left_on(day)) }
+  least
+}
+
 // How many the firm could lend for these dates.
 pub fn Shelf.spare(self, dates: Dates) -> Int {
   // It's the lowest on any day of the loan, including its transport days, and is never negative.

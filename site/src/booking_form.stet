@@ -140,7 +140,7 @@ view Availability(equipment_id: Text, dates: Dates, wanted: Int, booking_id: Tex
   if @available is some(free) {
     if wanted > free {
       <span class="status danger">
-        "{free} free on these dates, so you'll be {wanted - free} short"
+        "{max(0, free)} free on these dates, so you'll be {wanted - free} short"
       </span>
     } else {
       <span class="status success">"{free} free on these dates"</span>
