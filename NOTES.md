@@ -58,3 +58,6 @@ Lending:
 - A loan can be canceled until its first transport day ends. Its request then needs that many
   again, and the offers that were still waiting come back, unless it has been closed.
 - Loans go by their dates. Nobody marks one as sent or returned.
+- A firm's people are mailed when a need that they can help with is posted, when they get an offer,
+  when theirs is accepted, and when the other side cancels a loan. Each can turn that off. A need
+  that they can only help with later shows on the board, with no mail.

@@ -103,6 +103,11 @@ fn can_help(db: State, viewer: Viewer, request: Request, today: Int) -> Bool {
     and viewer.spare_for(db, request) > 0
 }
 
+// Whether to mail this firm about a request. A job asks this, so there's no user to ask as.
+pub fn should_hear_of(db: State, firm_id: Str, request: Request, today: Int) -> Bool {
+  can_help(db, Viewer { firm_id, reader: private_rows.read_as(firm_id) }, request, today)
+}
+
 // The partners' requests that the viewer may see, with their ids, soonest first.
 pub fn partner_requests(db: State, viewer: Viewer, today: Int) -> List<(Text, Request)> {
   claim every (id, request) in result {

@@ -1,18 +1,22 @@
+import calls { Edit, Seen }
 import server/access_test { Customer }
-import server/scenarios { anonymous }
+import server/scenarios { TestClient, anonymous }
 import server/two_worlds
 import ./account { joined, signed_in }
+import ./admissions
 import ./bookings { job }
+import ./borrowing { offer_from }
 import ./colleagues { ask_to_join_firm, colleague, id_of_colleague }
 import ./equipment { TypeDetails, add_type }
-import ./firms { applicant, details_of }
+import ./firms { applicant, details_of, founder }
+import ./lending { Terms }
+import ./loans { first_loan, lend }
 import ./main { play }
 import ./people { invited }
-import ./requests { NewRequest }
+import ./requests { Amendment, ask }
 import ./rows { Name, Note }
 import ./shelf { days }
 import ./stock { set_stock }
-import ./admissions
 
 // This fails if a user can see or change what's another's, or use what's only for staff. It finds
 // each export by itself, and what the app is meant to share is listed here.
@@ -22,7 +26,11 @@ test "each route keeps users apart" with scenarios {
     :shared("/_calls/account/join"),
     :shared("/_calls/reset/*"),
     :shared("/_calls/equipment/list"),
-    :shared_reply("/_calls/firms/directory /_calls/firms/partners /_calls/board/overview"),
+    :shared_input(
+      "/_calls/bookings/* /_calls/planning/* /_calls/requests/post /_calls/stock/set",
+      "equipment_id",
+    ),
+    :shared_reply("/_calls/firms/directory /_calls/firms/partners"),
     :shared_input("/_calls/colleagues/ask_to_join", "firm_id"),
     // Someone who has left a firm is a newcomer again.
     :outlives_removal("/_calls/colleagues/ask_to_join /_calls/firms/directory"),
@@ -50,55 +58,31 @@ const only_for_admins = """
   /_calls/people/set_disabled
   """
 
-// The equipment list is everyone's, so it's made once and not for each user.
+// The equipment list is everyone's, so it's made once and not for each customer.
 fn play_with_equipment(scene: fn()) {
   play(() => {
-    _ = add_type("Spot")
+    for name in [Name("Spot"), "Wash"] { _ = add_type(name) }
     scene()
   })
 }
 
-// This is called for each of two users, on one server. If the test can't make an export work, it
-// prints a line to add here, and a release waits for that.
+// This is called for each of two customers, on one server. A customer is a pair of firms that deal
+// with each other, in a type that the other pair doesn't have. If the test can't make an export
+// work, it prints a line to add here.
 fn set_up_users(name: Str) -> Customer {
-  (user, signed_out, admin) = (joined(name), joined("old-{name}"), signed_in("admin"))
+  (signed_out, admin) = (joined("old-{name}"), signed_in("admin"))
   expect signed_out.post("/_calls/sign_out", "").status() == 204
   ((clerk, _), (leaver, leaver_id)) =
     (invited("clerk-{name}", :coordinator), invited("left-{name}", :coordinator))
 
-  firm = Name("{name} lights")
-  user.send(Server.firms.register(details_of(firm)))
-  admin.send(Server.admissions.turn_down(applicant(firm)))
-  user.send(Server.firms.register(details_of(firm)))
-  user.send(Server.firms.withdraw())
-  user.send(Server.firms.register(details_of(firm)))
-  admin.send(Server.admissions.admit(applicant(firm)))
-
-  (helper, mover) = (joined("new-{name}"), colleague(user, "moved-{name}"))
-  ask_to_join_firm(helper, firm)
-  helper.send(Server.colleagues.stop_asking())
-  ask_to_join_firm(helper, firm)
-  user.send(Server.colleagues.remove(id_of_colleague(user, "new-{name}")))
-  ask_to_join_firm(helper, firm)
-  user.send(Server.colleagues.let_in(id_of_colleague(user, "new-{name}")))
-  moving = user.new_call(Server.colleagues.remove(id_of_colleague(user, "moved-{name}")))
-
-  listed = copy user.send(Server.equipment.list())[0]
-  (spot, spot_details) = (listed.id, TypeDetails { name: listed.name, category: listed.category })
-  _ = admin.send(Server.equipment.update(spot, calls.Edit.of(spot_details, spot_details)))
-  set_stock(user, spot, 12)
-  _ = user.send(Server.bookings.add(job(spot, 5, days(10, 12), Name("{name} gala"))))
-  need = NewRequest {
-    equipment_id: spot,
-    quantity: 6,
-    dates: days(20, 22),
-    note: Note("For {name}"),
-  }
-
-  _ = user.send(Server.requests.post(need))
+  (asker, lender) = (founder(name, Name("{name} shows")), founder("co-{name}", Name("{name} hire")))
+  mover = colleague(asker, "moved-{name}")
+  moving = asker.new_call(Server.colleagues.remove(id_of_colleague(asker, "moved-{name}")))
+  newcomer = try_joining(name, asker)
+  trade(name, asker, lender)
   Customer {
-    people: [user, helper],
-    staff: [copy admin, copy clerk],  // They may see every user's data.
+    people: [asker, lender, newcomer],
+    staff: [copy admin, copy clerk],
     staff_only: [
       "/_calls/people/*",
       "/_calls/admissions/*",
@@ -110,4 +94,43 @@ fn set_up_users(name: Str) -> Customer {
       (mover, moving),
     ],
   }
+}
+
+// Takes someone new through each way of getting into a firm, and leaves them in the member's.
+fn try_joining(name: Str, member: TestClient) -> TestClient {
+  (newcomer, own_firm) = (joined("new-{name}"), Name("{name} too"))
+  newcomer.send(Server.firms.register(details_of(own_firm)))
+  signed_in("admin").send(Server.admissions.turn_down(applicant(own_firm)))
+  newcomer.send(Server.firms.register(details_of(own_firm)))
+  newcomer.send(Server.firms.withdraw())
+
+  ask_to_join_firm(newcomer, "{name} shows")
+  newcomer.send(Server.colleagues.stop_asking())
+  ask_to_join_firm(newcomer, "{name} shows")
+  member.send(Server.colleagues.remove(id_of_colleague(member, "new-{name}")))
+  ask_to_join_firm(newcomer, "{name} shows")
+  member.send(Server.colleagues.let_in(id_of_colleague(member, "new-{name}")))
+  newcomer
+}
+
+// Uses each export for lending, and leaves a booking, a request, an offer and a loan.
+fn trade(name: Str, asker: TestClient, lender: TestClient) {
+  kind = copy asker.send(Server.equipment.list())[if name == access_test.names[0] { 0 } else { 1 }]
+  details = TypeDetails { name: kind.name, category: kind.category }
+  _ = signed_in("admin").send(Server.equipment.update(kind.id, Edit.of(details, details)))
+  set_stock(lender, kind.id, 12)
+  _ = asker.send(Server.bookings.add(job(kind.id, 5, days(10, 12), Name("{name} gala"))))
+
+  id = ask(asker, kind.id, 6, days(20, 22))
+  (plain, noted) =
+    (Amendment { quantity: 6, note: "" }, Amendment { quantity: 6, note: Note("For {name}") })
+  _ = asker.send(Server.requests.amend(id, Edit.of(plain, noted)))
+  terms = Terms { quantity: 2, note: Note("From {name}") }
+  lender.send(Server.lending.offer(id, terms))
+  asker.send(Server.borrowing.decline(offer_from(asker, id, "{name} hire")))
+  _ = lender.send(Server.lending.revise(id, Edit.of(terms, terms)))
+  lender.send(Server.lending.withdraw(id, Seen.of(terms)))
+  for _ in 0..2 { lend(lender, asker, id, 1) }
+  asker.send(Server.loans.cancel(first_loan(asker).id))
+  lender.send(Server.lending.offer(id, terms))
 }

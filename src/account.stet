@@ -17,7 +17,7 @@ pub fn name_of(db: State, user_id: Str) -> Text { db.names.get(user_id) else "" 
 pub type Place = no_firm | asking(Text) | registered(Text) | working(Text)
 
 // What the page needs to know about the person who is signed in.
-pub data Me { name: Text, is_coordinator: Bool, place: Place, today: Int }
+pub data Me { name: Text, is_coordinator: Bool, place: Place, wants_mail: Bool, today: Int }
 
 fn place_of(db: State, user: User) -> Place {
   seat = db.seats.get(user.id) else return :no_firm
@@ -36,8 +36,14 @@ export query me(user: User, db: State, now: Now, zone: ServerZone) -> Me {
     name: name_of(db, user.id),
     is_coordinator: access.is_coordinator(user),
     place: place_of(db, user),
+    wants_mail: db.seats.get(user.id)?.wants_mail == true,
     today: calendar.today(now, zone),
   }
+}
+
+export mutation set_wants_mail(user: User, edit db: State, wants_mail: Bool) {
+  seat = access.seat(db, access.viewer(db, user), user.id)
+  db.seats.put(user.id, rows.Seat { ..seat, wants_mail })
 }
 
 export query is_admin(user: User) -> Bool { user.role >= Role.admin.rank() }

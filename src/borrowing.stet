@@ -4,6 +4,7 @@ import server/backend { Now, ServerZone, Tx, User }
 import ./access { Viewer }
 import ./calendar
 import ./firms
+import ./notices { News }
 import ./rows { FirmDetails, Loan, Note, Offer, Quantity, Request }
 import ./state { State }
 
@@ -120,6 +121,9 @@ export mutation accept(
     quantity,
     note: offer.note,
   })
+
+  news = News { request_id, from_firm_id: viewer.firm_id, event: :accepted(quantity) }
+  notices.tell_firm(db, edit tx, lender_id, news)
 }
 
 export mutation decline(user: User, edit db: State, seen: Seen<Proposal>) {

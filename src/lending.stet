@@ -1,11 +1,12 @@
 // The partners' requests that a firm can help with, and its offers on them.
 import calls { Edit, Seen }
-import server/backend { Now, ServerZone, User }
+import server/backend { ServerZone, Tx, User }
 import ../share/dates { Dates }
 import ./access { Viewer }
 import ./calendar
 import ./equipment
 import ./firms
+import ./notices { News }
 import ./rows { FirmDetails, Note, Offer, Quantity, Request }
 import ./state { State }
 
@@ -75,10 +76,10 @@ pub fn listed(db: State, viewer: Viewer, today: Int) -> List<PartnerRequest> {
 
 fn save_offer(
   edit db: State,
+  edit tx: Tx,
   viewer: Viewer,
   request_id: Str,
   terms: Terms,
-  now: Moment,
   today: Int,
 ) {
   request = access.request_to_help(db, viewer, request_id, today)
@@ -93,14 +94,16 @@ fn save_offer(
 
   // The proof that nobody offers more than they can spare starts from this.
   prove db.requests.get(request_id) is some(saved) and terms.quantity <= viewer.spare_for(db, saved)
-  offer = Offer { quantity: terms.quantity, note: terms.note, made_at: now }
+  offer = Offer { quantity: terms.quantity, note: terms.note, made_at: tx.now }
   db.offers.put((request_id, viewer.firm_id), offer)
+  news = News { request_id, from_firm_id: viewer.firm_id, event: :offer(terms.quantity) }
+  notices.tell_firm(db, edit tx, request.asker_id, news)
 }
 
 export mutation offer(
   user: User,
   edit db: State,
-  now: Now,
+  edit tx: Tx,
   zone: ServerZone,
   request_id: Text,
   terms: Terms,
@@ -110,7 +113,7 @@ export mutation offer(
     fail calls.invalid("Your firm has already offered {earlier.quantity}. Change that instead.")
   }
 
-  save_offer(edit db, viewer, request_id, terms, now, calendar.today(now, zone))
+  save_offer(edit db, edit tx, viewer, request_id, terms, calendar.today(tx.now, zone))
 }
 
 // This needs the offer to be there still, or a change that crossed with its acceptance would make a
@@ -118,14 +121,14 @@ export mutation offer(
 export mutation revise(
   user: User,
   edit db: State,
-  now: Now,
+  edit tx: Tx,
   zone: ServerZone,
   request_id: Text,
   change: Edit<Terms>,
 ) -> Terms {
   viewer = access.trader(db, user)
   terms = change.over(Terms(access.own_offer(db, viewer, request_id)))
-  save_offer(edit db, viewer, request_id, terms, now, calendar.today(now, zone))
+  save_offer(edit db, edit tx, viewer, request_id, terms, calendar.today(tx.now, zone))
   terms
 }
 

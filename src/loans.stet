@@ -1,12 +1,13 @@
 // The loans that a firm has agreed, as the lender or as the borrower.
 import calls
 import fields
-import server/backend { Now, ServerZone, User }
+import server/backend { Now, ServerZone, Tx, User }
 import ../share/dates { Dates }
 import ./access { Viewer }
 import ./calendar
 import ./equipment
 import ./firms
+import ./notices { News }
 import ./rows { FirmDetails, Loan, Request }
 import ./state { State }
 
@@ -34,6 +35,10 @@ pub data ListedLoan {
 
 pub ListedLoan is fields.Fields
 
+fn partner_id(loan: Loan, viewer: Viewer) -> Text {
+  if loan.lender_id == viewer.firm_id { loan.borrower_id } else { loan.lender_id }
+}
+
 fn stage_of(loan: Loan, viewer: Viewer, today: Int) -> Stage {
   if loan.canceled_by is some(firm_id) {
     return if firm_id == viewer.firm_id { :canceled_by_us } else { :canceled_by_them }
@@ -46,11 +51,10 @@ fn stage_of(loan: Loan, viewer: Viewer, today: Int) -> Stage {
 }
 
 fn ListedLoan.new(db: State, viewer: Viewer, id: Str, loan: Loan, today: Int) -> ListedLoan {
-  is_lender = loan.lender_id == viewer.firm_id
   ListedLoan {
     id,
-    direction: if is_lender { :lending } else { :borrowing },
-    partner: firms.find(db, if is_lender { loan.borrower_id } else { loan.lender_id }).details,
+    direction: if loan.lender_id == viewer.firm_id { :lending } else { :borrowing },
+    partner: firms.find(db, partner_id(loan, viewer)).details,
     equipment: equipment.name_of(db, loan.equipment_id),
     quantity: loan.quantity,
     dates: loan.dates,
@@ -92,15 +96,22 @@ export query for_request(
 }
 
 // This takes an id and not a Seen, since nothing else about a loan ever changes.
-export mutation cancel(user: User, edit db: State, now: Now, zone: ServerZone, id: Text) {
+export mutation cancel(user: User, edit db: State, edit tx: Tx, zone: ServerZone, id: Text) {
   viewer = access.viewer(db, user)
   loan = access.own_loan(db, viewer, id)
   if loan.canceled_by is not none { fail calls.invalid("That loan has already been canceled.") }
-  if calendar.today(now, zone) > loan.dates.out_day() {
+  if calendar.today(tx.now, zone) > loan.dates.out_day() {
     fail calls.invalid("That loan has begun, so it can't be canceled.")
   }
 
   request = db.requests.get(loan.request_id) else panic("a rule keeps every request")
   db.requests.put(loan.request_id, Request { ..request, filled: request.filled - loan.quantity })
   db.loans.put(id, Loan { ..loan, canceled_by: viewer.firm_id })
+  news = News {
+    request_id: loan.request_id,
+    from_firm_id: viewer.firm_id,
+    event: :canceled(loan.quantity),
+  }
+
+  notices.tell_firm(db, edit tx, partner_id(loan, viewer), news)
 }

@@ -13,6 +13,7 @@ import server/http
 import server/private_rows
 import server/saved_state
 import ./access
+import ./notices
 import ./people
 import ./routes
 import ./state { database }
@@ -21,8 +22,11 @@ import ./state { database }
 claim never uses private_rows.read_as except [
   access.find_viewer,
   access.offer_stands,
+  access.should_hear_of,
   state.State.rules,
 ]
+
+claim never uses access.should_hear_of except [notices.send_queued]
 
 fn main() {
   system.private_file_modes()  // so that this machine's other users can't read what it saves

@@ -8,6 +8,7 @@ import ./access { Viewer }
 import ./borrowing
 import ./calendar
 import ./equipment
+import ./notices { News }
 import ./rows { Note, Quantity, Request, RequestStatus }
 import ./state { State }
 
@@ -88,7 +89,8 @@ export mutation post(
   viewer = access.trader(db, user)
   equipment_id = need.equipment_id else fail calls.invalid("Choose a type of equipment.")
   equipment.check_in_use(db, equipment_id)
-  if need.dates.out_day() < calendar.today(tx.now, zone) {
+  today = calendar.today(tx.now, zone)
+  if need.dates.out_day() < today {
     fail calls.invalid(
       "A loan needs a transport day before it, so it can start tomorrow at the earliest.",
       field: "dates.first",
@@ -104,6 +106,8 @@ export mutation post(
     note: need.note,
   })
 
+  news = News { request_id: id, from_firm_id: viewer.firm_id, event: :need(today) }
+  notices.tell_partners(db, edit tx, news)
   id
 }
 

@@ -12,6 +12,7 @@ import ./equipment
 import ./firms
 import ./lending
 import ./loans
+import ./notices
 import ./people
 import ./planning
 import ./requests
@@ -46,6 +47,7 @@ pub fn add(edit router: backend.Router) {
   backend.add_sign_out(edit router, database)
   router.background(() => account_mail.send_codes(database))
   router.background(() => account_mail.send_links(database))
+  router.background(() => notices.send_queued())
 }
 
 // Says who sent each request.

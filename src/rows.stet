@@ -52,7 +52,7 @@ pub FirmIndexes is store.Indexes<Text, Firm> {
 }
 
 // A person's place in a firm. It gives them nothing until it's confirmed.
-pub data Seat { firm_id: Text, email: Text, is_confirmed: Bool }
+pub data Seat { firm_id: Text, email: Text, is_confirmed: Bool, wants_mail: Bool = true }
 
 pub data SeatIndexes { firm: store.Index<Text> }
 

@@ -1,13 +1,14 @@
 // A user's own account.
 import ../../src/account
-import ./layout { Field }
+import ./layout { Field, Heading }
 import ./shell { Shell }
 
 view AccountScreen() at "/account" in Shell {
+  live me = await Server.account.me()
   var is_changed = false
 
-  <title>"Your account"</title>
-  <h1>"Your account"</h1>
+  <Heading title="Your account" about={@me.name}/>
+  if @me.place is :working(_) { <MailSwitch is_on={@me.wants_mail}/> }
   <form
     class="card short-form"
     on.submit={
@@ -36,4 +37,20 @@ view AccountScreen() at "/account" in Shell {
       if @is_changed { "Your password has been changed." }
     </p>
   </form>
+}
+
+view MailSwitch(is_on: Bool) {
+  live shown = Server.account.set_wants_mail.pending.last()?.args.wants_mail else is_on
+
+  <div class="card short-form">
+    <label>
+      <input
+        type="checkbox"
+        role="switch"
+        checked={@shown}
+        on.change={Server.account.set_wants_mail(checked)}
+      />
+      "Email me about needs we can help with, offers and loans"
+    </label>
+  </div>
 }

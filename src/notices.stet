@@ -1,0 +1,117 @@
+// Mail that tells a firm's people when there's something for them on the board. Each is queued in
+// the change that causes it, and written when it's sent.
+import error
+import json { Json }
+import smtp
+import zone
+import server/backend { Tx }
+import server/jobs
+import server/mail
+import ../share/dates { Dates }
+import ./access
+import ./account_mail
+import ./equipment
+import ./mail_settings { Mailer }
+import ./state { State, database }
+
+// A need has the day on which it was posted, and the rest have a quantity.
+pub type Event =
+  | need(today: Int)
+  | offer(quantity: Int)
+  | accepted(quantity: Int)
+  | canceled(quantity: Int)
+
+// What one firm has done about a request.
+pub data News { request_id: Text, from_firm_id: Text, event: Event }
+
+data Notice { news: News, firm_id: Text, user_id: Text }
+
+Event is Json { is_saved = true }
+News is Json { is_saved = true }
+Notice is Json { is_saved = true }
+
+data Notices {}
+
+Notices is jobs.Queue {
+  name = "notices"
+  Value = Notice
+}
+
+pub fn tell_firm(db: State, edit tx: Tx, firm_id: Str, news: News) {
+  for user_id in db.seats.all_with_key(it => it.firm, firm_id).keys() {
+    Notices {}.add(edit tx, news.from_firm_id, Notice { news, firm_id, user_id })
+  }
+}
+
+// Every firm gets a notice, and those that can't help are dropped later. So the time that posting
+// takes says nothing about who has stock.
+pub fn tell_partners(db: State, edit tx: Tx, news: News) {
+  for firm_id in db.firms.all().keys() { tell_firm(db, edit tx, firm_id, news) }
+}
+
+data Letter { to: Text, subject: Text, advice: Text }
+
+fn dates_text(dates: Dates) -> Text {
+  first = zone.format("%b %-d", dates.first.start_of_day())
+  last = zone.format("%b %-d", dates.last.start_of_day())
+  if dates.first == dates.last { first } else { "{first} to {last}" }
+}
+
+// This is none if the person has left the firm or turned mail off, or if it can't help with a need.
+fn letter_for(db: State, notice: Notice) -> Letter? {
+  news = notice.news
+  seat = try db.seats.get(notice.user_id)
+  if not db.works_at(notice.user_id, notice.firm_id) or not seat.wants_mail { return none }
+  request = try db.requests.get(news.request_id)
+  from = (try db.firms.get(news.from_firm_id)).details.name
+  what = "{equipment.name_of(db, request.equipment_id)}, {dates_text(request.dates)}"
+  (subject, advice) = match news.event {
+    :need(today) => {
+      if not access.should_hear_of(db, notice.firm_id, request, today) { return none }
+      (
+        "{from} needs {request.still_needed()} × {what}",
+        "You have some free. To make an offer, go to",
+      )
+    }
+    :offer(quantity) => ("{from} offers {quantity} × {what}", "To accept or decline, go to")
+    :accepted(quantity) => ("{from} has accepted {quantity} × {what}", "The loan is agreed. See")
+    :canceled(quantity) => ("{from} has canceled the loan of {quantity} × {what}", "See")
+  }
+
+  Letter { to: seat.email, subject, advice }
+}
+
+fn link_for(site_url: Href, news: News) -> Href {
+  match news.event {
+    :need(_) => site_url
+    :offer(_) => "{site_url}/requests/{news.request_id}"
+    else => "{site_url}/loans"
+  }
+}
+
+// If this fails, it's called again later.
+fn send(mailer: Mailer, site_url: Href, job: jobs.Job<Notice>) {
+  if database.members().get(job.value.user_id)?.disabled != false { return }
+  letter = letter_for(database.state(), job.value) else return
+  address =
+    smtp.Address.parse_international(letter.to) else fail jobs.give_up(error.other("bad address"))
+  message = smtp.Mail {
+    sender: smtp.Mailbox { name: "Who Has Spare Lights", address: mailer.sender },
+    to: [smtp.Mailbox { name: "", address }],
+    subject: letter.subject,
+    text: "{letter.subject}.\n\n{letter.advice} {link_for(site_url, job.value.news)}\n\nYou can turn these emails off at {site_url}/account\n",
+  }
+
+  with mail.Transport = mailer.relay {
+    jobs.require_sent(mail.try_send(job.idempotency_key, message))
+  }
+}
+
+// Runs until the server stops. If mail isn't set up, the notices are dropped so as not to pile up.
+pub fn send_queued() {
+  (mailer, site_url) = account_mail.read_settings() catch _ {
+    return Notices {}.run_calls(database, :one_peer, _ => {})
+  }
+
+  Notices {}.run_calls(database, :one_peer, job => send(mailer, site_url, job))
+}

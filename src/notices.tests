@@ -1,0 +1,65 @@
+import test_tabs
+import server/scenarios { Checkpoint, checkpoint, last_as_reply, wait }
+import ./account { joined }
+import ./bookings { book }
+import ./borrowing { accepting }
+import ./colleagues { ask_to_join_firm, colleague }
+import ./lending { Cast, offering, three_firms }
+import ./loans { first_loan }
+import ./main { play }
+import ./requests { ask }
+import ./shelf { days }
+
+with scenarios
+
+// The first line of each mail that this person has been sent.
+fn inbox(since: Checkpoint, name: Str) -> List<Text> {
+  wait(20s)
+  since.outgoing_calls("MAIL {name}@example.com")
+    .map(call => copy last_as_reply([call]).body.lines()[0])
+}
+
+test "a need is mailed only to the people of the firms that can help" {
+  play(() => {
+    Cast { spot, ann, bo, cy } = three_firms()
+    _ = colleague(bo, "di")
+    ask_to_join_firm(joined("ed"), "Beam")
+    book(cy, spot, 8, days(13, 13))
+    since = checkpoint()
+    _ = ask(ann, spot, 16, days(10, 12))
+    for name in ["bo", "di"] {
+      expect inbox(since, name) == ["Arc needs 16 × Spot, Mar 10 to Mar 12."]
+    }
+
+    for name in ["ann", "cy", "ed"] { expect inbox(since, name).is_empty() }
+  })
+}
+
+test "an offer, its acceptance and a cancellation are each mailed to the other firm" {
+  play(() => {
+    Cast { spot, ann, bo, .. } = three_firms()
+    id = ask(ann, spot, 16, days(10, 10))
+    wait(20s)
+    since = checkpoint()
+    bo.send(offering(id, 12))
+    expect inbox(since, "ann") == ["Beam offers 12 × Spot, Mar 10."]
+    expect last_as_reply(since.outgoing_calls("MAIL")).body
+      .contains("https://app.example/requests/{id}")
+
+    ann.send(accepting(ann, id, "Beam", 9))
+    expect inbox(since, "bo") == ["Arc has accepted 9 × Spot, Mar 10."]
+    bo.send(Server.loans.cancel(first_loan(bo).id))
+    expect inbox(since, "ann")[1] == "Beam has canceled the loan of 9 × Spot, Mar 10."
+    expect inbox(since, "cy").is_empty()
+  })
+}
+
+test "someone who turns mail off gets none" with test_tabs {
+  play(() => {
+    Cast { spot, ann, bo, .. } = three_firms()
+    bo.open_tab("/account").click("Email me about needs we can help with, offers and loans")
+    since = checkpoint()
+    _ = ask(ann, spot, 16, days(10, 12))
+    expect inbox(since, "bo").is_empty() and inbox(since, "cy").size == 1
+  })
+}
