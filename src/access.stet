@@ -187,6 +187,12 @@ pub fn loans_for_request(db: State, viewer: Viewer, request_id: Str) -> List<(Te
   db.loans.all_with_key(it => it.request, request_id).to_list()
 }
 
+// How many the viewer's firm has agreed to lend for a partner's request.
+pub fn quantity_lent_for(db: State, viewer: Viewer, request_id: Str) -> Int {
+  agreed = db.loans.all_with_key(it => it.request, request_id).values()
+  agreed.filter(it => it.lender_id == viewer.firm_id and it.canceled_by is none).sum(it => it.quantity)
+}
+
 pub fn own_loan(db: State, viewer: Viewer, id: Str) -> Loan {
   if db.loans.get(id) is some(loan)
       and (loan.lender_id == viewer.firm_id or loan.borrower_id == viewer.firm_id) {

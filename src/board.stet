@@ -19,13 +19,16 @@ pub data Shortfall {
   request_id: Text?,
 }
 
+// The next time that a loan travels.
+pub data Trip { loan: ListedLoan, day: Int, is_outward: Bool }
+
 pub data Overview {
   is_suspended: Bool,
   has_stock: Bool,
   people_asking: Int,
   shortfalls: List<Shortfall>,
   open_requests: List<ListedRequest>,
-  traveling: List<ListedLoan>,
+  trips: List<Trip>,
   partner_requests: List<PartnerRequest>,
 }
 
@@ -53,13 +56,17 @@ fn shortfalls(db: State, viewer: Viewer, today: Int) -> List<Shortfall> {
   found
 }
 
-// Whether the loan goes out or comes back within a week.
-fn travels_soon(loan: ListedLoan, today: Int) -> Bool {
-  match loan.stage {
-    :agreed | :going_out => loan.dates.out_day() < today + 7
-    :on_loan | :coming_back => loan.dates.back_day() < today + 7
-    else => false
-  }
+// Those of the next seven days, and enough later ones to make five, soonest first.
+fn next_trips(db: State, viewer: Viewer, today: Int) -> List<Trip> {
+  var trips = loans.listed(db, viewer, today, false).filter_map(loan => match loan.stage {
+    :agreed | :going_out => some(Trip { loan, day: loan.dates.out_day(), is_outward: true })
+    :on_loan | :coming_back => some(Trip { loan, day: loan.dates.back_day(), is_outward: false })
+    else => none
+  })
+
+  trips.sort_by(it => it.day)
+  trips.truncate(max(5, trips.count(it => it.day < today + 7)))
+  trips
 }
 
 // This is none for someone whose firm isn't on the board, who gets a welcome instead.
@@ -73,7 +80,7 @@ export query overview(user: User, db: State, now: Now, zone: ServerZone) -> Over
     shortfalls: shortfalls(db, viewer, today),
     open_requests: requests.listed(db, viewer, today, false)
       .filter(it => it.request.status == :open),
-    traveling: loans.listed(db, viewer, today, false).filter(loan => travels_soon(loan, today)),
+    trips: next_trips(db, viewer, today),
     partner_requests: lending.listed(db, viewer, today),
   }
 }

@@ -4,7 +4,7 @@ import ./account { joined }
 import ./bookings { book, job }
 import ./colleagues { ask_to_join_firm }
 import ./lending { Cast, offering, three_firms }
-import ./loans { lend }
+import ./loans { first_loan, lend }
 import ./main { play }
 import ./requests { ask }
 import ./shelf { days }
@@ -51,14 +51,14 @@ test "a lender that lowers its stock is shown that it's short, and the loan stan
   })
 }
 
-test "the board lists the trips of the next seven days, in order" with test_tabs {
+test "the board lists the next five trips, in order" with test_tabs {
   play(() => {
     Cast { spot, ann, bo, .. } = three_firms()
     lend(bo, ann, ask(ann, spot, 1, days(2, 7)), 1)
     lend(bo, ann, ask(ann, spot, 2, days(5, 20)), 2)
-    lend(bo, ann, ask(ann, spot, 3, days(10, 11)), 3)
+    for day in 20..24 { lend(bo, ann, ask(ann, spot, 3, days(day, day)), 3) }
     wait(24h)
-    expect bo.open_tab("/").texts(css(".traveling li div > *")) == [
+    expect bo.open_tab("/").texts(css(".trips li div > *"))[..6] == [
       "2 × Spot",
       "Thu, Mar 4",
       "Goes out to Arc",
@@ -66,8 +66,23 @@ test "the board lists the trips of the next seven days, in order" with test_tabs
       "Mon, Mar 8",
       "Comes back from Arc",
     ]
-    expect ann.open_tab("/").texts(css(".traveling small:last-child"))
-      == ["Arrives from Beam", "Goes back to Beam"]
+
+    trips = ann.open_tab("/").texts(css(".trips small:last-child"))
+    expect trips.size == 5 and trips[..2] == ["Arrives from Beam", "Goes back to Beam"]
+  })
+}
+
+test "a lender is shown its own share of a request that still needs more" with test_tabs {
+  play(() => {
+    Cast { spot, ann, bo, cy } = three_firms()
+    id = ask(ann, spot, 30, days(10, 12))
+    lend(cy, ann, id, 2)
+    lend(bo, ann, id, 4)
+    lend(bo, ann, id, 5)
+    lend(bo, ann, id, 1)
+    bo.send(Server.loans.cancel(first_loan(bo).id))
+    tab = bo.open_tab("/")
+    expect tab.is_visible("22 × Spot") and tab.is_visible("You've agreed to lend 6 already")
   })
 }
 

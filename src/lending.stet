@@ -29,6 +29,7 @@ pub data PartnerRequest {
   spare: Int,
   free_by_day: List<Int>,
   most: Int,
+  already_lent: Int,
   offer: OwnOffer?,
 }
 
@@ -61,6 +62,7 @@ fn PartnerRequest.new(
     spare: shelf.spare(request.dates),
     free_by_day: List.filled_by(back_day - out_day + 1, i => max(0, shelf.free_on(out_day + i))),
     most: access.most_to_offer(db, viewer, request, today),
+    already_lent: access.quantity_lent_for(db, viewer, id),
     offer: access.find_own_offer(db, viewer, id).map(offer => OwnOffer {
       terms: Terms(offer),
       state: offer_state(db, viewer, request, offer),

@@ -2,9 +2,9 @@
 import icons { Icon }
 import locale
 import ../../share/dates { date_of }
-import ../../src/board { Overview, Shortfall }
+import ../../src/board { Overview, Shortfall, Trip }
 import ../../src/lending { PartnerRequest }
-import ../../src/loans { Direction, ListedLoan }
+import ../../src/loans { Direction }
 import ../../src/requests { ListedRequest }
 import ./layout { Heading }
 import ./partner_request { PartnerRequestCard }
@@ -20,7 +20,7 @@ pub view Board(firm: Str, overview: Overview, today: Int) {
   <div class="panels">
     <Shortfalls shortfalls={overview.shortfalls} today={today}/>
     <OpenRequests listed={overview.open_requests} today={today}/>
-    <Traveling loans={overview.traveling} today={today}/>
+    <Trips trips={overview.trips} today={today}/>
   </div>
   <PartnersNeed requests={overview.partner_requests} today={today}/>
 }
@@ -127,30 +127,20 @@ view OpenRequests(listed: [ListedRequest], today: Int) {
   </Panel>
 }
 
-view Traveling(loans: [ListedLoan], today: Int) {
-  <Panel
-    class="traveling"
-    title="On the road this week"
-    icon={icons.truck}
-    count={loans.size}
-    empty="No loan travels in the next seven days."
-  >
-    for loan in loans.sorted_by(next_trip) {
+view Trips(trips: [Trip], today: Int) {
+  <Panel class="trips" title="Next on the road" icon={icons.truck} count={trips.size} empty="No loan is due to travel.">
+    for trip in trips key trip.loan.id {
+      loan = trip.loan
       <li>
         <div>
           <a href="/loans">"{loan.quantity} × {loan.equipment}"</a>
-          <small>{day_text(next_trip(loan), today)}</small>
-          <small>
-            "{trip_words(loan.direction, loan.stage is :agreed | :going_out)} {loan.partner.name}"
-          </small>
+          <small>{day_text(trip.day, today)}</small>
+          <small>"{trip_words(loan.direction, trip.is_outward)} {loan.partner.name}"</small>
         </div>
+        if trip.day == today { <span class="badge warning">"Today"</span> }
       </li>
     }
   </Panel>
-}
-
-fn next_trip(loan: ListedLoan) -> Int {
-  if loan.stage is :agreed | :going_out { loan.dates.out_day() } else { loan.dates.back_day() }
 }
 
 table trip_words(direction: Direction, is_outward: Bool) -> Str {

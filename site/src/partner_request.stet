@@ -18,6 +18,9 @@ pub view PartnerRequestCard(request: PartnerRequest, today: Int) {
       </hgroup>
       <FirmCard firm={request.asker}/>
       if not request.note.is_blank() { <p class="note">{request.note}</p> }
+      if request.already_lent > 0 {
+        <span class="status success">"You've agreed to lend {request.already_lent} already"</span>
+      }
     </div>
     <div class="stack answer">
       <p class="spare">"You can spare " <strong>{request.spare}</strong></p>
