@@ -42,6 +42,11 @@ pub fn check_may_list_equipment(db: State, user: User) {
   if not is_coordinator(user) { _ = viewer(db, user) }
 }
 
+// Only a coordinator is told.
+pub fn count_waiting_firms(db: State, user: User) -> Int {
+  if is_coordinator(user) { db.firms.all().values().count(it => it.standing == :waiting) } else { 0 }
+}
+
 // ## People
 
 // The seats of the firm's people and of those who have asked to join it, with their user ids.

@@ -17,7 +17,7 @@ pub fn name_of(db: State, user_id: Str) -> Text { db.names.get(user_id) else "" 
 pub type Place = no_firm | asking(Text) | registered(Text) | working(Text)
 
 // What the page needs to know about the person who is signed in.
-pub data Me { name: Text, is_coordinator: Bool, place: Place, wants_mail: Bool, today: Int }
+pub data Me { name: Text, is_coordinator: Bool, place: Place, wants_mail: Bool, firms_waiting: Int, today: Int }
 
 fn place_of(db: State, user: User) -> Place {
   seat = db.seats.get(user.id) else return :no_firm
@@ -37,6 +37,7 @@ export query me(user: User, db: State, now: Now, zone: ServerZone) -> Me {
     is_coordinator: access.is_coordinator(user),
     place: place_of(db, user),
     wants_mail: db.seats.get(user.id)?.wants_mail == true,
+    firms_waiting: access.count_waiting_firms(db, user),
     today: calendar.today(now, zone),
   }
 }

@@ -1,5 +1,5 @@
 import calls { Seen }
-import test_tabs
+import test_tabs { css }
 import server/scenarios { TestClient, becomes_true }
 import ./account { joined, signed_in }
 import ./admissions { Applicant }
@@ -36,7 +36,8 @@ test "a newcomer registers a firm, and gets in once the coordinator admits it" w
     tab.click("Register the firm")
     expect tab.is_visible("Arc is waiting for the coordinator")
 
-    office = signed_in("admin").open_tab("/firms")
+    office = signed_in("admin").open_tab("/")
+    office.click("1 firm is waiting to be admitted")
     expect office.is_visible("York · 01904 496") and office.is_visible("ann ann@example.com")
     office.click("Admit Arc")
     expect office.is_visible("Admitted")
@@ -87,5 +88,32 @@ test "a person has one firm, and a name belongs to one firm until it's suspended
     bo.send(Server.firms.register(details_of("ARC")))
     expect admin.send(Server.admissions.admit(applicant("Arc"))) fails e
       and e.message.starts_with("Another firm has taken this one's name")
+  })
+}
+
+test "a member can't list, suspend or turn down firms, or tell that one is waiting" {
+  play(() => {
+    (ann, bo) = (founder("ann", "Arc"), joined("bo"))
+    bo.send(Server.firms.register(details_of("Beam")))
+    expect ann.send(Server.admissions.list()) fails e and e.kind is :forbidden
+    expect ann.send(Server.admissions.admit(applicant("Beam"))) fails e and e.kind is :forbidden
+    expect ann.send(Server.admissions.turn_down(applicant("Beam"))) fails e and e.kind is :forbidden
+    expect bo.send(Server.admissions.suspend(applicant("Arc"))) fails e and e.kind is :forbidden
+    expect ann.send(Server.account.me()).firms_waiting == 0
+    expect ann.send(Server.firms.directory()).map(it => copy it.name) == ["Arc"]
+  })
+}
+
+test "a suspended firm is told so, and keeps its records" with test_tabs {
+  play(() => {
+    ann = founder("ann", "Arc")
+    office = signed_in("admin").open_tab("/firms")
+    office.click("Suspend Arc")
+    office.click("Suspend")
+    tab = ann.open_tab("/")
+    expect tab.has_text(css(".alert"), "has suspended your firm")
+      and not tab.is_visible("Post a need")
+    tab.click("Stock")
+    expect tab.is_visible("Only your firm sees this")
   })
 }

@@ -9,6 +9,11 @@ view HomeScreen() at "/" in Shell {
   live me = await Server.account.me()
   live overview = await Server.board.overview()
 
+  if @me.firms_waiting > 0 {
+    <p class="alert warning">
+      <a href="/firms">"{@me.firms_waiting.with_noun("firm is", "firms are")} waiting to be admitted"</a>
+    </p>
+  }
   match @me.place {
     :no_firm => <ChooseFirm me={@me}/>
     :asking(firm) => <WaitingForColleague firm={firm}/>
