@@ -5,7 +5,6 @@ import server/scenarios { becomes_true, kill, start, wait }
 import ./bookings { job }
 import ./borrowing { accepting, filled }
 import ./colleagues { colleague }
-import ./firms { founder }
 import ./lending { Cast, offering, revising, spares, three_firms }
 import ./loans { first_loan, lend }
 import ./main { play }

@@ -4,7 +4,7 @@ import server/scenarios { TestClient, wait }
 import ./account { signed_in }
 import ./equipment { add_type }
 import ./firms { applicant, founder }
-import ./main { play }
+import ./main { play, play_in }
 import ./shelf { days }
 import ./admissions
 
@@ -90,5 +90,15 @@ test "a suspended firm can't ask, and nobody can ask for a retired type" {
     admin.send(Server.admissions.admit(applicant("Arc")))
     admin.send(Server.equipment.set_retired(spot, true))
     expect ann.send(posting(spot, 4, days(10, 12))) fails e and e.message.contains("retired")
+  })
+}
+
+test "tomorrow is the board's tomorrow, and not UTC's" {
+  play_in("PST8", () => {
+    (spot, ann) = (add_type("Spot"), founder("ann", "Arc"))
+    wait(22h)  // It's 07:00 on March 2 in UTC, and still March 1 on the board.
+    _ = ask(ann, spot, 4, days(2, 3))
+    wait(1h)
+    expect ann.send(posting(spot, 4, days(2, 3))) fails e and e.message.contains("start tomorrow")
   })
 }
