@@ -40,13 +40,11 @@ fn ListedLine.new(
   dates: Dates,
   today: Int,
 ) -> ListedLine {
-  first_day = max(dates.first_day(), today)
+  (first_day, last_day) = (max(dates.first_day(), today), dates.last_day())
   var short = 0
-  if first_day <= dates.last_day() {
-    short = max(
-      0,
-      -viewer.shelf(db, line.equipment_id, first_day).least_left(first_day, dates.last_day()),
-    )
+  if first_day <= last_day {
+    shelf = viewer.shelf(db, line.equipment_id, first_day)
+    short = max(0, -shelf.least_left(first_day, last_day))
   }
 
   ListedLine { equipment: equipment.name_of(db, line.equipment_id), quantity: line.quantity, short }
@@ -59,6 +57,9 @@ fn checked(db: State, details: BookingDetails, earlier: Booking?, today: Int) ->
   }
 
   if details.lines.is_empty() { fail calls.invalid("Add the equipment that the job needs.") }
+  if Set.of(details.lines.map(line => line.id)).size < details.lines.size {
+    fail calls.invalid("Each line needs an id of its own.")
+  }
 
   var lines = List<BookingLine>(), listed = Set<Text>()
   for line in details.lines {

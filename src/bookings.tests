@@ -84,6 +84,12 @@ test "a booking needs some equipment, each type once, and no type that's newly r
       and e.message == "Add the equipment that the job needs."
     twice = BookingDetails { ..gala, lines: gala.lines + [Line { ..gala.lines[0], id: 1 }] }
     expect ann.send(Server.bookings.add(twice)) fails e and e.message == "Spot is on two lines."
+    same_id = BookingDetails {
+      ..gala,
+      lines: gala.lines + job(add_type("Wash"), 1, days(1, 1)).lines,
+    }
+
+    expect ann.send(Server.bookings.add(same_id)) fails e and e.message.contains("id of its own")
 
     id = ann.send(Server.bookings.add(gala))
     signed_in("admin").send(Server.equipment.set_retired(spot, true))

@@ -67,7 +67,9 @@ pub data Stock { owned: Count }
 // `id` tells a line from the others while two people edit the booking.
 pub data BookingLine { id: Int, equipment_id: Text, quantity: Quantity }
 
+// No type is on two lines, which `quantity_of` relies on.
 pub data Booking { title: Name, dates: Dates, lines: List<BookingLine> }
+  where Set.of(lines.map(line => copy line.equipment_id)).size == lines.size
 
 pub fn Booking.quantity_of(self, equipment_id: Str) -> Quantity? {
   @lines.first_where(line => line.equipment_id == equipment_id)?.quantity
