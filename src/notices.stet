@@ -52,9 +52,10 @@ pub fn tell_partners(db: State, edit tx: Tx, news: News) {
 data Letter { to: Text, subject: Text, advice: Text }
 
 fn dates_text(dates: Dates) -> Text {
-  first = zone.format("%b %-d", dates.first.start_of_day())
-  last = zone.format("%b %-d", dates.last.start_of_day())
-  if dates.first == dates.last { first } else { "{first} to {last}" }
+  first_format = if dates.first.year == dates.last.year { "%b %-d" } else { "%b %-d, %Y" }
+  first = zone.format(first_format, dates.first.start_of_day())
+  last = zone.format("%b %-d, %Y", dates.last.start_of_day())
+  if dates.first == dates.last { last } else { "{first} to {last}" }
 }
 
 // This is none if the person has left the firm or turned mail off, or if it can't help with a need.
