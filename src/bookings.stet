@@ -8,6 +8,7 @@ import ./access { Viewer }
 import ./calendar
 import ./equipment
 import ./rows { Booking, BookingLine, Name, Quantity }
+import ./shelf { Shelf }
 import ./state { State }
 
 // A row of the form. Its type is none until one has been chosen.
@@ -35,19 +36,17 @@ fn BookingDetails.new(booking: Booking) -> BookingDetails {
 
 fn ListedLine.new(
   db: State,
-  viewer: Viewer,
   line: BookingLine,
+  shelf: Shelf,
   dates: Dates,
   today: Int,
 ) -> ListedLine {
   (first_day, last_day) = (max(dates.first_day(), today), dates.last_day())
-  var short = 0
-  if first_day <= last_day {
-    shelf = viewer.shelf(db, line.equipment_id, first_day)
-    short = max(0, -shelf.least_left(first_day, last_day))
+  ListedLine {
+    equipment: equipment.name_of(db, line.equipment_id),
+    quantity: line.quantity,
+    short: if first_day > last_day { 0 } else { max(0, -shelf.least_left(first_day, last_day)) },
   }
-
-  ListedLine { equipment: equipment.name_of(db, line.equipment_id), quantity: line.quantity, short }
 }
 
 // `earlier` is the booking that's being edited. It may keep a date or a type that a new one can't.
@@ -90,11 +89,17 @@ export query list(
   found.retain(((_, booking)) => (booking.dates.last_day() < today) == is_past)
   found.sort_by(((_, booking)) => booking.dates.first_day())
   if is_past { found.reverse() }
+
+  // Many bookings have the same types, so each shelf is gathered just once.
+  shelves = Map.of(db.equipment.all().keys(), id => (copy id, viewer.shelf(db, id, today)))
   found.map(((id, booking)) => ListedBooking {
     id,
     title: booking.title,
     dates: booking.dates,
-    lines: booking.lines.map(line => ListedLine(db, viewer, line, booking.dates, today)),
+    lines: booking.lines.map(line => {
+      shelf = shelves.get(line.equipment_id) else panic("a rule keeps every type")
+      ListedLine(db, line, shelf, booking.dates, today)
+    }),
   })
 }
 
