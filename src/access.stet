@@ -44,7 +44,11 @@ pub fn check_may_list_equipment(db: State, user: User) {
 
 // Only a coordinator is told.
 pub fn count_waiting_firms(db: State, user: User) -> Int {
-  if is_coordinator(user) { db.firms.all().values().count(it => it.standing == :waiting) } else { 0 }
+  if is_coordinator(user) {
+    db.firms.all().values().count(it => it.standing == :waiting)
+  } else {
+    0
+  }
 }
 
 // ## People
@@ -195,7 +199,9 @@ pub fn loans_for_request(db: State, viewer: Viewer, request_id: Str) -> List<(Te
 // How many the viewer's firm has agreed to lend for a partner's request.
 pub fn quantity_lent_for(db: State, viewer: Viewer, request_id: Str) -> Int {
   agreed = db.loans.all_with_key(it => it.request, request_id).values()
-  agreed.filter(it => it.lender_id == viewer.firm_id and it.canceled_by is none).sum(it => it.quantity)
+  agreed
+    .filter(it => it.lender_id == viewer.firm_id and it.canceled_by is none)
+    .sum(it => it.quantity)
 }
 
 pub fn own_loan(db: State, viewer: Viewer, id: Str) -> Loan {

@@ -17,7 +17,14 @@ pub fn name_of(db: State, user_id: Str) -> Text { db.names.get(user_id) else "" 
 pub type Place = no_firm | asking(Text) | registered(Text) | working(Text)
 
 // What the page needs to know about the person who is signed in.
-pub data Me { name: Text, is_coordinator: Bool, place: Place, wants_mail: Bool, firms_waiting: Int, today: Int }
+pub data Me {
+  name: Text,
+  is_coordinator: Bool,
+  place: Place,
+  wants_mail: Bool,
+  firms_waiting: Int,
+  today: Int,
+}
 
 fn place_of(db: State, user: User) -> Place {
   seat = db.seats.get(user.id) else return :no_firm

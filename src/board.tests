@@ -3,6 +3,7 @@ import server/scenarios { wait }
 import ./account { joined }
 import ./bookings { book, job }
 import ./colleagues { ask_to_join_firm }
+import ./equipment { add_type }
 import ./lending { Cast, offering, three_firms }
 import ./loans { first_loan, lend }
 import ./main { play }
@@ -92,5 +93,33 @@ test "the board reminds a firm to enter its stock, and of who is asking to join"
     ask_to_join_firm(joined("di"), "Beam")
     expect ann.open_tab("/").texts(css(".alert a")) == ["Enter your stock"]
     expect bo.open_tab("/").texts(css(".alert a")) == ["1 person is asking to join your firm"]
+  })
+}
+
+test "a shortage that has begun is asked for from tomorrow, and other types don't count"
+    with test_tabs {
+  play(() => {
+    Cast { spot, cy, .. } = three_firms()
+    wash = add_type("Wash")
+    set_stock(cy, wash, 9)
+    _ = cy.send(Server.bookings.add(job(spot, 11, days(1, 4), "Tosca")))
+    _ = cy.send(Server.bookings.add(job(wash, 2, days(1, 4), "Carmen")))
+    _ = ask(cy, wash, 2, days(2, 4))
+    _ = ask(cy, spot, 2, days(5, 6))
+
+    tab = cy.open_tab("/")
+    expect tab.texts(css(".shortfalls small")) == ["Mon, Mar 1 – Thu, Mar 4", "For Tosca"]
+    tab.click("Ask for Spot")
+    expect tab.value("How many") == "3"
+    expect tab.value("First day") == "2027-03-02" and tab.value("Last day") == "2027-03-04"
+  })
+}
+
+test "every trip of the next seven days is listed, however many there are" with test_tabs {
+  play(() => {
+    Cast { spot, ann, bo, .. } = three_firms()
+    for day in 2..=9 { lend(bo, ann, ask(ann, spot, 1, days(day, day)), 1) }
+    tab = bo.open_tab("/")
+    expect tab.count(css(".trips li")) == 7 and tab.texts(css(".trips .badge")) == ["Today"]
   })
 }

@@ -87,6 +87,7 @@ test "an offer stands only while its lender can spare all of it" with test_tabs 
     cy.send(offering(id, 8))
     book(cy, spot, 1, days(13, 13))
     expect ann.open_tab("/requests/{id}").is_visible("No longer available")
+    expect ann.send(Server.requests.list(false))[0].offer_count == 0
     expect ann.send(accepting(ann, id, "Cue", each(1, 8))) fails e
       and e.message == "Cue can no longer lend what it offered."
 
@@ -102,6 +103,7 @@ test "a declined offer can't be accepted, but its lender can offer again" with t
     cy.send(offering(id, 8))
     too_late = accepting(ann, id, "Cue", 8)
     ann.open_tab("/requests/{id}").click("Decline Cue")
+    expect ann.send(Server.borrowing.offers(id)).is_empty()
     expect ann.send(too_late) fails e and e.message.contains("already been answered")
 
     tab = cy.open_tab("/")

@@ -51,6 +51,7 @@ test "a partner is shown what's free on each day, and the lowest" with test_tabs
     expect tab.texts(css(".strip b")) == ["17", "12", "15", "20", "11"]
     expect tab.texts(css(".strip .transport small")) == ["Tu 9", "Sa 13"]
     expect tab.texts(css(".strip .lowest small")) == ["Sa 13"]
+    expect tab.attribute(css(".lowest .bar"), "style") is some(style) and style.contains("55%")
     expect tab.is_visible("You can spare 11")
   })
 }

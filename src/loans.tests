@@ -77,7 +77,7 @@ test "a loan goes through its days, and can't be canceled once it has begun" {
     lend(bo, ann, ask(ann, spot, 16, days(3, 4)), 9)
     id = first_loan(bo).id
     for stage in [Stage.agreed, :going_out, :on_loan, :on_loan, :coming_back] {
-      expect first_loan(bo).stage == stage
+      expect first_loan(bo).stage == stage and ann.send(Server.requests.list(false)).size == 1
       if stage is :on_loan | :coming_back {
         expect ann.send(Server.loans.cancel(id)) fails e and e.message.contains("has begun")
       }
@@ -85,6 +85,7 @@ test "a loan goes through its days, and can't be canceled once it has begun" {
       wait(24h)
     }
 
+    expect ann.send(Server.requests.list(false)).is_empty()
     expect bo.send(Server.loans.list(false)).is_empty()
     expect bo.send(Server.loans.list(true)).map(it => it.stage) == [:finished]
   })

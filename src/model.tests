@@ -125,6 +125,7 @@ fn World.check_boards(self, model: Model) {
     expected = model.needs.map(it => (copy it.id, it.left, model.spare(firm, it)))
     expect shown.map(it => (copy it.id, it.still_needed, it.spare)).sorted()
       == expected.filter(it => it.2 > 0).sorted()
+    expect shown.all(it => it.most == min(it.spare, it.still_needed))
   }
 }
 

@@ -1,14 +1,15 @@
 import test_tabs
 import server/scenarios { Checkpoint, checkpoint, last_as_reply, wait }
-import ./account { joined }
+import ./account { joined, signed_in }
 import ./bookings { book }
 import ./borrowing { accepting }
-import ./colleagues { ask_to_join_firm, colleague }
+import ./colleagues { ask_to_join_firm, colleague, id_of_colleague }
 import ./lending { Cast, offering, three_firms }
 import ./loans { first_loan }
 import ./main { play }
 import ./requests { ask }
 import ./shelf { days }
+import ./people
 
 with scenarios
 
@@ -23,6 +24,8 @@ test "a need is mailed only to the people of the firms that can help" {
   play(() => {
     Cast { spot, ann, bo, cy } = three_firms()
     _ = colleague(bo, "di")
+    _ = colleague(bo, "flo")
+    signed_in("admin").send(Server.people.set_disabled(id_of_colleague(bo, "flo"), true))
     ask_to_join_firm(joined("ed"), "Beam")
     book(cy, spot, 8, days(13, 13))
     since = checkpoint()
@@ -31,7 +34,7 @@ test "a need is mailed only to the people of the firms that can help" {
       expect inbox(since, name) == ["Arc needs 16 × Spot, Mar 10 to Mar 12, 2027."]
     }
 
-    for name in ["ann", "cy", "ed"] { expect inbox(since, name).is_empty() }
+    for name in ["ann", "cy", "ed", "flo"] { expect inbox(since, name).is_empty() }
   })
 }
 

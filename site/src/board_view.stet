@@ -128,7 +128,13 @@ view OpenRequests(listed: [ListedRequest], today: Int) {
 }
 
 view Trips(trips: [Trip], today: Int) {
-  <Panel class="trips" title="Next on the road" icon={icons.truck} count={trips.size} empty="No loan is due to travel.">
+  <Panel
+    class="trips"
+    title="Next on the road"
+    icon={icons.truck}
+    count={trips.size}
+    empty="No loan is due to travel."
+  >
     for trip in trips key trip.loan.id {
       loan = trip.loan
       <li>

@@ -11,7 +11,9 @@ view HomeScreen() at "/" in Shell {
 
   if @me.firms_waiting > 0 {
     <p class="alert warning">
-      <a href="/firms">"{@me.firms_waiting.with_noun("firm is", "firms are")} waiting to be admitted"</a>
+      <a href="/firms">
+        "{@me.firms_waiting.with_noun("firm is", "firms are")} waiting to be admitted"
+      </a>
     </p>
   }
   match @me.place {
