@@ -28,7 +28,7 @@ fieldset[name=code] { display: contents }
 /* Someone who has a firm and coordinates too has more links than a phone has room for. */
 @media (width < 48rem) {
   .shell > header > nav { justify-content: start; overflow-x: auto }
-  .shell > header > nav > a { min-width: 3.3rem }
+  .shell > header > nav:has(> :nth-child(8)) > a { min-width: 3.8rem }
 }
 
 /* Forms and tables */
@@ -37,6 +37,7 @@ td:has(> .two-lines, > .firm-card) { padding-block: 0.55rem }
 .short-form { max-width: 28rem }
 .long-form { max-width: 44rem }
 .pair { display: grid; grid-template-columns: repeat(2, minmax(0, 1fr)); gap: 1rem; align-items: start }
+.pair.with-count { grid-template-columns: minmax(0, 1fr) 6.5rem }
 .hint { display: flex; align-items: center; gap: 0.5rem; font-size: 0.92em }
 .hint > svg { flex: none }
 .note { padding-inline-start: 0.75rem; border-inline-start: 3px solid var(--border); white-space: pre-line; overflow-wrap: anywhere }

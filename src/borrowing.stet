@@ -80,12 +80,12 @@ fn check_can_take(request: Request, offer: Offer, quantity: Quantity, today: Int
     :open => {}
   }
 
-  if quantity > request.still_needed() {
-    fail calls.invalid("You only need {request.still_needed()} more.", field: "quantity")
-  }
-
   if quantity > offer.quantity {
     fail calls.invalid("They only offered {offer.quantity}.", field: "quantity")
+  }
+
+  if quantity > request.still_needed() {
+    fail calls.invalid("You only need {request.still_needed()} more.", field: "quantity")
   }
 }
 

@@ -89,9 +89,12 @@ view ColleagueRow(person: Colleague) {
 
   <li>
     <Avatar name={person.name}/>
-    <div>{person.name} <small>{person.email}</small></div>
+    <div>
+      "{person.name} "
+      if not person.is_confirmed { <span class="badge warning">"Asking to join"</span> }
+      <small>{person.email}</small>
+    </div>
     if not person.is_confirmed {
-      <span class="badge warning">"Asking to join"</span>
       <button
         class="small"
         aria-label="Let {person.name} in"

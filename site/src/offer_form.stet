@@ -6,16 +6,20 @@ import ../../src/lending { OwnOffer, PartnerRequest, Terms }
 import ./layout { Field }
 
 pub view Answer(request: PartnerRequest) {
-  var is_editing = false
-
   if request.offer is some(offer) {
-    if @is_editing and request.most > 0 {
-      <ReviseForm request={request} terms={offer.terms} on.close={@is_editing = false}/>
-    } else {
-      <OfferSummary request={request} offer={offer} on.edit={@is_editing = true}/>
-    }
+    <MadeOffer request={request} offer={offer}/>
   } else {
     <OfferForm request={request}/>
+  }
+}
+
+view MadeOffer(request: PartnerRequest, offer: OwnOffer) {
+  var is_editing = false
+
+  if @is_editing and request.most > 0 {
+    <ReviseForm request={request} terms={offer.terms} on.close={@is_editing = false}/>
+  } else {
+    <OfferSummary request={request} offer={offer} on.edit={@is_editing = true}/>
   }
 }
 

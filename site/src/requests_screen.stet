@@ -76,7 +76,7 @@ view NewRequestScreen(
       router.replace("/requests/{id}")
     }
   >
-    <div class="pair">
+    <div class="pair with-count">
       <div>
         <label>
           "Equipment"
