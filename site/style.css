@@ -25,10 +25,10 @@ fieldset[name=code] { display: contents }
 .flow > .alert { max-width: none; margin-bottom: 1.25rem }
 .flow > .note { margin-bottom: 1.5rem }
 
-/* Someone who has a firm and coordinates too has more links than a phone has room for. */
+/* Someone who has a firm and coordinates too has more links than a phone has room for. Half of one shows, as a hint to scroll. */
 @media (width < 48rem) {
   .shell > header > nav { justify-content: start; overflow-x: auto }
-  .shell > header > nav:has(> :nth-child(8)) > a { min-width: 3.8rem }
+  .shell > header > nav:has(> :nth-child(8)) > a { min-width: 15vw }
 }
 
 /* Forms and tables */

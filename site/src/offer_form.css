@@ -3,4 +3,5 @@
 .terms :global(label) { flex: 1 1 8rem; min-width: 0 }
 .terms :global(div:first-child > label) { flex: 0 0 5.5rem }
 .terms :global(:is(.field-error, .form-error)) { order: 1; flex-basis: 100% }
+.terms > button { align-self: end }
 .offer { padding: 0.75rem; border-radius: var(--radius); background: var(--muted); overflow-wrap: anywhere }
