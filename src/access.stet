@@ -169,8 +169,8 @@ pub fn offer_received(db: State, viewer: Viewer, request_id: Str, lender_id: Str
   fail calls.not_found("That offer has been withdrawn, or has already been answered.")
 }
 
-// Whether a lender can still spare all that it offered the viewer. This is the only place where a
-// call reads another firm's stock, and it takes no quantity that the asker could vary.
+// Whether a lender can still spare all that it offered the viewer. This is all that a reply ever
+// says of another firm's stock, and it takes no quantity that the asker could vary.
 pub fn offer_stands(db: State, viewer: Viewer, request_id: Str, lender_id: Str) -> Bool {
   claim if result {
     db.requests.get(request_id)?.asker_id == viewer.firm_id

@@ -1,5 +1,5 @@
 // Starts the server, which embeds the built page. Its settings are HOST, PORT, HOSTS, DATA,
-// STET_BEHIND_PROXY, ADMIN_EMAIL, ADMIN_PASSWORD and those in mail_settings.stet.
+// STET_BEHIND_PROXY, ADMIN_EMAIL, ADMIN_PASSWORD, TZ and those in mail_settings.stet.
 
 import cores
 import settings
@@ -26,6 +26,7 @@ claim never uses private_rows.read_as except [
   state.State.rules,
 ]
 
+// That one needs no user, so no export may call it.
 claim never uses access.should_hear_of except [notices.send_queued]
 
 fn main() {

@@ -51,6 +51,7 @@ pub State is saved_state.Stored {
   // This runs after every change, whichever mutation, job or sign-up made it. If a rule is broken,
   // nothing is saved. `stet prove` shows that no mutation breaks one that has a `proved require`.
   fn rules(before: State, after: State, edit tx: saved_state.Tx) {
+    // A new table won't compile until it's listed here. rules.stet tests those that have a `_`.
     State {
       names,
       equipment,
@@ -162,6 +163,10 @@ pub State is saved_state.Stored {
 }
 
 pub fn State.works_at(self, user_id: Str, firm_id: Str) -> Bool {
+  // The rules and the code both rely on this, so only its own claim would notice a slip in it.
+  claim result
+    == (@seats.get(user_id)?.firm_id == firm_id and @seats.get(user_id)?.is_confirmed == true)
+
   @seats.get(user_id) is some(seat) and seat.is_confirmed and seat.firm_id == firm_id
 }
 
