@@ -12,10 +12,10 @@
 ## Rules that must always hold
 Who may do what:
 - A visitor can only sign in, join or reset a password.
-- Someone with no firm sees the names and towns of the admitted firms, and nothing else. They can
+- A newcomer with no firm sees the names and towns of the admitted firms, and nothing else. They can
   register a firm or ask to join one.
-- Only a coordinator changes the equipment list, and admits or suspends a firm. An admin is a
-  coordinator who can also give out roles.
+- Only a coordinator changes the equipment list, and admits or suspends a firm. They see every
+  firm's details and people. An admin is a coordinator who can also give out roles.
 - Only a firm's own people let someone into it. A coordinator can't.
 - Only a firm's own people change its details, stock, bookings, requests and offers.
 
@@ -38,11 +38,11 @@ Lending:
 ## Other rules
 - No two equipment types have the same name, whatever their capitals. A type is retired, and never
   removed.
-- A person belongs to one firm. No two firms have the same name, but a suspended one gives its up.
+- A person belongs to one firm. No two firms have the same name, unless one is suspended.
 - A firm that's turned down is removed, and its founder can register again.
 - All of a firm's people are equals. Any of them can remove another, but the last one can't leave.
 - Equipment that a firm has borrowed is never counted as spare.
-- A booking or a loan lasts two years at most.
+- A booking or a loan lasts two years at most, and no count is over 99,999.
 - A retired type can't go in a new booking or request. Those that have it carry on.
 - A booking can't be given dates that have wholly passed.
 - Days begin and end in the server's time zone.
