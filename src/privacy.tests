@@ -11,6 +11,7 @@ import ./main { play }
 import ./requests { NewRequest, ask }
 import ./shelf { days }
 import ./stock
+import ./planning
 
 with scenarios
 
@@ -27,6 +28,8 @@ test "an asker, a partner and the coordinator can't tell how many a lender owns"
       () => bo.post_call(Server.stock.set(spot, Edit.of(20, 7))),
       () => bo.post_call(Server.stock.set(spot, Edit.of(20, 90))),
     )
+
+    _ = ann.send(Server.planning.available(spot, days(10, 12), none))
   })
 }
 
@@ -35,12 +38,16 @@ test "an asker can't tell whether a partner is booked up, and so whether it sees
   two_worlds.run(play, worlds => {
     Cast { spot, ann, bo, cy } = three_firms()
     _ = ask(ann, spot, 30, days(10, 12))
-    _ = worlds.secretly_either(
+    booked = worlds.secretly_either(
       owner: bo,
       outsiders: [ann, cy, signed_in("admin")],
       () => bo.post_call(Server.bookings.add(job(spot, 20, days(9, 13), "Tosca"))),
       () => bo.post_call(Server.bookings.add(job(spot, 1, days(20, 21), "Carmen"))),
     )
+
+    for booking_id in [none, some(booked.body.replace("\"", ""))] {
+      _ = cy.post_call(Server.planning.available(spot, days(10, 12), booking_id))
+    }
   })
 }
 
