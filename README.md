@@ -16,7 +16,7 @@ An admin appoints more coordinators under People, and can demote or disable any 
 
 ## What's proved
 `stet prove` shows these for every input:
-- Given a firm's stock, bookings and loans, the spare quantity is the lowest on any day of the loan, including its transport days. Lending no more than that never makes the firm short on any day, or shorter than it already was. Finding the right bookings and loans to count is only tested.
+- The spare quantity is the lowest on any day of the loan, including its transport days, of what the firm owns less every saved booking and loan of its own. Lending no more than that never makes the firm short on any day, or shorter than it already was.
 
 It shows these for every mutation, and the server also checks them on each save:
 - No offer or new loan is for more than that spare quantity, as it stands when it's saved. Saves happen one at a time, and each makes at most one loan.
@@ -24,7 +24,7 @@ It shows these for every mutation, and the server also checks them on each save:
 - A loan comes from an offer that the lender made and the asker accepted, for that type and those dates, and for no more than was offered. After that, it's only changed by one of its two firms canceling it.
 - Only a firm's own people change its stock, bookings, requests and details, or let someone into it. Only a coordinator changes the equipment list, or admits or suspends a firm.
 
-Stock and bookings are private rows, and the compiler checks that only four functions can get the right to read them: one for a firm's own people, one that tells an asker whether an offer still stands, one that decides whether to mail a firm about a need, and the rules above. That doesn't cover the index of bookings by type and last day, which is only used to find them.
+Stock and bookings are private rows, and the compiler checks that only four functions can get the right to read them: one for a firm's own people, one that tells an asker whether an offer still stands, one that decides whether to mail a firm about a need, and the rules above. That doesn't cover the index of bookings by type and period, which is only used to find them.
 
 ## What's only tested
 - That replies give nothing away. Scenes are played twice, with different stock, bookings, offers or requests, and outsiders have to be sent the same bytes. How long a reply takes isn't compared.

@@ -5,7 +5,7 @@ import time
 pub type Day = time.Date where 2000 <= it.year <= 2999, "Check the year."
 
 // Sums are done a day at a time, so this bounds the work that one call can ask for.
-const max_days = 731
+pub const max_days = 731
 
 // Both days are included.
 pub data Dates { first: Day, last: Day }

@@ -74,6 +74,10 @@ pub fn Viewer.shelf(self, db: State, equipment_id: Str, from_day: Int) -> Shelf 
   inventory.shelf(db, @reader, equipment_id, from_day)
 }
 
+pub fn Viewer.shelf_for(self, db: State, request: Request) -> Shelf {
+  inventory.shelf_to_lend(db, @reader, request.equipment_id, request.dates)
+}
+
 pub fn Viewer.spare_for(self, db: State, request: Request) -> Int {
   inventory.spare(db, @reader, request.equipment_id, request.dates)
 }

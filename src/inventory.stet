@@ -1,9 +1,12 @@
 // Gathers a firm's rows into shelves. That takes the firm's Reader, which only access.stet and the
 // rules can get.
+part proofs/inventory
+
 import server/private_rows { Private, Reader }
-import ../share/dates { Dates }
-import ./rows { Count, Loan }
-import ./shelf { Hold, Shelf }
+import ../share/dates { Dates, max_days }
+import ./commitments { booked_by, free, lent_by }
+import ./rows { Booking, Count, Loan, period_of }
+import ./shelf { Hold, Shelf, promised, taken }
 import ./state { State }
 
 pub fn opened<T: Copy + Owned>(row: Private<T>, reader: Reader) -> T {
@@ -15,37 +18,115 @@ pub fn owned(db: State, reader: Reader, equipment_id: Str) -> Count {
   opened(stored, reader).owned
 }
 
-fn booked(db: State, reader: Reader, equipment_id: Str, from_day: Int) -> List<Hold> {
-  of_type = db.bookings.all_by(it => it.by_type).under((reader.owner, equipment_id))
-  of_type.from((reader.owner, equipment_id, from_day)).values().filter_map(row => {
-    booking = opened(row, reader)
-    Hold { dates: booking.dates, quantity: try booking.quantity_of(equipment_id) }
-  })
-}
-
-fn lent(db: State, firm_id: Str, equipment_id: Str, from_day: Int) -> List<Hold> {
-  of_type = db.loans.all_by(it => it.lent).under((firm_id, equipment_id))
-  of_type.from((firm_id, equipment_id, from_day)).values().map(hold_of)
-}
-
-fn borrowed(db: State, firm_id: Str, equipment_id: Str, from_day: Int) -> List<Hold> {
-  of_type = db.loans.all_by(it => it.borrowed).under((firm_id, equipment_id))
-  of_type.from((firm_id, equipment_id, from_day)).values().map(hold_of)
-}
-
 fn hold_of(loan: Loan) -> Hold { Hold { dates: loan.dates, quantity: loan.quantity } }
 
-// This leaves out what's over before `from_day`, so its answers are only right from then on.
-pub fn shelf(db: State, reader: Reader, equipment_id: Str, from_day: Int) -> Shelf {
-  Shelf {
-    owned: owned(db, reader, equipment_id),
-    booked: booked(db, reader, equipment_id, from_day),
-    lent: lent(db, reader.owner, equipment_id, from_day),
-    borrowed: borrowed(db, reader.owner, equipment_id, from_day),
-  }
-}
+// ## What a firm can lend
 
 // How many the reader's firm could lend for these dates.
 pub fn spare(db: State, reader: Reader, equipment_id: Str, dates: Dates) -> Int {
-  shelf(db, reader, equipment_id, dates.out_day()).spare(dates)
+  // It's the lowest on any day of the loan, including its transport days, going by every saved row.
+  spec first = dates.first.day_number() - 1
+  spec last = dates.last.day_number() + 1
+  claim every day in first..=last { result <= max(0, free(db, reader, equipment_id, day)) }
+  claim any day in first..=last { result == max(0, free(db, reader, equipment_id, day)) }
+
+  shelf_to_lend(db, reader, equipment_id, dates).spare(dates)
+}
+
+// This is only right from one transport day to the other, and leaves out what's borrowed.
+pub fn shelf_to_lend(db: State, reader: Reader, equipment_id: Str, dates: Dates) -> Shelf {
+  claim every day in dates.out_day()..=dates.back_day() {
+    result.owned - promised(result, day) == free(db, reader, equipment_id, day)
+  }
+
+  // Whatever has begun by the last of these days ends within `max_days` of it.
+  (first, last) = (period_of(dates.out_day()), period_of(dates.back_day() + max_days + 1))
+  var found = Shelf { owned: owned(db, reader, equipment_id) }
+  for period in first..=last {
+    invariant found.owned == commitments.owned(db, reader, equipment_id)
+    invariant has_booked(found.booked, db, reader, equipment_id, first, period)
+    invariant has_lent(found.lent, db, reader.owner, equipment_id, first, period)
+
+    found.booked.append(booked_in(db, reader, equipment_id, period))
+    found.lent.append(lent_in(db, reader.owner, equipment_id, period))
+  }
+
+  proof other_periods_add_nothing(found, db, reader, equipment_id, dates, first, last)
+  found
+}
+
+fn booked_in(db: State, reader: Reader, equipment_id: Str, period: Int) -> List<Hold> {
+  claim has_booked(result, db, reader, equipment_id, period, period + 1)
+
+  found = bookings_in(db, reader, equipment_id, period)
+  var holds = List<Hold>()
+  for at, entry in found {
+    invariant every day: Int {
+      holds.sum(hold => taken(hold, day, 0))
+        == found[..at].sum(it => booked_by(it.1, reader, equipment_id, day))
+    }
+
+    holds.append(holds_of(entry.1, reader, equipment_id))
+  }
+
+  proof found_bookings_add_up(found, db, reader, equipment_id, period)
+  holds
+}
+
+fn bookings_in(db: State, reader: Reader, equipment_id: Str, period: Int) -> List<BookingEntry> {
+  claim are_bookings_in(result, db, reader, equipment_id, period)
+
+  found = db.bookings.all_with_key(it => it.by_type, (reader.owner, equipment_id, period)).to_list()
+  prove every (id, row) in found { identical(db.bookings.row(id), some(row)) }
+  prove every (id, row) in found {
+    identical(
+      db.bookings.rows_with(it => it.by_type, (reader.owner, equipment_id, period)).get(id),
+      some(row),
+    )
+  }
+
+  prove every (_, row) in found { row.owner == reader.owner }
+  prove every (_, row) in found { is_booking_in(row, reader, equipment_id, period) }
+  prove every id: (Text, Text) {
+    if db.bookings.row(id) is some(row) and is_booking_in(row, reader, equipment_id, period) {
+      db.bookings.rows_with(it => it.by_type, (reader.owner, equipment_id, period)).has(id)
+    }
+  }
+
+  found
+}
+
+fn holds_of(row: Private<Booking>, reader: Reader, equipment_id: Str) -> List<Hold> {
+  claim every day: Int {
+    result.sum(hold => taken(hold, day, 0)) == booked_by(row, reader, equipment_id, day)
+  }
+
+  booking = row.read(reader) else panic("the index has each booking under its owner")
+  lines = booking.lines.filter(line => line.equipment_id == equipment_id)
+  lines.map(line => Hold { dates: booking.dates, quantity: line.quantity })
+}
+
+fn lent_in(db: State, firm_id: Str, equipment_id: Str, period: Int) -> List<Hold> {
+  claim has_lent(result, db, firm_id, equipment_id, period, period + 1)
+
+  found = db.loans.all_with_key(it => it.lent, (firm_id, equipment_id, period)).to_list()
+  proof found_loans_add_up(found, db, firm_id, equipment_id, period)
+  found.map(it => hold_of(it.1))
+}
+
+// ## What a firm plans its own work by
+// These walk a range of keys, however far ahead it goes. That's only tested, so never lend by it.
+
+// This leaves out most of what's over before `from_day`, so its answers are only right from then
+// on.
+pub fn shelf(db: State, reader: Reader, equipment_id: Str, from_day: Int) -> Shelf {
+  of_type = (reader.owner, equipment_id)
+  start = (reader.owner, equipment_id, period_of(from_day))
+  bookings = db.bookings.all_by(it => it.by_type).under(of_type).from(start).values()
+  Shelf {
+    owned: owned(db, reader, equipment_id),
+    booked: bookings.flat_map(row => holds_of(row, reader, equipment_id)),
+    lent: db.loans.all_by(it => it.lent).under(of_type).from(start).values().map(hold_of),
+    borrowed: db.loans.all_by(it => it.borrowed).under(of_type).from(start).values().map(hold_of),
+  }
 }

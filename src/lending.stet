@@ -51,7 +51,7 @@ fn PartnerRequest.new(
   today: Int,
 ) -> PartnerRequest {
   (out_day, back_day) = (request.dates.out_day(), request.dates.back_day())
-  shelf = viewer.shelf(db, request.equipment_id, out_day)
+  shelf = viewer.shelf_for(db, request)
   PartnerRequest {
     id,
     asker: firms.find(db, request.asker_id).details,

@@ -15,6 +15,12 @@ pub type Note = Text where it.char_count() <= 500, "Keep the note to 500 charact
 pub type Count = Int where 0 <= it <= 99_999, "Enter a number from 0 to 99,999."
 pub type Quantity = Int where 1 <= it <= 99_999, "Enter a number from 1 to 99,999."
 
+// Bookings and loans are indexed by the period in which they end, so that a search can skip most of
+// those that are over. A proof can follow a few lookups by period, but not a walk over days.
+pub const period_days = 64
+
+pub fn period_of(day: Int) -> Int { day.floor_div(period_days) }
+
 // ## Equipment
 
 // A type of equipment that every firm knows by the same name. It's retired and never removed,
@@ -75,14 +81,27 @@ pub fn Booking.quantity_of(self, equipment_id: Str) -> Quantity? {
   @lines.first_where(line => line.equipment_id == equipment_id)?.quantity
 }
 
+// By firm, type and the period of the last day.
 pub data BookingIndexes { by_type: store.Index<(Text, Text, Int)> }
 
+pub spec fn Booking.has_key(self, firm_id: Str, key: (Text, Text, Int)) -> Bool {
+  opaque
+
+  key.0 == firm_id
+    and @lines.any(line => line.equipment_id == key.1)
+    and key.2 == period_of(@dates.last_day())
+}
+
 pub BookingIndexes is store.Indexes<(Text, Text), Private<Booking>> {
-  // The key ends with the last day, so that a walk can skip the bookings that are over.
   fn add_keys(edit self, _key: (Text, Text), row: Private<Booking>) {
+    spec saved = row.read_for_index(old @by_type)
+    claim every key: (Text, Text, Int) {
+      @by_type.has(key) == ((old @by_type).has(key) or saved.has_key(row.owner, key))
+    }
+
     booking = row.read_for_index(@by_type)
     for line in booking.lines {
-      @by_type.add((row.owner, line.equipment_id, booking.dates.last_day()))
+      @by_type.add((row.owner, line.equipment_id, period_of(booking.dates.last_day())))
     }
   }
 }
@@ -140,7 +159,7 @@ pub data LoanIndexes {
   firm: store.Index<Text>,
   request: store.Index<Text>,
 
-  // These are by firm, type and the day that the equipment is back, and leave out what's canceled.
+  // These are by firm, type and the period in which it's back, and leave out what's canceled.
   lent: store.Index<(Text, Text, Int)>,
   borrowed: store.Index<(Text, Text, Int)>,
 }
@@ -151,7 +170,7 @@ pub LoanIndexes is store.Indexes<Text, Loan> {
     @firm.add(loan.borrower_id)
     @request.add(loan.request_id)
     if loan.canceled_by is not none { return }
-    @lent.add((loan.lender_id, loan.equipment_id, loan.dates.back_day()))
-    @borrowed.add((loan.borrower_id, loan.equipment_id, loan.dates.back_day()))
+    @lent.add((loan.lender_id, loan.equipment_id, period_of(loan.dates.back_day())))
+    @borrowed.add((loan.borrower_id, loan.equipment_id, period_of(loan.dates.back_day())))
   }
 }

@@ -58,11 +58,11 @@ pub fn Shelf.spare(self, dates: Dates) -> Int {
 // ## What's proved
 
 // What a firm needs on a day, in the brief's terms. It shares no code with what it checks.
-spec fn promised(shelf: Shelf, day: Int) -> Int {
+pub spec fn promised(shelf: Shelf, day: Int) -> Int {
   shelf.booked.sum(hold => taken(hold, day, 0)) + shelf.lent.sum(hold => taken(hold, day, 1))
 }
 
-spec fn taken(hold: Hold, day: Int, transport_days: Int) -> Int {
+pub spec fn taken(hold: Hold, day: Int, transport_days: Int) -> Int {
   is_too_early = day < hold.dates.first.day_number() - transport_days
   is_too_late = day > hold.dates.last.day_number() + transport_days
   if is_too_early or is_too_late { 0 } else { hold.quantity }

@@ -1,0 +1,208 @@
+// Why the rows that the indexes give add up to the same as all of the rows.
+part of inventory
+
+type BookingEntry = ((Text, Text), Private<Booking>)
+
+// Whether on each day, these holds add up to the bookings that end from one period up to another.
+spec fn has_booked(
+  holds: [Hold],
+  db: State,
+  reader: Reader,
+  equipment_id: Str,
+  from: Int,
+  to: Int,
+) -> Bool {
+  every day: Int {
+    holds.sum(hold => taken(hold, day, 0))
+      == db.bookings.entries().sum(it => booked_between(it.1, reader, equipment_id, day, from, to))
+  }
+}
+
+spec fn booked_between(
+  row: Private<Booking>,
+  reader: Reader,
+  equipment_id: Str,
+  day: Int,
+  from: Int,
+  to: Int,
+) -> Int {
+  booking = row.read(reader) else return 0
+  if from <= period_of(booking.dates.last_day()) < to {
+    booked_by(row, reader, equipment_id, day)
+  } else {
+    0
+  }
+}
+
+// The same for loans.
+spec fn has_lent(
+  holds: [Hold],
+  db: State,
+  firm_id: Str,
+  equipment_id: Str,
+  from: Int,
+  to: Int,
+) -> Bool {
+  every day: Int {
+    holds.sum(hold => taken(hold, day, 1))
+      == db.loans.entries().sum(it => lent_between(it.1, firm_id, equipment_id, day, from, to))
+  }
+}
+
+spec fn lent_between(
+  loan: Loan,
+  firm_id: Str,
+  equipment_id: Str,
+  day: Int,
+  from: Int,
+  to: Int,
+) -> Int {
+  if from <= period_of(loan.dates.back_day()) < to {
+    lent_by(loan, firm_id, equipment_id, day)
+  } else {
+    0
+  }
+}
+
+// Whether these are the firm's bookings of this type that end in this period, each just once.
+spec fn are_bookings_in(
+  found: [BookingEntry],
+  db: State,
+  reader: Reader,
+  equipment_id: Str,
+  period: Int,
+) -> Bool {
+  found.all_distinct(it => it.0)
+    and (every (id, row) in found { identical(db.bookings.row(id), some(row)) })
+    and (every (_, row) in found { is_booking_in(row, reader, equipment_id, period) })
+    and (every id: (Text, Text) {
+      if db.bookings.row(id) is some(row) and is_booking_in(row, reader, equipment_id, period) {
+        found.any(it => it.0 == id)
+      }
+    })
+}
+
+spec fn is_booking_in(
+  row: Private<Booking>,
+  reader: Reader,
+  equipment_id: Str,
+  period: Int,
+) -> Bool {
+  row.read(reader) is some(booking)
+    and booking.has_key(row.owner, (reader.owner, equipment_id, period))
+}
+
+spec fn is_loan_in(loan: Loan, firm_id: Str, equipment_id: Str, period: Int) -> Bool {
+  loan.lender_id == firm_id
+    and loan.equipment_id == equipment_id
+    and loan.canceled_by is none
+    and period_of(loan.dates.back_day()) == period
+}
+
+proof fn found_bookings_add_up(
+  found: [BookingEntry],
+  db: State,
+  reader: Reader,
+  equipment_id: Str,
+  period: Int,
+) {
+  require are_bookings_in(found, db, reader, equipment_id, period)
+  claim every day: Int {
+    found.sum(it => booked_by(it.1, reader, equipment_id, day)) == db.bookings.entries()
+      .sum(it => booked_between(it.1, reader, equipment_id, day, period, period + 1))
+  } by {
+    sum_of_found(
+      found,
+      db.bookings.entries(),
+      it => booked_between(it.1, reader, equipment_id, day, period, period + 1),
+    )
+  }
+}
+
+proof fn found_loans_add_up(
+  found: [(Text, Loan)],
+  db: State,
+  firm_id: Str,
+  equipment_id: Str,
+  period: Int,
+) {
+  require found.all_distinct(it => it.0)
+  require every (id, loan) in found { identical(db.loans.row(id), some(loan)) }
+  require every (_, loan) in found { is_loan_in(loan, firm_id, equipment_id, period) }
+  require every id: Text {
+    if db.loans.row(id) is some(loan) and is_loan_in(loan, firm_id, equipment_id, period) {
+      found.any(it => it.0 == id)
+    }
+  }
+
+  claim every day: Int {
+    found.sum(it => taken(hold_of(it.1), day, 1)) == db.loans.entries()
+      .sum(it => lent_between(it.1, firm_id, equipment_id, day, period, period + 1))
+  } by {
+    sum_of_found(
+      found,
+      db.loans.entries(),
+      it => lent_between(it.1, firm_id, equipment_id, day, period, period + 1),
+    )
+  }
+}
+
+// A row that ends before `first` is over, and one that ends after `last` hasn't begun.
+proof fn other_periods_add_nothing(
+  found: Shelf,
+  db: State,
+  reader: Reader,
+  equipment_id: Str,
+  dates: Dates,
+  first: Int,
+  last: Int,
+) {
+  require first == period_of(dates.out_day())
+  require last == period_of(dates.back_day() + max_days + 1)
+  require has_booked(found.booked, db, reader, equipment_id, first, last + 1)
+  require has_lent(found.lent, db, reader.owner, equipment_id, first, last + 1)
+  claim every day in dates.out_day()..=dates.back_day() {
+    found.booked.sum(hold => taken(hold, day, 0))
+      == db.bookings.entries().sum(it => booked_by(it.1, reader, equipment_id, day))
+  } by {
+    sum_same(
+      db.bookings.entries(),
+      it => booked_between(it.1, reader, equipment_id, day, first, last + 1),
+      it => booked_by(it.1, reader, equipment_id, day),
+    )
+  }
+
+  claim every day in dates.out_day()..=dates.back_day() {
+    found.lent.sum(hold => taken(hold, day, 1))
+      == db.loans.entries().sum(it => lent_by(it.1, reader.owner, equipment_id, day))
+  } by {
+    sum_same(
+      db.loans.entries(),
+      it => lent_between(it.1, reader.owner, equipment_id, day, first, last + 1),
+      it => lent_by(it.1, reader.owner, equipment_id, day),
+    )
+  }
+}
+
+// Rows that add nothing can be left out of a sum, and the rest can come in any order.
+proof fn sum_of_found<K: Exact, V: Exact>(found: [(K, V)], all: [(K, V)], f: fn((K, V)) -> Int) {
+  require found.all_distinct(it => it.0), all.all_distinct(it => it.0)
+  require every x in found {
+    any y in all { identical(x, y) }
+  }
+
+  require every y in all {
+    f(y) == 0 or any x in found { identical(x.0, y.0) }
+  }
+
+  claim found.sum(f) == all.sum(f)
+
+  if found.size > 0 {
+    last = found.size - 1
+    if all.find_where(it => identical(it, found[last])) is some(at) {
+      distinct_without(all, at, it => it.0)
+      sum_without(all, at, f)
+      sum_of_found(found[..last], all.without(at), f)
+    }
+  }
+}
