@@ -3,6 +3,7 @@
 import calls
 import server/backend { User }
 import server/private_rows { Reader }
+import ./commitments { can_spare, could_help }
 import ./inventory
 import ./roles { Role }
 import ./rows { Booking, Count, Loan, Offer, Request, Seat }
@@ -74,6 +75,15 @@ pub fn Viewer.shelf(self, db: State, equipment_id: Str, from_day: Int) -> Shelf 
   inventory.shelf(db, @reader, equipment_id, from_day)
 }
 
+// For claims in other modules, which have no Reader.
+pub spec fn Viewer.can_spare(self, db: State, request: Request, quantity: Int) -> Bool {
+  can_spare(db, @reader, request.equipment_id, request.dates, quantity)
+}
+
+pub spec fn Viewer.could_help(self, db: State, request: Request, today: Int) -> Bool {
+  could_help(db, @reader, request, today)
+}
+
 pub fn Viewer.shelf_for(self, db: State, request: Request) -> Shelf {
   inventory.shelf_to_lend(db, @reader, request.equipment_id, request.dates)
 }
@@ -109,6 +119,8 @@ pub fn own_request(db: State, viewer: Viewer, id: Str) -> Request {
 }
 
 fn can_help(db: State, viewer: Viewer, request: Request, today: Int) -> Bool {
+  claim result == could_help(db, viewer.reader, request, today)
+
   request.asker_id != viewer.firm_id
     and request.status(today) == :open
     and db.is_admitted(request.asker_id)
@@ -118,23 +130,45 @@ fn can_help(db: State, viewer: Viewer, request: Request, today: Int) -> Bool {
 
 // Whether to mail this firm about a request. A job asks this, so there's no user to ask as.
 pub fn should_hear_of(db: State, firm_id: Str, request: Request, today: Int) -> Bool {
+  claim result == could_help(db, private_rows.read_as(firm_id), request, today)
+
   can_help(db, Viewer { firm_id, reader: private_rows.read_as(firm_id) }, request, today)
 }
 
 // The partners' requests that the viewer may see, with their ids, soonest first.
 pub fn partner_requests(db: State, viewer: Viewer, today: Int) -> List<(Text, Request)> {
   claim every (id, request) in result {
-    viewer.spare_for(db, request) > 0 or db.offers.has((id, viewer.firm_id))
+    db.requests.row(id) == request and is_on_board(db, viewer, id, request, today)
+  }
+
+  claim every id: Text {
+    if db.requests.row(id) is some(request) and is_on_board(db, viewer, id, request, today) {
+      result.any(it => it.0 == id)
+    }
   }
 
   current = db.requests.all_by(it => it.out_day).from(today).to_list()
   current.filter(((id, request)) => {
-    can_help(db, viewer, request, today) or db.offers.has((id, viewer.firm_id))
+    can_help(db, viewer, request, today)
+      or (request.asker_id != viewer.firm_id and db.offers.has((id, viewer.firm_id)))
   })
+}
+
+// A firm that has made an offer is told what has become of it, even if the request is then closed
+// or either firm is suspended.
+pub spec fn is_on_board(db: State, viewer: Viewer, id: Text, request: Request, today: Int) -> Bool {
+  has_offered = db.offers.row((id, viewer.firm_id)) is not none
+  request.asker_id != viewer.firm_id
+    and today < request.dates.first.day_number()
+    and (has_offered or could_help(db, viewer.reader, request, today))
 }
 
 // Every refusal has the same words, so that a firm learns nothing of a request that it can't see.
 pub fn request_to_help(db: State, viewer: Viewer, id: Str, today: Int) -> Request {
+  claim succeeds
+    == (db.requests.row(id) is some(saved) and could_help(db, viewer.reader, saved, today))
+  claim if succeeds { db.requests.row(id) == result }
+
   if db.requests.get(id) is some(request) and can_help(db, viewer, request, today) {
     return request
   }
@@ -176,10 +210,18 @@ pub fn offer_received(db: State, viewer: Viewer, request_id: Str, lender_id: Str
 // Whether a lender can still spare all that it offered the viewer. This is all that a reply ever
 // says of another firm's stock, and it takes no quantity that the asker could vary.
 pub fn offer_stands(db: State, viewer: Viewer, request_id: Str, lender_id: Str) -> Bool {
-  claim if result {
-    db.requests.get(request_id)?.asker_id == viewer.firm_id
-      and db.offers.has((request_id, lender_id))
-  }
+  claim result
+    == (db.requests.row(request_id) is some(asked)
+      and asked.asker_id == viewer.firm_id
+      and db.offers.row((request_id, lender_id)) is some(made)
+      and db.firms.row(lender_id)?.standing == :admitted
+      and can_spare(
+        db,
+        private_rows.read_as(lender_id),
+        asked.equipment_id,
+        asked.dates,
+        made.quantity,
+      ))
 
   request = db.requests.get(request_id) else return false
   offer = db.offers.get((request_id, lender_id)) else return false

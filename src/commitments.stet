@@ -1,8 +1,8 @@
-// What a firm has free, in the brief's terms. Claims are stated with this. It goes through every
-// saved row, and must never share an index or a helper with the code that it checks.
+// What a firm has free and whom it can help, in the brief's terms. Claims are stated with this. It
+// goes through every saved row, and must never share an index or a helper with the code it checks.
 import server/private_rows { Private, Reader }
 import ../share/dates { Dates }
-import ./rows { Booking, Loan }
+import ./rows { Booking, Loan, Request }
 import ./state { State }
 
 // What the reader's firm owns of a type, less its own bookings and what it has agreed to lend.
@@ -10,6 +10,31 @@ pub spec fn free(db: State, reader: Reader, equipment_id: Str, day: Int) -> Int 
   owned(db, reader, equipment_id)
     - db.bookings.entries().sum(it => booked_by(it.1, reader, equipment_id, day))
     - db.loans.entries().sum(it => lent_by(it.1, reader.owner, equipment_id, day))
+}
+
+// Whether that many are free on every day of a loan, and on the transport day on either side.
+pub spec fn can_spare(
+  db: State,
+  reader: Reader,
+  equipment_id: Str,
+  dates: Dates,
+  quantity: Int,
+) -> Bool {
+  every day in (dates.first.day_number() - 1)..=(dates.last.day_number() + 1) {
+    quantity <= free(db, reader, equipment_id, day)
+  }
+}
+
+// Whether the request is a partner's, still takes offers, and is for something that the reader's
+// firm can spare.
+pub spec fn could_help(db: State, reader: Reader, request: Request, today: Int) -> Bool {
+  request.asker_id != reader.owner
+    and not request.is_closed
+    and request.filled < request.quantity
+    and today < request.dates.first.day_number()
+    and db.firms.row(request.asker_id)?.standing == :admitted
+    and db.firms.row(reader.owner)?.standing == :admitted
+    and can_spare(db, reader, request.equipment_id, request.dates, 1)
 }
 
 pub spec fn owned(db: State, reader: Reader, equipment_id: Str) -> Int {

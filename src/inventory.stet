@@ -4,7 +4,7 @@ part proofs/inventory
 
 import server/private_rows { Private, Reader }
 import ../share/dates { Dates, max_days }
-import ./commitments { booked_by, free, lent_by }
+import ./commitments { booked_by, can_spare, free, lent_by }
 import ./rows { Booking, Count, Loan, period_of }
 import ./shelf { Hold, Shelf, promised, taken }
 import ./state { State }
@@ -29,6 +29,9 @@ pub fn spare(db: State, reader: Reader, equipment_id: Str, dates: Dates) -> Int 
   spec last = dates.last.day_number() + 1
   claim every day in first..=last { result <= max(0, free(db, reader, equipment_id, day)) }
   claim any day in first..=last { result == max(0, free(db, reader, equipment_id, day)) }
+  claim every quantity in 1..=99_999 {
+    (quantity <= result) == can_spare(db, reader, equipment_id, dates, quantity)
+  }
 
   shelf_to_lend(db, reader, equipment_id, dates).spare(dates)
 }

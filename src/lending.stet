@@ -50,6 +50,10 @@ fn PartnerRequest.new(
   request: Request,
   today: Int,
 ) -> PartnerRequest {
+  claim if succeeds {
+    result.id == id and shows_own_figures(result, db, viewer, request, today)
+  }
+
   (out_day, back_day) = (request.dates.out_day(), request.dates.back_day())
   shelf = viewer.shelf_for(db, request)
   PartnerRequest {
@@ -70,8 +74,45 @@ fn PartnerRequest.new(
   }
 }
 
+// The board says that a firm can spare just what it can, and lets it offer just what it may.
+spec fn shows_own_figures(
+  shown: PartnerRequest,
+  db: State,
+  viewer: Viewer,
+  request: Request,
+  today: Int,
+) -> Bool {
+  every quantity in 1..=99_999 {
+    (quantity <= shown.spare) == viewer.can_spare(db, request, quantity)
+      and (quantity <= shown.most) == may_offer(db, viewer, request, quantity, today)
+  }
+}
+
+spec fn may_offer(db: State, viewer: Viewer, request: Request, quantity: Int, today: Int) -> Bool {
+  viewer.could_help(db, request, today)
+    and viewer.can_spare(db, request, quantity)
+    and request.filled + quantity <= request.quantity
+}
+
 // The soonest come first.
 pub fn listed(db: State, viewer: Viewer, today: Int) -> List<PartnerRequest> {
+  claim if succeeds {
+    every shown in result {
+      db.requests.row(shown.id) is some(request)
+        and access.is_on_board(db, viewer, shown.id, request, today)
+        and shows_own_figures(shown, db, viewer, request, today)
+    }
+  }
+
+  claim if succeeds {
+    every id: Text {
+      if db.requests.row(id) is some(request)
+          and access.is_on_board(db, viewer, id, request, today) {
+        result.any(shown => shown.id == id)
+      }
+    }
+  }
+
   visible = access.partner_requests(db, viewer, today)
   visible.map(((id, request)) => PartnerRequest(db, viewer, id, request, today))
 }
