@@ -16,8 +16,15 @@ pub fn is_coordinator(user: User) -> Bool { user.role >= Role.coordinator.rank()
 // can't skip the check, or ask as another firm.
 pub check Viewer { pub readonly firm_id: Text, reader: Reader } where reader.owner == firm_id
 
+// The firm that has let this person in, if the coordinator has ever admitted it.
+pub spec fn firm_of(db: State, user_id: Text) -> Text? {
+  seat = try db.seats.row(user_id)
+  standing = (try db.firms.row(seat.firm_id)).standing
+  if seat.is_confirmed and standing is :admitted | :suspended { seat.firm_id } else { none }
+}
+
 pub fn find_viewer(db: State, user: User) -> Viewer? {
-  claim if result is some(found) { db.works_at(user.id, found.firm_id) }
+  claim result?.firm_id == firm_of(db, user.id)
 
   seat = try db.seats.get(user.id)
   firm = try db.firms.get(seat.firm_id)
@@ -26,11 +33,16 @@ pub fn find_viewer(db: State, user: User) -> Viewer? {
 }
 
 pub fn viewer(db: State, user: User) -> Viewer {
+  claim if succeeds { firm_of(db, user.id) == result.firm_id } else { firm_of(db, user.id) is none }
+
   find_viewer(db, user) else fail calls.forbidden("That's only for firms that are on the board.")
 }
 
 // A viewer whose firm may ask, offer and accept. A suspended one only keeps its records.
 pub fn trader(db: State, user: User) -> Viewer {
+  claim succeeds == (firm_of(db, user.id) is some(id) and db.firms.row(id)?.standing == :admitted)
+  claim if succeeds { firm_of(db, user.id) == result.firm_id }
+
   found = viewer(db, user)
   if not db.is_admitted(found.firm_id) {
     fail calls.forbidden("The coordinator has suspended your firm, so it can't ask or offer.")
@@ -56,10 +68,14 @@ pub fn count_waiting_firms(db: State, user: User) -> Int {
 
 // The seats of the firm's people and of those who have asked to join it, with their user ids.
 pub fn seats(db: State, viewer: Viewer) -> List<(Text, Seat)> {
+  claim every (_, seat) in result { seat.firm_id == viewer.firm_id }
+
   db.seats.all_with_key(it => it.firm, viewer.firm_id).to_list()
 }
 
 pub fn seat(db: State, viewer: Viewer, person_id: Str) -> Seat {
+  claim succeeds == (db.seats.row(person_id)?.firm_id == viewer.firm_id)
+
   if db.seats.get(person_id) is some(found) and found.firm_id == viewer.firm_id { return found }
   fail calls.not_found("They're no longer in your firm, or asking to join it.")
 }
@@ -106,13 +122,23 @@ pub fn Viewer.booking(self, db: State, id: Str) -> Booking {
 
 // ## Requests and offers
 
+spec fn is_asker(db: State, viewer: Viewer, request_id: Str) -> Bool {
+  db.requests.row(request_id)?.asker_id == viewer.firm_id
+}
+
 // With their ids.
 pub fn own_requests(db: State, viewer: Viewer) -> List<(Text, Request)> {
+  claim every (_, request) in result { request.asker_id == viewer.firm_id }
+  claim every id: Text {
+    if db.requests.row(id)?.asker_id == viewer.firm_id { result.any(it => it.0 == id) }
+  }
+
   db.requests.all_with_key(it => it.asker, viewer.firm_id).to_list()
 }
 
 pub fn own_request(db: State, viewer: Viewer, id: Str) -> Request {
-  claim if succeeds { result.asker_id == viewer.firm_id }
+  claim succeeds == is_asker(db, viewer, id)
+  claim if succeeds { db.requests.row(id) == result }
 
   if db.requests.get(id) is some(request) and request.asker_id == viewer.firm_id { return request }
   fail calls.not_found("Your firm has no such request.")
@@ -183,6 +209,8 @@ pub fn most_to_offer(db: State, viewer: Viewer, request: Request, today: Int) ->
 }
 
 pub fn find_own_offer(db: State, viewer: Viewer, request_id: Str) -> Offer? {
+  claim result == db.offers.row((request_id, viewer.firm_id))
+
   db.offers.get((request_id, viewer.firm_id))
 }
 
@@ -194,11 +222,21 @@ pub fn own_offer(db: State, viewer: Viewer, request_id: Str) -> Offer {
 
 // The offers on one of the viewer's requests, with their lenders' ids.
 pub fn offers_received(db: State, viewer: Viewer, request_id: Str) -> List<(Text, Offer)> {
+  claim succeeds == is_asker(db, viewer, request_id)
+  claim if succeeds {
+    every (lender_id, offer) in result { db.offers.row((request_id, lender_id)) == offer }
+  }
+
   _ = own_request(db, viewer, request_id)
   db.offers.all().under(request_id).map(row => (row.key().1, row.value()))
 }
 
 pub fn offer_received(db: State, viewer: Viewer, request_id: Str, lender_id: Str) -> Offer {
+  claim succeeds
+    == (is_asker(db, viewer, request_id)
+      and db.offers.row((request_id, lender_id))?.is_declined == false)
+  claim if succeeds { db.offers.row((request_id, lender_id)) == result }
+
   _ = own_request(db, viewer, request_id)
   if db.offers.get((request_id, lender_id)) is some(offer) and not offer.is_declined {
     return offer
@@ -232,12 +270,26 @@ pub fn offer_stands(db: State, viewer: Viewer, request_id: Str, lender_id: Str) 
 
 // ## Loans
 
+spec fn is_party(viewer: Viewer, loan: Loan) -> Bool {
+  viewer.firm_id == loan.lender_id or viewer.firm_id == loan.borrower_id
+}
+
 // Those in which the viewer's firm lends or borrows, with their ids.
 pub fn own_loans(db: State, viewer: Viewer) -> List<(Text, Loan)> {
+  claim every (_, loan) in result { is_party(viewer, loan) }
+  claim every id: Text {
+    if db.loans.row(id) is some(loan) and is_party(viewer, loan) { result.any(it => it.0 == id) }
+  }
+
   db.loans.all_with_key(it => it.firm, viewer.firm_id).to_list()
 }
 
 pub fn loans_for_request(db: State, viewer: Viewer, request_id: Str) -> List<(Text, Loan)> {
+  claim succeeds == is_asker(db, viewer, request_id)
+  claim if succeeds {
+    every (_, loan) in result { loan.request_id == request_id }
+  }
+
   _ = own_request(db, viewer, request_id)
   db.loans.all_with_key(it => it.request, request_id).to_list()
 }
@@ -251,6 +303,9 @@ pub fn quantity_lent_for(db: State, viewer: Viewer, request_id: Str) -> Int {
 }
 
 pub fn own_loan(db: State, viewer: Viewer, id: Str) -> Loan {
+  claim succeeds == (db.loans.row(id) is some(saved) and is_party(viewer, saved))
+  claim if succeeds { db.loans.row(id) == result }
+
   if db.loans.get(id) is some(loan)
       and (loan.lender_id == viewer.firm_id or loan.borrower_id == viewer.firm_id) {
     return loan
