@@ -31,6 +31,7 @@ test "a newcomer asks to join, and sees the firm only once they're let in" with 
     tab.click("Ask to join Arc")
     expect tab.is_visible("You've asked to join Arc")
     expect di.send(Server.colleagues.list()) fails e and e.kind is :forbidden
+    expect di.send(Server.firms.withdraw()) fails e and e.kind is :forbidden
 
     ann.open_tab("/firm").click("Let di in")
     expect becomes_true(15s, () => tab.is_visible("Our firm"))

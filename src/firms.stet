@@ -51,6 +51,7 @@ export mutation register(user: User, edit db: State, edit tx: Tx, details: FirmD
 // Takes back the user's registration, while it's waiting for the coordinator.
 export mutation withdraw(user: User, edit db: State) {
   seat = db.seats.get(user.id) else return
+  if not seat.is_confirmed { fail calls.forbidden("You've only asked to join that firm.") }
   remove_waiting(edit db, seat.firm_id)
 }
 

@@ -20,6 +20,23 @@ pub fn only_own_details(before: State, after: State, user_id: Str) -> Bool {
   })
 }
 
+// Only a waiting firm can be removed, since it has no records. So no other may become one.
+pub fn only_founder_withdraws(
+  before: State,
+  after: State,
+  user_id: Str,
+  is_coordinator: Bool,
+) -> Bool {
+  after.firms.all_changes(before.firms, (id, old_firm, new_firm) => {
+    previous = old_firm else return true
+    if new_firm is some(firm) {
+      return firm.standing != :waiting or previous.standing == :waiting
+    }
+
+    is_coordinator or before.works_at(user_id, id)
+  })
+}
+
 // Someone is confirmed in a firm by founding it, or by one of its people.
 pub fn only_colleagues_let_in(before: State, after: State, user_id: Str) -> Bool {
   after.seats.all_changes(before.seats, (person_id, _, new_seat) => {
@@ -36,6 +53,19 @@ pub fn only_colleagues_remove(before: State, after: State, user_id: Str) -> Bool
     person_id == user_id
       or before.works_at(user_id, seat.firm_id)
       or not after.firms.has(seat.firm_id)
+  })
+}
+
+pub fn someone_stays(before: State, after: State) -> Bool {
+  after.seats.all_changes(before.seats, (person_id, old_seat, _) => {
+    seat = old_seat else return true
+    not seat.is_confirmed
+      or not after.firms.has(seat.firm_id)
+      or after.works_at(person_id, seat.firm_id)
+      or after.seats
+        .all_with_key(it => it.firm, seat.firm_id)
+        .to_list()
+        .any(it => it.1.is_confirmed)
   })
 }
 
@@ -71,6 +101,53 @@ fn is_same_need(a: Request, b: Request) -> Bool {
 
 fn is_worded_alike(a: Request, b: Request) -> Bool {
   a.quantity == b.quantity and a.note == b.note and a.is_closed == b.is_closed
+}
+
+pub fn closing_is_final(before: State, after: State) -> Bool {
+  after.requests.all_changes(before.requests, (_, old_request, new_request) => {
+    (some(previous), some(request)) = (old_request, new_request) else return true
+    not previous.is_closed or is_worded_alike(previous, request)
+  })
+}
+
+pub fn only_current_types(before: State, after: State) -> Bool {
+  after.requests.all_new_values(
+    before.requests,
+    request => copy request.equipment_id,
+    id => before.equipment.get(id)?.is_retired == false,
+  )
+}
+
+// A suspended firm may still close a request, withdraw or decline an offer, and cancel a loan.
+pub fn only_admitted_trade(before: State, after: State) -> Bool {
+  asks = after.requests.all_changes(before.requests, (_, old_request, new_request) => {
+    request = new_request else return true
+    before.is_admitted(request.asker_id)
+      or (old_request?.quantity == request.quantity and old_request?.note == request.note)
+  })
+
+  offers = after.offers.all_changes(before.offers, ((request_id, lender_id), _, new_offer) => {
+    if new_offer?.is_declined != false { return true }
+    before.is_admitted(lender_id)
+      and before.requests.get(request_id) is some(request)
+      and before.is_admitted(request.asker_id)
+  })
+
+  accepts = after.loans.all_changes(before.loans, (_, old_loan, new_loan) => {
+    (none, some(loan)) = (old_loan, new_loan) else return true
+    before.is_admitted(loan.lender_id) and before.is_admitted(loan.borrower_id)
+  })
+
+  asks and offers and accepts
+}
+
+pub fn offers_are_needed(before: State, after: State) -> Bool {
+  after.offers.all_changes(before.offers, ((request_id, _), _, new_offer) => {
+    offer = new_offer else return true
+    request = before.requests.get(request_id) else return false
+    offer.is_declined
+      or (not request.is_closed and request.filled + offer.quantity <= request.quantity)
+  })
 }
 
 // The asker may also remove an offer, which is what accepting it does.

@@ -87,6 +87,12 @@ pub State is saved_state.Stored {
     )
     proved require kept_details
 
+    kept_firms = tx.keeps_rule(
+      "only its founder or a coordinator removes a waiting firm, and no firm goes back to waiting",
+      rules.only_founder_withdraws(before, after, tx.user_id, is_coordinator),
+    )
+    proved require kept_firms
+
     kept_seats = tx.keeps_rule(
       "only a firm's people let someone into it",
       rules.only_colleagues_let_in(before, after, tx.user_id),
@@ -98,6 +104,10 @@ pub State is saved_state.Stored {
       rules.only_colleagues_remove(before, after, tx.user_id),
     )
     proved require kept_own_seats
+
+    kept_someone =
+      tx.keeps_rule("a firm's last person can't leave", rules.someone_stays(before, after))
+    proved require kept_someone
 
     kept_stock = tx.keeps_rule(
       "only a firm's people change its stock or its bookings",
@@ -112,6 +122,15 @@ pub State is saved_state.Stored {
     )
     proved require kept_requests
 
+    kept_closed = tx.keeps_rule("closing a request is final", rules.closing_is_final(before, after))
+    proved require kept_closed
+
+    kept_types = tx.keeps_rule(
+      "a new request is for a type that's on the list, and isn't retired",
+      rules.only_current_types(before, after),
+    )
+    proved require kept_types
+
     kept_offers = tx.keeps_rule(
       "only the lender words an offer, and only the asker declines it",
       rules.only_own_offers(before, after, tx.user_id),
@@ -125,6 +144,12 @@ pub State is saved_state.Stored {
       }),
     )
     proved require kept_within_spare
+
+    kept_needed = tx.keeps_rule(
+      "nobody offers more than is still needed",
+      rules.offers_are_needed(before, after),
+    )
+    proved require kept_needed
 
     kept_agreement = tx.keeps_rule(
       "a loan comes from an offer that the asker accepts, and is only changed by canceling it",
@@ -144,6 +169,12 @@ pub State is saved_state.Stored {
         }),
     )
     proved require kept_lenders_whole
+
+    kept_suspension = tx.keeps_rule(
+      "only admitted firms ask, offer and accept",
+      rules.only_admitted_trade(before, after),
+    )
+    proved require kept_suspension
   }
 
   // A Request's type keeps `filled` within its quantity, so with this it's never overfilled.

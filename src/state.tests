@@ -60,6 +60,18 @@ fn refuses(words: Str, user_id: Str, role: Int = 0, make_edit: fn(edit State)) -
   broken_rule(sample_state(), user_id, role, make_edit) is some(rule) and rule.contains(words)
 }
 
+// The same, once `prepare` has edited the sample.
+fn refuses_after(
+  prepare: fn(edit State),
+  words: Str,
+  user_id: Str,
+  make_edit: fn(edit State),
+) -> Bool {
+  var before = sample_state()
+  prepare(edit before)
+  broken_rule(before, user_id, 0, make_edit) is some(rule) and rule.contains(words)
+}
+
 test "only a coordinator can set someone else's name" {
   expect allows("ann", db => db.names.put("ann", "Ann"))
   expect refuses("else's name", "bo", db => db.names.put("ann", "Ann"))
@@ -86,6 +98,21 @@ test "only a firm's people change its details, and an admitted firm isn't remove
   expect refuses("details", "ann", coordinator, db => db.firms.remove("arc"))
 }
 
+test "only its founder or a coordinator removes a waiting firm, and no firm goes back to waiting" {
+  var before = sample_state()
+  before.firms.put("arc", firm("arc", :waiting))
+  expect broken_rule(before, "ann", 0, db => db.firms.remove("arc")) is none
+  expect broken_rule(before, "zoe", coordinator, db => db.firms.remove("arc")) is none
+  expect broken_rule(before, each("bo", "di"), 0, db => db.firms.remove("arc")) is some(rule)
+    and rule.contains("its founder")
+  expect refuses(
+    "back to waiting",
+    "zoe",
+    coordinator,
+    db => db.firms.put("arc", firm("arc", :waiting)),
+  )
+}
+
 test "only a firm's people let someone into it" {
   expect allows("ann", db => db.seats.put("di", seat("arc")))
   expect refuses("let someone", each("bo", "di"), db => db.seats.put("di", seat("arc")))
@@ -97,6 +124,15 @@ test "people take their own seats, and only a colleague takes one away" {
   expect refuses("own seats", "ann", db => db.seats.put("ed", seat("arc")))
   expect allows(each("ann", "di"), db => db.seats.remove("di"))
   expect refuses("own seats", each("bo", "di"), coordinator, db => db.seats.remove("ann"))
+}
+
+test "a firm's last person can't leave" {
+  expect refuses("last person", "ann", db => db.seats.remove("ann"))
+  expect refuses("last person", "ann", db => db.seats.put("ann", seat("arc", is_confirmed: false)))
+  expect allows("ann", db => {
+    db.seats.put("di", seat("arc"))
+    db.seats.remove("ann")
+  })
 }
 
 test "only a firm's people change its stock" {
@@ -137,6 +173,27 @@ test "only the asker changes a request, and never its type or dates" {
   expect refuses("the asker", "ann", db => db.requests.remove("need"))
 }
 
+const closed_need = Request { ..need, is_closed: true }
+
+test "closing a request is final" {
+  amended = each(need, Request { ..closed_need, quantity: 11 })
+  expect refuses_after(
+    db => db.requests.put("need", closed_need),
+    "is final",
+    "ann",
+    db => db.requests.put("need", amended),
+  )
+}
+
+test "a new request is for a type that's on the list, and isn't retired" {
+  var before = sample_state()
+  before.equipment.put("spot", Equipment { name: "Spot", category: :moving, is_retired: true })
+  another = Request { ..need, equipment_id: each("spot", "unlisted") }
+  expect broken_rule(before, "ann", 0, db => db.requests.put("more", another)) is some(rule)
+    and rule.contains("isn't retired")
+  expect broken_rule(before, "ann", 0, db => db.requests.put("need", closed_need)) is none
+}
+
 test "only the lender words an offer, and only the asker declines it" {
   expect allows("bo", db => db.offers.put(("need", "beam"), offer_of(7)))
   expect refuses(
@@ -157,6 +214,16 @@ test "only the lender words an offer, and only the asker declines it" {
 test "nobody offers more than they can spare" {
   expect allows("cy", db => db.offers.put(("need", "cue"), offer_of(8)))
   expect refuses("can spare", "cy", db => db.offers.put(("need", "cue"), offer_of(9)))
+}
+
+test "nobody offers more than is still needed" {
+  too_little = each(Request { ..need, quantity: 7 }, Request { ..need, filled: 3 }, closed_need)
+  expect refuses_after(
+    db => db.requests.put("need", too_little),
+    "still needed",
+    "cy",
+    db => db.offers.put(("need", "cue"), offer_of(8)),
+  )
 }
 
 fn loan_of(quantity: Quantity, lender_id: Str = "beam") -> Loan {
@@ -189,6 +256,25 @@ test "a loan comes from an offer that the asker accepts" {
     Loan { ..loan_of(6), note: "Free" },
   )
   expect refuses("an offer that", "ann", db => force_loan(edit db, not_offered))
+}
+
+test "a loan uses up its offer, and can't come from a declined one or a closed request" {
+  expect refuses("an offer that", "ann", db => {
+    force_loan(edit db, loan_of(6))
+    db.offers.put(("need", "beam"), offer_of(6))
+  })
+
+  is_declined = each(true, false)
+  expect refuses_after(
+    db => if is_declined {
+      db.offers.put(("need", "beam"), offer_of(6, is_declined))
+    } else {
+      db.requests.put("need", closed_need)
+    },
+    "an offer that",
+    "ann",
+    db => force_loan(edit db, loan_of(6)),
+  )
 }
 
 test "a loan never overbooks its lender" {
@@ -234,4 +320,32 @@ test "a loan is only changed by one of its firms canceling it" {
   })
 
   expect (outcome is none) == is_allowed
+}
+
+test "a loan is never removed, and canceling it is final" {
+  expect refuses_after(db => force_loan(edit db, loan_of(6)), "by canceling", "ann", db => {
+    db.loans.remove("beam")
+    db.requests.put("need", need)
+  })
+
+  canceled = Loan { ..loan_of(6), canceled_by: "beam" }
+  expect refuses_after(db => db.loans.put("beam", canceled), "by canceling", "ann", db => {
+    db.loans.put("beam", loan_of(6))
+    db.requests.put("need", Request { ..need, filled: 6 })
+  })
+}
+
+test "only admitted firms ask, offer and accept, but a suspended one can back out" {
+  firm_id = each("arc", "beam")
+  var before = sample_state()
+  before.firms.put(firm_id, firm(Name(firm_id), :suspended))
+  refusal = some(Text("only admitted firms ask, offer and accept"))
+  expect broken_rule(before, "bo", 0, db => db.offers.put(("need", "beam"), offer_of(7))) == refusal
+  expect broken_rule(before, "ann", 0, db => force_loan(edit db, loan_of(6))) == refusal
+  amending =
+    broken_rule(before, "ann", 0, db => db.requests.put("need", Request { ..need, quantity: 11 }))
+  expect amending == if firm_id == "arc" { refusal } else { none }
+
+  expect broken_rule(before, "bo", 0, db => db.offers.remove(("need", "beam"))) is none
+  expect broken_rule(before, "ann", 0, db => db.requests.put("need", closed_need)) is none
 }
