@@ -1,8 +1,10 @@
 // The offers that have been made to a firm, which it accepts or declines.
 import calls { Seen }
 import server/backend { Now, ServerZone, Tx, User }
+import server/private_rows { read_as }
 import ./access { Viewer }
 import ./calendar
+import ./commitments { can_spare }
 import ./firms
 import ./notices { News }
 import ./rows { FirmDetails, Loan, Note, Offer, Quantity, Request }
@@ -89,6 +91,25 @@ fn check_can_take(request: Request, offer: Offer, quantity: Quantity, today: Int
   }
 }
 
+spec fn may_accept(db: State, firm_id: Str, seen: Proposal, quantity: Int, today: Int) -> Bool {
+  request = db.requests.row(seen.request_id) else return false
+  offer = db.offers.row((seen.request_id, seen.lender_id)) else return false
+  request.asker_id == firm_id
+    and db.firms.row(firm_id)?.standing == :admitted
+    and db.firms.row(seen.lender_id)?.standing == :admitted
+    and not request.is_closed
+    and today < request.dates.first.day_number()
+    and request.filled + quantity <= request.quantity
+    and offer == Offer {
+      quantity: seen.quantity,
+      note: seen.note,
+      made_at: seen.made_at,
+      is_declined: false,
+    }
+    and quantity <= offer.quantity
+    and can_spare(db, read_as(seen.lender_id), request.equipment_id, request.dates, offer.quantity)
+}
+
 // Turns some or all of an offer into a loan. Changes are made one at a time, so of two that are
 // accepted at once, the second is tested against the first one's loan.
 export mutation accept(
@@ -99,6 +120,18 @@ export mutation accept(
   seen: Seen<Proposal>,
   quantity: Quantity,
 ) {
+  // The rules would all hold if everything were refused, so this says exactly what's let through.
+  claim succeeds
+    == (access.firm_of(old db, user.id) is some(firm_id)
+      and may_accept(old db, firm_id, seen.value, quantity, calendar.today(old tx.now, zone)))
+  claim if succeeds {
+    db.requests.row(seen.value.request_id)?.filled
+      == ((old db).requests.row(seen.value.request_id)?.filled else 0) + quantity
+  }
+
+  // This is the harm that mustn't happen, and says nothing of how the spare is worked out.
+  claim if succeeds { commitments.leaves_nobody_short(old db, db) }
+
   viewer = access.trader(db, user)
   (request_id, lender_id) = (seen.value.request_id, seen.value.lender_id)
   request = access.own_request(db, viewer, request_id)

@@ -37,6 +37,17 @@ pub spec fn could_help(db: State, reader: Reader, request: Request, today: Int) 
     and can_spare(db, reader, request.equipment_id, request.dates, 1)
 }
 
+// Whether no firm is short of any type on any day, unless it was at least as short before.
+pub spec fn leaves_nobody_short(before: State, after: State) -> Bool {
+  every reader: Reader {
+    every equipment_id: Text {
+      every day: Int {
+        free(after, reader, equipment_id, day) >= min(0, free(before, reader, equipment_id, day))
+      }
+    }
+  }
+}
+
 pub spec fn owned(db: State, reader: Reader, equipment_id: Str) -> Int {
   row = db.stock.row((reader.owner, equipment_id)) else return 0
   row.read(reader)?.owned else 0

@@ -125,6 +125,14 @@ fn save_offer(
   terms: Terms,
   today: Int,
 ) {
+  claim succeeds
+    == ((old db).requests.row(request_id) is some(asked)
+      and may_offer(old db, viewer, asked, terms.quantity, today))
+  claim if succeeds {
+    db.offers.row((request_id, viewer.firm_id))
+      == Offer { quantity: terms.quantity, note: terms.note, made_at: old tx.now }
+  }
+
   request = access.request_to_help(db, viewer, request_id, today)
   spare = viewer.spare_for(db, request)
   if terms.quantity > spare {
@@ -151,6 +159,12 @@ export mutation offer(
   request_id: Text,
   terms: Terms,
 ) {
+  claim succeeds
+    == (access.find_viewer(old db, user) is some(viewer)
+      and (old db).offers.row((request_id, viewer.firm_id)) is none
+      and (old db).requests.row(request_id) is some(request)
+      and may_offer(old db, viewer, request, terms.quantity, calendar.today(old tx.now, zone)))
+
   viewer = access.trader(db, user)
   if access.find_own_offer(db, viewer, request_id) is some(earlier) {
     fail calls.invalid("Your firm has already offered {earlier.quantity}. Change that instead.")

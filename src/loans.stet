@@ -97,6 +97,16 @@ export query for_request(
 
 // This takes an id and not a Seen, since nothing else about a loan ever changes.
 export mutation cancel(user: User, edit db: State, edit tx: Tx, zone: ServerZone, id: Text) {
+  claim succeeds
+    == (access.firm_of(old db, user.id) is some(firm_id)
+      and (old db).loans.row(id) is some(saved)
+      and (firm_id == saved.lender_id or firm_id == saved.borrower_id)
+      and saved.canceled_by is none
+      and calendar.today(old tx.now, zone) < saved.dates.first.day_number())
+  claim if succeeds {
+    db.loans.row(id)?.canceled_by == access.firm_of(old db, user.id)
+  }
+
   viewer = access.viewer(db, user)
   loan = access.own_loan(db, viewer, id)
   if loan.canceled_by is not none { fail calls.invalid("That loan has already been canceled.") }
