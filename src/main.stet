@@ -16,6 +16,7 @@ import ./access
 import ./notices
 import ./people
 import ./routes
+import ./secrecy  // so that its claims are proved
 import ./state { database }
 
 // Only these can look inside a firm's stock or bookings.
