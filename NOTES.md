@@ -5,6 +5,10 @@
   lender. We let a firm book more than it owns, or lower its stock, even after it has agreed to
   lend, since that's how a need arises and how a breakage is recorded. The loan stands, and the firm
   is shown how many it's short.
+- **May a rival work out how many were lent?** A firm that's shown a request sees how many are still
+  needed, so it can tell when another's loan is agreed or canceled, and for how many. It's never told
+  who lent them or on what terms. We kept that, since it needs the figure to make an offer. Nothing
+  checks the stock that a firm enters, so any admitted firm could have itself shown any open request.
 - **Who is a partner?** Every firm that the coordinator has admitted. A firm can't pick among them.
 - **Do a firm's own bookings get transport days?** No. A booking takes just the days that were
   entered, so the form asks for the days that the equipment is off the shelf.
@@ -22,7 +26,9 @@ Who may do what:
 What stays private:
 - Nobody outside a firm sees its stock or its bookings, not even a coordinator.
 - A firm sees a partner's request only if it can spare at least one, or has made an offer on it.
-- An offer or a loan is seen only by the two firms that it's between.
+- An offer or a loan is seen only by the two firms that it's between. Others who are shown the
+  request see only how many it still needs.
+- Someone who has only asked to join a firm, or has left it, is an outsider to it.
 - An asker is never told who can see a request, or how many a partner could spare. All it learns is
   whether an offer that was made to it still stands.
 

@@ -1,19 +1,41 @@
 // Each of these plays a scene twice, changing only a secret. An outsider then makes every call,
 // including any that's added later, and the test fails if they're sent anything different.
-import calls { Edit }
-import server/scenarios { anonymous }
+import calls { Edit, Seen }
+import server/scenarios { TestClient, anonymous }
 import server/two_worlds
-import ./account { signed_in }
+import ./account { joined, signed_in }
+import ./admissions
+import ./borrowing { accepting }
+import ./colleagues { ask_to_join_firm, colleague, id_of_colleague }
+import ./firms { applicant, details_of, founder }
+import ./reset
 import ./bookings { job }
-import ./lending { Cast, Terms, offering, three_firms }
-import ./loans { lend }
+import ./lending { Cast, Terms, offering, revising, three_firms }
+import ./loans { first_loan, lend }
 import ./main { play }
 import ./requests { NewRequest, ask }
 import ./shelf { days }
-import ./stock
+import ./stock { set_stock }
 import ./planning
 
 with scenarios
+
+// Makes the calls that two_worlds can't find good arguments for. The dates are those of the
+// secrets, and `id` is a secret row's, or any other.
+fn probe(outsiders: [TestClient], spot: Str, id: Str) {
+  for outsider in outsiders {
+    for booking_id in [none, some(Text(id))] {
+      _ = outsider.post_call(Server.planning.available(spot, days(10, 12), booking_id))
+    }
+
+    added = outsider.post_call(Server.bookings.add(job(spot, 1, days(10, 12))))
+    _ = outsider.post_call(Server.planning.available(spot, days(10, 12), id_in(added)))
+    _ = outsider.post_call(Server.reset.set_password(id, "a-password"))
+    _ = outsider.post_call(Server.admissions.turn_down(applicant("Beam")))
+  }
+}
+
+fn id_in(reply: scenarios.Reply) -> Text { reply.body.replace("\"", "") }
 
 test "an asker, a partner and the coordinator can't tell how many a lender owns" {
   set_time_limit(5m)
@@ -22,14 +44,15 @@ test "an asker, a partner and the coordinator can't tell how many a lender owns"
     id = ask(ann, spot, 30, days(10, 12))
     lend(bo, ann, id, 2)
     bo.send(offering(id, 5))
+    outsiders = [ann, cy, signed_in("admin"), anonymous()]
     _ = worlds.secretly_either(
       owner: bo,
-      outsiders: [ann, cy, signed_in("admin"), anonymous()],
+      outsiders,
       () => bo.post_call(Server.stock.set(spot, Edit.of(20, 7))),
       () => bo.post_call(Server.stock.set(spot, Edit.of(20, 90))),
     )
 
-    _ = ann.send(Server.planning.available(spot, days(10, 12), none))
+    probe(outsiders, spot, id)
   })
 }
 
@@ -38,16 +61,15 @@ test "an asker can't tell whether a partner is booked up, and so whether it sees
   two_worlds.run(play, worlds => {
     Cast { spot, ann, bo, cy } = three_firms()
     _ = ask(ann, spot, 30, days(10, 12))
+    outsiders = [ann, cy, signed_in("admin")]
     booked = worlds.secretly_either(
       owner: bo,
-      outsiders: [ann, cy, signed_in("admin")],
+      outsiders,
       () => bo.post_call(Server.bookings.add(job(spot, 20, days(9, 13), "Tosca"))),
       () => bo.post_call(Server.bookings.add(job(spot, 1, days(20, 21), "Carmen"))),
     )
 
-    for booking_id in [none, some(booked.body.replace("\"", ""))] {
-      _ = cy.post_call(Server.planning.available(spot, days(10, 12), booking_id))
-    }
+    probe(outsiders, spot, id_in(booked))
   })
 }
 
@@ -57,12 +79,15 @@ test "a firm can't tell what a rival has offered" {
     Cast { spot, ann, bo, cy } = three_firms()
     id = ask(ann, spot, 30, days(10, 12))
     cy.send(offering(id, 5))
+    outsiders = [cy, signed_in("admin")]
     _ = worlds.secretly_either(
       owner: bo,
-      outsiders: [cy, signed_in("admin")],
+      outsiders,
       () => bo.post_call(Server.lending.offer(id, Terms { quantity: 20, note: "Free" })),
       () => bo.post_call(Server.lending.offer(id, Terms { quantity: 3, note: "$90" })),
     )
+
+    probe(outsiders, spot, id)
   })
 }
 
@@ -73,11 +98,98 @@ test "a firm that can't help can't tell what was asked for" {
     _ = cy.send(Server.bookings.add(job(spot, 99_999, days(1, 31))))
     need = NewRequest { equipment_id: spot, quantity: 30, dates: days(10, 12), note: "Tosca" }
     other = NewRequest { ..need, quantity: 2, dates: days(20, 21), note: "Carmen" }
-    _ = worlds.secretly_either(
+    outsiders = [cy, signed_in("admin")]
+    posted = worlds.secretly_either(
       owner: ann,
-      outsiders: [cy, signed_in("admin")],
+      outsiders,
       () => ann.post_call(Server.requests.post(need)),
       () => ann.post_call(Server.requests.post(other)),
     )
+
+    probe(outsiders, spot, id_in(posted))
+  })
+}
+
+// ## Loans between two other firms
+
+test "a firm that isn't shown the request can't tell that a loan was agreed" {
+  set_time_limit(5m)
+  two_worlds.run(play, worlds => {
+    Cast { spot, ann, bo, cy } = three_firms()
+
+    // Otherwise Cue could enter more stock, and be shown the request and how many it still needs.
+    _ = cy.send(Server.bookings.add(job(spot, 99_999, days(1, 31))))
+
+    // Cue has an offer from the same lender for the same days, which stands either way.
+    (id, own_id) = (ask(ann, spot, 30, days(10, 12)), ask(cy, spot, 9, days(10, 12)))
+    bo.send(offering(own_id, 5))
+    bo.send(offering(id, 12))
+    (call, outsiders) = (accepting(ann, id, "Beam", 12), [cy, signed_in("admin")])
+    _ = worlds.secretly(owner: ann, outsiders, () => ann.post_call(call))
+    probe(outsiders, spot, id)
+  })
+}
+
+// It does see how many are still needed, which NOTES.md asks about.
+test "a rival can't tell who lent to a request, or on what terms" {
+  set_time_limit(5m)
+  two_worlds.run(play, worlds => {
+    Cast { spot, ann, bo, cy } = three_firms()
+    (di, id) = (founder("di", "Dim"), ask(ann, spot, 30, days(10, 12)))
+    set_stock(di, spot, 9)
+    lend(cy, ann, id, 2)
+    cy.send(offering(id, 3))
+    bo.send(Server.lending.offer(id, Terms { quantity: 20, note: "Free" }))
+    di.send(Server.lending.offer(id, Terms { quantity: 6, note: "$90" }))
+    (from_beam, from_dim) = (accepting(ann, id, "Beam", 6), accepting(ann, id, "Dim", 6))
+    _ = worlds.secretly_either(
+      owner: ann,
+      outsiders: [cy],
+      () => ann.post_call(from_beam),
+      () => ann.post_call(from_dim),
+    )
+
+    _ = cy.send(revising(id, 3, 2))
+    cy.send(Server.lending.withdraw(id, Seen.of(Terms { quantity: 2, note: "" })))
+    cy.send(offering(id, 3))
+    probe([cy], spot, id)
+  })
+}
+
+// ## People who aren't in the firm
+
+test "nobody learns a firm's secrets by asking to join it, having left it or registering another" {
+  set_time_limit(5m)
+  two_worlds.run(play, worlds => {
+    Cast { spot, ann, bo, .. } = three_firms()
+    (asking, left, waiting) = (joined("di"), colleague(bo, "ed"), joined("flo"))
+    ask_to_join_firm(asking, "Beam")
+    waiting.send(Server.firms.register(details_of("Flood")))
+    id = ask(ann, spot, 30, days(10, 12))
+    lend(left, ann, id, 4)
+    left.send(Server.colleagues.remove(id_of_colleague(bo, "ed")))
+
+    need = NewRequest { equipment_id: spot, quantity: 30, dates: days(10, 12), note: "Tosca" }
+    (loan_id, outsiders) = (first_loan(bo).id, [asking, left, waiting])
+    booked = worlds.secretly(owner: bo, outsiders, () => {
+      set_stock(bo, spot, 7)
+      _ = bo.send(Server.requests.post(need))
+      bo.send(Server.loans.cancel(loan_id))
+      bo.send(offering(id, 6))
+      bo.post_call(Server.bookings.add(job(spot, 9, days(10, 12))))
+    })
+
+    probe(outsiders, spot, id_in(booked))
+  })
+}
+
+test "someone who has left can't get an old answer by repeating their call" {
+  play(() => {
+    Cast { spot, bo, .. } = three_firms()
+    ed = colleague(bo, "ed").with_header("idempotency-key", "first")
+    call = Server.stock.set(spot, Edit.of(20, 1234))
+    expect ed.post_call(call).contains("1234") and ed.post_call(call).contains("1234")
+    bo.send(Server.colleagues.remove(id_of_colleague(bo, "ed")))
+    expect not ed.post_call(call).contains("1234")
   })
 }
