@@ -7,11 +7,14 @@ import zone
 import server/backend { Tx }
 import server/jobs
 import server/mail
+import server/private_rows { read_as }
 import ../share/dates { Dates }
 import ./access
 import ./account_mail
+import ./commitments { could_help }
 import ./equipment
 import ./mail_settings { Mailer }
+import ./rows { Seat }
 import ./state { State, database }
 
 // A need has the day on which it was posted, and the rest have a quantity.
@@ -60,6 +63,16 @@ fn dates_text(dates: Dates) -> Text {
 
 // This is none if the person has left the firm or turned mail off, or if it can't help with a need.
 fn letter_for(db: State, notice: Notice) -> Letter? {
+  claim if result is some(letter) {
+    db.seats.row(notice.user_id)
+      == Seat { firm_id: notice.firm_id, email: letter.to, is_confirmed: true, wants_mail: true }
+  }
+
+  claim if result is not none and notice.news.event is :need(today) {
+    db.requests.row(notice.news.request_id) is some(asked)
+      and could_help(db, read_as(notice.firm_id), asked, today)
+  }
+
   news = notice.news
   seat = try db.seats.get(notice.user_id)
   if not db.works_at(notice.user_id, notice.firm_id) or not seat.wants_mail { return none }

@@ -57,6 +57,19 @@ test "an offer, its acceptance and a cancellation are each mailed to the other f
   })
 }
 
+test "someone who has left a firm gets none of its mail, even once they've joined another" {
+  play(() => {
+    Cast { spot, ann, bo, cy } = three_firms()
+    (di, id) = (colleague(ann, "di"), ask(ann, spot, 16, days(10, 12)))
+    ann.send(Server.colleagues.remove(id_of_colleague(ann, "di")))
+    ask_to_join_firm(di, "Cue")
+    cy.send(Server.colleagues.let_in(id_of_colleague(cy, "di")))
+    since = checkpoint()
+    bo.send(offering(id, 12))
+    expect inbox(since, "ann").size == 1 and inbox(since, "di").is_empty()
+  })
+}
+
 test "someone who turns mail off gets none" with test_tabs {
   play(() => {
     Cast { spot, ann, bo, .. } = three_firms()

@@ -201,4 +201,9 @@ pub fn State.works_at(self, user_id: Str, firm_id: Str) -> Bool {
   @seats.get(user_id) is some(seat) and seat.is_confirmed and seat.firm_id == firm_id
 }
 
-pub fn State.is_admitted(self, firm_id: Str) -> Bool { @firms.get(firm_id)?.standing == :admitted }
+pub fn State.is_admitted(self, firm_id: Str) -> Bool {
+  // They both rely on this too.
+  claim result == (@firms.row(firm_id) is some(firm) and firm.standing is :admitted)
+
+  @firms.get(firm_id)?.standing == :admitted
+}
