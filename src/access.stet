@@ -144,14 +144,17 @@ pub fn own_request(db: State, viewer: Viewer, id: Str) -> Request {
   fail calls.not_found("Your firm has no such request.")
 }
 
-fn can_help(db: State, viewer: Viewer, request: Request, today: Int) -> Bool {
-  claim result == could_help(db, viewer.reader, request, today)
-
+fn is_open_to(db: State, viewer: Viewer, request: Request, today: Int) -> Bool {
   request.asker_id != viewer.firm_id
     and request.status(today) == :open
     and db.is_admitted(request.asker_id)
     and db.is_admitted(viewer.firm_id)
-    and viewer.spare_for(db, request) > 0
+}
+
+fn can_help(db: State, viewer: Viewer, request: Request, today: Int) -> Bool {
+  claim result == could_help(db, viewer.reader, request, today)
+
+  is_open_to(db, viewer, request, today) and viewer.spare_for(db, request) > 0
 }
 
 // Whether to mail this firm about a request. A job asks this, so there's no user to ask as.
@@ -202,10 +205,9 @@ pub fn request_to_help(db: State, viewer: Viewer, id: Str, today: Int) -> Reques
   fail calls.not_found("That request is no longer open, or you can't spare any on its dates.")
 }
 
-// The most that the viewer could offer now.
-pub fn most_to_offer(db: State, viewer: Viewer, request: Request, today: Int) -> Int {
-  if not can_help(db, viewer, request, today) { return 0 }
-  min(viewer.spare_for(db, request), request.still_needed())
+// The most that the viewer could offer now, given what it can spare.
+pub fn most_to_offer(db: State, viewer: Viewer, request: Request, spare: Int, today: Int) -> Int {
+  if is_open_to(db, viewer, request, today) { min(spare, request.still_needed()) } else { 0 }
 }
 
 pub fn find_own_offer(db: State, viewer: Viewer, request_id: Str) -> Offer? {

@@ -56,6 +56,7 @@ fn PartnerRequest.new(
 
   (out_day, back_day) = (request.dates.out_day(), request.dates.back_day())
   shelf = viewer.shelf_for(db, request)
+  spare = shelf.spare(request.dates)
   PartnerRequest {
     id,
     asker: firms.find(db, request.asker_id).details,
@@ -63,9 +64,9 @@ fn PartnerRequest.new(
     dates: request.dates,
     note: request.note,
     still_needed: request.still_needed(),
-    spare: shelf.spare(request.dates),
+    spare,
     free_by_day: List.filled_by(back_day - out_day + 1, i => max(0, shelf.free_on(out_day + i))),
-    most: access.most_to_offer(db, viewer, request, today),
+    most: access.most_to_offer(db, viewer, request, spare, today),
     already_lent: access.quantity_lent_for(db, viewer, id),
     offer: access.find_own_offer(db, viewer, id).map(offer => OwnOffer {
       terms: Terms(offer),
