@@ -123,3 +123,18 @@ test "every trip of the next seven days is listed, however many there are" with 
     expect tab.count(css(".trips li")) == 7 and tab.texts(css(".trips .badge")) == ["Today"]
   })
 }
+
+test "a shortage that has outgrown its request can be asked for again" with test_tabs {
+  play(() => {
+    Cast { spot, ann, .. } = three_firms()
+    book(ann, spot, 12, days(10, 12))
+    _ = ask(ann, spot, 12, days(10, 12))
+    book(ann, spot, 5, days(13, 20))
+
+    tab = ann.open_tab("/")
+    expect not tab.is_visible("Asked for Spot")
+    tab.click("Ask for Spot")
+    expect tab.value("How many") == "5"
+    expect tab.value("First day") == "2027-03-13" and tab.value("Last day") == "2027-03-20"
+  })
+}
