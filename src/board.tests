@@ -1,4 +1,4 @@
-import test_tabs { css }
+import test_tabs { BrowserTab, css }
 import server/scenarios { wait }
 import ./account { joined }
 import ./bookings { book, job }
@@ -136,5 +136,61 @@ test "a shortage that has outgrown its request can be asked for again" with test
     tab.click("Ask for Spot")
     expect tab.value("How many") == "5"
     expect tab.value("First day") == "2027-03-13" and tab.value("Last day") == "2027-03-20"
+  })
+}
+
+type Small = Int where 1 <= it <= 6
+
+// Its days are those of March, and a booking may begin today.
+data Drawn { quantity: Small, start: Small, length: Small }
+
+fn Drawn.first(self) -> Int { @start * 2 - 1 }
+fn Drawn.last(self) -> Int { @first() + @length - 1 }
+
+fn first_ask_button(tab: BrowserTab) -> Text? {
+  buttons = List.filled_by(
+    tab.count(css(".shortfalls li")),
+    i => css(".shortfalls li:nth-child({i + 1}) a", text: "Ask"),
+  )
+  buttons.first_where(it => tab.count(it) == 1)
+}
+
+test "a firm that presses each Ask has asked for all that it lacks, and for nothing twice" (
+  booked: [Drawn; 3],
+  asked: [Drawn; 2],
+  lent: Small,
+) with test_tabs {
+  set_time_limit(5m)
+  play(() => {
+    Cast { spot, ann, bo, .. } = three_firms()
+    set_stock(ann, spot, 1)
+
+    // By day of the month, how many it lacks that it hasn't borrowed or asked for.
+    var lacking = List.filled(32, -1)
+    for it in booked {
+      book(ann, spot, it.quantity, days(it.first(), it.last()))
+      for day in it.first()..=it.last() { lacking[day] += it.quantity }
+    }
+
+    for i, it in asked {
+      id = ask(ann, spot, it.quantity, days(it.first() + 1, it.last() + 1))
+      if i == 0 { lend(bo, ann, id, min(lent, it.quantity)) }
+      for day in it.first()..=it.last() { lacking[day + 1] -= it.quantity }
+    }
+
+    tab = ann.open_tab("/")
+    while first_ask_button(tab) is some(button) {
+      tab.click(button)
+      tab.click("Post the request")
+      posted = ann.send(Server.requests.list(false)).max_by(it => it.request.id[..]) else never
+      (first, last) = (Int(posted.request.dates.first.day), Int(posted.request.dates.last.day))
+      expect lacking[first..=last].all(it => it > 0)
+      expect lacking[first..=last].max() == Int(posted.request.quantity)
+      for day in first..=last { lacking[day] -= posted.request.quantity }
+      tab.click("Board")
+    }
+
+    // It's too late to borrow for today.
+    expect lacking[2..].all(it => it <= 0)
   })
 }
