@@ -51,6 +51,8 @@ Lending:
 - A booking or a loan lasts two years at most, and no count is over 99,999.
 - A retired type can't go in a new booking or request. Those that have it carry on.
 - A booking can't be given dates that have wholly passed.
+- The board marks a shortage as asked for only if the firm's open requests would make up for all of
+  it from tomorrow on. Otherwise Ask fills in the first days that they leave short.
 - Days begin and end in the server's time zone.
 - A request can start tomorrow at the earliest, and takes offers until its first transport day ends.
 - A request's quantity and note can be changed, but not its type or dates. Closing it is final.

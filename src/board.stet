@@ -6,17 +6,21 @@ import ./equipment { EquipmentType }
 import ./lending { PartnerRequest }
 import ./loans { ListedLoan }
 import ./requests { ListedRequest }
+import ./rows { Request }
+import ./shelf { Hold, Shelf }
 import ./shortages { Shortage }
 import ./state { State }
 
 // `jobs` are the firm's bookings of that type on those days, and `request_id` is an open request
-// that it has already posted for some of them.
+// that it has already posted for some of them. `unasked` is the first part that its open requests
+// wouldn't make up for, and that it's not too late to borrow for.
 pub data Shortfall {
   equipment_id: Text,
   equipment: Text,
   shortage: Shortage,
   jobs: List<Text>,
   request_id: Text?,
+  unasked: Shortage?,
 }
 
 // The next time that a loan travels.
@@ -32,22 +36,36 @@ pub data Overview {
   partner_requests: List<PartnerRequest>,
 }
 
+// What the firm would still lack from tomorrow on, if these open requests were all filled.
+fn left_unasked(take shelf: Shelf, requests: [(Text, Request)], today: Int) -> List<Shortage> {
+  for (_, request) in requests {
+    shelf.borrowed.push(Hold { dates: request.dates, quantity: request.still_needed() })
+  }
+
+  shortages.find(shelf, today + 1)
+}
+
 fn shortfalls(db: State, viewer: Viewer, today: Int) -> List<Shortfall> {
   bookings = viewer.bookings(db)
   open = access.own_requests(db, viewer).filter(((_, request)) => request.status(today) == :open)
   var found = List<Shortfall>()
   for kind in equipment.all_types(db) {
-    for shortage in shortages.find(viewer.shelf(db, kind.id, today), today) {
+    shelf = viewer.shelf(db, kind.id, today)
+    lacking = shortages.find(shelf, today)
+    if lacking.is_empty() { continue }
+    asked = open.filter(((_, it)) => it.equipment_id == kind.id)
+    unasked = left_unasked(shelf, asked, today)
+    for shortage in lacking {
       jobs = bookings.filter(
         ((_, it)) => it.quantity_of(kind.id) is not none and shortage.meets(it.dates)
       )
-      asked = open.first_where(((_, it)) => it.equipment_id == kind.id and shortage.meets(it.dates))
       found.push(Shortfall {
         equipment_id: kind.id,
         equipment: kind.name,
         shortage,
         jobs: jobs.map(((_, booking)) => Text(booking.title)),
-        request_id: asked?.0,
+        request_id: asked.first_where(((_, it)) => shortage.meets(it.dates))?.0,
+        unasked: unasked.first_where(it => shortage.first_day <= it.first_day <= shortage.last_day),
       })
     }
   }

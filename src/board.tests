@@ -133,6 +133,7 @@ test "a shortage that has outgrown its request can be asked for again" with test
 
     tab = ann.open_tab("/")
     expect not tab.is_visible("Asked for Spot")
+    expect tab.is_visible("5 not yet asked for, Sat, Mar 13 – Sat, Mar 20")
     tab.click("Ask for Spot")
     expect tab.value("How many") == "5"
     expect tab.value("First day") == "2027-03-13" and tab.value("Last day") == "2027-03-20"

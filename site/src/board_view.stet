@@ -71,7 +71,6 @@ view Shortfalls(shortfalls: [Shortfall], today: Int) {
 
 view ShortfallRow(shortfall: Shortfall, today: Int) {
   shortage = shortfall.shortage
-  first_day = max(shortage.first_day, today + 1)
 
   <li>
     <div>
@@ -84,22 +83,27 @@ view ShortfallRow(shortfall: Shortfall, today: Int) {
           "For {shortfall.jobs.join(", ")}"
         }
       </small>
+      if shortfall.request_id is not none and shortfall.unasked is some(rest) {
+        <small>
+          "{rest.quantity} not yet asked for, {days_text(rest.first_day, rest.last_day, today)}"
+        </small>
+      }
     </div>
-    if shortfall.request_id is some(id) {
+    if shortfall.unasked is some(rest) {
+      <a
+        class="button small"
+        aria-label="Ask for {shortfall.equipment}"
+        href="/requests/new?type_id={shortfall.equipment_id}&short={rest.quantity}&first={date_of(rest.first_day)}&last={date_of(rest.last_day)}"
+      >
+        "Ask"
+      </a>
+    } else if shortfall.request_id is some(id) {
       <a
         class="button ghost small"
         href="/requests/{id}"
         aria-label="Asked for {shortfall.equipment}"
       >
         "Asked" <Icon name={icons.chevron_right}/>
-      </a>
-    } else if first_day <= shortage.last_day {
-      <a
-        class="button small"
-        aria-label="Ask for {shortfall.equipment}"
-        href="/requests/new?type_id={shortfall.equipment_id}&short={shortage.quantity}&first={date_of(first_day)}&last={date_of(shortage.last_day)}"
-      >
-        "Ask"
       </a>
     }
   </li>
