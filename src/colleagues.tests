@@ -3,6 +3,7 @@ import server/scenarios { TestClient, becomes_true }
 import ./account { joined, signed_in }
 import ./firms { founder }
 import ./main { play }
+import ./people
 
 with scenarios
 
@@ -68,6 +69,20 @@ test "someone who is removed loses the firm, and its last person can't leave" wi
     tab.click("Leave")
     expect tab.has_text(css("body"), "You're the firm's last person.")
     expect ann.send(Server.account.me()).place is :working(_)
+  })
+}
+
+test "nobody leaves a firm to a colleague whose account is disabled" {
+  play(() => {
+    (ann, admin) = (founder("ann", "Arc"), signed_in("admin"))
+    _ = colleague(ann, "di")
+    (di_id, leaving) =
+      (id_of_colleague(ann, "di"), Server.colleagues.remove(id_of_colleague(ann, "ann")))
+    admin.send(Server.people.set_disabled(di_id, true))
+    expect ann.send(leaving) fails e and e.message.contains("last person")
+
+    admin.send(Server.people.set_disabled(di_id, false))
+    ann.send(leaving)
   })
 }
 
