@@ -1,4 +1,5 @@
 // The tests that `State.rules` makes of each change. `user_id` is whoever is making it.
+import server/members { Members }
 import server/private_rows { Reader }
 import ./inventory
 import ./rows { Loan, Offer, Request }
@@ -56,7 +57,8 @@ pub fn only_colleagues_remove(before: State, after: State, user_id: Str) -> Bool
   })
 }
 
-pub fn someone_stays(before: State, after: State) -> Bool {
+// Someone whose account is disabled keeps their seat, but can't run the firm.
+pub fn someone_stays(before: State, after: State, accounts: Members) -> Bool {
   after.seats.all_changes(before.seats, (person_id, old_seat, _) => {
     seat = old_seat else return true
     not seat.is_confirmed
@@ -65,7 +67,7 @@ pub fn someone_stays(before: State, after: State) -> Bool {
       or after.seats
         .all_with_key(it => it.firm, seat.firm_id)
         .to_list()
-        .any(it => it.1.is_confirmed)
+        .any(it => it.1.is_confirmed and accounts.get(it.0)?.disabled != true)
   })
 }
 

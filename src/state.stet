@@ -105,8 +105,10 @@ pub State is saved_state.Stored {
     )
     proved require kept_own_seats
 
-    kept_someone =
-      tx.keeps_rule("a firm's last person can't leave", rules.someone_stays(before, after))
+    kept_someone = tx.keeps_rule(
+      "a firm's last person who can sign in can't leave",
+      rules.someone_stays(before, after, tx.members),
+    )
     proved require kept_someone
 
     kept_stock = tx.keeps_rule(
