@@ -46,7 +46,8 @@ Lending:
   removed.
 - A person belongs to one firm. No two firms have the same name, unless one is suspended.
 - A firm that's turned down is removed, and its founder can register again.
-- All of a firm's people are equals. Any of them can remove another, but the last one can't leave.
+- All of a firm's people are equals. Any of them can remove another, but the last one who can sign
+  in can't leave.
 - Equipment that a firm has borrowed is never counted as spare.
 - A booking or a loan lasts two years at most, and no count is over 99,999.
 - A retired type can't go in a new booking or request. Those that have it carry on.

@@ -36,7 +36,7 @@ These are proved for every mutation, and the server also checks them on each sav
 - A loan comes from an offer that the lender made and the asker accepted, for that type and those dates, and for no more than was offered. After that, it's only changed by one of its two firms canceling it.
 - No offer is for more than is still needed. Closing a request is final, and a new one is never for a retired type.
 - A suspended firm doesn't ask, offer or accept, and nobody offers to it or accepts from it.
-- Only a firm's own people change its stock, bookings, requests and details, or let someone into it, and the last of them can't leave.
+- Only a firm's own people change its stock, bookings, requests and details, or let someone into it, and the last of them whose account isn't disabled can't leave. A coordinator can still disable that one.
 - Only a coordinator changes the equipment list, or admits or suspends a firm. Only a waiting firm is ever removed, by its founder or a coordinator.
 
 One more is only checked on each save: nobody but a coordinator sets someone else's name.

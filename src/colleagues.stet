@@ -43,10 +43,14 @@ export mutation remove(user: User, edit db: State, edit tx: Tx, person_id: Text)
   viewer = access.viewer(db, user)
   _ = access.seat(db, viewer, person_id)
   db.seats.remove(person_id)
-  if not access.seats(db, viewer).any(((_, seat)) => seat.is_confirmed) {
-    fail calls.invalid("You're the firm's last person. Let a colleague in before you leave.")
-  }
 
   // Otherwise they could repeat an old call, and be sent its answer again.
   tx.withhold_stored_responses(person_id)
+
+  staying = access.seats(db, viewer)
+  if not staying.any(((id, seat)) => seat.is_confirmed and tx.members.get(id)?.disabled != true) {
+    fail calls.invalid(
+      "You're the firm's last person who can sign in. Let a colleague in before you leave."
+    )
+  }
 }

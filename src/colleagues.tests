@@ -67,7 +67,7 @@ test "someone who is removed loses the firm, and its last person can't leave" wi
     ask_to_join_firm(di, "Arc")
     tab.click("Leave the firm")
     tab.click("Leave")
-    expect tab.has_text(css("body"), "You're the firm's last person.")
+    expect tab.has_text(css("body"), "You're the firm's last person who can sign in.")
     expect ann.send(Server.account.me()).place is :working(_)
   })
 }

@@ -135,6 +135,19 @@ test "a firm's last person can't leave" {
   })
 }
 
+test "a colleague whose account is disabled doesn't count as staying" {
+  var before = sample_state(), tx = saved_state.fake_tx("ann", Moment.epoch())
+  di = members.add_account(edit tx, "di@example.com", members.no_password(), database).id
+  before.seats.put(di, seat("arc"))
+  var after = copy before
+  after.seats.remove("ann")
+  expect rules.someone_stays(before, after, tx.members)
+
+  members.disable(edit tx, di, members.allowed_by_app(), database)
+  saved_state.run_rules(before, after, edit tx)
+  expect tx.broken_rule is some(rule) and "{rule}".contains("last person")
+}
+
 test "only a firm's people change its stock" {
   row = Private("arc", Stock { owned: 3 })
   expect allows("ann", db => db.stock.put(("arc", "spot"), row))
