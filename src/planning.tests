@@ -51,3 +51,13 @@ test "a booking's form says what's free, counting loans but not the booking itse
     expect tab.texts(css(".line .status")) == ["0 free on these dates, so you'll be 20 short"]
   })
 }
+
+test "the form of a booking that has begun doesn't warn of days that are over" with test_tabs {
+  play(() => {
+    Cast { spot, bo, .. } = three_firms()
+    book(bo, spot, 20, days(1, 2))
+    id = bo.send(Server.bookings.add(job(spot, 5, days(1, 20))))
+    wait(96h)
+    expect bo.open_tab("/bookings/{id}").texts(css(".line .status")) == ["20 free on these dates"]
+  })
+}
