@@ -61,3 +61,39 @@ test "the form of a booking that has begun doesn't warn of days that are over" w
     expect bo.open_tab("/bookings/{id}").texts(css(".line .status")) == ["20 free on these dates"]
   })
 }
+
+type Small = Int where 1 <= it <= 5
+data Drawn { quantity: Small, first: Small, length: Small }
+
+fn Drawn.last(self) -> Int { @first + @length - 1 }
+
+test "a booking's form and the list of bookings match a plain count of the days to come" (
+  drawn: [Drawn; 3],
+  today: Small,
+) with test_tabs {
+  set_time_limit(5m)
+  play(() => {
+    Cast { spot, cy, .. } = three_firms()
+    var ids = List<Text>(), left = List.filled(32, 8)  // by day of March
+    for it in drawn {
+      ids.push(cy.send(Server.bookings.add(job(spot, it.quantity, days(it.first, it.last())))))
+      for day in it.first..=it.last() { left[day] -= it.quantity }
+    }
+
+    wait(24h * (today - 1))
+    (tab, listed) = (cy.open_tab("/"), cy.send(Server.bookings.list(false)))
+    for i, it in drawn {
+      tab.visit("/bookings/{ids[i]}")
+      said = tab.texts(css(".line .status"))
+      if it.last() < today {
+        expect said.is_empty()
+        continue
+      }
+
+      least = left[max(it.first, today)..=it.last()].min() else never
+      warning = if least < 0 { ", so you'll be {-least} short" } else { "" }
+      expect said == ["{max(0, least + it.quantity)} free on these dates{warning}"]
+      expect listed.first_where(row => row.id == ids[i])?.lines[0].short == max(0, -least)
+    }
+  })
+}
