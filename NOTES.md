@@ -54,6 +54,7 @@ Lending:
 - A booking can't be given dates that have wholly passed.
 - The board marks a shortage as asked for only if the firm's open requests would make up for all of
   it from tomorrow on. Otherwise Ask fills in the first days that they leave short.
+- A firm is only warned of being short from today on, on the board and for each booking.
 - Days begin and end in the server's time zone.
 - A request can start tomorrow at the earliest, and takes offers until its first transport day ends.
 - A request's quantity and note can be changed, but not its type or dates. Closing it is final.

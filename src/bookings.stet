@@ -41,11 +41,10 @@ fn ListedLine.new(
   dates: Dates,
   today: Int,
 ) -> ListedLine {
-  (first_day, last_day) = (max(dates.first_day(), today), dates.last_day())
   ListedLine {
     equipment: equipment.name_of(db, line.equipment_id),
     quantity: line.quantity,
-    short: if first_day > last_day { 0 } else { max(0, -shelf.least_left(first_day, last_day)) },
+    short: max(0, -(shelf.least_left(dates, today) else 0)),
   }
 }
 

@@ -42,14 +42,17 @@ export query weeks(user: User, db: State, now: Now, zone: ServerZone, start: Day
 }
 
 // The most of one type that a booking could take without leaving the firm short, which is negative
-// if it's short already. The booking that's being edited doesn't count against itself.
+// if it's short already, and none if the dates have passed. The booking that's being edited doesn't
+// count against itself.
 export query available(
   user: User,
   db: State,
+  now: Now,
+  zone: ServerZone,
   equipment_id: Text,
   dates: Dates,
   booking_id: Text?,
-) -> Int {
+) -> Int? {
   viewer = access.viewer(db, user)
   var shelf = viewer.shelf(db, equipment_id, dates.first_day())
   if booking_id is some(id) {
@@ -59,5 +62,5 @@ export query available(
     if own is some(position) { _ = shelf.booked.remove(position) }
   }
 
-  shelf.least_left(dates.first_day(), dates.last_day())
+  shelf.least_left(dates, calendar.today(now, zone))
 }

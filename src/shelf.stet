@@ -36,9 +36,12 @@ pub fn Shelf.free_on(self, day: Int) -> Int {
 // What the firm has left for its own jobs, counting what it borrows. It's negative if it's short.
 pub fn Shelf.left_on(self, day: Int) -> Int { @free_on(day) + @borrowed_on(day) }
 
-pub fn Shelf.least_left(self, first_day: Int, last_day: Int) -> Int {
+// The lowest on any of these days that isn't over, or none if they all are.
+pub fn Shelf.least_left(self, dates: Dates, today: Int) -> Int? {
+  first_day = max(dates.first_day(), today)
+  if first_day > dates.last_day() { return none }
   var least = @left_on(first_day)
-  for day in first_day..=last_day { least = min(least, @left_on(day)) }
+  for day in first_day..=dates.last_day() { least = min(least, @left_on(day)) }
   least
 }
 

@@ -137,7 +137,7 @@ view BookingFields(
 view Availability(equipment_id: Text, dates: Dates, wanted: Int, booking_id: Text?) {
   live available = Server.planning.available(equipment_id, dates, booking_id)
 
-  if @available is some(free) {
+  if @available is some(some(free)) {
     if wanted > free {
       <span class="status danger">
         "{max(0, free)} free on these dates, so you'll be {wanted - free} short"
