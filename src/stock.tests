@@ -1,10 +1,12 @@
 import test_tabs { css }
 import server/scenarios { TestClient }
 import ./account { signed_in }
+import ./bookings { book }
 import ./colleagues { colleague }
 import ./equipment { add_type }
 import ./firms { founder }
 import ./main { play }
+import ./shelf { days }
 
 with scenarios
 
@@ -49,6 +51,22 @@ test "a retired type stays only on the lists of firms that own it" with test_tab
     }
 
     expect ann.open_tab("/stock").texts(css(".type-name")) == ["Spot Retired"]
+  })
+}
+
+test "a slip to 0 can be undone for a retired type that's still booked" with test_tabs {
+  play(() => {
+    (spot, ann) = (add_type("Spot"), founder("ann", "Arc"))
+    set_stock(ann, spot, 10)
+    book(ann, spot, 8, days(10, 12))
+    signed_in("admin").send(Server.equipment.set_retired(spot, true))
+    tab = ann.open_tab("/stock")
+    for count in ["0", "10"] {
+      tab.type("How many Spot", count)
+      tab.press("enter")
+    }
+
+    expect owned_by(ann, spot) == 10
   })
 }
 
