@@ -1,12 +1,16 @@
 import test_tabs { css }
-import server/scenarios { TestClient }
+import server/scenarios { TestClient, wait }
 import ./account { signed_in }
 import ./bookings { book }
 import ./colleagues { colleague }
 import ./equipment { add_type }
 import ./firms { founder }
+import ./lending { Cast, three_firms }
+import ./loans { lend }
 import ./main { play }
+import ./requests { ask }
 import ./shelf { days }
+import ./board
 
 with scenarios
 
@@ -67,6 +71,26 @@ test "a slip to 0 can be undone for a retired type that's still booked" with tes
     }
 
     expect owned_by(ann, spot) == 10
+  })
+}
+
+test "a firm can enter a count for whatever it's short of, however that came about" {
+  set_time_limit(5m)
+  play(() => {
+    Cast { spot, ann, bo, cy } = three_firms()
+    if each(false, true) { lend(cy, ann, ask(ann, spot, 1, days(2, 2)), 1) }
+    if each(false, true) { lend(bo, cy, ask(cy, spot, 1, days(3, 3)), 1) }
+    if each(false, true) { book(cy, spot, 1, days(3, 3)) }
+    owned: Count = each(0, 1)
+    set_stock(cy, spot, owned)
+    signed_in("admin").send(Server.equipment.set_retired(spot, true))
+
+    // The last of those is over after March 3.
+    for _ in 1..=4 {
+      is_short = not (cy.send(Server.board.overview()) else never).shortfalls.is_empty()
+      expect cy.send(Server.stock.list()).any(it => it.id == spot) == (is_short or owned > 0)
+      wait(24h)
+    }
   })
 }
 
