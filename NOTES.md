@@ -50,7 +50,8 @@ Lending:
   in can't leave.
 - Equipment that a firm has borrowed is never counted as spare.
 - A booking or a loan lasts two years at most, and no count is over 99,999.
-- A retired type can't go in a new booking or request. Those that have it carry on.
+- A retired type can't go in a new booking or request. Those that have it carry on. It stays on a
+  firm's stock list while the firm owns some or is short of it.
 - A booking can't be given dates that have wholly passed.
 - The board marks a shortage as asked for only if the firm's open requests would make up for all of
   it from tomorrow on. Otherwise Ask fills in the first days that they leave short.

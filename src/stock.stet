@@ -1,21 +1,23 @@
 // How many of each type a firm owns.
 import calls { Edit }
 import fields
-import server/backend { User }
+import server/backend { Now, ServerZone, User }
 import server/private_rows { Private }
 import ../share/category { Category }
 import ./access
+import ./calendar
 import ./equipment
 import ./rows { Count, Stock }
+import ./shortages
 import ./state { State }
 
 pub data StockLine { key id: Text, name: Text, category: Category, is_retired: Bool, owned: Count }
 
 pub StockLine is fields.Fields
 
-// A retired type is left out, unless the firm still owns some.
-export query list(user: User, db: State) -> List<StockLine> {
-  viewer = access.viewer(db, user)
+// A retired type is left out, unless the firm still owns some or is short of it.
+export query list(user: User, db: State, now: Now, zone: ServerZone) -> List<StockLine> {
+  (viewer, today) = (access.viewer(db, user), calendar.today(now, zone))
   lines = equipment.all_types(db).map(it => StockLine {
     id: it.id,
     name: it.name,
@@ -24,7 +26,11 @@ export query list(user: User, db: State) -> List<StockLine> {
     owned: viewer.owned(db, it.id),
   })
 
-  lines.filter(it => it.owned > 0 or not it.is_retired)
+  lines.filter(it => {
+    not it.is_retired
+      or it.owned > 0
+      or not shortages.find(viewer.shelf(db, it.id, today), today).is_empty()
+  })
 }
 
 export mutation set(user: User, edit db: State, equipment_id: Text, change: Edit<Count>) -> Count {

@@ -46,7 +46,8 @@ test "a count from a screen that's behind doesn't undo a colleague's" {
   })
 }
 
-test "a retired type stays only on the lists of firms that own it" with test_tabs {
+test "a retired type that isn't needed stays only on the lists of firms that own it"
+    with test_tabs {
   play(() => {
     (spot, wash, ann) = (add_type("Spot"), add_type("Wash"), founder("ann", "Arc"))
     set_stock(ann, spot, 2)
