@@ -8,6 +8,7 @@ import ./lending { Cast, offering, three_firms }
 import ./loans { first_loan, lend }
 import ./main { play }
 import ./requests { ask }
+import ./rows { Name }
 import ./shelf { days }
 import ./stock { set_stock }
 
@@ -193,5 +194,17 @@ test "a firm that presses each Ask has asked for all that it lacks, and for noth
 
     // It's too late to borrow for today.
     expect lacking[2..].all(it => it <= 0)
+  })
+}
+
+test "a long job name doesn't push Ask out of its card" with test_tabs {
+  play(() => {
+    Cast { spot, ann, .. } = three_firms()
+    title: Name = "Tosca at the Leeds Grand Theatre and Opera House"
+    _ = ann.send(Server.bookings.add(job(spot, 5, days(10, 12), title)))
+    tab = ann.open_tab("/")
+    tab.resize(1280, 800)
+    (card, button) = (tab.bounding_box(css(".shortfalls")), tab.bounding_box("Ask for Spot"))
+    expect button.x + button.width <= card.x + card.width
   })
 }
