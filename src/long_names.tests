@@ -1,0 +1,56 @@
+// These measure the page, so they run in Chromium.
+import calls { Edit }
+import test_tabs { BrowserTab, css }
+import server/scenarios
+import ./account { joined, signed_in }
+import ./bookings { job }
+import ./colleagues { ask_to_join_firm }
+import ./equipment { add_type }
+import ./firms { details_of, founder }
+import ./lending { Terms }
+import ./loans { lend }
+import ./main { play }
+import ./requests { NewRequest }
+import ./rows { FirmDetails, Name, Note, Phone }
+import ./shelf { days }
+import ./stock { set_stock }
+
+with scenarios
+
+// A table may be wider than the window, since it scrolls by itself.
+fn check_screens_fit(tab: BrowserTab, paths: [Text]) {
+  for path in paths {
+    tab.visit(path)
+    for width in [1280, 390] {
+      tab.resize(width, 800)
+      expect not tab.overflows_horizontally(css("html, main, .card"))
+    }
+  }
+}
+
+test "the longest names and notes stay inside their cards and the window" with test_tabs {
+  set_time_limit(5m)
+  play(() => {
+    filler = each("Wide words", "Widestword")
+    (arc, beam) = (Name("A" + filler.repeat(8)[1..]), Name("B" + filler.repeat(8)[1..]))
+    note = Note(filler.repeat(50))
+    (spot, ann, bo) = (add_type(arc), founder("ann", arc), founder("bo", beam))
+    details = FirmDetails { name: arc, town: beam, phone: Phone(filler.repeat(3)) }
+    _ = ann.send(Server.firms.update(Edit.of(details_of(arc), details)))
+    set_stock(bo, spot, 20)
+    booking_id = ann.send(Server.bookings.add(job(spot, 30, days(2, 9), beam)))
+    need = NewRequest { equipment_id: spot, quantity: 9, dates: days(2, 4), note }
+    id = ann.send(Server.requests.post(need))
+    lend(bo, ann, id, 2)
+    bo.send(Server.lending.offer(id, Terms { quantity: 3, note }))
+
+    own: List<Text> = ["/", "/requests", "/loans", "/calendar", "/bookings", "/stock", "/firm"]
+    check_screens_fit(ann.open_tab("/"), own + ["/requests/{id}", "/bookings/{booking_id}"])
+    check_screens_fit(bo.open_tab("/"), ["/", "/firm"])
+    check_screens_fit(signed_in("admin").open_tab("/"), ["/", "/equipment", "/firms", "/people"])
+
+    newcomer = joined("di")
+    ask_to_join_firm(newcomer, arc)
+    check_screens_fit(newcomer.open_tab("/"), ["/"])
+  })
+}
