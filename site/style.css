@@ -18,6 +18,7 @@ fieldset[name=code] { display: contents }
 .whoami { flex-wrap: nowrap }
 .whoami > a { display: flex; align-items: center; gap: 0.5rem; min-width: 0; color: inherit; text-decoration: none }
 .whoami .wide-only { overflow: hidden; text-overflow: ellipsis; white-space: nowrap }
+h1, hgroup { overflow-wrap: anywhere }
 .dead-end { padding-top: 20vh; text-align: center }
 .dead-end > * { align-self: center; justify-self: center; margin-inline: auto }
 .dead-end > svg { width: 3rem; height: 3rem; color: var(--muted-foreground) }

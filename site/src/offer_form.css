@@ -5,3 +5,4 @@
 .terms :global(:is(.field-error, .form-error)) { order: 1; flex-basis: 100% }
 .terms > button { align-self: end }
 .offer { padding: 0.75rem; border-radius: var(--radius); background: var(--muted); overflow-wrap: anywhere }
+.offer .status { white-space: normal }
