@@ -9,6 +9,21 @@
   needed, so it can tell when another's loan is agreed or canceled, and for how many. It's never told
   who lent them or on what terms. We kept that, since it needs the figure to make an offer. Nothing
   checks the stock that a firm enters, so any admitted firm could have itself shown any open request.
+- **May an asker work out what a lender can spare?** It can in two ways. The offer form suggests all
+  that the lender can spare, up to the need, so asking for 999 invites the exact figure. And an asker
+  with several offers from one lender for the same days can accept part of one, see whether another
+  still stands, and cancel. Five offers were enough to find the exact figure. The form could start
+  blank. The second way needs a limit on a lender's offers to one asker, or on canceling.
+- **Should a loan keep its request's note?** That says where the lights are going, and the lender
+  can't see it once the request has left its board. The asker can also change it after an offer is
+  made, and then accept. The loan could keep a copy, and a new note could send offers back.
+- **May one firm cancel a loan on the day that it travels?** It may, without the other's consent. The
+  lights count as spare at once, even if they're on the truck. The deadline could be a day earlier.
+- **Should a firm's new name need the coordinator's approval?** It doesn't. So a firm can take a name
+  that looks just like a partner's, and a suspended one can take the very same name. Being told that
+  a name is taken also shows a newcomer that such a firm is waiting.
+- **Should disabling a firm's last person suspend the firm?** It doesn't, so its offers can still be
+  accepted, with nobody there to hear of it. The coordinator has to suspend it too.
 - **Who is a partner?** Every firm that the coordinator has admitted. A firm can't pick among them.
 - **Do a firm's own bookings get transport days?** No. A booking takes just the days that were
   entered, so the form asks for the days that the equipment is off the shelf.
@@ -29,7 +44,7 @@ What stays private:
 - An offer or a loan is seen only by the two firms that it's between. Others who are shown the
   request see only how many it still needs.
 - Someone who has only asked to join a firm, or has left it, is an outsider to it.
-- An asker is never told who can see a request, or how many a partner could spare. All it learns is
+- An asker is never told who can see a request, or how many a partner could spare. All it's told is
   whether an offer that was made to it still stands.
 
 Lending:

@@ -21,7 +21,7 @@ The proofs take the store's word for what its tables and indexes return, and say
 - The spare quantity is the lowest on any day of the loan, including its transport days, of what the firm owns less all its saved bookings and all that it has agreed to lend. That covers finding those rows through the indexes.
 - A firm's list of partners' requests has just those that it can help with or has made an offer on, until their first transport day ends, and never its own. To help, it has to be able to spare at least one, the request has to be open, and both firms have to be admitted. The spare quantity and the most that it may offer are right for each. The list's order, its other figures and its way to the screen are only tested.
 - The functions that fetch a firm's requests, offers, loans and people give only those that it may see. That every query goes through them is only tested.
-- A mail about lending is only addressed to someone who is in the firm that it's for, and one about a need only if that firm can help. That it's for the right firm, and is sent, is only tested.
+- A mail about lending is only addressed to someone who is in the firm that it's for, and one about a need only if that firm can help, though a late mail may arrive after the request has run out of time. That it's for the right firm, and is sent, is only tested.
 
 ### Offering, accepting and canceling
 - An offer goes through exactly when the firm can help, can spare that many, hasn't already offered, and offers no more than is still needed.
@@ -34,7 +34,7 @@ These are proved for every mutation, and the server also checks them on each sav
 - No offer or new loan is for more than the spare quantity, as it stands when it's saved. Saves happen one at a time, and each makes at most one loan.
 - A request counts as filled by exactly the sum of its loans that haven't been canceled. Its type can't hold more than was asked for.
 - A loan comes from an offer that the lender made and the asker accepted, for that type and those dates, and for no more than was offered. After that, it's only changed by one of its two firms canceling it.
-- No offer is for more than is still needed. Closing a request is final, and a new one is never for a retired type.
+- No offer is for more than is needed when it's made. Closing a request is final, and a new one is never for a retired type.
 - A suspended firm doesn't ask, offer or accept, and nobody offers to it or accepts from it.
 - Only a firm's own people change its stock, bookings, requests and details, or let someone into it, and the last of them whose account isn't disabled can't leave. A coordinator can still disable that one.
 - Only a coordinator changes the equipment list, or admits or suspends a firm. Only a waiting firm is ever removed, by its founder or a coordinator.
@@ -45,19 +45,19 @@ One more is only checked on each save: nobody but a coordinator sets someone els
 - No firm's stock or bookings make any difference to the reply or the refusal when someone adds a booking, posts, reads, amends or closes a request, declines an offer, or lists or cancels loans.
 - Whatever quantity an asker tries to accept, the reply depends on them only through whether the whole offer still stands.
 
-Those compare one reply, and not what's saved or sent later. The other calls are only tested, including the board and the lists of requests and offers.
+Those compare one reply, and not what's saved or sent later. So they don't stop an asker from working out what a lender can spare from several of its offers, which NOTES.md asks about. The other calls are only tested, including the board and the lists of requests and offers.
 
 Stock and bookings are private rows, and the compiler checks that only four functions can get the right to read them: one for a firm's own people, one that tells an asker whether an offer still stands, one that decides whether to mail a firm about a need, and the rules above. That doesn't cover the rows' keys, or the index of bookings by type and period.
 
 ## What's only tested
 - That replies give nothing away. Scenes are played twice, with different stock, bookings, offers, requests or loans, and outsiders have to be sent the same bytes. The outsiders include partners, the coordinator, someone who has asked to join the firm and someone who has left it. Setting a password and turning down a firm are only tried where they're refused. How long a reply takes isn't compared, and nor is when an open page is told to refresh.
 - That each firm's board, offers, loans and calendar match a plain model, after each of a generated series of steps. Those change stock, bookings, requests, offers, loans and suspensions, in any order.
-- A firm's own planning: the calendar, shortages, what a booking's form says is free, and finding the rows for them.
+- A firm's own planning: the calendar, shortages and what's left to ask for, what a booking's form says is free, and finding the rows for them.
 - That other good calls go through, that each refusal explains itself, and the rules for a booking's dates and types.
 - Two people acting at once, lost replies, crashes and restarts.
 - Everything on the page.
 
-`stet test` runs the tests, and `--scripts` also opens the built server's page in Chromium.
+`stet test` runs the tests, and `--scripts` also opens the built server's page in Chromium. Two tests of the layout need Chromium too, and `--skip-without-chromium` leaves them out.
 
 ## Finding your way
 - src/rows.stet has what's saved, and src/state.stet and src/rules.stet have the rules for it.
