@@ -1,32 +1,13 @@
 # Notes
 
 ## Open questions
-- **May a firm overbook itself?** The brief only says that accepting an offer mustn't overbook a
-  lender. We let a firm book more than it owns, or lower its stock, even after it has agreed to
-  lend, since that's how a need arises and how a breakage is recorded. The loan stands, and the firm
-  is shown how many it's short.
-- **May a rival work out how many were lent?** A firm that's shown a request sees how many are still
-  needed, so it can tell when another's loan is agreed or canceled, and for how many. It's never told
-  who lent them or on what terms. We kept that, since it needs the figure to make an offer. Nothing
-  checks the stock that a firm enters, so any admitted firm could have itself shown any open request.
-- **May an asker work out what a lender can spare?** It can in two ways. The offer form suggests all
-  that the lender can spare, up to the need, so asking for 999 invites the exact figure. And an asker
-  with several offers from one lender for the same days can accept part of one, see whether another
-  still stands, and cancel. Five offers were enough to find the exact figure. The form could start
-  blank. The second way needs a limit on a lender's offers to one asker, or on canceling.
 - **Should a loan keep its request's note?** That says where the lights are going, and the lender
   can't see it once the request has left its board. The asker can also change it after an offer is
   made, and then accept. The loan could keep a copy, and a new note could send offers back.
-- **May one firm cancel a loan on the day that it travels?** It may, without the other's consent. The
-  lights count as spare at once, even if they're on the truck. The deadline could be a day earlier.
-- **Should a firm's new name need the coordinator's approval?** It doesn't. So a firm can take a name
-  that looks just like a partner's, and a suspended one can take the very same name. Being told that
-  a name is taken also shows a newcomer that such a firm is waiting.
+- **Should the offer form start blank?** It suggests all that the lender can spare, up to the need, so
+  asking for 999 invites the exact figure.
 - **Should disabling a firm's last person suspend the firm?** It doesn't, so its offers can still be
   accepted, with nobody there to hear of it. The coordinator has to suspend it too.
-- **Who is a partner?** Every firm that the coordinator has admitted. A firm can't pick among them.
-- **Do a firm's own bookings get transport days?** No. A booking takes just the days that were
-  entered, so the form asks for the days that the equipment is off the shelf.
 
 ## Rules that must always hold
 Who may do what:
@@ -60,9 +41,14 @@ Lending:
 - No two equipment types have the same name, whatever their capitals. A type is retired, and never
   removed.
 - A person belongs to one firm. No two firms have the same name, unless one is suspended.
+- A firm's new name needs no approval.
+- Every admitted firm is a partner of all the others, and the stock that it enters is taken on trust.
 - A firm that's turned down is removed, and its founder can register again.
 - All of a firm's people are equals. Any of them can remove another, but the last one who can sign
   in can't leave.
+- A firm may overbook itself, by booking more than it owns or lowering its stock, even after it has
+  agreed to lend. The loan stands, and the firm is shown how many it's short.
+- A firm's own bookings get no transport days.
 - Equipment that a firm has borrowed is never counted as spare.
 - A booking or a loan lasts two years at most, and no count is over 99,999.
 - A retired type can't go in a new booking or request. Those that have it carry on. It stays on a
@@ -74,15 +60,19 @@ Lending:
 - Days begin and end in the server's time zone.
 - A request can start tomorrow at the earliest, and takes offers until its first transport day ends.
 - A request's quantity and note can be changed, but not its type or dates. Closing it is final.
+- A rival that's shown a request may see how many are still needed.
 - A suspended firm can't ask, offer or accept. It keeps its records, and its agreed loans stand.
 - A firm has one offer on a request at a time, for no more than is still needed. An offer holds
   nothing back, so the same lights can be offered to two askers, and the first to accept gets them.
 - An asker may accept part of an offer, and the rest of it lapses.
 - An offer can only be accepted, even in part, while its lender can spare all of it. Otherwise an
   asker could find out what a lender has by trying smaller numbers.
+- An asker may narrow down a lender's spare by agreeing and canceling real loans, since the lender
+  sees each one.
 - A lender whose offer is declined, or accepted, can offer again.
-- A loan can be canceled until its first transport day ends. Its request then needs that many
-  again, and the offers that were still waiting come back, unless it has been closed.
+- Either firm may cancel a loan until its first transport day ends, so even on the day that it
+  travels. Its request then needs that many again, and the offers that were still waiting come back,
+  unless it has been closed.
 - Loans go by their dates. Nobody marks one as sent or returned.
 - A firm's people are mailed when a need that they can help with is posted, when they get an offer,
   when theirs is accepted, and when the other side cancels a loan. Each can turn that off. A need

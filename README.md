@@ -12,7 +12,16 @@ Open http://127.0.0.1:8081. This needs Node 22.15 or later, and prints the mail 
 2. In other browsers, create two accounts and register a firm with each. Admit them under Firms.
 3. Enter stock for one firm, and post a need for the other.
 
-An admin appoints more coordinators under People, and can demote or disable any other admin. NOTES.md has who may do what, and the questions that the brief left open.
+An admin appoints more coordinators under People, and can demote or disable any other admin. NOTES.md has who may do what, and the other rules.
+
+## Its limits
+- A firm may overbook itself, even after it has agreed to lend. The loan stands, and only that firm is shown that it's short.
+- A firm's own bookings get no transport days, so enter every day that the equipment is off the shelf.
+- Every admitted firm is a partner, and entered stock is taken on trust. So a firm that makes up its stock can be shown any open request.
+- A rival that's shown a request sees how many are still needed, so it can tell how many were lent. It isn't told by whom, or on what terms.
+- An asker may narrow down what a lender can spare, even to the exact figure, by agreeing and canceling real loans. The lender sees each one.
+- Either firm may cancel a loan on the day that it travels. The lights then count as spare at once, even if they're on the truck.
+- A firm's new name needs no approval, so it can look just like a partner's, and a suspended firm can take the very same name. Being told that a name is taken also shows a newcomer that such a firm has registered.
 
 ## What's proved
 The proofs take the store's word for what its tables and indexes return, and say nothing of a call that panics. Those about deadlines take today's date as given. Working that out from the server's time zone is only tested.
@@ -45,7 +54,7 @@ One more is only checked on each save: nobody but a coordinator sets someone els
 - No firm's stock or bookings make any difference to the reply or the refusal when someone adds a booking, posts, reads, amends or closes a request, declines an offer, or lists or cancels loans.
 - Whatever quantity an asker tries to accept, the reply depends on them only through whether the whole offer still stands.
 
-Those compare one reply, and not what's saved or sent later. So they don't stop an asker from working out what a lender can spare from several of its offers, which NOTES.md asks about. The other calls are only tested, including the board and the lists of requests and offers.
+Those compare one reply, and not what's saved or sent later. So they don't stop an asker from working out what a lender can spare by agreeing and canceling loans. The other calls are only tested, including the board and the lists of requests and offers.
 
 Stock and bookings are private rows, and the compiler checks that only four functions can get the right to read them: one for a firm's own people, one that tells an asker whether an offer still stands, one that decides whether to mail a firm about a need, and the rules above. That doesn't cover the rows' keys, or the index of bookings by type and period.
 

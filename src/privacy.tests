@@ -130,7 +130,7 @@ test "a firm that isn't shown the request can't tell that a loan was agreed" {
   })
 }
 
-// It does see how many are still needed, which NOTES.md asks about.
+// It does see how many are still needed, which NOTES.md allows.
 test "a rival can't tell who lent to a request, or on what terms" {
   set_time_limit(5m)
   two_worlds.run(play, worlds => {
