@@ -6,7 +6,7 @@ import ./bookings { book }
 import ./equipment { add_type }
 import ./firms { applicant, founder }
 import ./main { play }
-import ./requests { ask, close_request }
+import ./requests { NewRequest, ask, close_request }
 import ./shelf { days }
 import ./stock { set_stock }
 import ./admissions
@@ -28,6 +28,21 @@ pub fn three_firms() -> Cast {
   set_stock(cast.bo, cast.spot, 20)
   set_stock(cast.cy, cast.spot, 8)
   cast
+}
+
+pub const indoors: Note = "Indoors, Leeds Grand"
+pub const outdoors: Note = "Outdoors, Whitby beach"
+
+// Ann is at Apex, which has asked for 10 spots to use indoors. Bo is at Beam, which has 17, and Cy
+// is at Cue, which has 4. This also gives the request's id.
+pub fn indoor_job() -> (Cast, Text) {
+  spot = add_type("Spot")
+  (ann, bo, cy) = (founder("ann", "Apex"), founder("bo", "Beam"), founder("cy", "Cue"))
+  set_stock(bo, spot, 17)
+  set_stock(cy, spot, 4)
+  need = NewRequest { equipment_id: spot, quantity: 10, dates: days(10, 12), note: indoors }
+  id = ann.send(Server.requests.post(need))
+  (Cast { spot, ann, bo, cy }, id)
 }
 
 fn shown_to(member: TestClient) -> List<PartnerRequest> {

@@ -30,6 +30,13 @@ pub fn amending(id: Str, was: Quantity, now: Quantity) -> ExportCall<Amendment> 
   )
 }
 
+// Changes the note, from the request as the member is shown it now.
+pub fn rewording(member: TestClient, id: Str, note: Note) -> ExportCall<Amendment> {
+  shown = member.send(Server.requests.one(id))
+  was = Amendment { quantity: shown.quantity, note: shown.note }
+  Server.requests.amend(id, Edit.of(was, Amendment { ..was, note }))
+}
+
 test "a firm posts a need, changes it and closes it" with test_tabs {
   play(() => {
     (_, tab) = (add_type("Spot"), founder("ann", "Arc").open_tab("/requests"))
