@@ -101,6 +101,7 @@ spec fn may_accept(db: State, firm_id: Str, seen: Proposal, quantity: Int, today
     and today < request.dates.first.day_number()
     and request.filled + quantity <= request.quantity
     and offer == Offer {
+      ..offer,
       quantity: seen.quantity,
       note: seen.note,
       made_at: seen.made_at,
@@ -153,6 +154,7 @@ export mutation accept(
     dates: request.dates,
     quantity,
     note: offer.note,
+    request_note: request.note,
   })
 
   news = News { request_id, from_firm_id: viewer.firm_id, event: :accepted(quantity) }

@@ -41,5 +41,10 @@ test "a lender can see where its lights are going once the request is filled" wi
     bo.open_tab("/").click("Offer")
     ann.send(accepting(ann, id, "Beam", 10))
     expect bo.open_tab("/loans").has_text(css("tbody"), indoors)
+
+    _ = ann.send(rewording(ann, id, outdoors))
+    for member in [ann, bo] {
+      expect member.open_tab("/loans").texts(css(".agreed")) == ["Request's note: {indoors}"]
+    }
   })
 }

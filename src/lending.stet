@@ -130,8 +130,12 @@ fn save_offer(
     == ((old db).requests.row(request_id) is some(asked)
       and may_offer(old db, viewer, asked, terms.quantity, today))
   claim if succeeds {
-    db.offers.row((request_id, viewer.firm_id))
-      == Offer { quantity: terms.quantity, note: terms.note, made_at: old tx.now }
+    db.offers.row((request_id, viewer.firm_id)) == Offer {
+      quantity: terms.quantity,
+      note: terms.note,
+      made_at: old tx.now,
+      request_note: (old db).requests.row(request_id)?.note,
+    }
   }
 
   request = access.request_to_help(db, viewer, request_id, today)
@@ -146,7 +150,13 @@ fn save_offer(
 
   // The proof that nobody offers more than they can spare starts from this.
   prove db.requests.get(request_id) is some(saved) and terms.quantity <= viewer.spare_for(db, saved)
-  offer = Offer { quantity: terms.quantity, note: terms.note, made_at: tx.now }
+  offer = Offer {
+    quantity: terms.quantity,
+    note: terms.note,
+    made_at: tx.now,
+    request_note: request.note,
+  }
+
   db.offers.put((request_id, viewer.firm_id), offer)
   news = News { request_id, from_firm_id: viewer.firm_id, event: :offer(terms.quantity) }
   notices.tell_firm(db, edit tx, request.asker_id, news)

@@ -22,6 +22,7 @@ pub type Stage =
   | canceled_by_us
   | canceled_by_them
 
+// `note` has the lender's terms, and `request_note` is the asker's note that it was agreed on.
 pub data ListedLoan {
   key id: Text,
   direction: Direction,
@@ -30,6 +31,7 @@ pub data ListedLoan {
   quantity: Int,
   dates: Dates,
   note: Text,
+  request_note: Text?,
   stage: Stage,
 }
 
@@ -59,6 +61,7 @@ fn ListedLoan.new(db: State, viewer: Viewer, id: Str, loan: Loan, today: Int) ->
     quantity: loan.quantity,
     dates: loan.dates,
     note: loan.note,
+    request_note: loan.request_note,
     stage: stage_of(loan, viewer, today),
   }
 }

@@ -28,7 +28,7 @@ test "each firm sees its side of a loan, and a third sees none of it" with test_
 
     shown: List<Text> = [
       "9 × Spot",
-      "$20 each",
+      "Lender's terms: $20 each",
       "From Beam",
       "0113 496",
       "Wed, Mar 10 – Fri, Mar 12",

@@ -108,7 +108,8 @@ pub BookingIndexes is store.Indexes<(Text, Text), Private<Booking>> {
 
 // ## Requests, offers and loans
 
-// `filled` is how many have been agreed, in loans that haven't been canceled.
+// `filled` is how many have been agreed, in loans that haven't been canceled. Only a request from
+// before offers recorded its note has a `note_at_upgrade`.
 pub data Request {
   asker_id: Text,
   equipment_id: Text,
@@ -117,7 +118,37 @@ pub data Request {
   note: Note,
   filled: Count = 0,
   is_closed: Bool = false,
+  note_at_upgrade: Note? = none,
 } where filled <= quantity
+
+pub Request is store.Row {
+  version = 2
+
+  fn upgrade(take old: RequestV1) -> Request {
+    Request {
+      asker_id: old.asker_id,
+      equipment_id: old.equipment_id,
+      dates: old.dates,
+      quantity: old.quantity,
+      note: old.note,
+      filled: old.filled,
+      is_closed: old.is_closed,
+      note_at_upgrade: old.note,
+    }
+  }
+}
+
+data RequestV1 {
+  asker_id: Text,
+  equipment_id: Text,
+  dates: Dates,
+  quantity: Quantity,
+  note: Note,
+  filled: Count = 0,
+  is_closed: Bool = false,
+} where filled <= quantity
+
+pub RequestV1 is store.Row
 
 pub type RequestStatus = open | filled | closed | expired
 
@@ -140,10 +171,27 @@ pub RequestIndexes is store.Indexes<Text, Request> {
   }
 }
 
-// An offer holds nothing back, so the lender's stock is tested again when it's accepted.
-pub data Offer { quantity: Quantity, note: Note, made_at: Moment, is_declined: Bool = false }
+// An offer holds nothing back, so the lender's stock is tested again when it's accepted. `note` has
+// the lender's terms. An older offer has no `request_note`, so read that through `made_on`.
+pub data Offer {
+  quantity: Quantity,
+  note: Note,
+  made_at: Moment,
+  is_declined: Bool = false,
+  request_note: Note? = none,
+}
 
-// `note` has the terms of the offer that it came from.
+// The note of its request that the offer was made on.
+pub fn Offer.made_on(self, request: Request) -> Note? {
+  // The rules and the code both rely on this, so only its own claims would notice a slip in it.
+  claim if @request_note is some(note) { result == note }
+  claim if @request_note is none { result == request.note_at_upgrade }
+
+  if @request_note is none { request.note_at_upgrade } else { @request_note }
+}
+
+// `note` has the terms of the offer that it came from, and `request_note` is the note that it was
+// agreed on, which an older loan doesn't have.
 pub data Loan {
   request_id: Text,
   lender_id: Text,
@@ -153,6 +201,7 @@ pub data Loan {
   quantity: Quantity,
   note: Note,
   canceled_by: Text? = none,  // a firm's id
+  request_note: Note? = none,
 } where lender_id != borrower_id
 
 pub data LoanIndexes {

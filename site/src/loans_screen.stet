@@ -31,7 +31,12 @@ pub view LoanTable(listed: List<ListedLoan>, today: Int) {
       match field {
         "equipment" => <div class="two-lines">
           <strong>"{loan.quantity} × {loan.equipment}"</strong>
-          if not loan.note.is_blank() { <small>{loan.note}</small> }
+          if loan.request_note is some(note) and not note.is_blank() {
+            <small class="agreed"><b>"Request's note: "</b>{note}</small>
+          }
+          if not loan.note.is_blank() {
+            <small class="agreed"><b>"Lender's terms: "</b>{loan.note}</small>
+          }
         </div>
         "partner.name" => <Partner loan={loan}/>
         "dates.first" => <div class="two-lines">

@@ -1,0 +1,25 @@
+import ./shelf { days }
+
+test "an older offer counts as made on the note that its request had at the upgrade" (
+  note: Note,
+  later: Note,
+) {
+  upgraded = Request.upgrade(RequestV1 {
+    asker_id: "arc",
+    equipment_id: "spot",
+    dates: days(10, 12),
+    quantity: 10,
+    note,
+    filled: 3,
+    is_closed: true,
+  })
+
+  expect (upgraded.note, upgraded.filled, upgraded.is_closed) == (note, 3, true)
+
+  (older, amended) = (
+    Offer { quantity: 6, note: "Free", made_at: Moment.epoch() },
+    Request { ..upgraded, note: later },
+  )
+  expect older.made_on(upgraded) == note and older.made_on(amended) == note
+  expect Offer { ..older, request_note: later }.made_on(amended) == later
+}
