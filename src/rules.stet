@@ -199,3 +199,30 @@ fn is_cancellation(before: State, user_id: Str, previous: Loan, loan: Loan) -> B
     and before.works_at(user_id, firm_id)
     and (firm_id == loan.lender_id or firm_id == loan.borrower_id)
 }
+
+// ## The request's note
+
+// `only_own_offers` sees to it that only the lender saves an offer that isn't declined.
+pub fn offers_keep_their_notes(before: State, after: State) -> Bool {
+  recorded = after.offers.all_changes(before.offers, ((request_id, _), old_offer, new_offer) => {
+    offer = new_offer else return true
+    if offer.is_declined { return offer.request_note == old_offer?.request_note }
+    before.requests.get(request_id) is some(request) and offer.request_note == request.note
+  })
+
+  older = after.requests.all_changes(before.requests, (_, old_request, new_request) => {
+    old_request?.note_at_upgrade == new_request?.note_at_upgrade
+  })
+
+  recorded and older
+}
+
+// `loans_are_agreed` sees to it that a loan's note never changes afterward.
+pub fn loans_are_for_the_job_shown(before: State, after: State) -> Bool {
+  after.loans.all_changes(before.loans, (_, old_loan, new_loan) => {
+    (none, some(loan)) = (old_loan, new_loan) else return true
+    request = after.requests.get(loan.request_id) else return false
+    offer = before.offers.get((loan.request_id, loan.lender_id)) else return false
+    offer.made_on(request) == request.note and loan.request_note == request.note
+  })
+}

@@ -159,6 +159,18 @@ pub State is saved_state.Stored {
     )
     proved require kept_agreement
 
+    kept_offer_notes = tx.keeps_rule(
+      "an offer keeps the note that it was made on, until its lender offers again",
+      rules.offers_keep_their_notes(before, after),
+    )
+    proved require kept_offer_notes
+
+    kept_loan_notes = tx.keeps_rule(
+      "a loan is only agreed on the note that its lender offered on",
+      rules.loans_are_for_the_job_shown(before, after),
+    )
+    proved require kept_loan_notes
+
     // Two loans in one change could each fit by themselves, so it may only make one.
     kept_lenders_whole = tx.keeps_rule(
       "a loan never overbooks its lender",

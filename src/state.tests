@@ -1,6 +1,6 @@
 // These tests break each rule on purpose. The mutations never do, so nothing else would notice if a
 // rule were weakened or removed.
-import ./rows { FirmDetails, Name, Quantity, Standing }
+import ./rows { FirmDetails, Name, Note, Quantity, Standing }
 import ./shelf { days }
 
 const coordinator = Role.coordinator.rank()
@@ -18,11 +18,11 @@ const need = Request {
   equipment_id: "spot",
   dates: days(10, 12),
   quantity: 10,
-  note: "",
+  note: "Indoors",
 }
 
 fn offer_of(quantity: Quantity, is_declined: Bool = false) -> Offer {
-  Offer { quantity, note: "", made_at: Moment.epoch(), is_declined }
+  Offer { quantity, note: "", made_at: Moment.epoch(), is_declined, request_note: need.note }
 }
 
 // Ann works at Arc, which needs ten spots, Bo at Beam and Cy at Cue. Those have eight each, and
@@ -248,6 +248,7 @@ fn loan_of(quantity: Quantity, lender_id: Str = "beam") -> Loan {
     dates: days(10, 12),
     quantity,
     note: "",
+    request_note: need.note,
   }
 }
 
@@ -288,6 +289,43 @@ test "a loan uses up its offer, and can't come from a declined one or a closed r
     "ann",
     db => force_loan(edit db, loan_of(6)),
   )
+}
+
+test "an offer keeps the note that it was made on" {
+  other: Note? = each(some(Note("Outdoors")), none)
+  made = Offer { ..offer_of(6), request_note: other }
+  declined = Offer { ..made, is_declined: true }
+  expect refuses("keeps the note", "bo", db => db.offers.put(("need", "beam"), made))
+  expect refuses("keeps the note", "ann", db => db.offers.put(("need", "beam"), declined))
+  expect refuses_after(
+    db => db.requests.put("need", Request { ..need, note_at_upgrade: need.note }),
+    "keeps the note",
+    "ann",
+    db => db.requests.put("need", Request { ..need, note_at_upgrade: other }),
+  )
+}
+
+test "a loan is only agreed on the note that its lender offered on" {
+  outdoors = Request { ..need, note: "Outdoors" }
+  loan = Loan { ..loan_of(6), request_note: each(some(need.note), some(outdoors.note), none) }
+  expect allows("ann", db => force_loan(edit db, loan)) == (loan.request_note == need.note)
+  expect refuses_after(
+    db => db.requests.put("need", outdoors),
+    "offered on",
+    "ann",
+    db => force_loan(edit db, loan),
+  )
+  expect refuses("offered on", "ann", db => {
+    db.requests.put("need", outdoors)
+    force_loan(edit db, loan)
+  })
+}
+
+test "a loan's note isn't changed, even as it's canceled" {
+  expect refuses_after(db => force_loan(edit db, loan_of(6)), "by canceling", "ann", db => {
+    db.loans.put("beam", Loan { ..loan_of(6), canceled_by: "arc", request_note: "Outdoors" })
+    db.requests.put("need", need)
+  })
 }
 
 test "a loan never overbooks its lender" {
