@@ -1,9 +1,6 @@
 # Notes
 
 ## Open questions
-- **Should a loan keep its request's note?** That says where the lights are going, and the lender
-  can't see it once the request has left its board. The asker can also change it after an offer is
-  made, and then accept. The loan could keep a copy, and a new note could send offers back.
 - **Should the offer form start blank?** It suggests all that the lender can spare, up to the need, so
   asking for 999 invites the exact figure.
 - **Should disabling a firm's last person suspend the firm?** It doesn't, so its offers can still be
@@ -33,6 +30,8 @@ Lending:
   side: what it owns, less its own bookings and what it has agreed to lend.
 - Nobody offers more than they can spare, and no firm lends to itself.
 - A loan comes only from an offer that the asker accepted, and is never for more than was offered.
+- No new loan is agreed on a note other than the one its lender offered on, even when an edit and an
+  acceptance come at once.
 - Accepting an offer never overbooks the lender, even if two are accepted at once.
 - A request is never overfilled, even if two offers are accepted at once.
 - An agreed loan can be canceled by either of its firms, and is never otherwise changed.
@@ -64,6 +63,10 @@ Lending:
 - A suspended firm can't ask, offer or accept. It keeps its records, and its agreed loans stand.
 - A firm has one offer on a request at a time, for no more than is still needed. An offer holds
   nothing back, so the same lights can be offered to two askers, and the first to accept gets them.
+- While a request's note differs at all from the one that an offer was made on, none of that offer
+  can be accepted, and it isn't counted. The asker sees that it's waiting for the lender to confirm,
+  and may still decline it. Changing the note back frees it.
+- An offer from before notes were recorded counts as made on its request's note at the upgrade.
 - An asker may accept part of an offer, and the rest of it lapses.
 - An offer can only be accepted, even in part, while its lender can spare all of it. Otherwise an
   asker could find out what a lender has by trying smaller numbers.
@@ -73,6 +76,8 @@ Lending:
 - Either firm may cancel a loan until its first transport day ends, so even on the day that it
   travels. Its request then needs that many again, and the offers that were still waiting come back,
   unless it has been closed.
+- Both firms see the note that a loan was agreed on, apart from the lender's terms. A loan from
+  before notes were recorded has none.
 - Loans go by their dates. Nobody marks one as sent or returned.
 - A firm's people are mailed when a need that they can help with is posted, when they get an offer,
   when theirs is accepted, and when the other side cancels a loan. Each can turn that off. A need

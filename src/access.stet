@@ -247,13 +247,15 @@ pub fn offer_received(db: State, viewer: Viewer, request_id: Str, lender_id: Str
   fail calls.not_found("That offer has been withdrawn, or has already been answered.")
 }
 
-// Whether a lender can still spare all that it offered the viewer. This is all that a reply ever
-// says of another firm's stock, and it takes no quantity that the asker could vary.
+// Whether an offer to the viewer was made on the note that the request has now, and its lender can
+// still spare all of it. This is all that a reply ever says of another firm's stock, and it takes
+// no quantity that the asker could vary.
 pub fn offer_stands(db: State, viewer: Viewer, request_id: Str, lender_id: Str) -> Bool {
   claim result
     == (db.requests.row(request_id) is some(asked)
       and asked.asker_id == viewer.firm_id
       and db.offers.row((request_id, lender_id)) is some(made)
+      and made.made_on(asked) == asked.note
       and db.firms.row(lender_id)?.standing == :admitted
       and can_spare(
         db,
@@ -266,6 +268,7 @@ pub fn offer_stands(db: State, viewer: Viewer, request_id: Str, lender_id: Str) 
   request = db.requests.get(request_id) else return false
   offer = db.offers.get((request_id, lender_id)) else return false
   if request.asker_id != viewer.firm_id or not db.is_admitted(lender_id) { return false }
+  if offer.is_on_other_note(request) { return false }
   lender = private_rows.read_as(lender_id)
   offer.quantity <= inventory.spare(db, lender, request.equipment_id, request.dates)
 }

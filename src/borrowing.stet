@@ -19,8 +19,14 @@ pub data Proposal {
   made_at: Moment,
 }
 
-// `stands` is all that an asker ever learns of a lender's stock.
-pub data ReceivedOffer { proposal: Proposal, lender: FirmDetails, stands: Bool }
+// `stands` is all that an asker ever learns of a lender's stock. It's false while the offer is
+// waiting for its lender to confirm a change of note.
+pub data ReceivedOffer {
+  proposal: Proposal,
+  lender: FirmDetails,
+  stands: Bool,
+  needs_confirming: Bool,
+}
 
 fn Proposal.new(request_id: Str, lender_id: Str, offer: Offer) -> Proposal {
   Proposal {
@@ -39,7 +45,8 @@ pub fn waiting_offers(
   request_id: Str,
   today: Int,
 ) -> List<ReceivedOffer> {
-  if access.own_request(db, viewer, request_id).status(today) != :open { return [] }
+  request = access.own_request(db, viewer, request_id)
+  if request.status(today) != :open { return [] }
   var found = access.offers_received(db, viewer, request_id)
   found.retain(((_, offer)) => not offer.is_declined)
   found.sort_by(((_, offer)) => offer.made_at)
@@ -47,6 +54,7 @@ pub fn waiting_offers(
     proposal: Proposal(request_id, lender_id, offer),
     lender: firms.find(db, lender_id).details,
     stands: access.offer_stands(db, viewer, request_id, lender_id),
+    needs_confirming: offer.is_on_other_note(request),
   })
 }
 
@@ -107,6 +115,7 @@ spec fn may_accept(db: State, firm_id: Str, seen: Proposal, quantity: Int, today
       made_at: seen.made_at,
       is_declined: false,
     }
+    and offer.made_on(request) == request.note
     and quantity <= offer.quantity
     and can_spare(db, read_as(seen.lender_id), request.equipment_id, request.dates, offer.quantity)
 }
@@ -139,9 +148,12 @@ export mutation accept(
   offer = unchanged_offer(db, viewer, seen)
   check_can_take(request, offer, quantity, calendar.today(tx.now, zone))
   if not access.offer_stands(db, viewer, request_id, lender_id) {
-    fail calls.invalid(
-      "{firms.find(db, lender_id).details.name} can no longer lend what it offered."
-    )
+    lender = firms.find(db, lender_id).details.name
+    if offer.is_on_other_note(request) {
+      fail calls.invalid("Your note has changed, so {lender} has to confirm its offer first.")
+    }
+
+    fail calls.invalid("{lender} can no longer lend what it offered.")
   }
 
   db.offers.remove((request_id, lender_id))

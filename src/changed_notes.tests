@@ -1,10 +1,13 @@
 // A firm only lends for the job that it was shown, however the request's note is changed.
+import tasks
 import test_tabs { css }
 import server/scenarios { wait }
 import ./borrowing { accepting, filled }
-import ./lending { Cast, indoor_job, indoors, outdoors }
+import ./colleagues { colleague }
+import ./lending { Cast, indoor_job, indoors, offer_states, offering, outdoors }
 import ./main { play }
-import ./requests { rewording }
+import ./requests { amending, rewording }
+import ./loans
 
 with scenarios
 
@@ -14,8 +17,54 @@ test "none of an offer can be accepted once the note has changed" with test_tabs
     bo.open_tab("/").click("Offer")
     from_old_page = accepting(ann, id, "Beam", each(10, 1))
     _ = ann.send(rewording(ann, id, outdoors))
-    expect ann.send(from_old_page) fails e and e.kind is :invalid
-    expect filled(ann, id) == 0
+    expect ann.send(from_old_page) fails e
+      and e.kind is :invalid
+      and e.message == "Your note has changed, so Beam has to confirm its offer first."
+    expect ann.send(accepting(ann, id, "Beam", 1)) fails e and e.message.contains("has to confirm")
+    expect filled(ann, id) == 0 and ann.send(Server.requests.list(false))[0].offer_count == 0
+
+    tab = ann.open_tab("/requests/{id}")
+    expect tab.is_visible("Waiting for Beam to confirm your new note")
+    expect not tab.is_visible("Accept from Beam")
+    tab.click("Decline Beam")
+    _ = ann.send(rewording(ann, id, indoors))
+    expect offer_states(bo) == [:declined]
+  })
+}
+
+test "an offer stands again once the note is exactly as it was, whatever the quantity"
+    with test_tabs {
+  play(() => {
+    (Cast { ann, bo, .. }, id) = indoor_job()
+    bo.open_tab("/").click("Offer")
+    for note in [outdoors, "", "indoors, Leeds Grand", "Indoors, Leeds Grand "] {
+      _ = ann.send(rewording(ann, id, note))
+      expect offer_states(bo) == [:note_changed]
+    }
+
+    _ = ann.send(rewording(ann, id, indoors))
+    _ = ann.send(amending(id, 10, 12, indoors))
+    ann.send(accepting(ann, id, "Beam", 10))
+  })
+}
+
+test "when a note is changed as an offer is accepted, any loan is on the old note" {
+  play(() => {
+    (Cast { ann, bo, .. }, id) = indoor_job()
+    bo.send(offering(id, 10))
+    (accept, reword) = (accepting(ann, id, "Beam", 10), rewording(ann, id, outdoors))
+    di = colleague(ann, "di")
+    simulate(only: [], () => {
+      replies =
+        tasks.map_index(2, i => if i == 0 { ann.post_call(accept) } else { di.post_call(reword) })
+      notes = bo.send(Server.loans.list(false)).map(it => copy it.request_note)
+      expect replies[1].status() == 200
+      if replies[0].status() == 200 {
+        expect notes == [some(Text(indoors))]
+      } else {
+        expect replies[0].contains("has to confirm") and notes.is_empty()
+      }
+    })
   })
 }
 

@@ -12,8 +12,9 @@ import ./state { State }
 
 pub data Terms { quantity: Quantity, note: Note }
 
-// An offer is `too_many` if its firm has less to spare than when it was made.
-pub type OfferState = waiting | declined | too_many | filled | closed | on_hold
+// An offer is `too_many` if its firm has less to spare than when it was made, and `on_hold` while
+// either firm is suspended.
+pub type OfferState = waiting | declined | too_many | filled | closed | on_hold | note_changed
 
 pub data OwnOffer { terms: Terms, state: OfferState }
 
@@ -40,6 +41,7 @@ fn offer_state(db: State, viewer: Viewer, request: Request, offer: Offer) -> Off
   if request.is_closed { return :closed }
   if request.still_needed() == 0 { return :filled }
   if not db.is_admitted(viewer.firm_id) or not db.is_admitted(request.asker_id) { return :on_hold }
+  if offer.is_on_other_note(request) { return :note_changed }
   if offer.quantity > viewer.spare_for(db, request) { :too_many } else { :waiting }
 }
 

@@ -13,7 +13,8 @@ import ./lending { OfferState, Terms, offering, revising }
 import ./loans
 import ./main { play }
 import ./planning
-import ./requests { NewRequest, amending, close_request }
+import ./requests { NewRequest, amending, close_request, rewording }
+import ./rows { Note }
 import ./shelf { days }
 import ./stock { set_stock }
 
@@ -21,6 +22,11 @@ type FirmNumber = Int where 0 <= it <= 2
 type TypeNumber = Int where 0 <= it <= 1
 type Few = Int where 1 <= it <= 6
 type NoneOrFew = Int where 0 <= it <= 6
+
+// A request begins with the first of these.
+const notes: [Note] = ["", "Indoors", "Indoors "]
+
+type NoteNumber = Int where 0 <= it <= 2
 
 // `start` counts from today.
 data Use { firm: FirmNumber, kind: TypeNumber, quantity: Few, start: Few, length: Few }
@@ -38,6 +44,7 @@ type Step =
   | unbook(booking: Position)
   | ask(Use)
   | amend(request: Position, quantity: Few)
+  | reword(request: Position, note: NoteNumber)
   | close(request: Position)
   | offer(firm: FirmNumber, request: Position, quantity: Few)
   | withdraw(offer: Position)
@@ -53,9 +60,18 @@ type Step =
 // Days are those of March.
 data Entry { firm: Int, kind: Int, quantity: Int, first: Int, last: Int }
 data Booked { id: Text, entries: List<Entry> }
-data Need { id: Text, entry: Entry, is_closed: Bool = false }
-data Offered { need: Int, firm: Int, quantity: Few, seen: Proposal, is_declined: Bool = false }
-data Lent { id: Text, need: Int, entry: Entry }
+data Need { id: Text, entry: Entry, note: Note = "", is_closed: Bool = false }
+
+data Offered {
+  need: Int,
+  firm: Int,
+  quantity: Few,
+  note: Note,
+  seen: Proposal,
+  is_declined: Bool = false,
+}
+
+data Lent { id: Text, need: Int, entry: Entry, note: Note }
 
 data Model {
   today: Int = 1,
@@ -124,8 +140,12 @@ fn Model.find_offer(self, firm: Int, need: Int) -> Int? {
   @offers.find_where(it => it.firm == firm and it.need == need)
 }
 
+fn Model.needs_confirming(self, offer: Offered) -> Bool { offer.note != @needs[offer.need].note }
+
 fn Model.stands(self, offer: Offered) -> Bool {
-  not @is_suspended[offer.firm] and offer.quantity <= @spare(offer.firm, offer.need)
+  not @is_suspended[offer.firm]
+    and not @needs_confirming(offer)
+    and offer.quantity <= @spare(offer.firm, offer.need)
 }
 
 fn Model.state_of(self, offer: Offered) -> OfferState {
@@ -133,6 +153,7 @@ fn Model.state_of(self, offer: Offered) -> OfferState {
   if @needs[offer.need].is_closed { return :closed }
   if @left(offer.need) == 0 { return :filled }
   if not @can_deal(offer.firm, offer.need) { return :on_hold }
+  if @needs_confirming(offer) { return :note_changed }
   if @stands(offer) { :waiting } else { :too_many }
 }
 
@@ -187,13 +208,21 @@ fn World.ask(self, edit model: Model, use: Use) {
 }
 
 fn World.amend(self, edit model: Model, need: Int, quantity: Few) {
-  Need { id, entry, is_closed } = copy model.needs[need]
+  Need { id, entry, note, is_closed } = copy model.needs[need]
   is_possible = not is_closed
     and model.is_in_time(need)
     and not model.is_suspended[entry.firm]
     and quantity >= model.filled(need)
-  if @tries(entry.firm, amending(id, entry.quantity, quantity), is_possible) {
+  if @tries(entry.firm, amending(id, entry.quantity, quantity, note), is_possible) {
     model.needs[need].entry.quantity = quantity
+  }
+}
+
+fn World.reword(self, edit model: Model, need: Int, note: Note) {
+  Need { id, entry, is_closed, .. } = copy model.needs[need]
+  is_possible = not is_closed and model.is_in_time(need) and not model.is_suspended[entry.firm]
+  if @tries(entry.firm, rewording(@firms[entry.firm], id, note), is_possible) {
+    model.needs[need].note = note
   }
 }
 
@@ -211,7 +240,7 @@ fn World.offer(self, edit model: Model, firm: Int, need: Int, quantity: Few) -> 
 
   // The asker's screen keeps this, so that it can try to answer after things have changed.
   seen = offer_from(@firms[model.asker(need)], id, firm_names[firm]).value
-  model.offers.push(Offered { need, firm, quantity, seen })
+  model.offers.push(Offered { need, firm, quantity, note: model.needs[need].note, seen })
   true
 }
 
@@ -227,7 +256,7 @@ fn World.accept(self, edit model: Model, position: Int, quantity: Few) {
   agreed = @firms[need.entry.firm].send(Server.loans.for_request(need.id))
   id = agreed.map(it => copy it.id).max() else never
   entry = Entry { ..need.entry, firm: offer.firm, quantity }
-  model.lent.push(Lent { id, need: offer.need, entry })
+  model.lent.push(Lent { id, need: offer.need, entry, note: offer.note })
   _ = model.offers.remove(position)
 }
 
@@ -251,6 +280,7 @@ fn World.take_step(self, edit model: Model, step: Step) {
     }
     :ask(use) => @ask(edit model, use)
     :amend(number, quantity) if needs > 0 => @amend(edit model, number % needs, quantity)
+    :reword(number, note) if needs > 0 => @reword(edit model, number % needs, notes[note])
     :close(number) if needs > 0 => {
       edit need = model.needs[number % needs]
       close_request(@firms[need.entry.firm], need.id)
@@ -334,6 +364,7 @@ fn World.check_offers(self, model: Model, need: Int) {
     model.offers.filter(it => it.need == need and not it.is_declined and model.is_open(need))
   expect shown.map(it => (Text(it.lender.name), Int(it.proposal.quantity), it.stands))
     == waiting.map(it => (Text(firm_names[it.firm]), Int(it.quantity), model.stands(it)))
+  expect shown.map(it => it.needs_confirming) == waiting.map(it => model.needs_confirming(it))
 }
 
 fn World.check_loans(self, model: Model, firm: Int) {
@@ -342,6 +373,9 @@ fn World.check_loans(self, model: Model, firm: Int) {
   own = model.lent.filter(it => it.entry.firm == firm or model.asker(it.need) == firm)
   expect standing.map(it => (copy it.id, it.quantity, it.direction == :lending)).sorted()
     == own.map(it => (copy it.id, it.entry.quantity, it.entry.firm == firm)).sorted()
+  for loan in own {
+    expect standing.any(it => it.id == loan.id and it.request_note == loan.note)
+  }
 }
 
 // It starts on Monday, March 1, all week.
@@ -377,7 +411,7 @@ fn play_steps(steps: [Step]) {
       for firm in 0..3 {
         world.check_partner_requests(model, firm)
         world.check_calendar(model, firm)
-        if model.lent != earlier.lent { world.check_loans(model, firm) }
+        if model.lent != earlier.lent or step is :reword(_, _) { world.check_loans(model, firm) }
       }
     }
   })
@@ -433,6 +467,27 @@ test "it matches while offers wait through each kind of change" with scenarios {
     :sleep,
     :sleep,
     :cancel(loan: 0, is_by_lender: true),
+  ]
+
+  play_steps(opening + steps)
+}
+
+test "it matches while a request's note changes" with scenarios {
+  steps: List<Step> = [
+    // Arc's new note holds up both of its offers, and only Beam offers again.
+    :reword(request: 0, note: 1),
+    :accept(offer: 0, quantity: 1),
+    :lend(firm: 1, request: 0, quantity: 2),
+    :amend(request: 0, quantity: 5),
+    :offer(firm: 1, request: 0, quantity: 2),
+
+    // Going back to the first note frees Cue's offer, and holds up Beam's.
+    :reword(request: 0, note: 2),
+    :reword(request: 0, note: 0),
+    :accept(offer: 2, quantity: 1),
+    :accept(offer: 1, quantity: 1),
+    :decline(offer: 1),
+    :reword(request: 0, note: 1),
   ]
 
   play_steps(opening + steps)

@@ -23,10 +23,10 @@ pub fn close_request(member: TestClient, id: Str) {
   member.send(Server.requests.close(Seen.of(member.send(Server.requests.one(id)))))
 }
 
-pub fn amending(id: Str, was: Quantity, now: Quantity) -> ExportCall<Amendment> {
+pub fn amending(id: Str, was: Quantity, now: Quantity, note: Note = "") -> ExportCall<Amendment> {
   Server.requests.amend(
     id,
-    Edit.of(Amendment { quantity: was, note: "" }, Amendment { quantity: now, note: "" }),
+    Edit.of(Amendment { quantity: was, note }, Amendment { quantity: now, note }),
   )
 }
 

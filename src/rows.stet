@@ -190,6 +190,9 @@ pub fn Offer.made_on(self, request: Request) -> Note? {
   if @request_note is none { request.note_at_upgrade } else { @request_note }
 }
 
+// While this is true, none of the offer can be accepted.
+pub fn Offer.is_on_other_note(self, request: Request) -> Bool { @made_on(request) != request.note }
+
 // `note` has the terms of the offer that it came from, and `request_note` is the note that it was
 // agreed on, which an older loan doesn't have.
 pub data Loan {

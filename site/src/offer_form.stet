@@ -72,6 +72,7 @@ view OfferSummary(request: PartnerRequest, offer: OwnOffer, on.edit) {
         :filled => <span class="status">"No longer needed"</span>
         :closed => <span class="status">"The request is closed"</span>
         :on_hold => <span class="status warning">"On hold while a firm is suspended"</span>
+        :note_changed => <span class="status warning">"On hold, since the note has changed"</span>
       }
     </div>
     <div class="row actions end">

@@ -2,6 +2,7 @@
 .received > :global(*) { margin: 0 }
 .amount { font-size: 1.1rem }
 form { display: flex; flex-flow: row wrap; gap: 0.5rem; align-items: center; justify-content: end }
+form .status { flex: 1; white-space: normal }
 form input { width: 4.5rem; text-align: end }
 form > :global(:is(.field-error, .form-error)) { order: 1; flex-basis: 100%; text-align: end }
 

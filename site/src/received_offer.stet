@@ -34,6 +34,8 @@ pub view ReceivedOfferCard(offer: ReceivedOffer, still_needed: Int) {
           required
         />
         <button class="primary" aria-label="Accept from {@lender}">"Accept"</button>
+      } else if offer.needs_confirming {
+        <span class="status warning">"Waiting for {@lender} to confirm your new note"</span>
       } else {
         <span class="status danger">"No longer available"</span>
       }

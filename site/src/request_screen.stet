@@ -95,6 +95,9 @@ view AmendDialog(request: OwnRequest, on.close) {
       <p class="muted">"For other dates or another type, close it and post a new one."</p>
       <Field label="How many" inputmode="numeric" value={edit @draft.quantity} required autofocus/>
       <NoteField label="Note for partners" note={edit @draft.note}/>
+      <p class="muted">
+        "If you change the note, lenders have to confirm the offers that they've made."
+      </p>
       <footer>
         <button class="primary">"Save"</button>
         <button type="button" on.click={on.close()}>"Cancel"</button>
