@@ -63,6 +63,8 @@ Lending:
 - A suspended firm can't ask, offer or accept. It keeps its records, and its agreed loans stand.
 - A firm has one offer on a request at a time, for no more than is still needed. An offer holds
   nothing back, so the same lights can be offered to two askers, and the first to accept gets them.
+- An offer is made on the note that its lender was looking at. If that has changed since their page
+  showed it, making or changing the offer is refused, and they're shown the new note.
 - While a request's note differs at all from the one that an offer was made on, none of that offer
   can be accepted, and it isn't counted. The asker sees that it's waiting for the lender to confirm,
   and may still decline it. Changing the note back frees it.

@@ -126,11 +126,11 @@ fn trade(name: Str, asker: TestClient, lender: TestClient) {
     (Amendment { quantity: 6, note: "" }, Amendment { quantity: 6, note: Note("For {name}") })
   _ = asker.send(Server.requests.amend(id, Edit.of(plain, noted)))
   terms = Terms { quantity: 2, note: Note("From {name}") }
-  lender.send(Server.lending.offer(id, terms))
+  lender.send(Server.lending.offer(id, Seen.of(noted.note), terms))
   asker.send(Server.borrowing.decline(offer_from(asker, id, "{name} hire")))
-  _ = lender.send(Server.lending.revise(id, Edit.of(terms, terms)))
+  _ = lender.send(Server.lending.revise(id, Seen.of(noted.note), Edit.of(terms, terms)))
   lender.send(Server.lending.withdraw(id, Seen.of(terms)))
   for _ in 0..2 { lend(lender, asker, id, 1) }
   asker.send(Server.loans.cancel(first_loan(asker).id))
-  lender.send(Server.lending.offer(id, terms))
+  lender.send(Server.lending.offer(id, Seen.of(noted.note), terms))
 }

@@ -1,10 +1,11 @@
 // A firm only lends for the job that it was shown, however the request's note is changed.
 import tasks
 import test_tabs { css }
-import server/scenarios { wait }
+import server/scenarios { becomes_true, wait }
 import ./borrowing { accepting, filled }
 import ./colleagues { colleague }
 import ./lending { Cast, indoor_job, indoors, offer_states, offering, outdoors }
+import ./stock { set_stock }
 import ./main { play }
 import ./requests { amending, rewording }
 import ./loans
@@ -51,7 +52,7 @@ test "an offer stands again once the note is exactly as it was, whatever the qua
 test "when a note is changed as an offer is accepted, any loan is on the old note" {
   play(() => {
     (Cast { ann, bo, .. }, id) = indoor_job()
-    bo.send(offering(id, 10))
+    bo.send(offering(id, 10, seen: indoors))
     (accept, reword) = (accepting(ann, id, "Beam", 10), rewording(ann, id, outdoors))
     di = colleague(ann, "di")
     simulate(only: [], () => {
@@ -78,9 +79,40 @@ test "an offer that crosses with a change of note is refused" with test_tabs {
     wait(15s)
     expect ann.send(Server.borrowing.offers(id)).is_empty()
     expect tab.is_visible(outdoors)
+    expect tab.is_visible("The request's note has changed. Read the new one before you offer.")
 
     tab.click("Offer")
     ann.send(accepting(ann, id, "Beam", 10))
+  })
+}
+
+test "a note that changes while a lender is typing stops their next press" with test_tabs {
+  play(() => {
+    (Cast { ann, bo, .. }, id) = indoor_job()
+    (tab, button) = (bo.open_tab("/"), each("Offer", "Send"))
+    if button == "Send" {
+      tab.click("Offer")
+      tab.click("Change")
+    }
+
+    tab.type("How many", "7")
+    _ = ann.send(rewording(ann, id, outdoors))
+    expect becomes_true(15s, () => tab.is_visible(outdoors))
+    tab.click(button)
+    expect not ann.send(Server.borrowing.offers(id)).any(it => it.stands)
+
+    tab.click(button)
+    expect ann.send(Server.borrowing.offers(id)).map(it => (Int(it.proposal.quantity), it.stands))
+      == [(7, true)]
+  })
+}
+
+test "a firm that isn't shown a request can't find out its note by guessing" {
+  play(() => {
+    (Cast { spot, cy, .. }, id) = indoor_job()
+    set_stock(cy, spot, 0)
+    guess = offering(id, 1, seen: each(indoors, outdoors))
+    expect cy.post_call(guess).body == cy.post_call(offering("unknown", 1)).body
   })
 }
 

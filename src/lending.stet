@@ -25,7 +25,7 @@ pub data PartnerRequest {
   asker: FirmDetails,
   equipment: Text,
   dates: Dates,
-  note: Text,
+  note: Note,
   still_needed: Int,
   spare: Int,
   free_by_day: List<Int>,
@@ -125,22 +125,28 @@ fn save_offer(
   edit tx: Tx,
   viewer: Viewer,
   request_id: Str,
+  seen_note: Seen<Note>,
   terms: Terms,
   today: Int,
 ) {
   claim succeeds
     == ((old db).requests.row(request_id) is some(asked)
+      and asked.note == seen_note.value
       and may_offer(old db, viewer, asked, terms.quantity, today))
   claim if succeeds {
     db.offers.row((request_id, viewer.firm_id)) == Offer {
       quantity: terms.quantity,
       note: terms.note,
       made_at: old tx.now,
-      request_note: (old db).requests.row(request_id)?.note,
+      request_note: seen_note.value,
     }
   }
 
   request = access.request_to_help(db, viewer, request_id, today)
+  seen_note.check_unchanged(
+    request.note,
+    message: "The request's note has changed. Read the new one before you offer.",
+  )
   spare = viewer.spare_for(db, request)
   if terms.quantity > spare {
     fail calls.invalid("You can only spare {spare} on these dates.", field: "quantity")
@@ -170,12 +176,14 @@ export mutation offer(
   edit tx: Tx,
   zone: ServerZone,
   request_id: Text,
+  seen_note: Seen<Note>,
   terms: Terms,
 ) {
   claim succeeds
     == (access.find_viewer(old db, user) is some(viewer)
       and (old db).offers.row((request_id, viewer.firm_id)) is none
       and (old db).requests.row(request_id) is some(request)
+      and request.note == seen_note.value
       and may_offer(old db, viewer, request, terms.quantity, calendar.today(old tx.now, zone)))
 
   viewer = access.trader(db, user)
@@ -183,7 +191,7 @@ export mutation offer(
     fail calls.invalid("Your firm has already offered {earlier.quantity}. Change that instead.")
   }
 
-  save_offer(edit db, edit tx, viewer, request_id, terms, calendar.today(tx.now, zone))
+  save_offer(edit db, edit tx, viewer, request_id, seen_note, terms, calendar.today(tx.now, zone))
 }
 
 // This needs the offer to be there still, or a change that crossed with its acceptance would make a
@@ -194,11 +202,14 @@ export mutation revise(
   edit tx: Tx,
   zone: ServerZone,
   request_id: Text,
+  seen_note: Seen<Note>,
   change: Edit<Terms>,
 ) -> Terms {
+  claim if succeeds { (old db).requests.row(request_id)?.note == seen_note.value }
+
   viewer = access.trader(db, user)
   terms = change.over(Terms(access.own_offer(db, viewer, request_id)))
-  save_offer(edit db, edit tx, viewer, request_id, terms, calendar.today(tx.now, zone))
+  save_offer(edit db, edit tx, viewer, request_id, seen_note, terms, calendar.today(tx.now, zone))
   terms
 }
 

@@ -123,13 +123,18 @@ test "a request leaves the board when it's closed or too late, or either firm is
 
 // ## Offers
 
-pub fn offering(request_id: Str, quantity: Quantity) -> ExportCall<()> {
-  Server.lending.offer(request_id, Terms { quantity, note: "" })
+pub fn offering(request_id: Str, quantity: Quantity, seen: Note = "") -> ExportCall<()> {
+  Server.lending.offer(request_id, Seen.of(seen), Terms { quantity, note: "" })
 }
 
-pub fn revising(request_id: Str, was: Quantity, now: Quantity) -> ExportCall<Terms> {
+pub fn revising(
+  request_id: Str,
+  was: Quantity,
+  now: Quantity,
+  seen: Note = "",
+) -> ExportCall<Terms> {
   change = Edit.of(Terms { quantity: was, note: "" }, Terms { quantity: now, note: "" })
-  Server.lending.revise(request_id, change)
+  Server.lending.revise(request_id, Seen.of(seen), change)
 }
 
 pub fn offer_states(member: TestClient) -> List<OfferState> {

@@ -1,17 +1,19 @@
+import calls { Seen }
 import test_tabs { css }
 import server/scenarios { TestClient, wait }
 import ./borrowing { accepting, filled }
 import ./lending { Cast, Terms, offering, spares, three_firms }
 import ./main { play }
 import ./requests { ask, close_request }
-import ./rows { Quantity }
+import ./rows { Note, Quantity }
 import ./shelf { days }
 
 with scenarios
 
 // Has the lender offer this many, and the asker accept them all.
 pub fn lend(lender: TestClient, asker: TestClient, request_id: Str, quantity: Quantity) {
-  lender.send(offering(request_id, quantity))
+  note = asker.send(Server.requests.one(request_id)).note
+  lender.send(offering(request_id, quantity, seen: note))
   asker.send(accepting(asker, request_id, lender.send(Server.firms.mine()).name, quantity))
 }
 
@@ -23,7 +25,7 @@ test "each firm sees its side of a loan, and a third sees none of it" with test_
   play(() => {
     Cast { spot, ann, bo, cy } = three_firms()
     id = ask(ann, spot, 16, days(10, 12))
-    bo.send(Server.lending.offer(id, Terms { quantity: 12, note: "$20 each" }))
+    bo.send(Server.lending.offer(id, Seen.of(Note("")), Terms { quantity: 12, note: "$20 each" }))
     ann.send(accepting(ann, id, "Beam", 9))
 
     shown: List<Text> = [

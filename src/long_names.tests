@@ -1,5 +1,5 @@
 // These measure the page, so they run in Chromium.
-import calls { Edit }
+import calls { Edit, Seen }
 import test_tabs { BrowserTab, css }
 import server/scenarios
 import ./account { joined, signed_in }
@@ -42,7 +42,7 @@ test "the longest names and notes stay inside their cards and the window" with t
     need = NewRequest { equipment_id: spot, quantity: 9, dates: days(2, 4), note }
     id = ann.send(Server.requests.post(need))
     lend(bo, ann, id, 2)
-    bo.send(Server.lending.offer(id, Terms { quantity: 3, note }))
+    bo.send(Server.lending.offer(id, Seen.of(note), Terms { quantity: 3, note }))
 
     own: List<Text> = ["/", "/requests", "/loans", "/calendar", "/bookings", "/stock", "/firm"]
     check_screens_fit(ann.open_tab("/"), own + ["/requests/{id}", "/bookings/{booking_id}"])

@@ -229,18 +229,22 @@ fn World.reword(self, edit model: Model, need: Int, note: Note) {
 // Changes the firm's offer, if it has one. Returns false if it's refused.
 fn World.offer(self, edit model: Model, firm: Int, need: Int, quantity: Few) -> Bool {
   (id, is_possible) = (copy model.needs[need].id, quantity <= model.most(firm, need))
+  note = copy model.needs[need].note
+  stale = notes.last_where(it => it != note) else never
+  _ = @tries(firm, offering(id, quantity, seen: stale), false)
   if model.find_offer(firm, need) is some(position) {
-    _ = @tries(firm, offering(id, quantity), false)
-    change = revising(id, model.offers[position].quantity, quantity)
-    if not @tries(firm, change, is_possible) { return false }
+    was = model.offers[position].quantity
+    _ = @tries(firm, offering(id, quantity, seen: note), false)
+    _ = @tries(firm, revising(id, was, quantity, seen: stale), false)
+    if not @tries(firm, revising(id, was, quantity, seen: note), is_possible) { return false }
     _ = model.offers.remove(position)
-  } else if not @tries(firm, offering(id, quantity), is_possible) {
+  } else if not @tries(firm, offering(id, quantity, seen: note), is_possible) {
     return false
   }
 
   // The asker's screen keeps this, so that it can try to answer after things have changed.
   seen = offer_from(@firms[model.asker(need)], id, firm_names[firm]).value
-  model.offers.push(Offered { need, firm, quantity, note: model.needs[need].note, seen })
+  model.offers.push(Offered { need, firm, quantity, note, seen })
   true
 }
 

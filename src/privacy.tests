@@ -17,6 +17,7 @@ import ./requests { NewRequest, ask }
 import ./shelf { days }
 import ./stock { set_stock }
 import ./planning
+import ./rows { Note }
 
 with scenarios
 
@@ -83,8 +84,14 @@ test "a firm can't tell what a rival has offered" {
     _ = worlds.secretly_either(
       owner: bo,
       outsiders,
-      () => bo.post_call(Server.lending.offer(id, Terms { quantity: 20, note: "Free" })),
-      () => bo.post_call(Server.lending.offer(id, Terms { quantity: 3, note: "$90" })),
+      () => bo.post_call(Server.lending.offer(id, Seen.of(Note("")), Terms {
+        quantity: 20,
+        note: "Free",
+      })),
+      () => bo.post_call(Server.lending.offer(id, Seen.of(Note("")), Terms {
+        quantity: 3,
+        note: "$90",
+      })),
     )
 
     probe(outsiders, spot, id)
@@ -139,8 +146,8 @@ test "a rival can't tell who lent to a request, or on what terms" {
     set_stock(di, spot, 9)
     lend(cy, ann, id, 2)
     cy.send(offering(id, 3))
-    bo.send(Server.lending.offer(id, Terms { quantity: 20, note: "Free" }))
-    di.send(Server.lending.offer(id, Terms { quantity: 6, note: "$90" }))
+    bo.send(Server.lending.offer(id, Seen.of(Note("")), Terms { quantity: 20, note: "Free" }))
+    di.send(Server.lending.offer(id, Seen.of(Note("")), Terms { quantity: 6, note: "$90" }))
     (from_beam, from_dim) = (accepting(ann, id, "Beam", 6), accepting(ann, id, "Dim", 6))
     _ = worlds.secretly_either(
       owner: ann,

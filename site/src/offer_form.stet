@@ -24,12 +24,14 @@ view MadeOffer(request: PartnerRequest, offer: OwnOffer) {
 }
 
 view OfferForm(request: PartnerRequest) {
+  live note = calls.deciding_on(request.note)
+
   // allow(unchecked-edit): It only suggests a quantity, and the server won't replace an offer.
   <form
     class="terms"
     key={request.id}
     on.submit={
-      await Server.lending.offer(request.id, form)
+      await Server.lending.offer(request.id, @note.seen, form)
       toasts.show("Your offer has gone to {request.asker.name}.", kind: :success)
     }
   >
@@ -41,13 +43,14 @@ view OfferForm(request: PartnerRequest) {
 
 view ReviseForm(request: PartnerRequest, terms: Terms, on.close) {
   var draft = Draft.of(terms)
+  live note = calls.deciding_on(request.note)
 
   <form
     class="terms"
     edits={edit @draft}
     key={request.id}
     on.submit={
-      await Server.lending.revise(request.id, form)
+      await Server.lending.revise(request.id, @note.seen, form)
       on.close()
     }
   >
