@@ -68,6 +68,8 @@ Lending:
 - While a request's note differs at all from the one that an offer was made on, none of that offer
   can be accepted, and it isn't counted. The asker sees that it's waiting for the lender to confirm,
   and may still decline it. Changing the note back frees it.
+- The lender of such an offer sees both notes, and can withdraw it or confirm it. Confirming is
+  offering the same again, with the usual limits and mail.
 - An offer from before notes were recorded counts as made on its request's note at the upgrade.
 - An asker may accept part of an offer, and the rest of it lapses.
 - An offer can only be accepted, even in part, while its lender can spare all of it. Otherwise an

@@ -1,7 +1,7 @@
 // A firm only lends for the job that it was shown, however the request's note is changed.
 import tasks
 import test_tabs { css }
-import server/scenarios { becomes_true, wait }
+import server/scenarios { becomes_true, kill, start, wait }
 import ./borrowing { accepting, filled }
 import ./colleagues { colleague }
 import ./lending { Cast, indoor_job, indoors, offer_states, offering, outdoors }
@@ -127,5 +127,75 @@ test "a lender can see where its lights are going once the request is filled" wi
     for member in [ann, bo] {
       expect member.open_tab("/loans").texts(css(".agreed")) == ["Request's note: {indoors}"]
     }
+  })
+}
+
+// ## Confirming
+
+test "a lender sees both notes and confirms, and the loan has the new one" with test_tabs {
+  play(() => {
+    (Cast { ann, bo, .. }, id) = indoor_job()
+    tab = bo.open_tab("/")
+    tab.type("Terms", "£20 a day")
+    tab.click("Offer")
+    _ = ann.send(rewording(ann, id, outdoors))
+    expect becomes_true(15s, () => tab.is_visible("On hold, since the note has changed"))
+    expect tab.texts(css(".notes dt")) == ["The note that you offered on", "The note now"]
+    expect tab.texts(css(".notes dd")) == ["Indoors, Leeds Grand", "Outdoors, Whitby beach"]
+
+    tab.click("Confirm")
+    expect tab.is_visible("Waiting for Apex") and tab.count(css(".notes")) == 0
+    ann.open_tab("/requests/{id}").click("Accept from Beam")
+    for member in [ann, bo] {
+      loan_list = member.open_tab("/loans")
+      expect loan_list.is_visible("10 × Spot")
+      expect loan_list.texts(css(".agreed"))
+        == ["Request's note: Outdoors, Whitby beach", "Lender's terms: £20 a day"]
+    }
+  })
+}
+
+test "each loan keeps the note that it was agreed on, also after a restart" with test_tabs {
+  play(() => {
+    (Cast { ann, bo, cy, .. }, id) = indoor_job()
+    bo.send(offering(id, 6, seen: indoors))
+    cy.send(offering(id, 4, seen: indoors))
+    ann.send(accepting(ann, id, "Beam", 6))
+    _ = ann.send(rewording(ann, id, "Outdoors"))
+    cy.open_tab("/").click("Confirm")
+    ann.send(accepting(ann, id, "Cue", 4))
+    if each(false, true) {
+      kill()
+      start([])
+    }
+
+    (first, second): (Text, Text) = ("Request's note: {indoors}", "Request's note: Outdoors")
+    expect bo.open_tab("/loans").texts(css(".agreed")) == [first]
+    expect cy.open_tab("/loans").texts(css(".agreed")) == [second]
+    expect ann.open_tab("/loans").texts(css(".agreed")) == [first, second]
+    expect ann.open_tab("/requests/{id}").texts(css(".agreed")) == [first, second]
+  })
+}
+
+test "confirming has the limits of any offer, and the lender can withdraw instead" with test_tabs {
+  play(() => {
+    (Cast { spot, ann, bo, .. }, id) = indoor_job()
+    bo.send(offering(id, 10, seen: indoors))
+    _ = ann.send(rewording(ann, id, ""))
+    tab = bo.open_tab("/")
+    expect tab.texts(css(".notes dd")) == ["Indoors, Leeds Grand", "No note"]
+    tab.set_network(:late_request(2s))
+    tab.click("Confirm")
+    reason = each("You can only spare 9", "They only need 8 more.", "Read the new one")
+    match reason {
+      "You can only spare 9" => set_stock(bo, spot, 9)
+      "They only need 8 more." => _ = ann.send(amending(id, 10, 8))
+      else => _ = ann.send(rewording(ann, id, outdoors))
+    }
+
+    expect becomes_true(15s, () => tab.has_text(css("body"), reason))
+    expect offer_states(bo) == [:note_changed]
+    tab.click("Withdraw")
+    expect offer_states(bo).is_empty()
   })
 }

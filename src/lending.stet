@@ -16,7 +16,8 @@ pub data Terms { quantity: Quantity, note: Note }
 // either firm is suspended.
 pub type OfferState = waiting | declined | too_many | filled | closed | on_hold | note_changed
 
-pub data OwnOffer { terms: Terms, state: OfferState }
+// `earlier_note` is the note that the offer was made on, if the request now has another.
+pub data OwnOffer { terms: Terms, state: OfferState, earlier_note: Note? }
 
 // The fields from `spare` on are the viewer's own. `free_by_day` includes both transport days, and
 // `most` is the most that they could offer now.
@@ -73,6 +74,7 @@ fn PartnerRequest.new(
     offer: access.find_own_offer(db, viewer, id).map(offer => OwnOffer {
       terms: Terms(offer),
       state: offer_state(db, viewer, request, offer),
+      earlier_note: if offer.is_on_other_note(request) { offer.made_on(request) } else { none },
     }),
   }
 }
@@ -195,7 +197,7 @@ export mutation offer(
 }
 
 // This needs the offer to be there still, or a change that crossed with its acceptance would make a
-// second one.
+// second one. To confirm an offer on a new note, the page sends its terms unchanged.
 export mutation revise(
   user: User,
   edit db: State,

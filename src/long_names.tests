@@ -10,7 +10,7 @@ import ./firms { details_of, founder }
 import ./lending { Terms }
 import ./loans { lend }
 import ./main { play }
-import ./requests { NewRequest }
+import ./requests { NewRequest, rewording }
 import ./rows { FirmDetails, Name, Note, Phone }
 import ./shelf { days }
 import ./stock { set_stock }
@@ -47,6 +47,10 @@ test "the longest names and notes stay inside their cards and the window" with t
     own: List<Text> = ["/", "/requests", "/loans", "/calendar", "/bookings", "/stock", "/firm"]
     check_screens_fit(ann.open_tab("/"), own + ["/requests/{id}", "/bookings/{booking_id}"])
     check_screens_fit(bo.open_tab("/"), ["/", "/firm"])
+
+    _ = ann.send(rewording(ann, id, Note("A" + filler.repeat(50)[1..])))
+    check_screens_fit(ann.open_tab("/"), ["/requests/{id}"])
+    check_screens_fit(bo.open_tab("/"), ["/"])
     check_screens_fit(signed_in("admin").open_tab("/"), ["/", "/equipment", "/firms", "/people"])
 
     newcomer = joined("di")

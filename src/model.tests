@@ -47,6 +47,7 @@ type Step =
   | reword(request: Position, note: NoteNumber)
   | close(request: Position)
   | offer(firm: FirmNumber, request: Position, quantity: Few)
+  | confirm(offer: Position)
   | withdraw(offer: Position)
   | decline(offer: Position)
   | accept(offer: Position, quantity: Few)
@@ -292,6 +293,10 @@ fn World.take_step(self, edit model: Model, step: Step) {
     }
     :offer(firm, number, quantity) if needs > 0 =>
       _ = @offer(edit model, firm, number % needs, quantity)
+    :confirm(number) if offers > 0 => {
+      offer = copy model.offers[number % offers]
+      _ = @offer(edit model, offer.firm, offer.need, offer.quantity)
+    }
     :withdraw(number) if offers > 0 => {
       offer = model.offers.remove(number % offers)
       seen = Seen.of(Terms { quantity: offer.quantity, note: "" })
@@ -357,6 +362,7 @@ fn World.check_partner_requests(self, model: Model, firm: Int) {
         .sum(loan => loan.entry.quantity)
     expect found.offer.map(own => (Int(own.terms.quantity), own.state))
       == offer.map(own => (Int(own.quantity), model.state_of(own)))
+    expect found.offer?.earlier_note == if offer?.note == it.note { none } else { offer?.note }
   }
 
   expect shown.size == count
@@ -490,6 +496,7 @@ test "it matches while a request's note changes" with scenarios {
     :reword(request: 0, note: 0),
     :accept(offer: 2, quantity: 1),
     :accept(offer: 1, quantity: 1),
+    :confirm(offer: 1),
     :decline(offer: 1),
     :reword(request: 0, note: 1),
   ]

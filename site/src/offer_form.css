@@ -6,3 +6,6 @@
 .terms > button { align-self: end }
 .offer { padding: 0.75rem; border-radius: var(--radius); background: var(--muted); overflow-wrap: anywhere }
 .offer .status { white-space: normal }
+.notes { display: grid; grid-template-columns: minmax(0, 1fr); gap: 0.5rem; margin: 0 }
+.notes dt { font-size: 0.8rem; color: var(--muted-foreground) }
+.notes dd { margin: 0 }

@@ -1,5 +1,5 @@
 // A firm's answer to a partner's request: the form for an offer, or what has become of it.
-import calls
+import calls { Edit }
 import editing { Draft }
 import widgets/toasts
 import ../../src/lending { OwnOffer, PartnerRequest, Terms }
@@ -16,11 +16,26 @@ pub view Answer(request: PartnerRequest) {
 view MadeOffer(request: PartnerRequest, offer: OwnOffer) {
   var is_editing = false
 
+  if offer.earlier_note is some(earlier) {
+    <dl class="notes">
+      <LabeledNote label="The note that you offered on" note={earlier}/>
+      <LabeledNote label="The note now" note={request.note}/>
+    </dl>
+  }
   if @is_editing and request.most > 0 {
     <ReviseForm request={request} terms={offer.terms} on.close={@is_editing = false}/>
   } else {
     <OfferSummary request={request} offer={offer} on.edit={@is_editing = true}/>
   }
+}
+
+view LabeledNote(label: Str, note: Str) {
+  <div>
+    <dt>{label}</dt>
+    <dd class="note">
+      if note.is_blank() { <i class="muted">"No note"</i> } else { "{note}" }
+    </dd>
+  </div>
 }
 
 view OfferForm(request: PartnerRequest) {
@@ -79,6 +94,7 @@ view OfferSummary(request: PartnerRequest, offer: OwnOffer, on.edit) {
       }
     </div>
     <div class="row actions end">
+      if offer.state == :note_changed { <ConfirmButton request={request} terms={offer.terms}/> }
       if request.most > 0 {
         <button class="small" on.click={on.edit()}>
           if offer.state == :declined { "Offer again" } else { "Change" }
@@ -92,4 +108,18 @@ view OfferSummary(request: PartnerRequest, offer: OwnOffer, on.edit) {
       </button>
     </div>
   </div>
+}
+
+view ConfirmButton(request: PartnerRequest, terms: Terms) {
+  live note = calls.deciding_on(request.note)
+
+  <button
+    class="primary small"
+    on.click={
+      _ = await Server.lending.revise(request.id, @note.seen, Edit.of(terms, terms))
+      toasts.show("Your offer has gone to {request.asker.name}.", kind: :success)
+    }
+  >
+    "Confirm"
+  </button>
 }
