@@ -86,3 +86,6 @@ Lending:
 - A firm's people are mailed when a need that they can help with is posted, when they get an offer,
   when theirs is accepted, and when the other side cancels a loan. Each can turn that off. A need
   that they can only help with later shows on the board, with no mail.
+- They're also mailed when a change of note puts their offer on hold, if the request is open after
+  that change. There's no mail for an offer that's declined or was already waiting to be confirmed,
+  or when a filled request opens again later.

@@ -23,6 +23,7 @@ pub type Event =
   | offer(quantity: Int)
   | accepted(quantity: Int)
   | canceled(quantity: Int)
+  | note_changed(quantity: Int)
 
 // What one firm has done about a request.
 pub data News { request_id: Text, from_firm_id: Text, event: Event }
@@ -90,6 +91,10 @@ fn letter_for(db: State, notice: Notice) -> Letter? {
     :offer(quantity) => ("{from} offers {quantity} × {what}", "To accept or decline, go to")
     :accepted(quantity) => ("{from} has accepted {quantity} × {what}", "The loan is agreed. See")
     :canceled(quantity) => ("{from} has canceled the loan of {quantity} × {what}", "See")
+    :note_changed(quantity) => (
+      "{from} has changed its note since you offered {quantity} × {what}",
+      "That has put your offer on hold. To read both notes, and confirm or withdraw it, go to",
+    )
   }
 
   Letter { to: seat.email, subject, advice }
@@ -97,7 +102,7 @@ fn letter_for(db: State, notice: Notice) -> Letter? {
 
 fn link_for(site_url: Href, news: News) -> Href {
   match news.event {
-    :need(_) => site_url
+    :need(_) | :note_changed(_) => site_url
     :offer(_) => "{site_url}/requests/{news.request_id}"
     else => "{site_url}/loans"
   }

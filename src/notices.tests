@@ -1,13 +1,14 @@
+import calls { Edit }
 import test_tabs
 import server/scenarios { Checkpoint, checkpoint, last_as_reply, wait }
 import ./account { joined, signed_in }
 import ./bookings { book }
-import ./borrowing { accepting }
+import ./borrowing { accepting, offer_from }
 import ./colleagues { ask_to_join_firm, colleague, id_of_colleague }
-import ./lending { Cast, offering, three_firms }
-import ./loans { first_loan }
+import ./lending { Cast, indoor_job, indoors, offer_states, offering, outdoors, three_firms }
+import ./loans { first_loan, lend }
 import ./main { play }
-import ./requests { ask }
+import ./requests { Amendment, amending, ask, rewording }
 import ./shelf { days }
 import ./people
 
@@ -77,5 +78,66 @@ test "someone who turns mail off gets none" with test_tabs {
     since = checkpoint()
     _ = ask(ann, spot, 16, days(10, 12))
     expect inbox(since, "bo").is_empty() and inbox(since, "cy").size == 1
+  })
+}
+
+// ## A change of note
+
+// Lets the mail that's queued go first.
+fn quiet_checkpoint() -> Checkpoint {
+  wait(20s)
+  checkpoint()
+}
+
+test "a lender's people are mailed when its offer is put on hold, and the asker when it confirms"
+    with test_tabs {
+  play(() => {
+    (Cast { ann, bo, .. }, id) = indoor_job()
+    _ = colleague(bo, "di")
+    colleague(bo, "ed").send(Server.account.set_wants_mail(false))
+    bo.send(offering(id, 10, seen: indoors))
+    since = quiet_checkpoint()
+    _ = ann.send(rewording(ann, id, outdoors))
+    for name in ["bo", "di"] {
+      expect inbox(since, name)
+        == ["Apex has changed its note since you offered 10 × Spot, Mar 10 to Mar 12, 2027."]
+    }
+
+    for name in ["ann", "cy", "ed"] { expect inbox(since, name).is_empty() }
+    bo.open_tab("/").click("Confirm")
+    expect inbox(since, "ann") == ["Beam offers 10 × Spot, Mar 10 to Mar 12, 2027."]
+  })
+}
+
+test "only a change that puts an offer on hold is mailed, and a declined one stays declined" {
+  play(() => {
+    (Cast { ann, bo, cy, .. }, id) = indoor_job()
+    bo.send(offering(id, 10, seen: indoors))
+    cy.send(offering(id, 4, seen: indoors))
+    ann.send(Server.borrowing.decline(offer_from(ann, id, "Cue")))
+    since = quiet_checkpoint()
+    _ = ann.send(amending(id, 10, 12, indoors))
+    expect inbox(since, "bo").is_empty()
+    for (note, mails) in [(outdoors, 1), (rows.Note(""), 1), (indoors, 1), (outdoors, 2)] {
+      _ = ann.send(rewording(ann, id, note))
+      expect inbox(since, "bo").size == mails
+    }
+
+    expect inbox(since, "cy").is_empty() and offer_states(cy) == [:declined]
+  })
+}
+
+test "a change of note is only mailed if it leaves the request open" {
+  play(() => {
+    (Cast { ann, bo, cy, .. }, id) = indoor_job()
+    cy.send(offering(id, 4, seen: indoors))
+    lent = each(rows.Quantity(6), 10)
+    lend(bo, ann, id, lent)
+    since = quiet_checkpoint()
+    amended = Amendment { quantity: each(lent, 12), note: outdoors }
+    _ = ann.send(
+      Server.requests.amend(id, Edit.of(Amendment { quantity: 10, note: indoors }, amended))
+    )
+    expect inbox(since, "cy").size == if amended.quantity == 12 { 1 } else { 0 }
   })
 }

@@ -111,16 +111,31 @@ export mutation post(
   id
 }
 
+// Tells the lenders whose offers were made on the note that the request had until now.
+fn tell_of_new_note(db: State, edit tx: Tx, viewer: Viewer, id: Str, previous: Request) {
+  for (lender_id, offer) in access.offers_received(db, viewer, id) {
+    if offer.is_declined or offer.is_on_other_note(previous) { continue }
+    news = News {
+      request_id: id,
+      from_firm_id: viewer.firm_id,
+      event: :note_changed(offer.quantity),
+    }
+
+    notices.tell_firm(db, edit tx, lender_id, news)
+  }
+}
+
 export mutation amend(
   user: User,
   edit db: State,
-  now: Now,
+  edit tx: Tx,
   zone: ServerZone,
   id: Text,
   change: Edit<Amendment>,
 ) -> Amendment {
-  saved = access.own_request(db, access.trader(db, user), id)
-  if not saved.is_live(calendar.today(now, zone)) {
+  (viewer, today) = (access.trader(db, user), calendar.today(tx.now, zone))
+  saved = access.own_request(db, viewer, id)
+  if not saved.is_live(today) {
     fail calls.invalid("That request is over. Post a new one instead.")
   }
 
@@ -132,7 +147,12 @@ export mutation amend(
     )
   }
 
-  db.requests.put(id, Request { ..saved, quantity: amended.quantity, note: amended.note })
+  request = Request { ..saved, quantity: amended.quantity, note: amended.note }
+  if request.note != saved.note and request.status(today) == :open {
+    tell_of_new_note(db, edit tx, viewer, id, saved)
+  }
+
+  db.requests.put(id, request)
   amended
 }
 

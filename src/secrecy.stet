@@ -59,7 +59,7 @@ pub fn reply_ignores_stock_and_bookings(
       worlds.agree((db, tx) => bookings.add(user, edit db, edit tx, zone, details))
     :read_request(id) => worlds.agree((db, _) => requests.one(user, db, now, zone, id))
     :amend_request(id, change) =>
-      worlds.agree((db, _) => requests.amend(user, edit db, now, zone, id, change))
+      worlds.agree((db, tx) => requests.amend(user, edit db, edit tx, zone, id, change))
     :close_request(seen) => worlds.agree((db, _) => requests.close(user, edit db, now, zone, seen))
     :decline_offer(seen) => worlds.agree((db, _) => borrowing.decline(user, edit db, seen))
     :list_loans(is_past) => worlds.agree((db, _) => loans.list(user, db, now, zone, is_past))
