@@ -6,11 +6,12 @@ import ./bookings { book }
 import ./equipment { add_type }
 import ./firms { applicant, founder }
 import ./main { play }
-import ./requests { NewRequest, ask, close_request }
+import ./requests { NewRequest, amending, ask, close_request }
 import ./shelf { days }
 import ./stock { set_stock }
 import ./admissions
 import ./board
+import ./borrowing
 
 with scenarios
 
@@ -160,6 +161,24 @@ test "a partner makes an offer, changes it and withdraws it" with test_tabs {
     expect tab.is_visible("You offered 12")
     tab.click("Withdraw")
     expect tab.is_visible("Offer") and offer_states(bo).is_empty()
+  })
+}
+
+test "the form suggests the need, and is empty if the firm can't spare all of it" with test_tabs {
+  play(() => {
+    (Cast { ann, bo, cy, .. }, id) = indoor_job()
+    expect bo.open_tab("/").value("How many") == "10"
+    tab = cy.open_tab("/")
+    expect tab.value("How many") == "" and tab.is_visible("You can spare 4")
+    tab.click("Offer")
+    expect ann.send(Server.borrowing.offers(id)).is_empty()
+
+    _ = ann.send(amending(id, 10, 17, indoors))
+    left_open = bo.open_tab("/")
+    expect left_open.value("How many") == "17"
+    _ = ann.send(amending(id, 17, each(18, 999), indoors))
+    expect bo.open_tab("/").value("How many") == ""
+    expect becomes_true(15s, () => left_open.value("How many") == "")
   })
 }
 
