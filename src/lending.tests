@@ -5,6 +5,7 @@ import ./account { signed_in }
 import ./bookings { book }
 import ./equipment { add_type }
 import ./firms { applicant, founder }
+import ./loans { lend }
 import ./main { play }
 import ./requests { NewRequest, amending, ask, close_request }
 import ./shelf { days }
@@ -179,6 +180,24 @@ test "the form suggests the need, and is empty if the firm can't spare all of it
     _ = ann.send(amending(id, 17, each(18, 999), indoors))
     expect bo.open_tab("/").value("How many") == ""
     expect becomes_true(15s, () => left_open.value("How many") == "")
+  })
+}
+
+test "with nothing typed, an offer tells the asker no figure but its own need" with test_tabs {
+  set_time_limit(2m)
+  (spare, needed, agreed) = (each(1..4), each(1..4), each(0, 2))
+  play(() => {
+    Cast { spot, ann, bo, cy } = three_firms()
+    set_stock(bo, spot, spare + 5)
+    book(bo, spot, 5, days(13, 14))
+    id = ask(ann, spot, needed + agreed, days(10, 12))
+    if agreed > 0 { lend(cy, ann, id, agreed) }
+
+    tab = bo.open_tab("/")
+    expect tab.is_visible("You can spare {spare}")
+    tab.click("Offer")
+    told = ann.send(Server.borrowing.offers(id)).map(it => Int(it.proposal.quantity))
+    expect if spare >= needed { told == [Int(needed)] } else { told.is_empty() }
   })
 }
 
