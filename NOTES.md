@@ -1,8 +1,6 @@
 # Notes
 
 ## Open questions
-- **Should the offer form start blank?** It suggests all that the lender can spare, up to the need, so
-  asking for 999 invites the exact figure.
 - **Should disabling a firm's last person suspend the firm?** It doesn't, so its offers can still be
   accepted, with nobody there to hear of it. The coordinator has to suspend it too.
 
@@ -63,6 +61,8 @@ Lending:
 - A suspended firm can't ask, offer or accept. It keeps its records, and its agreed loans stand.
 - A firm has one offer on a request at a time, for no more than is still needed. An offer holds
   nothing back, so the same lights can be offered to two askers, and the first to accept gets them.
+- The offer form suggests the need if the firm can spare all that's still needed, and otherwise
+  starts empty. The lender sees what it can spare either way.
 - An offer is made on the note that its lender was looking at. If that has changed since their page
   showed it, making or changing the offer is refused, and they're shown the new note.
 - While a request's note differs at all from the one that an offer was made on, none of that offer

@@ -147,7 +147,7 @@ test "a partner makes an offer, changes it and withdraws it" with test_tabs {
   play(() => {
     Cast { spot, ann, bo, cy } = three_firms()
     _ = ask(ann, spot, 16, days(10, 12))
-    expect cy.open_tab("/").value("How many") == "8"
+    expect cy.open_tab("/").value("How many") == ""
 
     tab = bo.open_tab("/")
     expect tab.value("How many") == "16"

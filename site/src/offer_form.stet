@@ -41,6 +41,13 @@ view LabeledNote(label: Str, note: Str) {
 view OfferForm(request: PartnerRequest) {
   live note = calls.deciding_on(request.note)
 
+  // Any less than the need would be all that the firm can spare, which is its secret.
+  live suggested: Text = if request.spare >= request.still_needed {
+    "{request.still_needed}"
+  } else {
+    ""
+  }
+
   // allow(unchecked-edit): It only suggests a quantity, and the server won't replace an offer.
   <form
     class="terms"
@@ -50,7 +57,7 @@ view OfferForm(request: PartnerRequest) {
       toasts.show("Your offer has gone to {request.asker.name}.", kind: :success)
     }
   >
-    <Field label="How many" name="quantity" inputmode="numeric" value="{request.most}" required/>
+    <Field label="How many" name="quantity" inputmode="numeric" value={@suggested} required/>
     <Field label="Terms" name="note" placeholder="Rate, pickup (optional)"/>
     <button class="primary">"Offer"</button>
   </form>
