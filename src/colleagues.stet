@@ -47,8 +47,7 @@ export mutation remove(user: User, edit db: State, edit tx: Tx, person_id: Text)
   // Otherwise they could repeat an old call, and be sent its answer again.
   tx.withhold_stored_responses(person_id)
 
-  staying = access.seats(db, viewer)
-  if not staying.any(((id, seat)) => seat.is_confirmed and tx.members.get(id)?.disabled != true) {
+  if not db.has_active_person(tx.members, viewer.firm_id) {
     fail calls.invalid(
       "You're the firm's last person who can sign in. Let a colleague in before you leave."
     )

@@ -1,5 +1,6 @@
 // What a firm has free and whom it can help, in the brief's terms. Claims are stated with this. It
 // goes through every saved row, and must never share an index or a helper with the code it checks.
+import server/members { Members }
 import server/private_rows { Private, Reader }
 import ../share/dates { Dates }
 import ./rows { Booking, Loan, Request }
@@ -46,6 +47,20 @@ pub spec fn leaves_nobody_short(before: State, after: State) -> Bool {
       }
     }
   }
+}
+
+pub spec fn someone_can_sign_in(db: State, accounts: Members, firm_id: Str) -> Bool {
+  any id: Text {
+    db.seats.row(id) is some(seat)
+      and seat.firm_id == firm_id
+      and seat.is_confirmed
+      and accounts.get(id)?.disabled != true
+  }
+}
+
+// Whether partners can agree a loan with the firm, though nobody there would ever know.
+pub spec fn is_unattended(db: State, accounts: Members, firm_id: Str) -> Bool {
+  db.firms.row(firm_id)?.standing == :admitted and not someone_can_sign_in(db, accounts, firm_id)
 }
 
 pub spec fn owned(db: State, reader: Reader, equipment_id: Str) -> Int {

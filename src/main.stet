@@ -10,6 +10,7 @@ import server/compression
 import server/config
 import server/earlier_pages
 import server/http
+import server/members
 import server/private_rows
 import server/saved_state
 import ./access
@@ -29,6 +30,9 @@ claim never uses private_rows.read_as except [
 
 // That one needs no user, so no export may call it.
 claim never uses access.should_hear_of except [notices.send_queued]
+
+// That one claims to leave no admitted firm newly without anyone who can sign in.
+claim never uses members.disable except [people.set_disabled]
 
 fn main() {
   system.private_file_modes()  // so that this machine's other users can't read what it saves

@@ -57,17 +57,22 @@ pub fn only_colleagues_remove(before: State, after: State, user_id: Str) -> Bool
   })
 }
 
-// Someone whose account is disabled keeps their seat, but can't run the firm.
 pub fn someone_stays(before: State, after: State, accounts: Members) -> Bool {
   after.seats.all_changes(before.seats, (person_id, old_seat, _) => {
     seat = old_seat else return true
     not seat.is_confirmed
       or not after.firms.has(seat.firm_id)
       or after.works_at(person_id, seat.firm_id)
-      or after.seats
-        .all_with_key(it => it.firm, seat.firm_id)
-        .to_list()
-        .any(it => it.1.is_confirmed and accounts.get(it.0)?.disabled != true)
+      or after.has_active_person(accounts, seat.firm_id)
+  })
+}
+
+// A rule can't tell which accounts a change has disabled, so `people.set_disabled` has a claim.
+pub fn someone_is_there(before: State, after: State, accounts: Members) -> Bool {
+  after.firms.all_changes(before.firms, (id, old_firm, new_firm) => {
+    new_firm?.standing != :admitted
+      or old_firm?.standing == :admitted
+      or after.has_active_person(accounts, id)
   })
 }
 

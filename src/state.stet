@@ -1,9 +1,10 @@
 // What the server saves, and the rules that it follows. Rows are held in memory, and each change is
 // synced to a log on disk before the reply is sent.
-import server/members
+import server/members { Members }
 import server/private_rows { Private }
 import server/saved_state
 import server/store
+import ./commitments
 import ./inventory
 import ./roles { Role }
 import ./rows {
@@ -110,6 +111,12 @@ pub State is saved_state.Stored {
       rules.someone_stays(before, after, tx.members),
     )
     proved require kept_someone
+
+    kept_staffed = tx.keeps_rule(
+      "a firm is only admitted if someone there can sign in",
+      rules.someone_is_there(before, after, tx.members),
+    )
+    proved require kept_staffed
 
     kept_stock = tx.keeps_rule(
       "only a firm's people change its stock or its bookings",
@@ -220,4 +227,13 @@ pub fn State.is_admitted(self, firm_id: Str) -> Bool {
   claim result == (@firms.row(firm_id) is some(firm) and firm.standing is :admitted)
 
   @firms.get(firm_id)?.standing == :admitted
+}
+
+// Someone whose account is disabled keeps their seat, but can't run the firm.
+pub fn State.has_active_person(self, accounts: Members, firm_id: Str) -> Bool {
+  // They both rely on this too.
+  claim result == commitments.someone_can_sign_in(self, accounts, firm_id)
+
+  seats = @seats.all_with_key(it => it.firm, firm_id).to_list()
+  seats.any(it => it.1.is_confirmed and accounts.get(it.0)?.disabled != true)
 }
