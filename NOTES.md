@@ -1,8 +1,7 @@
 # Notes
 
 ## Open questions
-- **Should disabling a firm's last person suspend the firm?** It doesn't, so its offers can still be
-  accepted, with nobody there to hear of it. The coordinator has to suspend it too.
+None.
 
 ## Rules that must always hold
 Who may do what:
@@ -12,6 +11,7 @@ Who may do what:
 - Only a coordinator changes the equipment list, and admits or suspends a firm. They see every
   firm's details and people. An admin is a coordinator who can also give out roles.
 - Only a firm's own people let someone into it. A coordinator can't.
+- No change leaves an admitted firm newly without anyone who can sign in.
 - Only a firm's own people change its details, stock, bookings, requests and offers.
 
 What stays private:
@@ -43,6 +43,11 @@ Lending:
 - A firm that's turned down is removed, and its founder can register again.
 - All of a firm's people are equals. Any of them can remove another, but the last one who can sign
   in can't leave.
+- Disabling an admitted firm's last person who can sign in also suspends that firm, in the same
+  step, and the coordinator is told so. Someone who has only asked to join doesn't count. Enabling
+  the person doesn't readmit the firm.
+- Admitting or readmitting a firm where nobody can sign in is refused, with the reason. One that an
+  earlier build left admitted in that state is for the coordinator to suspend.
 - A firm may overbook itself, by booking more than it owns or lowering its stock, even after it has
   agreed to lend. The loan stands, and the firm is shown how many it's short.
 - A firm's own bookings get no transport days.

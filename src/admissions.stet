@@ -2,7 +2,7 @@
 import calls { Seen }
 import fields
 import extra/text_order
-import server/backend { Staff }
+import server/backend { Staff, Tx }
 import ./account
 import ./firms
 import ./rows { Firm, FirmDetails, Standing }
@@ -45,8 +45,12 @@ fn unchanged_firm(db: State, seen: Seen<Applicant>) -> Firm {
 }
 
 // Admits a firm that's waiting, or one that was suspended.
-export mutation admit(_: Staff, edit db: State, seen: Seen<Applicant>) {
+export mutation admit(_: Staff, edit db: State, edit tx: Tx, seen: Seen<Applicant>) {
   firm = unchanged_firm(db, seen)
+  if not db.has_active_person(tx.members, seen.value.id) {
+    fail calls.invalid("Nobody at {firm.details.name} can sign in. Enable one of its people first.")
+  }
+
   if firms.is_name_taken(db, seen.value.id, firm.details.name) {
     fail calls.invalid("Another firm has taken this one's name, so one of them has to change it.")
   }

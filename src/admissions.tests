@@ -1,9 +1,10 @@
+import tasks
 import test_tabs { css }
-import server/scenarios { TestClient }
+import server/scenarios
 import ./account { joined, signed_in }
 import ./borrowing { accepting, filled }
 import ./colleagues { ask_to_join_firm, colleague, id_of_colleague }
-import ./firms { applicant, details_of }
+import ./firms { applicant, details_of, founder }
 import ./lending { Cast, indoor_job, indoors, offering }
 import ./loans { first_loan, lend }
 import ./main { play }
@@ -45,9 +46,9 @@ test "a colleague keeps a firm admitted, but someone who has only asked to join 
     ((Cast { bo, .. }, _), admin) = (indoor_job(), signed_in("admin"))
     _ = colleague(bo, "di")
     ask_to_join_firm(joined("ed"), "Beam")
-    _ = admin.send(Server.people.set_disabled(id_of(admin, "bo"), true))
+    expect admin.send(Server.people.set_disabled(id_of(admin, "bo"), true)) is none
     expect standing_of("Beam") == :admitted
-    _ = admin.send(Server.people.set_disabled(id_of(admin, "di"), true))
+    expect admin.send(Server.people.set_disabled(id_of(admin, "di"), true)) == "Beam"
     expect standing_of("Beam") == :suspended and standing_of("Cue") == :admitted
   })
 }
@@ -56,9 +57,46 @@ test "a waiting firm isn't admitted while its founder is disabled" {
   play(() => {
     admin = signed_in("admin")
     joined("bo").send(Server.firms.register(details_of("Beam")))
-    _ = admin.send(Server.people.set_disabled(id_of(admin, "bo"), true))
+    expect admin.send(Server.people.set_disabled(id_of(admin, "bo"), true)) is none
     expect admin.send(Server.admissions.admit(applicant("Beam"))) fails e
       and e.message == "Nobody at Beam can sign in. Enable one of its people first."
     expect standing_of("Beam") == :waiting
+  })
+}
+
+test "whatever crosses with disabling someone, a firm is only left admitted if someone is there" {
+  set_time_limit(2m)
+  play(() => {
+    (bo, admin) = (founder("bo", "Beam"), signed_in("admin"))
+    di = colleague(bo, "di")
+    (bo_id, di_id) = (id_of(admin, "bo"), id_of(admin, "di"))
+    other = each("disable", "leave", "readmit")
+    if other == "readmit" {
+      _ = admin.send(Server.people.set_disabled(di_id, true))
+      admin.send(Server.admissions.suspend(applicant("Beam")))
+    }
+
+    seen = applicant("Beam")
+    simulate(only: [], () => {
+      replies = tasks.map_index(2, i => match other {
+        _ if i == 0 => admin.post_call(Server.people.set_disabled(bo_id, true))
+        "disable" => admin.post_call(Server.people.set_disabled(di_id, true))
+        "leave" => di.post_call(Server.colleagues.remove(di_id))
+        else => admin.post_call(Server.admissions.admit(seen))
+      })
+
+      expect replies[0].status() == 200 and replies[1].status() < 500
+      is_di_there = di.post_call(Server.firms.mine()).status() == 200
+      expect standing_of("Beam") == if is_di_there { :admitted } else { :suspended }
+    })
+  })
+}
+
+test "a firm's only person can't be removed as if they had only been invited" {
+  play(() => {
+    (bo, admin) = (founder("bo", "Beam"), signed_in("admin"))
+    _ = admin.post_call(Server.people.invite("bo", "bo@example.com", :member))
+    expect admin.send(Server.people.withdraw(id_of(admin, "bo"))) fails _
+    expect bo.send(Server.firms.mine()).name == "Beam"
   })
 }

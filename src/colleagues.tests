@@ -78,10 +78,10 @@ test "nobody leaves a firm to a colleague whose account is disabled" {
     _ = colleague(ann, "di")
     (di_id, leaving) =
       (id_of_colleague(ann, "di"), Server.colleagues.remove(id_of_colleague(ann, "ann")))
-    admin.send(Server.people.set_disabled(di_id, true))
+    _ = admin.send(Server.people.set_disabled(di_id, true))
     expect ann.send(leaving) fails e and e.message.contains("last person")
 
-    admin.send(Server.people.set_disabled(di_id, false))
+    _ = admin.send(Server.people.set_disabled(di_id, false))
     ann.send(leaving)
   })
 }

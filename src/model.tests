@@ -12,6 +12,7 @@ import ./firms { applicant, founder }
 import ./lending { OfferState, Terms, offering, revising }
 import ./loans
 import ./main { play }
+import ./people { id_of }
 import ./planning
 import ./requests { NewRequest, amending, close_request, rewording }
 import ./rows { Note }
@@ -54,6 +55,7 @@ type Step =
   | lend(firm: FirmNumber, request: Position, quantity: Few)  // an offer that's accepted at once
   | cancel(loan: Position, is_by_lender: Bool)
   | suspend_or_readmit(firm: FirmNumber)
+  | disable_and_enable(firm: FirmNumber)  // its only person
   | sleep
 
 // ## The model
@@ -161,6 +163,7 @@ fn Model.state_of(self, offer: Offered) -> OfferState {
 // ## Taking a step in both
 
 const firm_names: [Str] = ["Arc", "Beam", "Cue"]
+const founders: [Str] = ["ann", "bo", "cy"]
 
 data World { firms: List<TestClient>, kinds: List<Text> }
 
@@ -265,7 +268,19 @@ fn World.accept(self, edit model: Model, position: Int, quantity: Few) {
   _ = model.offers.remove(position)
 }
 
-fn World.take_step(self, edit model: Model, step: Step) {
+fn World.disable_and_enable(edit self, edit model: Model, firm: Int) {
+  admin = signed_in("admin")
+  id = id_of(admin, founders[firm])
+  told = admin.send(Server.people.set_disabled(id, true))
+  expect if model.is_suspended[firm] { told is none } else { told == firm_names[firm] }
+  model.is_suspended[firm] = true
+  expect admin.send(Server.admissions.admit(applicant(firm_names[firm]))) fails e
+    and e.kind is :invalid
+  expect admin.send(Server.people.set_disabled(id, false)) is none
+  @firms[firm] = signed_in(founders[firm])
+}
+
+fn World.take_step(edit self, edit model: Model, step: Step) {
   (booked, needs, offers) = (model.booked.size, model.needs.size, model.offers.size)
   match step {
     :count(firm, kind, owned) => {
@@ -333,6 +348,7 @@ fn World.take_step(self, edit model: Model, step: Step) {
       )
       model.is_suspended[firm] = not is_suspended
     }
+    :disable_and_enable(firm) => @disable_and_enable(edit model, firm)
 
     // This keeps every day within March.
     :sleep if model.today < 6 => {
@@ -404,7 +420,7 @@ fn World.check_calendar(self, model: Model, firm: Int) {
 
 fn play_steps(steps: [Step]) {
   play(() => {
-    world = World {
+    var world = World {
       firms: [founder("ann", "Arc"), founder("bo", "Beam"), founder("cy", "Cue")],
       kinds: [add_type("Spot"), add_type("Wash")],
     }
@@ -452,6 +468,10 @@ test "it matches while offers wait through each kind of change" with scenarios {
     :unbook(booking: 0),
     :suspend_or_readmit(firm: 1),
     :accept(offer: 0, quantity: 1),
+    :suspend_or_readmit(firm: 1),
+    :disable_and_enable(firm: 1),
+    :accept(offer: 0, quantity: 1),
+    :disable_and_enable(firm: 1),
     :suspend_or_readmit(firm: 1),
 
     // Arc takes part of Beam's offer, which leaves too few for Cue until it cancels.

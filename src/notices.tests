@@ -26,7 +26,7 @@ test "a need is mailed only to the people of the firms that can help" {
     Cast { spot, ann, bo, cy } = three_firms()
     _ = colleague(bo, "di")
     _ = colleague(bo, "flo")
-    signed_in("admin").send(Server.people.set_disabled(id_of_colleague(bo, "flo"), true))
+    _ = signed_in("admin").send(Server.people.set_disabled(id_of_colleague(bo, "flo"), true))
     ask_to_join_firm(joined("ed"), "Beam")
     book(cy, spot, 8, days(13, 13))
     since = checkpoint()

@@ -11,8 +11,10 @@ import ./account
 import ./account { UserName }
 import ./account_mail
 import ./commitments { is_unattended }
+import ./firms
 import ./roles
 import ./roles { Role }
+import ./rows { Firm }
 import ./state { database, State }
 
 // If the role went to whoever joined first, a stranger could take over a new server. If no admin
@@ -80,23 +82,32 @@ export mutation set_role(staff: Staff, edit _db: State, edit tx: Tx, id: Text, r
   members.set_role(edit tx, id, role.rank(), members.as_staff(staff), database)
 }
 
-// For someone who has left. They're signed out and can't sign in, and their rows stay.
+// For someone who has left. They're signed out and can't sign in, and their rows stay. If they
+// were the last who could at an admitted firm, that's suspended too, and this returns its name.
 export mutation set_disabled(
   staff: Staff,
   edit db: State,
   edit tx: Tx,
   id: Text,
   is_disabled: Bool,
-) {
+) -> Text? {
   claim if succeeds {
     every firm_id: Text {
       if is_unattended(db, tx.members, firm_id) { is_unattended(old db, old tx.members, firm_id) }
     }
   }
 
-  if is_disabled {
-    members.disable(edit tx, id, members.as_staff(staff), database)
-  } else {
+  if not is_disabled {
     members.enable(edit tx, id, members.as_staff(staff), database)
+    return none
   }
+
+  was_active = tx.members.get(id)?.disabled != true
+  members.disable(edit tx, id, members.as_staff(staff), database)
+  seat = try db.seats.get(id)
+  was_last = was_active and seat.is_confirmed and not db.has_active_person(tx.members, seat.firm_id)
+  if not was_last or not db.is_admitted(seat.firm_id) { return none }
+  firm = firms.find(db, seat.firm_id)
+  db.firms.put(seat.firm_id, Firm { ..firm, standing: :suspended })
+  firm.details.name
 }

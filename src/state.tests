@@ -148,6 +148,26 @@ test "a colleague whose account is disabled doesn't count as staying" {
   expect tx.broken_rule is some(rule) and "{rule}".contains("last person")
 }
 
+test "a firm is only admitted if someone there can sign in" {
+  var before = sample_state(), tx = saved_state.fake_tx("zoe", Moment.epoch(), coordinator)
+  ed = members.add_account(edit tx, "ed@example.com", members.no_password(), database).id
+  (is_confirmed, is_disabled) = (each(true, false), each(true, false))
+  before.firms.put("new", firm("New", each(Standing.waiting, :suspended)))
+  before.seats.put(ed, seat("new", is_confirmed))
+  if is_disabled {
+    members.disable(edit tx, ed, members.allowed_by_app(), database)
+  }
+
+  var after = copy before
+  after.firms.put("new", firm("New"))
+  saved_state.run_rules(before, after, edit tx)
+  expect if is_confirmed and not is_disabled {
+    tx.broken_rule is none
+  } else {
+    tx.broken_rule is some(rule) and "{rule}".contains("someone there")
+  }
+}
+
 test "only a firm's people change its stock" {
   row = Private("arc", Stock { owned: 3 })
   expect allows("ann", db => db.stock.put(("arc", "spot"), row))

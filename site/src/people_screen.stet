@@ -3,6 +3,7 @@
 import avatar { Avatar }
 import icons { Icon }
 import widgets/menus { Menu, MenuItem }
+import widgets/toasts
 import ../../src/account
 import ../../src/people { Person }
 import ../../src/roles { Role }
@@ -64,12 +65,25 @@ view PersonRow(person: Person, is_admin: Bool) {
 }
 
 view PersonMenu(person: Person, is_admin: Bool) {
+  action set_disabled(is_disabled: Bool) {
+    skip if running
+
+    suspended = await Server.people.set_disabled(person.id, is_disabled)
+    if suspended is some(firm) {
+      toasts.show(
+        "{firm} is now suspended, since nobody there can sign in.",
+        kind: :warning,
+        duration: 0s,
+      )
+    }
+  }
+
   <Menu class="ghost icon" aria-label="Change {person.email}">
     view label() { <Icon name={icons.ellipsis}/> }
     for role in Role.all.filter(it => is_admin and it != person.role) key role {
       <MenuItem on.click={Server.people.set_role(person.id, role)}>"Make {role.name}"</MenuItem>
     }
-    <MenuItem on.click={Server.people.set_disabled(person.id, not person.is_disabled)}>
+    <MenuItem on.click={set_disabled(not person.is_disabled)}>
       if person.is_disabled { "Enable" } else { "Disable" }
     </MenuItem>
     if person.is_invited {
