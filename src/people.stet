@@ -5,7 +5,7 @@
 // Nothing here sets a password or an address, since whoever can do that can sign in as anyone, and
 // read what's private to them. People choose their own passwords, by a link that's mailed to them.
 import server/backend { After, Staff, Tx }
-import server/members
+import server/members { Members }
 import server/password_reset
 import ./account
 import ./account { UserName }
@@ -82,6 +82,15 @@ export mutation set_role(staff: Staff, edit _db: State, edit tx: Tx, id: Text, r
   members.set_role(edit tx, id, role.rank(), members.as_staff(staff), database)
 }
 
+// The prover can't see what the library does to accounts, so this is only tested.
+spec fn disables_nobody_else(before: Members, after: Members, id: Text, is_disabled: Bool) -> Bool {
+  every other: Text {
+    if after.get(other)?.disabled == true {
+      before.get(other)?.disabled == true or (is_disabled and other == id)
+    }
+  }
+}
+
 // For someone who has left. They're signed out and can't sign in, and their rows stay. If they
 // were the last who could at an admitted firm, that's suspended too, and this returns its name.
 export mutation set_disabled(
@@ -91,9 +100,17 @@ export mutation set_disabled(
   id: Text,
   is_disabled: Bool,
 ) -> Text? {
-  claim if succeeds {
+  claim if succeeds and disables_nobody_else(old tx.members, tx.members, id, is_disabled) {
     every firm_id: Text {
       if is_unattended(db, tx.members, firm_id) { is_unattended(old db, old tx.members, firm_id) }
+    }
+  }
+
+  // No other firm is touched, and the coordinator is told of one that is.
+  claim if succeeds {
+    every firm_id: Text {
+      db.firms.row(firm_id) == (old db).firms.row(firm_id)
+        or (is_unattended(old db, tx.members, firm_id) and result is not none)
     }
   }
 
