@@ -33,8 +33,8 @@ The proofs take the store's word for what its tables and indexes return, and say
 - A mail about lending is only addressed to someone who is in the firm that it's for, and one about a need only if that firm can help, though a late mail may arrive after the request has run out of time. That it's for the right firm, and is sent, is only tested.
 
 ### Offering, accepting and canceling
-- An offer goes through exactly when the firm can help, can spare that many, hasn't already offered, and offers no more than is still needed.
-- An acceptance goes through exactly when it's the asker's, the request is open, both firms are admitted, the offer is as it was shown, its lender can still spare all of it, and no more is taken than was offered or is needed.
+- An offer goes through exactly when the firm can help, can spare that many, hasn't already offered, offers no more than is still needed, and sends the note that the request has now. A change to an offer, or a confirmation, is refused on any other note too. That the page sends the note that it showed is only tested.
+- An acceptance goes through exactly when it's the asker's, the request is open, both firms are admitted, the offer is as it was shown and was made on the note that the request has now, its lender can still spare all of it, and no more is taken than was offered or is needed.
 - Accepting never leaves any firm short of any type on any day, or shorter than it already was.
 - A cancellation goes through exactly when it comes from one of the loan's firms, for the first time, before the first transport day ends.
 
@@ -43,12 +43,16 @@ These are proved for every mutation, and the server also checks them on each sav
 - No offer or new loan is for more than the spare quantity, as it stands when it's saved. Saves happen one at a time, and each makes at most one loan.
 - A request counts as filled by exactly the sum of its loans that haven't been canceled. Its type can't hold more than was asked for.
 - A loan comes from an offer that the lender made and the asker accepted, for that type and those dates, and for no more than was offered. After that, it's only changed by one of its two firms canceling it.
+- A new loan is only agreed while its request has the note that its offer was made on, and it keeps that note for good. Only the lender changes which note an offer is on, by offering again. That the upgrade gives older offers their request's note is only tested.
 - No offer is for more than is needed when it's made. Closing a request is final, and a new one is never for a retired type.
 - A suspended firm doesn't ask, offer or accept, and nobody offers to it or accepts from it.
-- Only a firm's own people change its stock, bookings, requests and details, or let someone into it, and the last of them whose account isn't disabled can't leave. A coordinator can still disable that one.
-- Only a coordinator changes the equipment list, or admits or suspends a firm. Only a waiting firm is ever removed, by its founder or a coordinator.
+- Only a firm's own people change its stock, bookings, requests and details, or let someone into it, and the last of them whose account isn't disabled can't leave.
+- Only a coordinator changes the equipment list, or admits or suspends a firm. A firm is only admitted or readmitted if it has someone whose account isn't disabled. Only a waiting firm is ever removed, by its founder or a coordinator.
 
 One more is only checked on each save: nobody but a coordinator sets someone else's name.
+
+### Disabling an account
+Disabling or enabling someone never leaves an admitted firm newly without anyone who can sign in, and changes no firm that still has someone. The compiler checks that no other code disables an account. The proof takes it as given that Stet's library shuts out just the person that it's asked to. That's only tested, as are the coordinator's message, and that withdrawing an invitation can't remove one of a firm's people.
 
 ### Stock and bookings stay private
 - No firm's stock or bookings make any difference to the reply or the refusal when someone adds a booking, posts, reads, amends or closes a request, declines an offer, or lists or cancels loans.
@@ -60,7 +64,8 @@ Stock and bookings are private rows, and the compiler checks that only four func
 
 ## What's only tested
 - That replies give nothing away. Scenes are played twice, with different stock, bookings, offers, requests or loans, and outsiders have to be sent the same bytes. The outsiders include partners, the coordinator, someone who has asked to join the firm and someone who has left it. Setting a password and turning down a firm are only tried where they're refused. How long a reply takes isn't compared, and nor is when an open page is told to refresh.
-- That each firm's board, offers, loans and calendar match a plain model, after each of a generated series of steps. Those change stock, bookings, requests, offers, loans and suspensions, in any order.
+- That each firm's board, offers, loans and calendar match a plain model, after each of a generated series of steps. Those change stock, bookings, requests and their notes, offers, loans, suspensions and accounts, in any order.
+- That the offer form suggests the need or nothing, and which changes of note are mailed.
 - A firm's own planning: the calendar, shortages and what's left to ask for, what a booking's form says is free, and finding the rows for them.
 - That other good calls go through, that each refusal explains itself, and the rules for a booking's dates and types.
 - Two people acting at once, lost replies, crashes and restarts.
@@ -84,3 +89,5 @@ For a hosting service, run `stet release --verify --target x86_64-linux-gnu` and
 - ADMIN_EMAIL and ADMIN_PASSWORD add an admin. Use an address that's yours, since its mail can reset the password. If no admin can sign in, a new address adds another.
 - SMTP is the mail relay's HOST:PORT, and SMTP_LOGIN is user:password@HOST if it needs a login. MAIL_FROM is the sender's address, and SITE_URL is where a mail's links lead.
 - TZ is the time zone in which the board's days begin and end, such as Europe/London. Without it, that's the machine's.
+
+Take a backup before you upgrade from a build whose loans had no request's note, since going back needs one. The upgrade suspends no firm, so have the coordinator suspend any whose people were all disabled earlier.

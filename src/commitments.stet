@@ -1,5 +1,6 @@
-// What a firm has free and whom it can help, in the brief's terms. Claims are stated with this. It
-// goes through every saved row, and must never share an index or a helper with the code it checks.
+// What a firm has free, whom it can help and whether anyone is there, in the owner's terms. Claims
+// are stated with this. It goes through every saved row, and must never share an index or a helper
+// with the code it checks.
 import server/members { Members }
 import server/private_rows { Private, Reader }
 import ../share/dates { Dates }
