@@ -1,7 +1,10 @@
 # Notes
 
 ## Open questions
-None.
+- Is a loan's old return day one of the days that an extension adds? It's taken not to be, since the
+  lights were already lent on it. So a lender that's only short on that day can still agree.
+- Should a request stay under Current while one of its loans is late or extended? It goes by its own
+  dates for now, and only the loan stays current.
 
 ## Rules that must always hold
 Who may do what:
@@ -13,6 +16,8 @@ Who may do what:
 - Only a firm's own people let someone into it. A coordinator can't.
 - No change leaves an admitted firm newly without anyone who can sign in.
 - Only a firm's own people change its details, stock, bookings, requests and offers.
+- Only a loan's lender marks it as sent, checks lights in, writes them off, and answers an ask to
+  extend it. Only its borrower makes or withdraws that ask.
 
 What stays private:
 - Nobody outside a firm sees its stock or its bookings, not even a coordinator.
@@ -22,17 +27,22 @@ What stays private:
 - Someone who has only asked to join a firm, or has left it, is an outsider to it.
 - An asker is never told who can see a request, or how many a partner could spare. All it's told is
   whether an offer that was made to it still stands.
+- Following a loan shows nobody another firm's stock, bookings or loans with others. Asking to extend
+  never depends on them, and only the lender is shown whether it can spare the lights or is short.
 
 Lending:
 - What a firm can spare is the lowest on any day of the loan, including the transport day on either
-  side: what it owns, less its own bookings and what it has agreed to lend.
+  side: what it owns, less its own bookings and what counts as lent.
+- Late lights are never spare.
 - Nobody offers more than they can spare, and no firm lends to itself.
 - A loan comes only from an offer that the asker accepted, and is never for more than was offered.
 - No new loan is agreed on a note other than the one its lender offered on, even when an edit and an
   acceptance come at once.
-- Accepting an offer never overbooks the lender, even if two are accepted at once.
+- Neither accepting an offer nor agreeing to extend a loan overbooks the lender, even at once.
 - A request is never overfilled, even if two offers are accepted at once.
-- An agreed loan can be canceled by either of its firms, and is never otherwise changed.
+- An agreed loan is only changed by canceling, sending, checking in, writing off or extending it, and
+  none of those is undone. A sent loan can't be canceled, and a canceled one can't be sent.
+- Every light that was sent is exactly one of out, back or lost, even when two people act at once.
 
 ## Other rules
 - No two equipment types have the same name, whatever their capitals. A type is retired, and never
@@ -64,6 +74,7 @@ Lending:
 - A request's quantity and note can be changed, but not its type or dates. Closing it is final.
 - A rival that's shown a request may see how many are still needed.
 - A suspended firm can't ask, offer or accept. It keeps its records, and its agreed loans stand.
+  Asking to extend a loan and agreeing to it need both firms to be admitted. Its other steps don't.
 - A firm has one offer on a request at a time, for no more than is still needed. An offer holds
   nothing back, so the same lights can be offered to two askers, and the first to accept gets them.
 - The offer form suggests the need if the firm can spare all that's still needed, and otherwise
@@ -82,12 +93,37 @@ Lending:
 - An asker may narrow down a lender's spare by agreeing and canceling real loans, since the lender
   sees each one.
 - A lender whose offer is declined, or accepted, can offer again.
-- Either firm may cancel a loan until its first transport day ends, so even on the day that it
-  travels. Its request then needs that many again, and the offers that were still waiting come back,
-  unless it has been closed.
+- Either firm may cancel a loan until it's marked as sent or its first transport day ends. Its
+  request then needs that many again, and the offers that were still waiting come back, unless it has
+  been closed.
 - Both firms see the note that a loan was agreed on, apart from the lender's terms. A loan from
   before notes were recorded has none.
-- Loans go by their dates. Nobody marks one as sent or returned.
+- A loan's return day is the transport day after its last day. The lender may mark the whole loan as
+  sent, once, from its first transport day to its return day. One that's never marked goes by its
+  dates, and can't be checked in, written off or extended.
+- The lender checks lights in by lots, each from 1 up to those still out. They count as lent through
+  that day, and the borrower stops counting them from that day.
+- Lights still out when the return day ends are late. They count as lent on every later day until
+  they're checked in, written off or extended, so a shortage may have no end date, and Ask then leaves
+  the last day blank. The borrower doesn't count them past the last day. Other loans stand.
+- Both boards show each late loan, with how many lights and days, and the lender's shows each ask to
+  extend. A late loan has no trip, and a trip back is for the lights that are still out.
+- Lights that the lender writes off count as neither lent nor borrowed from that day. Its stock falls
+  by as many, stopping at 0. It's shown the new figure first, so writing off is refused if its stock
+  has changed since.
+- The borrower of a sent loan may ask to keep all that's still out until a later last day, which is
+  today or after and within the loan's two years. A new ask replaces the last. It holds nothing back,
+  and lapses once its date has passed or nothing is out. Withdrawing or declining is refused if the
+  ask is no longer for the date that was shown.
+- Agreeing is refused if the lender would then have promised more than it owns on any added day from
+  today on, including the new return day. It moves the loan's last day and return day for both firms.
+- Sending, checking in, writing off and agreeing are refused if the loan or its ask has changed since
+  the page showed it, even if it has changed back.
+- Both firms see when a loan was sent, and how many are back, lost and still out. A sent loan is
+  current until none is out, and is then finished and past.
+- No step of a sent loan changes its request's dates, or how many that counts as filled.
+- Each step of a sent loan, including each ask, withdrawal and answer, mails the other firm's people.
+  Becoming late or lapsing sends no mail.
 - A firm's people are mailed when a need that they can help with is posted, when they get an offer,
   when theirs is accepted, and when the other side cancels a loan. Each can turn that off. A need
   that they can only help with later shows on the board, with no mail.
