@@ -318,3 +318,13 @@ pub fn own_loan(db: State, viewer: Viewer, id: Str) -> Loan {
 
   fail calls.not_found("Your firm has no such loan.")
 }
+
+// A loan that the viewer's firm is the lender of.
+pub fn lent_loan(db: State, viewer: Viewer, id: Str) -> Loan {
+  claim succeeds == (db.loans.row(id)?.lender_id == viewer.firm_id)
+  claim if succeeds { db.loans.row(id) == result }
+
+  loan = own_loan(db, viewer, id)
+  if loan.lender_id != viewer.firm_id { fail calls.forbidden("Only the lender can do that.") }
+  loan
+}

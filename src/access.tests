@@ -7,6 +7,7 @@ import ./admissions
 import ./bookings { job }
 import ./borrowing { offer_from }
 import ./colleagues { ask_to_join_firm, colleague, id_of_colleague }
+import ./dispatch { sending }
 import ./equipment { TypeDetails, add_type }
 import ./firms { applicant, details_of, founder }
 import ./lending { Terms }
@@ -133,4 +134,11 @@ fn trade(name: Str, asker: TestClient, lender: TestClient) {
   for _ in 0..2 { lend(lender, asker, id, 1) }
   asker.send(Server.loans.cancel(first_loan(asker).id))
   lender.send(Server.lending.offer(id, Seen.of(noted.note), terms))
+  follow(kind.id, asker, lender)
+}
+
+// Takes a loan that travels today through each of its steps.
+fn follow(equipment_id: Str, asker: TestClient, lender: TestClient) {
+  lend(lender, asker, ask(asker, equipment_id, 6, days(2, 3)), 6)
+  lender.send(sending(lender))
 }

@@ -1,5 +1,5 @@
 // The loans that a firm has agreed, as the lender or as the borrower.
-import calls
+import calls { Seen }
 import fields
 import server/backend { Now, ServerZone, Tx, User }
 import ../share/dates { Dates }
@@ -7,8 +7,8 @@ import ./access { Viewer }
 import ./calendar
 import ./equipment
 import ./firms
-import ./notices { News }
-import ./rows { FirmDetails, Loan, Request }
+import ./notices { Event, News }
+import ./rows { FirmDetails, Loan, Request, Stamp }
 import ./state { State }
 
 pub type Direction = borrowing | lending
@@ -22,6 +22,10 @@ pub type Stage =
   | canceled_by_us
   | canceled_by_them
 
+// How far a loan has got. A step is refused if this isn't as the page showed it, and `revision`
+// catches what has changed and changed back.
+pub data Tracking { loan_id: Text, revision: Int, sent_on: Int? }
+
 // `note` has the lender's terms, and `request_note` is the asker's note that it was agreed on.
 pub data ListedLoan {
   key id: Text,
@@ -33,6 +37,7 @@ pub data ListedLoan {
   note: Text,
   request_note: Text?,
   stage: Stage,
+  tracking: Tracking,
 }
 
 pub ListedLoan is fields.Fields
@@ -52,6 +57,10 @@ fn stage_of(loan: Loan, viewer: Viewer, today: Int) -> Stage {
   if today == loan.dates.back_day() { :coming_back } else { :finished }
 }
 
+pub fn Tracking.new(id: Str, loan: Loan) -> Tracking {
+  Tracking { loan_id: id, revision: loan.revision, sent_on: loan.sent_on }
+}
+
 fn ListedLoan.new(db: State, viewer: Viewer, id: Str, loan: Loan, today: Int) -> ListedLoan {
   ListedLoan {
     id,
@@ -63,6 +72,7 @@ fn ListedLoan.new(db: State, viewer: Viewer, id: Str, loan: Loan, today: Int) ->
     note: loan.note,
     request_note: loan.request_note,
     stage: stage_of(loan, viewer, today),
+    tracking: Tracking(id, loan),
   }
 }
 
@@ -98,13 +108,14 @@ export query for_request(
   found.map(((id, loan)) => ListedLoan(db, viewer, id, loan, today))
 }
 
-// This takes an id and not a Seen, since nothing else about a loan ever changes.
+// This takes an id and not a Seen, since nothing else about a loan changes until it's sent.
 export mutation cancel(user: User, edit db: State, edit tx: Tx, zone: ServerZone, id: Text) {
   claim succeeds
     == (access.firm_of(old db, user.id) is some(firm_id)
       and (old db).loans.row(id) is some(saved)
       and (firm_id == saved.lender_id or firm_id == saved.borrower_id)
       and saved.canceled_by is none
+      and saved.sent_on is none
       and calendar.today(old tx.now, zone) < saved.dates.first.day_number())
   claim if succeeds {
     db.loans.row(id)?.canceled_by == access.firm_of(old db, user.id)
@@ -113,6 +124,10 @@ export mutation cancel(user: User, edit db: State, edit tx: Tx, zone: ServerZone
   viewer = access.viewer(db, user)
   loan = access.own_loan(db, viewer, id)
   if loan.canceled_by is not none { fail calls.invalid("That loan has already been canceled.") }
+  if loan.sent_on is not none {
+    fail calls.invalid("That loan has been sent, so it can't be canceled.")
+  }
+
   if calendar.today(tx.now, zone) > loan.dates.out_day() {
     fail calls.invalid("That loan has begun, so it can't be canceled.")
   }
@@ -126,5 +141,33 @@ export mutation cancel(user: User, edit db: State, edit tx: Tx, zone: ServerZone
     event: :canceled(loan.quantity),
   }
 
+  notices.tell_firm(db, edit tx, partner_id(loan, viewer), news)
+}
+
+// ## What the steps of a sent loan share
+
+// The loan that the viewer's firm lends, if it's still as the page showed it.
+pub fn unchanged_loan(db: State, viewer: Viewer, seen: Seen<Tracking>) -> Loan {
+  loan = access.lent_loan(db, viewer, seen.value.loan_id)
+  seen.check_unchanged(
+    Tracking(seen.value.loan_id, loan),
+    message: "That loan has changed since it was shown. Look at it again first.",
+  )
+  loan
+}
+
+// Saves a loan that has taken a step, and mails the other firm.
+pub fn save_step(
+  edit db: State,
+  edit tx: Tx,
+  viewer: Viewer,
+  id: Str,
+  loan: Loan,
+  event: Event,
+  today: Int,
+) {
+  db.loans.put(id, Loan { ..loan, revision: loan.revision + 1 })
+  db.stamp = Stamp { at: tx.now, day: today }
+  news = News { request_id: loan.request_id, from_firm_id: viewer.firm_id, event, loan_id: id }
   notices.tell_firm(db, edit tx, partner_id(loan, viewer), news)
 }

@@ -24,9 +24,10 @@ pub type Event =
   | accepted(quantity: Int)
   | canceled(quantity: Int)
   | note_changed(quantity: Int)
+  | sent(quantity: Int)
 
-// What one firm has done about a request.
-pub data News { request_id: Text, from_firm_id: Text, event: Event }
+// What one firm has done about a request. A step of a sent loan names that loan.
+pub data News { request_id: Text, from_firm_id: Text, event: Event, loan_id: Text? = none }
 
 data Notice { news: News, firm_id: Text, user_id: Text }
 
@@ -79,7 +80,8 @@ fn letter_for(db: State, notice: Notice) -> Letter? {
   if not db.works_at(notice.user_id, notice.firm_id) or not seat.wants_mail { return none }
   request = try db.requests.get(news.request_id)
   from = (try db.firms.get(news.from_firm_id)).details.name
-  what = "{equipment.name_of(db, request.equipment_id)}, {dates_text(request.dates)}"
+  dates = if news.loan_id is some(id) { (try db.loans.get(id)).dates } else { request.dates }
+  what = "{equipment.name_of(db, request.equipment_id)}, {dates_text(dates)}"
   (subject, advice) = match news.event {
     :need(today) => {
       if not access.should_hear_of(db, notice.firm_id, request, today) { return none }
@@ -95,6 +97,7 @@ fn letter_for(db: State, notice: Notice) -> Letter? {
       "{from} has changed its note since you offered {quantity} × {what}",
       "That has put your offer on hold. To read both notes, and confirm or withdraw it, go to",
     )
+    :sent(quantity) => ("{from} has sent {quantity} × {what}", "See")
   }
 
   Letter { to: seat.email, subject, advice }

@@ -15,7 +15,7 @@ import ./people
 with scenarios
 
 // The first line of each mail that this person has been sent.
-fn inbox(since: Checkpoint, name: Str) -> List<Text> {
+pub fn inbox(since: Checkpoint, name: Str) -> List<Text> {
   wait(20s)
   since.outgoing_calls("MAIL {name}@example.com")
     .map(call => copy last_as_reply([call]).body.lines()[0])
@@ -84,7 +84,7 @@ test "someone who turns mail off gets none" with test_tabs {
 // ## A change of note
 
 // Lets the mail that's queued go first.
-fn quiet_checkpoint() -> Checkpoint {
+pub fn quiet_checkpoint() -> Checkpoint {
   wait(20s)
   checkpoint()
 }

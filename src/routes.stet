@@ -8,6 +8,7 @@ import ./board
 import ./bookings
 import ./borrowing
 import ./colleagues
+import ./dispatch
 import ./equipment
 import ./firms
 import ./lending
@@ -35,6 +36,7 @@ pub fn add(edit router: backend.Router) {
   bookings.add_routes(edit router)
   borrowing.add_routes(edit router)
   colleagues.add_routes(edit router)
+  dispatch.add_routes(edit router)
   equipment.add_routes(edit router)
   firms.add_routes(edit router)
   lending.add_routes(edit router)

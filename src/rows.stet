@@ -194,7 +194,7 @@ pub fn Offer.made_on(self, request: Request) -> Note? {
 pub fn Offer.is_on_other_note(self, request: Request) -> Bool { @made_on(request) != request.note }
 
 // `note` has the terms of the offer that it came from, and `request_note` is the note that it was
-// agreed on, which an older loan doesn't have.
+// agreed on, which an older loan doesn't have. A loan that's never marked as sent goes by its dates.
 pub data Loan {
   request_id: Text,
   lender_id: Text,
@@ -205,7 +205,9 @@ pub data Loan {
   note: Note,
   canceled_by: Text? = none,  // a firm's id
   request_note: Note? = none,
-} where lender_id != borrower_id
+  sent_on: Int? = none,  // a day's number
+  revision: Int = 0,  // how many steps it has been through, from being sent on
+} where lender_id != borrower_id, sent_on is none or canceled_by is none
 
 pub data LoanIndexes {
   firm: store.Index<Text>,
@@ -226,3 +228,8 @@ pub LoanIndexes is store.Indexes<Text, Loan> {
     @borrowed.add((loan.borrower_id, loan.equipment_id, period_of(loan.dates.back_day())))
   }
 }
+
+// ## The date
+
+// The day on which a change was made. The rules can't read the time zone, so they go by this.
+pub data Stamp { at: Moment = Moment.epoch(), day: Int = 0 }

@@ -176,12 +176,23 @@ pub fn is_spare(before: State, lender: Reader, request_id: Str, new_offer: Offer
     or offer.quantity <= inventory.spare(before, lender, request.equipment_id, request.dates)
 }
 
-pub fn loans_are_agreed(before: State, after: State, user_id: Str) -> Bool {
+pub fn needs_no_date(before: State, after: State) -> Bool {
+  after.loans.all_changes(before.loans, (_, old_loan, new_loan) => {
+    old_loan?.revision == new_loan?.revision or old_loan is none
+  })
+}
+
+pub fn loans_are_agreed(before: State, after: State, user_id: Str, today: Int) -> Bool {
   after.loans.all_changes(before.loans, (_, old_loan, new_loan) => {
     loan = new_loan else return false
-    if old_loan is some(previous) { return is_cancellation(before, user_id, previous, loan) }
+    if old_loan is some(previous) {
+      return is_cancellation(before, user_id, previous, loan)
+        or is_step(before, user_id, previous, loan, today)
+    }
+
     before.works_at(user_id, loan.borrower_id)
       and was_offered(before, loan)
+      and loan.sent_on is none
       and not after.offers.has((loan.request_id, loan.lender_id))
   })
 }
@@ -203,6 +214,21 @@ fn is_cancellation(before: State, user_id: Str, previous: Loan, loan: Loan) -> B
   previous == Loan { ..loan, canceled_by: none }
     and before.works_at(user_id, firm_id)
     and (firm_id == loan.lender_id or firm_id == loan.borrower_id)
+}
+
+// ## The steps of a sent loan
+
+fn is_step(before: State, user_id: Str, previous: Loan, saved: Loan, today: Int) -> Bool {
+  if saved.revision - 1 != previous.revision { return false }
+  loan = Loan { ..saved, revision: previous.revision }
+  before.works_at(user_id, loan.lender_id) and is_sending(previous, loan, today)
+}
+
+fn is_sending(previous: Loan, loan: Loan, today: Int) -> Bool {
+  previous.sent_on is none
+    and previous.canceled_by is none
+    and previous.dates.out_day() <= today <= previous.dates.back_day()
+    and loan == Loan { ..previous, sent_on: today }
 }
 
 // ## The request's note

@@ -9,7 +9,7 @@ import ./inventory
 import ./roles { Role }
 import ./rows {
   Booking, BookingIndexes, Equipment, EquipmentIndexes, Firm, FirmIndexes, Loan, LoanIndexes, Offer,
-  Request, RequestIndexes, Seat, SeatIndexes, Stock, UserName,
+  Request, RequestIndexes, Seat, SeatIndexes, Stamp, Stock, UserName,
 }
 import ./rules
 
@@ -28,6 +28,8 @@ pub type State {
   pub requests: store.Table<Text, Request, store.InMemory, RequestIndexes> = store.Table(),
   pub offers: store.Table<(Text, Text), Offer> = store.Table(),  // by request and lender
   pub loans: store.Table<Text, Loan, store.InMemory, LoanIndexes> = store.Table(),
+
+  pub stamp: Stamp = Stamp {},  // that of the latest change to go by the date
 }
 
 pub State is store.Tables
@@ -63,6 +65,7 @@ pub State is saved_state.Stored {
       requests: _,
       offers: _,
       loans: _,
+      stamp,
     } = after
 
     is_coordinator = tx.role >= Role.coordinator.rank()
@@ -140,6 +143,12 @@ pub State is saved_state.Stored {
     )
     proved require kept_types
 
+    kept_stamp = tx.keeps_rule(
+      "a change that goes by the date records it",
+      stamp.at == tx.now or rules.needs_no_date(before, after),
+    )
+    proved require kept_stamp
+
     kept_offers = tx.keeps_rule(
       "only the lender words an offer, and only the asker declines it",
       rules.only_own_offers(before, after, tx.user_id),
@@ -161,8 +170,8 @@ pub State is saved_state.Stored {
     proved require kept_needed
 
     kept_agreement = tx.keeps_rule(
-      "a loan comes from an offer that the asker accepts, and is only changed by canceling it",
-      rules.loans_are_agreed(before, after, tx.user_id),
+      "a loan comes from an offer that the asker accepts, and only changes by canceling or a step",
+      rules.loans_are_agreed(before, after, tx.user_id, stamp.day),
     )
     proved require kept_agreement
 

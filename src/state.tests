@@ -1,7 +1,7 @@
 // These tests break each rule on purpose. The mutations never do, so nothing else would notice if a
 // rule were weakened or removed.
 import ./rows { FirmDetails, Name, Note, Quantity, Standing }
-import ./shelf { days }
+import ./shelf { days, march }
 
 const coordinator = Role.coordinator.rank()
 
@@ -375,7 +375,7 @@ test "a request is filled by just the sum of its loans" {
   })
 }
 
-test "a loan is only changed by one of its firms canceling it" {
+test "only one of its firms cancels a loan, and that changes nothing else" {
   var before = sample_state()
   force_loan(edit before, loan_of(6))
   (user_id, canceled_by, quantity, is_allowed) = each(
@@ -419,4 +419,46 @@ test "only admitted firms ask, offer and accept, but a suspended one can back ou
 
   expect broken_rule(before, "bo", 0, db => db.offers.remove(("need", "beam"))) is none
   expect broken_rule(before, "ann", 0, db => db.requests.put("need", closed_need)) is none
+}
+
+// ## The steps of a sent loan
+
+fn day_of(day: Int) -> Int { march(day).day_number() }
+
+// Returns the rule that's broken if the user takes Beam's loan one step, on this day of March.
+fn rule_for_step(user_id: Str, day: Int, previous: Loan, loan: Loan) -> Text? {
+  var before = sample_state()
+  force_loan(edit before, previous)
+  broken_rule(before, user_id, 0, db => {
+    db.stamp = Stamp { day: day_of(day) }
+    db.loans.put("beam", Loan { ..loan, revision: loan.revision + 1 })
+  })
+}
+
+fn is_no_step(user_id: Str, day: Int, previous: Loan, loan: Loan) -> Bool {
+  rule_for_step(user_id, day, previous, loan) is some(rule) and rule.contains("or a step")
+}
+
+fn sent_on(day: Int) -> Loan { Loan { ..loan_of(6), sent_on: day_of(day) } }
+
+test "only the lender marks a loan as sent, once, from one transport day to the other" {
+  for day in [9, 13] {
+    expect rule_for_step("bo", day, loan_of(6), sent_on(day)) is none
+  }
+
+  for day in [8, 14] { expect is_no_step("bo", day, loan_of(6), sent_on(day)) }
+  expect is_no_step(each("ann", "cy"), 9, loan_of(6), sent_on(9))
+  expect is_no_step("bo", 10, loan_of(6), sent_on(9))
+  expect is_no_step("bo", 10, sent_on(9), sent_on(10))
+  expect is_no_step("bo", 10, sent_on(9), loan_of(6))
+  expect is_no_step("bo", 9, loan_of(6), Loan { ..sent_on(9), note: "Free" })
+  expect is_no_step("bo", 9, loan_of(6), Loan { ..sent_on(9), revision: -1 })
+  expect refuses("an offer that", "ann", db => force_loan(edit db, sent_on(9)))
+}
+
+test "a change that goes by the date records it" {
+  expect refuses_after(db => force_loan(edit db, loan_of(6)), "records it", "bo", db => {
+    db.stamp = Stamp { at: Moment.epoch() - 1s, day: day_of(9) }
+    db.loans.put("beam", Loan { ..sent_on(9), revision: 1 })
+  })
 }

@@ -5,8 +5,9 @@ import widgets/dialog
 import ../../src/account
 import ../../src/loans { Direction, ListedLoan, Stage }
 import ./layout { Heading, Pages, WhenTabs }
+import ./loan_steps { SendButton }
 import ./shell { Shell }
-import ./wording { dates_text, transport_text }
+import ./wording { dates_text, short_day_text, transport_text }
 
 view LoansScreen(edit past: Bool = false) at "/loans" in Shell {
   live me = await Server.account.me()
@@ -22,7 +23,7 @@ pub view LoanTable(listed: List<ListedLoan>, today: Int) {
     data_table.column("partner.name", "Partner", cell_class: "wrap"),
     data_table.column("dates.first", "Dates"),
     data_table.column("stage", "Status"),
-    data_table.actions_column("Actions", width: 80),
+    data_table.actions_column("Actions", width: 130),
   ]
   live table = data_table.table(listed, it => it.id, @columns)
 
@@ -43,8 +44,8 @@ pub view LoanTable(listed: List<ListedLoan>, today: Int) {
           <span>{dates_text(loan.dates, today)}</span>
           <small>{transport_text(loan.dates)}</small>
         </div>
-        "stage" => <StageBadge stage={loan.stage}/>
-        else => if loan.stage is :agreed | :going_out { <CancelButton loan={loan}/> }
+        "stage" => <Status loan={loan}/>
+        else => <Buttons loan={loan}/>
       }
     }
   </data_table.Table>
@@ -64,6 +65,24 @@ view Partner(loan: ListedLoan) {
       </span>
       <small>{loan.partner.phone}</small>
     </div>
+  </div>
+}
+
+view Status(loan: ListedLoan) {
+  <div class="progress">
+    <StageBadge stage={loan.stage}/>
+    if loan.tracking.sent_on is some(day) { <small>"Sent on {short_day_text(day)}"</small> }
+  </div>
+}
+
+view Buttons(loan: ListedLoan) {
+  <div class="steps">
+    if loan.tracking.sent_on is none {
+      if loan.direction == :lending and loan.stage is :going_out | :on_loan | :coming_back {
+        <SendButton loan={loan}/>
+      }
+      if loan.stage is :agreed | :going_out { <CancelButton loan={loan}/> }
+    }
   </div>
 }
 

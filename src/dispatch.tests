@@ -1,0 +1,134 @@
+import calls { ExportCall }
+import tasks
+import test_tabs { BrowserTab, css }
+import server/scenarios { TestClient, wait }
+import ./account { signed_in }
+import ./bookings { book }
+import ./equipment { add_type }
+import ./firms { founder }
+import ./lending { Cast, spares }
+import ./loans { ListedLoan, first_loan, lend }
+import ./main { play }
+import ./notices { inbox, quiet_checkpoint }
+import ./requests { ask }
+import ./shelf { days, march }
+import ./stock { set_stock }
+
+with scenarios
+
+// Ann is at Apex, which has booked 10 spots for March 10 to 12. Bo is at Beam, which owns 17 and
+// has agreed to lend it those. Cy is at Cue, which has asked for 17 for March 20 to 22.
+pub data Tour {
+  spot: Text,
+  ann: TestClient,
+  bo: TestClient,
+  cy: TestClient,
+  apex_need: Text,
+  cue_need: Text,
+}
+
+pub fn agreed_loan() -> Tour {
+  spot = add_type("Spot")
+  (ann, bo, cy) = (founder("ann", "Apex"), founder("bo", "Beam"), founder("cy", "Cue"))
+  set_stock(bo, spot, 17)
+  book(ann, spot, 10, days(10, 12))
+  apex_need = ask(ann, spot, 10, days(10, 12))
+  lend(bo, ann, apex_need, 10)
+  cue_need = ask(cy, spot, 17, days(20, 22))
+  Tour { spot, ann, bo, cy, apex_need, cue_need }
+}
+
+// The same on March 9, once Beam has marked the loan as sent.
+pub fn sent_loan() -> Tour {
+  tour = agreed_loan()
+  wait_until(9)
+  tour.bo.send(sending(tour.bo))
+  tour
+}
+
+// Lets whole days pass, up to this day of March.
+pub fn wait_until(day: Int) {
+  wait(24h * (march(day).day_number() - signed_in("admin").send(Server.account.me()).today))
+}
+
+pub fn past_loan(member: TestClient) -> ListedLoan { copy member.send(Server.loans.list(true))[0] }
+
+// The member's first current loan, as they're shown it now.
+pub fn shown(member: TestClient) -> Seen<Tracking> { Seen.of(first_loan(member).tracking) }
+
+pub fn sending(member: TestClient) -> ExportCall<()> { Server.dispatch.mark_sent(shown(member)) }
+
+pub fn status_shown(tab: BrowserTab) -> List<Text> { tab.texts(css(".progress > *")) }
+
+// ## Sending
+
+test "only the lender marks a loan as sent, once, and then nobody can cancel it" with test_tabs {
+  play(() => {
+    Tour { ann, bo, cy, .. } = agreed_loan()
+    wait_until(8)
+    expect bo.send(sending(bo)) fails e and e.message.contains("before its first transport day")
+    expect bo.open_tab("/loans").texts(css(".steps button")) == ["Cancel"]
+
+    wait_until(9)
+    call = sending(bo)
+    expect ann.send(call) fails e and e.message == "Only the lender can do that."
+    expect cy.send(call) fails e and e.kind is :not_found
+    expect signed_in("admin").send(call) fails e and e.kind is :forbidden
+    expect ann.open_tab("/loans").texts(css(".steps button")) == ["Cancel"]
+
+    (since, tab) = (quiet_checkpoint(), bo.open_tab("/loans"))
+    tab.click("Mark as sent: Spot with Apex")
+    tab.click("They're sent")
+    expect inbox(since, "ann") == ["Beam has sent 10 × Spot, Mar 10 to Mar 12, 2027."]
+    expect inbox(since, "bo").is_empty() and inbox(since, "cy").is_empty()
+    expect bo.send(sending(bo)) fails e and e.message.contains("already been marked")
+    for member in [ann, bo] {
+      expect member.send(Server.loans.cancel(first_loan(member).id)) fails e
+        and e.message == "That loan has been sent, so it can't be canceled."
+      page = member.open_tab("/loans")
+      expect status_shown(page)[..2] == ["Travels today", "Sent on Mar 9"]
+      expect page.count(css(".steps button", text: "Cancel")) == 0
+    }
+  })
+}
+
+test "a loan can be marked as sent up to its return day, unless it's canceled" {
+  play(() => {
+    Tour { ann, bo, .. } = agreed_loan()
+    is_canceled = each(false, true)
+    if is_canceled { ann.send(Server.loans.cancel(first_loan(ann).id)) }
+    wait_until(13)
+    if is_canceled {
+      expect bo.send(sending(bo)) fails e and e.message == "That loan has been canceled."
+    } else {
+      bo.send(sending(bo))
+      expect first_loan(ann).tracking.sent_on == march(13).day_number()
+    }
+  })
+}
+
+test "of a mark and a cancellation that come at once, exactly one goes through" {
+  play(() => {
+    Tour { ann, bo, .. } = agreed_loan()
+    wait_until(9)
+    (firms, calls) = ([copy bo, copy ann], [sending(bo), Server.loans.cancel(first_loan(ann).id)])
+    simulate(only: [], () => {
+      statuses = tasks.map_index(2, i => firms[i].post_call(calls[i]).status())
+      loan = first_loan(bo)
+      expect statuses.count(it => it == 200) == 1 and statuses.all(it => it < 500)
+      expect (loan.tracking.sent_on is not none) == (statuses[0] == 200)
+      expect (loan.stage == :canceled_by_them) == (statuses[1] == 200)
+    })
+  })
+}
+
+test "a loan that nobody marks goes by its dates" {
+  play(() => {
+    Tour { ann, bo, .. } = agreed_loan()
+    wait_until(14)
+    expect past_loan(ann).stage == :finished and past_loan(bo).stage == :finished
+    expect bo.send(Server.dispatch.mark_sent(Seen.of(past_loan(bo).tracking))) fails e
+      and e.message.contains("return day has passed")
+    expect spares(bo) == [17]
+  })
+}
