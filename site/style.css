@@ -47,6 +47,9 @@ td:has(> .two-lines, > .firm-card) { padding-block: 0.55rem }
 .two-lines { display: grid; gap: 0.1rem }
 .two-lines > small { color: var(--muted-foreground) }
 
+/* A dialog that's drawn in a table's cell would otherwise be set as the cell is. */
+dialog.step { white-space: normal; text-align: start; overflow-wrap: anywhere }
+
 /* Cards */
 .tiles { display: grid; grid-template-columns: repeat(auto-fill, minmax(min(100%, 17rem), 1fr)); gap: 0.75rem; padding: 0; list-style: none }
 .tiles > li { margin: 0 }

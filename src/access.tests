@@ -7,7 +7,7 @@ import ./admissions
 import ./bookings { job }
 import ./borrowing { offer_from }
 import ./colleagues { ask_to_join_firm, colleague, id_of_colleague }
-import ./dispatch { sending }
+import ./dispatch { checking_in, sending }
 import ./equipment { TypeDetails, add_type }
 import ./firms { applicant, details_of, founder }
 import ./lending { Terms }
@@ -141,4 +141,5 @@ fn trade(name: Str, asker: TestClient, lender: TestClient) {
 fn follow(equipment_id: Str, asker: TestClient, lender: TestClient) {
   lend(lender, asker, ask(asker, equipment_id, 6, days(2, 3)), 6)
   lender.send(sending(lender))
+  lender.send(checking_in(lender, 1))
 }

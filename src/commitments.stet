@@ -71,19 +71,24 @@ pub spec fn owned(db: State, reader: Reader, equipment_id: Str) -> Int {
 
 pub spec fn booked_by(row: Private<Booking>, reader: Reader, equipment_id: Str, day: Int) -> Int {
   booking = row.read(reader) else return 0  // It's another firm's.
-  if not covers(booking.dates, day, 0) { return 0 }
+  if not covers(booking.dates, day) { return 0 }
   booking.lines.sum(line => if line.equipment_id == equipment_id { line.quantity } else { 0 })
 }
 
 pub spec fn lent_by(loan: Loan, firm_id: Str, equipment_id: Str, day: Int) -> Int {
   is_ours = loan.lender_id == firm_id and loan.equipment_id == equipment_id
-  if is_ours and loan.canceled_by is none and covers(loan.dates, day, 1) {
-    loan.quantity
-  } else {
-    0
-  }
+  if is_ours and loan.canceled_by is none { lent_on(loan, day) } else { 0 }
 }
 
-spec fn covers(dates: Dates, day: Int, transport_days: Int) -> Bool {
-  dates.first.day_number() - transport_days <= day <= dates.last.day_number() + transport_days
+// Lights count from the first transport day. They do so through the day that they're checked in,
+// and otherwise through the return day.
+pub spec fn lent_on(loan: Loan, day: Int) -> Int {
+  if day < loan.dates.first.day_number() - 1 { return 0 }
+  rest = loan.quantity - loan.back.sum(it => it.quantity)
+  loan.back.sum(it => if day <= it.day { it.quantity } else { 0 })
+    + (if day <= loan.dates.last.day_number() + 1 { rest } else { 0 })
+}
+
+spec fn covers(dates: Dates, day: Int) -> Bool {
+  dates.first.day_number() <= day <= dates.last.day_number()
 }

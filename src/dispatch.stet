@@ -4,7 +4,7 @@ import server/backend { ServerZone, Tx, User }
 import ./access
 import ./calendar
 import ./loans { Tracking }
-import ./rows { Loan }
+import ./rows { Loan, Lot, Quantity, total, with_lot }
 import ./state { State }
 
 // Whether the user works for the loan's lender, and the loan is still as they were shown it.
@@ -47,4 +47,41 @@ export mutation mark_sent(
 
   sent = Loan { ..loan, sent_on: today }
   loans.save_step(edit db, edit tx, viewer, seen.value.loan_id, sent, :sent(loan.quantity), today)
+}
+
+fn check_are_out(loan: Loan, quantity: Quantity) {
+  loans.check_some_are_out(loan)
+  if quantity > loan.out() {
+    fail calls.invalid("That's more than the {loan.out()} still out.", field: "quantity")
+  }
+}
+
+export mutation check_in(
+  user: User,
+  edit db: State,
+  edit tx: Tx,
+  zone: ServerZone,
+  seen: Seen<Tracking>,
+  quantity: Quantity,
+) {
+  claim succeeds == (is_lenders_to_move(old db, user.id, seen.value) and quantity <= seen.value.out)
+  claim if succeeds {
+    db.loans.row(seen.value.loan_id) is some(saved)
+      and saved.out() == seen.value.out - quantity
+      and total(saved.back) == seen.value.back + quantity
+  }
+
+  (viewer, today) = (access.viewer(db, user), calendar.today(tx.now, zone))
+  loan = loans.unchanged_loan(db, viewer, seen)
+  check_are_out(loan, quantity)
+  counted = Loan { ..loan, back: with_lot(loan.back, Lot { day: today, quantity }) }
+  loans.save_step(
+    edit db,
+    edit tx,
+    viewer,
+    seen.value.loan_id,
+    counted,
+    :checked_in(quantity),
+    today,
+  )
 }

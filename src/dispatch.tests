@@ -3,13 +3,16 @@ import tasks
 import test_tabs { BrowserTab, css }
 import server/scenarios { TestClient, wait }
 import ./account { signed_in }
+import ./board
 import ./bookings { book }
+import ./borrowing { filled }
 import ./equipment { add_type }
 import ./firms { founder }
 import ./lending { Cast, spares }
 import ./loans { ListedLoan, first_loan, lend }
 import ./main { play }
 import ./notices { inbox, quiet_checkpoint }
+import ./planning { DayFigures }
 import ./requests { ask }
 import ./shelf { days, march }
 import ./stock { set_stock }
@@ -57,6 +60,20 @@ pub fn past_loan(member: TestClient) -> ListedLoan { copy member.send(Server.loa
 pub fn shown(member: TestClient) -> Seen<Tracking> { Seen.of(first_loan(member).tracking) }
 
 pub fn sending(member: TestClient) -> ExportCall<()> { Server.dispatch.mark_sent(shown(member)) }
+
+pub fn checking_in(member: TestClient, quantity: Quantity) -> ExportCall<()> {
+  Server.dispatch.check_in(shown(member), quantity)
+}
+
+// The member's calendar for spots, from one day of March to another.
+pub fn figures(member: TestClient, first: Int, last: Int) -> List<DayFigures> {
+  member.send(Server.planning.weeks(march(first))).rows[0].days[..=last - first].list()
+}
+
+// What the member's board says that it's short of, and when.
+pub fn shortfalls_shown(member: TestClient) -> List<Text> {
+  member.open_tab("/").texts(css(".shortfalls li div > :nth-child(-n + 2)"))
+}
 
 pub fn status_shown(tab: BrowserTab) -> List<Text> { tab.texts(css(".progress > *")) }
 
@@ -125,10 +142,102 @@ test "of a mark and a cancellation that come at once, exactly one goes through" 
 test "a loan that nobody marks goes by its dates" {
   play(() => {
     Tour { ann, bo, .. } = agreed_loan()
+    wait_until(11)
+    expect bo.send(checking_in(bo, 1)) fails e and e.message.contains("hasn't been marked as sent")
+
     wait_until(14)
     expect past_loan(ann).stage == :finished and past_loan(bo).stage == :finished
     expect bo.send(Server.dispatch.mark_sent(Seen.of(past_loan(bo).tracking))) fails e
       and e.message.contains("return day has passed")
     expect spares(bo) == [17]
+  })
+}
+
+// ## Checking in
+
+test "a sent loan is finished and past once all of it is checked in, even early" with test_tabs {
+  play(() => {
+    Tour { ann, bo, .. } = sent_loan()
+    wait_until(each(9, 13))
+    bo.send(checking_in(bo, 10))
+    for member in [ann, bo] {
+      expect member.send(Server.loans.list(false)).is_empty()
+      expect member.open_tab("/").is_visible("No loan is due to travel.")
+      tab = member.open_tab("/loans?past=true")
+      expect status_shown(tab) == ["Finished", "Sent on Mar 9", "0 out · 10 back"]
+      expect tab.count(css(".steps button")) == 0
+    }
+
+    expect bo.send(Server.dispatch.check_in(Seen.of(past_loan(bo).tracking), 1)) fails e
+      and e.message == "None of that loan is still out."
+  })
+}
+
+test "lights count as lent through the day that they're checked in, but not as borrowed"
+    with test_tabs {
+  play(() => {
+    Tour { ann, bo, apex_need, .. } = sent_loan()
+    wait_until(11)
+    (since, tab) = (quiet_checkpoint(), bo.open_tab("/loans"))
+    tab.click("Check in: Spot with Apex")
+    tab.type("How many came back", "4")
+    tab.click("Check them in")
+    expect status_shown(tab) == ["On loan", "Sent on Mar 9", "6 out · 4 back"]
+    expect inbox(since, "ann") == ["Beam has checked in 4 × Spot, Mar 10 to Mar 12, 2027."]
+
+    expect figures(bo, 8, 14).map(it => it.lent) == [0, 10, 10, 10, 6, 6, 0]
+    expect figures(ann, 9, 13).map(it => it.borrowed) == [0, 10, 6, 6, 0]
+    expect shortfalls_shown(ann) == ["4 × Spot", "Thu, Mar 11 – Fri, Mar 12"]
+    expect ann.open_tab("/").texts(css(".trips li div > *"))
+      == ["6 × Spot", "Sat, Mar 13", "Goes back to Beam"]
+    expect filled(ann, apex_need) == 10
+
+    tab.click("Check in: Spot with Apex")
+    for (typed, refusal) in [("0", "from 1 to 99,999"), ("7", "more than the 6 still out")] {
+      tab.type("How many came back", typed)
+      tab.click("Check them in")
+      expect tab.has_text(css("dialog"), refusal)
+    }
+
+    expect ann.send(checking_in(ann, 1)) fails e and e.kind is :forbidden
+    expect first_loan(ann).tracking.out == 6
+  })
+}
+
+test "of two check-ins that were both shown the same loan, one is refused" {
+  play(() => {
+    Tour { bo, .. } = sent_loan()
+    wait_until(11)
+    bo.send(checking_in(bo, 4))
+    call = checking_in(bo, 3)
+    simulate(only: [], () => {
+      replies = tasks.map_index(2, _ => bo.post_call(call))
+      expect replies.count(it => it.status() == 200) == 1
+      expect replies.count(it => it.contains("That loan has changed")) == 1
+      expect (first_loan(bo).tracking.out, first_loan(bo).tracking.back) == (3, 7)
+    })
+  })
+}
+
+test "a check-in is stopped if the loan changes while its form is open" with test_tabs {
+  play(() => {
+    Tour { bo, .. } = sent_loan()
+    tab = bo.open_tab("/loans")
+    tab.click("Check in: Spot with Apex")
+    tab.type("How many came back", "3")
+    bo.send(checking_in(bo, 3))
+    wait(each(0s, 15s))
+    tab.click("Check them in")
+    expect tab.has_text(css("dialog"), "changed") and first_loan(bo).tracking.out == 7
+  })
+}
+
+test "a check-in is saved whole and once, even if the server crashes or its disk fails" {
+  play(() => {
+    Tour { bo, .. } = sent_loan()
+    (same_call, call) = (bo.with_header("idempotency-key", "first"), checking_in(bo, 4))
+    _ = simulate(() => same_call.post_call(call))
+    same_call.send(call)
+    expect first_loan(bo).tracking.out == 6
   })
 }

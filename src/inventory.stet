@@ -4,9 +4,9 @@ part proofs/inventory
 
 import server/private_rows { Private, Reader }
 import ../share/dates { Dates, max_days }
-import ./commitments { booked_by, can_spare, free, lent_by }
-import ./rows { Booking, Count, Loan, period_of }
-import ./shelf { Hold, Shelf, promised, taken }
+import ./commitments { booked_by, can_spare, free, lent_by, lent_on }
+import ./rows { Booking, Count, Loan, Quantity, period_of, total }
+import ./shelf { Hold, Shelf, away, promised, taken }
 import ./state { State }
 
 pub fn opened<T: Copy + Owned>(row: Private<T>, reader: Reader) -> T {
@@ -18,7 +18,19 @@ pub fn owned(db: State, reader: Reader, equipment_id: Str) -> Count {
   opened(stored, reader).owned
 }
 
-fn hold_of(loan: Loan) -> Hold { Hold { dates: loan.dates, quantity: loan.quantity } }
+// Each of the loan's lights is in just one of these.
+fn parts_of(loan: Loan) -> List<Hold> {
+  claim every day: Int { result.sum(hold => away(hold, day)) == lent_on(loan, day) }
+
+  dates = loan.dates
+  var parts =
+    loan.back.map(it => Hold { dates, quantity: it.quantity, ending: :checked_in(it.day) })
+  if Quantity.of(loan.quantity - total(loan.back)) is some(quantity) {
+    parts.push(Hold { dates, quantity })
+  }
+
+  parts
+}
 
 // ## What a firm can lend
 
@@ -42,20 +54,18 @@ pub fn shelf_to_lend(db: State, reader: Reader, equipment_id: Str, dates: Dates)
     result.owned - promised(result, day) == free(db, reader, equipment_id, day)
   }
 
-  // Whatever has begun by the last of these days ends within `max_days` of it.
+  // A booking that has begun by the last of these days ends within `max_days` of it.
   (first, last) = (period_of(dates.out_day()), period_of(dates.back_day() + max_days + 1))
-  var found = Shelf { owned: owned(db, reader, equipment_id) }
+  lent = lent_from(db, reader.owner, equipment_id, first)
+  var booked = List<Hold>()
   for period in first..=last {
-    invariant found.owned == commitments.owned(db, reader, equipment_id)
-    invariant has_booked(found.booked, db, reader, equipment_id, first, period)
-    invariant has_lent(found.lent, db, reader.owner, equipment_id, first, period)
+    invariant has_booked(booked, db, reader, equipment_id, first, period)
 
-    found.booked.append(booked_in(db, reader, equipment_id, period))
-    found.lent.append(lent_in(db, reader.owner, equipment_id, period))
+    booked.append(booked_in(db, reader, equipment_id, period))
   }
 
-  proof other_periods_add_nothing(found, db, reader, equipment_id, dates, first, last)
-  found
+  proof other_periods_add_nothing(booked, db, reader, equipment_id, dates, first, last)
+  Shelf { owned: owned(db, reader, equipment_id), booked, lent }
 }
 
 fn booked_in(db: State, reader: Reader, equipment_id: Str, period: Int) -> List<Hold> {
@@ -65,7 +75,7 @@ fn booked_in(db: State, reader: Reader, equipment_id: Str, period: Int) -> List<
   var holds = List<Hold>()
   for at, entry in found {
     invariant every day: Int {
-      holds.sum(hold => taken(hold, day, 0))
+      holds.sum(hold => taken(hold, day))
         == found[..at].sum(it => booked_by(it.1, reader, equipment_id, day))
     }
 
@@ -101,7 +111,7 @@ fn bookings_in(db: State, reader: Reader, equipment_id: Str, period: Int) -> Lis
 
 fn holds_of(row: Private<Booking>, reader: Reader, equipment_id: Str) -> List<Hold> {
   claim every day: Int {
-    result.sum(hold => taken(hold, day, 0)) == booked_by(row, reader, equipment_id, day)
+    result.sum(hold => taken(hold, day)) == booked_by(row, reader, equipment_id, day)
   }
 
   booking = row.read(reader) else panic("the index has each booking under its owner")
@@ -109,12 +119,19 @@ fn holds_of(row: Private<Booking>, reader: Reader, equipment_id: Str) -> List<Ho
   lines.map(line => Hold { dates: booking.dates, quantity: line.quantity })
 }
 
-fn lent_in(db: State, firm_id: Str, equipment_id: Str, period: Int) -> List<Hold> {
-  claim has_lent(result, db, firm_id, equipment_id, period, period + 1)
+// Lights may stay out for any length of time, so this takes every period from `period` on.
+fn lent_from(db: State, firm_id: Str, equipment_id: Str, period: Int) -> List<Hold> {
+  claim every day: Int {
+    if period_of(day) >= period {
+      result.sum(hold => away(hold, day))
+        == db.loans.entries().sum(it => lent_by(it.1, firm_id, equipment_id, day))
+    }
+  }
 
-  found = db.loans.all_with_key(it => it.lent, (firm_id, equipment_id, period)).to_list()
+  of_type = db.loans.all_by(it => it.lent).under((firm_id, equipment_id))
+  found = of_type.from((firm_id, equipment_id, period)).to_list()
   proof found_loans_add_up(found, db, firm_id, equipment_id, period)
-  found.map(it => hold_of(it.1))
+  found.flat_map(it => parts_of(it.1))
 }
 
 // ## What a firm plans its own work by
@@ -129,7 +146,12 @@ pub fn shelf(db: State, reader: Reader, equipment_id: Str, from_day: Int) -> She
   Shelf {
     owned: owned(db, reader, equipment_id),
     booked: bookings.flat_map(row => holds_of(row, reader, equipment_id)),
-    lent: db.loans.all_by(it => it.lent).under(of_type).from(start).values().map(hold_of),
-    borrowed: db.loans.all_by(it => it.borrowed).under(of_type).from(start).values().map(hold_of),
+    lent: lent_from(db, reader.owner, equipment_id, period_of(from_day)),
+    borrowed: db.loans
+      .all_by(it => it.borrowed)
+      .under(of_type)
+      .from(start)
+      .values()
+      .flat_map(parts_of),
   }
 }

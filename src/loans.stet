@@ -8,7 +8,7 @@ import ./calendar
 import ./equipment
 import ./firms
 import ./notices { Event, News }
-import ./rows { FirmDetails, Loan, Request, Stamp }
+import ./rows { FirmDetails, Loan, Request, Stamp, total }
 import ./state { State }
 
 pub type Direction = borrowing | lending
@@ -24,7 +24,7 @@ pub type Stage =
 
 // How far a loan has got. A step is refused if this isn't as the page showed it, and `revision`
 // catches what has changed and changed back.
-pub data Tracking { loan_id: Text, revision: Int, sent_on: Int? }
+pub data Tracking { loan_id: Text, revision: Int, sent_on: Int?, out: Int, back: Int }
 
 // `note` has the lender's terms, and `request_note` is the asker's note that it was agreed on.
 pub data ListedLoan {
@@ -46,19 +46,30 @@ fn partner_id(loan: Loan, viewer: Viewer) -> Text {
   if loan.lender_id == viewer.firm_id { loan.borrower_id } else { loan.lender_id }
 }
 
+// A sent loan is over once none is out. Any other goes by its dates.
+fn is_over(loan: Loan, today: Int) -> Bool {
+  if loan.sent_on is none { loan.dates.back_day() < today } else { loan.out() == 0 }
+}
+
 fn stage_of(loan: Loan, viewer: Viewer, today: Int) -> Stage {
   if loan.canceled_by is some(firm_id) {
     return if firm_id == viewer.firm_id { :canceled_by_us } else { :canceled_by_them }
   }
 
+  if is_over(loan, today) { return :finished }
   if today < loan.dates.out_day() { return :agreed }
   if today == loan.dates.out_day() { return :going_out }
-  if today < loan.dates.back_day() { return :on_loan }
-  if today == loan.dates.back_day() { :coming_back } else { :finished }
+  if today < loan.dates.back_day() { :on_loan } else { :coming_back }
 }
 
 pub fn Tracking.new(id: Str, loan: Loan) -> Tracking {
-  Tracking { loan_id: id, revision: loan.revision, sent_on: loan.sent_on }
+  Tracking {
+    loan_id: id,
+    revision: loan.revision,
+    sent_on: loan.sent_on,
+    out: loan.out(),
+    back: total(loan.back),
+  }
 }
 
 fn ListedLoan.new(db: State, viewer: Viewer, id: Str, loan: Loan, today: Int) -> ListedLoan {
@@ -76,11 +87,11 @@ fn ListedLoan.new(db: State, viewer: Viewer, id: Str, loan: Loan, today: Int) ->
   }
 }
 
-// Gives either the loans whose dates are over, latest first, or the rest, soonest first. A canceled
+// Gives either the loans that are over, latest first, or the rest, soonest first. A canceled
 // one stays with its dates, so that the other firm sees it.
 pub fn listed(db: State, viewer: Viewer, today: Int, is_past: Bool) -> List<ListedLoan> {
   var found = access.own_loans(db, viewer)
-  found.retain(((_, loan)) => (loan.dates.back_day() < today) == is_past)
+  found.retain(((_, loan)) => is_over(loan, today) == is_past)
   found.sort_by(((_, loan)) => loan.dates.first_day())
   if is_past { found.reverse() }
   found.map(((id, loan)) => ListedLoan(db, viewer, id, loan, today))
@@ -154,6 +165,11 @@ pub fn unchanged_loan(db: State, viewer: Viewer, seen: Seen<Tracking>) -> Loan {
     message: "That loan has changed since it was shown. Look at it again first.",
   )
   loan
+}
+
+pub fn check_some_are_out(loan: Loan) {
+  if loan.sent_on is none { fail calls.invalid("That loan hasn't been marked as sent.") }
+  if loan.out() == 0 { fail calls.invalid("None of that loan is still out.") }
 }
 
 // Saves a loan that has taken a step, and mails the other firm.

@@ -25,6 +25,7 @@ pub type Event =
   | canceled(quantity: Int)
   | note_changed(quantity: Int)
   | sent(quantity: Int)
+  | checked_in(quantity: Int)
 
 // What one firm has done about a request. A step of a sent loan names that loan.
 pub data News { request_id: Text, from_firm_id: Text, event: Event, loan_id: Text? = none }
@@ -98,6 +99,7 @@ fn letter_for(db: State, notice: Notice) -> Letter? {
       "That has put your offer on hold. To read both notes, and confirm or withdraw it, go to",
     )
     :sent(quantity) => ("{from} has sent {quantity} × {what}", "See")
+    :checked_in(quantity) => ("{from} has checked in {quantity} × {what}", "See")
   }
 
   Letter { to: seat.email, subject, advice }

@@ -47,7 +47,7 @@ pub fn OwnRequest.new(db: State, id: Str, request: Request, today: Int) -> OwnRe
   }
 }
 
-// A request is over once nothing more can come of it, and all that it borrowed is back.
+// A request is over once nothing more can come of it, and its own dates have no more loans to run.
 fn is_over(request: Request, today: Int) -> Bool {
   request.status(today) != :open and (request.filled == 0 or request.dates.back_day() < today)
 }

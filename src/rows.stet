@@ -193,6 +193,31 @@ pub fn Offer.made_on(self, request: Request) -> Note? {
 // While this is true, none of the offer can be accepted.
 pub fn Offer.is_on_other_note(self, request: Request) -> Bool { @made_on(request) != request.note }
 
+// Some of a loan's lights, and the number of the day on which they were accounted for.
+pub data Lot { day: Int, quantity: Quantity }
+
+pub fn total(lots: [Lot]) -> Int { lots.sum(it => it.quantity) }
+
+// One day's lots are kept as one, so a loan stays small however its lights are counted in.
+pub fn with_lot(lots: [Lot], lot: Lot) -> List<Lot> {
+  require total(lots) + lot.quantity <= 99_999
+
+  // The rules and the code both rely on this, so only its own claims would notice a slip in it.
+  claim total(result) == total(lots) + lot.quantity
+  claim every day: Int { total_from(result, day) == total_from(lots, day) + total_from([lot], day) }
+
+  if lots.last() is some(last) and last.day == lot.day {
+    return lots[..lots.size - 1] + [Lot { ..lot, quantity: last.quantity + lot.quantity }]
+  }
+
+  lots + [lot]
+}
+
+// How many were accounted for on this day or later.
+pub spec fn total_from(lots: [Lot], day: Int) -> Int {
+  lots.sum(it => if it.day >= day { it.quantity } else { 0 })
+}
+
 // `note` has the terms of the offer that it came from, and `request_note` is the note that it was
 // agreed on, which an older loan doesn't have. A loan that's never marked as sent goes by its dates.
 pub data Loan {
@@ -206,14 +231,26 @@ pub data Loan {
   canceled_by: Text? = none,  // a firm's id
   request_note: Note? = none,
   sent_on: Int? = none,  // a day's number
+  back: List<Lot> = [],
   revision: Int = 0,  // how many steps it has been through, from being sent on
-} where lender_id != borrower_id, sent_on is none or canceled_by is none
+}
+  where lender_id != borrower_id,
+    total(back) <= quantity,
+    if sent_on is none { back.is_empty() } else { canceled_by is none }
+
+// How many have been sent, and aren't back.
+pub fn Loan.out(self) -> Int { if @sent_on is none { 0 } else { @quantity - total(@back) } }
+
+// None of its lights count as lent after this period.
+pub fn Loan.last_period(self) -> Int {
+  period_of(max(@dates.back_day(), @back.map(it => it.day).max() else @dates.back_day()))
+}
 
 pub data LoanIndexes {
   firm: store.Index<Text>,
   request: store.Index<Text>,
 
-  // These are by firm, type and the period in which it's back, and leave out what's canceled.
+  // These are by firm, type and the last period in which it counts, and leave out what's canceled.
   lent: store.Index<(Text, Text, Int)>,
   borrowed: store.Index<(Text, Text, Int)>,
 }
@@ -224,7 +261,7 @@ pub LoanIndexes is store.Indexes<Text, Loan> {
     @firm.add(loan.borrower_id)
     @request.add(loan.request_id)
     if loan.canceled_by is not none { return }
-    @lent.add((loan.lender_id, loan.equipment_id, period_of(loan.dates.back_day())))
+    @lent.add((loan.lender_id, loan.equipment_id, loan.last_period()))
     @borrowed.add((loan.borrower_id, loan.equipment_id, period_of(loan.dates.back_day())))
   }
 }

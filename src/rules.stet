@@ -2,7 +2,7 @@
 import server/members { Members }
 import server/private_rows { Reader }
 import ./inventory
-import ./rows { Loan, Offer, Request }
+import ./rows { Loan, Lot, Offer, Quantity, Request, total, with_lot }
 import ./state { State }
 
 // ## Firms and their people
@@ -221,7 +221,8 @@ fn is_cancellation(before: State, user_id: Str, previous: Loan, loan: Loan) -> B
 fn is_step(before: State, user_id: Str, previous: Loan, saved: Loan, today: Int) -> Bool {
   if saved.revision - 1 != previous.revision { return false }
   loan = Loan { ..saved, revision: previous.revision }
-  before.works_at(user_id, loan.lender_id) and is_sending(previous, loan, today)
+  before.works_at(user_id, loan.lender_id)
+    and (is_sending(previous, loan, today) or is_check_in(previous, loan, today))
 }
 
 fn is_sending(previous: Loan, loan: Loan, today: Int) -> Bool {
@@ -229,6 +230,12 @@ fn is_sending(previous: Loan, loan: Loan, today: Int) -> Bool {
     and previous.canceled_by is none
     and previous.dates.out_day() <= today <= previous.dates.back_day()
     and loan == Loan { ..previous, sent_on: today }
+}
+
+fn is_check_in(previous: Loan, loan: Loan, today: Int) -> Bool {
+  quantity = Quantity.of(total(loan.back) - total(previous.back)) else return false
+  quantity <= previous.out()
+    and loan == Loan { ..previous, back: with_lot(previous.back, Lot { day: today, quantity }) }
 }
 
 // ## The request's note

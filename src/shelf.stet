@@ -2,8 +2,26 @@
 import ../share/dates { Dates }
 import ./rows { Count, Quantity }
 
-// Some equipment that's spoken for, by a booking or a loan.
-pub data Hold { dates: Dates, quantity: Quantity }
+// What has become of some of a loan's lights.
+pub type Ending = by_dates | checked_in(day: Int)
+
+// Some equipment that's spoken for, by a booking or by part of a loan.
+pub data Hold { dates: Dates, quantity: Quantity, ending: Ending = :by_dates }
+
+// A lender is without its equipment on the transport days too.
+pub fn Hold.last_lent_day(self) -> Int {
+  match @ending {
+    :by_dates => @dates.back_day()
+    :checked_in(day) => day
+  }
+}
+
+pub fn Hold.last_borrowed_day(self) -> Int {
+  match @ending {
+    :by_dates => @dates.last_day()
+    :checked_in(day) => min(day - 1, @dates.last_day())
+  }
+}
 
 // All that a firm has and has promised of one type.
 pub data Shelf {
@@ -13,16 +31,16 @@ pub data Shelf {
   borrowed: List<Hold> = [],
 }
 
-fn in_use_on(holds: [Hold], day: Int) -> Int {
-  holds.sum(it => if it.dates.first_day() <= day <= it.dates.last_day() { it.quantity } else { 0 })
+pub fn Shelf.booked_on(self, day: Int) -> Int {
+  @booked.sum(it => if it.dates.first_day() <= day <= it.dates.last_day() { it.quantity } else { 0 })
 }
 
-pub fn Shelf.booked_on(self, day: Int) -> Int { in_use_on(@booked, day) }
-pub fn Shelf.borrowed_on(self, day: Int) -> Int { in_use_on(@borrowed, day) }
+pub fn Shelf.borrowed_on(self, day: Int) -> Int {
+  @borrowed.sum(it => if it.dates.first_day() <= day <= it.last_borrowed_day() { it.quantity } else { 0 })
+}
 
-// A lender is without its equipment on the transport days too.
 pub fn Shelf.lent_on(self, day: Int) -> Int {
-  @lent.sum(it => if it.dates.out_day() <= day <= it.dates.back_day() { it.quantity } else { 0 })
+  @lent.sum(it => if it.dates.out_day() <= day <= it.last_lent_day() { it.quantity } else { 0 })
 }
 
 // This is negative if the firm has promised more than it owns. It leaves out what's borrowed, so
@@ -62,19 +80,31 @@ pub fn Shelf.spare(self, dates: Dates) -> Int {
 
 // What a firm needs on a day, in the brief's terms. It shares no code with what it checks.
 pub spec fn promised(shelf: Shelf, day: Int) -> Int {
-  shelf.booked.sum(hold => taken(hold, day, 0)) + shelf.lent.sum(hold => taken(hold, day, 1))
+  shelf.booked.sum(hold => taken(hold, day)) + shelf.lent.sum(hold => away(hold, day))
 }
 
-pub spec fn taken(hold: Hold, day: Int, transport_days: Int) -> Int {
-  is_too_early = day < hold.dates.first.day_number() - transport_days
-  is_too_late = day > hold.dates.last.day_number() + transport_days
+// By a booking.
+pub spec fn taken(hold: Hold, day: Int) -> Int {
+  is_too_early = day < hold.dates.first.day_number()
+  is_too_late = day > hold.dates.last.day_number()
   if is_too_early or is_too_late { 0 } else { hold.quantity }
+}
+
+// On a loan.
+pub spec fn away(hold: Hold, day: Int) -> Int {
+  is_over = match hold.ending {
+    :by_dates => day > hold.dates.last.day_number() + 1
+    :checked_in(on) => day > on
+  }
+
+  if day < hold.dates.first.day_number() - 1 or is_over { 0 } else { hold.quantity }
 }
 
 // The harm that mustn't happen: on no day at all does lending what's spare leave a firm needing
 // more than it owns, or make it any shorter than it was.
 pub proof fn lending_the_spare_never_overbooks(before: Shelf, loan: Hold, after: Shelf, day: Int) {
   require loan.quantity <= before.spare(loan.dates)
+  require loan.ending == :by_dates
   require after.owned == before.owned and after.booked == before.booked
   require after.lent == before.lent + [loan]
   claim promised(after, day) <= max(before.owned, promised(before, day))

@@ -38,12 +38,16 @@ pub fn find(shelf: Shelf, from_day: Int) -> List<Shortage> {
 // keeps the work small however far ahead a booking is.
 fn days_of_change(shelf: Shelf, from_day: Int) -> List<Int> {
   var days: List<Int> = [from_day]
-  for hold in shelf.booked + shelf.borrowed {
+  for hold in shelf.booked {
     days.extend([hold.dates.first_day(), hold.dates.last_day() + 1])
   }
 
+  for hold in shelf.borrowed {
+    days.extend([hold.dates.first_day(), hold.last_borrowed_day() + 1])
+  }
+
   for hold in shelf.lent {
-    days.extend([hold.dates.out_day(), hold.dates.back_day() + 1])
+    days.extend([hold.dates.out_day(), hold.last_lent_day() + 1])
   }
 
   days.retain(day => day >= from_day)

@@ -1,6 +1,6 @@
 // These tests break each rule on purpose. The mutations never do, so nothing else would notice if a
 // rule were weakened or removed.
-import ./rows { FirmDetails, Name, Note, Quantity, Standing }
+import ./rows { FirmDetails, Lot, Name, Note, Quantity, Standing }
 import ./shelf { days, march }
 
 const coordinator = Role.coordinator.rank()
@@ -454,6 +454,25 @@ test "only the lender marks a loan as sent, once, from one transport day to the 
   expect is_no_step("bo", 9, loan_of(6), Loan { ..sent_on(9), note: "Free" })
   expect is_no_step("bo", 9, loan_of(6), Loan { ..sent_on(9), revision: -1 })
   expect refuses("an offer that", "ann", db => force_loan(edit db, sent_on(9)))
+}
+
+fn lot(quantity: Quantity, day: Int) -> Lot { Lot { day: day_of(day), quantity } }
+
+fn with_back(back: List<Lot>) -> Loan { Loan { ..sent_on(9), back } }
+
+test "only the lender checks lights in, as of today, and that's never undone" {
+  earlier = with_back([lot(2, 10)])
+  expect rule_for_step("bo", 10, earlier, with_back([lot(6, 10)])) is none
+  expect rule_for_step("bo", 11, earlier, with_back([lot(2, 10), lot(1, 11)])) is none
+  expect is_no_step(each("ann", "cy"), 10, earlier, with_back([lot(6, 10)]))
+  rewritten = each(
+    with_back([]),
+    with_back([lot(3, 10)]),
+    with_back([lot(3, 11)]),
+    with_back([lot(2, 10), lot(1, 12)]),
+  )
+  expect is_no_step("bo", 11, earlier, rewritten)
+  expect is_no_step("bo", 9, loan_of(6), with_back([lot(1, 9)]))
 }
 
 test "a change that goes by the date records it" {

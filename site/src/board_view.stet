@@ -141,9 +141,10 @@ view Trips(trips: [Trip], today: Int) {
   >
     for trip in trips key trip.loan.id {
       loan = trip.loan
+      quantity = if loan.tracking.sent_on is none { loan.quantity } else { loan.tracking.out }
       <li>
         <div>
-          <a href="/loans">"{loan.quantity} × {loan.equipment}"</a>
+          <a href="/loans">"{quantity} × {loan.equipment}"</a>
           <small>{day_text(trip.day, today)}</small>
           <small>"{trip_words(loan.direction, trip.is_outward)} {loan.partner.name}"</small>
         </div>

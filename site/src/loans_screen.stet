@@ -5,7 +5,7 @@ import widgets/dialog
 import ../../src/account
 import ../../src/loans { Direction, ListedLoan, Stage }
 import ./layout { Heading, Pages, WhenTabs }
-import ./loan_steps { SendButton }
+import ./loan_steps { CheckInButton, SendButton }
 import ./shell { Shell }
 import ./wording { dates_text, short_day_text, transport_text }
 
@@ -69,9 +69,14 @@ view Partner(loan: ListedLoan) {
 }
 
 view Status(loan: ListedLoan) {
+  tracking = loan.tracking
+
   <div class="progress">
     <StageBadge stage={loan.stage}/>
-    if loan.tracking.sent_on is some(day) { <small>"Sent on {short_day_text(day)}"</small> }
+    if tracking.sent_on is some(day) {
+      <small>"Sent on {short_day_text(day)}"</small>
+      <small>"{tracking.out} out · {tracking.back} back"</small>
+    }
   </div>
 }
 
@@ -82,6 +87,8 @@ view Buttons(loan: ListedLoan) {
         <SendButton loan={loan}/>
       }
       if loan.stage is :agreed | :going_out { <CancelButton loan={loan}/> }
+    } else if loan.tracking.out > 0 and loan.direction == :lending {
+      <CheckInButton loan={loan}/>
     }
   </div>
 }

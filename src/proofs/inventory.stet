@@ -13,7 +13,7 @@ spec fn has_booked(
   to: Int,
 ) -> Bool {
   every day: Int {
-    holds.sum(hold => taken(hold, day, 0))
+    holds.sum(hold => taken(hold, day))
       == db.bookings.entries().sum(it => booked_between(it.1, reader, equipment_id, day, from, to))
   }
 }
@@ -29,36 +29,6 @@ spec fn booked_between(
   booking = row.read(reader) else return 0
   if from <= period_of(booking.dates.last_day()) < to {
     booked_by(row, reader, equipment_id, day)
-  } else {
-    0
-  }
-}
-
-// The same for loans.
-spec fn has_lent(
-  holds: [Hold],
-  db: State,
-  firm_id: Str,
-  equipment_id: Str,
-  from: Int,
-  to: Int,
-) -> Bool {
-  every day: Int {
-    holds.sum(hold => taken(hold, day, 1))
-      == db.loans.entries().sum(it => lent_between(it.1, firm_id, equipment_id, day, from, to))
-  }
-}
-
-spec fn lent_between(
-  loan: Loan,
-  firm_id: Str,
-  equipment_id: Str,
-  day: Int,
-  from: Int,
-  to: Int,
-) -> Int {
-  if from <= period_of(loan.dates.back_day()) < to {
-    lent_by(loan, firm_id, equipment_id, day)
   } else {
     0
   }
@@ -92,11 +62,11 @@ spec fn is_booking_in(
     and booking.has_key(row.owner, (reader.owner, equipment_id, period))
 }
 
-spec fn is_loan_in(loan: Loan, firm_id: Str, equipment_id: Str, period: Int) -> Bool {
+spec fn is_loan_from(loan: Loan, firm_id: Str, equipment_id: Str, period: Int) -> Bool {
   loan.lender_id == firm_id
     and loan.equipment_id == equipment_id
     and loan.canceled_by is none
-    and period_of(loan.dates.back_day()) == period
+    and loan.last_period() >= period
 }
 
 proof fn found_bookings_add_up(
@@ -128,28 +98,28 @@ proof fn found_loans_add_up(
 ) {
   require found.all_distinct(it => it.0)
   require every (id, loan) in found { identical(db.loans.row(id), some(loan)) }
-  require every (_, loan) in found { is_loan_in(loan, firm_id, equipment_id, period) }
+  require every (_, loan) in found { is_loan_from(loan, firm_id, equipment_id, period) }
   require every id: Text {
-    if db.loans.row(id) is some(loan) and is_loan_in(loan, firm_id, equipment_id, period) {
+    if db.loans.row(id) is some(loan) and is_loan_from(loan, firm_id, equipment_id, period) {
       found.any(it => it.0 == id)
     }
   }
 
   claim every day: Int {
-    found.sum(it => taken(hold_of(it.1), day, 1)) == db.loans.entries()
-      .sum(it => lent_between(it.1, firm_id, equipment_id, day, period, period + 1))
+    if period_of(day) >= period {
+      found.sum(it => lent_on(it.1, day))
+        == db.loans.entries().sum(it => lent_by(it.1, firm_id, equipment_id, day))
+    }
   } by {
-    sum_of_found(
-      found,
-      db.loans.entries(),
-      it => lent_between(it.1, firm_id, equipment_id, day, period, period + 1),
-    )
+    if period_of(day) >= period {
+      sum_of_found(found, db.loans.entries(), it => lent_by(it.1, firm_id, equipment_id, day))
+    }
   }
 }
 
-// A row that ends before `first` is over, and one that ends after `last` hasn't begun.
+// A booking that ends before `first` is over, and one that ends after `last` hasn't begun.
 proof fn other_periods_add_nothing(
-  found: Shelf,
+  booked: [Hold],
   db: State,
   reader: Reader,
   equipment_id: Str,
@@ -159,27 +129,15 @@ proof fn other_periods_add_nothing(
 ) {
   require first == period_of(dates.out_day())
   require last == period_of(dates.back_day() + max_days + 1)
-  require has_booked(found.booked, db, reader, equipment_id, first, last + 1)
-  require has_lent(found.lent, db, reader.owner, equipment_id, first, last + 1)
+  require has_booked(booked, db, reader, equipment_id, first, last + 1)
   claim every day in dates.out_day()..=dates.back_day() {
-    found.booked.sum(hold => taken(hold, day, 0))
+    booked.sum(hold => taken(hold, day))
       == db.bookings.entries().sum(it => booked_by(it.1, reader, equipment_id, day))
   } by {
     sum_same(
       db.bookings.entries(),
       it => booked_between(it.1, reader, equipment_id, day, first, last + 1),
       it => booked_by(it.1, reader, equipment_id, day),
-    )
-  }
-
-  claim every day in dates.out_day()..=dates.back_day() {
-    found.lent.sum(hold => taken(hold, day, 1))
-      == db.loans.entries().sum(it => lent_by(it.1, reader.owner, equipment_id, day))
-  } by {
-    sum_same(
-      db.loans.entries(),
-      it => lent_between(it.1, reader.owner, equipment_id, day, first, last + 1),
-      it => lent_by(it.1, reader.owner, equipment_id, day),
     )
   }
 }
