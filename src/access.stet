@@ -87,25 +87,25 @@ pub fn Viewer.owned(self, db: State, equipment_id: Str) -> Count {
   inventory.owned(db, @reader, equipment_id)
 }
 
-pub fn Viewer.shelf(self, db: State, equipment_id: Str, from_day: Int) -> Shelf {
-  inventory.shelf(db, @reader, equipment_id, from_day)
+pub fn Viewer.shelf(self, db: State, equipment_id: Str, from_day: Int, today: Int) -> Shelf {
+  inventory.shelf(db, @reader, equipment_id, from_day, today)
 }
 
 // For claims in other modules, which have no Reader.
-pub spec fn Viewer.can_spare(self, db: State, request: Request, quantity: Int) -> Bool {
-  can_spare(db, @reader, request.equipment_id, request.dates, quantity)
+pub spec fn Viewer.can_spare(self, db: State, request: Request, quantity: Int, today: Int) -> Bool {
+  can_spare(db, @reader, request.equipment_id, request.dates, quantity, today)
 }
 
 pub spec fn Viewer.could_help(self, db: State, request: Request, today: Int) -> Bool {
   could_help(db, @reader, request, today)
 }
 
-pub fn Viewer.shelf_for(self, db: State, request: Request) -> Shelf {
-  inventory.shelf_to_lend(db, @reader, request.equipment_id, request.dates)
+pub fn Viewer.shelf_for(self, db: State, request: Request, today: Int) -> Shelf {
+  inventory.shelf_to_lend(db, @reader, request.equipment_id, request.dates, today)
 }
 
-pub fn Viewer.spare_for(self, db: State, request: Request) -> Int {
-  inventory.spare(db, @reader, request.equipment_id, request.dates)
+pub fn Viewer.spare_for(self, db: State, request: Request, today: Int) -> Int {
+  inventory.spare(db, @reader, request.equipment_id, request.dates, today)
 }
 
 // With their ids.
@@ -154,7 +154,7 @@ fn is_open_to(db: State, viewer: Viewer, request: Request, today: Int) -> Bool {
 fn can_help(db: State, viewer: Viewer, request: Request, today: Int) -> Bool {
   claim result == could_help(db, viewer.reader, request, today)
 
-  is_open_to(db, viewer, request, today) and viewer.spare_for(db, request) > 0
+  is_open_to(db, viewer, request, today) and viewer.spare_for(db, request, today) > 0
 }
 
 // Whether to mail this firm about a request. A job asks this, so there's no user to ask as.
@@ -250,7 +250,13 @@ pub fn offer_received(db: State, viewer: Viewer, request_id: Str, lender_id: Str
 // Whether an offer to the viewer was made on the note that the request has now, and its lender can
 // still spare all of it. This is all that a reply ever says of another firm's stock, and it takes
 // no quantity that the asker could vary.
-pub fn offer_stands(db: State, viewer: Viewer, request_id: Str, lender_id: Str) -> Bool {
+pub fn offer_stands(
+  db: State,
+  viewer: Viewer,
+  request_id: Str,
+  lender_id: Str,
+  today: Int,
+) -> Bool {
   claim result
     == (db.requests.row(request_id) is some(asked)
       and asked.asker_id == viewer.firm_id
@@ -263,6 +269,7 @@ pub fn offer_stands(db: State, viewer: Viewer, request_id: Str, lender_id: Str) 
         asked.equipment_id,
         asked.dates,
         made.quantity,
+        today,
       ))
 
   request = db.requests.get(request_id) else return false
@@ -270,7 +277,7 @@ pub fn offer_stands(db: State, viewer: Viewer, request_id: Str, lender_id: Str) 
   if request.asker_id != viewer.firm_id or not db.is_admitted(lender_id) { return false }
   if offer.is_on_other_note(request) { return false }
   lender = private_rows.read_as(lender_id)
-  offer.quantity <= inventory.spare(db, lender, request.equipment_id, request.dates)
+  offer.quantity <= inventory.spare(db, lender, request.equipment_id, request.dates, today)
 }
 
 // ## Loans

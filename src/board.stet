@@ -50,7 +50,7 @@ fn shortfalls(db: State, viewer: Viewer, today: Int) -> List<Shortfall> {
   open = access.own_requests(db, viewer).filter(((_, request)) => request.status(today) == :open)
   var found = List<Shortfall>()
   for kind in equipment.all_types(db) {
-    shelf = viewer.shelf(db, kind.id, today)
+    shelf = viewer.shelf(db, kind.id, today, today)
     lacking = shortages.find(shelf, today)
     if lacking.is_empty() { continue }
     asked = open.filter(((_, it)) => it.equipment_id == kind.id)
@@ -65,7 +65,7 @@ fn shortfalls(db: State, viewer: Viewer, today: Int) -> List<Shortfall> {
         shortage,
         jobs: jobs.map(((_, booking)) => Text(booking.title)),
         request_id: asked.first_where(((_, it)) => shortage.meets(it.dates))?.0,
-        unasked: unasked.first_where(it => shortage.first_day <= it.first_day <= shortage.last_day),
+        unasked: unasked.first_where(it => shortage.has_day(it.first_day)),
       })
     }
   }

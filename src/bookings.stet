@@ -90,7 +90,7 @@ export query list(
   if is_past { found.reverse() }
 
   // Many bookings have the same types, so each shelf is gathered just once.
-  shelves = Map.of(db.equipment.all().keys(), id => (copy id, viewer.shelf(db, id, today)))
+  shelves = Map.of(db.equipment.all().keys(), id => (copy id, viewer.shelf(db, id, today, today)))
   found.map(((id, booking)) => ListedBooking {
     id,
     title: booking.title,

@@ -7,7 +7,7 @@ import ./calendar
 import ./commitments { can_spare }
 import ./firms
 import ./notices { News }
-import ./rows { FirmDetails, Loan, Note, Offer, Quantity, Request }
+import ./rows { FirmDetails, Loan, Note, Offer, Quantity, Request, Stamp }
 import ./state { State }
 
 // What a decision is about. If the lender has changed any of it, the asker has to look again.
@@ -53,7 +53,7 @@ pub fn waiting_offers(
   found.map(((lender_id, offer)) => ReceivedOffer {
     proposal: Proposal(request_id, lender_id, offer),
     lender: firms.find(db, lender_id).details,
-    stands: access.offer_stands(db, viewer, request_id, lender_id),
+    stands: access.offer_stands(db, viewer, request_id, lender_id, today),
     needs_confirming: offer.is_on_other_note(request),
   })
 }
@@ -117,7 +117,7 @@ spec fn may_accept(db: State, firm_id: Str, seen: Proposal, quantity: Int, today
     }
     and offer.made_on(request) == request.note
     and quantity <= offer.quantity
-    and can_spare(db, read_as(seen.lender_id), request.equipment_id, request.dates, offer.quantity)
+    and can_spare(db, read_as(seen.lender_id), request.equipment_id, request.dates, offer.quantity, today)
 }
 
 // Turns some or all of an offer into a loan. Changes are made one at a time, so of two that are
@@ -140,14 +140,14 @@ export mutation accept(
   }
 
   // This is the harm that mustn't happen, and says nothing of how the spare is worked out.
-  claim if succeeds { commitments.leaves_nobody_short(old db, db) }
+  claim if succeeds { commitments.leaves_nobody_short(old db, db, calendar.today(old tx.now, zone)) }
 
-  viewer = access.trader(db, user)
+  (viewer, today) = (access.trader(db, user), calendar.today(tx.now, zone))
   (request_id, lender_id) = (seen.value.request_id, seen.value.lender_id)
   request = access.own_request(db, viewer, request_id)
   offer = unchanged_offer(db, viewer, seen)
-  check_can_take(request, offer, quantity, calendar.today(tx.now, zone))
-  if not access.offer_stands(db, viewer, request_id, lender_id) {
+  check_can_take(request, offer, quantity, today)
+  if not access.offer_stands(db, viewer, request_id, lender_id, today) {
     lender = firms.find(db, lender_id).details.name
     if offer.is_on_other_note(request) {
       fail calls.invalid("Your note has changed, so {lender} has to confirm its offer first.")
@@ -156,6 +156,7 @@ export mutation accept(
     fail calls.invalid("{lender} can no longer lend what it offered.")
   }
 
+  db.stamp = Stamp { at: tx.now, day: today }
   db.offers.remove((request_id, lender_id))
   db.requests.put(request_id, Request { ..request, filled: request.filled + quantity })
   db.loans.insert(tx.new_id(), Loan {

@@ -7,11 +7,12 @@ import ../share/dates { Dates }
 import ./rows { Booking, Loan, Request }
 import ./state { State }
 
-// What the reader's firm owns of a type, less its own bookings and what it has agreed to lend.
-pub spec fn free(db: State, reader: Reader, equipment_id: Str, day: Int) -> Int {
+// What the reader's firm owns of a type, less its own bookings and what counts as lent. Which
+// lights are late depends on `today`.
+pub spec fn free(db: State, reader: Reader, equipment_id: Str, day: Int, today: Int) -> Int {
   owned(db, reader, equipment_id)
     - db.bookings.entries().sum(it => booked_by(it.1, reader, equipment_id, day))
-    - db.loans.entries().sum(it => lent_by(it.1, reader.owner, equipment_id, day))
+    - db.loans.entries().sum(it => lent_by(it.1, reader.owner, equipment_id, day, today))
 }
 
 // Whether that many are free on every day of a loan, and on the transport day on either side.
@@ -21,9 +22,10 @@ pub spec fn can_spare(
   equipment_id: Str,
   dates: Dates,
   quantity: Int,
+  today: Int,
 ) -> Bool {
   every day in (dates.first.day_number() - 1)..=(dates.last.day_number() + 1) {
-    quantity <= free(db, reader, equipment_id, day)
+    quantity <= free(db, reader, equipment_id, day, today)
   }
 }
 
@@ -36,15 +38,15 @@ pub spec fn could_help(db: State, reader: Reader, request: Request, today: Int) 
     and today < request.dates.first.day_number()
     and db.firms.row(request.asker_id)?.standing == :admitted
     and db.firms.row(reader.owner)?.standing == :admitted
-    and can_spare(db, reader, request.equipment_id, request.dates, 1)
+    and can_spare(db, reader, request.equipment_id, request.dates, 1, today)
 }
 
 // Whether no firm is short of any type on any day, unless it was at least as short before.
-pub spec fn leaves_nobody_short(before: State, after: State) -> Bool {
+pub spec fn leaves_nobody_short(before: State, after: State, today: Int) -> Bool {
   every reader: Reader {
     every equipment_id: Text {
       every day: Int {
-        free(after, reader, equipment_id, day) >= min(0, free(before, reader, equipment_id, day))
+        free(after, reader, equipment_id, day, today) >= min(0, free(before, reader, equipment_id, day, today))
       }
     }
   }
@@ -75,18 +77,20 @@ pub spec fn booked_by(row: Private<Booking>, reader: Reader, equipment_id: Str, 
   booking.lines.sum(line => if line.equipment_id == equipment_id { line.quantity } else { 0 })
 }
 
-pub spec fn lent_by(loan: Loan, firm_id: Str, equipment_id: Str, day: Int) -> Int {
+pub spec fn lent_by(loan: Loan, firm_id: Str, equipment_id: Str, day: Int, today: Int) -> Int {
   is_ours = loan.lender_id == firm_id and loan.equipment_id == equipment_id
-  if is_ours and loan.canceled_by is none { lent_on(loan, day) } else { 0 }
+  if is_ours and loan.canceled_by is none { lent_on(loan, day, today) } else { 0 }
 }
 
 // Lights count from the first transport day. They do so through the day that they're checked in,
-// and otherwise through the return day.
-pub spec fn lent_on(loan: Loan, day: Int) -> Int {
+// and otherwise through the return day, or for ever if they were sent and that day has ended.
+pub spec fn lent_on(loan: Loan, day: Int, today: Int) -> Int {
   if day < loan.dates.first.day_number() - 1 { return 0 }
+  return_day = loan.dates.last.day_number() + 1
+  is_overdue = loan.sent_on is not none and today > return_day
   rest = loan.quantity - loan.back.sum(it => it.quantity)
   loan.back.sum(it => if day <= it.day { it.quantity } else { 0 })
-    + (if day <= loan.dates.last.day_number() + 1 { rest } else { 0 })
+    + (if day <= return_day or is_overdue { rest } else { 0 })
 }
 
 spec fn covers(dates: Dates, day: Int) -> Bool {

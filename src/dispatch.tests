@@ -1,14 +1,15 @@
 import calls { ExportCall }
 import tasks
 import test_tabs { BrowserTab, css }
-import server/scenarios { TestClient, wait }
+import server/scenarios { TestClient, kill, start, wait }
+import ../share/dates { Dates, Day }
 import ./account { signed_in }
 import ./board
 import ./bookings { book }
-import ./borrowing { filled }
+import ./borrowing { accepting, filled }
 import ./equipment { add_type }
 import ./firms { founder }
-import ./lending { Cast, spares }
+import ./lending { offer_states, offering, spares }
 import ./loans { ListedLoan, first_loan, lend }
 import ./main { play }
 import ./notices { inbox, quiet_checkpoint }
@@ -239,5 +240,67 @@ test "a check-in is saved whole and once, even if the server crashes or its disk
     _ = simulate(() => same_call.post_call(call))
     same_call.send(call)
     expect first_loan(bo).tracking.out == 6
+  })
+}
+
+// ## Late lights
+
+fn a_year_on(day: Int) -> Day { march(day).plus_days(366) else never }
+
+test "late lights aren't spare, however far ahead, until they're checked in" {
+  play(() => {
+    Tour { spot, bo, cy, cue_need, .. } = sent_loan()
+    bo.send(offering(cue_need, 17))
+    _ = ask(cy, spot, 17, Dates { first: a_year_on(20), last: a_year_on(22) })
+    wait_until(13)
+    bo.send(checking_in(bo, 8))
+    expect cy.send(Server.borrowing.offers(cue_need))[0].stands and spares(bo) == [17, 17]
+
+    wait_until(14)
+    for _ in 0..2 {
+      expect spares(bo) == [15, 15] and offer_states(bo) == [:too_many]
+      expect figures(bo, 13, 31).map(it => it.lent) == [10] + List.filled(18, 2)
+      expect bo.send(Server.planning.available(spot, days(30, 31), none)) == 15
+      expect not cy.send(Server.borrowing.offers(cue_need))[0].stands
+      expect cy.send(accepting(cy, cue_need, "Beam", 1)) fails e
+        and e.message == "Beam can no longer lend what it offered."
+      kill()
+      start([])
+    }
+
+    wait_until(15)
+    bo.send(checking_in(bo, 2))
+    expect figures(bo, 13, 16).map(it => it.lent) == [10, 2, 2, 0]
+    cy.send(accepting(cy, cue_need, "Beam", 17))
+  })
+}
+
+test "a firm whose lights are all late isn't shown a request, or mailed about it" {
+  play(() => {
+    Tour { spot, ann, bo, cy, .. } = sent_loan()
+    set_stock(bo, spot, 10)
+    wait_until(14)
+    since = quiet_checkpoint()
+    _ = ask(cy, spot, 1, days(30, 31))
+    expect spares(bo).is_empty() and inbox(since, "bo").is_empty()
+    expect figures(ann, 12, 15).map(it => it.borrowed) == [10, 0, 0, 0]
+  })
+}
+
+test "a shortage of late lights has no end date, so Ask leaves the last day blank" with test_tabs {
+  play(() => {
+    Tour { spot, ann, bo, .. } = sent_loan()
+    wait_until(14)
+    set_stock(bo, spot, 4)
+    expect shortfalls_shown(bo) == ["6 × Spot", "Sun, Mar 14 onward, with no end date"]
+    expect shortfalls_shown(ann).is_empty()
+
+    tab = bo.open_tab("/")
+    tab.click("Ask for Spot")
+    expect ["How many", "First day", "Last day"].map(it => tab.value(it)) == ["6", "2027-03-15", ""]
+    tab.type("Last day", "2027-03-20")
+    tab.click("Post the request")
+    tab.click("Board")
+    expect tab.is_visible("6 not yet asked for, Sun, Mar 21 onward, with no end date")
   })
 }

@@ -19,14 +19,20 @@ pub fn owned(db: State, reader: Reader, equipment_id: Str) -> Count {
 }
 
 // Each of the loan's lights is in just one of these.
-fn parts_of(loan: Loan) -> List<Hold> {
-  claim every day: Int { result.sum(hold => away(hold, day)) == lent_on(loan, day) }
+fn parts_of(loan: Loan, today: Int) -> List<Hold> {
+  claim every day: Int {
+    result.sum(hold => away(hold, day)) == lent_on(loan, day, today)
+  }
 
   dates = loan.dates
   var parts =
     loan.back.map(it => Hold { dates, quantity: it.quantity, ending: :checked_in(it.day) })
   if Quantity.of(loan.quantity - total(loan.back)) is some(quantity) {
-    parts.push(Hold { dates, quantity })
+    parts.push(Hold {
+      dates,
+      quantity,
+      ending: if loan.is_late(today) { :late } else { :by_dates },
+    })
   }
 
   parts
@@ -35,28 +41,34 @@ fn parts_of(loan: Loan) -> List<Hold> {
 // ## What a firm can lend
 
 // How many the reader's firm could lend for these dates.
-pub fn spare(db: State, reader: Reader, equipment_id: Str, dates: Dates) -> Int {
+pub fn spare(db: State, reader: Reader, equipment_id: Str, dates: Dates, today: Int) -> Int {
   // It's the lowest on any day of the loan, including its transport days, going by every saved row.
   spec first = dates.first.day_number() - 1
   spec last = dates.last.day_number() + 1
-  claim every day in first..=last { result <= max(0, free(db, reader, equipment_id, day)) }
-  claim any day in first..=last { result == max(0, free(db, reader, equipment_id, day)) }
+  claim every day in first..=last { result <= max(0, free(db, reader, equipment_id, day, today)) }
+  claim any day in first..=last { result == max(0, free(db, reader, equipment_id, day, today)) }
   claim every quantity in 1..=99_999 {
-    (quantity <= result) == can_spare(db, reader, equipment_id, dates, quantity)
+    (quantity <= result) == can_spare(db, reader, equipment_id, dates, quantity, today)
   }
 
-  shelf_to_lend(db, reader, equipment_id, dates).spare(dates)
+  shelf_to_lend(db, reader, equipment_id, dates, today).spare(dates)
 }
 
 // This is only right from one transport day to the other, and leaves out what's borrowed.
-pub fn shelf_to_lend(db: State, reader: Reader, equipment_id: Str, dates: Dates) -> Shelf {
+pub fn shelf_to_lend(
+  db: State,
+  reader: Reader,
+  equipment_id: Str,
+  dates: Dates,
+  today: Int,
+) -> Shelf {
   claim every day in dates.out_day()..=dates.back_day() {
-    result.owned - promised(result, day) == free(db, reader, equipment_id, day)
+    result.owned - promised(result, day) == free(db, reader, equipment_id, day, today)
   }
 
   // A booking that has begun by the last of these days ends within `max_days` of it.
   (first, last) = (period_of(dates.out_day()), period_of(dates.back_day() + max_days + 1))
-  lent = lent_from(db, reader.owner, equipment_id, first)
+  lent = lent_from(db, reader.owner, equipment_id, first, today)
   var booked = List<Hold>()
   for period in first..=last {
     invariant has_booked(booked, db, reader, equipment_id, first, period)
@@ -120,18 +132,18 @@ fn holds_of(row: Private<Booking>, reader: Reader, equipment_id: Str) -> List<Ho
 }
 
 // Lights may stay out for any length of time, so this takes every period from `period` on.
-fn lent_from(db: State, firm_id: Str, equipment_id: Str, period: Int) -> List<Hold> {
+fn lent_from(db: State, firm_id: Str, equipment_id: Str, period: Int, today: Int) -> List<Hold> {
   claim every day: Int {
     if period_of(day) >= period {
       result.sum(hold => away(hold, day))
-        == db.loans.entries().sum(it => lent_by(it.1, firm_id, equipment_id, day))
+        == db.loans.entries().sum(it => lent_by(it.1, firm_id, equipment_id, day, today))
     }
   }
 
   of_type = db.loans.all_by(it => it.lent).under((firm_id, equipment_id))
   found = of_type.from((firm_id, equipment_id, period)).to_list()
-  proof found_loans_add_up(found, db, firm_id, equipment_id, period)
-  found.flat_map(it => parts_of(it.1))
+  proof found_loans_add_up(found, db, firm_id, equipment_id, period, today)
+  found.flat_map(it => parts_of(it.1, today))
 }
 
 // ## What a firm plans its own work by
@@ -139,19 +151,19 @@ fn lent_from(db: State, firm_id: Str, equipment_id: Str, period: Int) -> List<Ho
 
 // This leaves out most of what's over before `from_day`, so its answers are only right from then
 // on.
-pub fn shelf(db: State, reader: Reader, equipment_id: Str, from_day: Int) -> Shelf {
+pub fn shelf(db: State, reader: Reader, equipment_id: Str, from_day: Int, today: Int) -> Shelf {
   of_type = (reader.owner, equipment_id)
   start = (reader.owner, equipment_id, period_of(from_day))
   bookings = db.bookings.all_by(it => it.by_type).under(of_type).from(start).values()
   Shelf {
     owned: owned(db, reader, equipment_id),
     booked: bookings.flat_map(row => holds_of(row, reader, equipment_id)),
-    lent: lent_from(db, reader.owner, equipment_id, period_of(from_day)),
+    lent: lent_from(db, reader.owner, equipment_id, period_of(from_day), today),
     borrowed: db.loans
       .all_by(it => it.borrowed)
       .under(of_type)
       .from(start)
       .values()
-      .flat_map(parts_of),
+      .flat_map(loan => parts_of(loan, today)),
   }
 }

@@ -69,7 +69,7 @@ test "a firm's shelf and its spare match a plain count of rows that are years ap
   from: Edge,
 ) {
   (db, arc, first) = (state_with(drawn), private_rows.read_as("arc"), from.day())
-  found = shelf(db, arc, "spot", first)
+  found = shelf(db, arc, "spot", first, first)
   for day in [first, first + 1, first + period_days, first + 900] {
     expect found.booked_on(day) == spots_on(drawn, :booked, :arc, day)
     expect found.lent_on(day) == spots_on(drawn, :lent, :arc, day, transport_days: 1)
@@ -81,6 +81,6 @@ test "a firm's shelf and its spare match a plain count of rows that are years ap
     spots_on(drawn, :booked, :arc, day) + spots_on(drawn, :lent, :arc, day, transport_days: 1)
   })
 
-  expect spare(db, arc, "spot", dates_from(first, :short))
+  expect spare(db, arc, "spot", dates_from(first, :short), first)
     == max(0, 99_999 - (taken_by_day.max() else 0))
 }

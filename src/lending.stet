@@ -7,7 +7,7 @@ import ./calendar
 import ./equipment
 import ./firms
 import ./notices { News }
-import ./rows { FirmDetails, Note, Offer, Quantity, Request }
+import ./rows { FirmDetails, Note, Offer, Quantity, Request, Stamp }
 import ./state { State }
 
 pub data Terms { quantity: Quantity, note: Note }
@@ -37,13 +37,13 @@ pub data PartnerRequest {
 
 fn Terms.new(offer: Offer) -> Terms { Terms { quantity: offer.quantity, note: offer.note } }
 
-fn offer_state(db: State, viewer: Viewer, request: Request, offer: Offer) -> OfferState {
+fn offer_state(db: State, viewer: Viewer, request: Request, offer: Offer, today: Int) -> OfferState {
   if offer.is_declined { return :declined }
   if request.is_closed { return :closed }
   if request.still_needed() == 0 { return :filled }
   if not db.is_admitted(viewer.firm_id) or not db.is_admitted(request.asker_id) { return :on_hold }
   if offer.is_on_other_note(request) { return :note_changed }
-  if offer.quantity > viewer.spare_for(db, request) { :too_many } else { :waiting }
+  if offer.quantity > viewer.spare_for(db, request, today) { :too_many } else { :waiting }
 }
 
 fn PartnerRequest.new(
@@ -58,7 +58,7 @@ fn PartnerRequest.new(
   }
 
   (out_day, back_day) = (request.dates.out_day(), request.dates.back_day())
-  shelf = viewer.shelf_for(db, request)
+  shelf = viewer.shelf_for(db, request, today)
   spare = shelf.spare(request.dates)
   PartnerRequest {
     id,
@@ -73,7 +73,7 @@ fn PartnerRequest.new(
     already_lent: access.quantity_lent_for(db, viewer, id),
     offer: access.find_own_offer(db, viewer, id).map(offer => OwnOffer {
       terms: Terms(offer),
-      state: offer_state(db, viewer, request, offer),
+      state: offer_state(db, viewer, request, offer, today),
       earlier_note: if offer.is_on_other_note(request) { offer.made_on(request) } else { none },
     }),
   }
@@ -88,14 +88,14 @@ spec fn shows_own_figures(
   today: Int,
 ) -> Bool {
   every quantity in 1..=99_999 {
-    (quantity <= shown.spare) == viewer.can_spare(db, request, quantity)
+    (quantity <= shown.spare) == viewer.can_spare(db, request, quantity, today)
       and (quantity <= shown.most) == may_offer(db, viewer, request, quantity, today)
   }
 }
 
 spec fn may_offer(db: State, viewer: Viewer, request: Request, quantity: Int, today: Int) -> Bool {
   viewer.could_help(db, request, today)
-    and viewer.can_spare(db, request, quantity)
+    and viewer.can_spare(db, request, quantity, today)
     and request.filled + quantity <= request.quantity
 }
 
@@ -149,7 +149,7 @@ fn save_offer(
     request.note,
     message: "The request's note has changed. Read the new one before you offer.",
   )
-  spare = viewer.spare_for(db, request)
+  spare = viewer.spare_for(db, request, today)
   if terms.quantity > spare {
     fail calls.invalid("You can only spare {spare} on these dates.", field: "quantity")
   }
@@ -159,7 +159,7 @@ fn save_offer(
   }
 
   // The proof that nobody offers more than they can spare starts from this.
-  prove db.requests.get(request_id) is some(saved) and terms.quantity <= viewer.spare_for(db, saved)
+  prove db.requests.get(request_id) is some(saved) and terms.quantity <= viewer.spare_for(db, saved, today)
   offer = Offer {
     quantity: terms.quantity,
     note: terms.note,
@@ -167,6 +167,7 @@ fn save_offer(
     request_note: request.note,
   }
 
+  db.stamp = Stamp { at: tx.now, day: today }
   db.offers.put((request_id, viewer.firm_id), offer)
   news = News { request_id, from_firm_id: viewer.firm_id, event: :offer(terms.quantity) }
   notices.tell_firm(db, edit tx, request.asker_id, news)

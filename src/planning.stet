@@ -29,10 +29,10 @@ fn DayFigures.new(shelf: Shelf, day: Int) -> DayFigures {
 // Gives each type that the firm owns, or has anything to do with in these weeks. They begin this
 // Monday, unless there's a `start`.
 export query weeks(user: User, db: State, now: Now, zone: ServerZone, start: Day?) -> Calendar {
-  viewer = access.viewer(db, user)
-  first_day = start?.day_number() else date_of(calendar.today(now, zone)).monday().day_number()
+  (viewer, today) = (access.viewer(db, user), calendar.today(now, zone))
+  first_day = start?.day_number() else date_of(today).monday().day_number()
   var rows = equipment.all_types(db).map(kind => {
-    shelf = viewer.shelf(db, kind.id, first_day)
+    shelf = viewer.shelf(db, kind.id, first_day, today)
     days = List.filled_by(calendar_days, i => DayFigures(shelf, first_day + i))
     CalendarRow { id: kind.id, name: kind.name, owned: shelf.owned, days }
   })
@@ -53,8 +53,8 @@ export query available(
   dates: Dates,
   booking_id: Text?,
 ) -> Int? {
-  viewer = access.viewer(db, user)
-  var shelf = viewer.shelf(db, equipment_id, dates.first_day())
+  (viewer, today) = (access.viewer(db, user), calendar.today(now, zone))
+  var shelf = viewer.shelf(db, equipment_id, dates.first_day(), today)
   if booking_id is some(id) {
     booking = viewer.booking(db, id)
     quantity = booking.quantity_of(equipment_id)
@@ -62,5 +62,5 @@ export query available(
     if own is some(position) { _ = shelf.booked.remove(position) }
   }
 
-  shelf.least_left(dates, calendar.today(now, zone))
+  shelf.least_left(dates, today)
 }

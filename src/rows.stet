@@ -241,8 +241,11 @@ pub data Loan {
 // How many have been sent, and aren't back.
 pub fn Loan.out(self) -> Int { if @sent_on is none { 0 } else { @quantity - total(@back) } }
 
-// None of its lights count as lent after this period.
+pub fn Loan.is_late(self, today: Int) -> Bool { @out() > 0 and today > @dates.back_day() }
+
+// None of its lights count as lent after this period. Any that are out may never come back.
 pub fn Loan.last_period(self) -> Int {
+  if @out() > 0 { return Int.max_value() }
   period_of(max(@dates.back_day(), @back.map(it => it.day).max() else @dates.back_day()))
 }
 

@@ -169,17 +169,17 @@ pub fn only_own_offers(before: State, after: State, user_id: Str) -> Bool {
   })
 }
 
-pub fn is_spare(before: State, lender: Reader, request_id: Str, new_offer: Offer?) -> Bool {
+pub fn is_spare(before: State, lender: Reader, request_id: Str, new_offer: Offer?, today: Int) -> Bool {
   offer = new_offer else return true
   request = before.requests.get(request_id) else return false
   offer.is_declined
-    or offer.quantity <= inventory.spare(before, lender, request.equipment_id, request.dates)
+    or offer.quantity <= inventory.spare(before, lender, request.equipment_id, request.dates, today)
 }
 
+// No rule goes by the date when an offer is removed or declined, or a loan is canceled.
 pub fn needs_no_date(before: State, after: State) -> Bool {
-  after.loans.all_changes(before.loans, (_, old_loan, new_loan) => {
-    old_loan?.revision == new_loan?.revision or old_loan is none
-  })
+  after.offers.all_changes(before.offers, (_, _, offer) => offer?.is_declined != false)
+    and after.loans.all_changes(before.loans, (_, _, loan) => loan?.canceled_by is not none)
 }
 
 pub fn loans_are_agreed(before: State, after: State, user_id: Str, today: Int) -> Bool {

@@ -5,6 +5,7 @@ import server/backend { Now, ServerZone, Tx, User }
 import ./access
 import ./bookings { BookingDetails }
 import ./borrowing { Proposal }
+import ./calendar
 import ./loans
 import ./requests { Amendment, NewRequest, OwnRequest }
 import ./rows { Quantity }
@@ -99,9 +100,10 @@ pub fn accepting_only_tells_if_the_offer_stands(
 
   worlds.match_all_but_secrets()
   (request_id, lender_id) = (seen.value.request_id, seen.value.lender_id)
+  today = calendar.today(worlds.tx.now, zone)
   if access.find_viewer(worlds.db, user) is some(viewer)
-      and access.offer_stands(worlds.db, viewer, request_id, lender_id)
-        != access.offer_stands(worlds.other_db, viewer, request_id, lender_id) {
+      and access.offer_stands(worlds.db, viewer, request_id, lender_id, today)
+        != access.offer_stands(worlds.other_db, viewer, request_id, lender_id, today) {
     return proof_only(true)
   }
 

@@ -3,22 +3,27 @@ import ../share/dates { Dates }
 import ./rows { Count, Quantity }
 
 // What has become of some of a loan's lights.
-pub type Ending = by_dates | checked_in(day: Int)
+pub type Ending = by_dates | checked_in(day: Int) | late
 
 // Some equipment that's spoken for, by a booking or by part of a loan.
 pub data Hold { dates: Dates, quantity: Quantity, ending: Ending = :by_dates }
 
-// A lender is without its equipment on the transport days too.
-pub fn Hold.last_lent_day(self) -> Int {
+// A lender is without its equipment on the transport days too. Late lights have no last day.
+pub fn Hold.last_lent_day(self) -> Int? {
   match @ending {
     :by_dates => @dates.back_day()
     :checked_in(day) => day
+    :late => none
   }
+}
+
+fn Hold.is_lent_on(self, day: Int) -> Bool {
+  @dates.out_day() <= day and day <= (@last_lent_day() else day)
 }
 
 pub fn Hold.last_borrowed_day(self) -> Int {
   match @ending {
-    :by_dates => @dates.last_day()
+    :by_dates | :late => @dates.last_day()
     :checked_in(day) => min(day - 1, @dates.last_day())
   }
 }
@@ -40,7 +45,7 @@ pub fn Shelf.borrowed_on(self, day: Int) -> Int {
 }
 
 pub fn Shelf.lent_on(self, day: Int) -> Int {
-  @lent.sum(it => if it.dates.out_day() <= day <= it.last_lent_day() { it.quantity } else { 0 })
+  @lent.sum(it => if it.is_lent_on(day) { it.quantity } else { 0 })
 }
 
 // This is negative if the firm has promised more than it owns. It leaves out what's borrowed, so
@@ -95,6 +100,7 @@ pub spec fn away(hold: Hold, day: Int) -> Int {
   is_over = match hold.ending {
     :by_dates => day > hold.dates.last.day_number() + 1
     :checked_in(on) => day > on
+    :late => false
   }
 
   if day < hold.dates.first.day_number() - 1 or is_over { 0 } else { hold.quantity }

@@ -3,23 +3,24 @@ import ../share/dates { Dates }
 import ./shelf { Shelf }
 
 // An unbroken run of days on which the firm is short. `quantity` is the most on any of them.
-pub data Shortage { first_day: Int, last_day: Int, quantity: Int }
+// Late lights can leave it with no last day.
+pub data Shortage { first_day: Int, last_day: Int?, quantity: Int }
+
+pub fn Shortage.has_day(self, day: Int) -> Bool { @first_day <= day <= (@last_day else day) }
 
 pub fn Shortage.meets(self, dates: Dates) -> Bool {
-  dates.first_day() <= @last_day and @first_day <= dates.last_day()
+  @first_day <= dates.last_day() and @has_day(max(@first_day, dates.first_day()))
 }
 
 // Those from `from_day` on, soonest first.
 pub fn find(shelf: Shelf, from_day: Int) -> List<Shortage> {
   var found = List<Shortage>()
   starts = days_of_change(shelf, from_day)
-
-  // Nothing is held after the last change, so the firm can't be short then.
-  for i in 1..starts.size {
+  for i, first_day in starts {
     var shortage = Shortage {
-      first_day: starts[i - 1],
-      last_day: starts[i] - 1,
-      quantity: -shelf.left_on(starts[i - 1]),
+      first_day,
+      last_day: starts.get(i + 1).map(next => next - 1),
+      quantity: -shelf.left_on(first_day),
     }
 
     if shortage.quantity <= 0 { continue }
@@ -47,7 +48,8 @@ fn days_of_change(shelf: Shelf, from_day: Int) -> List<Int> {
   }
 
   for hold in shelf.lent {
-    days.extend([hold.dates.out_day(), hold.last_lent_day() + 1])
+    days.push(hold.dates.out_day())
+    if hold.last_lent_day() is some(last) { days.push(last + 1) }
   }
 
   days.retain(day => day >= from_day)

@@ -158,7 +158,7 @@ pub State is saved_state.Stored {
     kept_within_spare = tx.keeps_rule(
       "nobody offers more than they can spare",
       after.offers.all_changes(before.offers, ((request_id, lender_id), _, offer) => {
-        rules.is_spare(before, private_rows.read_as(lender_id), request_id, offer)
+        rules.is_spare(before, private_rows.read_as(lender_id), request_id, offer, stamp.day)
       }),
     )
     proved require kept_within_spare
@@ -195,7 +195,8 @@ pub State is saved_state.Stored {
           loan = new_loan else return true
           lender = private_rows.read_as(loan.lender_id)
           old_loan is not none
-            or loan.quantity <= inventory.spare(before, lender, loan.equipment_id, loan.dates)
+            or loan.quantity
+              <= inventory.spare(before, lender, loan.equipment_id, loan.dates, stamp.day)
         }),
     )
     proved require kept_lenders_whole

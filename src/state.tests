@@ -475,7 +475,32 @@ test "only the lender checks lights in, as of today, and that's never undone" {
   expect is_no_step("bo", 9, loan_of(6), with_back([lot(1, 9)]))
 }
 
+test "late lights aren't offered or lent" {
+  var before = sample_state()
+  before.loans.insert("earlier", Loan { ..loan_of(3), dates: days(2, 3), sent_on: day_of(1) })
+  for (day, is_late) in [(4, false), (5, true)] {
+    before.stamp = Stamp { day: day_of(day) }
+    offered = broken_rule(before, "bo", 0, db => db.offers.put(("need", "beam"), offer_of(7)))
+    lent = broken_rule(before, "ann", 0, db => force_loan(edit db, loan_of(6)))
+    expect offered == if is_late { "nobody offers more than they can spare" } else { none }
+    expect lent == if is_late { "a loan never overbooks its lender" } else { none }
+  }
+}
+
 test "a change that goes by the date records it" {
+  stale = Stamp { at: Moment.epoch() - 1s }
+  expect refuses_after(
+    db => { db.stamp = stale },
+    "records it",
+    "bo",
+    db => db.offers.put(("need", "beam"), offer_of(7)),
+  )
+  expect refuses_after(
+    db => { db.stamp = stale },
+    "records it",
+    "ann",
+    db => force_loan(edit db, loan_of(6)),
+  )
   expect refuses_after(db => force_loan(edit db, loan_of(6)), "records it", "bo", db => {
     db.stamp = Stamp { at: Moment.epoch() - 1s, day: day_of(9) }
     db.loans.put("beam", Loan { ..sent_on(9), revision: 1 })

@@ -29,7 +29,7 @@ export query list(user: User, db: State, now: Now, zone: ServerZone) -> List<Sto
   lines.filter(it => {
     not it.is_retired
       or it.owned > 0
-      or not shortages.find(viewer.shelf(db, it.id, today), today).is_empty()
+      or not shortages.find(viewer.shelf(db, it.id, today, today), today).is_empty()
   })
 }
 

@@ -6,6 +6,7 @@ import ../../src/board { Overview, Shortfall, Trip }
 import ../../src/lending { PartnerRequest }
 import ../../src/loans { Direction }
 import ../../src/requests { ListedRequest }
+import ../../src/shortages { Shortage }
 import ./layout { Heading }
 import ./partner_request { PartnerRequestCard }
 import ./request_parts { StatusBadge }
@@ -69,6 +70,16 @@ view Shortfalls(shortfalls: [Shortfall], today: Int) {
   </Panel>
 }
 
+// If the shortage has no end date, the form's last day is left for the person to choose.
+fn ask_link(equipment_id: Str, shortage: Shortage) -> Href {
+  (short, first) = (shortage.quantity, date_of(shortage.first_day))
+  if shortage.last_day is some(day) {
+    "/requests/new?type_id={equipment_id}&short={short}&first={first}&last={date_of(day)}"
+  } else {
+    "/requests/new?type_id={equipment_id}&short={short}&first={first}"
+  }
+}
+
 view ShortfallRow(shortfall: Shortfall, today: Int) {
   shortage = shortfall.shortage
 
@@ -93,7 +104,7 @@ view ShortfallRow(shortfall: Shortfall, today: Int) {
       <a
         class="button small"
         aria-label="Ask for {shortfall.equipment}"
-        href="/requests/new?type_id={shortfall.equipment_id}&short={rest.quantity}&first={date_of(rest.first_day)}&last={date_of(rest.last_day)}"
+        href={ask_link(shortfall.equipment_id, rest)}
       >
         "Ask"
       </a>

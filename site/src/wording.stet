@@ -15,7 +15,8 @@ pub fn day_text(day: Int, today: Int) -> Text {
   "{locale.date(date, :short_weekday)}, {locale.date(date, style)}"
 }
 
-pub fn days_text(first: Int, last: Int, today: Int) -> Text {
+pub fn days_text(first: Int, end: Int?, today: Int) -> Text {
+  last = end else return "{day_text(first, today)} onward, with no end date"
   if first == last {
     day_text(first, today)
   } else {

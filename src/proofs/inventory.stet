@@ -95,6 +95,7 @@ proof fn found_loans_add_up(
   firm_id: Str,
   equipment_id: Str,
   period: Int,
+  today: Int,
 ) {
   require found.all_distinct(it => it.0)
   require every (id, loan) in found { identical(db.loans.row(id), some(loan)) }
@@ -107,12 +108,16 @@ proof fn found_loans_add_up(
 
   claim every day: Int {
     if period_of(day) >= period {
-      found.sum(it => lent_on(it.1, day))
-        == db.loans.entries().sum(it => lent_by(it.1, firm_id, equipment_id, day))
+      found.sum(it => lent_on(it.1, day, today))
+        == db.loans.entries().sum(it => lent_by(it.1, firm_id, equipment_id, day, today))
     }
   } by {
     if period_of(day) >= period {
-      sum_of_found(found, db.loans.entries(), it => lent_by(it.1, firm_id, equipment_id, day))
+      sum_of_found(
+        found,
+        db.loans.entries(),
+        it => lent_by(it.1, firm_id, equipment_id, day, today),
+      )
     }
   }
 }
