@@ -30,6 +30,7 @@ pub data Overview {
   is_suspended: Bool,
   has_stock: Bool,
   people_asking: Int,
+  late_loans: List<ListedLoan>,
   shortfalls: List<Shortfall>,
   open_requests: List<ListedRequest>,
   trips: List<Trip>,
@@ -75,8 +76,8 @@ fn shortfalls(db: State, viewer: Viewer, today: Int) -> List<Shortfall> {
 }
 
 // Those of the next seven days, and enough later ones to make five, soonest first.
-fn next_trips(db: State, viewer: Viewer, today: Int) -> List<Trip> {
-  var trips = loans.listed(db, viewer, today, false).filter_map(loan => match loan.stage {
+fn next_trips(current: [ListedLoan], today: Int) -> List<Trip> {
+  var trips = current.filter_map(loan => match loan.stage {
     :agreed | :going_out => some(Trip { loan, day: loan.dates.out_day(), is_outward: true })
     :on_loan | :coming_back => some(Trip { loan, day: loan.dates.back_day(), is_outward: false })
     else => none
@@ -91,14 +92,16 @@ fn next_trips(db: State, viewer: Viewer, today: Int) -> List<Trip> {
 export query overview(user: User, db: State, now: Now, zone: ServerZone) -> Overview? {
   viewer = try access.find_viewer(db, user)
   today = calendar.today(now, zone)
+  current = loans.listed(db, viewer, today, false)
   Overview {
     is_suspended: not db.is_admitted(viewer.firm_id),
     has_stock: db.stock.count_under(viewer.firm_id) > 0,
     people_asking: access.seats(db, viewer).count(((_, seat)) => not seat.is_confirmed),
+    late_loans: current.filter(it => it.stage == :late),
     shortfalls: shortfalls(db, viewer, today),
     open_requests: requests.listed(db, viewer, today, false)
       .filter(it => it.request.status == :open),
-    trips: next_trips(db, viewer, today),
+    trips: next_trips(current, today),
     partner_requests: lending.listed(db, viewer, today),
   }
 }

@@ -71,10 +71,20 @@ pub fn figures(member: TestClient, first: Int, last: Int) -> List<DayFigures> {
   member.send(Server.planning.weeks(march(first))).rows[0].days[..=last - first].list()
 }
 
+// This closes its tab, since each open one keeps calling the server while days pass.
+pub fn texts_at(member: TestClient, path: Str, selector: Str) -> List<Text> {
+  tab = member.open_tab(path)
+  found = tab.texts(css(selector))
+  tab.close()
+  found
+}
+
 // What the member's board says that it's short of, and when.
 pub fn shortfalls_shown(member: TestClient) -> List<Text> {
-  member.open_tab("/").texts(css(".shortfalls li div > :nth-child(-n + 2)"))
+  texts_at(member, "/", ".shortfalls li div > :nth-child(-n + 2)")
 }
+
+pub fn late_shown(member: TestClient) -> List<Text> { texts_at(member, "/", ".late") }
 
 pub fn status_shown(tab: BrowserTab) -> List<Text> { tab.texts(css(".progress > *")) }
 
@@ -85,7 +95,7 @@ test "only the lender marks a loan as sent, once, and then nobody can cancel it"
     Tour { ann, bo, cy, .. } = agreed_loan()
     wait_until(8)
     expect bo.send(sending(bo)) fails e and e.message.contains("before its first transport day")
-    expect bo.open_tab("/loans").texts(css(".steps button")) == ["Cancel"]
+    expect texts_at(bo, "/loans", ".steps button") == ["Cancel"]
 
     wait_until(9)
     call = sending(bo)
@@ -140,7 +150,7 @@ test "of a mark and a cancellation that come at once, exactly one goes through" 
   })
 }
 
-test "a loan that nobody marks goes by its dates" {
+test "a loan that nobody marks goes by its dates" with test_tabs {
   play(() => {
     Tour { ann, bo, .. } = agreed_loan()
     wait_until(11)
@@ -150,7 +160,7 @@ test "a loan that nobody marks goes by its dates" {
     expect past_loan(ann).stage == :finished and past_loan(bo).stage == :finished
     expect bo.send(Server.dispatch.mark_sent(Seen.of(past_loan(bo).tracking))) fails e
       and e.message.contains("return day has passed")
-    expect spares(bo) == [17]
+    expect spares(bo) == [17] and late_shown(bo).is_empty()
   })
 }
 
@@ -272,6 +282,31 @@ test "late lights aren't spare, however far ahead, until they're checked in" {
     bo.send(checking_in(bo, 2))
     expect figures(bo, 13, 16).map(it => it.lent) == [10, 2, 2, 0]
     cy.send(accepting(cy, cue_need, "Beam", 17))
+  })
+}
+
+test "both boards show how many lights are late and for how long, and nobody is mailed"
+    with test_tabs {
+  play(() => {
+    Tour { ann, bo, cy, .. } = sent_loan()
+    wait_until(13)
+    bo.send(checking_in(bo, 8))
+    expect late_shown(ann).is_empty() and late_shown(bo).is_empty()
+
+    since = quiet_checkpoint()
+    for (day, words) in [(14, "1 day late"), (15, "2 days late")] {
+      wait_until(day)
+      expect late_shown(bo) == ["2 × Spot, {words} from Apex"]
+      expect late_shown(ann) == ["2 × Spot, {words} back to Beam"] and late_shown(cy).is_empty()
+      for member in [ann, bo] {
+        expect texts_at(member, "/loans", ".progress .badge") == [words]
+        expect texts_at(member, "/", ".trips p") == ["No loan is due to travel."]
+      }
+    }
+
+    expect inbox(since, "ann").is_empty() and inbox(since, "bo").is_empty()
+    bo.send(checking_in(bo, 2))
+    expect late_shown(ann).is_empty() and late_shown(bo).is_empty()
   })
 }
 

@@ -18,6 +18,7 @@ pub type Stage =
   | going_out
   | on_loan
   | coming_back
+  | late
   | finished
   | canceled_by_us
   | canceled_by_them
@@ -57,6 +58,7 @@ fn stage_of(loan: Loan, viewer: Viewer, today: Int) -> Stage {
   }
 
   if is_over(loan, today) { return :finished }
+  if loan.is_late(today) { return :late }
   if today < loan.dates.out_day() { return :agreed }
   if today == loan.dates.out_day() { return :going_out }
   if today < loan.dates.back_day() { :on_loan } else { :coming_back }

@@ -9,3 +9,4 @@ li > div > small { white-space: normal }
 li > div > a { font-weight: 600; color: inherit; text-decoration: none }
 li > div > a:hover { text-decoration: underline }
 li > :global(:is(.badge, .button)) { flex: none }
+.alert { overflow-wrap: anywhere }

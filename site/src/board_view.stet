@@ -4,19 +4,20 @@ import locale
 import ../../share/dates { date_of }
 import ../../src/board { Overview, Shortfall, Trip }
 import ../../src/lending { PartnerRequest }
-import ../../src/loans { Direction }
+import ../../src/loans { Direction, ListedLoan }
 import ../../src/requests { ListedRequest }
 import ../../src/shortages { Shortage }
 import ./layout { Heading }
 import ./partner_request { PartnerRequestCard }
 import ./request_parts { StatusBadge }
 import ./requests_screen { PostLink }
-import ./wording { dates_text, day_text, days_text }
+import ./wording { dates_text, day_text, days_text, lateness_text }
 
 pub view Board(firm: Str, overview: Overview, today: Int) {
   <Heading title="Board" about="{firm} · {locale.date(date_of(today), :full)}">
     if not overview.is_suspended { <PostLink/> }
   </Heading>
+  for loan in overview.late_loans { <LateLoan loan={loan} today={today}/> }
   <Reminders overview={overview}/>
   <div class="panels">
     <Shortfalls shortfalls={overview.shortfalls} today={today}/>
@@ -24,6 +25,19 @@ pub view Board(firm: Str, overview: Overview, today: Int) {
     <Trips trips={overview.trips} today={today}/>
   </div>
   <PartnersNeed requests={overview.partner_requests} today={today}/>
+}
+
+view LateLoan(loan: ListedLoan, today: Int) {
+  <p class="alert danger late">
+    <Icon name={icons.clock_alert}/>
+    <span>
+      <a href="/loans">
+        <strong>"{loan.tracking.out} × {loan.equipment}, {lateness_text(loan.dates, today)}"</strong>
+      </a>
+      if loan.direction == :lending { " from " } else { " back to " }
+      {loan.partner.name}
+    </span>
+  </p>
 }
 
 view Reminders(overview: Overview) {

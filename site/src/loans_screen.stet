@@ -3,11 +3,11 @@ import icons { Icon }
 import extra/data_table
 import widgets/dialog
 import ../../src/account
-import ../../src/loans { Direction, ListedLoan, Stage }
+import ../../src/loans { Direction, ListedLoan }
 import ./layout { Heading, Pages, WhenTabs }
 import ./loan_steps { CheckInButton, SendButton }
 import ./shell { Shell }
-import ./wording { dates_text, short_day_text, transport_text }
+import ./wording { dates_text, lateness_text, short_day_text, transport_text }
 
 view LoansScreen(edit past: Bool = false) at "/loans" in Shell {
   live me = await Server.account.me()
@@ -44,7 +44,7 @@ pub view LoanTable(listed: List<ListedLoan>, today: Int) {
           <span>{dates_text(loan.dates, today)}</span>
           <small>{transport_text(loan.dates)}</small>
         </div>
-        "stage" => <Status loan={loan}/>
+        "stage" => <Status loan={loan} today={today}/>
         else => <Buttons loan={loan}/>
       }
     }
@@ -68,11 +68,11 @@ view Partner(loan: ListedLoan) {
   </div>
 }
 
-view Status(loan: ListedLoan) {
+view Status(loan: ListedLoan, today: Int) {
   tracking = loan.tracking
 
   <div class="progress">
-    <StageBadge stage={loan.stage}/>
+    <StageBadge loan={loan} today={today}/>
     if tracking.sent_on is some(day) {
       <small>"Sent on {short_day_text(day)}"</small>
       <small>"{tracking.out} out · {tracking.back} back"</small>
@@ -93,12 +93,13 @@ view Buttons(loan: ListedLoan) {
   </div>
 }
 
-view StageBadge(stage: Stage) {
-  match stage {
+view StageBadge(loan: ListedLoan, today: Int) {
+  match loan.stage {
     :agreed => <span class="badge success">"Agreed"</span>
     :going_out => <span class="badge warning">"Travels today"</span>
     :on_loan => <span class="badge primary">"On loan"</span>
     :coming_back => <span class="badge warning">"Returns today"</span>
+    :late => <span class="badge danger">{lateness_text(loan.dates, today)}</span>
     :finished => <span class="badge">"Finished"</span>
     :canceled_by_us => <span class="badge">"You canceled"</span>
     :canceled_by_them => <span class="badge danger">"They canceled"</span>

@@ -36,3 +36,8 @@ pub fn transport_text(dates: Dates) -> Text {
 
 // Such as "We", for a narrow column.
 pub fn weekday_text(day: Int) -> Text { locale.date(date_of(day), :short_weekday).first_bytes(2) }
+
+// For a loan with these dates, once its return day has ended.
+pub fn lateness_text(dates: Dates, today: Int) -> Text {
+  "{(today - dates.back_day()).with_noun("day", "days")} late"
+}
