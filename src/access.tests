@@ -7,7 +7,7 @@ import ./admissions
 import ./bookings { job }
 import ./borrowing { offer_from }
 import ./colleagues { ask_to_join_firm, colleague, id_of_colleague }
-import ./dispatch { checking_in, sending }
+import ./dispatch { checking_in, sending, writing_off }
 import ./equipment { TypeDetails, add_type }
 import ./firms { applicant, details_of, founder }
 import ./lending { Terms }
@@ -142,4 +142,5 @@ fn follow(equipment_id: Str, asker: TestClient, lender: TestClient) {
   lend(lender, asker, ask(asker, equipment_id, 6, days(2, 3)), 6)
   lender.send(sending(lender))
   lender.send(checking_in(lender, 1))
+  lender.send(writing_off(lender, 1))
 }

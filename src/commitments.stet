@@ -82,14 +82,16 @@ pub spec fn lent_by(loan: Loan, firm_id: Str, equipment_id: Str, day: Int, today
   if is_ours and loan.canceled_by is none { lent_on(loan, day, today) } else { 0 }
 }
 
-// Lights count from the first transport day. They do so through the day that they're checked in,
-// and otherwise through the return day, or for ever if they were sent and that day has ended.
+// Lights count from the first transport day. They do so through the day that they're checked in, or
+// up to the day that they're written off. The rest count through the return day, or for ever if they
+// were sent and that day has ended.
 pub spec fn lent_on(loan: Loan, day: Int, today: Int) -> Int {
   if day < loan.dates.first.day_number() - 1 { return 0 }
   return_day = loan.dates.last.day_number() + 1
   is_overdue = loan.sent_on is not none and today > return_day
-  rest = loan.quantity - loan.back.sum(it => it.quantity)
+  rest = loan.quantity - loan.back.sum(it => it.quantity) - loan.lost.sum(it => it.quantity)
   loan.back.sum(it => if day <= it.day { it.quantity } else { 0 })
+    + loan.lost.sum(it => if day < it.day { it.quantity } else { 0 })
     + (if day <= return_day or is_overdue { rest } else { 0 })
 }
 

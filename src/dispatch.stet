@@ -1,11 +1,15 @@
 // What a lender records of a loan's lights, from when they leave until they're home.
 import calls { Seen }
 import server/backend { ServerZone, Tx, User }
+import server/private_rows { read_as }
+import ../share/losses { stock_after_loss }
 import ./access
 import ./calendar
+import ./commitments
 import ./loans { Tracking }
-import ./rows { Loan, Lot, Quantity, total, with_lot }
+import ./rows { Count, Loan, Lot, Quantity, total, with_lot }
 import ./state { State }
+import ./stock
 
 // Whether the user works for the loan's lender, and the loan is still as they were shown it.
 pub spec fn is_lenders_to_move(db: State, user_id: Text, seen: Tracking) -> Bool {
@@ -82,6 +86,58 @@ export mutation check_in(
     seen.value.loan_id,
     counted,
     :checked_in(quantity),
+    today,
+  )
+}
+
+// How many the lender owns of the loan's type, so that it can be shown what a write-off would
+// leave.
+export query owned(user: User, db: State, id: Text) -> Count {
+  viewer = access.viewer(db, user)
+  viewer.owned(db, access.lent_loan(db, viewer, id).equipment_id)
+}
+
+spec fn lenders_stock(db: State, id: Text) -> Int {
+  loan = db.loans.row(id) else return 0
+  commitments.owned(db, read_as(loan.lender_id), loan.equipment_id)
+}
+
+export mutation write_off(
+  user: User,
+  edit db: State,
+  edit tx: Tx,
+  zone: ServerZone,
+  seen: Seen<Tracking>,
+  seen_owned: Seen<Count>,
+  quantity: Quantity,
+) {
+  claim succeeds
+    == (is_lenders_to_move(old db, user.id, seen.value)
+      and quantity <= seen.value.out
+      and seen_owned.value == lenders_stock(old db, seen.value.loan_id))
+  claim if succeeds {
+    db.loans.row(seen.value.loan_id) is some(saved)
+      and saved.out() == seen.value.out - quantity
+      and total(saved.lost) == seen.value.lost + quantity
+      and lenders_stock(db, seen.value.loan_id) == max(0, seen_owned.value - quantity)
+  }
+
+  (viewer, today) = (access.viewer(db, user), calendar.today(tx.now, zone))
+  loan = loans.unchanged_loan(db, viewer, seen)
+  check_are_out(loan, quantity)
+  seen_owned.check_unchanged(
+    viewer.owned(db, loan.equipment_id),
+    message: "Your stock has changed. Look at the new figure first.",
+  )
+  stock.save(edit db, viewer, loan.equipment_id, stock_after_loss(seen_owned.value, quantity))
+  counted = Loan { ..loan, lost: with_lot(loan.lost, Lot { day: today, quantity }) }
+  loans.save_step(
+    edit db,
+    edit tx,
+    viewer,
+    seen.value.loan_id,
+    counted,
+    :written_off(quantity),
     today,
   )
 }

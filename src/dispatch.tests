@@ -7,6 +7,7 @@ import ./account { signed_in }
 import ./board
 import ./bookings { book }
 import ./borrowing { accepting, filled }
+import ./colleagues { colleague }
 import ./equipment { add_type }
 import ./firms { founder }
 import ./lending { offer_states, offering, spares }
@@ -16,7 +17,7 @@ import ./notices { inbox, quiet_checkpoint }
 import ./planning { DayFigures }
 import ./requests { ask }
 import ./shelf { days, march }
-import ./stock { set_stock }
+import ./stock { owned_by, set_stock }
 
 with scenarios
 
@@ -64,6 +65,11 @@ pub fn sending(member: TestClient) -> ExportCall<()> { Server.dispatch.mark_sent
 
 pub fn checking_in(member: TestClient, quantity: Quantity) -> ExportCall<()> {
   Server.dispatch.check_in(shown(member), quantity)
+}
+
+pub fn writing_off(member: TestClient, quantity: Quantity) -> ExportCall<()> {
+  owned = member.send(Server.dispatch.owned(first_loan(member).id))
+  Server.dispatch.write_off(shown(member), Seen.of(owned), quantity)
 }
 
 // The member's calendar for spots, from one day of March to another.
@@ -154,7 +160,9 @@ test "a loan that nobody marks goes by its dates" with test_tabs {
   play(() => {
     Tour { ann, bo, .. } = agreed_loan()
     wait_until(11)
-    expect bo.send(checking_in(bo, 1)) fails e and e.message.contains("hasn't been marked as sent")
+    for call in [checking_in(bo, 1), writing_off(bo, 1)] {
+      expect bo.send(call) fails e and e.message.contains("hasn't been marked as sent")
+    }
 
     wait_until(14)
     expect past_loan(ann).stage == :finished and past_loan(bo).stage == :finished
@@ -175,7 +183,7 @@ test "a sent loan is finished and past once all of it is checked in, even early"
       expect member.send(Server.loans.list(false)).is_empty()
       expect member.open_tab("/").is_visible("No loan is due to travel.")
       tab = member.open_tab("/loans?past=true")
-      expect status_shown(tab) == ["Finished", "Sent on Mar 9", "0 out · 10 back"]
+      expect status_shown(tab) == ["Finished", "Sent on Mar 9", "0 out · 10 back · 0 lost"]
       expect tab.count(css(".steps button")) == 0
     }
 
@@ -193,7 +201,7 @@ test "lights count as lent through the day that they're checked in, but not as b
     tab.click("Check in: Spot with Apex")
     tab.type("How many came back", "4")
     tab.click("Check them in")
-    expect status_shown(tab) == ["On loan", "Sent on Mar 9", "6 out · 4 back"]
+    expect status_shown(tab) == ["On loan", "Sent on Mar 9", "6 out · 4 back · 0 lost"]
     expect inbox(since, "ann") == ["Beam has checked in 4 × Spot, Mar 10 to Mar 12, 2027."]
 
     expect figures(bo, 8, 14).map(it => it.lent) == [0, 10, 10, 10, 6, 6, 0]
@@ -337,5 +345,98 @@ test "a shortage of late lights has no end date, so Ask leaves the last day blan
     tab.click("Post the request")
     tab.click("Board")
     expect tab.is_visible("6 not yet asked for, Sun, Mar 21 onward, with no end date")
+  })
+}
+
+// ## Writing off
+
+test "a lender that's short of late lights is as short once it writes them off" with test_tabs {
+  play(() => {
+    Tour { spot, ann, bo, cy, cue_need, .. } = sent_loan()
+    lend(bo, cy, cue_need, 17)
+    cues_loan = first_loan(cy)
+    wait_until(13)
+    bo.send(checking_in(bo, 8))
+    expect shortfalls_shown(bo).is_empty()
+
+    wait_until(14)
+    short: List<Text> = ["2 × Spot", "Fri, Mar 19 – Tue, Mar 23"]
+    expect shortfalls_shown(bo) == short and first_loan(cy) == cues_loan
+
+    tab = bo.open_tab("/loans")
+    tab.click("Write off: Spot with Apex")
+    for (typed, left) in [("3", 14), ("2", 15)] {
+      tab.type("How many are lost", typed)
+      expect tab.is_visible("You own 17, and will then own {left}.")
+      tab.click("Write them off")
+      expect tab.has_text(css("body"), "more than the 2 still out") == (typed == "3")
+    }
+
+    expect owned_by(bo, spot) == 15 and shortfalls_shown(bo) == short
+    expect figures(bo, 13, 15).map(it => it.lent) == [10, 0, 0]
+    expect status_shown(ann.open_tab("/loans?past=true"))
+      == ["Finished", "Sent on Mar 9", "0 out · 8 back · 2 lost"]
+  })
+}
+
+test "stock stops at 0, and the borrower is told the same whatever it was" with test_tabs {
+  play(() => {
+    Tour { spot, ann, bo, .. } = sent_loan()
+    wait_until(14)
+    (owned, left) = each((Count(4), 0), (Count(17), 7))
+    set_stock(bo, spot, owned)
+    (since, tab) = (quiet_checkpoint(), bo.open_tab("/loans"))
+    tab.click("Write off: Spot with Apex")
+    tab.type("How many are lost", "10")
+    expect tab.is_visible("You own {owned}, and will then own {left}.")
+    tab.click("Write them off")
+    expect owned_by(bo, spot) == left and shortfalls_shown(bo).is_empty()
+    expect inbox(since, "ann") == ["Beam has written off 10 × Spot, Mar 10 to Mar 12, 2027."]
+    expect status_shown(ann.open_tab("/loans?past=true"))
+      == ["Finished", "Sent on Mar 9", "0 out · 0 back · 10 lost"]
+  })
+}
+
+test "lights that are written off count as neither lent nor borrowed from that day" {
+  play(() => {
+    Tour { ann, bo, .. } = sent_loan()
+    wait_until(11)
+    bo.send(writing_off(bo, 3))
+    expect figures(bo, 9, 14).map(it => it.lent) == [10, 10, 7, 7, 7, 0]
+    expect figures(ann, 10, 13).map(it => it.borrowed) == [10, 7, 7, 0]
+    expect ann.send(Server.dispatch.owned(first_loan(ann).id)) fails e and e.kind is :forbidden
+    expect ann.send(Server.dispatch.write_off(shown(ann), Seen.of(Count(0)), 1)) fails e
+      and e.kind is :forbidden
+  })
+}
+
+test "a write-off is stopped if the loan or the stock changes while its form is open"
+    with test_tabs {
+  play(() => {
+    Tour { spot, bo, .. } = sent_loan()
+    tab = bo.open_tab("/loans")
+    tab.click("Write off: Spot with Apex")
+    tab.type("How many are lost", "3")
+    if each(true, false) { set_stock(bo, spot, 12) } else { bo.send(checking_in(bo, 1)) }
+    wait(each(0s, 15s))
+    tab.click("Write them off")
+    expect tab.has_text(css("dialog"), "changed") and first_loan(bo).tracking.lost == 0
+
+    owned = owned_by(bo, spot)
+    expect tab.is_visible("You own {owned}, and will then own {owned - 3}.")
+    tab.click("Write them off")
+    expect first_loan(bo).tracking.lost == 3 and owned_by(bo, spot) == owned - 3
+  })
+}
+
+test "lights that are checked in and written off at once are only counted as one of those" {
+  play(() => {
+    Tour { spot, bo, .. } = sent_loan()
+    (people, calls) = ([copy bo, colleague(bo, "di")], [checking_in(bo, 6), writing_off(bo, 6)])
+    simulate(only: [], () => {
+      _ = tasks.map_index(2, i => people[i].post_call(calls[i]))
+      Tracking { out, back, lost, .. } = first_loan(bo).tracking
+      expect (out, back, lost, owned_by(bo, spot)) is (4, 6, 0, 17) | (4, 0, 6, 11)
+    })
   })
 }

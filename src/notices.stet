@@ -26,6 +26,7 @@ pub type Event =
   | note_changed(quantity: Int)
   | sent(quantity: Int)
   | checked_in(quantity: Int)
+  | written_off(quantity: Int)
 
 // What one firm has done about a request. A step of a sent loan names that loan.
 pub data News { request_id: Text, from_firm_id: Text, event: Event, loan_id: Text? = none }
@@ -100,6 +101,7 @@ fn letter_for(db: State, notice: Notice) -> Letter? {
     )
     :sent(quantity) => ("{from} has sent {quantity} × {what}", "See")
     :checked_in(quantity) => ("{from} has checked in {quantity} × {what}", "See")
+    :written_off(quantity) => ("{from} has written off {quantity} × {what}", "See")
   }
 
   Letter { to: seat.email, subject, advice }

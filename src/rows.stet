@@ -232,21 +232,29 @@ pub data Loan {
   request_note: Note? = none,
   sent_on: Int? = none,  // a day's number
   back: List<Lot> = [],
+  lost: List<Lot> = [],
   revision: Int = 0,  // how many steps it has been through, from being sent on
 }
   where lender_id != borrower_id,
-    total(back) <= quantity,
-    if sent_on is none { back.is_empty() } else { canceled_by is none }
+    total(back) + total(lost) <= quantity,
+    if sent_on is none { back.is_empty() and lost.is_empty() } else { canceled_by is none }
 
-// How many have been sent, and aren't back.
-pub fn Loan.out(self) -> Int { if @sent_on is none { 0 } else { @quantity - total(@back) } }
+// How many have been sent, and are neither back nor lost.
+pub fn Loan.out(self) -> Int {
+  // Every light that was sent is exactly one of out, back or lost.
+  claim result >= 0
+  claim result + total(@back) + total(@lost) == if @sent_on is none { 0 } else { @quantity }
+
+  if @sent_on is none { 0 } else { @quantity - total(@back) - total(@lost) }
+}
 
 pub fn Loan.is_late(self, today: Int) -> Bool { @out() > 0 and today > @dates.back_day() }
 
 // None of its lights count as lent after this period. Any that are out may never come back.
 pub fn Loan.last_period(self) -> Int {
   if @out() > 0 { return Int.max_value() }
-  period_of(max(@dates.back_day(), @back.map(it => it.day).max() else @dates.back_day()))
+  days = (@back + @lost).map(it => it.day)
+  period_of(days.max() else @dates.back_day())
 }
 
 pub data LoanIndexes {

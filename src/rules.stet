@@ -222,7 +222,7 @@ fn is_step(before: State, user_id: Str, previous: Loan, saved: Loan, today: Int)
   if saved.revision - 1 != previous.revision { return false }
   loan = Loan { ..saved, revision: previous.revision }
   before.works_at(user_id, loan.lender_id)
-    and (is_sending(previous, loan, today) or is_check_in(previous, loan, today))
+    and (is_sending(previous, loan, today) or is_check_in(previous, loan, today) or is_write_off(previous, loan, today))
 }
 
 fn is_sending(previous: Loan, loan: Loan, today: Int) -> Bool {
@@ -236,6 +236,12 @@ fn is_check_in(previous: Loan, loan: Loan, today: Int) -> Bool {
   quantity = Quantity.of(total(loan.back) - total(previous.back)) else return false
   quantity <= previous.out()
     and loan == Loan { ..previous, back: with_lot(previous.back, Lot { day: today, quantity }) }
+}
+
+fn is_write_off(previous: Loan, loan: Loan, today: Int) -> Bool {
+  quantity = Quantity.of(total(loan.lost) - total(previous.lost)) else return false
+  quantity <= previous.out()
+    and loan == Loan { ..previous, lost: with_lot(previous.lost, Lot { day: today, quantity }) }
 }
 
 // ## The request's note

@@ -3,7 +3,7 @@ import ../share/dates { Dates }
 import ./rows { Count, Quantity }
 
 // What has become of some of a loan's lights.
-pub type Ending = by_dates | checked_in(day: Int) | late
+pub type Ending = by_dates | checked_in(day: Int) | written_off(day: Int) | late
 
 // Some equipment that's spoken for, by a booking or by part of a loan.
 pub data Hold { dates: Dates, quantity: Quantity, ending: Ending = :by_dates }
@@ -13,6 +13,7 @@ pub fn Hold.last_lent_day(self) -> Int? {
   match @ending {
     :by_dates => @dates.back_day()
     :checked_in(day) => day
+    :written_off(day) => day - 1
     :late => none
   }
 }
@@ -24,7 +25,7 @@ fn Hold.is_lent_on(self, day: Int) -> Bool {
 pub fn Hold.last_borrowed_day(self) -> Int {
   match @ending {
     :by_dates | :late => @dates.last_day()
-    :checked_in(day) => min(day - 1, @dates.last_day())
+    :checked_in(day) | :written_off(day) => min(day - 1, @dates.last_day())
   }
 }
 
@@ -100,6 +101,7 @@ pub spec fn away(hold: Hold, day: Int) -> Int {
   is_over = match hold.ending {
     :by_dates => day > hold.dates.last.day_number() + 1
     :checked_in(on) => day > on
+    :written_off(on) => day >= on
     :late => false
   }
 

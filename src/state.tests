@@ -458,21 +458,25 @@ test "only the lender marks a loan as sent, once, from one transport day to the 
 
 fn lot(quantity: Quantity, day: Int) -> Lot { Lot { day: day_of(day), quantity } }
 
-fn with_back(back: List<Lot>) -> Loan { Loan { ..sent_on(9), back } }
+fn counted(is_lost: Bool, lots: List<Lot>) -> Loan {
+  if is_lost { Loan { ..sent_on(9), lost: lots } } else { Loan { ..sent_on(9), back: lots } }
+}
 
-test "only the lender checks lights in, as of today, and that's never undone" {
-  earlier = with_back([lot(2, 10)])
-  expect rule_for_step("bo", 10, earlier, with_back([lot(6, 10)])) is none
-  expect rule_for_step("bo", 11, earlier, with_back([lot(2, 10), lot(1, 11)])) is none
-  expect is_no_step(each("ann", "cy"), 10, earlier, with_back([lot(6, 10)]))
+test "only the lender checks lights in or writes them off, as of today, and that's never undone" {
+  is_lost = each(false, true)
+  earlier = counted(is_lost, [lot(2, 10)])
+  expect rule_for_step("bo", 10, earlier, counted(is_lost, [lot(6, 10)])) is none
+  expect rule_for_step("bo", 11, earlier, counted(is_lost, [lot(2, 10), lot(1, 11)])) is none
+  expect is_no_step(each("ann", "cy"), 10, earlier, counted(is_lost, [lot(6, 10)]))
   rewritten = each(
-    with_back([]),
-    with_back([lot(3, 10)]),
-    with_back([lot(3, 11)]),
-    with_back([lot(2, 10), lot(1, 12)]),
+    counted(is_lost, []),
+    counted(not is_lost, [lot(2, 11)]),
+    counted(is_lost, [lot(3, 10)]),
+    counted(is_lost, [lot(3, 11)]),
+    counted(is_lost, [lot(2, 10), lot(1, 12)]),
   )
   expect is_no_step("bo", 11, earlier, rewritten)
-  expect is_no_step("bo", 9, loan_of(6), with_back([lot(1, 9)]))
+  expect is_no_step("bo", 9, loan_of(6), counted(is_lost, [lot(1, 9)]))
 }
 
 test "late lights aren't offered or lent" {

@@ -4,7 +4,7 @@ import fields
 import server/backend { Now, ServerZone, User }
 import server/private_rows { Private }
 import ../share/category { Category }
-import ./access
+import ./access { Viewer }
 import ./calendar
 import ./equipment
 import ./rows { Count, Stock }
@@ -33,10 +33,14 @@ export query list(user: User, db: State, now: Now, zone: ServerZone) -> List<Sto
   })
 }
 
+pub fn save(edit db: State, viewer: Viewer, equipment_id: Str, owned: Count) {
+  db.stock.put((viewer.firm_id, equipment_id), Private(viewer.firm_id, Stock { owned }))
+}
+
 export mutation set(user: User, edit db: State, equipment_id: Text, change: Edit<Count>) -> Count {
   viewer = access.viewer(db, user)
   _ = equipment.find(db, equipment_id)
   owned = change.over(viewer.owned(db, equipment_id))
-  db.stock.put((viewer.firm_id, equipment_id), Private(viewer.firm_id, Stock { owned }))
+  save(edit db, viewer, equipment_id, owned)
   owned
 }

@@ -14,7 +14,7 @@ import ./board
 
 with scenarios
 
-fn owned_by(member: TestClient, equipment_id: Str) -> Count {
+pub fn owned_by(member: TestClient, equipment_id: Str) -> Count {
   member.send(Server.stock.list()).first_where(it => it.id == equipment_id)?.owned else 0
 }
 

@@ -1,8 +1,10 @@
 // The buttons with which a lender records where a loan's lights are.
-import calls
+import calls { Seen }
 import widgets/dialog
+import ../../share/losses { stock_after_loss }
 import ../../src/dispatch
-import ../../src/loans { ListedLoan }
+import ../../src/loans { ListedLoan, Tracking }
+import ../../src/rows { Count, Quantity }
 import ./layout { Field }
 
 // Tells one row's buttons from another's.
@@ -55,4 +57,52 @@ pub view CheckInButton(loan: ListedLoan) {
       </form>
     </dialog.Dialog>
   }
+}
+
+pub view WriteOffButton(loan: ListedLoan) {
+  live decision = calls.deciding_on(loan.tracking)
+  var is_open = false
+
+  <button class="ghost small" aria-label="Write off: {loan_name(loan)}" on.click={@is_open = true}>
+    "Write off"
+  </button>
+  if @is_open {
+    <WriteOffDialog loan={loan} seen={@decision.seen} on.close={@is_open = false}/>
+  }
+}
+
+view WriteOffDialog(loan: ListedLoan, seen: Seen<Tracking>, on.close) {
+  live owned = Server.dispatch.owned(loan.id)
+
+  if @owned is some(count) {
+    <dialog.Dialog class="step" aria-label="Write lights off" on.close={on.close()}>
+      <WriteOffForm loan={loan} seen={seen} owned={count} on.close={on.close()}/>
+    </dialog.Dialog>
+  }
+}
+
+view WriteOffForm(loan: ListedLoan, seen: Seen<Tracking>, owned: Count, on.close) {
+  live stock = calls.deciding_on(owned)
+  var quantity: Quantity? = none
+
+  <form
+    on.submit={
+      lost = @quantity else return
+      await Server.dispatch.write_off(seen, @stock.seen, lost)
+      await on.close()
+    }
+  >
+    <h2>"Write off {loan.equipment} lent to {loan.partner.name}"</h2>
+    <p class="muted">"{loan.tracking.out} still out. This can't be undone."</p>
+    <Field label="How many are lost" inputmode="numeric" value={edit @quantity} required autofocus/>
+    <p role="status">
+      "You own {owned}"
+      if @quantity is some(lost) { ", and will then own " <strong>{stock_after_loss(owned, lost)}</strong> }
+      "."
+    </p>
+    <footer>
+      <button class="danger">"Write them off"</button>
+      <button type="button" on.click={on.close()}>"Cancel"</button>
+    </footer>
+  </form>
 }

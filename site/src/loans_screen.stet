@@ -5,7 +5,7 @@ import widgets/dialog
 import ../../src/account
 import ../../src/loans { Direction, ListedLoan }
 import ./layout { Heading, Pages, WhenTabs }
-import ./loan_steps { CheckInButton, SendButton }
+import ./loan_steps { CheckInButton, SendButton, WriteOffButton }
 import ./shell { Shell }
 import ./wording { dates_text, lateness_text, short_day_text, transport_text }
 
@@ -75,7 +75,7 @@ view Status(loan: ListedLoan, today: Int) {
     <StageBadge loan={loan} today={today}/>
     if tracking.sent_on is some(day) {
       <small>"Sent on {short_day_text(day)}"</small>
-      <small>"{tracking.out} out · {tracking.back} back"</small>
+      <small>"{tracking.out} out · {tracking.back} back · {tracking.lost} lost"</small>
     }
   </div>
 }
@@ -89,6 +89,7 @@ view Buttons(loan: ListedLoan) {
       if loan.stage is :agreed | :going_out { <CancelButton loan={loan}/> }
     } else if loan.tracking.out > 0 and loan.direction == :lending {
       <CheckInButton loan={loan}/>
+      <WriteOffButton loan={loan}/>
     }
   </div>
 }
