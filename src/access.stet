@@ -335,3 +335,21 @@ pub fn lent_loan(db: State, viewer: Viewer, id: Str) -> Loan {
   if loan.lender_id != viewer.firm_id { fail calls.forbidden("Only the lender can do that.") }
   loan
 }
+
+// A loan that the viewer's firm is the borrower of.
+pub fn borrowed_loan(db: State, viewer: Viewer, id: Str) -> Loan {
+  claim succeeds == (db.loans.row(id)?.borrower_id == viewer.firm_id)
+  claim if succeeds { db.loans.row(id) == result }
+
+  loan = own_loan(db, viewer, id)
+  if loan.borrower_id != viewer.firm_id { fail calls.forbidden("Only the borrower can do that.") }
+  loan
+}
+
+pub fn check_may_extend(db: State, loan: Loan) {
+  claim succeeds == (db.is_admitted(loan.lender_id) and db.is_admitted(loan.borrower_id))
+
+  if not db.is_admitted(loan.lender_id) or not db.is_admitted(loan.borrower_id) {
+    fail calls.forbidden("A loan can't be extended while either of its firms is suspended.")
+  }
+}

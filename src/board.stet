@@ -31,6 +31,7 @@ pub data Overview {
   has_stock: Bool,
   people_asking: Int,
   late_loans: List<ListedLoan>,
+  asks_to_answer: Int,
   shortfalls: List<Shortfall>,
   open_requests: List<ListedRequest>,
   trips: List<Trip>,
@@ -98,6 +99,7 @@ export query overview(user: User, db: State, now: Now, zone: ServerZone) -> Over
     has_stock: db.stock.count_under(viewer.firm_id) > 0,
     people_asking: access.seats(db, viewer).count(((_, seat)) => not seat.is_confirmed),
     late_loans: current.filter(it => it.stage == :late),
+    asks_to_answer: current.count(it => it.direction == :lending and it.tracking.asked_until is not none),
     shortfalls: shortfalls(db, viewer, today),
     open_requests: requests.listed(db, viewer, today, false)
       .filter(it => it.request.status == :open),

@@ -6,17 +6,10 @@ import ../share/losses { stock_after_loss }
 import ./access
 import ./calendar
 import ./commitments
-import ./loans { Tracking }
+import ./loans { Tracking, is_lenders_to_move }
 import ./rows { Count, Loan, Lot, Quantity, total, with_lot }
 import ./state { State }
 import ./stock
-
-// Whether the user works for the loan's lender, and the loan is still as they were shown it.
-pub spec fn is_lenders_to_move(db: State, user_id: Text, seen: Tracking) -> Bool {
-  db.loans.row(seen.loan_id) is some(saved)
-    and access.firm_of(db, user_id) == saved.lender_id
-    and seen == Tracking(seen.loan_id, saved)
-}
 
 export mutation mark_sent(
   user: User,
@@ -27,7 +20,7 @@ export mutation mark_sent(
 ) {
   spec day = calendar.today((old tx).now, zone)
   claim succeeds
-    == (is_lenders_to_move(old db, user.id, seen.value)
+    == (is_lenders_to_move(old db, user.id, seen.value, day)
       and (old db).loans.row(seen.value.loan_id) is some(saved)
       and saved.canceled_by is none
       and saved.sent_on is none
@@ -35,7 +28,7 @@ export mutation mark_sent(
   claim if succeeds { db.loans.row(seen.value.loan_id)?.sent_on == day }
 
   (viewer, today) = (access.viewer(db, user), calendar.today(tx.now, zone))
-  loan = loans.unchanged_loan(db, viewer, seen)
+  loan = loans.unchanged_loan(db, viewer, seen, today)
   if loan.canceled_by is not none { fail calls.invalid("That loan has been canceled.") }
   if loan.sent_on is not none {
     fail calls.invalid("That loan has already been marked as sent.")
@@ -68,7 +61,9 @@ export mutation check_in(
   seen: Seen<Tracking>,
   quantity: Quantity,
 ) {
-  claim succeeds == (is_lenders_to_move(old db, user.id, seen.value) and quantity <= seen.value.out)
+  spec day = calendar.today((old tx).now, zone)
+  claim succeeds
+    == (is_lenders_to_move(old db, user.id, seen.value, day) and quantity <= seen.value.out)
   claim if succeeds {
     db.loans.row(seen.value.loan_id) is some(saved)
       and saved.out() == seen.value.out - quantity
@@ -76,7 +71,7 @@ export mutation check_in(
   }
 
   (viewer, today) = (access.viewer(db, user), calendar.today(tx.now, zone))
-  loan = loans.unchanged_loan(db, viewer, seen)
+  loan = loans.unchanged_loan(db, viewer, seen, today)
   check_are_out(loan, quantity)
   counted = Loan { ..loan, back: with_lot(loan.back, Lot { day: today, quantity }) }
   loans.save_step(
@@ -111,8 +106,9 @@ export mutation write_off(
   seen_owned: Seen<Count>,
   quantity: Quantity,
 ) {
+  spec day = calendar.today((old tx).now, zone)
   claim succeeds
-    == (is_lenders_to_move(old db, user.id, seen.value)
+    == (is_lenders_to_move(old db, user.id, seen.value, day)
       and quantity <= seen.value.out
       and seen_owned.value == lenders_stock(old db, seen.value.loan_id))
   claim if succeeds {
@@ -123,7 +119,7 @@ export mutation write_off(
   }
 
   (viewer, today) = (access.viewer(db, user), calendar.today(tx.now, zone))
-  loan = loans.unchanged_loan(db, viewer, seen)
+  loan = loans.unchanged_loan(db, viewer, seen, today)
   check_are_out(loan, quantity)
   seen_owned.check_unchanged(
     viewer.owned(db, loan.equipment_id),

@@ -2,7 +2,7 @@
 import calls { Seen }
 import fields
 import server/backend { Now, ServerZone, Tx, User }
-import ../share/dates { Dates }
+import ../share/dates { Dates, Day }
 import ./access { Viewer }
 import ./calendar
 import ./equipment
@@ -25,7 +25,7 @@ pub type Stage =
 
 // How far a loan has got. A step is refused if this isn't as the page showed it, and `revision`
 // catches what has changed and changed back.
-pub data Tracking { loan_id: Text, revision: Int, sent_on: Int?, out: Int, back: Int, lost: Int }
+pub data Tracking { loan_id: Text, revision: Int, sent_on: Int?, out: Int, back: Int, lost: Int, asked_until: Day? }
 
 // `note` has the lender's terms, and `request_note` is the asker's note that it was agreed on.
 pub data ListedLoan {
@@ -64,7 +64,7 @@ fn stage_of(loan: Loan, viewer: Viewer, today: Int) -> Stage {
   if today < loan.dates.back_day() { :on_loan } else { :coming_back }
 }
 
-pub fn Tracking.new(id: Str, loan: Loan) -> Tracking {
+pub fn Tracking.new(id: Str, loan: Loan, today: Int) -> Tracking {
   Tracking {
     loan_id: id,
     revision: loan.revision,
@@ -72,6 +72,7 @@ pub fn Tracking.new(id: Str, loan: Loan) -> Tracking {
     out: loan.out(),
     back: total(loan.back),
     lost: total(loan.lost),
+    asked_until: loan.ask(today),
   }
 }
 
@@ -86,7 +87,7 @@ fn ListedLoan.new(db: State, viewer: Viewer, id: Str, loan: Loan, today: Int) ->
     note: loan.note,
     request_note: loan.request_note,
     stage: stage_of(loan, viewer, today),
-    tracking: Tracking(id, loan),
+    tracking: Tracking(id, loan, today),
   }
 }
 
@@ -160,11 +161,18 @@ export mutation cancel(user: User, edit db: State, edit tx: Tx, zone: ServerZone
 
 // ## What the steps of a sent loan share
 
+// Whether the user works for the loan's lender, and the loan is still as they were shown it.
+pub spec fn is_lenders_to_move(db: State, user_id: Text, seen: Tracking, today: Int) -> Bool {
+  db.loans.row(seen.loan_id) is some(saved)
+    and access.firm_of(db, user_id) == saved.lender_id
+    and seen == Tracking(seen.loan_id, saved, today)
+}
+
 // The loan that the viewer's firm lends, if it's still as the page showed it.
-pub fn unchanged_loan(db: State, viewer: Viewer, seen: Seen<Tracking>) -> Loan {
+pub fn unchanged_loan(db: State, viewer: Viewer, seen: Seen<Tracking>, today: Int) -> Loan {
   loan = access.lent_loan(db, viewer, seen.value.loan_id)
   seen.check_unchanged(
-    Tracking(seen.value.loan_id, loan),
+    Tracking(seen.value.loan_id, loan, today),
     message: "That loan has changed since it was shown. Look at it again first.",
   )
   loan

@@ -8,7 +8,7 @@ import server/backend { Tx }
 import server/jobs
 import server/mail
 import server/private_rows { read_as }
-import ../share/dates { Dates }
+import ../share/dates { Dates, date_of }
 import ./access
 import ./account_mail
 import ./commitments { could_help }
@@ -27,12 +27,19 @@ pub type Event =
   | sent(quantity: Int)
   | checked_in(quantity: Int)
   | written_off(quantity: Int)
+  | asked(Extension)
+  | withdrew(Extension)
+  | declined(Extension)
+
+// How many a borrower would keep, and the number of the last day.
+pub data Extension { quantity: Int, last_day: Int }
 
 // What one firm has done about a request. A step of a sent loan names that loan.
 pub data News { request_id: Text, from_firm_id: Text, event: Event, loan_id: Text? = none }
 
 data Notice { news: News, firm_id: Text, user_id: Text }
 
+Extension is Json { is_saved = true }
 Event is Json { is_saved = true }
 News is Json { is_saved = true }
 Notice is Json { is_saved = true }
@@ -65,6 +72,10 @@ fn dates_text(dates: Dates) -> Text {
   if dates.first == dates.last { last } else { "{first} to {last}" }
 }
 
+fn Extension.text(self, equipment: Str) -> Text {
+  "{@quantity} × {equipment} until {zone.format("%b %-d, %Y", date_of(@last_day).start_of_day())}"
+}
+
 // This is none if the person has left the firm or turned mail off, or if it can't help with a need.
 fn letter_for(db: State, notice: Notice) -> Letter? {
   claim if result is some(letter) {
@@ -83,7 +94,8 @@ fn letter_for(db: State, notice: Notice) -> Letter? {
   request = try db.requests.get(news.request_id)
   from = (try db.firms.get(news.from_firm_id)).details.name
   dates = if news.loan_id is some(id) { (try db.loans.get(id)).dates } else { request.dates }
-  what = "{equipment.name_of(db, request.equipment_id)}, {dates_text(dates)}"
+  kind = equipment.name_of(db, request.equipment_id)
+  what = "{kind}, {dates_text(dates)}"
   (subject, advice) = match news.event {
     :need(today) => {
       if not access.should_hear_of(db, notice.firm_id, request, today) { return none }
@@ -102,6 +114,9 @@ fn letter_for(db: State, notice: Notice) -> Letter? {
     :sent(quantity) => ("{from} has sent {quantity} × {what}", "See")
     :checked_in(quantity) => ("{from} has checked in {quantity} × {what}", "See")
     :written_off(quantity) => ("{from} has written off {quantity} × {what}", "See")
+    :asked(ask) => ("{from} asks to keep {ask.text(kind)}", "To agree or decline, go to")
+    :withdrew(ask) => ("{from} no longer asks to keep {ask.text(kind)}", "See")
+    :declined(ask) => ("{from} has declined to lend {ask.text(kind)}", "The loan's dates stand. See")
   }
 
   Letter { to: seat.email, subject, advice }

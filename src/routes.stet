@@ -10,6 +10,7 @@ import ./borrowing
 import ./colleagues
 import ./dispatch
 import ./equipment
+import ./extensions
 import ./firms
 import ./lending
 import ./loans
@@ -38,6 +39,7 @@ pub fn add(edit router: backend.Router) {
   colleagues.add_routes(edit router)
   dispatch.add_routes(edit router)
   equipment.add_routes(edit router)
+  extensions.add_routes(edit router)
   firms.add_routes(edit router)
   lending.add_routes(edit router)
   loans.add_routes(edit router)

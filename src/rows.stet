@@ -3,7 +3,7 @@ import unicode
 import server/private_rows { Private }
 import server/store
 import ../share/category { Category }
-import ../share/dates { Dates }
+import ../share/dates { Dates, Day, max_days }
 
 pub type UserName = Text
   where not it.is_blank() and it.char_count() <= 100, "Enter a name of up to 100 characters."
@@ -233,11 +233,17 @@ pub data Loan {
   sent_on: Int? = none,  // a day's number
   back: List<Lot> = [],
   lost: List<Lot> = [],
+  asked_until: Day? = none,  // This may have lapsed, so read it through `ask`.
   revision: Int = 0,  // how many steps it has been through, from being sent on
 }
   where lender_id != borrower_id,
     total(back) + total(lost) <= quantity,
-    if sent_on is none { back.is_empty() and lost.is_empty() } else { canceled_by is none }
+    if sent_on is none { back.is_empty() and lost.is_empty() } else { canceled_by is none },
+    if asked_until is some(last) { sent_on is not none and can_be_extended(dates, last) }
+
+pub fn can_be_extended(dates: Dates, last: Day) -> Bool {
+  dates.last_day() < last.day_number() < dates.first_day() + max_days
+}
 
 // How many have been sent, and are neither back nor lost.
 pub fn Loan.out(self) -> Int {
@@ -249,6 +255,16 @@ pub fn Loan.out(self) -> Int {
 }
 
 pub fn Loan.is_late(self, today: Int) -> Bool { @out() > 0 and today > @dates.back_day() }
+
+// The last day that the borrower is asking for, unless that has passed or nothing is out.
+pub fn Loan.ask(self, today: Int) -> Day? {
+  // The rules and the code both rely on this, so only its own claims would notice a slip in it.
+  claim result is none or result == @asked_until
+  claim (result is not none) == (@asked_until is some(day) and today <= day.day_number() and @out() > 0)
+
+  last = try @asked_until
+  if today <= last.day_number() and @out() > 0 { last } else { none }
+}
 
 // None of its lights count as lent after this period. Any that are out may never come back.
 pub fn Loan.last_period(self) -> Int {

@@ -221,8 +221,15 @@ fn is_cancellation(before: State, user_id: Str, previous: Loan, loan: Loan) -> B
 fn is_step(before: State, user_id: Str, previous: Loan, saved: Loan, today: Int) -> Bool {
   if saved.revision - 1 != previous.revision { return false }
   loan = Loan { ..saved, revision: previous.revision }
+  if before.works_at(user_id, loan.borrower_id) {
+    return is_ask(before, previous, loan, today) or drops_ask(previous, loan, today)
+  }
+
   before.works_at(user_id, loan.lender_id)
-    and (is_sending(previous, loan, today) or is_check_in(previous, loan, today) or is_write_off(previous, loan, today))
+    and (is_sending(previous, loan, today)
+      or is_check_in(previous, loan, today)
+      or is_write_off(previous, loan, today)
+      or drops_ask(previous, loan, today))
 }
 
 fn is_sending(previous: Loan, loan: Loan, today: Int) -> Bool {
@@ -242,6 +249,18 @@ fn is_write_off(previous: Loan, loan: Loan, today: Int) -> Bool {
   quantity = Quantity.of(total(loan.lost) - total(previous.lost)) else return false
   quantity <= previous.out()
     and loan == Loan { ..previous, lost: with_lot(previous.lost, Lot { day: today, quantity }) }
+}
+
+fn is_ask(before: State, previous: Loan, loan: Loan, today: Int) -> Bool {
+  loan.ask(today) is not none
+    and previous == Loan { ..loan, asked_until: previous.asked_until }
+    and before.is_admitted(loan.lender_id)
+    and before.is_admitted(loan.borrower_id)
+}
+
+// By withdrawing or declining it.
+fn drops_ask(previous: Loan, loan: Loan, today: Int) -> Bool {
+  previous.ask(today) is not none and loan == Loan { ..previous, asked_until: none }
 }
 
 // ## The request's note

@@ -479,6 +479,17 @@ test "only the lender checks lights in or writes them off, as of today, and that
   expect is_no_step("bo", 9, loan_of(6), counted(is_lost, [lot(1, 9)]))
 }
 
+fn asking_for(day: Int) -> Loan { Loan { ..sent_on(9), asked_until: march(day) } }
+
+test "only the borrower asks to extend a loan, and either firm may drop the ask" {
+  expect rule_for_step("ann", 15, each(sent_on(9), asking_for(20)), asking_for(15)) is none
+  expect is_no_step(each("bo", "cy"), 15, sent_on(9), asking_for(15))
+  expect is_no_step("ann", 16, sent_on(9), asking_for(15))
+  expect is_no_step("ann", 15, sent_on(9), Loan { ..asking_for(15), back: [lot(1, 15)] })
+  expect rule_for_step(each("ann", "bo"), 15, asking_for(15), sent_on(9)) is none
+  expect is_no_step("cy", 15, asking_for(15), sent_on(9))
+}
+
 test "late lights aren't offered or lent" {
   var before = sample_state()
   before.loans.insert("earlier", Loan { ..loan_of(3), dates: days(2, 3), sent_on: day_of(1) })

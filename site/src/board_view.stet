@@ -53,6 +53,13 @@ view Reminders(overview: Overview) {
       </span>
     </p>
   }
+  if overview.asks_to_answer > 0 {
+    <p class="alert warning">
+      <a href="/loans">
+        "{overview.asks_to_answer.with_noun("ask", "asks")} to keep your lights longer"
+      </a>
+    </p>
+  }
   if overview.people_asking > 0 {
     <p class="alert warning">
       <a href="/firm">

@@ -5,6 +5,7 @@ import widgets/dialog
 import ../../src/account
 import ../../src/loans { Direction, ListedLoan }
 import ./layout { Heading, Pages, WhenTabs }
+import ./loan_extension { AskButton, WaitingAsk }
 import ./loan_steps { CheckInButton, SendButton, WriteOffButton }
 import ./shell { Shell }
 import ./wording { dates_text, lateness_text, short_day_text, transport_text }
@@ -43,9 +44,10 @@ pub view LoanTable(listed: List<ListedLoan>, today: Int) {
         "dates.first" => <div class="two-lines">
           <span>{dates_text(loan.dates, today)}</span>
           <small>{transport_text(loan.dates)}</small>
+          if loan.tracking.asked_until is some(last) { <WaitingAsk loan={loan} last={last} today={today}/> }
         </div>
         "stage" => <Status loan={loan} today={today}/>
-        else => <Buttons loan={loan}/>
+        else => <Buttons loan={loan} today={today}/>
       }
     }
   </data_table.Table>
@@ -80,7 +82,7 @@ view Status(loan: ListedLoan, today: Int) {
   </div>
 }
 
-view Buttons(loan: ListedLoan) {
+view Buttons(loan: ListedLoan, today: Int) {
   <div class="steps">
     if loan.tracking.sent_on is none {
       if loan.direction == :lending and loan.stage is :going_out | :on_loan | :coming_back {
@@ -90,6 +92,8 @@ view Buttons(loan: ListedLoan) {
     } else if loan.tracking.out > 0 and loan.direction == :lending {
       <CheckInButton loan={loan}/>
       <WriteOffButton loan={loan}/>
+    } else if loan.tracking.out > 0 {
+      <AskButton loan={loan} today={today}/>
     }
   </div>
 }

@@ -1,0 +1,157 @@
+import calls { ExportCall }
+import test_tabs { css }
+import server/scenarios { TestClient }
+import ./account { signed_in }
+import ./admissions
+import ./bookings { book }
+import ./colleagues { colleague }
+import ./dispatch {
+  Tour, agreed_loan, checking_in, past_loan, sent_loan, texts_at, wait_until, writing_off,
+}
+import ./firms { applicant }
+import ./lending { spares }
+import ./loans { first_loan }
+import ./main { play }
+import ./notices { inbox, quiet_checkpoint }
+import ./shelf { days, march }
+import ./stock { set_stock }
+
+with scenarios
+
+// Asks to keep the member's first current loan until this day of March.
+pub fn keeping(member: TestClient, day: Int) -> ExportCall<()> {
+  Server.extensions.ask(first_loan(member).id, march(day))
+}
+
+pub fn withdrawing(member: TestClient, day: Int) -> ExportCall<()> {
+  Server.extensions.withdraw(first_loan(member).id, Seen.of(march(day)))
+}
+
+pub fn declining(member: TestClient, day: Int) -> ExportCall<()> {
+  Server.extensions.decline(first_loan(member).id, Seen.of(march(day)))
+}
+
+fn asked_until(member: TestClient) -> Day? { first_loan(member).tracking.asked_until }
+
+fn suspend(firm: Str) {
+  signed_in("admin").send(Server.admissions.suspend(applicant(firm)))
+}
+
+// ## Asking
+
+test "a borrower asks, asks again and withdraws, and the lender is mailed each time"
+    with test_tabs {
+  play(() => {
+    Tour { ann, bo, .. } = sent_loan()
+    colleague(bo, "di").send(Server.account.set_wants_mail(false))
+    bo.send(checking_in(bo, 3))
+    (since, tab) = (quiet_checkpoint(), ann.open_tab("/loans"))
+    for day in ["2027-03-25", "2027-03-21"] {
+      tab.click("Keep longer: Spot with Beam")
+      tab.type("New last day", day)
+      tab.click("Ask")
+    }
+
+    expect tab.is_visible("You've asked to keep 7 until Sun, Mar 21")
+    expect bo.open_tab("/loans").is_visible("They ask to keep 7 until Sun, Mar 21")
+    expect texts_at(bo, "/", ".alert") == ["1 ask to keep your lights longer"]
+    expect texts_at(ann, "/", ".alert.warning").is_empty()
+    expect spares(bo) == [17] and first_loan(ann).dates == days(10, 12)
+
+    expect ann.send(withdrawing(ann, 25)) fails e and e.message.contains("changed")
+    tab.click("Withdraw: Spot with Beam")
+    expect asked_until(bo) is none and inbox(since, "di").is_empty()
+    expect inbox(since, "bo").sorted() == [
+      "Apex asks to keep 7 × Spot until Mar 21, 2027.",
+      "Apex asks to keep 7 × Spot until Mar 25, 2027.",
+      "Apex no longer asks to keep 7 × Spot until Mar 21, 2027.",
+    ]
+  })
+}
+
+test "only the borrower asks or withdraws, and only the lender declines" with test_tabs {
+  play(() => {
+    Tour { ann, bo, cy, .. } = sent_loan()
+    ann.send(keeping(ann, 15))
+    for (member, call) in [
+      (bo, keeping(bo, 16)),
+      (bo, withdrawing(bo, 15)),
+      (ann, declining(ann, 15)),
+    ] {
+      expect member.send(call) fails e and e.kind is :forbidden
+      expect cy.send(call) fails e and e.kind is :not_found
+    }
+
+    expect bo.send(declining(bo, 16)) fails e and e.message.contains("changed")
+    since = quiet_checkpoint()
+    bo.open_tab("/loans").click("Decline: Spot with Apex")
+    expect inbox(since, "ann") == ["Beam has declined to lend 10 × Spot until Mar 15, 2027."]
+    expect asked_until(ann) is none and first_loan(ann).dates == days(10, 12)
+    expect bo.send(declining(bo, 15)) fails e and e.message.contains("withdrawn or answered")
+  })
+}
+
+test "an ask is for a later last day, within two years, whatever the lender has" {
+  play(() => {
+    Tour { spot, ann, bo, .. } = sent_loan()
+    set_stock(bo, spot, 0)
+    book(bo, spot, 99, days(9, 31))
+    expect ann.send(keeping(ann, 12)) fails e and e.message.contains("after the loan's last day")
+    ann.send(keeping(ann, 13))
+
+    id = first_loan(ann).id
+    ann.send(Server.extensions.ask(id, march(10).plus_days(730) else never))
+    expect ann.send(Server.extensions.ask(id, march(10).plus_days(731) else never)) fails e
+      and e.message.contains("more than two years")
+  })
+}
+
+test "a loan that nobody has marked can't be extended" {
+  play(() => {
+    Tour { ann, .. } = agreed_loan()
+    wait_until(11)
+    expect ann.send(keeping(ann, 15)) fails e and e.message.contains("hasn't been marked as sent")
+  })
+}
+
+test "an ask lapses, with no mail, once its date has passed or nothing is out" {
+  play(() => {
+    Tour { ann, bo, .. } = sent_loan()
+    ann.send(keeping(ann, 14))
+    wait_until(14)
+    expect asked_until(bo) == march(14)
+    (since, decline) = (quiet_checkpoint(), declining(bo, 14))
+    if each(true, false) {
+      wait_until(15)
+      expect asked_until(ann) is none and inbox(since, "ann").is_empty()
+    } else {
+      bo.send(checking_in(bo, 10))
+      expect past_loan(ann).tracking.asked_until is none and inbox(since, "ann").size == 1
+    }
+
+    expect bo.send(decline) fails e and e.message.contains("has lapsed")
+    expect inbox(since, "bo").is_empty()
+  })
+}
+
+test "while either firm is suspended nobody asks, but they can take the other steps" {
+  play(() => {
+    Tour { ann, bo, .. } = sent_loan()
+    ann.send(keeping(ann, 15))
+    suspend(each("Apex", "Beam"))
+    expect ann.send(keeping(ann, 16)) fails e and e.message.contains("is suspended")
+    if each(true, false) { ann.send(withdrawing(ann, 15)) } else { bo.send(declining(bo, 15)) }
+    bo.send(checking_in(bo, 1))
+    bo.send(writing_off(bo, 1))
+  })
+}
+
+test "a check-in is refused if an ask has come and gone since the page showed the loan" {
+  play(() => {
+    Tour { ann, bo, .. } = sent_loan()
+    call = each(checking_in(bo, 1), writing_off(bo, 1))
+    ann.send(keeping(ann, 15))
+    if each(true, false) { ann.send(withdrawing(ann, 15)) }
+    expect bo.send(call) fails e and e.message.contains("That loan has changed")
+  })
+}
