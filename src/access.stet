@@ -3,6 +3,7 @@
 import calls
 import server/backend { User }
 import server/private_rows { Reader }
+import ../share/dates { Dates }
 import ./commitments { can_spare, could_help }
 import ./inventory
 import ./roles { Role }
@@ -106,6 +107,14 @@ pub fn Viewer.shelf_for(self, db: State, request: Request, today: Int) -> Shelf 
 
 pub fn Viewer.spare_for(self, db: State, request: Request, today: Int) -> Int {
   inventory.spare(db, @reader, request.equipment_id, request.dates, today)
+}
+
+// Whether the viewer's firm can do without what's out on its loan, if that had these dates.
+pub fn Viewer.can_extend(self, db: State, loan: Loan, dates: Dates, today: Int) -> Bool {
+  // Late lights already count as lent on every added day.
+  needed = if loan.is_late(today) { 0 } else { loan.out() }
+  from_day = loan.first_added_day(today)
+  inventory.has_free(db, @reader, loan.equipment_id, dates, from_day, needed, today)
 }
 
 // With their ids.

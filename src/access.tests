@@ -9,7 +9,7 @@ import ./borrowing { offer_from }
 import ./colleagues { ask_to_join_firm, colleague, id_of_colleague }
 import ./dispatch { checking_in, sending, writing_off }
 import ./equipment { TypeDetails, add_type }
-import ./extensions { declining, keeping, withdrawing }
+import ./extensions { agreeing, declining, keeping, withdrawing }
 import ./firms { applicant, details_of, founder }
 import ./lending { Terms }
 import ./loans { first_loan, lend }
@@ -148,4 +148,7 @@ fn follow(equipment_id: Str, asker: TestClient, lender: TestClient) {
   asker.send(withdrawing(asker, 4))
   asker.send(keeping(asker, 4))
   lender.send(declining(lender, 4))
+  asker.send(keeping(asker, 4))
+  lender.send(agreeing(lender))
+  asker.send(keeping(asker, 5))
 }

@@ -1,10 +1,12 @@
 // A borrower's ask to keep a sent loan's lights for longer, and the lender's answer.
 import calls { Seen }
-import server/backend { ServerZone, Tx, User }
-import ../share/dates { Day }
+import server/backend { Now, ServerZone, Tx, User }
+import server/private_rows { read_as }
+import ../share/dates { Dates, Day }
 import ./access
 import ./calendar
-import ./loans
+import ./commitments { free }
+import ./loans { Tracking, is_lenders_to_move }
 import ./notices { Extension }
 import ./rows { Loan, can_be_extended }
 import ./state { State }
@@ -83,4 +85,62 @@ export mutation decline(
   seen.check_unchanged(waiting_ask(loan, today))
   event = notices.Event.declined(extension_of(loan, seen.value))
   loans.save_step(edit db, edit tx, viewer, id, Loan { ..loan, asked_until: none }, event, today)
+}
+
+// ## Agreeing
+
+// Tells the lender whether it could agree to the ask. This is none if no ask is waiting.
+export query can_spare(user: User, db: State, now: Now, zone: ServerZone, id: Text) -> Bool? {
+  (viewer, today) = (access.viewer(db, user), calendar.today(now, zone))
+  loan = access.lent_loan(db, viewer, id)
+  viewer.can_extend(db, loan, Dates { ..loan.dates, last: try loan.ask(today) }, today)
+}
+
+// Whether the lender would own all that it had promised on each added day from today on, with the
+// lights that are out counted once.
+spec fn would_fit(db: State, loan: Loan, last: Day, today: Int) -> Bool {
+  every day in (loan.dates.last.day_number() + 2)..=(last.day_number() + 1) {
+    is_counted = today > loan.dates.last.day_number() + 1
+    day < today
+      or free(db, read_as(loan.lender_id), loan.equipment_id, day, today)
+        >= if is_counted { 0 } else { loan.out() }
+  }
+}
+
+// Changes are made one at a time, so if an offer is accepted at the same moment, the second of the
+// two is tested against the first.
+export mutation agree(
+  user: User,
+  edit db: State,
+  edit tx: Tx,
+  zone: ServerZone,
+  seen: Seen<Tracking>,
+) {
+  spec day = calendar.today((old tx).now, zone)
+  claim succeeds
+    == (is_lenders_to_move(old db, user.id, seen.value, day)
+      and (old db).loans.row(seen.value.loan_id) is some(saved)
+      and (old db).firms.row(saved.lender_id)?.standing == :admitted
+      and (old db).firms.row(saved.borrower_id)?.standing == :admitted
+      and seen.value.asked_until is some(asked)
+      and would_fit(old db, saved, asked, day))
+  claim if succeeds {
+    db.loans.row(seen.value.loan_id)?.dates.last == seen.value.asked_until
+  }
+
+  // This is the harm that mustn't happen, and says nothing of which days are tested.
+  claim if succeeds { commitments.leaves_nobody_short(old db, db, day) }
+
+  (viewer, today) = (access.viewer(db, user), calendar.today(tx.now, zone))
+  loan = loans.unchanged_loan(db, viewer, seen, today)
+  last = waiting_ask(loan, today)
+  access.check_may_extend(db, loan)
+  dates = Dates { ..loan.dates, last }
+  if not viewer.can_extend(db, loan, dates, today) {
+    fail calls.invalid("You can't spare them for that long, counting the new return day.")
+  }
+
+  event = notices.Event.agreed(extension_of(loan, last))
+  extended = Loan { ..loan, dates, asked_until: none }
+  loans.save_step(edit db, edit tx, viewer, seen.value.loan_id, extended, event, today)
 }

@@ -1,20 +1,25 @@
 import calls { ExportCall }
+import tasks
 import test_tabs { css }
-import server/scenarios { TestClient }
+import server/scenarios { TestClient, becomes_true }
 import ./account { signed_in }
 import ./admissions
 import ./bookings { book }
+import ./borrowing { accepting, filled }
 import ./colleagues { colleague }
 import ./dispatch {
-  Tour, agreed_loan, checking_in, past_loan, sent_loan, texts_at, wait_until, writing_off,
+  Tour, agreed_loan, checking_in, figures, late_shown, past_loan, sent_loan, shown, texts_at,
+  wait_until, writing_off,
 }
 import ./firms { applicant }
-import ./lending { spares }
+import ./lending { offering, spares }
 import ./loans { first_loan }
 import ./main { play }
 import ./notices { inbox, quiet_checkpoint }
+import ./rows { Quantity }
 import ./shelf { days, march }
 import ./stock { set_stock }
+import ./requests
 
 with scenarios
 
@@ -29,6 +34,12 @@ pub fn withdrawing(member: TestClient, day: Int) -> ExportCall<()> {
 
 pub fn declining(member: TestClient, day: Int) -> ExportCall<()> {
   Server.extensions.decline(first_loan(member).id, Seen.of(march(day)))
+}
+
+pub fn agreeing(member: TestClient) -> ExportCall<()> { Server.extensions.agree(shown(member)) }
+
+fn can_spare_them(member: TestClient) -> Bool? {
+  member.send(Server.extensions.can_spare(first_loan(member).id))
 }
 
 fn asked_until(member: TestClient) -> Day? { first_loan(member).tracking.asked_until }
@@ -153,5 +164,124 @@ test "a check-in is refused if an ask has come and gone since the page showed th
     ann.send(keeping(ann, 15))
     if each(true, false) { ann.send(withdrawing(ann, 15)) }
     expect bo.send(call) fails e and e.message.contains("That loan has changed")
+  })
+}
+
+// ## Agreeing
+
+test "a lender can agree up to the day before its next loan travels" with test_tabs {
+  play(() => {
+    Tour { ann, bo, cy, apex_need, cue_need, .. } = sent_loan()
+    bo.send(offering(cue_need, 17))
+    wait_until(11)
+    ann.send(keeping(ann, 18))
+    tab = bo.open_tab("/loans")
+    expect tab.is_visible("You can spare them")
+
+    cy.send(accepting(cy, cue_need, "Beam", 17))
+    expect becomes_true(15s, () => tab.is_visible("You can't spare them"))
+    expect bo.send(agreeing(bo)) fails e and e.message.contains("can't spare them")
+    expect ann.send(agreeing(ann)) fails e and e.kind is :forbidden
+    expect can_spare_them(ann) fails e and e.kind is :forbidden
+    expect not ann.open_tab("/loans").has_text(css("main"), "spare")
+
+    ann.send(keeping(ann, 17))
+    since = quiet_checkpoint()
+    tab.reload()
+    tab.click("Agree: Spot with Apex")
+    tab.click("Extend the loan")
+    expect inbox(since, "ann") == ["Beam has agreed to lend 10 × Spot until Mar 17, 2027."]
+    expect tab.is_visible("Wed, Mar 10 – Wed, Mar 17")
+      and tab.is_visible("Travels on Mar 9 and Mar 18")
+    expect first_loan(ann).dates == days(10, 17) and asked_until(ann) is none
+    expect ann.send(Server.requests.one(apex_need)).dates == days(10, 12)
+    expect filled(ann, apex_need) == 10
+    tab.close()
+
+    wait_until(18)
+    expect first_loan(ann).stage == :coming_back
+    wait_until(19)
+    expect late_shown(ann) == ["10 × Spot, 1 day late back to Beam"]
+  })
+}
+
+test "of an agreement and an acceptance that need the same lights at once, one goes through" {
+  play(() => {
+    Tour { ann, bo, cy, cue_need, .. } = sent_loan()
+    bo.send(offering(cue_need, 17))
+    wait_until(11)
+    ann.send(keeping(ann, 18))
+    (firms, calls) = ([copy bo, copy cy], [agreeing(bo), accepting(cy, cue_need, "Beam", 17)])
+    simulate(only: [], () => {
+      statuses = tasks.map_index(2, i => firms[i].post_call(calls[i]).status())
+      expect statuses.count(it => it == 200) == 1 and statuses.all(it => it < 500)
+      expect (first_loan(ann).dates.last.day, filled(cy, cue_need)) is (18, 0) | (12, 17)
+    })
+  })
+}
+
+test "a late loan is extended once both firms are admitted, and is then no longer late"
+    with test_tabs {
+  play(() => {
+    Tour { ann, bo, .. } = sent_loan()
+    wait_until(15)
+    expect late_shown(bo) == ["10 × Spot, 2 days late from Apex"] and spares(bo) == [7]
+    expect ann.send(keeping(ann, 14)) fails e and e.message == "That day has passed."
+    ann.send(keeping(ann, 16))
+
+    firm = each("Beam", "Apex")
+    suspend(firm)
+    expect bo.send(agreeing(bo)) fails e and e.message.contains("is suspended")
+    bo.send(checking_in(bo, 3))
+    signed_in("admin").send(Server.admissions.admit(applicant(firm)))
+    bo.send(agreeing(bo))
+    expect late_shown(ann).is_empty() and late_shown(bo).is_empty() and spares(bo) == [17]
+    expect figures(ann, 15, 17).map(it => it.borrowed) == [7, 7, 0]
+    expect figures(bo, 15, 18).map(it => it.lent) == [10, 7, 7, 0]
+  })
+}
+
+test "only the added days from today on have to fit, and late lights are counted once" {
+  (today, booked_on, booked, fits) = each(
+    (11, 13, 8, true),  // It's short on the old return day whether it agrees or not.
+    (11, 14, 8, false),
+    (11, 17, 8, false),
+    (11, 17, 7, true),
+    (11, 18, 8, true),
+    (15, 14, 8, true),
+    (15, 15, 8, false),
+    (15, 17, 8, false),
+    (15, 17, 7, true),
+    (15, 18, 8, true),
+  )
+  play(() => {
+    Tour { spot, ann, bo, .. } = sent_loan()
+    book(bo, spot, Quantity(booked), days(booked_on, booked_on))
+    wait_until(today)
+    expect can_spare_them(bo) is none
+    ann.send(keeping(ann, 16))
+    expect can_spare_them(bo) == fits
+    if fits {
+      bo.send(agreeing(bo))
+    } else {
+      expect bo.send(agreeing(bo)) fails e and e.kind is :invalid
+    }
+  })
+}
+
+test "agreeing is refused if the ask or the loan has changed since the page showed it" {
+  play(() => {
+    Tour { ann, bo, .. } = sent_loan()
+    ann.send(keeping(ann, 14))
+    call = agreeing(bo)
+    match each("replaced", "withdrawn", "checked in", "lapsed") {
+      "replaced" => ann.send(keeping(ann, 15))
+      "withdrawn" => ann.send(withdrawing(ann, 14))
+      "checked in" => bo.send(checking_in(bo, 1))
+      else => wait_until(15)
+    }
+
+    expect bo.send(call) fails e and e.message.contains("That loan has changed")
+    expect first_loan(ann).dates == days(10, 12)
   })
 }

@@ -55,6 +55,29 @@ pub fn spare(db: State, reader: Reader, equipment_id: Str, dates: Dates, today: 
   shelf_to_lend(db, reader, equipment_id, dates, today).spare(dates)
 }
 
+// Whether that many are free on each day from `from_day` to the return day of these dates.
+pub fn has_free(
+  db: State,
+  reader: Reader,
+  equipment_id: Str,
+  dates: Dates,
+  from_day: Int,
+  quantity: Int,
+  today: Int,
+) -> Bool {
+  require from_day >= dates.out_day()
+  claim result == every day in from_day..=(dates.last.day_number() + 1) {
+    quantity <= free(db, reader, equipment_id, day, today)
+  }
+
+  found = shelf_to_lend(db, reader, equipment_id, dates, today)
+  for day in from_day..=dates.back_day() {
+    if found.free_on(day) < quantity { return false }
+  }
+
+  true
+}
+
 // This is only right from one transport day to the other, and leaves out what's borrowed.
 pub fn shelf_to_lend(
   db: State,

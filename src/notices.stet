@@ -30,6 +30,7 @@ pub type Event =
   | asked(Extension)
   | withdrew(Extension)
   | declined(Extension)
+  | agreed(Extension)
 
 // How many a borrower would keep, and the number of the last day.
 pub data Extension { quantity: Int, last_day: Int }
@@ -117,6 +118,7 @@ fn letter_for(db: State, notice: Notice) -> Letter? {
     :asked(ask) => ("{from} asks to keep {ask.text(kind)}", "To agree or decline, go to")
     :withdrew(ask) => ("{from} no longer asks to keep {ask.text(kind)}", "See")
     :declined(ask) => ("{from} has declined to lend {ask.text(kind)}", "The loan's dates stand. See")
+    :agreed(ask) => ("{from} has agreed to lend {ask.text(kind)}", "The loan is extended. See")
   }
 
   Letter { to: seat.email, subject, advice }

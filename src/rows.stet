@@ -266,6 +266,9 @@ pub fn Loan.ask(self, today: Int) -> Day? {
   if today <= last.day_number() and @out() > 0 { last } else { none }
 }
 
+// The first day from today on that an extension would add. The return day is lent already.
+pub fn Loan.first_added_day(self, today: Int) -> Int { max(today, @dates.back_day() + 1) }
+
 // None of its lights count as lent after this period. Any that are out may never come back.
 pub fn Loan.last_period(self) -> Int {
   if @out() > 0 { return Int.max_value() }

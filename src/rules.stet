@@ -229,7 +229,8 @@ fn is_step(before: State, user_id: Str, previous: Loan, saved: Loan, today: Int)
     and (is_sending(previous, loan, today)
       or is_check_in(previous, loan, today)
       or is_write_off(previous, loan, today)
-      or drops_ask(previous, loan, today))
+      or drops_ask(previous, loan, today)
+      or is_extension(before, previous, loan, today))
 }
 
 fn is_sending(previous: Loan, loan: Loan, today: Int) -> Bool {
@@ -261,6 +262,21 @@ fn is_ask(before: State, previous: Loan, loan: Loan, today: Int) -> Bool {
 // By withdrawing or declining it.
 fn drops_ask(previous: Loan, loan: Loan, today: Int) -> Bool {
   previous.ask(today) is not none and loan == Loan { ..previous, asked_until: none }
+}
+
+fn is_extension(before: State, previous: Loan, loan: Loan, today: Int) -> Bool {
+  previous.ask(today) == loan.dates.last
+    and loan.dates.first == previous.dates.first
+    and loan == Loan { ..previous, dates: loan.dates, asked_until: none }
+    and before.is_admitted(loan.lender_id)
+    and before.is_admitted(loan.borrower_id)
+}
+
+// This goes by the rows as the change leaves them, so it holds however many loans that extends.
+pub fn has_added_days(after: State, lender: Reader, previous: Loan, loan: Loan, today: Int) -> Bool {
+  from_day = max(previous.first_added_day(today), loan.dates.out_day())
+  loan.dates == previous.dates
+    or inventory.has_free(after, lender, loan.equipment_id, loan.dates, from_day, 0, today)
 }
 
 // ## The request's note

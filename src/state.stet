@@ -201,6 +201,15 @@ pub State is saved_state.Stored {
     )
     proved require kept_lenders_whole
 
+    kept_added_days = tx.keeps_rule(
+      "extending a loan never overbooks its lender",
+      after.loans.all_changes(before.loans, (_, old_loan, new_loan) => {
+        (some(previous), some(loan)) = (old_loan, new_loan) else return true
+        rules.has_added_days(after, private_rows.read_as(loan.lender_id), previous, loan, stamp.day)
+      }),
+    )
+    proved require kept_added_days
+
     kept_suspension = tx.keeps_rule(
       "only admitted firms ask, offer and accept",
       rules.only_admitted_trade(before, after),

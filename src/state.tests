@@ -490,6 +490,41 @@ test "only the borrower asks to extend a loan, and either firm may drop the ask"
   expect is_no_step("cy", 15, asking_for(15), sent_on(9))
 }
 
+fn extended_to(day: Int) -> Loan { Loan { ..sent_on(9), dates: days(10, day) } }
+
+test "only the lender extends a loan, and only to the day that's being asked for" {
+  expect rule_for_step("bo", 15, asking_for(15), extended_to(15)) is none
+  expect is_no_step(each("ann", "cy"), 15, asking_for(15), extended_to(15))
+  expect is_no_step("bo", 15, each(sent_on(9), asking_for(14), asking_for(16)), extended_to(15))
+  expect is_no_step("bo", 16, asking_for(15), extended_to(15))
+  expect is_no_step("bo", 15, asking_for(15), Loan { ..sent_on(9), dates: days(11, 15) })
+}
+
+test "a loan isn't extended, or asked to be, while either firm is suspended" {
+  firm_id = each("arc", "beam")
+  (user_id, loan) = each(("bo", extended_to(15)), ("ann", asking_for(16)))
+  expect refuses_after(
+    db => {
+      force_loan(edit db, asking_for(15))
+      db.firms.put(firm_id, firm(Name(firm_id), :suspended))
+    },
+    "or a step",
+    user_id,
+    db => db.loans.put("beam", Loan { ..loan, revision: 1 }),
+  )
+}
+
+test "extending a loan never overbooks its lender" {
+  var before = sample_state()
+  force_loan(edit before, asking_for(15))
+  (quantity, first, fits) = each((Quantity(2), 17, true), (3, 17, false), (3, 18, true))
+  before.loans.insert("next", Loan { ..loan_of(quantity), dates: days(first, 20) })
+  expect broken_rule(before, "bo", 0, db => db.loans.put("beam", Loan {
+    ..extended_to(15),
+    revision: 1,
+  })) == if fits { none } else { "extending a loan never overbooks its lender" }
+}
+
 test "late lights aren't offered or lent" {
   var before = sample_state()
   before.loans.insert("earlier", Loan { ..loan_of(3), dates: days(2, 3), sent_on: day_of(1) })

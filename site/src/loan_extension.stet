@@ -56,7 +56,9 @@ pub view WaitingAsk(loan: ListedLoan, last: Day, today: Int) {
       </div>
     } else {
       <span>"They ask to keep {loan.tracking.out} until {@until}"</span>
+      <CanSpare id={loan.id}/>
       <div class="row">
+        <AgreeButton loan={loan} until={@until}/>
         <button
           class="small"
           aria-label="Decline: {loan_name(loan)}"
@@ -67,4 +69,34 @@ pub view WaitingAsk(loan: ListedLoan, last: Day, today: Int) {
       </div>
     }
   </div>
+}
+
+view CanSpare(id: Text) {
+  live answer = Server.extensions.can_spare(id)
+
+  match @answer {
+    some(some(true)) => <span class="status success">"You can spare them"</span>
+    some(some(false)) => <span class="status danger">"You can't spare them"</span>
+    else => {}
+  }
+}
+
+view AgreeButton(loan: ListedLoan, until: Str) {
+  live decision = calls.deciding_on(loan.tracking)
+
+  action agree() {
+    skip if running
+
+    is_sure = await dialog.confirm(
+      "Lend {loan.tracking.out} × {loan.equipment} to {loan.partner.name} until {until}?",
+      "They'll travel back the day after. This can't be undone.",
+      accept: "Extend the loan",
+    )
+
+    if is_sure { await Server.extensions.agree(@decision.seen) }
+  }
+
+  <button class="primary small" aria-label="Agree: {loan_name(loan)}" on.click={agree()}>
+    "Agree"
+  </button>
 }
