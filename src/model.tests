@@ -7,17 +7,19 @@ import ./admissions
 import ./board
 import ./bookings { BookingDetails, Line }
 import ./borrowing { Proposal, offer_from }
+import ./dispatch
 import ./equipment { add_type }
+import ./extensions
 import ./firms { applicant, founder }
-import ./lending { OfferState, Terms, offering, revising }
-import ./loans
+import ./lending { OfferState, PartnerRequest, Terms, offering, revising }
+import ./loans { ListedLoan }
 import ./main { play }
 import ./people { id_of }
 import ./planning
 import ./requests { NewRequest, amending, close_request, rewording }
-import ./rows { Note }
-import ./shelf { days }
-import ./stock { set_stock }
+import ./rows { Count, Note }
+import ./shelf { days, march }
+import ./stock { owned_by, set_stock }
 
 type FirmNumber = Int where 0 <= it <= 2
 type TypeNumber = Int where 0 <= it <= 1
@@ -38,6 +40,9 @@ data Job { use: Use, others: NoneOrFew }
 // Which booking, request, offer or loan, oldest first. It wraps around those that there are.
 type Position = Int where 0 <= it <= 5
 
+// A number of days from today.
+type Ahead = Int where -1 <= it <= 8
+
 type Step =
   | count(firm: FirmNumber, kind: TypeNumber, owned: NoneOrFew)
   | book(Job)
@@ -54,6 +59,13 @@ type Step =
   | accept(offer: Position, quantity: Few)
   | lend(firm: FirmNumber, request: Position, quantity: Few)  // an offer that's accepted at once
   | cancel(loan: Position, is_by_lender: Bool)
+  | send(loan: Position)
+  | check_in(loan: Position, quantity: Few)
+  | write_off(loan: Position, quantity: Few)
+  | keep(loan: Position, until: Ahead)
+  | drop_ask(loan: Position, is_by_lender: Bool)
+  | agree(loan: Position)
+  | extend(loan: Position, until: Ahead)  // an ask that's agreed at once
   | suspend_or_readmit(firm: FirmNumber)
   | disable_and_enable(firm: FirmNumber)  // its only person
   | sleep
@@ -74,7 +86,20 @@ data Offered {
   is_declined: Bool = false,
 }
 
-data Lent { id: Text, need: Int, entry: Entry, note: Note }
+// Where one light of a loan is.
+type Light = unsent | out | back(day: Int) | lost(day: Int)
+
+data Lent {
+  id: Text,
+  need: Int,
+  entry: Entry,
+  note: Note,
+  lights: List<Light>,
+  sent_on: Int? = none,
+  asked: Int? = none,
+}
+
+fn Lent.out(self) -> Int { @lights.count(it => it == :out) }
 
 data Model {
   today: Int = 1,
@@ -105,11 +130,55 @@ fn Model.free(self, firm: Int, kind: Int) -> List<Int> {
     for day in it.first..=it.last { free[day] -= it.quantity }
   }
 
-  for it in @lent.map(it => it.entry).filter(it => it.firm == firm and it.kind == kind) {
-    for day in (it.first - 1)..=(it.last + 1) { free[day] -= it.quantity }
+  for loan in @lent.filter(it => it.entry.firm == firm and it.entry.kind == kind) {
+    for light in loan.lights {
+      last = match light {
+        :back(day) => day
+        :lost(day) => day - 1
+        :out if @is_late(loan) => 31
+        else => loan.entry.last + 1
+      }
+
+      for day in (loan.entry.first - 1)..=last { free[day] -= 1 }
+    }
   }
 
   free
+}
+
+fn Model.own_loans(self, firm: Int) -> List<Lent> {
+  @lent.filter(it => it.entry.firm == firm or @asker(it.need) == firm)
+}
+
+fn Model.is_late(self, loan: Lent) -> Bool { loan.out() > 0 and @today > loan.entry.last + 1 }
+
+// What a firm has for its own jobs, by day of the month.
+fn Model.left_by_day(self, firm: Int, kind: Int) -> List<Int> {
+  var left = @free(firm, kind)
+  for loan in @lent.filter(it => @asker(it.need) == firm and it.entry.kind == kind) {
+    for day in loan.entry.first..=loan.entry.last {
+      left[day] += loan.lights.count(it => match it {
+        :back(gone) | :lost(gone) => day < gone
+        else => true
+      })
+    }
+  }
+
+  left
+}
+
+// The same model, with this loan's ask agreed.
+fn Model.extended(self, position: Int) -> Model {
+  var after = copy self
+  edit loan = after.lent[position]
+  loan.entry.last = loan.asked.take() else never
+  after
+}
+
+fn Model.can_spare_longer(self, position: Int) -> Bool? {
+  Lent { entry, asked, .. } = copy @lent[position]
+  (first, last) = (max(@today, entry.last + 2), (try asked) + 1)
+  @extended(position).free(entry.firm, entry.kind)[first..=last].all(it => it >= 0)
 }
 
 fn Model.free_for(self, firm: Int, need: Int) -> List<Int> {
@@ -264,8 +333,83 @@ fn World.accept(self, edit model: Model, position: Int, quantity: Few) {
   agreed = @firms[need.entry.firm].send(Server.loans.for_request(need.id))
   id = agreed.map(it => copy it.id).max() else never
   entry = Entry { ..need.entry, firm: offer.firm, quantity }
-  model.lent.push(Lent { id, need: offer.need, entry, note: offer.note })
+  model.lent.push(Lent {
+    id,
+    need: offer.need,
+    entry,
+    note: offer.note,
+    lights: List.filled(quantity, Light.unsent),
+  })
+
   _ = model.offers.remove(position)
+}
+
+fn World.loans(self, firm: Int) -> List<ListedLoan> {
+  [false, true].flat_map(is_past => @firms[firm].send(Server.loans.list(is_past)))
+}
+
+// As its lender is shown it now.
+fn World.seen(self, loan: Lent) -> Seen<loans.Tracking> {
+  Seen.of((@loans(loan.entry.firm).first_where(it => it.id == loan.id) else never).tracking)
+}
+
+fn World.send(self, edit model: Model, position: Int) {
+  loan = copy model.lent[position]
+  is_possible = loan.sent_on is none and loan.entry.first - 1 <= model.today <= loan.entry.last + 1
+  if @tries(loan.entry.firm, Server.dispatch.mark_sent(@seen(loan)), is_possible) {
+    model.lent[position].sent_on = model.today
+    model.lent[position].lights.fill(:out)
+  }
+}
+
+// Checks lights in or writes them off.
+fn World.account_for(self, edit model: Model, position: Int, quantity: Few, to: Light) {
+  loan = copy model.lent[position]
+  (firm, stock) = (loan.entry.firm, loan.entry.firm * 2 + loan.entry.kind)
+  call = if to is :lost(_) {
+    Server.dispatch.write_off(@seen(loan), Seen.of(Count(model.owned[stock])), quantity)
+  } else {
+    Server.dispatch.check_in(@seen(loan), quantity)
+  }
+
+  if not @tries(firm, call, quantity <= loan.out()) { return }
+  _ = @tries(firm, call, false)
+  edit lights = model.lent[position].lights
+  for _ in 0..quantity { lights[lights.find(:out) else never] = to }
+  if to is :lost(_) { model.owned[stock] = max(0, model.owned[stock] - quantity) }
+  expect owned_by(@firms[firm], @kinds[loan.entry.kind]) == model.owned[stock]
+}
+
+fn World.keep(self, edit model: Model, position: Int, until: Ahead) {
+  (loan, last) = (copy model.lent[position], max(1, model.today + until))
+  is_possible = loan.out() > 0
+    and last > loan.entry.last
+    and last >= model.today
+    and model.can_deal(loan.entry.firm, loan.need)
+  if @tries(model.asker(loan.need), Server.extensions.ask(loan.id, march(last)), is_possible) {
+    model.lent[position].asked = last
+  }
+}
+
+fn World.drop_ask(self, edit model: Model, position: Int, is_by_lender: Bool) {
+  loan = copy model.lent[position]
+  seen = Seen.of(march(loan.asked else 31))
+  (firm, call) = if is_by_lender {
+    (loan.entry.firm, Server.extensions.decline(loan.id, seen))
+  } else {
+    (model.asker(loan.need), Server.extensions.withdraw(loan.id, seen))
+  }
+
+  if @tries(firm, call, loan.asked is not none) { model.lent[position].asked = none }
+}
+
+fn World.agree(self, edit model: Model, position: Int) {
+  (loan, fits) = (copy model.lent[position], model.can_spare_longer(position))
+  expect @firms[loan.entry.firm].send(Server.extensions.can_spare(loan.id)) == fits
+  is_possible = fits == true and model.can_deal(loan.entry.firm, loan.need)
+  if @tries(loan.entry.firm, Server.extensions.agree(@seen(loan)), is_possible) {
+    model = model.extended(position)
+  }
 }
 
 fn World.disable_and_enable(edit self, edit model: Model, firm: Int) {
@@ -282,6 +426,7 @@ fn World.disable_and_enable(edit self, edit model: Model, firm: Int) {
 
 fn World.take_step(edit self, edit model: Model, step: Step) {
   (booked, needs, offers) = (model.booked.size, model.needs.size, model.offers.size)
+  lent = model.lent.size
   match step {
     :count(firm, kind, owned) => {
       set_stock(@firms[firm], @kinds[kind], owned)
@@ -336,9 +481,21 @@ fn World.take_step(edit self, edit model: Model, step: Step) {
       position = number % model.lent.size
       loan = copy model.lent[position]
       firm = if is_by_lender { loan.entry.firm } else { model.asker(loan.need) }
-      if @tries(firm, Server.loans.cancel(loan.id), model.is_in_time(loan.need)) {
-        _ = model.lent.remove(position)
-      }
+      is_possible = model.is_in_time(loan.need) and loan.sent_on is none
+      if @tries(firm, Server.loans.cancel(loan.id), is_possible) { _ = model.lent.remove(position) }
+    }
+    :send(number) if lent > 0 => @send(edit model, number % lent)
+    :check_in(number, quantity) if lent > 0 =>
+      @account_for(edit model, number % lent, quantity, :back(model.today))
+    :write_off(number, quantity) if lent > 0 =>
+      @account_for(edit model, number % lent, quantity, :lost(model.today))
+    :keep(number, until) if lent > 0 => @keep(edit model, number % lent, until)
+    :drop_ask(number, is_by_lender) if lent > 0 =>
+      @drop_ask(edit model, number % lent, is_by_lender)
+    :agree(number) if lent > 0 => @agree(edit model, number % lent)
+    :extend(number, until) if lent > 0 => {
+      @keep(edit model, number % lent, until)
+      @agree(edit model, number % lent)
     }
     :suspend_or_readmit(firm) => {
       seen = applicant(firm_names[firm])
@@ -351,18 +508,39 @@ fn World.take_step(edit self, edit model: Model, step: Step) {
     :disable_and_enable(firm) => @disable_and_enable(edit model, firm)
 
     // This keeps every day within March.
-    :sleep if model.today < 6 => {
+    :sleep if model.today < 14 => {
       wait(24h)
       model.today += 1
     }
     else => {}
   }
+
+  for edit loan in model.lent {
+    if loan.out() == 0 or (loan.asked else 0) < model.today { loan.asked = none }
+  }
 }
 
 // ## Comparing what each firm is shown
 
-fn World.check_partner_requests(self, model: Model, firm: Int) {
-  shown = (@firms[firm].send(Server.board.overview()) else never).partner_requests
+fn World.check_board(self, model: Model, firm: Int) {
+  shown = @firms[firm].send(Server.board.overview()) else never
+  check_partner_requests(model, firm, shown.partner_requests)
+  late = model.own_loans(firm).filter(it => model.is_late(it))
+  expect shown.late_loans.map(it => (copy it.id, it.tracking.out)).sorted()
+    == late.map(it => (copy it.id, it.out())).sorted()
+
+  // No booking or loan reaches March 31, so a shortage on that day has no end.
+  for kind, id in @kinds {
+    left = model.left_by_day(firm, kind)
+    found = shown.shortfalls.filter(it => it.equipment_id == id).map(it => it.shortage)
+    expect found.any(it => it.last_day is none) == (left[31] < 0)
+    for day in model.today..=31 {
+      expect found.any(it => it.has_day(march(day).day_number())) == (left[day] < 0)
+    }
+  }
+}
+
+fn check_partner_requests(model: Model, firm: Int, shown: [PartnerRequest]) {
   var count = 0
   for need, it in model.needs {
     offer = model.find_offer(firm, need).map(position => copy model.offers[position])
@@ -394,25 +572,33 @@ fn World.check_offers(self, model: Model, need: Int) {
 }
 
 fn World.check_loans(self, model: Model, firm: Int) {
-  shown = [false, true].flat_map(is_past => @firms[firm].send(Server.loans.list(is_past)))
+  past = @firms[firm].send(Server.loans.list(true))
+  shown = @firms[firm].send(Server.loans.list(false)) + past
   standing = shown.filter(it => it.stage is not :canceled_by_us | :canceled_by_them)
-  own = model.lent.filter(it => it.entry.firm == firm or model.asker(it.need) == firm)
+  own = model.own_loans(firm)
   expect standing.map(it => (copy it.id, it.quantity, it.direction == :lending)).sorted()
     == own.map(it => (copy it.id, it.entry.quantity, it.entry.firm == firm)).sorted()
   for loan in own {
-    expect standing.any(it => it.id == loan.id and it.request_note == loan.note)
+    found = standing.first_where(it => it.id == loan.id) else never
+    expect found.request_note == loan.note
+      and found.dates == days(loan.entry.first, loan.entry.last)
+    expect found.tracking.sent_on == loan.sent_on.map(day => march(day).day_number())
+    expect found.tracking.asked_until == loan.asked.map(march)
+    expect (found.tracking.out, found.tracking.back, found.tracking.lost)
+      == (
+        loan.out(),
+        loan.lights.count(it => it is :back(_)),
+        loan.lights.count(it => it is :lost(_)),
+      )
+    is_over = if loan.sent_on is none { model.today > loan.entry.last + 1 } else { loan.out() == 0 }
+    expect past.any(it => it.id == loan.id) == is_over and (found.stage == :finished) == is_over
   }
 }
 
-// It starts on Monday, March 1, all week.
 fn World.check_calendar(self, model: Model, firm: Int) {
-  shown = @firms[firm].send(Server.planning.weeks(none)).rows
+  shown = @firms[firm].send(Server.planning.weeks(march(1))).rows
   for kind, id in @kinds {
-    var left = model.free(firm, kind)
-    for loan in model.lent.filter(it => model.asker(it.need) == firm and it.entry.kind == kind) {
-      for day in loan.entry.first..=loan.entry.last { left[day] += loan.entry.quantity }
-    }
-
+    left = model.left_by_day(firm, kind)
     row = shown.first_where(it => it.id == id)
     expect (row?.days.map(it => it.left) else List.filled(28, 0)) == left[1..=28]
   }
@@ -435,9 +621,11 @@ fn play_steps(steps: [Step]) {
       world.take_step(edit model, step)
       for need in 0..model.needs.size { world.check_offers(model, need) }
       for firm in 0..3 {
-        world.check_partner_requests(model, firm)
+        world.check_board(model, firm)
         world.check_calendar(model, firm)
-        if model.lent != earlier.lent or step is :reword(_, _) { world.check_loans(model, firm) }
+        if model.lent != earlier.lent or step is :reword(_, _) | :sleep {
+          world.check_loans(model, firm)
+        }
       }
     }
   })
@@ -522,4 +710,76 @@ test "it matches while a request's note changes" with scenarios {
   ]
 
   play_steps(opening + steps)
+}
+
+// Beam and Cue each send Arc some spots for March 2, so those are late from March 4.
+const sent: List<Step> = [
+  :ask(Use { firm: 0, kind: 0, quantity: 6, start: 1, length: 1 }),
+  :lend(firm: 1, request: 2, quantity: 3),
+  :lend(firm: 2, request: 2, quantity: 3),
+  :send(loan: 0),
+  :send(loan: 1),
+]
+
+// Most steps have nothing to do with a sent loan, so these are drawn more often.
+type LoanStep =
+  | check_in(loan: Position, quantity: Couple)
+  | write_off(loan: Position)
+  | keep(loan: Position, until: Ahead)
+  | extend(loan: Position, until: Ahead)
+  | sleep
+  | other(Step)
+
+type Couple = Int where 1 <= it <= 2
+
+fn LoanStep.step(self) -> Step {
+  match self {
+    :check_in(loan, quantity) => :check_in(loan, quantity)
+    :write_off(loan) => :write_off(loan, 1)
+    :keep(loan, until) => :keep(loan, until)
+    :extend(loan, until) => :extend(loan, until)
+    :sleep => :sleep
+    :other(step) => step
+  }
+}
+
+test "it matches once loans have been sent" (steps: [LoanStep; 24]) with scenarios {
+  set_time_limit(5m)
+  play_steps(opening + sent + steps.map(it => it.step()))
+}
+
+test "it matches while sent loans are late, extended and accounted for" with scenarios {
+  steps: List<Step> = [
+    // Beam's are late on March 4, which spoils its offer to Cue until it extends the loan.
+    :cancel(loan: 0, is_by_lender: false),
+    :keep(loan: 1, until: 2),
+    :sleep,
+    :sleep,
+    :sleep,
+    :agree(loan: 1),
+    :accept(offer: 1, quantity: 1),
+    :extend(loan: 0, until: -1),
+    :extend(loan: 0, until: 0),
+    :accept(offer: 1, quantity: 3),
+
+    // That loan travels on March 6, so Beam can only agree again once it has one back.
+    :extend(loan: 0, until: 1),
+    :check_in(loan: 0, quantity: 1),
+    :agree(loan: 0),
+
+    // Cue is short for good, until the rest are written off.
+    :count(firm: 2, kind: 0, owned: 1),
+    :keep(loan: 1, until: 3),
+    :agree(loan: 1),
+    :drop_ask(loan: 1, is_by_lender: true),
+    :check_in(loan: 1, quantity: 1),
+    :sleep,
+    :write_off(loan: 1, quantity: 3),
+    :write_off(loan: 1, quantity: 2),
+    :sleep,
+    :send(loan: 2),
+    :sleep,
+  ]
+
+  play_steps(opening + sent + steps)
 }
