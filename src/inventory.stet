@@ -27,7 +27,12 @@ fn parts_of(loan: Loan, today: Int) -> List<Hold> {
   dates = loan.dates
   var parts =
     loan.back.map(it => Hold { dates, quantity: it.quantity, ending: :checked_in(it.day) })
-  parts.append(loan.lost.map(it => Hold { dates, quantity: it.quantity, ending: :written_off(it.day) }))
+  parts.append(loan.lost.map(it => Hold {
+    dates,
+    quantity: it.quantity,
+    ending: :written_off(it.day),
+  }))
+
   if Quantity.of(loan.quantity - total(loan.back) - total(loan.lost)) is some(quantity) {
     parts.push(Hold {
       dates,

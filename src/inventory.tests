@@ -1,7 +1,7 @@
 // Scenes all take place within one of the indexes' periods, so these spread rows over many.
 import server/private_rows
 import ../share/dates { Day, date_of }
-import ./rows { BookingLine, Quantity, Stock, period_days }
+import ./rows { BookingLine, Lot, Quantity, Stock, period_days }
 
 type Firm = arc | beam
 type Kind = spot | wash
@@ -83,4 +83,47 @@ test "a firm's shelf and its spare match a plain count of rows that are years ap
 
   expect spare(db, arc, "spot", dates_from(first, :short), first)
     == max(0, 99_999 - (taken_by_day.max() else 0))
+}
+
+// A loan of two. One may have been checked in and the other written off, maybe years late.
+data Sent { start: Edge, length: Length, back: Edge?, lost: Edge? }
+
+fn Sent.loan(self) -> Loan {
+  Loan {
+    request_id: "need",
+    lender_id: "arc",
+    borrower_id: "beam",
+    equipment_id: "spot",
+    dates: dates_from(@start.day(), @length),
+    quantity: 2,
+    note: "",
+    sent_on: @start.day(),
+    back: if @back is some(edge) { [Lot { day: edge.day(), quantity: 1 }] } else { [] },
+    lost: if @lost is some(edge) { [Lot { day: edge.day(), quantity: 1 }] } else { [] },
+  }
+}
+
+fn Sent.lent_on(self, day: Int, today: Int) -> Int {
+  return_day = @start.day() + @length.days
+  if_out = if today > return_day { day } else { return_day }
+  last_days = [@back?.day() else if_out, @lost.map(it => it.day() - 1) else if_out]
+  last_days.count(last => @start.day() - 1 <= day <= last)
+}
+
+test "sent loans count for as long as their lights stay out" (
+  sent: List<Sent>,
+  from: Edge,
+  now: Edge,
+) {
+  var db = state_with([])
+  for i, it in sent { db.loans.put("{i}", it.loan()) }
+  (arc, first, today) = (private_rows.read_as("arc"), from.day(), now.day())
+  found = shelf(db, arc, "spot", first, today)
+  for day in [first, first + 1, first + period_days, first + 9000] {
+    expect found.lent_on(day) == sent.sum(it => it.lent_on(day, today))
+  }
+
+  lent_by_day = List.filled_by(5, i => sent.sum(it => it.lent_on(first - 1 + i, today)))
+  expect spare(db, arc, "spot", dates_from(first, :short), today)
+    == 99_999 - (lent_by_day.max() else 0)
 }

@@ -5,7 +5,9 @@ import server/scenarios
 import ./account { joined, signed_in }
 import ./bookings { job }
 import ./colleagues { ask_to_join_firm }
+import ./dispatch { sending }
 import ./equipment { add_type }
+import ./extensions { keeping }
 import ./firms { details_of, founder }
 import ./lending { Terms }
 import ./loans { lend }
@@ -26,6 +28,8 @@ fn check_screens_fit(tab: BrowserTab, paths: [Text]) {
       expect not tab.overflows_horizontally(css("html, main, .card"))
     }
   }
+
+  tab.close()
 }
 
 test "the longest names and notes stay inside their cards and the window" with test_tabs {
@@ -52,6 +56,11 @@ test "the longest names and notes stay inside their cards and the window" with t
     check_screens_fit(ann.open_tab("/"), ["/requests/{id}"])
     check_screens_fit(bo.open_tab("/"), ["/"])
     check_screens_fit(signed_in("admin").open_tab("/"), ["/", "/equipment", "/firms", "/people"])
+
+    bo.send(sending(bo))
+    scenarios.wait(120h)
+    ann.send(keeping(ann, 20))
+    for member in [ann, bo] { check_screens_fit(member.open_tab("/"), ["/", "/loans"]) }
 
     newcomer = joined("di")
     ask_to_join_firm(newcomer, arc)

@@ -7,17 +7,19 @@ import ./account { joined, signed_in }
 import ./admissions
 import ./borrowing { accepting }
 import ./colleagues { ask_to_join_firm, colleague, id_of_colleague }
+import ./dispatch { checking_in, sending, writing_off }
+import ./extensions { agreeing, keeping, withdrawing }
 import ./firms { applicant, details_of, founder }
 import ./reset
 import ./bookings { job }
 import ./lending { Cast, Terms, offering, revising, three_firms }
-import ./loans { first_loan, lend }
+import ./loans { Tracking, first_loan, lend }
 import ./main { play }
 import ./requests { NewRequest, ask }
-import ./shelf { days }
+import ./shelf { days, march }
 import ./stock { set_stock }
 import ./planning
-import ./rows { Note }
+import ./rows { Count, Note }
 
 with scenarios
 
@@ -33,7 +35,29 @@ fn probe(outsiders: [TestClient], spot: Str, id: Str) {
     _ = outsider.post_call(Server.planning.available(spot, days(10, 12), id_in(added)))
     _ = outsider.post_call(Server.reset.set_password(id, "a-password"))
     _ = outsider.post_call(Server.admissions.turn_down(applicant("Beam")))
+    probe_steps(outsider, id)
   }
+}
+
+// Tries the lender's steps on the outsider's own loan, if it has one, or else on `id`.
+fn probe_steps(outsider: TestClient, id: Str) {
+  listed = outsider.send(Server.loans.list(false)) catch _ { [] }
+  guessed = Tracking {
+    loan_id: id,
+    revision: 0,
+    sent_on: none,
+    out: 0,
+    back: 0,
+    lost: 0,
+    asked_until: none,
+  }
+
+  seen = Seen.of(listed.first()?.tracking else guessed)
+  _ = outsider.post_call(Server.extensions.decline(seen.value.loan_id, Seen.of(march(12))))
+  _ = outsider.post_call(Server.extensions.agree(seen))
+  _ = outsider.post_call(Server.dispatch.mark_sent(seen))
+  _ = outsider.post_call(Server.dispatch.check_in(seen, 1))
+  _ = outsider.post_call(Server.dispatch.write_off(seen, Seen.of(Count(20)), 1))
 }
 
 fn id_in(reply: scenarios.Reply) -> Text { reply.body.replace("\"", "") }
@@ -160,6 +184,52 @@ test "a rival can't tell who lent to a request, or on what terms" {
     cy.send(Server.lending.withdraw(id, Seen.of(Terms { quantity: 2, note: "" })))
     cy.send(offering(id, 3))
     probe([cy], spot, id)
+  })
+}
+
+// ## Sent loans
+
+// Beam has sent Arc 10 spots for March 2, and Arc has asked to keep them until March 12.
+fn loan_with_an_ask() -> Cast {
+  cast = three_firms()
+  Cast { spot, ann, bo, .. } = copy cast
+  lend(bo, ann, ask(ann, spot, 10, days(2, 2)), 10)
+  bo.send(sending(bo))
+  ann.send(keeping(ann, 12))
+  cast
+}
+
+test "a borrower can't tell whether its lender could extend, or what a write-off leaves it" {
+  set_time_limit(5m)
+  two_worlds.run(play, worlds => {
+    Cast { spot, ann, bo, cy } = loan_with_an_ask()
+    outsiders = [copy ann, cy, signed_in("admin")]
+    _ = worlds.secretly_either(
+      owner: bo,
+      outsiders,
+      () => bo.post_call(Server.stock.set(spot, Edit.of(20, 2))),
+      () => bo.post_call(Server.stock.set(spot, Edit.of(20, 90))),
+    )
+
+    bo.send(writing_off(bo, 4))
+    ann.send(withdrawing(ann, 12))
+    ann.send(keeping(ann, 11))
+    probe(outsiders, spot, first_loan(ann).id)
+  })
+}
+
+test "a third firm can't tell what has become of a loan" {
+  set_time_limit(5m)
+  two_worlds.run(play, worlds => {
+    Cast { spot, bo, cy, .. } = loan_with_an_ask()
+    (id, outsiders) = (first_loan(bo).id, [cy, signed_in("admin")])
+    _ = worlds.secretly(owner: bo, outsiders, () => {
+      bo.send(checking_in(bo, 3))
+      bo.send(writing_off(bo, 2))
+      bo.post_call(agreeing(bo))
+    })
+
+    probe(outsiders, spot, id)
   })
 }
 

@@ -2,11 +2,14 @@
 // privacy.tests covers every call, including those that aren't listed here.
 import calls { Edit, Seen }
 import server/backend { Now, ServerZone, Tx, User }
+import ../share/dates { Day }
 import ./access
 import ./bookings { BookingDetails }
 import ./borrowing { Proposal }
 import ./calendar
-import ./loans
+import ./dispatch
+import ./extensions
+import ./loans { Tracking }
 import ./requests { Amendment, NewRequest, OwnRequest }
 import ./rows { Quantity }
 import ./state { State }
@@ -20,6 +23,11 @@ pub type Probe =
   | list_loans(is_past: Bool)
   | list_request_loans(id: Text)
   | cancel_loan(id: Text)
+  | mark_sent(Seen<Tracking>)
+  | check_in(seen: Seen<Tracking>, quantity: Quantity)
+  | ask_to_extend(id: Text, last: Day)
+  | withdraw_ask(id: Text, seen: Seen<Day>)
+  | decline_ask(id: Text, seen: Seen<Day>)
 
 // Two servers that have the same rows, apart from their stock and bookings.
 pub type Worlds { db: State, tx: Tx, other_db: State, other_tx: Tx }
@@ -66,6 +74,11 @@ pub fn reply_ignores_stock_and_bookings(
     :list_loans(is_past) => worlds.agree((db, _) => loans.list(user, db, now, zone, is_past))
     :list_request_loans(id) => worlds.agree((db, _) => loans.for_request(user, db, now, zone, id))
     :cancel_loan(id) => worlds.agree((db, tx) => loans.cancel(user, edit db, edit tx, zone, id))
+    :mark_sent(seen) => worlds.agree((db, tx) => dispatch.mark_sent(user, edit db, edit tx, zone, seen))
+    :check_in(seen, quantity) => worlds.agree((db, tx) => dispatch.check_in(user, edit db, edit tx, zone, seen, quantity))
+    :ask_to_extend(id, last) => worlds.agree((db, tx) => extensions.ask(user, edit db, edit tx, zone, id, last))
+    :withdraw_ask(id, seen) => worlds.agree((db, tx) => extensions.withdraw(user, edit db, edit tx, zone, id, seen))
+    :decline_ask(id, seen) => worlds.agree((db, tx) => extensions.decline(user, edit db, edit tx, zone, id, seen))
   }
 }
 
