@@ -117,7 +117,14 @@ spec fn may_accept(db: State, firm_id: Str, seen: Proposal, quantity: Int, today
     }
     and offer.made_on(request) == request.note
     and quantity <= offer.quantity
-    and can_spare(db, read_as(seen.lender_id), request.equipment_id, request.dates, offer.quantity, today)
+    and can_spare(
+      db,
+      read_as(seen.lender_id),
+      request.equipment_id,
+      request.dates,
+      offer.quantity,
+      today,
+    )
 }
 
 // Turns some or all of an offer into a loan. Changes are made one at a time, so of two that are
@@ -140,7 +147,9 @@ export mutation accept(
   }
 
   // This is the harm that mustn't happen, and says nothing of how the spare is worked out.
-  claim if succeeds { commitments.leaves_nobody_short(old db, db, calendar.today(old tx.now, zone)) }
+  claim if succeeds {
+    commitments.leaves_nobody_short(old db, db, calendar.today(old tx.now, zone))
+  }
 
   (viewer, today) = (access.trader(db, user), calendar.today(tx.now, zone))
   (request_id, lender_id) = (seen.value.request_id, seen.value.lender_id)

@@ -46,7 +46,8 @@ pub spec fn leaves_nobody_short(before: State, after: State, today: Int) -> Bool
   every reader: Reader {
     every equipment_id: Text {
       every day: Int {
-        free(after, reader, equipment_id, day, today) >= min(0, free(before, reader, equipment_id, day, today))
+        free(after, reader, equipment_id, day, today)
+          >= min(0, free(before, reader, equipment_id, day, today))
       }
     }
   }
@@ -83,8 +84,8 @@ pub spec fn lent_by(loan: Loan, firm_id: Str, equipment_id: Str, day: Int, today
 }
 
 // Lights count from the first transport day. They do so through the day that they're checked in, or
-// up to the day that they're written off. The rest count through the return day, or for ever if they
-// were sent and that day has ended.
+// up to the day that they're written off. The rest count through the return day, or for ever if
+// they were sent and that day has ended.
 pub spec fn lent_on(loan: Loan, day: Int, today: Int) -> Int {
   if day < loan.dates.first.day_number() - 1 { return 0 }
   return_day = loan.dates.last.day_number() + 1

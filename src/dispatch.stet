@@ -115,7 +115,10 @@ export mutation write_off(
     db.loans.row(seen.value.loan_id) is some(saved)
       and saved.out() == seen.value.out - quantity
       and total(saved.lost) == seen.value.lost + quantity
-      and lenders_stock(db, seen.value.loan_id) == max(0, seen_owned.value - quantity)
+  }
+
+  claim if succeeds {
+    lenders_stock(db, seen.value.loan_id) == max(0, seen_owned.value - quantity)
   }
 
   (viewer, today) = (access.viewer(db, user), calendar.today(tx.now, zone))
@@ -126,6 +129,7 @@ export mutation write_off(
     message: "Your stock has changed. Look at the new figure first.",
   )
   stock.save(edit db, viewer, loan.equipment_id, stock_after_loss(seen_owned.value, quantity))
+  prove lenders_stock(db, seen.value.loan_id) == max(0, seen_owned.value - quantity)
   counted = Loan { ..loan, lost: with_lot(loan.lost, Lot { day: today, quantity }) }
   loans.save_step(
     edit db,

@@ -4,7 +4,6 @@ import test_tabs { BrowserTab, css }
 import server/scenarios { TestClient, kill, start, wait }
 import ../share/dates { Dates, Day }
 import ./account { signed_in }
-import ./board
 import ./bookings { book }
 import ./borrowing { accepting, filled }
 import ./colleagues { colleague }

@@ -5,7 +5,7 @@ part proofs/inventory
 import server/private_rows { Private, Reader }
 import ../share/dates { Dates, max_days }
 import ./commitments { booked_by, can_spare, free, lent_by, lent_on }
-import ./rows { Booking, Count, Loan, Quantity, period_of, total }
+import ./rows { Booking, Count, Loan, Quantity, open_period, period_of, total }
 import ./shelf { Hold, Shelf, away, promised, taken }
 import ./state { State }
 
@@ -25,14 +25,27 @@ fn parts_of(loan: Loan, today: Int) -> List<Hold> {
   }
 
   dates = loan.dates
-  var parts =
-    loan.back.map(it => Hold { dates, quantity: it.quantity, ending: :checked_in(it.day) })
-  parts.append(loan.lost.map(it => Hold {
-    dates,
-    quantity: it.quantity,
-    ending: :written_off(it.day),
-  }))
+  back = loan.back.map(it => Hold { dates, quantity: it.quantity, ending: :checked_in(it.day) })
+  lost = loan.lost.map(it => Hold { dates, quantity: it.quantity, ending: :written_off(it.day) })
+  prove every day: Int {
+    back.sum(hold => away(hold, day))
+      == if day < dates.out_day() {
+        0
+      } else {
+        loan.back.sum(it => if day <= it.day { it.quantity } else { 0 })
+      }
+  }
 
+  prove every day: Int {
+    lost.sum(hold => away(hold, day))
+      == if day < dates.out_day() {
+        0
+      } else {
+        loan.lost.sum(it => if day < it.day { it.quantity } else { 0 })
+      }
+  }
+
+  var parts = back + lost
   if Quantity.of(loan.quantity - total(loan.back) - total(loan.lost)) is some(quantity) {
     parts.push(Hold {
       dates,
@@ -58,6 +71,23 @@ pub fn spare(db: State, reader: Reader, equipment_id: Str, dates: Dates, today: 
   }
 
   shelf_to_lend(db, reader, equipment_id, dates, today).spare(dates)
+}
+
+// The harm that mustn't happen: however far ahead the dates are, late lights aren't spare.
+pub proof fn late_lights_are_never_spare(
+  db: State,
+  reader: Reader,
+  id: Text,
+  dates: Dates,
+  today: Int,
+) {
+  require db.loans.row(id) is some(loan)
+    and loan.lender_id == reader.owner
+    and loan.sent_on is not none
+    and loan.dates.last.day_number() + 1 < today <= dates.out_day()
+  claim db.loans.row(id) is some(loan)
+    and spare(db, reader, loan.equipment_id, dates, today)
+      <= max(0, commitments.owned(db, reader, loan.equipment_id) - loan.out())
 }
 
 // Whether that many are free on each day from `from_day` to the return day of these dates.
@@ -95,18 +125,23 @@ pub fn shelf_to_lend(
     result.owned - promised(result, day) == free(db, reader, equipment_id, day, today)
   }
 
-  // A booking that has begun by the last of these days ends within `max_days` of it.
+  // Whatever has begun by the last of these days ends within `max_days` of it, or is left open.
   (first, last) = (period_of(dates.out_day()), period_of(dates.back_day() + max_days + 1))
-  lent = lent_from(db, reader.owner, equipment_id, first, today)
-  var booked = List<Hold>()
+  var booked = List<Hold>(), lent = List<Hold>()
   for period in first..=last {
     invariant has_booked(booked, db, reader, equipment_id, first, period)
+    invariant has_lent(lent, db, reader.owner, equipment_id, first, period, today)
 
     booked.append(booked_in(db, reader, equipment_id, period))
+    lent.append(lent_in(db, reader.owner, equipment_id, period, today))
   }
 
+  open = lent_in(db, reader.owner, equipment_id, open_period, today)
   proof other_periods_add_nothing(booked, db, reader, equipment_id, dates, first, last)
-  Shelf { owned: owned(db, reader, equipment_id), booked, lent }
+  proof other_loans_add_nothing(
+    lent, open, db, reader.owner, equipment_id, dates, first, last, today,
+  )
+  Shelf { owned: owned(db, reader, equipment_id), booked, lent: lent + open }
 }
 
 fn booked_in(db: State, reader: Reader, equipment_id: Str, period: Int) -> List<Hold> {
@@ -160,19 +195,21 @@ fn holds_of(row: Private<Booking>, reader: Reader, equipment_id: Str) -> List<Ho
   lines.map(line => Hold { dates: booking.dates, quantity: line.quantity })
 }
 
-// Lights may stay out for any length of time, so this takes every period from `period` on.
-fn lent_from(db: State, firm_id: Str, equipment_id: Str, period: Int, today: Int) -> List<Hold> {
-  claim every day: Int {
-    if period_of(day) >= period {
-      result.sum(hold => away(hold, day))
-        == db.loans.entries().sum(it => lent_by(it.1, firm_id, equipment_id, day, today))
+fn lent_in(db: State, firm_id: Str, equipment_id: Str, period: Int, today: Int) -> List<Hold> {
+  claim has_lent(result, db, firm_id, equipment_id, period, period + 1, today)
+
+  found = db.loans.all_with_key(it => it.lent, (firm_id, equipment_id, period)).to_list()
+  proof found_loans_add_up(found, db, firm_id, equipment_id, period, today)
+  var holds = List<Hold>()
+  for at, entry in found {
+    invariant every day: Int {
+      holds.sum(hold => away(hold, day)) == found[..at].sum(it => lent_on(it.1, day, today))
     }
+
+    holds.append(parts_of(entry.1, today))
   }
 
-  of_type = db.loans.all_by(it => it.lent).under((firm_id, equipment_id))
-  found = of_type.from((firm_id, equipment_id, period)).to_list()
-  proof found_loans_add_up(found, db, firm_id, equipment_id, period, today)
-  found.flat_map(it => parts_of(it.1, today))
+  holds
 }
 
 // ## What a firm plans its own work by
@@ -184,15 +221,12 @@ pub fn shelf(db: State, reader: Reader, equipment_id: Str, from_day: Int, today:
   of_type = (reader.owner, equipment_id)
   start = (reader.owner, equipment_id, period_of(from_day))
   bookings = db.bookings.all_by(it => it.by_type).under(of_type).from(start).values()
+  lent = db.loans.all_by(it => it.lent).under(of_type).from(start).values()
+  borrowed = db.loans.all_by(it => it.borrowed).under(of_type).from(start).values()
   Shelf {
     owned: owned(db, reader, equipment_id),
     booked: bookings.flat_map(row => holds_of(row, reader, equipment_id)),
-    lent: lent_from(db, reader.owner, equipment_id, period_of(from_day), today),
-    borrowed: db.loans
-      .all_by(it => it.borrowed)
-      .under(of_type)
-      .from(start)
-      .values()
-      .flat_map(loan => parts_of(loan, today)),
+    lent: lent.flat_map(loan => parts_of(loan, today)),
+    borrowed: borrowed.flat_map(loan => parts_of(loan, today)),
   }
 }

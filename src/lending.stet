@@ -37,7 +37,13 @@ pub data PartnerRequest {
 
 fn Terms.new(offer: Offer) -> Terms { Terms { quantity: offer.quantity, note: offer.note } }
 
-fn offer_state(db: State, viewer: Viewer, request: Request, offer: Offer, today: Int) -> OfferState {
+fn offer_state(
+  db: State,
+  viewer: Viewer,
+  request: Request,
+  offer: Offer,
+  today: Int,
+) -> OfferState {
   if offer.is_declined { return :declined }
   if request.is_closed { return :closed }
   if request.still_needed() == 0 { return :filled }
@@ -159,7 +165,8 @@ fn save_offer(
   }
 
   // The proof that nobody offers more than they can spare starts from this.
-  prove db.requests.get(request_id) is some(saved) and terms.quantity <= viewer.spare_for(db, saved, today)
+  prove db.requests.get(request_id) is some(saved)
+    and terms.quantity <= viewer.spare_for(db, saved, today)
   offer = Offer {
     quantity: terms.quantity,
     note: terms.note,

@@ -25,7 +25,15 @@ pub type Stage =
 
 // How far a loan has got. A step is refused if this isn't as the page showed it, and `revision`
 // catches what has changed and changed back.
-pub data Tracking { loan_id: Text, revision: Int, sent_on: Int?, out: Int, back: Int, lost: Int, asked_until: Day? }
+pub data Tracking {
+  loan_id: Text,
+  revision: Int,
+  sent_on: Int?,
+  out: Int,
+  back: Int,
+  lost: Int,
+  asked_until: Day?,
+}
 
 // `note` has the lender's terms, and `request_note` is the asker's note that it was agreed on.
 pub data ListedLoan {

@@ -117,7 +117,8 @@ fn letter_for(db: State, notice: Notice) -> Letter? {
     :written_off(quantity) => ("{from} has written off {quantity} × {what}", "See")
     :asked(ask) => ("{from} asks to keep {ask.text(kind)}", "To agree or decline, go to")
     :withdrew(ask) => ("{from} no longer asks to keep {ask.text(kind)}", "See")
-    :declined(ask) => ("{from} has declined to lend {ask.text(kind)}", "The loan's dates stand. See")
+    :declined(ask) =>
+      ("{from} has declined to lend {ask.text(kind)}", "The loan's dates stand. See")
     :agreed(ask) => ("{from} has agreed to lend {ask.text(kind)}", "The loan is extended. See")
   }
 

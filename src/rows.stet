@@ -19,6 +19,10 @@ pub type Quantity = Int where 1 <= it <= 99_999, "Enter a number from 1 to 99,99
 // those that are over. A proof can follow a few lookups by period, but not a walk over days.
 pub const period_days = 64
 
+// Every search looks in this one. It has the loans with lights still out, and the few whose lights
+// stayed out for longer than a loan can last.
+pub const open_period = Int.max_value()
+
 pub fn period_of(day: Int) -> Int { day.floor_div(period_days) }
 
 // ## Equipment
@@ -203,8 +207,10 @@ pub fn with_lot(lots: [Lot], lot: Lot) -> List<Lot> {
   require total(lots) + lot.quantity <= 99_999
 
   // The rules and the code both rely on this, so only its own claims would notice a slip in it.
-  claim total(result) == total(lots) + lot.quantity
-  claim every day: Int { total_from(result, day) == total_from(lots, day) + total_from([lot], day) }
+  claim result.sum(it => it.quantity) == lots.sum(it => it.quantity) + lot.quantity
+  claim every day: Int {
+    total_from(result, day) == total_from(lots, day) + total_from([lot], day)
+  }
 
   if lots.last() is some(last) and last.day == lot.day {
     return lots[..lots.size - 1] + [Lot { ..lot, quantity: last.quantity + lot.quantity }]
@@ -219,7 +225,8 @@ pub spec fn total_from(lots: [Lot], day: Int) -> Int {
 }
 
 // `note` has the terms of the offer that it came from, and `request_note` is the note that it was
-// agreed on, which an older loan doesn't have. A loan that's never marked as sent goes by its dates.
+// agreed on, which an older loan doesn't have. A loan that's never marked as sent goes by its
+// dates.
 pub data Loan {
   request_id: Text,
   lender_id: Text,
@@ -234,7 +241,7 @@ pub data Loan {
   back: List<Lot> = [],
   lost: List<Lot> = [],
   asked_until: Day? = none,  // This may have lapsed, so read it through `ask`.
-  revision: Int = 0,  // how many steps it has been through, from being sent on
+  revision: Int = 0,         // how many steps it has been through, from being sent on
 }
   where lender_id != borrower_id,
     total(back) + total(lost) <= quantity,
@@ -260,7 +267,8 @@ pub fn Loan.is_late(self, today: Int) -> Bool { @out() > 0 and today > @dates.ba
 pub fn Loan.ask(self, today: Int) -> Day? {
   // The rules and the code both rely on this, so only its own claims would notice a slip in it.
   claim result is none or result == @asked_until
-  claim (result is not none) == (@asked_until is some(day) and today <= day.day_number() and @out() > 0)
+  claim (result is not none)
+    == (@asked_until is some(day) and today <= day.day_number() and @out() > 0)
 
   last = try @asked_until
   if today <= last.day_number() and @out() > 0 { last } else { none }
@@ -271,9 +279,16 @@ pub fn Loan.first_added_day(self, today: Int) -> Int { max(today, @dates.back_da
 
 // None of its lights count as lent after this period. Any that are out may never come back.
 pub fn Loan.last_period(self) -> Int {
-  if @out() > 0 { return Int.max_value() }
-  days = (@back + @lost).map(it => it.day)
-  period_of(days.max() else @dates.back_day())
+  claim every lot in @back { period_of(lot.day) <= result }
+  claim every lot in @lost { period_of(lot.day) <= result }
+  claim result == open_period or result <= period_of(@dates.out_day() + max_days + 1)
+
+  last_day = (@back + @lost).map(it => it.day).max() else @dates.back_day()
+  if @out() > 0 or last_day > @dates.out_day() + max_days + 1 {
+    open_period
+  } else {
+    period_of(last_day)
+  }
 }
 
 pub data LoanIndexes {

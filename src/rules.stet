@@ -169,7 +169,13 @@ pub fn only_own_offers(before: State, after: State, user_id: Str) -> Bool {
   })
 }
 
-pub fn is_spare(before: State, lender: Reader, request_id: Str, new_offer: Offer?, today: Int) -> Bool {
+pub fn is_spare(
+  before: State,
+  lender: Reader,
+  request_id: Str,
+  new_offer: Offer?,
+  today: Int,
+) -> Bool {
   offer = new_offer else return true
   request = before.requests.get(request_id) else return false
   offer.is_declined
@@ -273,7 +279,13 @@ fn is_extension(before: State, previous: Loan, loan: Loan, today: Int) -> Bool {
 }
 
 // This goes by the rows as the change leaves them, so it holds however many loans that extends.
-pub fn has_added_days(after: State, lender: Reader, previous: Loan, loan: Loan, today: Int) -> Bool {
+pub fn has_added_days(
+  after: State,
+  lender: Reader,
+  previous: Loan,
+  loan: Loan,
+  today: Int,
+) -> Bool {
   from_day = max(previous.first_added_day(today), loan.dates.out_day())
   loan.dates == previous.dates
     or inventory.has_free(after, lender, loan.equipment_id, loan.dates, from_day, 0, today)

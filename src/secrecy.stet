@@ -74,11 +74,16 @@ pub fn reply_ignores_stock_and_bookings(
     :list_loans(is_past) => worlds.agree((db, _) => loans.list(user, db, now, zone, is_past))
     :list_request_loans(id) => worlds.agree((db, _) => loans.for_request(user, db, now, zone, id))
     :cancel_loan(id) => worlds.agree((db, tx) => loans.cancel(user, edit db, edit tx, zone, id))
-    :mark_sent(seen) => worlds.agree((db, tx) => dispatch.mark_sent(user, edit db, edit tx, zone, seen))
-    :check_in(seen, quantity) => worlds.agree((db, tx) => dispatch.check_in(user, edit db, edit tx, zone, seen, quantity))
-    :ask_to_extend(id, last) => worlds.agree((db, tx) => extensions.ask(user, edit db, edit tx, zone, id, last))
-    :withdraw_ask(id, seen) => worlds.agree((db, tx) => extensions.withdraw(user, edit db, edit tx, zone, id, seen))
-    :decline_ask(id, seen) => worlds.agree((db, tx) => extensions.decline(user, edit db, edit tx, zone, id, seen))
+    :mark_sent(seen) =>
+      worlds.agree((db, tx) => dispatch.mark_sent(user, edit db, edit tx, zone, seen))
+    :check_in(seen, quantity) =>
+      worlds.agree((db, tx) => dispatch.check_in(user, edit db, edit tx, zone, seen, quantity))
+    :ask_to_extend(id, last) =>
+      worlds.agree((db, tx) => extensions.ask(user, edit db, edit tx, zone, id, last))
+    :withdraw_ask(id, seen) =>
+      worlds.agree((db, tx) => extensions.withdraw(user, edit db, edit tx, zone, id, seen))
+    :decline_ask(id, seen) =>
+      worlds.agree((db, tx) => extensions.decline(user, edit db, edit tx, zone, id, seen))
   }
 }
 

@@ -38,11 +38,19 @@ pub data Shelf {
 }
 
 pub fn Shelf.booked_on(self, day: Int) -> Int {
-  @booked.sum(it => if it.dates.first_day() <= day <= it.dates.last_day() { it.quantity } else { 0 })
+  @booked.sum(it => if it.dates.first_day() <= day <= it.dates.last_day() {
+    it.quantity
+  } else {
+    0
+  })
 }
 
 pub fn Shelf.borrowed_on(self, day: Int) -> Int {
-  @borrowed.sum(it => if it.dates.first_day() <= day <= it.last_borrowed_day() { it.quantity } else { 0 })
+  @borrowed.sum(it => if it.dates.first_day() <= day <= it.last_borrowed_day() {
+    it.quantity
+  } else {
+    0
+  })
 }
 
 pub fn Shelf.lent_on(self, day: Int) -> Int {

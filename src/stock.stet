@@ -2,10 +2,11 @@
 import calls { Edit }
 import fields
 import server/backend { Now, ServerZone, User }
-import server/private_rows { Private }
+import server/private_rows { Private, read_as }
 import ../share/category { Category }
 import ./access { Viewer }
 import ./calendar
+import ./commitments
 import ./equipment
 import ./rows { Count, Stock }
 import ./shortages
@@ -34,6 +35,8 @@ export query list(user: User, db: State, now: Now, zone: ServerZone) -> List<Sto
 }
 
 pub fn save(edit db: State, viewer: Viewer, equipment_id: Str, owned: Count) {
+  claim commitments.owned(db, read_as(viewer.firm_id), equipment_id) == owned
+
   db.stock.put((viewer.firm_id, equipment_id), Private(viewer.firm_id, Stock { owned }))
 }
 

@@ -32,7 +32,9 @@ view LateLoan(loan: ListedLoan, today: Int) {
     <Icon name={icons.clock_alert}/>
     <span>
       <a href="/loans">
-        <strong>"{loan.tracking.out} × {loan.equipment}, {lateness_text(loan.dates, today)}"</strong>
+        <strong>
+          "{loan.tracking.out} × {loan.equipment}, {lateness_text(loan.dates, today)}"
+        </strong>
       </a>
       if loan.direction == :lending { " from " } else { " back to " }
       {loan.partner.name}

@@ -97,7 +97,9 @@ view WriteOffForm(loan: ListedLoan, seen: Seen<Tracking>, owned: Count, on.close
     <Field label="How many are lost" inputmode="numeric" value={edit @quantity} required autofocus/>
     <p role="status">
       "You own {owned}"
-      if @quantity is some(lost) { ", and will then own " <strong>{stock_after_loss(owned, lost)}</strong> }
+      if @quantity is some(lost) {
+        ", and will then own " <strong>{stock_after_loss(owned, lost)}</strong>
+      }
       "."
     </p>
     <footer>

@@ -34,6 +34,34 @@ spec fn booked_between(
   }
 }
 
+// The same for loans.
+spec fn has_lent(
+  holds: [Hold],
+  db: State,
+  firm_id: Str,
+  equipment_id: Str,
+  from: Int,
+  to: Int,
+  today: Int,
+) -> Bool {
+  every day: Int {
+    holds.sum(hold => away(hold, day)) == db.loans.entries()
+      .sum(it => lent_between(it.1, firm_id, equipment_id, day, from, to, today))
+  }
+}
+
+spec fn lent_between(
+  loan: Loan,
+  firm_id: Str,
+  equipment_id: Str,
+  day: Int,
+  from: Int,
+  to: Int,
+  today: Int,
+) -> Int {
+  if from <= loan.last_period() < to { lent_by(loan, firm_id, equipment_id, day, today) } else { 0 }
+}
+
 // Whether these are the firm's bookings of this type that end in this period, each just once.
 spec fn are_bookings_in(
   found: [BookingEntry],
@@ -62,11 +90,11 @@ spec fn is_booking_in(
     and booking.has_key(row.owner, (reader.owner, equipment_id, period))
 }
 
-spec fn is_loan_from(loan: Loan, firm_id: Str, equipment_id: Str, period: Int) -> Bool {
+spec fn is_loan_in(loan: Loan, firm_id: Str, equipment_id: Str, period: Int) -> Bool {
   loan.lender_id == firm_id
     and loan.equipment_id == equipment_id
     and loan.canceled_by is none
-    and loan.last_period() >= period
+    and loan.last_period() == period
 }
 
 proof fn found_bookings_add_up(
@@ -99,26 +127,22 @@ proof fn found_loans_add_up(
 ) {
   require found.all_distinct(it => it.0)
   require every (id, loan) in found { identical(db.loans.row(id), some(loan)) }
-  require every (_, loan) in found { is_loan_from(loan, firm_id, equipment_id, period) }
+  require every (_, loan) in found { is_loan_in(loan, firm_id, equipment_id, period) }
   require every id: Text {
-    if db.loans.row(id) is some(loan) and is_loan_from(loan, firm_id, equipment_id, period) {
+    if db.loans.row(id) is some(loan) and is_loan_in(loan, firm_id, equipment_id, period) {
       found.any(it => it.0 == id)
     }
   }
 
   claim every day: Int {
-    if period_of(day) >= period {
-      found.sum(it => lent_on(it.1, day, today))
-        == db.loans.entries().sum(it => lent_by(it.1, firm_id, equipment_id, day, today))
-    }
+    found.sum(it => lent_on(it.1, day, today)) == db.loans.entries()
+      .sum(it => lent_between(it.1, firm_id, equipment_id, day, period, period + 1, today))
   } by {
-    if period_of(day) >= period {
-      sum_of_found(
-        found,
-        db.loans.entries(),
-        it => lent_by(it.1, firm_id, equipment_id, day, today),
-      )
-    }
+    sum_of_found(
+      found,
+      db.loans.entries(),
+      it => lent_between(it.1, firm_id, equipment_id, day, period, period + 1, today),
+    )
   }
 }
 
@@ -145,6 +169,41 @@ proof fn other_periods_add_nothing(
       it => booked_by(it.1, reader, equipment_id, day),
     )
   }
+}
+
+// The same goes for a loan, unless it's in the open period.
+proof fn other_loans_add_nothing(
+  lent: [Hold],
+  open: [Hold],
+  db: State,
+  firm_id: Str,
+  equipment_id: Str,
+  dates: Dates,
+  first: Int,
+  last: Int,
+  today: Int,
+) {
+  require first == period_of(dates.out_day())
+  require last == period_of(dates.back_day() + max_days + 1)
+  require has_lent(lent, db, firm_id, equipment_id, first, last + 1, today)
+  require has_lent(open, db, firm_id, equipment_id, open_period, open_period + 1, today)
+  claim every day in dates.out_day()..=dates.back_day() {
+    lent.sum(hold => away(hold, day)) + open.sum(hold => away(hold, day))
+      == db.loans.entries().sum(it => lent_by(it.1, firm_id, equipment_id, day, today))
+  } by {
+    prove every (_, loan) in db.loans.entries() {
+      lent_between(loan, firm_id, equipment_id, day, first, last + 1, today)
+          + lent_between(loan, firm_id, equipment_id, day, open_period, open_period + 1, today)
+        == lent_by(loan, firm_id, equipment_id, day, today)
+    } by {
+      if loan.last_period() < period_of(day) { ended_loan_adds_nothing(loan, day, today) }
+    }
+  }
+}
+
+proof fn ended_loan_adds_nothing(loan: Loan, day: Int, today: Int) {
+  require loan.last_period() < period_of(day)
+  claim lent_on(loan, day, today) == 0
 }
 
 // Rows that add nothing can be left out of a sum, and the rest can come in any order.
