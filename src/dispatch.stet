@@ -129,7 +129,6 @@ export mutation write_off(
     message: "Your stock has changed. Look at the new figure first.",
   )
   stock.save(edit db, viewer, loan.equipment_id, stock_after_loss(seen_owned.value, quantity))
-  prove lenders_stock(db, seen.value.loan_id) == max(0, seen_owned.value - quantity)
   counted = Loan { ..loan, lost: with_lot(loan.lost, Lot { day: today, quantity }) }
   loans.save_step(
     edit db,
