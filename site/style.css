@@ -34,7 +34,7 @@ h1, hgroup { overflow-wrap: anywhere }
 
 /* Forms and tables */
 [role=combobox] { width: 100% }
-td:has(> .two-lines, > .firm-card) { padding-block: 0.55rem }
+td:has(> .two-lines, > .firm-card, > .progress) { padding-block: 0.55rem }
 .short-form { max-width: 28rem }
 .long-form { max-width: 44rem }
 .pair { display: grid; grid-template-columns: repeat(2, minmax(0, 1fr)); gap: 1rem; align-items: start }

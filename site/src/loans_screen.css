@@ -2,6 +2,6 @@
 .direction.lending { background: var(--selected); color: var(--primary-text) }
 .agreed { white-space: pre-line }
 .agreed b { font-weight: 600 }
-.progress { display: grid; gap: 0.15rem; justify-items: start; padding-block: 0.55rem }
+.progress { display: grid; gap: 0.15rem; justify-items: start }
 .progress > small { color: var(--muted-foreground) }
 .steps { display: flex; flex-wrap: wrap; gap: 0.25rem; justify-content: end; padding-block: 0.4rem }
