@@ -8,15 +8,16 @@ import ./bookings { book }
 import ./borrowing { accepting, filled }
 import ./colleagues { colleague }
 import ./equipment { add_type }
-import ./firms { founder }
+import ./firms { applicant, founder }
 import ./lending { offer_states, offering, spares }
 import ./loans { ListedLoan, first_loan, lend }
-import ./main { play }
+import ./main { play, play_in }
 import ./notices { inbox, quiet_checkpoint }
 import ./planning { DayFigures }
 import ./requests { ask }
 import ./shelf { days, march }
 import ./stock { owned_by, set_stock }
+import ./admissions
 
 with scenarios
 
@@ -100,6 +101,7 @@ test "only the lender marks a loan as sent, once, and then nobody can cancel it"
     Tour { ann, bo, cy, .. } = agreed_loan()
     wait_until(8)
     expect bo.send(sending(bo)) fails e and e.message.contains("before its first transport day")
+    expect bo.send(checking_in(bo, 1)) fails e and e.message.contains("hasn't been marked as sent")
     expect texts_at(bo, "/loans", ".steps button") == ["Cancel"]
 
     wait_until(9)
@@ -137,6 +139,15 @@ test "a loan can be marked as sent up to its return day, unless it's canceled" {
       bo.send(sending(bo))
       expect first_loan(ann).tracking.sent_on == march(13).day_number()
     }
+  })
+}
+
+test "a suspended lender can mark a loan as sent" {
+  play(() => {
+    Tour { bo, .. } = agreed_loan()
+    signed_in("admin").send(Server.admissions.suspend(applicant("Beam")))
+    wait_until(9)
+    bo.send(sending(bo))
   })
 }
 
@@ -314,6 +325,19 @@ test "both boards show how many lights are late and for how long, and nobody is 
     expect inbox(since, "ann").is_empty() and inbox(since, "bo").is_empty()
     bo.send(checking_in(bo, 2))
     expect late_shown(ann).is_empty() and late_shown(bo).is_empty()
+  })
+}
+
+test "lights become late when the return day ends in the server's time zone" {
+  play_in("JST-9", () => {
+    Tour { bo, .. } = sent_loan()
+    wait_until(13)  // It's just after 18:00 there.
+    wait(5h)
+    expect spares(bo) == [17]
+    wait(1h)
+    expect spares(bo) == [7] and first_loan(bo).stage == :late
+    bo.send(checking_in(bo, 1))
+    expect figures(bo, 14, 15).map(it => it.lent) == [10, 9]
   })
 }
 

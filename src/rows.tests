@@ -23,3 +23,9 @@ test "an older offer counts as made on the note that its request had at the upgr
   expect older.made_on(upgraded) == note and older.made_on(amended) == note
   expect Offer { ..older, request_note: later }.made_on(amended) == later
 }
+
+test "a loan keeps one lot for each day, however many times lights are counted in" {
+  var lots = List<Lot>()
+  for day in [5, 5, 6, 6, 6] { lots = with_lot(lots, Lot { day, quantity: 2 }) }
+  expect lots == [Lot { day: 5, quantity: 4 }, Lot { day: 6, quantity: 6 }]
+}
