@@ -7,7 +7,7 @@ import ./lending { PartnerRequest }
 import ./loans { ListedLoan }
 import ./requests { ListedRequest }
 import ./rows { Request }
-import ./shelf { Hold, Shelf }
+import ./shelf { Shelf, Span }
 import ./shortages { Shortage }
 import ./state { State }
 
@@ -41,7 +41,7 @@ pub data Overview {
 // What the firm would still lack from tomorrow on, if these open requests were all filled.
 fn left_unasked(take shelf: Shelf, requests: [(Text, Request)], today: Int) -> List<Shortage> {
   for (_, request) in requests {
-    shelf.borrowed.push(Hold { dates: request.dates, quantity: request.still_needed() })
+    shelf.borrowed.push(Span.borrowed(request.dates, request.still_needed()))
   }
 
   shortages.find(shelf, today + 1)

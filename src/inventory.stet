@@ -6,7 +6,7 @@ import server/private_rows { Private, Reader }
 import ../share/dates { Dates, max_days }
 import ./commitments { booked_by, can_spare, free, lent_by, lent_on }
 import ./rows { Booking, Count, Loan, Quantity, open_period, period_of, total }
-import ./shelf { Hold, Shelf, away, promised, taken }
+import ./shelf { Hold, Shelf, Span, away, promised, taken }
 import ./state { State }
 
 pub fn opened<T: Copy + Owned>(row: Private<T>, reader: Reader) -> T {
@@ -18,18 +18,23 @@ pub fn owned(db: State, reader: Reader, equipment_id: Str) -> Count {
   opened(stored, reader).owned
 }
 
+// How many of a loan's lights are neither back nor lost, if any.
+fn rest_of(loan: Loan) -> Quantity? {
+  Quantity.of(loan.quantity - total(loan.back) - total(loan.lost))
+}
+
 // Each of the loan's lights is in just one of these.
-fn parts_of(loan: Loan, today: Int) -> List<Hold> {
+fn lent_parts(loan: Loan, today: Int) -> List<Span> {
   claim every day: Int {
-    result.sum(hold => away(hold, day)) == lent_on(loan, day, today)
+    result.sum(span => away(span, day)) == lent_on(loan, day, today)
   }
 
-  dates = loan.dates
-  back = loan.back.map(it => Hold { dates, quantity: it.quantity, ending: :checked_in(it.day) })
-  lost = loan.lost.map(it => Hold { dates, quantity: it.quantity, ending: :written_off(it.day) })
+  first_day = loan.dates.out_day()
+  back = loan.back.map(it => Span { first_day, last_day: it.day, quantity: it.quantity })
+  lost = loan.lost.map(it => Span { first_day, last_day: it.day - 1, quantity: it.quantity })
   prove every day: Int {
-    back.sum(hold => away(hold, day))
-      == if day < dates.out_day() {
+    back.sum(span => away(span, day))
+      == if day < first_day {
         0
       } else {
         loan.back.sum(it => if day <= it.day { it.quantity } else { 0 })
@@ -37,8 +42,8 @@ fn parts_of(loan: Loan, today: Int) -> List<Hold> {
   }
 
   prove every day: Int {
-    lost.sum(hold => away(hold, day))
-      == if day < dates.out_day() {
+    lost.sum(span => away(span, day))
+      == if day < first_day {
         0
       } else {
         loan.lost.sum(it => if day < it.day { it.quantity } else { 0 })
@@ -46,14 +51,29 @@ fn parts_of(loan: Loan, today: Int) -> List<Hold> {
   }
 
   var parts = back + lost
-  if Quantity.of(loan.quantity - total(loan.back) - total(loan.lost)) is some(quantity) {
-    parts.push(Hold {
-      dates,
-      quantity,
-      ending: if loan.is_late(today) { :late } else { :by_dates },
-    })
+  if rest_of(loan) is some(quantity) {
+    parts.push(
+      if loan.is_late(today) {
+        Span { first_day, last_day: none, quantity }
+      } else {
+        Span.lent(loan.dates, quantity)
+      }
+    )
   }
 
+  parts
+}
+
+// A borrower stops counting lights on the day that they're accounted for, or after the last day.
+fn borrowed_parts(loan: Loan) -> List<Span> {
+  (first_day, last_day) = (loan.dates.first_day(), loan.dates.last_day())
+  var parts = (loan.back + loan.lost).map(it => Span {
+    first_day,
+    last_day: min(it.day - 1, last_day),
+    quantity: it.quantity,
+  })
+
+  if rest_of(loan) is some(quantity) { parts.push(Span.borrowed(loan.dates, quantity)) }
   parts
 }
 
@@ -127,7 +147,7 @@ pub fn shelf_to_lend(
 
   // Whatever has begun by the last of these days ends within `max_days` of it, or is left open.
   (first, last) = (period_of(dates.out_day()), period_of(dates.back_day() + max_days + 1))
-  var booked = List<Hold>(), lent = List<Hold>()
+  var booked = List<Hold>(), lent = List<Span>()
   for period in first..=last {
     invariant has_booked(booked, db, reader, equipment_id, first, period)
     invariant has_lent(lent, db, reader.owner, equipment_id, first, period, today)
@@ -195,21 +215,21 @@ fn holds_of(row: Private<Booking>, reader: Reader, equipment_id: Str) -> List<Ho
   lines.map(line => Hold { dates: booking.dates, quantity: line.quantity })
 }
 
-fn lent_in(db: State, firm_id: Str, equipment_id: Str, period: Int, today: Int) -> List<Hold> {
+fn lent_in(db: State, firm_id: Str, equipment_id: Str, period: Int, today: Int) -> List<Span> {
   claim has_lent(result, db, firm_id, equipment_id, period, period + 1, today)
 
   found = db.loans.all_with_key(it => it.lent, (firm_id, equipment_id, period)).to_list()
   proof found_loans_add_up(found, db, firm_id, equipment_id, period, today)
-  var holds = List<Hold>()
+  var spans = List<Span>()
   for at, entry in found {
     invariant every day: Int {
-      holds.sum(hold => away(hold, day)) == found[..at].sum(it => lent_on(it.1, day, today))
+      spans.sum(span => away(span, day)) == found[..at].sum(it => lent_on(it.1, day, today))
     }
 
-    holds.append(parts_of(entry.1, today))
+    spans.append(lent_parts(entry.1, today))
   }
 
-  holds
+  spans
 }
 
 // ## What a firm plans its own work by
@@ -226,7 +246,7 @@ pub fn shelf(db: State, reader: Reader, equipment_id: Str, from_day: Int, today:
   Shelf {
     owned: owned(db, reader, equipment_id),
     booked: bookings.flat_map(row => holds_of(row, reader, equipment_id)),
-    lent: lent.flat_map(loan => parts_of(loan, today)),
-    borrowed: borrowed.flat_map(loan => parts_of(loan, today)),
+    lent: lent.flat_map(loan => lent_parts(loan, today)),
+    borrowed: borrowed.flat_map(borrowed_parts),
   }
 }

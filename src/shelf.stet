@@ -2,60 +2,40 @@
 import ../share/dates { Dates }
 import ./rows { Count, Quantity }
 
-// What has become of some of a loan's lights.
-pub type Ending = by_dates | checked_in(day: Int) | written_off(day: Int) | late
+// Some equipment that's spoken for by a booking.
+pub data Hold { dates: Dates, quantity: Quantity }
 
-// Some equipment that's spoken for, by a booking or by part of a loan.
-pub data Hold { dates: Dates, quantity: Quantity, ending: Ending = :by_dates }
+// Some of a loan's lights, and the days on which they count. Late ones have no last day.
+pub data Span { first_day: Int, last_day: Int?, quantity: Quantity }
 
-// A lender is without its equipment on the transport days too. Late lights have no last day.
-pub fn Hold.last_lent_day(self) -> Int? {
-  match @ending {
-    :by_dates => @dates.back_day()
-    :checked_in(day) => day
-    :written_off(day) => day - 1
-    :late => none
-  }
+// A lender is without its equipment on the transport days too.
+pub fn Span.lent(dates: Dates, quantity: Quantity) -> Span {
+  Span { first_day: dates.out_day(), last_day: dates.back_day(), quantity }
 }
 
-fn Hold.is_lent_on(self, day: Int) -> Bool {
-  @dates.out_day() <= day and day <= (@last_lent_day() else day)
-}
-
-pub fn Hold.last_borrowed_day(self) -> Int {
-  match @ending {
-    :by_dates | :late => @dates.last_day()
-    :checked_in(day) | :written_off(day) => min(day - 1, @dates.last_day())
-  }
+pub fn Span.borrowed(dates: Dates, quantity: Quantity) -> Span {
+  Span { first_day: dates.first_day(), last_day: dates.last_day(), quantity }
 }
 
 // All that a firm has and has promised of one type.
 pub data Shelf {
   owned: Count = 0,
   booked: List<Hold> = [],
-  lent: List<Hold> = [],
-  borrowed: List<Hold> = [],
+  lent: List<Span> = [],
+  borrowed: List<Span> = [],
 }
 
-pub fn Shelf.booked_on(self, day: Int) -> Int {
-  @booked.sum(it => if it.dates.first_day() <= day <= it.dates.last_day() {
-    it.quantity
-  } else {
-    0
-  })
+fn in_use_on(holds: [Hold], day: Int) -> Int {
+  holds.sum(it => if it.dates.first_day() <= day <= it.dates.last_day() { it.quantity } else { 0 })
 }
 
-pub fn Shelf.borrowed_on(self, day: Int) -> Int {
-  @borrowed.sum(it => if it.dates.first_day() <= day <= it.last_borrowed_day() {
-    it.quantity
-  } else {
-    0
-  })
+fn on_loan_on(spans: [Span], day: Int) -> Int {
+  spans.sum(it => if it.first_day <= day <= (it.last_day else day) { it.quantity } else { 0 })
 }
 
-pub fn Shelf.lent_on(self, day: Int) -> Int {
-  @lent.sum(it => if it.is_lent_on(day) { it.quantity } else { 0 })
-}
+pub fn Shelf.booked_on(self, day: Int) -> Int { in_use_on(@booked, day) }
+pub fn Shelf.borrowed_on(self, day: Int) -> Int { on_loan_on(@borrowed, day) }
+pub fn Shelf.lent_on(self, day: Int) -> Int { on_loan_on(@lent, day) }
 
 // This is negative if the firm has promised more than it owns. It leaves out what's borrowed, so
 // that nobody lends on a partner's equipment.
@@ -94,7 +74,7 @@ pub fn Shelf.spare(self, dates: Dates) -> Int {
 
 // What a firm needs on a day, in the brief's terms. It shares no code with what it checks.
 pub spec fn promised(shelf: Shelf, day: Int) -> Int {
-  shelf.booked.sum(hold => taken(hold, day)) + shelf.lent.sum(hold => away(hold, day))
+  shelf.booked.sum(hold => taken(hold, day)) + shelf.lent.sum(span => away(span, day))
 }
 
 // By a booking.
@@ -105,23 +85,16 @@ pub spec fn taken(hold: Hold, day: Int) -> Int {
 }
 
 // On a loan.
-pub spec fn away(hold: Hold, day: Int) -> Int {
-  is_over = match hold.ending {
-    :by_dates => day > hold.dates.last.day_number() + 1
-    :checked_in(on) => day > on
-    :written_off(on) => day >= on
-    :late => false
-  }
-
-  if day < hold.dates.first.day_number() - 1 or is_over { 0 } else { hold.quantity }
+pub spec fn away(span: Span, day: Int) -> Int {
+  is_over = span.last_day is some(last) and day > last
+  if day < span.first_day or is_over { 0 } else { span.quantity }
 }
 
 // The harm that mustn't happen: on no day at all does lending what's spare leave a firm needing
 // more than it owns, or make it any shorter than it was.
 pub proof fn lending_the_spare_never_overbooks(before: Shelf, loan: Hold, after: Shelf, day: Int) {
   require loan.quantity <= before.spare(loan.dates)
-  require loan.ending == :by_dates
   require after.owned == before.owned and after.booked == before.booked
-  require after.lent == before.lent + [loan]
+  require after.lent == before.lent + [Span.lent(loan.dates, loan.quantity)]
   claim promised(after, day) <= max(before.owned, promised(before, day))
 }

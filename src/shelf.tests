@@ -24,7 +24,7 @@ test "a booking on either transport day counts, and one a day further off doesn'
 }
 
 test "two loans of the same lights need two clear days between them" {
-  shelf = Shelf { owned: 20, lent: [hold(20, 10, 12)] }
+  shelf = Shelf { owned: 20, lent: [Span.lent(days(10, 12), 20)] }
   expect shelf.spare(days(14, 16)) == 0 and shelf.spare(days(15, 16)) == 20
   expect shelf.spare(days(5, 8)) == 0 and shelf.spare(days(5, 7)) == 20
 }
@@ -32,7 +32,7 @@ test "two loans of the same lights need two clear days between them" {
 test "a firm that's overbooked, owns none or has only borrowed some can spare none" {
   expect Shelf { owned: 4, booked: [hold(9, 10, 10)] }.spare(days(10, 10)) == 0
   expect Shelf {}.spare(days(10, 10)) == 0
-  expect Shelf { borrowed: [hold(9, 1, 20)] }.spare(days(10, 10)) == 0
+  expect Shelf { borrowed: [Span.borrowed(days(1, 20), 9)] }.spare(days(10, 10)) == 0
 }
 
 test "a transport day may be in another month or year" {

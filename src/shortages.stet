@@ -43,13 +43,9 @@ fn days_of_change(shelf: Shelf, from_day: Int) -> List<Int> {
     days.extend([hold.dates.first_day(), hold.dates.last_day() + 1])
   }
 
-  for hold in shelf.borrowed {
-    days.extend([hold.dates.first_day(), hold.last_borrowed_day() + 1])
-  }
-
-  for hold in shelf.lent {
-    days.push(hold.dates.out_day())
-    if hold.last_lent_day() is some(last) { days.push(last + 1) }
+  for span in shelf.lent + shelf.borrowed {
+    days.push(span.first_day)
+    if span.last_day is some(last) { days.push(last + 1) }
   }
 
   days.retain(day => day >= from_day)

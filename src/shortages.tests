@@ -1,4 +1,4 @@
-import ./shelf { Hold, hold, march }
+import ./shelf { Span, days, hold, march }
 
 fn shortage(quantity: Int, first: Int, last: Int) -> Shortage {
   Shortage { first_day: march(first).day_number(), last_day: march(last).day_number(), quantity }
@@ -8,7 +8,7 @@ test "overlapping bookings make one shortage, and borrowing splits it" {
   var shelf = Shelf { owned: 10, booked: [hold(12, 5, 15), hold(4, 8, 9)] }
   expect find(shelf, march(1).day_number()) == [shortage(6, 5, 15)]
   expect find(shelf, march(10).day_number()) == [shortage(2, 10, 15)]
-  shelf.borrowed.push(hold(6, 8, 9))
+  shelf.borrowed.push(Span.borrowed(days(8, 9), 6))
   expect find(shelf, march(1).day_number()) == [shortage(2, 5, 7), shortage(2, 10, 15)]
 }
 
@@ -30,11 +30,11 @@ test "shortages and the spare match a plain count of each day" (
         for day in first..=last { own_left[day] -= it.quantity }
       }
       :lent => {
-        shelf.lent.push(hold(it.quantity, first, last))
+        shelf.lent.push(Span.lent(days(first, last), it.quantity))
         for day in (first - 1)..=(last + 1) { own_left[day] -= it.quantity }
       }
       :borrowed => {
-        shelf.borrowed.push(hold(it.quantity, first, last))
+        shelf.borrowed.push(Span.borrowed(days(first, last), it.quantity))
         for day in first..=last { extra[day] += it.quantity }
       }
     }

@@ -36,7 +36,7 @@ spec fn booked_between(
 
 // The same for loans.
 spec fn has_lent(
-  holds: [Hold],
+  spans: [Span],
   db: State,
   firm_id: Str,
   equipment_id: Str,
@@ -45,7 +45,7 @@ spec fn has_lent(
   today: Int,
 ) -> Bool {
   every day: Int {
-    holds.sum(hold => away(hold, day)) == db.loans.entries()
+    spans.sum(span => away(span, day)) == db.loans.entries()
       .sum(it => lent_between(it.1, firm_id, equipment_id, day, from, to, today))
   }
 }
@@ -173,8 +173,8 @@ proof fn other_periods_add_nothing(
 
 // The same goes for a loan, unless it's in the open period.
 proof fn other_loans_add_nothing(
-  lent: [Hold],
-  open: [Hold],
+  lent: [Span],
+  open: [Span],
   db: State,
   firm_id: Str,
   equipment_id: Str,
@@ -188,7 +188,7 @@ proof fn other_loans_add_nothing(
   require has_lent(lent, db, firm_id, equipment_id, first, last + 1, today)
   require has_lent(open, db, firm_id, equipment_id, open_period, open_period + 1, today)
   claim every day in dates.out_day()..=dates.back_day() {
-    lent.sum(hold => away(hold, day)) + open.sum(hold => away(hold, day))
+    lent.sum(span => away(span, day)) + open.sum(span => away(span, day))
       == db.loans.entries().sum(it => lent_by(it.1, firm_id, equipment_id, day, today))
   } by {
     prove every (_, loan) in db.loans.entries() {
