@@ -1,6 +1,6 @@
 # Who Has Spare Lights
 
-A borrowing board for stage lighting firms. Each firm privately keeps its stock and its bookings, and sees on a calendar where it will run short. When it posts a need, only the partners who have that equipment free on those dates see it, allowing a transport day on either side. They make offers, and the asker accepts them until the need is filled.
+A borrowing board for stage lighting firms. Each firm privately keeps its stock and its bookings, and sees on a calendar where it will run short. When it posts a need, only the partners who have that equipment free on those dates see it, allowing a transport day on either side. They make offers, and the asker accepts them until the need is filled. Under Loans, the lender then marks the lights as sent, and checks them in or writes them off, and the borrower can ask to keep them longer. Any that are late show on both boards, and aren't lent again.
 
 ## Starting it
 
@@ -20,29 +20,41 @@ An admin appoints more coordinators under People, and can demote or disable any 
 - Every admitted firm is a partner, and entered stock is taken on trust. So a firm that makes up its stock can be shown any open request.
 - A rival that's shown a request sees how many are still needed, so it can tell how many were lent. It isn't told by whom, or on what terms.
 - An asker may narrow down what a lender can spare, even to the exact figure, by agreeing and canceling real loans. The lender sees each one.
-- Either firm may cancel a loan on the day that it travels. The lights then count as spare at once, even if they're on the truck.
+- A loan is only followed if its lender marks it as sent, by its return day. Until then, either firm may cancel it on the day that it travels, and its lights count as spare after its dates even if they never come back.
+- Checking in and writing off are final, and only the lender's word counts. If lost lights turn up, raise the stock by hand.
 - A firm's new name needs no approval, so it can look just like a partner's, and a suspended firm can take the very same name. Being told that a name is taken also shows a newcomer that such a firm has registered.
 
 ## What's proved
 The proofs take the store's word for what its tables and indexes return, and say nothing of a call that panics. Those about deadlines take today's date as given. Working that out from the server's time zone is only tested.
 
 ### What's spare, and who is shown what
-- The spare quantity is the lowest on any day of the loan, including its transport days, of what the firm owns less all its saved bookings and all that it has agreed to lend. That covers finding those rows through the indexes.
+- The spare quantity is the lowest on any day of the loan, including its transport days, of what the firm owns less all its saved bookings and all that counts as lent. Lights count through the day that they're checked in, up to the day that they're written off, and on every later day once they're late. That covers finding those rows through the indexes.
+- Late lights are never spare, however far ahead the dates are.
 - A firm's list of partners' requests has just those that it can help with or has made an offer on, until their first transport day ends, and never its own. To help, it has to be able to spare at least one, the request has to be open, and both firms have to be admitted. The spare quantity and the most that it may offer are right for each. The list's order, its other figures and its way to the screen are only tested.
 - The functions that fetch a firm's requests, offers, loans and people give only those that it may see. That every query goes through them is only tested.
-- A mail about lending is only addressed to someone who is in the firm that it's for, and one about a need only if that firm can help, though a late mail may arrive after the request has run out of time. That it's for the right firm, and is sent, is only tested.
+- A mail about lending is only addressed to someone who is in the firm that it's for, and one about a need only if that firm can help, going by the day that it was posted, so a late mail may be out of date. That it's for the right firm, and is sent, is only tested.
 
 ### Offering, accepting and canceling
 - An offer goes through exactly when the firm can help, can spare that many, hasn't already offered, offers no more than is still needed, and sends the note that the request has now. A change to an offer, or a confirmation, is refused on any other note too. That the page sends the note that it showed is only tested.
 - An acceptance goes through exactly when it's the asker's, the request is open, both firms are admitted, the offer is as it was shown and was made on the note that the request has now, its lender can still spare all of it, and no more is taken than was offered or is needed.
 - Accepting never leaves any firm short of any type on any day, or shorter than it already was.
-- A cancellation goes through exactly when it comes from one of the loan's firms, for the first time, before the first transport day ends.
+- A cancellation goes through exactly when it comes from one of the loan's firms, for the first time, before the loan is marked as sent and before the first transport day ends.
+
+### Following a loan
+- Every light that was sent is exactly one of out, back or lost.
+- Sending, checking in, writing off and agreeing only go through for the lender's people, and only if the loan and its ask are as they were shown. That the page sends what it showed is only tested.
+- Given that, a loan can be marked as sent exactly when it's neither canceled nor sent, from its first transport day to its return day. Any number that are still out can be checked in, or written off if the stock is as it was shown too. Just that many move, and a write-off lowers the stock by as many, stopping at 0.
+- An ask goes through exactly when it's the borrower's, both firms are admitted, some lights are out, and it's for a later last day, from today on and within two years.
+- Agreeing goes through exactly when an ask is waiting, both firms are admitted, and the lender can do without the lights on each added day from today on. It moves the last day to the one asked for, and never leaves any firm short on any day, or shorter than it already was.
+
+That withdrawing and declining go through, what the lender is told it can spare for an ask, and what a borrower counts as borrowed are only tested.
 
 ### Every change
-These are proved for every mutation, and the server also checks them on each save. Rows that an earlier build saved are only checked against the second.
+These are proved for every mutation, and the server also checks them on each save. They go by the day that the change records for itself. Rows that an earlier build saved are only checked against the second.
 - No offer or new loan is for more than the spare quantity, as it stands when it's saved. Saves happen one at a time, and each makes at most one loan.
 - A request counts as filled by exactly the sum of its loans that haven't been canceled. Its type can't hold more than was asked for.
-- A loan comes from an offer that the lender made and the asker accepted, for that type and those dates, and for no more than was offered. After that, it's only changed by one of its two firms canceling it.
+- A loan comes from an offer that the lender made and the asker accepted, for that type and those dates, and for no more than was offered. After that, one of its two firms may cancel it until it's sent, and it's otherwise only changed a step at a time. Only the lender sends it, checks in, writes off or agrees, only the borrower asks, and only an ask is ever taken back.
+- A loan is only extended to the day that's being asked for, while both firms are admitted, and if the lender then owns all that it has promised on each added day from today on.
 - A new loan is only agreed while its request has the note that its offer was made on, and it keeps that note for good. Only the lender changes which note an offer is on, by offering again. That the upgrade gives older offers their request's note is only tested.
 - No offer is for more than is needed when it's made. Closing a request is final, and a new one is never for a retired type.
 - A suspended firm doesn't ask, offer or accept, and nobody offers to it or accepts from it.
@@ -55,7 +67,7 @@ One more is only checked on each save: nobody but a coordinator sets someone els
 Disabling or enabling someone never leaves an admitted firm newly without anyone who can sign in, and changes no firm that still has someone. The compiler checks that no other code disables an account. The proof takes it as given that Stet's library shuts out just the person that it's asked to. That's only tested, as are the coordinator's message, and that withdrawing an invitation can't remove one of a firm's people.
 
 ### Stock and bookings stay private
-- No firm's stock or bookings make any difference to the reply or the refusal when someone adds a booking, posts, reads, amends or closes a request, declines an offer, or lists or cancels loans.
+- No firm's stock or bookings make any difference to the reply or the refusal when someone adds a booking, posts, reads, amends or closes a request, declines an offer, lists or cancels loans, marks one as sent, checks lights in, or makes, withdraws or declines an ask to extend.
 - Whatever quantity an asker tries to accept, the reply depends on them only through whether the whole offer still stands.
 
 Those compare one reply, and not what's saved or sent later. So they don't stop an asker from working out what a lender can spare by agreeing and canceling loans. The other calls are only tested, including the board and the lists of requests and offers.
@@ -64,8 +76,8 @@ Stock and bookings are private rows, and the compiler checks that only four func
 
 ## What's only tested
 - That replies give nothing away. Scenes are played twice, with different stock, bookings, offers, requests or loans, and outsiders have to be sent the same bytes. The outsiders include partners, the coordinator, someone who has asked to join the firm and someone who has left it. Setting a password and turning down a firm are only tried where they're refused. How long a reply takes isn't compared, and nor is when an open page is told to refresh.
-- That each firm's board, offers, loans and calendar match a plain model, after each of a generated series of steps. Those change stock, bookings, requests and their notes, offers, loans, suspensions and accounts, in any order.
-- That the offer form suggests the need or nothing, and which changes of note are mailed.
+- That each firm's board, offers, loans, late lights, shortages and calendar match a plain model, after each of a generated series of steps. Those change stock, bookings, requests and their notes, offers, loans and each of their steps, suspensions and accounts, in any order.
+- That the offer form suggests the need or nothing, which changes of note are mailed, and the mail for each step of a loan.
 - A firm's own planning: the calendar, shortages and what's left to ask for, what a booking's form says is free, and finding the rows for them.
 - That other good calls go through, that each refusal explains itself, and the rules for a booking's dates and types.
 - Two people acting at once, lost replies, crashes and restarts.
@@ -76,6 +88,7 @@ Stock and bookings are private rows, and the compiler checks that only four func
 ## Finding your way
 - src/rows.stet has what's saved, and src/state.stet and src/rules.stet have the rules for it.
 - src/shelf.stet works out what's spare, from the rows that src/inventory.stet gathers. src/commitments.stet says what that should come to, and src/proofs/ shows that it does.
+- src/dispatch.stet has sending, checking in and writing off, and src/extensions.stet has the asks to keep lights longer.
 - src/access.stet says who may see and do what. Most other files in src/ export what the screens in site/src/ call.
 - src/secrecy.stet has the proofs about privacy, src/privacy.tests its scenes, and src/model.tests the model.
 
@@ -90,4 +103,4 @@ For a hosting service, run `stet release --verify --target x86_64-linux-gnu` and
 - SMTP is the mail relay's HOST:PORT, and SMTP_LOGIN is user:password@HOST if it needs a login. MAIL_FROM is the sender's address, and SITE_URL is where a mail's links lead.
 - TZ is the time zone in which the board's days begin and end, such as Europe/London. Without it, that's the machine's.
 
-Take a backup before you upgrade from a build whose loans had no request's note, since going back needs one. The upgrade suspends no firm, so have the coordinator suspend any whose people were all disabled earlier.
+Take a backup before you upgrade from a build that couldn't mark a loan as sent, since going back needs one. Loans that are under way can be marked afterward. No upgrade suspends a firm, so have the coordinator suspend any whose people were all disabled under an earlier build.

@@ -73,6 +73,12 @@ fn stage_of(loan: Loan, viewer: Viewer, today: Int) -> Stage {
 }
 
 pub fn Tracking.new(id: Str, loan: Loan, today: Int) -> Tracking {
+  // The steps and their claims both rely on this, so only its own would notice a slip in it.
+  claim result.revision == loan.revision and result.asked_until == loan.ask(today)
+  claim result.out == loan.out()
+    and result.back == total(loan.back)
+    and result.lost == total(loan.lost)
+
   Tracking {
     loan_id: id,
     revision: loan.revision,
