@@ -261,6 +261,24 @@ test "a check-in is stopped if the loan changes while its form is open" with tes
   })
 }
 
+test "an open form stays with its loan when the one above it finishes" with test_tabs {
+  play(() => {
+    Tour { spot, bo, cy, .. } = sent_loan()
+    lend(bo, cy, ask(cy, spot, 5, days(10, 11)), 5)
+    second = copy bo.send(Server.loans.list(false))[1]
+    bo.send(Server.dispatch.mark_sent(Seen.of(second.tracking)))
+    tab = bo.open_tab("/loans")
+    tab.click("Check in: Spot with Cue")
+    tab.type("How many came back", "2")
+    bo.send(checking_in(bo, 10))
+    wait(15s)
+    tab.click("Check them in")
+    expect status_shown(tab) == ["Travels today", "Sent on Mar 9", "3 out · 2 back · 0 lost"]
+    tab.click("Check in: Spot with Cue")
+    expect tab.value("How many came back") == ""
+  })
+}
+
 test "a check-in is saved whole and once, even if the server crashes or its disk fails" {
   play(() => {
     Tour { bo, .. } = sent_loan()
@@ -388,6 +406,9 @@ test "a lender that's short of late lights is as short once it writes them off" 
 
     tab = bo.open_tab("/loans")
     tab.click("Write off: Spot with Apex")
+    tab.type("How many are lost", "0")
+    tab.click("Write them off")
+    expect tab.has_text(css("dialog"), "from 1 to 99,999")
     for (typed, left) in [("3", 14), ("2", 15)] {
       tab.type("How many are lost", typed)
       expect tab.is_visible("You own 17, and will then own {left}.")
