@@ -93,7 +93,14 @@ view WriteOffForm(loan: ListedLoan, seen: Seen<Tracking>, owned: Count, on.close
   >
     <h2>"Write off {loan.equipment} lent to {loan.partner.name}"</h2>
     <p class="muted">"{loan.tracking.out} still out. This can't be undone."</p>
-    <Field label="How many are lost" name="quantity" inputmode="numeric" value={edit @quantity} required autofocus/>
+    <Field
+      label="How many are lost"
+      name="quantity"
+      inputmode="numeric"
+      value={edit @quantity}
+      required
+      autofocus
+    />
     <p role="status">
       "You own {owned}"
       if @quantity is some(lost) {
