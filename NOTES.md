@@ -1,10 +1,10 @@
 # Notes
 
 ## Open questions
-- Is a loan's old return day one of the days that an extension adds? It's taken not to be, since the
-  lights were already lent on it. So a lender that's only short on that day can still agree.
-- Should a request stay under Current while one of its loans is late or extended? It goes by its own
-  dates for now, and only the loan stays current.
+- Should a reminder go to a partner that can't spare any? The ticket says every admitted partner that
+  hasn't answered, but the mail gives the request away, and a firm only sees one that it can help
+  with. That rule is kept, so such a partner isn't mailed. It's still counted, and the reminder still
+  goes through, or the asker would learn who has stock. So a reminder "for 3 partners" may reach none.
 
 ## Rules that must always hold
 Who may do what:
@@ -16,6 +16,7 @@ Who may do what:
 - Only a firm's own people let someone into it. A coordinator can't.
 - No change leaves an admitted firm newly without anyone who can sign in.
 - Only a firm's own people change its details, stock, bookings, requests and offers.
+- Only the asker's people remind partners of a request.
 - Only a loan's lender marks it as sent, checks lights in, writes them off, and answers an ask to
   extend it. Only its borrower makes or withdraws that ask.
 
@@ -43,6 +44,8 @@ Lending:
 - An agreed loan is only changed by canceling, sending, checking in, writing off or extending it, and
   none of those is undone. A sent loan can't be canceled, and a canceled one can't be sent.
 - Every light that was sent is exactly one of out, back or lost, even when two people act at once.
+- No request has two reminders in a day, even when two people press at once.
+- A reminder changes no offer or loan, nor what the request asks for.
 
 ## Other rules
 - No two equipment types have the same name, whatever their capitals. A type is retired, and never
@@ -73,8 +76,9 @@ Lending:
 - A request can start tomorrow at the earliest, and takes offers until its first transport day ends.
 - A request's quantity and note can be changed, but not its type or dates. Closing it is final.
 - A rival that's shown a request may see how many are still needed.
-- A suspended firm can't ask, offer or accept. It keeps its records, and its agreed loans stand.
-  Asking to extend a loan and agreeing to it need both firms to be admitted. Its other steps don't.
+- A suspended firm can't ask, remind, offer or accept. It keeps its records, and its agreed loans
+  stand. Asking to extend a loan and agreeing to it need both firms to be admitted. Its other steps
+  don't.
 - A firm has one offer on a request at a time, for no more than is still needed. An offer holds
   nothing back, so the same lights can be offered to two askers, and the first to accept gets them.
 - The offer form suggests the need if the firm can spare all that's still needed, and otherwise
@@ -116,17 +120,30 @@ Lending:
   and lapses once its date has passed or nothing is out. Withdrawing or declining is refused if the
   ask is no longer for the date that was shown.
 - Agreeing is refused if the lender would then have promised more than it owns on any added day from
-  today on, including the new return day. It moves the loan's last day and return day for both firms.
+  today on, including the new return day. The old return day isn't an added one. Agreeing moves the
+  loan's last day and return day for both firms. Agree is disabled while the lender is shown that it
+  can't spare them.
 - Sending, checking in, writing off and agreeing are refused if the loan or its ask has changed since
   the page showed it, even if it has changed back.
 - Both firms see when a loan was sent, and how many are back, lost and still out. A sent loan is
   current until none is out, and is then finished and past.
-- No step of a sent loan changes its request's dates, or how many that counts as filled.
+- No step of a sent loan changes its request's dates, or how many that counts as filled. A request
+  goes to Past by its own dates, even while one of its loans is late or extended.
 - Each step of a sent loan, including each ask, withdrawal and answer, mails the other firm's people.
   Becoming late or lapsing sends no mail.
 - A firm's people are mailed when a need that they can help with is posted, when they get an offer,
   when theirs is accepted, and when the other side cancels a loan. Each can turn that off. A need
-  that they can only help with later shows on the board, with no mail.
+  that they can only help with later shows on the board, with no mail unless there's a reminder.
 - They're also mailed when a change of note puts their offer on hold, if the request is open after
   that change. There's no mail for an offer that's declined or was already waiting to be confirmed,
   or when a filled request opens again later.
+- An open request can have one reminder a day, starting on the day that it's posted. It's for every
+  admitted partner that hasn't answered. If there's none it's refused, which doesn't use up the day.
+- A partner has answered if it has an offer on the request, even a declined one, or a loan from it,
+  even a canceled one. A withdrawn offer is no answer, and nor is a declined one that its lender has
+  dismissed.
+- A reminder is mailed to those partners' people, if their firm can help and they haven't turned mail
+  off. It says that it's a reminder, gives the asker, the type, the dates and how many are still
+  needed as it's sent, and links to the board.
+- A request's page shows the day of its last reminder, and how many partners that was for, whatever
+  their mail settings or stock. It still does once the request is no longer open.
