@@ -7,7 +7,7 @@ import ../share/dates { Dates }
 import ./commitments { can_spare, could_help }
 import ./inventory
 import ./roles { Role }
-import ./rows { Booking, Count, Loan, Offer, Request, Seat }
+import ./rows { Booking, Count, Loan, Offer, Reminder, Request, Seat }
 import ./shelf { Shelf }
 import ./state { State }
 
@@ -287,6 +287,28 @@ pub fn offer_stands(
   if offer.is_on_other_note(request) { return false }
   lender = private_rows.read_as(lender_id)
   offer.quantity <= inventory.spare(db, lender, request.equipment_id, request.dates, today)
+}
+
+// ## Reminders
+
+pub fn last_reminder(db: State, viewer: Viewer, request_id: Str) -> Reminder? {
+  claim succeeds == is_asker(db, viewer, request_id)
+  claim if succeeds { result == db.reminders.row(request_id) }
+
+  _ = own_request(db, viewer, request_id)
+  db.reminders.get(request_id)
+}
+
+// The ids of the admitted partners that have neither an offer on the viewer's request nor a loan
+// from it. The asker is told how many there are, so this mustn't go by who can help.
+pub fn unanswered_partners(db: State, viewer: Viewer, request_id: Str) -> List<Text> {
+  agreed = loans_for_request(db, viewer, request_id)
+  db.firms.all().keys().filter(id => {
+    id != viewer.firm_id
+      and db.is_admitted(id)
+      and not db.offers.has((request_id, id))
+      and not agreed.any(((_, loan)) => loan.lender_id == id)
+  })
 }
 
 // ## Loans

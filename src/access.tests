@@ -15,6 +15,7 @@ import ./lending { Terms }
 import ./loans { first_loan, lend }
 import ./main { play }
 import ./people { invited }
+import ./reminders
 import ./requests { Amendment, ask }
 import ./rows { Name, Note }
 import ./shelf { days }
@@ -127,6 +128,7 @@ fn trade(name: Str, asker: TestClient, lender: TestClient) {
   (plain, noted) =
     (Amendment { quantity: 6, note: "" }, Amendment { quantity: 6, note: Note("For {name}") })
   _ = asker.send(Server.requests.amend(id, Edit.of(plain, noted)))
+  asker.send(Server.reminders.remind(id))
   terms = Terms { quantity: 2, note: Note("From {name}") }
   lender.send(Server.lending.offer(id, Seen.of(noted.note), terms))
   asker.send(Server.borrowing.decline(offer_from(asker, id, "{name} hire")))

@@ -17,7 +17,7 @@ import ./mail_settings { Mailer }
 import ./rows { Seat }
 import ./state { State, database }
 
-// A need has the day on which it was posted, and the rest have a quantity.
+// A need and a reminder have the day on which they were made, and the rest have a quantity.
 pub type Event =
   | need(today: Int)
   | offer(quantity: Int)
@@ -31,6 +31,7 @@ pub type Event =
   | withdrew(Extension)
   | declined(Extension)
   | agreed(Extension)
+  | reminder(today: Int)
 
 // How many a borrower would keep, and the number of the last day.
 pub data Extension { quantity: Int, last_day: Int }
@@ -84,7 +85,7 @@ fn letter_for(db: State, notice: Notice) -> Letter? {
       == Seat { firm_id: notice.firm_id, email: letter.to, is_confirmed: true, wants_mail: true }
   }
 
-  claim if result is not none and notice.news.event is :need(today) {
+  claim if result is not none and notice.news.event is :need(today) | :reminder(today) {
     db.requests.row(notice.news.request_id) is some(asked)
       and could_help(db, read_as(notice.firm_id), asked, today)
   }
@@ -98,10 +99,11 @@ fn letter_for(db: State, notice: Notice) -> Letter? {
   kind = equipment.name_of(db, request.equipment_id)
   what = "{kind}, {dates_text(dates)}"
   (subject, advice) = match news.event {
-    :need(today) => {
+    :need(today) | :reminder(today) => {
       if not access.should_hear_of(db, notice.firm_id, request, today) { return none }
+      prefix = if news.event is :reminder(_) { "Reminder: " } else { "" }
       (
-        "{from} needs {request.still_needed()} × {what}",
+        "{prefix}{from} needs {request.still_needed()} × {what}",
         "You have some free. To make an offer, go to",
       )
     }
@@ -127,7 +129,7 @@ fn letter_for(db: State, notice: Notice) -> Letter? {
 
 fn link_for(site_url: Href, news: News) -> Href {
   match news.event {
-    :need(_) | :note_changed(_) => site_url
+    :need(_) | :reminder(_) | :note_changed(_) => site_url
     :offer(_) => "{site_url}/requests/{news.request_id}"
     else => "{site_url}/loans"
   }

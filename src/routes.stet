@@ -17,6 +17,7 @@ import ./loans
 import ./notices
 import ./people
 import ./planning
+import ./reminders
 import ./requests
 import ./reset
 import ./state { database }
@@ -45,6 +46,7 @@ pub fn add(edit router: backend.Router) {
   loans.add_routes(edit router)
   people.add_routes(edit router)
   planning.add_routes(edit router)
+  reminders.add_routes(edit router)
   requests.add_routes(edit router)
   reset.add_routes(edit router)
   stock.add_routes(edit router)

@@ -175,6 +175,9 @@ pub RequestIndexes is store.Indexes<Text, Request> {
   }
 }
 
+// A request's latest reminder: the number of its day, and how many partners it was for.
+pub data Reminder { day: Int, partner_count: Int }
+
 // An offer holds nothing back, so the lender's stock is tested again when it's accepted. `note` has
 // the lender's terms. An older offer has no `request_note`, so read that through `made_on`.
 pub data Offer {

@@ -186,6 +186,7 @@ pub fn is_spare(
 pub fn needs_no_date(before: State, after: State) -> Bool {
   after.offers.all_changes(before.offers, (_, _, offer) => offer?.is_declined != false)
     and after.loans.all_changes(before.loans, (_, _, loan) => loan?.canceled_by is not none)
+    and after.reminders.all_changes(before.reminders, (_, _, _) => false)
 }
 
 pub fn loans_are_agreed(before: State, after: State, user_id: Str, today: Int) -> Bool {
@@ -289,6 +290,25 @@ pub fn has_added_days(
   from_day = max(previous.first_added_day(today), loan.dates.out_day())
   loan.dates == previous.dates
     or inventory.has_free(after, lender, loan.equipment_id, loan.dates, from_day, 0, today)
+}
+
+// ## Reminders
+
+pub fn only_asker_reminds(before: State, after: State, user_id: Str, today: Int) -> Bool {
+  after.reminders.all_changes(before.reminders, (request_id, _, _) => {
+    request = before.requests.get(request_id) else return false
+    before.works_at(user_id, request.asker_id)
+      and before.is_admitted(request.asker_id)
+      and request.status(today) == :open
+  })
+}
+
+// Removing a reminder or backdating it would free the day for another.
+pub fn one_reminder_a_day(before: State, after: State, today: Int) -> Bool {
+  after.reminders.all_changes(before.reminders, (_, old_reminder, new_reminder) => {
+    if old_reminder is some(previous) and previous.day >= today { return false }
+    new_reminder?.day == today
+  })
 }
 
 // ## The request's note

@@ -9,7 +9,7 @@ import ./inventory
 import ./roles { Role }
 import ./rows {
   Booking, BookingIndexes, Equipment, EquipmentIndexes, Firm, FirmIndexes, Loan, LoanIndexes, Offer,
-  Request, RequestIndexes, Seat, SeatIndexes, Stamp, Stock, UserName,
+  Reminder, Request, RequestIndexes, Seat, SeatIndexes, Stamp, Stock, UserName,
 }
 import ./rules
 
@@ -28,6 +28,7 @@ pub type State {
   pub requests: store.Table<Text, Request, store.InMemory, RequestIndexes> = store.Table(),
   pub offers: store.Table<(Text, Text), Offer> = store.Table(),  // by request and lender
   pub loans: store.Table<Text, Loan, store.InMemory, LoanIndexes> = store.Table(),
+  pub reminders: store.Table<Text, Reminder> = store.Table(),  // by request
 
   pub stamp: Stamp = Stamp {},  // that of the latest change to go by the date
 }
@@ -65,6 +66,7 @@ pub State is saved_state.Stored {
       requests: _,
       offers: _,
       loans: _,
+      reminders: _,
       stamp,
     } = after
 
@@ -215,6 +217,18 @@ pub State is saved_state.Stored {
       rules.only_admitted_trade(before, after),
     )
     proved require kept_suspension
+
+    kept_reminders = tx.keeps_rule(
+      "only an admitted asker reminds partners, and only of an open request",
+      rules.only_asker_reminds(before, after, tx.user_id, stamp.day),
+    )
+    proved require kept_reminders
+
+    kept_one_a_day = tx.keeps_rule(
+      "a request has one reminder a day",
+      rules.one_reminder_a_day(before, after, stamp.day),
+    )
+    proved require kept_one_a_day
   }
 
   // A Request's type keeps `filled` within its quantity, so with this it's never overfilled.

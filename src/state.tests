@@ -537,6 +537,47 @@ test "late lights aren't offered or lent" {
   }
 }
 
+// ## Reminders
+
+// Returns the rule that's broken if the user saves a reminder for `day`, when it's `today`.
+fn rule_for_reminder(before: State, user_id: Str, today: Int, day: Int) -> Text {
+  rule = broken_rule(before, user_id, coordinator, db => {
+    db.stamp = Stamp { day: day_of(today) }
+    db.reminders.put("need", Reminder { day: day_of(day), partner_count: 1 })
+  })
+
+  rule else "none"
+}
+
+test "only an admitted asker reminds partners, and only of an open request" {
+  var before = sample_state()
+  expect rule_for_reminder(before, "ann", 9, 9) == "none"
+  expect rule_for_reminder(before, each("bo", "di", "zoe"), 9, 9).contains("reminds partners")
+  expect rule_for_reminder(before, "ann", 10, 10).contains("reminds partners")
+  match each("suspended", "closed", "filled", "unknown") {
+    "suspended" => before.firms.put("arc", firm("arc", :suspended))
+    "closed" => before.requests.put("need", closed_need)
+    "filled" => before.requests.put("need", Request { ..need, filled: 10 })
+    else => before.requests.remove("need")
+  }
+
+  expect rule_for_reminder(before, "ann", 9, 9).contains("reminds partners")
+}
+
+test "a request has one reminder a day, which is never removed or given another day" {
+  var before = sample_state()
+  before.reminders.insert("need", Reminder { day: day_of(5), partner_count: 2 })
+  expect rule_for_reminder(before, "ann", 6, 6) == "none"
+  (today, day) = each((5, 5), (4, 4), (5, 6), (6, 5), (7, 6), (6, 7))
+  expect rule_for_reminder(before, "ann", today, day) == "a request has one reminder a day"
+
+  before.stamp = Stamp { day: day_of(6) }
+  expect broken_rule(before, "ann", 0, db => db.reminders.remove("need"))
+    == "a request has one reminder a day"
+}
+
+// ## The date
+
 test "a change that goes by the date records it" {
   stale = Stamp { at: Moment.epoch() - 1s }
   expect refuses_after(
@@ -550,6 +591,12 @@ test "a change that goes by the date records it" {
     "records it",
     "ann",
     db => force_loan(edit db, loan_of(6)),
+  )
+  expect refuses_after(
+    db => { db.stamp = stale },
+    "records it",
+    "ann",
+    db => db.reminders.put("need", Reminder { day: 0, partner_count: 1 }),
   )
   expect refuses_after(db => force_loan(edit db, loan_of(6)), "records it", "bo", db => {
     db.stamp = Stamp { at: Moment.epoch() - 1s, day: day_of(9) }

@@ -1,0 +1,51 @@
+// An asker's reminders to the partners that haven't answered its request.
+import calls
+import server/backend { ServerZone, Tx, User }
+import ./access
+import ./calendar
+import ./notices { News }
+import ./rows { Reminder, Request, Stamp }
+import ./state { State }
+
+pub data LastReminder { day: Int, partner_count: Int }
+
+export query last(user: User, db: State, request_id: Text) -> LastReminder? {
+  saved = try access.last_reminder(db, access.viewer(db, user), request_id)
+  LastReminder { day: saved.day, partner_count: saved.partner_count }
+}
+
+fn check_is_open(request: Request, today: Int) {
+  match request.status(today) {
+    :filled => fail calls.invalid("This request has been filled.")
+    :closed => fail calls.invalid("This request has been closed.")
+    :expired => fail calls.invalid("It's too late, since the transport day has passed.")
+    :open => {}
+  }
+}
+
+// Changes are made one at a time, so of two people who press at once, the second is refused.
+export mutation remind(
+  user: User,
+  edit db: State,
+  edit tx: Tx,
+  zone: ServerZone,
+  request_id: Text,
+) {
+  (viewer, today) = (access.trader(db, user), calendar.today(tx.now, zone))
+  check_is_open(access.own_request(db, viewer, request_id), today)
+  if access.last_reminder(db, viewer, request_id) is some(earlier) and earlier.day >= today {
+    fail calls.invalid("This request has already had its reminder for today.")
+  }
+
+  partner_ids = access.unanswered_partners(db, viewer, request_id)
+  if partner_ids.is_empty() {
+    fail calls.invalid("Every partner has answered, so there's nobody to remind.")
+  }
+
+  db.stamp = Stamp { at: tx.now, day: today }
+  db.reminders.put(request_id, Reminder { day: today, partner_count: partner_ids.size })
+
+  // As when the need was posted, the notices for those that can't help are dropped later.
+  news = News { request_id, from_firm_id: viewer.firm_id, event: :reminder(today) }
+  for firm_id in partner_ids { notices.tell_firm(db, edit tx, firm_id, news) }
+}

@@ -1,0 +1,226 @@
+import calls { ExportCall, Seen }
+import tasks
+import server/scenarios { Checkpoint, TestClient, kill, last_as_reply, start, wait }
+import ./account { joined, signed_in }
+import ./admissions
+import ./bookings { book }
+import ./borrowing { accepting, offer_from }
+import ./colleagues { ask_to_join_firm, colleague }
+import ./dispatch { wait_until }
+import ./equipment { add_type }
+import ./firms { applicant, details_of, founder }
+import ./lending { Terms, offering }
+import ./loans { first_loan, lend }
+import ./main { play, play_in }
+import ./notices { inbox, quiet_checkpoint }
+import ./requests { amending, ask, close_request }
+import ./rows { Quantity }
+import ./shelf { days, march }
+import ./stock { set_stock }
+
+with scenarios
+
+// Ann is at Apex, which has asked for 10 spots for March 10 to 12. Bo is at Beam, Cy at Cue and Di
+// at Dim, which have 20 each. `id` is the request's.
+pub data Need {
+  spot: Text,
+  id: Text,
+  ann: TestClient,
+  bo: TestClient,
+  cy: TestClient,
+  di: TestClient,
+}
+
+pub fn posted_need() -> Need {
+  (spot, ann) = (add_type("Spot"), founder("ann", "Apex"))
+  (bo, cy, di) = (founder("bo", "Beam"), founder("cy", "Cue"), founder("di", "Dim"))
+  for partner in [copy bo, copy cy, copy di] { set_stock(partner, spot, 20) }
+  id = ask(ann, spot, 10, days(10, 12))
+  wait(20s)
+  Need { spot, id, ann, bo, cy, di }
+}
+
+fn reminding(id: Str) -> ExportCall<()> { Server.reminders.remind(id) }
+
+fn withdraw_offer(lender: TestClient, id: Str, quantity: Quantity) {
+  lender.send(Server.lending.withdraw(id, Seen.of(Terms { quantity, note: "" })))
+}
+
+// The day of March of the last reminder, and how many partners it was for.
+fn last_shown(asker: TestClient, id: Str) -> (Int, Int)? {
+  found = try asker.send(Server.reminders.last(id))
+  (found.day - march(1).day_number() + 1, found.partner_count)
+}
+
+// Checks that these people have had one reminder each, for this many spots, and the rest no mail.
+fn check_reminded(since: Checkpoint, names: [Str], needed: Int) {
+  reminder = "Reminder: Apex needs {needed} × Spot, Mar 10 to Mar 12, 2027."
+  for name in ["ann", "bo", "cy", "di"] {
+    expect inbox(since, name) == if names.has(name) { [reminder] } else { [] }
+  }
+}
+
+test "a reminder tells the partners that haven't answered how many are still needed" {
+  play(() => {
+    Need { id, ann, bo, .. } = posted_need()
+    expect last_shown(ann, id) is none
+    lend(bo, ann, id, 4)
+    since = quiet_checkpoint()
+    ann.send(reminding(id))
+    check_reminded(since, ["cy", "di"], 6)
+    expect last_as_reply(since.outgoing_calls("MAIL")).body
+      .lines()
+      .has("You have some free. To make an offer, go to https://app.example")
+
+    expect last_shown(ann, id) == (1, 2)
+    kill()
+    start([])
+    expect last_shown(ann, id) == (1, 2)
+    expect ann.send(reminding(id)) fails e and e.message.contains("already had its reminder")
+  })
+}
+
+test "of two reminders at once, one is refused and each partner is mailed once" {
+  play(() => {
+    Need { id, ann, .. } = posted_need()
+    people = [copy ann, if each(true, false) { copy ann } else { colleague(ann, "ed") }]
+    since = quiet_checkpoint()
+    simulate(only: [], () => {
+      statuses = tasks.map_index(2, i => people[i].post_call(reminding(id)).status())
+      expect statuses.count(it => it == 200) == 1 and statuses.all(it => it < 500)
+      check_reminded(since, ["bo", "cy", "di"], 10)
+    })
+  })
+}
+
+test "each request has one reminder a day, even if it's changed" {
+  play(() => {
+    Need { spot, id, ann, .. } = posted_need()
+    ann.send(reminding(id))
+    _ = ann.send(amending(id, 10, 12))
+    expect ann.send(reminding(id)) fails e and e.message.contains("already had its reminder")
+
+    second = ask(ann, spot, 1, days(20, 20))
+    earlier = quiet_checkpoint()
+    ann.send(reminding(second))
+    expect inbox(earlier, "bo") == ["Reminder: Apex needs 1 × Spot, Mar 20, 2027."]
+
+    wait_until(2)
+    since = quiet_checkpoint()
+    ann.send(reminding(id))
+    check_reminded(since, ["bo", "cy", "di"], 12)
+    expect last_shown(ann, id) == (2, 3) and last_shown(ann, second) == (1, 3)
+  })
+}
+
+test "a reminder's day is the board's, and not UTC's or 24 hours" {
+  play_in("PST8", () => {
+    Need { id, ann, .. } = posted_need()
+    wait(12h)
+    ann.send(reminding(id))
+    wait(10h)  // It's 07:00 on March 2 in UTC, and still March 1 on the board.
+    expect ann.send(reminding(id)) fails e and e.message.contains("already had its reminder")
+    wait(1h)
+    ann.send(reminding(id))
+    expect last_shown(ann, id) == (2, 3)
+  })
+}
+
+test "a declined offer is an answer and a withdrawn one isn't, and mail that's off is counted" {
+  play(() => {
+    Need { id, ann, bo, cy, di, .. } = posted_need()
+    bo.send(offering(id, 4))
+    ann.send(Server.borrowing.decline(offer_from(ann, id, "Beam")))
+    cy.send(offering(id, 3))
+    withdraw_offer(cy, id, 3)
+    di.send(Server.account.set_wants_mail(false))
+    since = quiet_checkpoint()
+    ann.send(reminding(id))
+    check_reminded(since, ["cy"], 10)
+    expect last_shown(ann, id) == (1, 2)
+  })
+}
+
+test "a canceled loan is an answer, and a request that's filled or too late has no reminder" {
+  play(() => {
+    Need { id, ann, bo, .. } = posted_need()
+    lend(bo, ann, id, 10)
+    expect ann.send(reminding(id)) fails e and e.message == "This request has been filled."
+
+    wait_until(8)
+    bo.send(Server.loans.cancel(first_loan(bo).id))
+    for day in [8, 9] {
+      wait_until(day)
+      since = quiet_checkpoint()
+      ann.send(reminding(id))
+      check_reminded(since, ["cy", "di"], 10)
+    }
+
+    wait_until(10)
+    expect ann.send(reminding(id)) fails e and e.message.starts_with("It's too late")
+    expect last_shown(ann, id) == (9, 2)
+  })
+}
+
+test "a reminder is refused if every partner has answered, which doesn't use up the day" {
+  play(() => {
+    Need { id, ann, bo, cy, di, .. } = posted_need()
+    for partner in [bo, cy, copy di] { partner.send(offering(id, 2)) }
+    since = quiet_checkpoint()
+    expect ann.send(reminding(id)) fails e and e.message.starts_with("Every partner has answered")
+    check_reminded(since, [], 10)
+    expect last_shown(ann, id) is none
+
+    withdraw_offer(di, id, 2)
+    ann.send(reminding(id))
+    check_reminded(since, ["di"], 10)
+    expect last_shown(ann, id) == (1, 1)
+  })
+}
+
+test "only an admitted asker reminds, only admitted partners, and not once it has closed" {
+  play(() => {
+    Need { id, ann, bo, .. } = posted_need()
+    (admin, asking) = (signed_in("admin"), joined("ed"))
+    ask_to_join_firm(asking, "Apex")
+    joined("flo").send(Server.firms.register(details_of("Flood")))
+    expect bo.send(reminding(id)) fails e and e.kind is :not_found
+    for outsider in [copy admin, asking] {
+      expect outsider.send(reminding(id)) fails e and e.kind is :forbidden
+    }
+
+    admin.send(Server.admissions.suspend(applicant("Dim")))
+    since = quiet_checkpoint()
+    ann.send(reminding(id))
+    check_reminded(since, ["bo", "cy"], 10)
+    expect last_shown(ann, id) == (1, 2)
+    expect last_shown(bo, id) fails e and e.kind is :not_found
+
+    wait_until(2)
+    admin.send(Server.admissions.suspend(applicant("Apex")))
+    expect ann.send(reminding(id)) fails e and e.message.contains("suspended your firm")
+    expect last_shown(ann, id) == (1, 2)
+    admin.send(Server.admissions.admit(applicant("Apex")))
+    close_request(ann, id)
+    expect ann.send(reminding(id)) fails e and e.message == "This request has been closed."
+  })
+}
+
+test "a partner that can spare none isn't mailed, though it's counted" {
+  play(() => {
+    Need { spot, id, ann, bo, cy, di } = posted_need()
+    set_stock(bo, spot, 0)
+    book(cy, spot, 20, days(13, 13))
+    book(di, spot, 20, days(9, 9))
+    since = quiet_checkpoint()
+    ann.send(reminding(id))
+    check_reminded(since, [], 10)
+    expect last_shown(ann, id) == (1, 3)
+
+    set_stock(bo, spot, 1)
+    wait_until(2)
+    ann.send(reminding(id))
+    check_reminded(since, ["bo"], 10)
+    expect last_shown(ann, id) == (2, 3)
+  })
+}
