@@ -1,6 +1,7 @@
 import calls { ExportCall, Seen }
 import tasks
-import server/scenarios { Checkpoint, TestClient, kill, last_as_reply, start, wait }
+import test_tabs { css }
+import server/scenarios { Checkpoint, TestClient, becomes_true, kill, last_as_reply, start, wait }
 import ./account { joined, signed_in }
 import ./admissions
 import ./bookings { book }
@@ -222,5 +223,53 @@ test "a partner that can spare none isn't mailed, though it's counted" {
     ann.send(reminding(id))
     check_reminded(since, ["bo"], 10)
     expect last_shown(ann, id) == (2, 3)
+  })
+}
+
+// ## The request's page
+
+test "the page shows the asker's people the last reminder, and says why another is refused"
+    with test_tabs {
+  play(() => {
+    Need { id, ann, bo, cy, .. } = posted_need()
+    lend(bo, ann, id, 4)
+    (tab, colleagues_tab) =
+      (ann.open_tab("/requests/{id}"), colleague(ann, "ed").open_tab("/requests/{id}"))
+    expect tab.count(css(".reminder")) == 0
+    since = quiet_checkpoint()
+    colleagues_tab.click("Remind partners")
+    expect colleagues_tab.is_visible("Last reminder: Mon, Mar 1, for 2 partners")
+    expect becomes_true(15s, () => tab.is_visible("Last reminder: Mon, Mar 1, for 2 partners"))
+    tab.click("Remind partners")
+    expect tab.screen().contains("This request has already had its reminder for today.")
+    check_reminded(since, ["cy", "di"], 6)
+    colleagues_tab.close()
+    tab.close()
+
+    kill()
+    start([])
+    cy.send(offering(id, 1))
+    wait_until(2)
+    next_day = ann.open_tab("/requests/{id}")
+    expect next_day.is_visible("Last reminder: Mon, Mar 1, for 2 partners")
+    next_day.click("Remind partners")
+    expect next_day.is_visible("Last reminder: Tue, Mar 2, for 1 partner")
+  })
+}
+
+test "a request that's no longer open has no button, and still shows its last reminder"
+    with test_tabs {
+  play(() => {
+    Need { id, ann, bo, .. } = posted_need()
+    ann.send(reminding(id))
+    match each("filled", "closed", "late") {
+      "filled" => lend(bo, ann, id, 10)
+      "closed" => close_request(ann, id)
+      else => wait_until(10)
+    }
+
+    tab = ann.open_tab("/requests/{id}")
+    expect tab.is_visible("Last reminder: Mon, Mar 1, for 3 partners")
+    expect not tab.is_visible("Remind partners")
   })
 }

@@ -2,6 +2,7 @@
 import calls
 import editing { Draft }
 import widgets/dialog
+import widgets/toasts
 import ../../src/account
 import ../../src/requests { Amendment, OwnRequest }
 import ./layout { Field, Heading }
@@ -10,20 +11,25 @@ import ./pickers { NoteField }
 import ./received_offer { ReceivedOfferCard }
 import ./request_parts { StatusBadge }
 import ./shell { Shell }
-import ./wording { dates_text, transport_text }
+import ./wording { dates_text, day_text, transport_text }
 import ../../src/borrowing
 import ../../src/loans
+import ../../src/reminders
 
 view RequestScreen(id: Text) at "/requests/{id}" in Shell {
   live me = await Server.account.me()
   live request = await Server.requests.one(id)
   live offers = await Server.borrowing.offers(id)
   live agreed = await Server.loans.for_request(id)
+  live reminder = await Server.reminders.last(id)
 
   <Heading
     title="{@request.quantity} × {@request.equipment}"
     about="{dates_text(@request.dates, @me.today)}. {transport_text(@request.dates)}."
   >
+    if @request.status == :open {
+      <RemindButton id={id}/>
+    }
     if @request.may_change { <Buttons request={@request}/> }
   </Heading>
   if not @request.note.is_blank() { <p class="note">{@request.note}</p> }
@@ -33,6 +39,13 @@ view RequestScreen(id: Text) at "/requests/{id}" in Shell {
     <div><dt>"Still to find"</dt><dd>{@request.quantity - @request.filled}</dd></div>
     <div><dt>"Status"</dt><dd class="standing"><StatusBadge request={@request}/></dd></div>
   </dl>
+  if @reminder is some(last) {
+    partners = last.partner_count.with_noun("partner", "partners")
+    <p class="reminder two-lines">
+      <span>"Last reminder: {day_text(last.day, @me.today)}, for {partners}"</span>
+      <small>"Those who can spare none, or have turned mail off, are counted but not mailed."</small>
+    </p>
+  }
   if @request.status == :open {
     <section class="stack">
       <h2>"Offers"</h2>
@@ -52,6 +65,17 @@ view RequestScreen(id: Text) at "/requests/{id}" in Shell {
       <LoanTable listed={@agreed} today={@me.today}/>
     </section>
   }
+}
+
+view RemindButton(id: Text) {
+  <button
+    on.click={
+      await Server.reminders.remind(id)
+      toasts.show("Your reminder is on its way.", kind: :success)
+    }
+  >
+    "Remind partners"
+  </button>
 }
 
 view Buttons(request: OwnRequest) {
