@@ -1,4 +1,4 @@
-import calls { ExportCall }
+import calls { Edit, ExportCall }
 import tasks
 import test_tabs { css }
 import server/scenarios { TestClient, becomes_true }
@@ -8,14 +8,15 @@ import ./bookings { book }
 import ./borrowing { accepting, filled }
 import ./colleagues { colleague }
 import ./dispatch {
-  Tour, agreed_loan, checking_in, figures, late_shown, past_loan, sent_loan, shown, texts_at,
-  wait_until, writing_off,
+  Tour, agreed_loan, checking_in, figures, late_shown, past_loan, sending, sent_loan, shown,
+  texts_at, wait_until, writing_off,
 }
-import ./firms { applicant }
+import ./firms { applicant, details_of }
 import ./lending { offering, spares }
-import ./loans { first_loan }
+import ./loans { first_loan, lend }
 import ./main { play }
 import ./notices { inbox, quiet_checkpoint }
+import ./reminders { Need, posted_need }
 import ./rows { Quantity }
 import ./shelf { days, march }
 import ./stock { set_stock }
@@ -176,10 +177,11 @@ test "a lender can agree up to the day before its next loan travels" with test_t
     wait_until(11)
     ann.send(keeping(ann, 18))
     tab = bo.open_tab("/loans")
-    expect tab.is_visible("You can spare them")
+    expect tab.is_visible("You can spare them") and tab.is_enabled("Agree: Spot with Apex")
 
     cy.send(accepting(cy, cue_need, "Beam", 17))
     expect becomes_true(15s, () => tab.is_visible("You can't spare them"))
+    expect tab.is_disabled("Agree: Spot with Apex") and tab.is_enabled("Decline: Spot with Apex")
     expect bo.send(agreeing(bo)) fails e and e.message.contains("can't spare them")
     expect ann.send(agreeing(ann)) fails e and e.kind is :forbidden
     expect can_spare_them(ann) fails e and e.kind is :forbidden
@@ -202,6 +204,47 @@ test "a lender can agree up to the day before its next loan travels" with test_t
     expect first_loan(ann).stage == :coming_back
     wait_until(19)
     expect late_shown(ann) == ["10 × Spot, 1 day late back to Beam"]
+  })
+}
+
+// It's March 9. Beam has sent Arc Lighting 10 of its 20 spots, and has promised Cue Productions all
+// 20 for March 20 to 22. Arc Lighting asks to keep them until March 18.
+pub fn ask_that_clashes() -> Need {
+  need = posted_need()
+  Need { spot, id, ann, bo, cy, .. } = copy need
+  _ = ann.send(Server.firms.update(Edit.of(details_of("Apex"), details_of("Arc Lighting"))))
+  _ = cy.send(Server.firms.update(Edit.of(details_of("Cue"), details_of("Cue Productions"))))
+  lend(bo, ann, id, 10)
+  lend(bo, cy, requests.ask(cy, spot, 20, days(20, 22)), 20)
+  wait_until(9)
+  bo.send(sending(bo))
+  ann.send(keeping(ann, 18))
+  need
+}
+
+test "Agree is disabled until the ask is one that the lender can spare" with test_tabs {
+  play(() => {
+    Need { ann, bo, .. } = ask_that_clashes()
+    (tab, agree) = (bo.open_tab("/loans"), "Agree: Spot with Arc Lighting")
+    expect tab.is_visible("You can't spare them") and tab.is_disabled(agree)
+
+    ann.send(keeping(ann, 17))
+    expect becomes_true(15s, () => tab.is_enabled(agree))
+    tab.click(agree)
+    tab.click("Extend the loan")
+    expect first_loan(ann).dates == days(10, 17)
+  })
+}
+
+test "a lender that's asked to confirm is stopped if it can no longer spare them" with test_tabs {
+  play(() => {
+    Need { ann, bo, .. } = ask_that_clashes()
+    ann.send(keeping(ann, 16))
+    tab = bo.open_tab("/loans")
+    tab.click("Agree: Spot with Arc Lighting")
+    ann.send(keeping(ann, 18))
+    expect becomes_true(15s, () => not tab.is_visible("Extend the loan"))
+    expect first_loan(ann).dates == days(10, 12)
   })
 }
 

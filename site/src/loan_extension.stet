@@ -56,29 +56,35 @@ pub view WaitingAsk(loan: ListedLoan, last: Day, today: Int) {
       </div>
     } else {
       <span>"They ask to keep {loan.tracking.out} until {@until}"</span>
-      <CanSpare id={loan.id}/>
-      <div class="row">
-        <AgreeButton loan={loan} until={@until}/>
-        <button
-          class="small"
-          aria-label="Decline: {loan_name(loan)}"
-          on.click={await Server.extensions.decline(loan.id, @decision.seen)}
-        >
-          "Decline"
-        </button>
-      </div>
+      <LendersAnswer loan={loan} last={last} until={@until}/>
     }
   </div>
 }
 
-view CanSpare(id: Text) {
-  live answer = Server.extensions.can_spare(id)
+view LendersAnswer(loan: ListedLoan, last: Day, until: Str) {
+  live decision = calls.deciding_on(last)
+  live can_spare = Server.extensions.can_spare(loan.id)
 
-  match @answer {
+  match @can_spare {
     some(some(true)) => <span class="status success">"You can spare them"</span>
     some(some(false)) => <span class="status danger">"You can't spare them"</span>
     else => {}
   }
+  <div class="row">
+    // These are two buttons so that the change which enables Agree doesn't also stop its first press.
+    if @can_spare is some(some(false)) {
+      <button class="small" aria-label="Agree: {loan_name(loan)}" disabled>"Agree"</button>
+    } else {
+      <AgreeButton loan={loan} until={until}/>
+    }
+    <button
+      class="small"
+      aria-label="Decline: {loan_name(loan)}"
+      on.click={await Server.extensions.decline(loan.id, @decision.seen)}
+    >
+      "Decline"
+    </button>
+  </div>
 }
 
 view AgreeButton(loan: ListedLoan, until: Str) {
