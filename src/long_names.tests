@@ -7,7 +7,7 @@ import ./bookings { job }
 import ./colleagues { ask_to_join_firm }
 import ./dispatch { sending }
 import ./equipment { add_type }
-import ./extensions { keeping }
+import ./extensions { ask_that_clashes, keeping }
 import ./firms { details_of, founder }
 import ./lending { Terms }
 import ./loans { lend }
@@ -62,8 +62,31 @@ test "the longest names and notes stay inside their cards and the window" with t
     ann.send(keeping(ann, 20))
     for member in [ann, bo] { check_screens_fit(member.open_tab("/"), ["/", "/loans"]) }
 
+    phone = bo.open_tab("/loans")
+    phone.resize(390, 800)
+    expect phone.bounding_boxes(css(".firm-card .two-lines > *"))
+      .all(it => it.x + it.width <= 390.0)
+    phone.close()
+
     newcomer = joined("di")
     ask_to_join_firm(newcomer, arc)
     check_screens_fit(newcomer.open_tab("/"), ["/"])
+  })
+}
+
+// Each name's last word is wider than all that's before it, so it only takes a third line if that
+// word is split.
+test "on a phone, no partner's name is split inside a word" with test_tabs {
+  play(() => {
+    (tab, names) = (ask_that_clashes().bo.open_tab("/loans"), css(".firm-card .two-lines > span"))
+    expect tab.texts(names) == ["To Arc Lighting", "To Cue Productions"]
+    tab.resize(560, 800)  // The rows are already cards here, and the first name is on one line.
+    line_height = tab.bounding_boxes(names)[0].height
+    expect line_height < 25.0
+    for width in [390, 360, 320] {
+      tab.resize(width, 800)
+      expect tab.bounding_boxes(names).all(it => it.height <= 2.0 * line_height)
+      expect not tab.overflows_horizontally(css("html, main, table, td"))
+    }
   })
 }
