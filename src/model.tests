@@ -14,8 +14,10 @@ import ./firms { applicant, founder }
 import ./lending { OfferState, PartnerRequest, Terms, offering, revising }
 import ./loans { ListedLoan }
 import ./main { play }
+import ./notices { inbox, quiet_checkpoint }
 import ./people { id_of }
 import ./planning
+import ./reminders { LastReminder }
 import ./requests { NewRequest, amending, close_request, rewording }
 import ./rows { Count, Note }
 import ./shelf { days, march }
@@ -52,6 +54,7 @@ type Step =
   | amend(request: Position, quantity: Few)
   | reword(request: Position, note: NoteNumber)
   | close(request: Position)
+  | remind(request: Position)
   | offer(firm: FirmNumber, request: Position, quantity: Few)
   | confirm(offer: Position)
   | withdraw(offer: Position)
@@ -75,7 +78,15 @@ type Step =
 // Days are those of March.
 data Entry { firm: Int, kind: Int, quantity: Int, first: Int, last: Int }
 data Booked { id: Text, entries: List<Entry> }
-data Need { id: Text, entry: Entry, note: Note = "", is_closed: Bool = false }
+
+data Need {
+  id: Text,
+  entry: Entry,
+  note: Note = "",
+  is_closed: Bool = false,
+  lenders: List<Int> = [],  // including those whose loans were canceled
+  reminder: LastReminder? = none,
+}
 
 data Offered {
   need: Int,
@@ -281,7 +292,7 @@ fn World.ask(self, edit model: Model, use: Use) {
 }
 
 fn World.amend(self, edit model: Model, need: Int, quantity: Few) {
-  Need { id, entry, note, is_closed } = copy model.needs[need]
+  Need { id, entry, note, is_closed, .. } = copy model.needs[need]
   is_possible = not is_closed
     and model.is_in_time(need)
     and not model.is_suspended[entry.firm]
@@ -296,6 +307,26 @@ fn World.reword(self, edit model: Model, need: Int, note: Note) {
   is_possible = not is_closed and model.is_in_time(need) and not model.is_suspended[entry.firm]
   if @tries(entry.firm, rewording(@firms[entry.firm], id, note), is_possible) {
     model.needs[need].note = note
+  }
+}
+
+fn World.remind(self, edit model: Model, need: Int) {
+  Need { id, entry, lenders, reminder, .. } = copy model.needs[need]
+  day = march(model.today).day_number()
+  silent = [0, 1, 2].filter(firm => {
+    model.can_deal(firm, need) and model.find_offer(firm, need) is none and not lenders.has(firm)
+  })
+
+  is_possible = model.is_open(need) and reminder?.day != day and not silent.is_empty()
+  since = quiet_checkpoint()
+  if @tries(entry.firm, Server.reminders.remind(id), is_possible) {
+    model.needs[need].reminder = LastReminder { day, partner_count: silent.size }
+  }
+
+  expect @firms[entry.firm].send(Server.reminders.last(id)) == model.needs[need].reminder
+  for firm, name in founders {
+    is_mailed = is_possible and silent.has(firm) and model.spare(firm, need) > 0
+    expect inbox(since, name).size == if is_mailed { 1 } else { 0 }
   }
 }
 
@@ -341,6 +372,7 @@ fn World.accept(self, edit model: Model, position: Int, quantity: Few) {
     lights: List.filled(quantity, Light.unsent),
   })
 
+  model.needs[offer.need].lenders.push(offer.firm)
   _ = model.offers.remove(position)
 }
 
@@ -451,6 +483,7 @@ fn World.take_step(edit self, edit model: Model, step: Step) {
       close_request(@firms[need.entry.firm], need.id)
       need.is_closed = true
     }
+    :remind(number) if needs > 0 => @remind(edit model, number % needs)
     :offer(firm, number, quantity) if needs > 0 =>
       _ = @offer(edit model, firm, number % needs, quantity)
     :confirm(number) if offers > 0 => {
@@ -707,6 +740,33 @@ test "it matches while a request's note changes" with scenarios {
     :confirm(offer: 1),
     :decline(offer: 1),
     :reword(request: 0, note: 1),
+  ]
+
+  play_steps(opening + steps)
+}
+
+test "it matches while partners are reminded" with scenarios {
+  steps: List<Step> = [
+    // Everyone has answered Arc, until Beam dismisses its declined offer.
+    :decline(offer: 0),
+    :remind(request: 0),
+    :withdraw(offer: 0),
+    :remind(request: 0),
+    :remind(request: 0),
+
+    // Only Arc hasn't answered Cue, and it's counted even once it has none to spare.
+    :accept(offer: 0, quantity: 2),
+    :cancel(loan: 0, is_by_lender: true),
+    :remind(request: 1),
+    :count(firm: 0, kind: 0, owned: 0),
+    :sleep,
+    :remind(request: 1),
+
+    // With Arc suspended, neither firm has a reminder to send.
+    :sleep,
+    :suspend_or_readmit(firm: 0),
+    :remind(request: 0),
+    :remind(request: 1),
   ]
 
   play_steps(opening + steps)

@@ -10,6 +10,7 @@ import ./colleagues { ask_to_join_firm, colleague, id_of_colleague }
 import ./dispatch { checking_in, sending, writing_off }
 import ./extensions { agreeing, keeping, withdrawing }
 import ./firms { applicant, details_of, founder }
+import ./reminders
 import ./reset
 import ./bookings { job }
 import ./lending { Cast, Terms, offering, revising, three_firms }
@@ -85,8 +86,8 @@ test "an asker can't tell whether a partner is booked up, and so whether it sees
   set_time_limit(5m)
   two_worlds.run(play, worlds => {
     Cast { spot, ann, bo, cy } = three_firms()
-    _ = ask(ann, spot, 30, days(10, 12))
-    outsiders = [ann, cy, signed_in("admin")]
+    id = ask(ann, spot, 30, days(10, 12))
+    outsiders = [copy ann, cy, signed_in("admin")]
     booked = worlds.secretly_either(
       owner: bo,
       outsiders,
@@ -94,6 +95,7 @@ test "an asker can't tell whether a partner is booked up, and so whether it sees
       () => bo.post_call(Server.bookings.add(job(spot, 1, days(20, 21), "Carmen"))),
     )
 
+    ann.send(Server.reminders.remind(id))
     probe(outsiders, spot, id_in(booked))
   })
 }
@@ -137,6 +139,7 @@ test "a firm that can't help can't tell what was asked for" {
       () => ann.post_call(Server.requests.post(other)),
     )
 
+    ann.send(Server.reminders.remind(id_in(posted)))
     probe(outsiders, spot, id_in(posted))
   })
 }
