@@ -4,7 +4,7 @@ import calls
 import server/backend { User }
 import server/private_rows { Reader }
 import ../share/dates { Dates }
-import ./commitments { can_spare, could_help }
+import ./commitments { can_spare, could_help, has_yet_to_answer }
 import ./inventory
 import ./roles { Role }
 import ./rows { Booking, Count, Loan, Offer, Reminder, Request, Seat }
@@ -302,6 +302,11 @@ pub fn last_reminder(db: State, viewer: Viewer, request_id: Str) -> Reminder? {
 // The ids of the admitted partners that have neither an offer on the viewer's request nor a loan
 // from it. The asker is told how many there are, so this mustn't go by who can help.
 pub fn unanswered_partners(db: State, viewer: Viewer, request_id: Str) -> List<Text> {
+  claim succeeds == is_asker(db, viewer, request_id)
+  claim if succeeds {
+    every id: Text { result.has(id) == has_yet_to_answer(db, id, request_id) }
+  }
+
   agreed = loans_for_request(db, viewer, request_id)
   db.firms.all().keys().filter(id => {
     id != viewer.firm_id
@@ -331,6 +336,12 @@ pub fn loans_for_request(db: State, viewer: Viewer, request_id: Str) -> List<(Te
   claim succeeds == is_asker(db, viewer, request_id)
   claim if succeeds {
     every (_, loan) in result { loan.request_id == request_id }
+  }
+
+  claim if succeeds {
+    every id: Text {
+      if db.loans.row(id) is some(loan) and loan.request_id == request_id { result.has((id, loan)) }
+    }
   }
 
   _ = own_request(db, viewer, request_id)

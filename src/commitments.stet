@@ -41,6 +41,19 @@ pub spec fn could_help(db: State, reader: Reader, request: Request, today: Int) 
     and can_spare(db, reader, request.equipment_id, request.dates, 1, today)
 }
 
+// Whether the firm is an admitted partner of the request's asker, and has neither an offer on it
+// nor a loan from it. A declined offer and a canceled loan both count as answers.
+pub spec fn has_yet_to_answer(db: State, firm_id: Text, request_id: Text) -> Bool {
+  db.firms.row(firm_id)?.standing == :admitted
+    and db.requests.row(request_id)?.asker_id != firm_id
+    and db.offers.row((request_id, firm_id)) is none
+    and every loan_id: Text {
+      if db.loans.row(loan_id) is some(loan) and loan.request_id == request_id {
+        loan.lender_id != firm_id
+      }
+    }
+}
+
 // Whether no firm is short of any type on any day, unless it was at least as short before.
 pub spec fn leaves_nobody_short(before: State, after: State, today: Int) -> Bool {
   every reader: Reader {

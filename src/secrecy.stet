@@ -10,6 +10,7 @@ import ./calendar
 import ./dispatch
 import ./extensions
 import ./loans { Tracking }
+import ./reminders
 import ./requests { Amendment, NewRequest, OwnRequest }
 import ./rows { Quantity }
 import ./state { State }
@@ -19,6 +20,8 @@ pub type Probe =
   | read_request(id: Text)
   | amend_request(id: Text, change: Edit<Amendment>)
   | close_request(Seen<OwnRequest>)
+  | remind(id: Text)
+  | read_reminder(id: Text)
   | decline_offer(Seen<Proposal>)
   | list_loans(is_past: Bool)
   | list_request_loans(id: Text)
@@ -70,6 +73,8 @@ pub fn reply_ignores_stock_and_bookings(
     :amend_request(id, change) =>
       worlds.agree((db, tx) => requests.amend(user, edit db, edit tx, zone, id, change))
     :close_request(seen) => worlds.agree((db, _) => requests.close(user, edit db, now, zone, seen))
+    :remind(id) => worlds.agree((db, tx) => reminders.remind(user, edit db, edit tx, zone, id))
+    :read_reminder(id) => worlds.agree((db, _) => reminders.last(user, db, id))
     :decline_offer(seen) => worlds.agree((db, _) => borrowing.decline(user, edit db, seen))
     :list_loans(is_past) => worlds.agree((db, _) => loans.list(user, db, now, zone, is_past))
     :list_request_loans(id) => worlds.agree((db, _) => loans.for_request(user, db, now, zone, id))

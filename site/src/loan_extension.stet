@@ -71,7 +71,8 @@ view LendersAnswer(loan: ListedLoan, last: Day, until: Str) {
     else => {}
   }
   <div class="row">
-    // These are two buttons so that the change which enables Agree doesn't also stop its first press.
+    // These are two buttons so that the change which enables Agree doesn't also stop its first
+    // press.
     if @can_spare is some(some(false)) {
       <button class="small" aria-label="Agree: {loan_name(loan)}" disabled>"Agree"</button>
     } else {

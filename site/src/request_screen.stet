@@ -43,7 +43,9 @@ view RequestScreen(id: Text) at "/requests/{id}" in Shell {
     partners = last.partner_count.with_noun("partner", "partners")
     <p class="reminder two-lines">
       <span>"Last reminder: {day_text(last.day, @me.today)}, for {partners}"</span>
-      <small>"Those who can spare none, or have turned mail off, are counted but not mailed."</small>
+      <small>
+        "Those who can spare none, or have turned mail off, are counted but not mailed."
+      </small>
     </p>
   }
   if @request.status == :open {
