@@ -1,6 +1,6 @@
 # Who Has Spare Lights
 
-A borrowing board for stage lighting firms. Each firm privately keeps its stock and its bookings, and sees on a calendar where it will run short. When it posts a need, only the partners who have that equipment free on those dates see it, allowing a transport day on either side. They make offers, and the asker accepts them until the need is filled. Under Loans, the lender then marks the lights as sent, and checks them in or writes them off, and the borrower can ask to keep them longer. Any that are late show on both boards, and aren't lent again.
+A borrowing board for stage lighting firms. Each firm privately keeps its stock and its bookings, and sees on a calendar where it will run short. When it posts a need, only the partners who have that equipment free on those dates see it, allowing a transport day on either side. They make offers, and the asker accepts them until the need is filled. Once a day, it can remind those that haven't answered. Under Loans, the lender then marks the lights as sent, and checks them in or writes them off, and the borrower can ask to keep them longer. Any that are late show on both boards, and aren't lent again.
 
 ## Starting it
 
@@ -19,6 +19,7 @@ An admin appoints more coordinators under People, and can demote or disable any 
 - A firm's own bookings get no transport days, so enter every day that the equipment is off the shelf.
 - Every admitted firm is a partner, and entered stock is taken on trust. So a firm that makes up its stock can be shown any open request.
 - A rival that's shown a request sees how many are still needed, so it can tell how many were lent. It isn't told by whom, or on what terms.
+- A reminder is only mailed to partners that can spare some, but its count includes those that can't, so that it gives nobody's stock away. One that's for three partners may reach none.
 - An asker may narrow down what a lender can spare, even to the exact figure, by agreeing and canceling real loans. The lender sees each one.
 - A loan is only followed if its lender marks it as sent, by its return day. Until then, either firm may cancel it on the day that it travels, and its lights count as spare after its dates even if they never come back.
 - Checking in and writing off are final, and only the lender's word counts. If lost lights turn up, raise the stock by hand.
@@ -32,13 +33,20 @@ The proofs take the store's word for what its tables and indexes return, and say
 - Late lights are never spare, however far ahead the dates are.
 - A firm's list of partners' requests has just those that it can help with or has made an offer on, until their first transport day ends, and never its own. To help, it has to be able to spare at least one, the request has to be open, and both firms have to be admitted. The spare quantity and the most that it may offer are right for each. The list's order, its other figures and its way to the screen are only tested.
 - The functions that fetch a firm's requests, offers, loans and people give only those that it may see. That every query goes through them is only tested.
-- A mail about lending is only addressed to someone who is in the firm that it's for, and one about a need only if that firm can help, going by the day that it was posted, so a late mail may be out of date. That it's for the right firm, and is sent, is only tested.
+- A mail about lending is only addressed to someone who is in the firm that it's for, and one about a need, including a reminder, only if that firm can help. That goes by the day of the posting or the reminder, so a late mail may be out of date. That it's for the right firm, and is sent, is only tested.
 
 ### Offering, accepting and canceling
 - An offer goes through exactly when the firm can help, can spare that many, hasn't already offered, offers no more than is still needed, and sends the note that the request has now. A change to an offer, or a confirmation, is refused on any other note too. That the page sends the note that it showed is only tested.
 - An acceptance goes through exactly when it's the asker's, the request is open, both firms are admitted, the offer is as it was shown and was made on the note that the request has now, its lender can still spare all of it, and no more is taken than was offered or is needed.
 - Accepting never leaves any firm short of any type on any day, or shorter than it already was.
 - A cancellation goes through exactly when it comes from one of the loan's firms, for the first time, before the loan is marked as sent and before the first transport day ends.
+
+### Reminding partners
+- A reminder goes through exactly when it's the asker's, that firm is admitted, the request is open, its last reminder was on an earlier day or it has had none, and some admitted partner hasn't answered. An answer is an offer that's still there, even a declined one, or a loan, even a canceled one.
+- It's saved with today's date and the number of those partners, and mail is never queued for any other firm.
+- It changes no request, offer or loan.
+
+That each of those partners that can help gets the mail, what it says, and the saved figures' way to the screen are only tested.
 
 ### Following a loan
 - Every light that was sent is exactly one of out, back or lost.
@@ -57,6 +65,7 @@ These are proved for every mutation, and the server also checks them on each sav
 - A loan is only extended to the day that's being asked for, while both firms are admitted, and if the lender then owns all that it has promised on each added day from today on.
 - A new loan is only agreed while its request has the note that its offer was made on, and it keeps that note for good. Only the lender changes which note an offer is on, by offering again. That the upgrade gives older offers their request's note is only tested.
 - No offer is for more than is needed when it's made. Closing a request is final, and a new one is never for a retired type.
+- Only an admitted asker's people save a reminder, and only for an open request. It has the day of its change, which is later than that of the request's last one, and it's never removed. So no request has two in a day.
 - A suspended firm doesn't ask, offer or accept, and nobody offers to it or accepts from it.
 - Only a firm's own people change its stock, bookings, requests and details, or let someone into it, and the last of them whose account isn't disabled can't leave.
 - Only a coordinator changes the equipment list, or admits or suspends a firm. A firm is only admitted or readmitted if it has someone whose account isn't disabled. Only a waiting firm is ever removed, by its founder or a coordinator.
@@ -67,7 +76,7 @@ One more is only checked on each save: nobody but a coordinator sets someone els
 Disabling or enabling someone never leaves an admitted firm newly without anyone who can sign in, and changes no firm that still has someone. The compiler checks that no other code disables an account. The proof takes it as given that Stet's library shuts out just the person that it's asked to. That's only tested, as are the coordinator's message, and that withdrawing an invitation can't remove one of a firm's people.
 
 ### Stock and bookings stay private
-- No firm's stock or bookings make any difference to the reply or the refusal when someone adds a booking, posts, reads, amends or closes a request, declines an offer, lists or cancels loans, marks one as sent, checks lights in, or makes, withdraws or declines an ask to extend.
+- No firm's stock or bookings make any difference to the reply or the refusal when someone adds a booking, posts, reads, amends or closes a request, reminds partners of one or reads its last reminder, declines an offer, lists or cancels loans, marks one as sent, checks lights in, or makes, withdraws or declines an ask to extend.
 - Whatever quantity an asker tries to accept, the reply depends on them only through whether the whole offer still stands.
 
 Those compare one reply, and not what's saved or sent later. So they don't stop an asker from working out what a lender can spare by agreeing and canceling loans. The other calls are only tested, including the board and the lists of requests and offers.
@@ -76,18 +85,19 @@ Stock and bookings are private rows, and the compiler checks that only four func
 
 ## What's only tested
 - That replies give nothing away. Scenes are played twice, with different stock, bookings, offers, requests or loans, and outsiders have to be sent the same bytes. The outsiders include partners, the coordinator, someone who has asked to join the firm and someone who has left it. Setting a password and turning down a firm are only tried where they're refused. How long a reply takes isn't compared, and nor is when an open page is told to refresh.
-- That each firm's board, offers, loans, late lights, shortages and calendar match a plain model, after each of a generated series of steps. Those change stock, bookings, requests and their notes, offers, loans and each of their steps, suspensions and accounts, in any order.
+- That each firm's board, offers, loans, late lights, shortages and calendar match a plain model, after each of a generated series of steps. Those change stock, bookings, requests and their notes, reminders, offers, loans and each of their steps, suspensions and accounts, in any order.
 - That the offer form suggests the need or nothing, which changes of note are mailed, and the mail for each step of a loan.
 - A firm's own planning: the calendar, shortages and what's left to ask for, what a booking's form says is free, and finding the rows for them.
 - That other good calls go through, that each refusal explains itself, and the rules for a booking's dates and types.
 - Two people acting at once, lost replies, crashes and restarts.
 - Everything on the page.
 
-`stet test` runs the tests, and `--scripts` also opens the built server's page in Chromium. Two tests of the layout need Chromium too, and `--skip-without-chromium` leaves them out.
+`stet test` runs the tests, and `--scripts` also opens the built server's page in Chromium. Three tests of the layout need Chromium too, and `--skip-without-chromium` leaves them out.
 
 ## Finding your way
 - src/rows.stet has what's saved, and src/state.stet and src/rules.stet have the rules for it.
 - src/shelf.stet works out what's spare, from the rows that src/inventory.stet gathers. src/commitments.stet says what that should come to, and src/proofs/ shows that it does.
+- src/reminders.stet has reminders, and src/notices.stet writes and sends the mail about lending.
 - src/dispatch.stet has sending, checking in and writing off, and src/extensions.stet has the asks to keep lights longer.
 - src/access.stet says who may see and do what. Most other files in src/ export what the screens in site/src/ call.
 - src/secrecy.stet has the proofs about privacy, src/privacy.tests its scenes, and src/model.tests the model.
@@ -103,4 +113,4 @@ For a hosting service, run `stet release --verify --target x86_64-linux-gnu` and
 - SMTP is the mail relay's HOST:PORT, and SMTP_LOGIN is user:password@HOST if it needs a login. MAIL_FROM is the sender's address, and SITE_URL is where a mail's links lead.
 - TZ is the time zone in which the board's days begin and end, such as Europe/London. Without it, that's the machine's.
 
-Take a backup before you upgrade from a build that couldn't mark a loan as sent, since going back needs one. Loans that are under way can be marked afterward. No upgrade suspends a firm, so have the coordinator suspend any whose people were all disabled under an earlier build.
+Take a backup before you upgrade from a build that had no reminders, since going back needs one. Requests that are open can have a reminder afterward, and loans that are under way can be marked as sent. No upgrade suspends a firm, so have the coordinator suspend any whose people were all disabled under an earlier build.
