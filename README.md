@@ -26,62 +26,75 @@ An admin appoints more coordinators under People, and can demote or disable any 
 - A firm's new name needs no approval, so it can look just like a partner's, and a suspended firm can take the very same name. Being told that a name is taken also shows a newcomer that such a firm has registered.
 
 ## What's proved
-The proofs take the store's word for what its tables and indexes return, and say nothing of a call that panics. Those about deadlines take today's date as given. Working that out from the server's time zone is only tested.
+The proofs are about the server's decisions, and these gaps apply to all of them.
+- **The page** is only tested, including that it shows the server's figures and sends back what it showed.
+- **Today's date** is taken as given. Working it out from the server's time zone is only tested.
+- **Mail** has some proved limits on who may get it, given below. That it's queued for the right firm, says the right thing and is sent is only tested.
+- **Stet's store** is trusted to return the rows that were saved, and to save one change at a time. Nothing is proved about a call that crashes.
 
 ### What's spare, and who is shown what
-- The spare quantity is the lowest on any day of the loan, including its transport days, of what the firm owns less all its saved bookings and all that counts as lent. Lights count through the day that they're checked in, up to the day that they're written off, and on every later day once they're late. That covers finding those rows through the indexes.
-- Late lights are never spare, however far ahead the dates are.
-- A firm's list of partners' requests has just those that it can help with or has made an offer on, until their first transport day ends, and never its own. To help, it has to be able to spare at least one, the request has to be open, and both firms have to be admitted. The spare quantity and the most that it may offer are right for each. The list's order, its other figures and its way to the screen are only tested.
+- A firm's spare quantity is what it owns, less its bookings and what counts as lent, on the worst day of the loan, including the transport days.
+- Lent lights count through their return day. Those that are checked in count through the day recorded for that, and those that are written off stop counting on the day recorded. That the day recorded is today is only tested.
+- Lights that were marked as sent and are late are never spare, however far ahead the dates are.
+- A firm can help with a partner's request if it's open, both firms are admitted, and the firm can spare at least one.
+- A firm's list of partners' requests has just those that it can help with or has an offer on, until their first transport day ends. Each has the right spare quantity, and the right limit on what it may offer. The list's order and its other figures are only tested.
 - The functions that fetch a firm's requests, offers, loans and people give only those that it may see. That every query goes through them is only tested.
-- A mail about lending is only addressed to someone who is in the firm that it's for, and one about a need, including a reminder, only if that firm can help. That goes by the day of the posting or the reminder, so a late mail may be out of date. That it's for the right firm, and is sent, is only tested.
+- Mail about lending that's queued for a firm is only addressed to that firm's people. One about a need, including a reminder, also requires that the firm can help. Deadlines and lateness go by the day that it was queued, so a delayed mail may be out of date.
 
 ### Offering, accepting and canceling
-- An offer goes through exactly when the firm can help, can spare that many, hasn't already offered, offers no more than is still needed, and sends the note that the request has now. A change to an offer, or a confirmation, is refused on any other note too. That the page sends the note that it showed is only tested.
-- An acceptance goes through exactly when it's the asker's, the request is open, both firms are admitted, the offer is as it was shown and was made on the note that the request has now, its lender can still spare all of it, and no more is taken than was offered or is needed.
-- Accepting never leaves any firm short of any type on any day, or shorter than it already was.
-- A cancellation goes through exactly when it comes from one of the loan's firms, for the first time, before the loan is marked as sent and before the first transport day ends.
+- A new offer goes through exactly when the firm can help, has no offer on the request already, can spare that many, offers no more than is still needed, and was shown the note that the request has now. Changing or confirming an offer needs that note too.
+- The asker can accept exactly when the request is open, both firms are admitted, and it takes no more than was offered or is needed. The offer also has to be as it was shown, not declined, and made on the request's present note, and its lender has to be able to spare all of it.
+- Accepting never makes a firm short on any day, or shorter than it already was.
+- Either of a loan's firms can cancel it, once, exactly when it isn't marked as sent and its first transport day hasn't ended.
 
 ### Reminding partners
-- A reminder goes through exactly when it's the asker's, that firm is admitted, the request is open, its last reminder was on an earlier day or it has had none, and some admitted partner hasn't answered. An answer is an offer that's still there, even a declined one, or a loan, even a canceled one.
-- It's saved with today's date and the number of those partners, and mail is never queued for any other firm.
+- An admitted asker can remind exactly when its request is open and has had no reminder today or later, and some admitted partner hasn't answered. An answer is an offer that's still there, even a declined one, or a loan, even a canceled one.
+- A reminder is saved with today's date and the number of those partners, and no other firm is picked to be told.
 - It changes no request, offer or loan.
-
-That each of those partners that can help gets the mail, what it says, and the saved figures' way to the screen are only tested.
 
 ### Following a loan
 - Every light that was sent is exactly one of out, back or lost.
-- Sending, checking in, writing off and agreeing only go through for the lender's people, and only if the loan and its ask are as they were shown. That the page sends what it showed is only tested.
-- Given that, a loan can be marked as sent exactly when it's neither canceled nor sent, from its first transport day to its return day. Any number that are still out can be checked in, or written off if the stock is as it was shown too. Just that many move, and a write-off lowers the stock by as many, stopping at 0.
-- An ask goes through exactly when it's the borrower's, both firms are admitted, some lights are out, and it's for a later last day, from today on and within two years.
-- Agreeing goes through exactly when an ask is waiting, both firms are admitted, and the lender can do without the lights on each added day from today on. It moves the last day to the one asked for, and never leaves any firm short on any day, or shorter than it already was.
+- Only the lender's people can send, check in, write off or agree to extend, and only if the loan and any ask to extend it are as they were shown.
+- They can mark a loan as sent exactly when it's neither canceled nor sent, from its first transport day to its return day.
+- They can check in or write off any number that are still out, and just that many move. A write-off also needs the stock to be as it was shown, and lowers it by as many, stopping at 0.
+- The borrower can ask to extend exactly when both firms are admitted, some lights are out, and it asks for a later last day that hasn't passed and keeps the loan within two years.
+- The lender can agree exactly when an ask is waiting, both firms are admitted, and it can do without the lights on each added day from today on. That moves the last day to the one asked for, and never makes a firm short on any day, or shorter than it already was.
 
-That withdrawing and declining go through, what the lender is told it can spare for an ask, and what a borrower counts as borrowed are only tested.
+That an ask can be withdrawn or declined, what the lender is told it can spare for one, and what a borrower counts as borrowed are only tested.
 
 ### Every change
-These are proved for every mutation, and the server also checks them on each save. They go by the day that the change records for itself. Rows that an earlier build saved are only checked against the second.
-- No offer or new loan is for more than the spare quantity, as it stands when it's saved. Saves happen one at a time, and each makes at most one loan.
-- A request counts as filled by exactly the sum of its loans that haven't been canceled. Its type can't hold more than was asked for.
-- A loan comes from an offer that the lender made and the asker accepted, for that type and those dates, and for no more than was offered. After that, one of its two firms may cancel it until it's sent, and it's otherwise only changed a step at a time. Only the lender sends it, checks in, writes off or agrees, only the borrower asks, and only an ask is ever taken back.
+These are proved for every call that changes something, and the server also checks them on each save. Where they depend on the date, they take the call's word for it. They aren't proved of what an earlier build saved, where only the sum of each request's loans is checked.
+- No offer or new loan is for more than its lender can spare when it's saved, and no save makes more than one loan.
+- A request counts as filled by exactly the sum of its loans that haven't been canceled. That this is never more than was asked for is proved for accepting, and checked on every other change.
+- A loan comes from an offer that the lender made and the asker accepted, for that type and those dates, and for no more than was offered.
+- Either firm may cancel a loan until it's sent. Otherwise only its lender's and borrower's steps above change it, and none is undone, except that an ask can be replaced, withdrawn or declined.
 - A loan is only extended to the day that's being asked for, while both firms are admitted, and if the lender then owns all that it has promised on each added day from today on.
 - A new loan is only agreed while its request has the note that its offer was made on, and it keeps that note for good. Only the lender changes which note an offer is on, by offering again. That the upgrade gives older offers their request's note is only tested.
 - No offer is for more than is needed when it's made. Closing a request is final, and a new one is never for a retired type.
-- Only an admitted asker's people save a reminder, and only for an open request. It has the day of its change, which is later than that of the request's last one, and it's never removed. So no request has two in a day.
+- Only an admitted asker's people save a reminder, only for an open request, and never twice in a day.
 - A suspended firm doesn't ask, offer or accept, and nobody offers to it or accepts from it.
-- Only a firm's own people change its stock, bookings, requests and details, or let someone into it, and the last of them whose account isn't disabled can't leave.
+- Only a firm's own people change its stock, bookings, requests and details, or let someone into it. The last of them whose account isn't disabled can't leave.
 - Only a coordinator changes the equipment list, or admits or suspends a firm. A firm is only admitted or readmitted if it has someone whose account isn't disabled. Only a waiting firm is ever removed, by its founder or a coordinator.
 
 One more is only checked on each save: nobody but a coordinator sets someone else's name.
 
 ### Disabling an account
-Disabling or enabling someone never leaves an admitted firm newly without anyone who can sign in, and changes no firm that still has someone. The compiler checks that no other code disables an account. The proof takes it as given that Stet's library shuts out just the person that it's asked to. That's only tested, as are the coordinator's message, and that withdrawing an invitation can't remove one of a firm's people.
+Disabling or enabling someone never leaves an admitted firm newly without anyone who can sign in, and changes no firm that still has someone. The compiler checks that no other code disables an account.
+
+The proof assumes that Stet's library shuts out just the person that it's asked to. That's only tested, as are the coordinator's message, and that withdrawing an invitation can't remove one of a firm's people.
 
 ### Stock and bookings stay private
-- No firm's stock or bookings make any difference to the reply or the refusal when someone adds a booking, posts, reads, amends or closes a request, reminds partners of one or reads its last reminder, declines an offer, lists or cancels loans, marks one as sent, checks lights in, or makes, withdraws or declines an ask to extend.
-- Whatever quantity an asker tries to accept, the reply depends on them only through whether the whole offer still stands.
+- No firm's stock or bookings make any difference to the reply, or the refusal, when someone:
+  - adds a booking;
+  - posts, reads, changes or closes a request, reminds partners of it, or reads its last reminder;
+  - declines an offer;
+  - lists or cancels loans, marks one as sent, or checks lights in;
+  - makes, withdraws or declines an ask to extend.
+- Whatever quantity an asker tries to accept, all that the reply tells it about them is whether the lender can still spare the whole offer.
 
-Those compare one reply, and not what's saved or sent later. So they don't stop an asker from working out what a lender can spare by agreeing and canceling loans. The other calls are only tested, including the board and the lists of requests and offers.
+The other calls are only tested for this, including the board and the lists of requests and offers. And each proof is about one reply, so an asker can still work out what a lender can spare by agreeing and canceling loans.
 
-Stock and bookings are private rows, and the compiler checks that only four functions can get the right to read them: one for a firm's own people, one that tells an asker whether an offer still stands, one that decides whether to mail a firm about a need, and the rules above. That doesn't cover the rows' keys, or the index of bookings by type and period.
+The compiler also checks that only four functions can get the right to read stock and bookings: one for a firm's own people, one that tells an asker whether an offer still stands, one that decides whether to mail a firm about a need, and the checks on each save. That protects the numbers, job names and exact dates. That no reply shows which types a firm has entered or booked, or roughly when, is only tested.
 
 ## What's only tested
 - That replies give nothing away. Scenes are played twice, with different stock, bookings, offers, requests or loans, and outsiders have to be sent the same bytes. The outsiders include partners, the coordinator, someone who has asked to join the firm and someone who has left it. Setting a password and turning down a firm are only tried where they're refused. How long a reply takes isn't compared, and nor is when an open page is told to refresh.
