@@ -71,3 +71,60 @@ that both of these are only tested.
   that a reminder's mail is never queued for any other firm.
 - A check-in was recorded under the day before, which frees its lights a day early. README.md said that
   lights count through the day that they're checked in, and not that no claim ties that day to today.
+
+## 2027-01-09, of 986cfcf
+
+This looked where the review above didn't, at the same code. One small bug was found. Nothing that was
+tried panicked, lost saved data, or showed anyone another firm's stock list or bookings.
+
+### What was tried
+- Upgrades: data from the build of c0b245f, opened by this one directly and by way of 494ed07. Loans
+  and offers came through, older offers were held by a new note, and the queued mail was all sent.
+- Accounts: inviting an address that's taken, joining with one that's invited, unusual addresses, two
+  admins demoting each other at once, and two colleagues leaving or removing each other at once. Also
+  an open tab whose person is removed, and a second firm signing in on the same browser.
+- Mail: one person's mailbox full or refused among good ones, which held nobody else up, and the
+  dates in mail from a server in Los Angeles time.
+- The page: each step of a sent loan in Chromium, typing before the scripts have loaded, a dialog
+  whose loan changes under it, two people editing a booking's lines, a lost reply to Post, sorting
+  and searching, seven browser languages, markup in a note, odd numbers, and random clicks.
+- Size: 200 firms with 3,980 offers, a booking of 250 lines, and 8,000 past bookings of 15 lines. No
+  query that was timed took over 0.3 s, and that booking saved in 0.5 s.
+
+### Bugs
+**1. A stock figure is dropped, with no warning, if its screen is left by the browser's Back.**
+- Input: Beam has 20 spots entered. Bo goes from the board to Stock, changes the 20 to 5, and goes Back
+  with the cursor still in the field. This was seen on the built server in Chromium, and in a scene
+  with `tab.back()`.
+- Right answer: the 5 is saved, or Bo is told then that it wasn't. The screen has no Save button, and
+  says "A number is saved as you leave it". Leaving by Tab or Sign out does save it.
+- What happened: the stock stayed at 20, and the board gave no message. It said "You can spare 20" and
+  suggested offering 20, and a loan of 20 was then agreed. The 5 is only mentioned, as text that "may
+  not have been saved", if Bo opens Stock again. Closing the tab doesn't save it either.
+
+### For the owner to decide
+Each of these was seen, and breaks no written rule, but could hurt someone. The likeliest to matter
+come first.
+
+1. **A borrower isn't told that its lender is gone.** The coordinator disabled Beam's only person, which
+   suspended Beam. Apex got no mail, and its board still said "Arrives from Beam" and "You have enough".
+2. **Anyone who is let into a firm can take it, and the coordinator can't give it back.** Di was let
+   into Apex and removed its founder. Disabling Di suspended Apex, after which the founder couldn't ask
+   to join it, and it couldn't be readmitted without enabling Di.
+3. **A retired type's stock can't be raised from 0 on the Stock screen.** Its row goes as soon as a 0 is
+   saved, even by mistake. It also goes when the last ones are written off, so README.md's "If lost
+   lights turn up, raise the stock by hand" then needs the coordinator to restore the type.
+4. **Renaming a type changes what agreed loans are for.** Apex's loan of 10 × Spot became 10 × Hazer,
+   and Apex wasn't mailed. The list also takes "PAR 64" a second time with two spaces in it, which
+   would hide the stock that's entered under one from a request for the other.
+5. **A quantity that an asker has typed can go back to the whole offer.** Apex typed 3 beside an offer
+   of 10. Beam's stock dipped and came back, the field showed 10 again, and Accept took 10. A notice
+   quoted the 3, but didn't stop the press, as a change of terms does.
+6. **With a mistake in the mail settings, a reminder goes through and its mail is thrown away.** With a
+   bad MAIL_FROM it used up the day, and nothing was sent once that was mended. The log only warns
+   about joining, invitations and passwords.
+7. **Nothing limits the mail that a firm can cause by posting.** Fifty posts sent 9,950 mails in 20 s.
+8. **Nobody is mailed when someone asks to join their firm,** so a newcomer waits until a colleague
+   happens to look at the board.
+9. **The calendar's past goes by today's stock.** Beam owned 10, lent them and wrote them off. Its
+   calendar then showed it 10 short on each day of that loan.
