@@ -1,10 +1,7 @@
 # Notes
 
 ## Open questions
-- Should a reminder go to a partner that can't spare any? The ticket says every admitted partner that
-  hasn't answered, but the mail gives the request away, and a firm only sees one that it can help
-  with. That rule is kept, so such a partner isn't mailed. It's still counted, and the reminder still
-  goes through, or the asker would learn who has stock. So a reminder "for 3 partners" may reach none.
+None.
 
 ## Rules that must always hold
 Who may do what:
@@ -144,6 +141,6 @@ Lending:
   dismissed.
 - A reminder is mailed to those partners' people, if their firm can help and they haven't turned mail
   off. It says that it's a reminder, gives the asker, the type, the dates and how many are still
-  needed as it's sent, and links to the board.
+  needed as it's sent, and links to the board. A partner that can spare none is counted all the same.
 - A request's page shows the day of its last reminder, and how many partners that was for, whatever
   their mail settings or stock. It still does once the request is no longer open.
