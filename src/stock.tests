@@ -1,5 +1,5 @@
-import test_tabs { css }
-import server/scenarios { TestClient, wait }
+import test_tabs { BrowserTab, css }
+import server/scenarios { TestClient, becomes_true, wait }
 import ./account { signed_in }
 import ./bookings { book }
 import ./colleagues { colleague }
@@ -8,6 +8,7 @@ import ./firms { founder }
 import ./lending { Cast, three_firms }
 import ./loans { lend }
 import ./main { play }
+import ./reminders { Need, posted_need }
 import ./requests { ask }
 import ./shelf { days }
 import ./board
@@ -100,5 +101,52 @@ test "a coordinator has no stock list to see, and stock needs a listed type" {
     expect signed_in("admin").send(Server.stock.list()) fails e and e.kind is :forbidden
     expect founder("ann", "Arc").send(Server.stock.set("nothing", Edit.of(0, 1))) fails e
       and e.message == "That isn't on the equipment list."
+  })
+}
+
+// ## Leaving the screen
+
+// Goes from the board to Stock, and types over the number of spots without leaving the field.
+fn typing_spots(member: TestClient, text: Str) -> BrowserTab {
+  tab = member.open_tab("/")
+  tab.click("Stock")
+  tab.type("How many Spot", text)
+  tab
+}
+
+test "a number is saved if the screen is left by Back" with test_tabs {
+  play(() => {
+    Need { spot, bo, .. } = posted_need()
+    tab = typing_spots(bo, "5")
+    tab.back()
+    expect becomes_true(5s, () => tab.is_visible("You can spare 5"))
+    expect owned_by(bo, spot) == 5 and not tab.has_text(css("body"), "t saved")
+  })
+}
+
+test "someone who leaves a number that can't be saved is told, and may stay" with test_tabs {
+  play(() => {
+    Need { spot, bo, .. } = posted_need()
+    tab = typing_spots(bo, "-3")
+    tab.back()
+    expect tab.is_visible("Your number for Spot hasn't been saved")
+    tab.click("Stay")
+    expect tab.address() == "/stock" and tab.value("How many Spot") == "-3"
+
+    wait(1s)
+    tab.click("Board")
+    tab.click("Leave anyway")
+    expect tab.is_visible("You can spare 20") and owned_by(bo, spot) == 20
+  })
+}
+
+test "going Back with nothing changed saves nothing, and gives no warning" with test_tabs {
+  play(() => {
+    Need { bo, .. } = posted_need()
+    tab = typing_spots(bo, "5")
+    tab.type("How many Spot", "20")
+    tab.back()
+    expect tab.is_visible("You can spare 20")
+    expect not tab.has_text(css("body"), "saved") and tab.browser_messages().is_empty()
   })
 }
