@@ -150,3 +150,52 @@ test "going Back with nothing changed saves nothing, and gives no warning" with 
     expect not tab.has_text(css("body"), "saved") and tab.browser_messages().is_empty()
   })
 }
+
+type Exit = back | link | sign_out | reload | search | next_page | last_of_retired
+type Trouble = nothing | colleague_saves | offline
+
+// Whether the page or the browser has said that something isn't saved, or may not be.
+fn was_warned(tab: BrowserTab) -> Bool {
+  warnings: [Str] = ["n't saved", "n't been saved", "not have been saved"]
+  not tab.browser_messages().is_empty() or warnings.any(it => tab.has_text(css("body"), it))
+}
+
+test "however its field goes, a typed number is either saved or the person is told" with test_tabs {
+  set_time_limit(5m)
+  (exit, trouble, typed) = (each(Exit.all), each(Trouble.all), each("0", "-3"))
+  play(() => {
+    (spot, ann) = (add_type("Spot"), founder("ann", "Arc"))
+    di = colleague(ann, "di")
+    set_stock(ann, spot, 20)
+    if exit == :next_page {
+      for number in 1..=25 { _ = add_type(rows.Name("Wash {number}")) }
+    }
+
+    tab = typing_spots(ann, typed)
+    match trouble {
+      :nothing => {}
+      :colleague_saves => set_stock(di, spot, 12)
+      :offline => tab.set_network(:offline, optional: true)
+    }
+
+    wait(3s)
+    match exit {
+      :back => tab.back()
+      :link => tab.click("Board")
+      :sign_out => tab.click("Sign out")
+      :reload => tab.reload()
+      :search => tab.type("Search", "Hazer")
+      :next_page => tab.press_in("Next page", "enter")
+      :last_of_retired => {
+        signed_in("admin").send(Server.equipment.set_retired(spot, true))
+        tab.press("enter")
+        wait(1s)
+        tab.back()
+      }
+    }
+
+    // A save is tried for 30 seconds before it's given up.
+    wait(if trouble == :offline { 45s } else { 3s })
+    expect was_warned(tab) != (typed.to_int() == Int(owned_by(di, spot)))
+  })
+}
