@@ -44,6 +44,10 @@ Lending:
 - No request has two reminders in a day, even when two people press at once.
 - A reminder changes no offer or loan, nor what the request asks for.
 
+On the page:
+- A stock figure that someone typed is never dropped without their being told, within the limit that
+  README.md gives.
+
 ## Other rules
 - No two equipment types have the same name, whatever their capitals. A type is retired, and never
   removed.
@@ -60,6 +64,9 @@ Lending:
   earlier build left admitted in that state is for the coordinator to suspend.
 - A firm may overbook itself, by booking more than it owns or lowering its stock, even after it has
   agreed to lend. The loan stands, and the firm is shown how many it's short.
+- Leaving Stock by a link, Back or Sign out saves a changed number. If it can't be saved, the person
+  is told, and can stay to mend it unless it was already on its way. The browser asks before a reload
+  or a closed tab drops one.
 - A firm's own bookings get no transport days.
 - Equipment that a firm has borrowed is never counted as spare.
 - A booking or a loan lasts two years at most, and no count is over 99,999.

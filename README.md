@@ -17,6 +17,7 @@ An admin appoints more coordinators under People, and can demote or disable any 
 ## Its limits
 - A firm may overbook itself, even after it has agreed to lend. The loan stands, and only that firm is shown that it's short.
 - A firm's own bookings get no transport days, so enter every day that the equipment is off the shelf.
+- A stock figure is saved as its field or its screen is left, and the browser is asked to warn before a reload or a closed tab drops one. Some browsers don't warn, especially on a phone, and none can if it crashes or discards the tab. A figure that was still being typed is then not saved. Nor is one in another tab when someone signs out.
 - Every admitted firm is a partner, and entered stock is taken on trust. So a firm that makes up its stock can be shown any open request.
 - A rival that's shown a request sees how many are still needed, so it can tell how many were lent. It isn't told by whom, or on what terms.
 - A reminder is only mailed to partners that can spare some, but its count includes those that can't, so that it gives nobody's stock away. One that's for three partners may reach none.

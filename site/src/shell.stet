@@ -3,12 +3,22 @@ import avatar { Avatar }
 import icons { Icon }
 import router
 import ../../src/account
+import ../../src/stock
 import ./layout { Layout }
 
 pub view Shell(children: view()) in Layout {
   live me = await Server.account.me()
 
   task live { await Server.follow_changes() }
+
+  // Pressing this may have just sent a stock figure. If that fails, Stock has to be there to ask.
+  action sign_out() {
+    skip if running
+
+    await until Server.stock.set.pending.is_empty()
+    await next_draw()
+    Server.sign_out("/")
+  }
 
   <div class="shell side">
     <header class="dark">
@@ -34,7 +44,7 @@ pub view Shell(children: view()) in Layout {
           <Avatar name={@me.name}/>
           <span class="wide-only">{@me.name}</span>
         </a>
-        <button class="ghost icon end" aria-label="Sign out" on.click={Server.sign_out("/")}>
+        <button class="ghost icon end" aria-label="Sign out" on.click={sign_out()}>
           <Icon name={icons.log_out}/>
         </button>
       </div>
