@@ -1,10 +1,18 @@
 // Once someone has begun a form, nobody else's change alters the quantity that it sends.
-import test_tabs
+import calls { Edit, Seen }
+import test_tabs { BrowserTab }
 import server/scenarios { TestClient, becomes_true, wait }
+import ./account { signed_in }
+import ./admissions
 import ./borrowing { Proposal }
+import ./firms { applicant }
+import ./lending { Terms, offering }
+import ./loans { lend }
 import ./main { play }
 import ./reminders { Need, posted_need }
-import ./requests { amending }
+import ./requests { amending, rewording }
+import ./rows { Note, Quantity }
+import ./stock { set_stock }
 
 with scenarios
 
@@ -30,5 +38,130 @@ test "terms that are typed beside a suggested 4 are offered for 4" with test_tab
     expect untouched.value("How many") == "20"
     untouched.click("Offer")
     expect offer_by("Cue", ann, id)?.quantity == 20
+  })
+}
+
+test "a reload never puts the terms back beside another quantity" with test_tabs {
+  play(() => {
+    Need { id, ann, bo, .. } = posted_need()
+    (tab, needed) = (bo.open_tab("/"), each(Quantity(10), 20))
+    tab.type("Terms", "£40 the lot")
+    _ = ann.send(amending(id, 10, needed))
+    wait(3s)
+    tab.reload()
+    expect tab.value("How many") == "{needed}"
+    expect tab.value("Terms") == if needed == 10 { "£40 the lot" } else { "" }
+  })
+}
+
+// ## Any form, and any changes
+
+// Beam can't spare all of the largest.
+type Needed = Int where 10 <= it <= 22
+type Short = Int where 0 <= it <= 9
+
+// What others do meanwhile. Each leaves the request open, with room for the deal.
+type Upset =
+  | need(Needed)
+  | need_while_away(Needed)  // The person looks at another screen, and comes Back.
+  | stock_dips(Short)
+  | filled_for_a_while
+  | reworded_for_a_while
+  | suspended_for_a_while
+
+// Long enough for an open page to draw a change.
+const moment = 3s
+
+fn Need.ask_for(self, quantity: Quantity) {
+  _ = @ann.send(amending(@id, @ann.send(Server.requests.one(@id)).quantity, quantity))
+}
+
+fn Need.suffer(self, upset: Upset, tab: BrowserTab) {
+  match upset {
+    :need(quantity) => @ask_for(quantity)
+    :need_while_away(quantity) => {
+      tab.click("Calendar")
+      @ask_for(quantity)
+      tab.back()
+    }
+    :stock_dips(owned) => {
+      set_stock(@bo, @spot, owned)
+      wait(moment)
+      set_stock(@bo, @spot, 20)
+    }
+    :filled_for_a_while => {
+      @ask_for(10)
+      lend(@cy, @ann, @id, 10)
+      wait(moment)
+      @cy.send(
+        Server.loans.cancel(
+          @cy.send(Server.loans.list(false)).map(it => copy it.id).max() else never
+        )
+      )
+    }
+    :reworded_for_a_while => {
+      _ = @ann.send(rewording(@ann, @id, "Outdoors"))
+      wait(moment)
+      _ = @ann.send(rewording(@ann, @id, ""))
+    }
+    :suspended_for_a_while => {
+      signed_in("admin").send(Server.admissions.suspend(applicant("Beam")))
+      wait(moment)
+      signed_in("admin").send(Server.admissions.admit(applicant("Beam")))
+    }
+  }
+
+  wait(moment)
+}
+
+// The first press after a change may only be stopped, so this makes a second if it can.
+fn insist(tab: BrowserTab, button: Str) {
+  for _ in 0..2 {
+    if tab.is_visible(button) { tab.click(button) }
+    wait(moment)
+  }
+}
+
+type Typing = quantity | terms | both | terms_and_erase
+
+// Types in a form that shows 10, and gives the quantity that the person then means.
+fn begin(tab: BrowserTab, typing: Typing) -> Int {
+  if typing != :quantity { tab.type("Terms", "£40 the lot") }
+  if typing == :terms_and_erase { tab.type("Terms", "") }
+  if typing is :quantity | :both { tab.type("How many", "3") }
+  tab.value("How many").to_int() else never
+}
+
+test "a begun offer is for the quantity that was there or was typed" (
+  typing: Typing,
+  upsets: [Upset; 3],
+) with test_tabs {
+  set_time_limit(5m)
+  play(() => {
+    need = posted_need()
+    tab = need.bo.open_tab("/")
+    meant = begin(tab, typing)
+    for upset in upsets { need.suffer(upset, tab) }
+    insist(tab, "Offer")
+    expect offer_by("Beam", need.ann, need.id) is some(made) and made.quantity == meant
+  })
+}
+
+test "a begun change to an offer is for that quantity too, unless its form has closed" (
+  typing: Typing,
+  upsets: [Upset; 3],
+) with test_tabs {
+  set_time_limit(5m)
+  play(() => {
+    need = posted_need()
+    need.bo.send(offering(need.id, 10))
+    (tab, first) = (need.bo.open_tab("/"), offer_by("Beam", need.ann, need.id))
+    tab.click("Change")
+    meant = begin(tab, typing)
+    for upset in upsets { need.suffer(upset, tab) }
+    is_open = tab.is_visible("Send")
+    insist(tab, "Send")
+    made = offer_by("Beam", need.ann, need.id) else never
+    expect if is_open { made != first and made.quantity == meant } else { made == first }
   })
 }
