@@ -47,6 +47,8 @@ Lending:
 On the page:
 - A stock figure that someone typed is never dropped without their being told, within the limit that
   README.md gives.
+- Someone else's change never alters the quantity that's sent from a form that a person has begun to
+  fill in, unless it stops their press and shows them the new figure.
 
 ## Other rules
 - No two equipment types have the same name, whatever their capitals. A type is retired, and never
@@ -87,6 +89,9 @@ On the page:
   nothing back, so the same lights can be offered to two askers, and the first to accept gets them.
 - The offer form suggests the need if the firm can spare all that's still needed, and otherwise
   starts empty. The lender sees what it can spare either way.
+- That suggestion follows the need until someone types in any of the form's fields. The form then
+  keeps its quantity until the offer is made or the page is reloaded, even if it leaves the board for
+  a while. The form for changing an offer closes if the firm can't offer any.
 - An offer is made on the note that its lender was looking at. If that has changed since their page
   showed it, making or changing the offer is refused, and they're shown the new note.
 - While a request's note differs at all from the one that an offer was made on, none of that offer

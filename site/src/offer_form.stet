@@ -4,6 +4,7 @@ import editing { Draft }
 import widgets/toasts
 import ../../src/lending { OwnOffer, PartnerRequest, Terms }
 import ./layout { Field }
+import ./suggestion { suggestion }
 
 pub view Answer(request: PartnerRequest) {
   if request.offer is some(offer) {
@@ -15,6 +16,13 @@ pub view Answer(request: PartnerRequest) {
 
 view MadeOffer(request: PartnerRequest, offer: OwnOffer) {
   var is_editing = false
+
+  // Otherwise the form would come back by itself, without what had been typed in it.
+  task stop_editing {
+    run while request.most == 0
+
+    @is_editing = false
+  }
 
   if offer.earlier_note is some(earlier) {
     <dl class="notes">
@@ -42,22 +50,31 @@ view OfferForm(request: PartnerRequest) {
   live note = calls.deciding_on(request.note)
 
   // Any less than the need would be all that the firm can spare, which is its secret.
-  live suggested: Text = if request.spare >= request.still_needed {
-    "{request.still_needed}"
-  } else {
-    ""
-  }
+  live quantity = suggestion(
+    "offer {request.id}",
+    if request.spare >= request.still_needed { "{request.still_needed}" } else { "" },
+  )
 
+  // The key keeps a reload from putting the terms back beside another suggestion.
   // allow(unchecked-edit): It only suggests a quantity, and the server won't replace an offer.
   <form
     class="terms"
-    key={request.id}
+    key={(request.id, @quantity.suggested)}
+    on.input={@quantity.hold()}
     on.submit={
       await Server.lending.offer(request.id, @note.seen, form)
+      @quantity.finish()
       toasts.show("Your offer has gone to {request.asker.name}.", kind: :success)
     }
   >
-    <Field label="How many" name="quantity" inputmode="numeric" value={@suggested} required/>
+    <Field
+      label="How many"
+      name="quantity"
+      inputmode="numeric"
+      value={@quantity.initial}
+      on.input={@quantity.enter(value)}
+      required
+    />
     <Field label="Terms" name="note" placeholder="Rate, pickup (optional)"/>
     <button class="primary">"Offer"</button>
   </form>
