@@ -4,7 +4,7 @@ import test_tabs { BrowserTab }
 import server/scenarios { TestClient, becomes_true, wait }
 import ./account { signed_in }
 import ./admissions
-import ./borrowing { Proposal }
+import ./borrowing { Proposal, filled }
 import ./firms { applicant }
 import ./lending { Terms, offering }
 import ./loans { lend }
@@ -15,6 +15,9 @@ import ./rows { Note, Quantity }
 import ./stock { set_stock }
 
 with scenarios
+
+// Long enough for an open page to draw a change.
+const moment = 3s
 
 // The firm's offer, if the asker is shown one.
 fn offer_by(firm: Str, asker: TestClient, id: Str) -> Proposal? {
@@ -54,6 +57,26 @@ test "a reload never puts the terms back beside another quantity" with test_tabs
   })
 }
 
+test "a 3 that's typed beside an offer of 10 is still 3 after the offer has dipped" with test_tabs {
+  play(() => {
+    Need { spot, id, ann, bo, .. } = posted_need()
+    bo.send(offering(id, 10))
+    tab = ann.open_tab("/requests/{id}")
+    tab.type("How many from Beam", "3")
+    set_stock(bo, spot, 9)
+    expect becomes_true(15s, () => tab.is_visible("No longer available"))
+    expect not tab.is_visible("How many from Beam")
+    set_stock(bo, spot, 20)
+    wait(moment)
+    tab.click("Accept from Beam")
+    expect filled(ann, id) == 3
+
+    bo.send(offering(id, 7))
+    wait(moment)
+    expect tab.value("How many from Beam") == "7"
+  })
+}
+
 // ## Any form, and any changes
 
 // Beam can't spare all of the largest.
@@ -68,9 +91,6 @@ type Upset =
   | filled_for_a_while
   | reworded_for_a_while
   | suspended_for_a_while
-
-// Long enough for an open page to draw a change.
-const moment = 3s
 
 fn Need.ask_for(self, quantity: Quantity) {
   _ = @ann.send(amending(@id, @ann.send(Server.requests.one(@id)).quantity, quantity))
