@@ -1,12 +1,12 @@
 // Once someone has begun a form, nobody else's change alters the quantity that it sends.
-import calls { Edit, Seen }
+import calls { Seen }
 import test_tabs { BrowserTab }
 import server/scenarios { TestClient, becomes_true, wait }
 import ./account { signed_in }
 import ./admissions
-import ./borrowing { Proposal, filled }
+import ./borrowing { Proposal, filled, offer_from }
 import ./firms { applicant }
-import ./lending { Terms, offering }
+import ./lending { Terms, offering, revising }
 import ./loans { lend }
 import ./main { play }
 import ./reminders { Need, posted_need }
@@ -183,5 +183,46 @@ test "a begun change to an offer is for that quantity too, unless its form has c
     insist(tab, "Send")
     made = offer_by("Beam", need.ann, need.id) else never
     expect if is_open { made != first and made.quantity == meant } else { made == first }
+  })
+}
+
+type Offered = Int where 8 <= it <= 10
+
+// What else can become of an offer while its asker is deciding.
+type OfferUpset = revised(Offered) | made_afresh | declined_and_renewed | other(Upset)
+
+fn Need.suffer_offer(self, upset: OfferUpset, tab: BrowserTab) {
+  was = (offer_by("Beam", @ann, @id) else never).quantity
+  match upset {
+    :revised(quantity) => _ = @bo.send(revising(@id, was, quantity))
+    :made_afresh => {
+      @bo.send(Server.lending.withdraw(@id, Seen.of(Terms { quantity: was, note: "" })))
+      wait(moment)
+      @bo.send(offering(@id, 10))
+    }
+    :declined_and_renewed => {
+      @ann.send(Server.borrowing.decline(offer_from(@ann, @id, "Beam")))
+      wait(moment)
+      _ = @bo.send(revising(@id, was, 10))
+    }
+    :other(other) => @suffer(other, tab)
+  }
+
+  wait(moment)
+}
+
+// The 8 is also what the field suggests.
+test "a begun acceptance is for the quantity that was typed" (upsets: [OfferUpset; 3])
+    with test_tabs {
+  set_time_limit(5m)
+  typed = each(3, 8)
+  play(() => {
+    need = posted_need()
+    need.bo.send(offering(need.id, 8))
+    tab = need.ann.open_tab("/requests/{need.id}")
+    tab.type("How many from Beam", "{typed}")
+    for upset in upsets { need.suffer_offer(upset, tab) }
+    insist(tab, "Accept from Beam")
+    expect filled(need.ann, need.id) == typed
   })
 }
