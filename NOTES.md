@@ -100,7 +100,9 @@ On the page:
 - The lender of such an offer sees both notes, and can withdraw it or confirm it. Confirming is
   offering the same again, with the usual limits and mail.
 - An offer from before notes were recorded counts as made on its request's note at the upgrade.
-- An asker may accept part of an offer, and the rest of it lapses.
+- An asker may accept part of an offer, and the rest of it lapses. A quantity that they've typed
+  beside a lender's offer stays until they accept or decline, even if the offer changes, or goes and
+  comes back.
 - An offer can only be accepted, even in part, while its lender can spare all of it. Otherwise an
   asker could find out what a lender has by trying smaller numbers.
 - An asker may narrow down a lender's spare by agreeing and canceling real loans, since the lender

@@ -4,11 +4,14 @@ import widgets/relative_time { RelativeTime }
 import widgets/toasts
 import ../../src/borrowing { ReceivedOffer }
 import ./firm_screen { FirmCard }
+import ./suggestion { suggestion }
 
 pub view ReceivedOfferCard(offer: ReceivedOffer, still_needed: Int) {
   live proposal = offer.proposal
   live lender = offer.lender.name
   live decision = calls.deciding_on(@proposal)
+  live name = "accept {@proposal.request_id} {@proposal.lender_id}"
+  live quantity = suggestion(@name, "{min(@proposal.quantity, still_needed)}")
 
   <article class="card received" aria-label="Offer from {@lender}">
     <FirmCard firm={offer.lender}/>
@@ -19,20 +22,24 @@ pub view ReceivedOfferCard(offer: ReceivedOffer, still_needed: Int) {
     </div>
     // allow(unchecked-edit): It only suggests a quantity, and the offer itself goes as a Seen.
     <form
-      key={@proposal.made_at}
+      key={@name}
       on.submit={
         await Server.borrowing.accept(@decision.seen, form)
+        @quantity.finish()
         toasts.show("The loan from {@lender} is agreed.", kind: :success)
       }
     >
+      // This is hidden and not removed, so that it keeps what was typed.
+      <input
+        name="quantity"
+        aria-label="How many from {@lender}"
+        inputmode="numeric"
+        value={@quantity.initial}
+        on.input={@quantity.enter(value)}
+        hidden={not offer.stands}
+        required
+      />
       if offer.stands {
-        <input
-          name="quantity"
-          aria-label="How many from {@lender}"
-          inputmode="numeric"
-          value="{min(@proposal.quantity, still_needed)}"
-          required
-        />
         <button class="primary" aria-label="Accept from {@lender}">"Accept"</button>
       } else if offer.needs_confirming {
         <span class="status warning">"Waiting for {@lender} to confirm your new note"</span>
@@ -43,7 +50,10 @@ pub view ReceivedOfferCard(offer: ReceivedOffer, still_needed: Int) {
         type="button"
         class="ghost"
         aria-label="Decline {@lender}"
-        on.click={await Server.borrowing.decline(@decision.seen)}
+        on.click={
+          await Server.borrowing.decline(@decision.seen)
+          @quantity.finish()
+        }
       >
         "Decline"
       </button>
