@@ -1,0 +1,135 @@
+// An offer on a filled request can still become a loan, so its lender has to know.
+import calls { Edit }
+import test_tabs
+import server/scenarios { Checkpoint, TestClient, last_as_reply }
+import ./account { signed_in }
+import ./admissions
+import ./borrowing { accepting, offer_from }
+import ./colleagues { colleague }
+import ./dispatch { wait_until }
+import ./firms { applicant }
+import ./lending { offering }
+import ./loans { first_loan, lend }
+import ./main { play }
+import ./notices { inbox, quiet_checkpoint }
+import ./reminders { Need, posted_need }
+import ./requests { Amendment, amending, close_request, rewording }
+import ./rows { Note, Quantity }
+import ./stock { set_stock }
+
+with scenarios
+
+const may_come_back =
+  "Your offer can still be accepted if the request opens again, unless you withdraw it."
+
+const open_again = "Apex's request for Spot, Mar 10 to Mar 12, 2027 is open again, and your offer of 4 is still on it."
+
+const confirm_it = "Apex has changed its note since you offered 4 × Spot, Mar 10 to Mar 12, 2027."
+
+// Cue has offered 4, and Beam has then lent all 10.
+fn filled_need() -> Need {
+  need = posted_need()
+  need.cy.send(offering(need.id, 4))
+  lend(need.bo, need.ann, need.id, 10)
+  need
+}
+
+// Cancels the member's first loan, and gives a checkpoint from just before.
+fn cancel_by(member: TestClient) -> Checkpoint {
+  since = quiet_checkpoint()
+  member.send(Server.loans.cancel(first_loan(member).id))
+  since
+}
+
+fn Need.amend(self, quantity: Quantity, note: Note) {
+  shown = @ann.send(Server.requests.one(@id))
+  was = Amendment { quantity: shown.quantity, note: shown.note }
+  _ = @ann.send(Server.requests.amend(@id, Edit.of(was, Amendment { quantity, note })))
+}
+
+test "a lender's board says that its offer may come back, while the request is filled"
+    with test_tabs {
+  play(() => {
+    Need { id, ann, bo, cy, di, .. } = posted_need()
+    cy.send(offering(id, 4))
+    di.send(offering(id, 2))
+    ann.send(Server.borrowing.decline(offer_from(ann, id, "Dim")))
+    expect not cy.open_tab("/").is_visible(may_come_back)
+    lend(bo, ann, id, 10)
+    expect cy.open_tab("/").is_visible(may_come_back)
+    expect not di.open_tab("/").is_visible(may_come_back)
+    close_request(ann, id)
+    expect not cy.open_tab("/").is_visible(may_come_back)
+  })
+}
+
+test "a cancellation that opens a request again is mailed to those with an offer on it" {
+  play(() => {
+    Need { id, ann, bo, cy, di, .. } = posted_need()
+    _ = colleague(cy, "ed")
+    cy.send(offering(id, 4))
+    di.send(offering(id, 2))
+    ann.send(Server.borrowing.decline(offer_from(ann, id, "Dim")))
+    lend(bo, ann, id, 10)
+    wait_until(9)
+    since = cancel_by(if each(true, false) { bo } else { copy ann })
+    for name in ["cy", "ed"] { expect inbox(since, name) == [open_again] }
+    expect inbox(since, "di").is_empty()
+    body = last_as_reply(since.outgoing_calls("MAIL cy@example.com")).body
+    expect not body.contains("Beam") and body.lines()[2].ends_with(" https://app.example")
+    ann.send(accepting(ann, id, "Cue", 4))
+  })
+}
+
+test "a lender whose offer is on hold over the note is asked to confirm instead" with test_tabs {
+  play(() => {
+    Need { id, ann, bo, cy, .. } = filled_need()
+    since = quiet_checkpoint()
+    _ = ann.send(rewording(ann, id, "Outdoors"))
+    expect inbox(since, "cy").is_empty()
+    expect inbox(cancel_by(bo), "cy") == [confirm_it]
+    expect ann.send(accepting(ann, id, "Cue", 4)) fails e and e.message.contains("has to confirm")
+    cy.open_tab("/").click("Confirm")
+    ann.send(accepting(ann, id, "Cue", 4))
+  })
+}
+
+test "raising a filled need sends one mail, and raising an open one sends none" {
+  play(() => {
+    need = posted_need()
+    for lender in [copy need.cy, copy need.di] { lender.send(offering(need.id, 4)) }
+    need.di.send(Server.account.set_wants_mail(false))
+    lend(need.bo, need.ann, need.id, 10)
+    (while_filled, note) = (each(Note(""), "Outdoors", "Indoors"), each(Note(""), "Outdoors"))
+    need.amend(10, while_filled)
+    since = quiet_checkpoint()
+    for quantity in [Quantity(12), 14] {
+      need.amend(quantity, note)
+      expect inbox(since, "cy") == [if note == "" { open_again } else { confirm_it }]
+    }
+
+    for name in ["ann", "bo", "di"] { expect inbox(since, name).is_empty() }
+  })
+}
+
+test "nobody is told of a request that's closed or was already open, or if either is suspended" {
+  play(() => {
+    Need { id, ann, bo, .. } = filled_need()
+    match each("closed", "open", "Apex", "Cue") {
+      "closed" => close_request(ann, id)
+      "open" => _ = ann.send(amending(id, 10, 11))
+      firm => signed_in("admin").send(Server.admissions.suspend(applicant(firm)))
+    }
+
+    expect inbox(cancel_by(bo), "cy").is_empty()
+  })
+}
+
+// Otherwise it would miss the news, and its offer could be accepted once it had the lights again.
+test "a lender is told even if it can't spare its offer just then" {
+  play(() => {
+    Need { spot, bo, cy, .. } = filled_need()
+    set_stock(cy, spot, 0)
+    expect inbox(cancel_by(bo), "cy") == [open_again]
+  })
+}
