@@ -1,7 +1,7 @@
 // Plays generated steps against the real server, and after each one compares what every firm is
 // shown with a plain model. That's written from NOTES.md, and shares no code with the server.
 import calls { Edit, Seen }
-import server/scenarios { TestClient, wait }
+import server/scenarios { Checkpoint, TestClient, checkpoint, wait }
 import ./account { signed_in }
 import ./admissions
 import ./board
@@ -637,6 +637,22 @@ fn World.check_calendar(self, model: Model, firm: Int) {
   }
 }
 
+// Whatever the step was, a lender gets one mail if it has brought an offer back or put it on hold.
+fn check_mail(since: Checkpoint, earlier: Model, model: Model) {
+  for firm, name in founders {
+    var expected = List<Bool>()  // whether each asks them to confirm
+    for offer in model.offers {
+      if offer.firm != firm or offer.is_declined or not model.is_open(offer.need) { continue }
+      is_back = earlier.left(offer.need) == 0 and model.can_deal(firm, offer.need)
+      is_held = model.needs_confirming(offer)
+      if is_back or (is_held and not earlier.needs_confirming(offer)) { expected.push(is_held) }
+    }
+
+    told = inbox(since, name).filter(it => it.contains("open again") or it.contains("its note"))
+    expect told.map(it => it.contains("its note")) == expected
+  }
+}
+
 fn play_steps(steps: [Step]) {
   play(() => {
     var world = World {
@@ -650,8 +666,9 @@ fn play_steps(steps: [Step]) {
 
     var model = Model {}
     for step in steps {
-      earlier = copy model
+      (earlier, since) = (copy model, checkpoint())
       world.take_step(edit model, step)
+      check_mail(since, earlier, model)
       for need in 0..model.needs.size { world.check_offers(model, need) }
       for firm in 0..3 {
         world.check_board(model, firm)
@@ -770,6 +787,34 @@ test "it matches while partners are reminded" with scenarios {
   ]
 
   play_steps(opening + steps)
+}
+
+// Beam fills Arc's request with one spot, while Cue's offer waits.
+const filled: List<Step> = [:amend(request: 0, quantity: 1), :accept(offer: 0, quantity: 1)]
+
+// Few steps fill that request or open it again, so these are drawn more often.
+type FillStep =
+  | amend(Couple)
+  | reword(NoteNumber)
+  | lend
+  | cancel(is_by_lender: Bool)
+  | suspend_or_readmit(FirmNumber)
+  | other(Step)
+
+fn FillStep.step(self) -> Step {
+  match self {
+    :amend(quantity) => :amend(0, quantity)
+    :reword(note) => :reword(0, note)
+    :lend => :lend(1, 0, 1)
+    :cancel(is_by_lender) => :cancel(0, is_by_lender)
+    :suspend_or_readmit(firm) => :suspend_or_readmit(firm)
+    :other(step) => step
+  }
+}
+
+test "it matches while a request is filled and opens again" (steps: [FillStep; 12]) with scenarios {
+  set_time_limit(5m)
+  play_steps(opening + filled + steps.map(it => it.step()))
 }
 
 // Beam and Cue each send Arc some spots for March 2, so those are late from March 4.
