@@ -146,8 +146,14 @@ On the page:
   when theirs is accepted, and when the other side cancels a loan. Each can turn that off. A need
   that they can only help with later shows on the board, with no mail unless there's a reminder.
 - They're also mailed when a change of note puts their offer on hold, if the request is open after
-  that change. There's no mail for an offer that's declined or was already waiting to be confirmed,
-  or when a filled request opens again later.
+  that change. There's no such mail for an offer that's declined or was already waiting to be confirmed.
+- While a request is filled, a lender's board says that its offer can still be accepted if the request
+  opens again, unless it's withdrawn.
+- When a filled request opens again, by a cancellation or a higher quantity, each firm with an offer on
+  it that isn't declined is mailed, if both firms are admitted, whatever it can spare just then. The
+  mail says that the request is open again with their offer still on it. It gives the asker, the type,
+  the dates and how many they offered, links to the board, and names no other lender. If the offer is
+  on hold over the note, they're asked to confirm instead. Nobody gets both for one change.
 - An open request can have one reminder a day, starting on the day that it's posted. It's for every
   admitted partner that hasn't answered. If there's none it's refused, which doesn't use up the day.
 - A partner has answered if it has an offer on the request, even a declined one, or a loan from it,

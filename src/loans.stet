@@ -150,19 +150,20 @@ export mutation cancel(user: User, edit db: State, edit tx: Tx, zone: ServerZone
     db.loans.row(id)?.canceled_by == access.firm_of(old db, user.id)
   }
 
-  viewer = access.viewer(db, user)
+  (viewer, today) = (access.viewer(db, user), calendar.today(tx.now, zone))
   loan = access.own_loan(db, viewer, id)
   if loan.canceled_by is not none { fail calls.invalid("That loan has already been canceled.") }
   if loan.sent_on is not none {
     fail calls.invalid("That loan has been sent, so it can't be canceled.")
   }
 
-  if calendar.today(tx.now, zone) > loan.dates.out_day() {
+  if today > loan.dates.out_day() {
     fail calls.invalid("That loan has begun, so it can't be canceled.")
   }
 
-  request = db.requests.get(loan.request_id) else panic("a rule keeps every request")
-  db.requests.put(loan.request_id, Request { ..request, filled: request.filled - loan.quantity })
+  previous = db.requests.get(loan.request_id) else panic("a rule keeps every request")
+  request = Request { ..previous, filled: previous.filled - loan.quantity }
+  db.requests.put(loan.request_id, request)
   db.loans.put(id, Loan { ..loan, canceled_by: viewer.firm_id })
   news = News {
     request_id: loan.request_id,
@@ -171,6 +172,7 @@ export mutation cancel(user: User, edit db: State, edit tx: Tx, zone: ServerZone
   }
 
   notices.tell_firm(db, edit tx, partner_id(loan, viewer), news)
+  notices.tell_lenders(db, edit tx, loan.request_id, previous, request, today)
 }
 
 // ## What the steps of a sent loan share

@@ -14,7 +14,7 @@ import ./account_mail
 import ./commitments { could_help }
 import ./equipment
 import ./mail_settings { Mailer }
-import ./rows { Seat }
+import ./rows { Offer, Request, Seat }
 import ./state { State, database }
 
 // A need and a reminder have the day on which they were made, and the rest have a quantity.
@@ -32,6 +32,7 @@ pub type Event =
   | declined(Extension)
   | agreed(Extension)
   | reminder(today: Int)
+  | reopened(quantity: Int)
 
 // How many a borrower would keep, and the number of the last day.
 pub data Extension { quantity: Int, last_day: Int }
@@ -63,6 +64,42 @@ pub fn tell_firm(db: State, edit tx: Tx, firm_id: Str, news: News) {
 // takes says nothing about who has stock.
 pub fn tell_partners(db: State, edit tx: Tx, news: News) {
   for firm_id in db.firms.all().keys() { tell_firm(db, edit tx, firm_id, news) }
+}
+
+// What an offer's lender is told of a change that leaves the request open.
+fn event_for(offer: Offer, previous: Request, request: Request, is_back: Bool) -> Event? {
+  if offer.is_declined { return none }
+  is_held = offer.is_on_other_note(request)
+  if is_held and (is_back or not offer.is_on_other_note(previous)) {
+    return :note_changed(offer.quantity)
+  }
+
+  if is_back { :reopened(offer.quantity) } else { none }
+}
+
+// Tells the lenders whose offers a change to a request has brought back or put on hold.
+pub fn tell_lenders(
+  db: State,
+  edit tx: Tx,
+  request_id: Str,
+  previous: Request,
+  request: Request,
+  today: Int,
+) {
+  // These are the harms: telling a firm that has no live offer, or naming a lender that canceled.
+  claim before tell_firm(_, _, told_id, news) {
+    db.offers.row((request_id, told_id))?.is_declined == false
+      and news.request_id == request_id
+      and news.from_firm_id == request.asker_id
+  }
+
+  if request.status(today) != :open { return }
+  is_reopened = previous.status(today) == :filled and db.is_admitted(request.asker_id)
+  for ((_, lender_id), offer) in db.offers.all().under(request_id).to_list() {
+    is_back = is_reopened and db.is_admitted(lender_id)
+    event = event_for(offer, previous, request, is_back) else continue
+    tell_firm(db, edit tx, lender_id, News { request_id, from_firm_id: request.asker_id, event })
+  }
 }
 
 data Letter { to: Text, subject: Text, advice: Text }
@@ -114,6 +151,10 @@ fn letter_for(db: State, notice: Notice) -> Letter? {
       "{from} has changed its note since you offered {quantity} × {what}",
       "That has put your offer on hold. To read both notes, and confirm or withdraw it, go to",
     )
+    :reopened(quantity) => (
+      "{from}'s request for {what} is open again, and your offer of {quantity} is still on it",
+      "They can accept it unless you withdraw it. To see it, go to",
+    )
     :sent(quantity) => ("{from} has sent {quantity} × {what}", "See")
     :checked_in(quantity) => ("{from} has checked in {quantity} × {what}", "See")
     :written_off(quantity) => ("{from} has written off {quantity} × {what}", "See")
@@ -129,7 +170,7 @@ fn letter_for(db: State, notice: Notice) -> Letter? {
 
 fn link_for(site_url: Href, news: News) -> Href {
   match news.event {
-    :need(_) | :reminder(_) | :note_changed(_) => site_url
+    :need(_) | :reminder(_) | :note_changed(_) | :reopened(_) => site_url
     :offer(_) => "{site_url}/requests/{news.request_id}"
     else => "{site_url}/loans"
   }

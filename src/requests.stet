@@ -111,20 +111,6 @@ export mutation post(
   id
 }
 
-// Tells the lenders whose offers were made on the note that the request had until now.
-fn tell_of_new_note(db: State, edit tx: Tx, viewer: Viewer, id: Str, previous: Request) {
-  for (lender_id, offer) in access.offers_received(db, viewer, id) {
-    if offer.is_declined or offer.is_on_other_note(previous) { continue }
-    news = News {
-      request_id: id,
-      from_firm_id: viewer.firm_id,
-      event: :note_changed(offer.quantity),
-    }
-
-    notices.tell_firm(db, edit tx, lender_id, news)
-  }
-}
-
 export mutation amend(
   user: User,
   edit db: State,
@@ -148,11 +134,8 @@ export mutation amend(
   }
 
   request = Request { ..saved, quantity: amended.quantity, note: amended.note }
-  if request.note != saved.note and request.status(today) == :open {
-    tell_of_new_note(db, edit tx, viewer, id, saved)
-  }
-
   db.requests.put(id, request)
+  notices.tell_lenders(db, edit tx, id, saved, request, today)
   amended
 }
 

@@ -111,7 +111,10 @@ view OfferSummary(request: PartnerRequest, offer: OwnOffer, on.edit) {
         :waiting => <span class="status primary">"Waiting for {request.asker.name}"</span>
         :declined => <span class="status">"Declined"</span>
         :too_many => <span class="status danger">"You can no longer spare that many"</span>
-        :filled => <span class="status">"No longer needed"</span>
+        :filled => {
+          <span class="status">"No longer needed"</span>
+          <small>"Your offer can still be accepted if the request opens again, unless you withdraw it."</small>
+        }
         :closed => <span class="status">"The request is closed"</span>
         :on_hold => <span class="status warning">"On hold while a firm is suspended"</span>
         :note_changed => <span class="status warning">"On hold, since the note has changed"</span>
