@@ -3,6 +3,7 @@ import test_tabs { css }
 import server/scenarios { TestClient, becomes_true, wait }
 import ./account { signed_in }
 import ./bookings { book }
+import ./colleagues { colleague }
 import ./equipment { add_type }
 import ./firms { applicant, founder }
 import ./loans { lend }
@@ -12,7 +13,7 @@ import ./shelf { days }
 import ./stock { set_stock }
 import ./admissions
 import ./board
-import ./borrowing
+import ./borrowing { accepting, offer_from }
 
 with scenarios
 
@@ -249,5 +250,33 @@ test "a firm that has made an offer is told what has become of it" with test_tab
     expect becomes_true(15s, () => tab.is_visible("The request is closed"))
     tab.click("Dismiss")
     expect spares(cy).is_empty()
+  })
+}
+
+test "a late Dismiss or Withdraw leaves a colleague's new offer, though it looks the same"
+    with test_tabs {
+  play(() => {
+    Cast { spot, ann, bo, .. } = three_firms()
+    (di, id) = (colleague(bo, "di"), ask(ann, spot, 4, days(10, 12)))
+    bo.send(offering(id, 4))
+    button = each("Dismiss", "Withdraw")
+    if button == "Dismiss" {
+      ann.send(Server.borrowing.decline(offer_from(ann, id, "Beam")))
+    }
+
+    (slow, quick) = (bo.open_tab("/"), di.open_tab("/"))
+    slow.set_network(:late_request(5s))
+    slow.click(button)
+    presses: [Str] = if button == "Dismiss" {
+      ["Offer again", "Send"]
+    } else {
+      ["Withdraw", "Offer"]
+    }
+
+    for press in presses { quick.click(press) }
+
+    wait(10s)
+    expect slow.is_visible("That offer has changed since it was shown. Look at it again first.")
+    ann.send(accepting(ann, id, "Beam", 4))
   })
 }
