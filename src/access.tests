@@ -11,7 +11,7 @@ import ./dispatch { checking_in, sending, writing_off }
 import ./equipment { TypeDetails, add_type }
 import ./extensions { agreeing, declining, keeping, withdrawing }
 import ./firms { applicant, details_of, founder }
-import ./lending { Terms }
+import ./lending { Terms, withdraw_offer }
 import ./loans { first_loan, lend }
 import ./main { play }
 import ./people { invited }
@@ -133,7 +133,7 @@ fn trade(name: Str, asker: TestClient, lender: TestClient) {
   lender.send(Server.lending.offer(id, Seen.of(noted.note), terms))
   asker.send(Server.borrowing.decline(offer_from(asker, id, "{name} hire")))
   _ = lender.send(Server.lending.revise(id, Seen.of(noted.note), Edit.of(terms, terms)))
-  lender.send(Server.lending.withdraw(id, Seen.of(terms)))
+  withdraw_offer(lender, id)
   for _ in 0..2 { lend(lender, asker, id, 1) }
   asker.send(Server.loans.cancel(first_loan(asker).id))
   lender.send(Server.lending.offer(id, Seen.of(noted.note), terms))

@@ -1,12 +1,11 @@
 // Once someone has begun a form, nobody else's change alters the quantity that it sends.
-import calls { Seen }
 import test_tabs { BrowserTab }
 import server/scenarios { TestClient, becomes_true, wait }
 import ./account { signed_in }
 import ./admissions
 import ./borrowing { Proposal, filled, offer_from }
 import ./firms { applicant }
-import ./lending { Terms, offering, revising }
+import ./lending { offering, revising, withdraw_offer }
 import ./loans { lend }
 import ./main { play }
 import ./reminders { Need, posted_need }
@@ -196,7 +195,7 @@ fn Need.suffer_offer(self, upset: OfferUpset, tab: BrowserTab) {
   match upset {
     :revised(quantity) => _ = @bo.send(revising(@id, was, quantity))
     :made_afresh => {
-      @bo.send(Server.lending.withdraw(@id, Seen.of(Terms { quantity: was, note: "" })))
+      withdraw_offer(@bo, @id)
       wait(moment)
       @bo.send(offering(@id, 10))
     }

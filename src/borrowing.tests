@@ -4,7 +4,7 @@ import server/scenarios { TestClient, wait }
 import ./account { signed_in }
 import ./bookings { book }
 import ./firms { applicant }
-import ./lending { Cast, offer_states, offering, revising, spares, three_firms }
+import ./lending { Cast, offer_states, offering, revising, spares, three_firms, withdraw_offer }
 import ./main { play }
 import ./requests { amending, ask, close_request }
 import ./shelf { days }
@@ -123,8 +123,7 @@ test "a screen that's behind can't accept an offer once things have changed" {
     reason = each("changed since", "withdrawn", "closed", "too late", "no longer lend", "suspended")
     match reason {
       "changed since" => _ = cy.send(revising(id, 8, 6))
-      "withdrawn" =>
-        cy.send(Server.lending.withdraw(id, Seen.of(lending.Terms { quantity: 8, note: "" })))
+      "withdrawn" => withdraw_offer(cy, id)
       "closed" => close_request(ann, id)
       "too late" => wait(15h)
       "no longer lend" => signed_in("admin").send(Server.admissions.suspend(applicant("Cue")))

@@ -140,6 +140,19 @@ pub fn revising(
   Server.lending.revise(request_id, Seen.of(seen), change)
 }
 
+// The member's firm's offer, as its board shows it now.
+pub fn own_offer(member: TestClient, request_id: Str) -> OwnOffer {
+  shown_to(member).first_where(it => it.id == request_id)?.offer else panic("there's no such offer")
+}
+
+pub fn taking_back(request_id: Str, shown: OwnOffer) -> ExportCall<()> {
+  Server.lending.withdraw(request_id, Seen.of(shown.terms))
+}
+
+pub fn withdraw_offer(member: TestClient, request_id: Str) {
+  member.send(taking_back(request_id, own_offer(member, request_id)))
+}
+
 pub fn offer_states(member: TestClient) -> List<OfferState> {
   shown_to(member).filter_map(it => it.offer?.state)
 }

@@ -11,7 +11,9 @@ import ./dispatch
 import ./equipment { add_type }
 import ./extensions
 import ./firms { applicant, founder }
-import ./lending { OfferState, PartnerRequest, Terms, offering, revising }
+import ./lending {
+  OfferState, OwnOffer, PartnerRequest, offering, own_offer, revising, taking_back,
+}
 import ./loans { ListedLoan }
 import ./main { play }
 import ./notices { inbox, quiet_checkpoint }
@@ -94,6 +96,7 @@ data Offered {
   quantity: Few,
   note: Note,
   seen: Proposal,
+  shown: OwnOffer,
   is_declined: Bool = false,
 }
 
@@ -119,6 +122,7 @@ data Model {
   booked: List<Booked> = [],
   needs: List<Need> = [],
   offers: List<Offered> = [],
+  ever_offered: List<Offered> = [],
   lent: List<Lent> = [],
 }
 
@@ -346,9 +350,18 @@ fn World.offer(self, edit model: Model, firm: Int, need: Int, quantity: Few) -> 
     return false
   }
 
-  // The asker's screen keeps this, so that it can try to answer after things have changed.
+  // A press that was meant for an earlier offer does nothing to this one, however alike they are.
+  for earlier in model.ever_offered.filter(it => it.firm == firm and it.need == need) {
+    _ = @tries(firm, taking_back(id, earlier.shown), false)
+    _ = @tries(model.asker(need), Server.borrowing.decline(Seen.of(earlier.seen)), false)
+    _ = @tries(model.asker(need), Server.borrowing.accept(Seen.of(earlier.seen), 1), false)
+  }
+
+  // Both firms' screens keep these, so that they can try to act after things have changed.
   seen = offer_from(@firms[model.asker(need)], id, firm_names[firm]).value
-  model.offers.push(Offered { need, firm, quantity, note, seen })
+  made = Offered { need, firm, quantity, note, seen, shown: own_offer(@firms[firm], id) }
+  model.offers.push(made)
+  model.ever_offered.push(made)
   true
 }
 
@@ -492,8 +505,7 @@ fn World.take_step(edit self, edit model: Model, step: Step) {
     }
     :withdraw(number) if offers > 0 => {
       offer = model.offers.remove(number % offers)
-      seen = Seen.of(Terms { quantity: offer.quantity, note: "" })
-      @firms[offer.firm].send(Server.lending.withdraw(model.needs[offer.need].id, seen))
+      @firms[offer.firm].send(taking_back(model.needs[offer.need].id, offer.shown))
     }
     :decline(number) if offers > 0 => {
       offer = copy model.offers[number % offers]

@@ -13,7 +13,7 @@ import ./firms { applicant, details_of, founder }
 import ./reminders
 import ./reset
 import ./bookings { job }
-import ./lending { Cast, Terms, offering, revising, three_firms }
+import ./lending { Cast, Terms, offering, revising, three_firms, withdraw_offer }
 import ./loans { Tracking, first_loan, lend }
 import ./main { play }
 import ./requests { NewRequest, ask }
@@ -184,7 +184,7 @@ test "a rival can't tell who lent to a request, or on what terms" {
     )
 
     _ = cy.send(revising(id, 3, 2))
-    cy.send(Server.lending.withdraw(id, Seen.of(Terms { quantity: 2, note: "" })))
+    withdraw_offer(cy, id)
     cy.send(offering(id, 3))
     probe([cy], spot, id)
   })

@@ -10,12 +10,11 @@ import ./colleagues { ask_to_join_firm, colleague }
 import ./dispatch { wait_until }
 import ./equipment { add_type }
 import ./firms { applicant, details_of, founder }
-import ./lending { Terms, offering }
+import ./lending { offering, withdraw_offer }
 import ./loans { first_loan, lend }
 import ./main { play, play_in }
 import ./notices { inbox, quiet_checkpoint }
 import ./requests { amending, ask, close_request }
-import ./rows { Quantity }
 import ./shelf { days, march }
 import ./stock { set_stock }
 
@@ -42,10 +41,6 @@ pub fn posted_need() -> Need {
 }
 
 fn reminding(id: Str) -> ExportCall<()> { Server.reminders.remind(id) }
-
-fn withdraw_offer(lender: TestClient, id: Str, quantity: Quantity) {
-  lender.send(Server.lending.withdraw(id, Seen.of(Terms { quantity, note: "" })))
-}
 
 // The day of March of the last reminder, and how many partners it was for.
 fn last_shown(asker: TestClient, id: Str) -> (Int, Int)? {
@@ -133,7 +128,7 @@ test "a declined offer is an answer and a withdrawn one isn't, and mail that's o
     bo.send(offering(id, 4))
     ann.send(Server.borrowing.decline(offer_from(ann, id, "Beam")))
     cy.send(offering(id, 3))
-    withdraw_offer(cy, id, 3)
+    withdraw_offer(cy, id)
     di.send(Server.account.set_wants_mail(false))
     since = quiet_checkpoint()
     ann.send(reminding(id))
@@ -172,7 +167,7 @@ test "a reminder is refused if every partner has answered, which doesn't use up 
     check_reminded(since, [], 10)
     expect last_shown(ann, id) is none
 
-    withdraw_offer(di, id, 2)
+    withdraw_offer(di, id)
     ann.send(reminding(id))
     check_reminded(since, ["di"], 10)
     expect last_shown(ann, id) == (1, 1)

@@ -113,7 +113,9 @@ view OfferSummary(request: PartnerRequest, offer: OwnOffer, on.edit) {
         :too_many => <span class="status danger">"You can no longer spare that many"</span>
         :filled => {
           <span class="status">"No longer needed"</span>
-          <small>"Your offer can still be accepted if the request opens again, unless you withdraw it."</small>
+          <small>
+            "Your offer can still be accepted if the request opens again, unless you withdraw it."
+          </small>
         }
         :closed => <span class="status">"The request is closed"</span>
         :on_hold => <span class="status warning">"On hold while a firm is suspended"</span>
