@@ -33,6 +33,8 @@ Lending:
   side: what it owns, less its own bookings and what counts as lent.
 - Late lights are never spare.
 - Nobody offers more than they can spare, and no firm lends to itself.
+- Dismiss and Withdraw only remove the offer that the person was shown, never a later one that looks
+  the same. They're told that it has changed.
 - A loan comes only from an offer that the asker accepted, and is never for more than was offered.
 - No new loan is agreed on a note other than the one its lender offered on, even when an edit and an
   acceptance come at once.

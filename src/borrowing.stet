@@ -17,6 +17,7 @@ pub data Proposal {
   quantity: Quantity,
   note: Note,
   made_at: Moment,
+  revision: Text,
 }
 
 // `stands` is all that an asker ever learns of a lender's stock. It's false while the offer is
@@ -35,6 +36,7 @@ fn Proposal.new(request_id: Str, lender_id: Str, offer: Offer) -> Proposal {
     quantity: offer.quantity,
     note: offer.note,
     made_at: offer.made_at,
+    revision: offer.revision,
   }
 }
 
@@ -113,6 +115,7 @@ spec fn may_accept(db: State, firm_id: Str, seen: Proposal, quantity: Int, today
       quantity: seen.quantity,
       note: seen.note,
       made_at: seen.made_at,
+      revision: seen.revision,
       is_declined: false,
     }
     and offer.made_on(request) == request.note

@@ -17,7 +17,7 @@ pub data Terms { quantity: Quantity, note: Note }
 pub type OfferState = waiting | declined | too_many | filled | closed | on_hold | note_changed
 
 // `earlier_note` is the note that the offer was made on, if the request now has another.
-pub data OwnOffer { terms: Terms, state: OfferState, earlier_note: Note? }
+pub data OwnOffer { terms: Terms, state: OfferState, earlier_note: Note?, revision: Text }
 
 // The fields from `spare` on are the viewer's own. `free_by_day` includes both transport days, and
 // `most` is the most that they could offer now.
@@ -81,6 +81,7 @@ fn PartnerRequest.new(
       terms: Terms(offer),
       state: offer_state(db, viewer, request, offer, today),
       earlier_note: if offer.is_on_other_note(request) { offer.made_on(request) } else { none },
+      revision: offer.revision,
     }),
   }
 }
@@ -142,12 +143,14 @@ fn save_offer(
       and asked.note == seen_note.value
       and may_offer(old db, viewer, asked, terms.quantity, today))
   claim if succeeds {
-    db.offers.row((request_id, viewer.firm_id)) == Offer {
-      quantity: terms.quantity,
-      note: terms.note,
-      made_at: old tx.now,
-      request_note: seen_note.value,
-    }
+    db.offers.row((request_id, viewer.firm_id)) is some(made)
+      and made == Offer {
+        quantity: terms.quantity,
+        note: terms.note,
+        made_at: old tx.now,
+        request_note: seen_note.value,
+        revision: made.revision,
+      }
   }
 
   request = access.request_to_help(db, viewer, request_id, today)
@@ -172,6 +175,7 @@ fn save_offer(
     note: terms.note,
     made_at: tx.now,
     request_note: request.note,
+    revision: tx.new_id(),
   }
 
   db.stamp = Stamp { at: tx.now, day: today }
@@ -223,8 +227,25 @@ export mutation revise(
   terms
 }
 
-export mutation withdraw(user: User, edit db: State, request_id: Text, seen: Seen<Terms>) {
+// `seen` is the offer's revision, since a later offer may have just the same terms.
+export mutation withdraw(user: User, edit db: State, request_id: Text, seen: Seen<Text>) {
+  claim succeeds
+    == (access.firm_of(old db, user.id) is some(firm_id)
+      and (old db).offers.row((request_id, firm_id))?.revision == seen.value)
+
+  // This is the harm that mustn't happen: losing any offer but the one that was shown.
+  claim every key: (Text, Text) {
+    if (old db).offers.row(key) is some(saved) and db.offers.row(key) != saved {
+      key.0 == request_id
+        and key.1 == access.firm_of(old db, user.id)
+        and saved.revision == seen.value
+    }
+  }
+
   viewer = access.viewer(db, user)
-  seen.check_unchanged(Terms(access.own_offer(db, viewer, request_id)))
+  seen.check_unchanged(
+    access.own_offer(db, viewer, request_id).revision,
+    message: "That offer has changed since it was shown. Look at it again first.",
+  )
   db.offers.remove((request_id, viewer.firm_id))
 }

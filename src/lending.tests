@@ -146,7 +146,7 @@ pub fn own_offer(member: TestClient, request_id: Str) -> OwnOffer {
 }
 
 pub fn taking_back(request_id: Str, shown: OwnOffer) -> ExportCall<()> {
-  Server.lending.withdraw(request_id, Seen.of(shown.terms))
+  Server.lending.withdraw(request_id, Seen.of(shown.revision))
 }
 
 pub fn withdraw_offer(member: TestClient, request_id: Str) {

@@ -180,12 +180,15 @@ pub data Reminder { day: Int, partner_count: Int }
 
 // An offer holds nothing back, so the lender's stock is tested again when it's accepted. `note` has
 // the lender's terms. An older offer has no `request_note`, so read that through `made_on`.
+// `revision` is new each time that the lender offers, and is "" in an offer from before it was kept.
+// The time wouldn't do for that, since it stands still while the server's clock is put right.
 pub data Offer {
   quantity: Quantity,
   note: Note,
   made_at: Moment,
   is_declined: Bool = false,
   request_note: Note? = none,
+  revision: Text = "",
 }
 
 // The note of its request that the offer was made on.

@@ -101,7 +101,7 @@ view ReviseForm(request: PartnerRequest, terms: Terms, on.close) {
 }
 
 view OfferSummary(request: PartnerRequest, offer: OwnOffer, on.edit) {
-  live decision = calls.deciding_on(offer.terms)
+  live decision = calls.deciding_on(offer.revision)
 
   <div class="row offer">
     <div class="two-lines">
