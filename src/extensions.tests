@@ -103,6 +103,28 @@ test "only the borrower asks or withdraws, and only the lender declines" with te
   })
 }
 
+test "a late Withdraw or Decline leaves a new ask, though it's for the same day" {
+  play(() => {
+    Tour { ann, bo, .. } = sent_loan()
+    ann.send(keeping(ann, 15))
+    (member, late) = if each(true, false) {
+      (copy ann, withdrawing(ann, 15))
+    } else {
+      (copy bo, declining(bo, 15))
+    }
+
+    bo.send(declining(bo, 15))
+    ann.send(keeping(ann, 15))
+    expect member.send(late) fails e and e.message.contains("changed")
+    expect asked_until(bo) == march(15)
+
+    // A check-in leaves the ask as it was.
+    in_time = withdrawing(ann, 15)
+    bo.send(checking_in(bo, 1))
+    ann.send(in_time)
+  })
+}
+
 test "an ask is for a later last day, within two years, whatever the lender has" {
   play(() => {
     Tour { spot, ann, bo, .. } = sent_loan()
