@@ -131,7 +131,7 @@ On the page:
 - The borrower of a sent loan may ask to keep all that's still out until a later last day, which is
   today or after and within the loan's two years. A new ask replaces the last. It holds nothing back,
   and lapses once its date has passed or nothing is out. Withdrawing or declining is refused if the
-  ask is no longer for the date that was shown.
+  ask isn't the one that was shown, even if it's for the same date.
 - Agreeing is refused if the lender would then have promised more than it owns on any added day from
   today on, including the new return day. The old return day isn't an added one. Agreeing moves the
   loan's last day and return day for both firms. Agree is disabled while the lender is shown that it

@@ -48,7 +48,7 @@ export mutation ask(
     fail calls.invalid("The loan would last more than two years.", field: "last")
   }
 
-  asking = Loan { ..loan, asked_until: last }
+  asking = Loan { ..loan, asked_until: last, ask_number: loan.ask_number + 1 }
   loans.save_step(edit db, edit tx, viewer, id, asking, :asked(extension_of(loan, last)), today)
 }
 
@@ -56,19 +56,29 @@ fn waiting_ask(loan: Loan, today: Int) -> Day {
   loan.ask(today) else fail calls.invalid("That ask has been withdrawn or answered, or has lapsed.")
 }
 
-// `seen` is the last day that was being asked for.
+// An ask as it was shown. A later one has another number, even if it's for the same day.
+pub data Ask { last: Day, number: Int }
+
+spec fn is_as_shown(db: State, id: Text, seen: Ask) -> Bool {
+  db.loans.row(id) is some(loan)
+    and loan.asked_until == seen.last
+    and loan.ask_number == seen.number
+}
+
 export mutation withdraw(
   user: User,
   edit db: State,
   edit tx: Tx,
   zone: ServerZone,
   id: Text,
-  seen: Seen<Day>,
+  seen: Seen<Ask>,
 ) {
+  claim if succeeds { is_as_shown(old db, id, seen.value) }
+
   (viewer, today) = (access.viewer(db, user), calendar.today(tx.now, zone))
   loan = access.borrowed_loan(db, viewer, id)
-  seen.check_unchanged(waiting_ask(loan, today))
-  event = notices.Event.withdrew(extension_of(loan, seen.value))
+  seen.check_unchanged(Ask { last: waiting_ask(loan, today), number: loan.ask_number })
+  event = notices.Event.withdrew(extension_of(loan, seen.value.last))
   loans.save_step(edit db, edit tx, viewer, id, Loan { ..loan, asked_until: none }, event, today)
 }
 
@@ -78,12 +88,14 @@ export mutation decline(
   edit tx: Tx,
   zone: ServerZone,
   id: Text,
-  seen: Seen<Day>,
+  seen: Seen<Ask>,
 ) {
+  claim if succeeds { is_as_shown(old db, id, seen.value) }
+
   (viewer, today) = (access.viewer(db, user), calendar.today(tx.now, zone))
   loan = access.lent_loan(db, viewer, id)
-  seen.check_unchanged(waiting_ask(loan, today))
-  event = notices.Event.declined(extension_of(loan, seen.value))
+  seen.check_unchanged(Ask { last: waiting_ask(loan, today), number: loan.ask_number })
+  event = notices.Event.declined(extension_of(loan, seen.value.last))
   loans.save_step(edit db, edit tx, viewer, id, Loan { ..loan, asked_until: none }, event, today)
 }
 

@@ -29,12 +29,16 @@ pub fn keeping(member: TestClient, day: Int) -> ExportCall<()> {
   Server.extensions.ask(first_loan(member).id, march(day))
 }
 
+fn seen_ask(member: TestClient, day: Int) -> Seen<Ask> {
+  Seen.of(Ask { last: march(day), number: first_loan(member).tracking.ask_number })
+}
+
 pub fn withdrawing(member: TestClient, day: Int) -> ExportCall<()> {
-  Server.extensions.withdraw(first_loan(member).id, Seen.of(march(day)))
+  Server.extensions.withdraw(first_loan(member).id, seen_ask(member, day))
 }
 
 pub fn declining(member: TestClient, day: Int) -> ExportCall<()> {
-  Server.extensions.decline(first_loan(member).id, Seen.of(march(day)))
+  Server.extensions.decline(first_loan(member).id, seen_ask(member, day))
 }
 
 pub fn agreeing(member: TestClient) -> ExportCall<()> { Server.extensions.agree(shown(member)) }

@@ -33,6 +33,7 @@ pub data Tracking {
   back: Int,
   lost: Int,
   asked_until: Day?,
+  ask_number: Int,
 }
 
 // `note` has the lender's terms, and `request_note` is the asker's note that it was agreed on.
@@ -87,6 +88,7 @@ pub fn Tracking.new(id: Str, loan: Loan, today: Int) -> Tracking {
     back: total(loan.back),
     lost: total(loan.lost),
     asked_until: loan.ask(today),
+    ask_number: loan.ask_number,
   }
 }
 

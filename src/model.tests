@@ -9,7 +9,7 @@ import ./bookings { BookingDetails, Line }
 import ./borrowing { Proposal, offer_from }
 import ./dispatch
 import ./equipment { add_type }
-import ./extensions
+import ./extensions { Ask }
 import ./firms { applicant, founder }
 import ./lending {
   OfferState, OwnOffer, PartnerRequest, offering, own_offer, revising, taking_back,
@@ -431,14 +431,19 @@ fn World.keep(self, edit model: Model, position: Int, until: Ahead) {
     and last > loan.entry.last
     and last >= model.today
     and model.can_deal(loan.entry.firm, loan.need)
+  earlier = Seen.of(Ask { last: march(last), number: @seen(loan).value.ask_number })
   if @tries(model.asker(loan.need), Server.extensions.ask(loan.id, march(last)), is_possible) {
     model.lent[position].asked = last
+
+    // A press that was meant for the ask before does nothing to this one, even for the same day.
+    _ = @tries(model.asker(loan.need), Server.extensions.withdraw(loan.id, earlier), false)
+    _ = @tries(loan.entry.firm, Server.extensions.decline(loan.id, earlier), false)
   }
 }
 
 fn World.drop_ask(self, edit model: Model, position: Int, is_by_lender: Bool) {
   loan = copy model.lent[position]
-  seen = Seen.of(march(loan.asked else 31))
+  seen = Seen.of(Ask { last: march(loan.asked else 31), number: @seen(loan).value.ask_number })
   (firm, call) = if is_by_lender {
     (loan.entry.firm, Server.extensions.decline(loan.id, seen))
   } else {

@@ -8,7 +8,7 @@ import ./admissions
 import ./borrowing { accepting }
 import ./colleagues { ask_to_join_firm, colleague, id_of_colleague }
 import ./dispatch { checking_in, sending, writing_off }
-import ./extensions { agreeing, keeping, withdrawing }
+import ./extensions { Ask, agreeing, keeping, withdrawing }
 import ./firms { applicant, details_of, founder }
 import ./reminders
 import ./reset
@@ -51,10 +51,12 @@ fn probe_steps(outsider: TestClient, id: Str) {
     back: 0,
     lost: 0,
     asked_until: none,
+    ask_number: 0,
   }
 
   seen = Seen.of(listed.first()?.tracking else guessed)
-  _ = outsider.post_call(Server.extensions.decline(seen.value.loan_id, Seen.of(march(12))))
+  asked = Ask { last: march(12), number: seen.value.ask_number }
+  _ = outsider.post_call(Server.extensions.decline(seen.value.loan_id, Seen.of(asked)))
   _ = outsider.post_call(Server.extensions.agree(seen))
   _ = outsider.post_call(Server.dispatch.mark_sent(seen))
   _ = outsider.post_call(Server.dispatch.check_in(seen, 1))

@@ -248,6 +248,7 @@ pub data Loan {
   lost: List<Lot> = [],
   asked_until: Day? = none,  // This may have lapsed, so read it through `ask`.
   revision: Int = 0,         // how many steps it has been through, from being sent on
+  ask_number: Int = 0,  // tells the latest ask from an earlier one for the same day
 }
   where lender_id != borrower_id,
     total(back) + total(lost) <= quantity,

@@ -8,7 +8,7 @@ import ./bookings { BookingDetails }
 import ./borrowing { Proposal }
 import ./calendar
 import ./dispatch
-import ./extensions
+import ./extensions { Ask }
 import ./loans { Tracking }
 import ./reminders
 import ./requests { Amendment, NewRequest, OwnRequest }
@@ -29,8 +29,8 @@ pub type Probe =
   | mark_sent(Seen<Tracking>)
   | check_in(seen: Seen<Tracking>, quantity: Quantity)
   | ask_to_extend(id: Text, last: Day)
-  | withdraw_ask(id: Text, seen: Seen<Day>)
-  | decline_ask(id: Text, seen: Seen<Day>)
+  | withdraw_ask(id: Text, seen: Seen<Ask>)
+  | decline_ask(id: Text, seen: Seen<Ask>)
 
 // Two servers that have the same rows, apart from their stock and bookings.
 pub type Worlds { db: State, tx: Tx, other_db: State, other_tx: Tx }

@@ -482,10 +482,12 @@ test "only the lender checks lights in or writes them off, as of today, and that
 fn asking_for(day: Int) -> Loan { Loan { ..sent_on(9), asked_until: march(day) } }
 
 test "only the borrower asks to extend a loan, and either firm may drop the ask" {
-  expect rule_for_step("ann", 15, each(sent_on(9), asking_for(20)), asking_for(15)) is none
-  expect is_no_step(each("bo", "cy"), 15, sent_on(9), asking_for(15))
-  expect is_no_step("ann", 16, sent_on(9), asking_for(15))
-  expect is_no_step("ann", 15, sent_on(9), Loan { ..asking_for(15), back: [lot(1, 15)] })
+  new_ask = Loan { ..asking_for(15), ask_number: 1 }
+  expect rule_for_step("ann", 15, each(sent_on(9), asking_for(20)), new_ask) is none
+  expect is_no_step(each("bo", "cy"), 15, sent_on(9), new_ask)
+  expect is_no_step("ann", 16, sent_on(9), new_ask)
+  expect is_no_step("ann", 15, sent_on(9), Loan { ..new_ask, back: [lot(1, 15)] })
+  expect is_no_step("ann", 15, sent_on(9), Loan { ..new_ask, ask_number: 0 })
   expect rule_for_step(each("ann", "bo"), 15, asking_for(15), sent_on(9)) is none
   expect is_no_step("cy", 15, asking_for(15), sent_on(9))
 }
@@ -502,7 +504,7 @@ test "only the lender extends a loan, and only to the day that's being asked for
 
 test "a loan isn't extended, or asked to be, while either firm is suspended" {
   firm_id = each("arc", "beam")
-  (user_id, loan) = each(("bo", extended_to(15)), ("ann", asking_for(16)))
+  (user_id, loan) = each(("bo", extended_to(15)), ("ann", Loan { ..asking_for(16), ask_number: 1 }))
   expect refuses_after(
     db => {
       force_loan(edit db, asking_for(15))

@@ -2,7 +2,7 @@
 import calls
 import widgets/dialog
 import ../../share/dates { Day }
-import ../../src/extensions
+import ../../src/extensions { Ask }
 import ../../src/loans { ListedLoan }
 import ./layout { Field }
 import ./loan_steps { loan_name }
@@ -39,7 +39,7 @@ pub view AskButton(loan: ListedLoan, today: Int) {
 
 // An ask that's waiting for an answer.
 pub view WaitingAsk(loan: ListedLoan, last: Day, today: Int) {
-  live decision = calls.deciding_on(last)
+  live decision = calls.deciding_on(Ask { last, number: loan.tracking.ask_number })
   live until = day_text(last.day_number(), today)
 
   <div class="ask">
@@ -62,7 +62,7 @@ pub view WaitingAsk(loan: ListedLoan, last: Day, today: Int) {
 }
 
 view LendersAnswer(loan: ListedLoan, last: Day, until: Str) {
-  live decision = calls.deciding_on(last)
+  live decision = calls.deciding_on(Ask { last, number: loan.tracking.ask_number })
   live can_spare = Server.extensions.can_spare(loan.id)
 
   match @can_spare {
