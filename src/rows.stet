@@ -180,8 +180,8 @@ pub data Reminder { day: Int, partner_count: Int }
 
 // An offer holds nothing back, so the lender's stock is tested again when it's accepted. `note` has
 // the lender's terms. An older offer has no `request_note`, so read that through `made_on`.
-// `revision` is new each time that the lender offers, and is "" in an offer from before it was kept.
-// The time wouldn't do for that, since it stands still while the server's clock is put right.
+// `revision` is new each time that the lender offers, and is "" in an offer from before it was
+// kept. The time wouldn't do for that, since it stands still while the server's clock is put right.
 pub data Offer {
   quantity: Quantity,
   note: Note,
@@ -248,7 +248,7 @@ pub data Loan {
   lost: List<Lot> = [],
   asked_until: Day? = none,  // This may have lapsed, so read it through `ask`.
   revision: Int = 0,         // how many steps it has been through, from being sent on
-  ask_number: Int = 0,  // tells the latest ask from an earlier one for the same day
+  ask_number: Int = 0,       // tells the latest ask from an earlier one for the same day
 }
   where lender_id != borrower_id,
     total(back) + total(lost) <= quantity,

@@ -262,7 +262,8 @@ fn is_write_off(previous: Loan, loan: Loan, today: Int) -> Bool {
 fn is_ask(before: State, previous: Loan, loan: Loan, today: Int) -> Bool {
   loan.ask(today) is not none
     and loan.ask_number - 1 == previous.ask_number
-    and previous == Loan { ..loan, asked_until: previous.asked_until, ask_number: previous.ask_number }
+    and previous
+      == Loan { ..loan, asked_until: previous.asked_until, ask_number: previous.ask_number }
     and before.is_admitted(loan.lender_id)
     and before.is_admitted(loan.borrower_id)
 }
