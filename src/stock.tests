@@ -134,9 +134,12 @@ test "someone who leaves a number that can't be saved is told, and may stay" wit
     expect tab.address() == "/stock" and tab.value("How many Spot") == "-3"
 
     wait(1s)
+    is_mended = each(true, false)
+    if is_mended { tab.type("How many Spot", "3") }
     tab.click("Board")
-    tab.click("Leave anyway")
-    expect tab.is_visible("You can spare 20") and owned_by(bo, spot) == 20
+    if not is_mended { tab.click("Leave anyway") }
+    owned = if is_mended { 3 } else { 20 }
+    expect tab.is_visible("You can spare {owned}") and owned_by(bo, spot) == owned
   })
 }
 
