@@ -24,6 +24,7 @@ An admin appoints more coordinators under People, and can demote or disable any 
 - An asker may narrow down what a lender can spare, even to the exact figure, by agreeing and canceling real loans. The lender sees each one.
 - A loan is only followed if its lender marks it as sent, by its return day. Until then, either firm may cancel it on the day that it travels, and its lights count as spare after its dates even if they never come back.
 - Checking in and writing off are final, and only the lender's word counts. If lost lights turn up, raise the stock by hand.
+- A reload starts an offer's form or an acceptance afresh if its suggested quantity has changed, and only quotes what had been typed.
 - A firm's new name needs no approval, so it can look just like a partner's, and a suspended firm can take the very same name. Being told that a name is taken also shows a newcomer that such a firm has registered.
 
 ## What's proved
@@ -45,6 +46,8 @@ The proofs are about the server's decisions, and these gaps apply to all of them
 ### Offering, accepting and canceling
 - A new offer goes through exactly when the firm can help, has no offer on the request already, can spare that many, offers no more than is still needed, and was shown the note that the request has now. Changing or confirming an offer needs that note too.
 - The asker can accept exactly when the request is open, both firms are admitted, and it takes no more than was offered or is needed. The offer also has to be as it was shown, not declined, and made on the request's present note, and its lender has to be able to spare all of it.
+- A firm's Dismiss or Withdraw goes through exactly when its offer has the revision that was shown, and removes no other. That each new offer gets a revision of its own is only tested.
+- Only a firm with an offer on a request, which isn't declined, is picked to be told that it has opened again or has a new note, and that news is in the asker's name. Which of those are told, and when, is only tested.
 - Accepting never makes a firm short on any day, or shorter than it already was.
 - Either of a loan's firms can cancel it, once, exactly when it isn't marked as sent and its first transport day hasn't ended.
 
@@ -60,6 +63,7 @@ The proofs are about the server's decisions, and these gaps apply to all of them
 - They can check in or write off any number that are still out, and just that many move. A write-off also needs the stock to be as it was shown, and lowers it by as many, stopping at 0.
 - The borrower can ask to extend exactly when both firms are admitted, some lights are out, and it asks for a later last day that hasn't passed and keeps the loan within two years.
 - The lender can agree exactly when an ask is waiting, both firms are admitted, and it can do without the lights on each added day from today on. That moves the last day to the one asked for, and never makes a firm short on any day, or shorter than it already was.
+- An ask is only withdrawn or declined if it has the day and the number that were shown, and each new ask gets the next number.
 
 That an ask can be withdrawn or declined, what the lender is told it can spare for one, and what a borrower counts as borrowed are only tested.
 
@@ -99,7 +103,8 @@ The compiler also checks that only four functions can get the right to read stoc
 
 ## What's only tested
 - That replies give nothing away. Scenes are played twice, with different stock, bookings, offers, requests or loans, and outsiders have to be sent the same bytes. The outsiders include partners, the coordinator, someone who has asked to join the firm and someone who has left it. Setting a password and turning down a firm are only tried where they're refused. How long a reply takes isn't compared, and nor is when an open page is told to refresh.
-- That each firm's board, offers, loans, late lights, shortages and calendar match a plain model, after each of a generated series of steps. Those change stock, bookings, requests and their notes, reminders, offers, loans and each of their steps, suspensions and accounts, in any order.
+- That each firm's board, offers, loans, late lights, shortages and calendar match a plain model, after each of a generated series of steps. Those change stock, bookings, requests and their notes, reminders, offers, loans and each of their steps, suspensions and accounts, in any order. The model also says who is mailed that an offer is back or on hold, and that a press meant for an earlier offer or ask is refused.
+- That a typed stock figure is saved or its person is told, for seven ways of leaving its field, also offline or after a colleague's save. And that a begun offer or acceptance keeps its quantity through a generated series of other people's changes.
 - That the offer form suggests the need or nothing, which changes of note are mailed, and the mail for each step of a loan.
 - A firm's own planning: the calendar, shortages and what's left to ask for, what a booking's form says is free, and finding the rows for them.
 - That other good calls go through, that each refusal explains itself, and the rules for a booking's dates and types.
@@ -113,6 +118,7 @@ The compiler also checks that only four functions can get the right to read stoc
 - src/shelf.stet works out what's spare, from the rows that src/inventory.stet gathers. src/commitments.stet says what that should come to, and src/proofs/ shows that it does.
 - src/reminders.stet has reminders, and src/notices.stet writes and sends the mail about lending.
 - src/dispatch.stet has sending, checking in and writing off, and src/extensions.stet has the asks to keep lights longer.
+- site/src/suggestion.stet holds a form's suggested quantity once someone has begun to type.
 - src/access.stet says who may see and do what. Most other files in src/ export what the screens in site/src/ call.
 - src/secrecy.stet has the proofs about privacy, src/privacy.tests its scenes, and src/model.tests the model.
 
@@ -127,4 +133,4 @@ For a hosting service, run `stet release --verify --target x86_64-linux-gnu` and
 - SMTP is the mail relay's HOST:PORT, and SMTP_LOGIN is user:password@HOST if it needs a login. MAIL_FROM is the sender's address, and SITE_URL is where a mail's links lead.
 - TZ is the time zone in which the board's days begin and end, such as Europe/London. Without it, that's the machine's.
 
-Take a backup before you upgrade from a build that had no reminders, since going back needs one. Requests that are open can have a reminder afterward, and loans that are under way can be marked as sent. No upgrade suspends a firm, so have the coordinator suspend any whose people were all disabled under an earlier build.
+Take a backup before you upgrade from an earlier build, since going back needs one. Older offers and asks can still be withdrawn afterward, requests that are open can have a reminder, and loans that are under way can be marked as sent. No upgrade suspends a firm, so have the coordinator suspend any whose people were all disabled under an earlier build.
