@@ -53,116 +53,94 @@ On the page:
   fill in, unless it stops their press and shows them the new figure.
 
 ## Other rules
-- No two equipment types have the same name, whatever their capitals. A type is retired, and never
-  removed.
-- A person belongs to one firm. No two firms have the same name, unless one is suspended.
-- A firm's new name needs no approval.
-- Every admitted firm is a partner of all the others, and the stock that it enters is taken on trust.
+README.md gives more, under "Its limits". Days begin and end in the server's time zone.
+
+### Firms and people
+- A person belongs to one firm, and all of its people are equals. The last who can sign in can't leave.
+- No two firms have the same name, unless one is suspended.
 - A firm that's turned down is removed, and its founder can register again.
-- All of a firm's people are equals. Any of them can remove another, but the last one who can sign
-  in can't leave.
-- Disabling an admitted firm's last person who can sign in also suspends that firm, in the same
-  step, and the coordinator is told so. Someone who has only asked to join doesn't count. Enabling
-  the person doesn't readmit the firm.
-- Admitting or readmitting a firm where nobody can sign in is refused, with the reason. One that an
-  earlier build left admitted in that state is for the coordinator to suspend.
-- A firm may overbook itself, by booking more than it owns or lowering its stock, even after it has
-  agreed to lend. The loan stands, and the firm is shown how many it's short.
-- Leaving Stock by a link, Back or Sign out saves a changed number. If it can't be saved, the person
-  is told, and can stay to mend it unless it was already on its way. The browser asks before a reload
-  or a closed tab drops one.
-- A firm's own bookings get no transport days.
-- Equipment that a firm has borrowed is never counted as spare.
+- A suspended firm can't ask, remind, offer or accept, and no loan of its own can be extended or
+  asked to be. It keeps its records and its agreed loans, and can take their other steps.
+- Disabling an admitted firm's last person who can sign in suspends that firm, and the coordinator is
+  told so. Someone who has only asked to join doesn't count. Only the coordinator readmits it, and a
+  firm is only admitted or readmitted while someone there can sign in.
+
+### Equipment, stock and bookings
+- No two equipment types have the same name, whatever their capitals.
+- A type is retired, and never removed. It then can't go in a new booking or request, and stays on a
+  firm's stock list only while the firm owns some or is short of it.
 - A booking or a loan lasts two years at most, and no count is over 99,999.
-- A retired type can't go in a new booking or request. Those that have it carry on. It stays on a
-  firm's stock list while the firm owns some or is short of it.
 - A booking can't be given dates that have wholly passed.
-- The board marks a shortage as asked for only if the firm's open requests would make up for all of
-  it from tomorrow on. Otherwise Ask fills in the first days that they leave short.
-- A firm is only warned of being short from today on, on the board and for each booking.
-- Days begin and end in the server's time zone.
+- Equipment that a firm has borrowed is never counted as spare.
+- A firm is only warned of being short from today on. The board marks a shortage as asked for only if
+  the firm's open requests would make up for all of it from tomorrow on. Otherwise Ask fills in the
+  first days that they leave short, with the last day blank if the shortage has no end.
+- If a changed stock figure can't be saved as its screen is left, the person can stay to mend it,
+  unless it was already on its way.
+
+### Requests and reminders
 - A request can start tomorrow at the earliest, and takes offers until its first transport day ends.
 - A request's quantity and note can be changed, but not its type or dates. Closing it is final.
-- A rival that's shown a request may see how many are still needed.
-- A suspended firm can't ask, remind, offer or accept. It keeps its records, and its agreed loans
-  stand. Asking to extend a loan and agreeing to it need both firms to be admitted. Its other steps
-  don't.
-- A firm has one offer on a request at a time, for no more than is still needed. An offer holds
-  nothing back, so the same lights can be offered to two askers, and the first to accept gets them.
-- The offer form suggests the need if the firm can spare all that's still needed, and otherwise
-  starts empty. The lender sees what it can spare either way.
-- That suggestion follows the need until someone types in any of the form's fields. The form then
-  keeps its quantity until the offer is made or the page is reloaded, even if it leaves the board for
-  a while. The form for changing an offer closes if the firm can't offer any.
+- A request goes to Past by its own dates, even while one of its loans is late or extended.
+- An open request can have one reminder a day, for every admitted partner that hasn't answered. If
+  there's none it's refused, which doesn't use up the day.
+- A partner has answered if it has an offer on the request, even a declined one, or a loan from it,
+  even a canceled one. An offer that has been withdrawn or dismissed is no answer.
+- A request's page shows the day of its last reminder and how many partners that was for, even once
+  the request is no longer open.
+
+### Offers
+- A firm has one offer on a request at a time, for no more than is still needed. It can offer again
+  once that's declined or accepted.
+- An offer holds nothing back, so the same lights can be offered to two askers, and the first to
+  accept gets them.
+- An asker may accept part of an offer, and the rest lapses. But its lender has to be able to spare
+  all of it, or an asker could find out what a lender has by trying smaller numbers.
+- An offer stays on a request that's filled, and its lender's board says that it can still be accepted
+  if the request opens again.
 - An offer is made on the note that its lender was looking at. If that has changed since their page
   showed it, making or changing the offer is refused, and they're shown the new note.
-- While a request's note differs at all from the one that an offer was made on, none of that offer
-  can be accepted, and it isn't counted. The asker sees that it's waiting for the lender to confirm,
-  and may still decline it. Changing the note back frees it.
-- The lender of such an offer sees both notes, and can withdraw it or confirm it. Confirming is
-  offering the same again, with the usual limits and mail.
-- An offer from before notes were recorded counts as made on its request's note at the upgrade.
-- An asker may accept part of an offer, and the rest of it lapses. A quantity that they've typed
-  beside a lender's offer stays until they accept or decline, even if the offer changes, or goes and
-  comes back.
-- An offer can only be accepted, even in part, while its lender can spare all of it. Otherwise an
-  asker could find out what a lender has by trying smaller numbers.
-- An asker may narrow down a lender's spare by agreeing and canceling real loans, since the lender
-  sees each one.
-- A lender whose offer is declined, or accepted, can offer again.
-- Either firm may cancel a loan until it's marked as sent or its first transport day ends. Its
-  request then needs that many again, and the offers that were still waiting come back, unless it has
-  been closed.
-- Both firms see the note that a loan was agreed on, apart from the lender's terms. A loan from
-  before notes were recorded has none.
+- An offer is on hold while its request's note differs at all from the one that it was made on. It
+  then isn't counted, and the asker can decline it but not accept it. Its lender sees both notes, and
+  can withdraw it or confirm it, which is offering the same again.
+- The offer form suggests the need if the firm can spare all that's still needed, and otherwise
+  starts empty.
+- A suggested quantity follows others' changes until someone types in any of its form's fields. The
+  form then keeps its quantity until the offer is made, accepted or declined, even if it leaves the
+  screen for a while. The form for changing an offer closes if the firm can't offer any.
+
+### Loans
+- Both firms see the note that a loan was agreed on, the lender's terms, when it was sent, and how
+  many are out, back and lost.
+- Either firm may cancel a loan until it's marked as sent or its first transport day ends. Its request
+  then needs that many again, unless it has been closed.
 - A loan's return day is the transport day after its last day. The lender may mark the whole loan as
-  sent, once, from its first transport day to its return day. One that's never marked goes by its
-  dates, and can't be checked in, written off or extended.
-- The lender checks lights in by lots, each from 1 up to those still out. They count as lent through
-  that day, and the borrower stops counting them from that day.
-- Lights still out when the return day ends are late. They count as lent on every later day until
-  they're checked in, written off or extended, so a shortage may have no end date, and Ask then leaves
-  the last day blank. The borrower doesn't count them past the last day. Other loans stand.
-- Both boards show each late loan, with how many lights and days, and the lender's shows each ask to
-  extend. A late loan has no trip, and a trip back is for the lights that are still out.
-- Lights that the lender writes off count as neither lent nor borrowed from that day. Its stock falls
-  by as many, stopping at 0. It's shown the new figure first, so writing off is refused if its stock
-  has changed since.
-- The borrower of a sent loan may ask to keep all that's still out until a later last day, which is
-  today or after and within the loan's two years. A new ask replaces the last. It holds nothing back,
-  and lapses once its date has passed or nothing is out. Withdrawing or declining is refused if the
-  ask isn't the one that was shown, even if it's for the same date.
-- Agreeing is refused if the lender would then have promised more than it owns on any added day from
-  today on, including the new return day. The old return day isn't an added one. Agreeing moves the
-  loan's last day and return day for both firms. Agree is disabled while the lender is shown that it
-  can't spare them.
+  sent, once, from its first transport day to its return day. Only then can it be checked in, written
+  off or extended, and it's current until none is out.
+- The lender checks in or writes off any number that are still out. Those that are checked in count as
+  lent through that day, and those that are written off don't. The borrower stops counting both from
+  that day, and never counts any past the last day.
+- A write-off lowers the lender's stock by as many, stopping at 0. It's shown the new figure first.
+- Lights still out when the return day ends are late, and count as lent on every later day until
+  they're checked in, written off or extended. Both boards show how many are late, and by how many
+  days. A late loan has no trip, and a trip back is for the lights that are still out.
+- The borrower may ask to keep all that's still out until a later last day, which is today or after.
+  The lender's board shows the ask. It replaces any earlier one, holds nothing back, and lapses once
+  its date has passed or nothing is out.
+- Agreeing moves the loan's last day and return day. It's refused, and Agree is disabled, if the lender
+  would then have promised more than it owns on any day from today on that's after the old return
+  day, up to and including the new one.
 - Sending, checking in, writing off and agreeing are refused if the loan or its ask has changed since
-  the page showed it, even if it has changed back.
-- Both firms see when a loan was sent, and how many are back, lost and still out. A sent loan is
-  current until none is out, and is then finished and past.
-- No step of a sent loan changes its request's dates, or how many that counts as filled. A request
-  goes to Past by its own dates, even while one of its loans is late or extended.
-- Each step of a sent loan, including each ask, withdrawal and answer, mails the other firm's people.
-  Becoming late or lapsing sends no mail.
-- A firm's people are mailed when a need that they can help with is posted, when they get an offer,
-  when theirs is accepted, and when the other side cancels a loan. Each can turn that off. A need
-  that they can only help with later shows on the board, with no mail unless there's a reminder.
-- They're also mailed when a change of note puts their offer on hold, if the request is open after
-  that change. There's no such mail for an offer that's declined or was already waiting to be confirmed.
-- While a request is filled, a lender's board says that its offer can still be accepted if the request
-  opens again, unless it's withdrawn.
-- When a filled request opens again, by a cancellation or a higher quantity, each firm with an offer on
-  it that isn't declined is mailed, if both firms are admitted, whatever it can spare just then. The
-  mail says that the request is open again with their offer still on it. It gives the asker, the type,
-  the dates and how many they offered, links to the board, and names no other lender. If the offer is
-  on hold over the note, they're asked to confirm instead. Nobody gets both for one change.
-- An open request can have one reminder a day, starting on the day that it's posted. It's for every
-  admitted partner that hasn't answered. If there's none it's refused, which doesn't use up the day.
-- A partner has answered if it has an offer on the request, even a declined one, or a loan from it,
-  even a canceled one. A withdrawn offer is no answer, and nor is a declined one that its lender has
-  dismissed.
-- A reminder is mailed to those partners' people, if their firm can help and they haven't turned mail
-  off. It says that it's a reminder, gives the asker, the type, the dates and how many are still
-  needed as it's sent, and links to the board. A partner that can spare none is counted all the same.
-- A request's page shows the day of its last reminder, and how many partners that was for, whatever
-  their mail settings or stock. It still does once the request is no longer open.
+  the page showed it, even if it has changed back, and so is a write-off if the stock differs.
+  Withdrawing or declining is refused for any ask but the one shown, even one for the same date.
+
+### Mail
+Mail about lending goes to each of a firm's people who hasn't turned it off, and only for these:
+- **A need or a reminder,** if the firm can help with it then. A reminder says that it's one. Both give
+  how many are still needed as they're sent, and link to the board.
+- **What the other firm does** in making, changing, confirming or accepting an offer, in canceling a
+  loan, and in each step of a sent loan, including each ask, withdrawal and answer.
+- **An offer that's back or on hold,** if it isn't declined and the change leaves its request open. It's
+  back when a filled request opens again while both firms are admitted, whatever its lender can spare
+  just then. Each change sends one mail at most, which links to the board and names no other lender.
+  That asks them to confirm if the offer is on hold, whether it's newly so or is back.
