@@ -2,24 +2,29 @@ import calls { Edit, Seen }
 import server/access_test { Customer }
 import server/scenarios { TestClient, anonymous }
 import server/two_worlds
-import ./account { joined, signed_in }
 import ./admissions
-import ./bookings { job }
-import ./borrowing { offer_from }
-import ./colleagues { ask_to_join_firm, colleague, id_of_colleague }
-import ./dispatch { checking_in, sending, writing_off }
-import ./equipment { TypeDetails, add_type }
-import ./extensions { agreeing, declining, keeping, withdrawing }
-import ./firms { applicant, details_of, founder }
-import ./lending { Terms, withdraw_offer }
-import ./loans { first_loan, lend }
+import ./bookings
+import ./borrowing
+import ./colleagues
+import ./equipment { TypeDetails }
+import ./firms
+import ./lending { Terms }
+import ./loans
 import ./main { play }
-import ./people { invited }
+import ./people
 import ./reminders
-import ./requests { Amendment, ask }
+import ./requests { Amendment }
 import ./rows { Name, Note }
-import ./shelf { days }
-import ./stock { set_stock }
+import ./helpers/accounts {
+  applicant, ask_to_join_firm, colleague, details_of, founder, id_of_colleague, invited, joined,
+  signed_in,
+}
+import ./helpers/deals { ask, first_loan, lend, offer_from, withdraw_offer }
+import ./helpers/in_march { days }
+import ./helpers/sent_loans {
+  agreeing, checking_in, declining, keeping, sending, withdrawing, writing_off,
+}
+import ./helpers/shelves { add_type, job, set_stock }
 
 // This fails if a user can see or change what's another's, or use what's only for staff. It finds
 // each export by itself, and what the app is meant to share is listed here.

@@ -1,14 +1,14 @@
 import tasks
 import test_tabs { css }
 import server/scenarios
-import ./account { joined, signed_in }
-import ./borrowing { accepting, filled }
-import ./colleagues { ask_to_join_firm, colleague, id_of_colleague }
-import ./firms { applicant, details_of, founder }
-import ./lending { Cast, indoor_job, indoors, offering }
-import ./loans { first_loan, lend }
+import ./colleagues
 import ./main { play }
-import ./people { id_of }
+import ./people
+import ./helpers/accounts {
+  applicant, ask_to_join_firm, colleague, details_of, founder, id_of, joined, signed_in,
+}
+import ./helpers/casts { Cast, indoor_job, indoors }
+import ./helpers/deals { accepting, filled, first_loan, lend, offering }
 
 with scenarios
 

@@ -1,17 +1,18 @@
 // Once someone has begun a form, nobody else's change alters the quantity that it sends.
 import test_tabs { BrowserTab }
 import server/scenarios { TestClient, becomes_true, wait }
-import ./account { signed_in }
 import ./admissions
-import ./borrowing { Proposal, filled, offer_from }
-import ./firms { applicant }
-import ./lending { offering, revising, withdraw_offer }
-import ./loans { lend }
+import ./borrowing { Proposal }
+import ./loans
 import ./main { play }
-import ./reminders { Need, posted_need }
-import ./requests { amending, rewording }
-import ./rows { Note, Quantity }
-import ./stock { set_stock }
+import ./requests
+import ./rows { Quantity }
+import ./helpers/accounts { applicant, signed_in }
+import ./helpers/casts { Need, posted_need }
+import ./helpers/deals {
+  amending, filled, lend, offer_from, offering, revising, rewording, withdraw_offer,
+}
+import ./helpers/shelves { set_stock }
 
 with scenarios
 

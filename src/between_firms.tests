@@ -2,14 +2,15 @@
 import tasks
 import test_tabs { css }
 import server/scenarios { becomes_true, kill, start, wait }
-import ./bookings { job }
-import ./borrowing { accepting, filled }
-import ./colleagues { colleague }
-import ./lending { Cast, offering, revising, spares, three_firms }
-import ./loans { first_loan, lend }
+import ./bookings
+import ./borrowing
+import ./loans
 import ./main { play }
-import ./requests { ask }
-import ./shelf { days }
+import ./helpers/accounts { colleague }
+import ./helpers/casts { Cast, three_firms }
+import ./helpers/deals { accepting, ask, filled, first_loan, lend, offering, revising, spares }
+import ./helpers/in_march { days }
+import ./helpers/shelves { job }
 
 with scenarios
 

@@ -1,16 +1,13 @@
 import test_tabs { BrowserTab, css }
 import server/scenarios { wait }
-import ./account { joined }
-import ./bookings { book, job }
-import ./colleagues { ask_to_join_firm }
-import ./equipment { add_type }
-import ./lending { Cast, offering, three_firms }
-import ./loans { first_loan, lend }
+import ./bookings
 import ./main { play }
-import ./requests { ask }
 import ./rows { Name }
-import ./shelf { days }
-import ./stock { set_stock }
+import ./helpers/accounts { ask_to_join_firm, joined }
+import ./helpers/casts { Cast, three_firms }
+import ./helpers/deals { ask, first_loan, lend, offering }
+import ./helpers/in_march { days }
+import ./helpers/shelves { add_type, book, job, set_stock }
 
 with scenarios
 

@@ -1,27 +1,11 @@
 import test_tabs { css }
-import server/scenarios { TestClient, wait }
-import ./account { signed_in }
-import ./colleagues { colleague }
-import ./equipment { add_type }
-import ./firms { founder }
+import server/scenarios { wait }
 import ./main { play }
-import ./shelf { days }
-import ./stock { set_stock }
+import ./helpers/accounts { colleague, founder, signed_in }
+import ./helpers/in_march { days }
+import ./helpers/shelves { add_type, book, job, set_stock }
 
 with scenarios
-
-pub fn job(
-  equipment_id: Str,
-  quantity: Quantity,
-  dates: Dates,
-  title: Name = "Gala",
-) -> BookingDetails {
-  BookingDetails { title, dates, lines: [Line { id: 0, equipment_id, quantity }] }
-}
-
-pub fn book(member: TestClient, equipment_id: Str, quantity: Quantity, dates: Dates) {
-  _ = member.send(Server.bookings.add(job(equipment_id, quantity, dates)))
-}
 
 test "a firm adds a booking of two types, edits it and deletes it" with test_tabs {
   play(() => {

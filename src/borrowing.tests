@@ -1,35 +1,18 @@
-import calls { ExportCall }
 import test_tabs { css }
-import server/scenarios { TestClient, wait }
-import ./account { signed_in }
-import ./bookings { book }
-import ./firms { applicant }
-import ./lending { Cast, offer_states, offering, revising, spares, three_firms, withdraw_offer }
-import ./main { play }
-import ./requests { amending, ask, close_request }
-import ./shelf { days }
+import server/scenarios { wait }
 import ./admissions
+import ./main { play }
+import ./requests
+import ./helpers/accounts { applicant, signed_in }
+import ./helpers/casts { Cast, three_firms }
+import ./helpers/deals {
+  accepting, amending, ask, close_request, filled, offer_from, offer_states, offering, revising,
+  spares, withdraw_offer,
+}
+import ./helpers/in_march { days }
+import ./helpers/shelves { book }
 
 with scenarios
-
-// The offer from this firm, as the asker is shown it now.
-pub fn offer_from(asker: TestClient, request_id: Str, firm: Str) -> Seen<Proposal> {
-  found = asker.send(Server.borrowing.offers(request_id)).first_where(it => it.lender.name == firm)
-  Seen.of((found else panic("there's no such offer")).proposal)
-}
-
-pub fn accepting(
-  asker: TestClient,
-  request_id: Str,
-  firm: Str,
-  quantity: Quantity,
-) -> ExportCall<()> {
-  Server.borrowing.accept(offer_from(asker, request_id, firm), quantity)
-}
-
-pub fn filled(asker: TestClient, request_id: Str) -> Int {
-  asker.send(Server.requests.one(request_id)).filled
-}
 
 test "an asker accepts offers until the need is filled" with test_tabs {
   play(() => {

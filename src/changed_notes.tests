@@ -2,13 +2,14 @@
 import tasks
 import test_tabs { css }
 import server/scenarios { becomes_true, kill, start, wait }
-import ./borrowing { accepting, filled }
-import ./colleagues { colleague }
-import ./lending { Cast, indoor_job, indoors, offer_states, offering, outdoors }
-import ./stock { set_stock }
-import ./main { play }
-import ./requests { amending, rewording }
+import ./borrowing
 import ./loans
+import ./main { play }
+import ./requests
+import ./helpers/accounts { colleague }
+import ./helpers/casts { Cast, indoor_job, indoors, outdoors }
+import ./helpers/deals { accepting, amending, filled, offer_states, offering, rewording }
+import ./helpers/shelves { set_stock }
 
 with scenarios
 

@@ -1,29 +1,12 @@
 import test_tabs { css }
-import server/scenarios { TestClient, becomes_true }
-import ./account { joined, signed_in }
-import ./firms { founder }
+import server/scenarios { becomes_true }
 import ./main { play }
 import ./people
+import ./helpers/accounts {
+  ask_to_join_firm, colleague, founder, id_of_colleague, joined, signed_in,
+}
 
 with scenarios
-
-pub fn ask_to_join_firm(person: TestClient, firm: Str) {
-  found = person.send(Server.firms.directory()).first_where(it => it.name == firm)
-  person.send(Server.colleagues.ask_to_join((found else panic("not listed")).id))
-}
-
-pub fn id_of_colleague(member: TestClient, name: Str) -> Text {
-  found = member.send(Server.colleagues.list()).first_where(it => it.name == name)
-  copy (found else panic("not listed")).id
-}
-
-// Returns someone new whom `member` has let into their firm.
-pub fn colleague(member: TestClient, name: Str) -> TestClient {
-  newcomer = joined(name)
-  ask_to_join_firm(newcomer, member.send(Server.firms.mine()).name)
-  member.send(Server.colleagues.let_in(id_of_colleague(member, name)))
-  newcomer
-}
 
 test "a newcomer asks to join, and sees the firm only once they're let in" with test_tabs {
   play(() => {

@@ -1,98 +1,24 @@
-import calls { ExportCall }
 import tasks
-import test_tabs { BrowserTab, css }
-import server/scenarios { TestClient, kill, start, wait }
+import test_tabs { css }
+import server/scenarios { kill, start, wait }
 import ../share/dates { Dates, Day }
-import ./account { signed_in }
-import ./bookings { book }
-import ./borrowing { accepting, filled }
-import ./colleagues { colleague }
-import ./equipment { add_type }
-import ./firms { applicant, founder }
-import ./lending { offer_states, offering, spares }
-import ./loans { ListedLoan, first_loan, lend }
-import ./main { play, play_in }
-import ./notices { inbox, quiet_checkpoint }
-import ./planning { DayFigures }
-import ./requests { ask }
-import ./shelf { days, march }
-import ./stock { owned_by, set_stock }
 import ./admissions
+import ./borrowing
+import ./main { play, play_in }
+import ./planning
+import ./helpers/accounts { applicant, colleague, signed_in }
+import ./helpers/casts { Tour, agreed_loan, sent_loan }
+import ./helpers/deals {
+  accepting, ask, filled, first_loan, lend, offer_states, offering, past_loan, spares,
+}
+import ./helpers/in_march { days, march, wait_until }
+import ./helpers/sent_loans { checking_in, sending, shown, writing_off }
+import ./helpers/shelves { figures, owned_by, set_stock }
+import ./helpers/watching {
+  inbox, late_shown, quiet_checkpoint, shortfalls_shown, status_shown, texts_at,
+}
 
 with scenarios
-
-// Ann is at Apex, which has booked 10 spots for March 10 to 12. Bo is at Beam, which owns 17 and
-// has agreed to lend it those. Cy is at Cue, which has asked for 17 for March 20 to 22.
-pub data Tour {
-  spot: Text,
-  ann: TestClient,
-  bo: TestClient,
-  cy: TestClient,
-  apex_need: Text,
-  cue_need: Text,
-}
-
-pub fn agreed_loan() -> Tour {
-  spot = add_type("Spot")
-  (ann, bo, cy) = (founder("ann", "Apex"), founder("bo", "Beam"), founder("cy", "Cue"))
-  set_stock(bo, spot, 17)
-  book(ann, spot, 10, days(10, 12))
-  apex_need = ask(ann, spot, 10, days(10, 12))
-  lend(bo, ann, apex_need, 10)
-  cue_need = ask(cy, spot, 17, days(20, 22))
-  Tour { spot, ann, bo, cy, apex_need, cue_need }
-}
-
-// The same on March 9, once Beam has marked the loan as sent.
-pub fn sent_loan() -> Tour {
-  tour = agreed_loan()
-  wait_until(9)
-  tour.bo.send(sending(tour.bo))
-  tour
-}
-
-// Lets whole days pass, up to this day of March.
-pub fn wait_until(day: Int) {
-  wait(24h * (march(day).day_number() - signed_in("admin").send(Server.account.me()).today))
-}
-
-pub fn past_loan(member: TestClient) -> ListedLoan { copy member.send(Server.loans.list(true))[0] }
-
-// The member's first current loan, as they're shown it now.
-pub fn shown(member: TestClient) -> Seen<Tracking> { Seen.of(first_loan(member).tracking) }
-
-pub fn sending(member: TestClient) -> ExportCall<()> { Server.dispatch.mark_sent(shown(member)) }
-
-pub fn checking_in(member: TestClient, quantity: Quantity) -> ExportCall<()> {
-  Server.dispatch.check_in(shown(member), quantity)
-}
-
-pub fn writing_off(member: TestClient, quantity: Quantity) -> ExportCall<()> {
-  owned = member.send(Server.dispatch.owned(first_loan(member).id))
-  Server.dispatch.write_off(shown(member), Seen.of(owned), quantity)
-}
-
-// The member's calendar for spots, from one day of March to another.
-pub fn figures(member: TestClient, first: Int, last: Int) -> List<DayFigures> {
-  member.send(Server.planning.weeks(march(first))).rows[0].days[..=last - first].list()
-}
-
-// This closes its tab, since each open one keeps calling the server while days pass.
-pub fn texts_at(member: TestClient, path: Str, selector: Str) -> List<Text> {
-  tab = member.open_tab(path)
-  found = tab.texts(css(selector))
-  tab.close()
-  found
-}
-
-// What the member's board says that it's short of, and when.
-pub fn shortfalls_shown(member: TestClient) -> List<Text> {
-  texts_at(member, "/", ".shortfalls li div > :nth-child(-n + 2)")
-}
-
-pub fn late_shown(member: TestClient) -> List<Text> { texts_at(member, "/", ".late") }
-
-pub fn status_shown(tab: BrowserTab) -> List<Text> { tab.texts(css(".progress > *")) }
 
 // ## Sending
 

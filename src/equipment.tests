@@ -1,14 +1,10 @@
 import test_tabs { css }
 import server/scenarios { anonymous }
-import ./account { joined, signed_in }
 import ./main { play }
+import ./helpers/accounts { joined, signed_in }
+import ./helpers/shelves { add_type }
 
 with scenarios
-
-// Has the admin add a type, and returns its id.
-pub fn add_type(name: Name, category: Category = :moving) -> Text {
-  signed_in("admin").send(Server.equipment.add(TypeDetails { name, category }))
-}
 
 test "a coordinator adds, renames and retires a type" with test_tabs {
   play(() => {

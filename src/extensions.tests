@@ -1,47 +1,20 @@
-import calls { Edit, ExportCall }
 import tasks
 import test_tabs { css }
 import server/scenarios { TestClient, becomes_true }
-import ./account { signed_in }
+import ./account
 import ./admissions
-import ./bookings { book }
-import ./borrowing { accepting, filled }
-import ./colleagues { colleague }
-import ./dispatch {
-  Tour, agreed_loan, checking_in, figures, late_shown, past_loan, sending, sent_loan, shown,
-  texts_at, wait_until, writing_off,
-}
-import ./firms { applicant, details_of }
-import ./lending { offering, spares }
-import ./loans { first_loan, lend }
 import ./main { play }
-import ./notices { inbox, quiet_checkpoint }
-import ./reminders { Need, posted_need }
-import ./rows { Quantity }
-import ./shelf { days, march }
-import ./stock { set_stock }
 import ./requests
+import ./rows { Quantity }
+import ./helpers/accounts { applicant, colleague, signed_in }
+import ./helpers/casts { Need, Tour, agreed_loan, ask_that_clashes, sent_loan }
+import ./helpers/deals { accepting, filled, first_loan, offering, past_loan, spares }
+import ./helpers/in_march { days, march, wait_until }
+import ./helpers/sent_loans { agreeing, checking_in, declining, keeping, withdrawing, writing_off }
+import ./helpers/shelves { book, figures, set_stock }
+import ./helpers/watching { inbox, late_shown, quiet_checkpoint, texts_at }
 
 with scenarios
-
-// Asks to keep the member's first current loan until this day of March.
-pub fn keeping(member: TestClient, day: Int) -> ExportCall<()> {
-  Server.extensions.ask(first_loan(member).id, march(day))
-}
-
-fn seen_ask(member: TestClient, day: Int) -> Seen<Ask> {
-  Seen.of(Ask { last: march(day), number: first_loan(member).tracking.ask_number })
-}
-
-pub fn withdrawing(member: TestClient, day: Int) -> ExportCall<()> {
-  Server.extensions.withdraw(first_loan(member).id, seen_ask(member, day))
-}
-
-pub fn declining(member: TestClient, day: Int) -> ExportCall<()> {
-  Server.extensions.decline(first_loan(member).id, seen_ask(member, day))
-}
-
-pub fn agreeing(member: TestClient) -> ExportCall<()> { Server.extensions.agree(shown(member)) }
 
 fn can_spare_them(member: TestClient) -> Bool? {
   member.send(Server.extensions.can_spare(first_loan(member).id))
@@ -231,21 +204,6 @@ test "a lender can agree up to the day before its next loan travels" with test_t
     wait_until(19)
     expect late_shown(ann) == ["10 × Spot, 1 day late back to Beam"]
   })
-}
-
-// It's March 9. Beam has sent Arc Lighting 10 of its 20 spots, and has promised Cue Productions all
-// 20 for March 20 to 22. Arc Lighting asks to keep them until March 18.
-pub fn ask_that_clashes() -> Need {
-  need = posted_need()
-  Need { spot, id, ann, bo, cy, .. } = copy need
-  _ = ann.send(Server.firms.update(Edit.of(details_of("Apex"), details_of("Arc Lighting"))))
-  _ = cy.send(Server.firms.update(Edit.of(details_of("Cue"), details_of("Cue Productions"))))
-  lend(bo, ann, id, 10)
-  lend(bo, cy, requests.ask(cy, spot, 20, days(20, 22)), 20)
-  wait_until(9)
-  bo.send(sending(bo))
-  ann.send(keeping(ann, 18))
-  need
 }
 
 test "Agree is disabled until the ask is one that the lender can spare" with test_tabs {

@@ -1,31 +1,12 @@
-import calls { Seen }
 import test_tabs { css }
-import server/scenarios { TestClient, becomes_true }
-import ./account { joined, signed_in }
-import ./admissions { Applicant }
-import ./main { play }
-import ./rows { Name }
+import server/scenarios { becomes_true }
+import ./account
+import ./admissions
 import ./equipment
+import ./main { play }
+import ./helpers/accounts { applicant, details_of, founder, joined, signed_in }
 
 with scenarios
-
-pub fn details_of(name: Name) -> FirmDetails {
-  FirmDetails { name, town: "Leeds", phone: "0113 496" }
-}
-
-// The firm as the coordinator's list has it now.
-pub fn applicant(name: Str) -> Seen<Applicant> {
-  listed = signed_in("admin").send(Server.admissions.list())
-  Seen.of((listed.first_where(it => it.firm.details.name == name) else panic("not listed")).firm)
-}
-
-// Returns the founder of a new firm that has been admitted.
-pub fn founder(person: Str, firm: Name) -> TestClient {
-  client = joined(person)
-  client.send(Server.firms.register(details_of(firm)))
-  signed_in("admin").send(Server.admissions.admit(applicant(firm)))
-  client
-}
 
 test "a newcomer registers a firm, and gets in once the coordinator admits it" with test_tabs {
   play(() => {

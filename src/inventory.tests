@@ -1,7 +1,6 @@
 // Scenes all take place within one of the indexes' periods, so these spread rows over many.
-import server/private_rows
 import ../share/dates { Day, date_of }
-import ./rows { BookingLine, Lot, Quantity, Stock, period_days }
+import ./rows { BookingLine, Lot, Stock, period_days }
 
 type Firm = arc | beam
 type Kind = spot | wash

@@ -1,59 +1,18 @@
-import calls { ExportCall }
 import test_tabs { css }
-import server/scenarios { TestClient, becomes_true, wait }
-import ./account { signed_in }
-import ./bookings { book }
-import ./colleagues { colleague }
-import ./equipment { add_type }
-import ./firms { applicant, founder }
-import ./loans { lend }
-import ./main { play }
-import ./requests { NewRequest, amending, ask, close_request }
-import ./shelf { days }
-import ./stock { set_stock }
+import server/scenarios { becomes_true, wait }
 import ./admissions
-import ./board
-import ./borrowing { accepting, offer_from }
+import ./borrowing
+import ./main { play }
+import ./helpers/accounts { applicant, colleague, founder, signed_in }
+import ./helpers/casts { Cast, indoor_job, indoors, three_firms }
+import ./helpers/deals {
+  accepting, amending, ask, close_request, lend, offer_from, offer_states, offering, revising,
+  spares,
+}
+import ./helpers/in_march { days }
+import ./helpers/shelves { add_type, book, set_stock }
 
 with scenarios
-
-// Ann is at Arc, which has no spots. Bo is at Beam, which has 20, and Cy is at Cue, which has 8.
-pub data Cast { spot: Text, ann: TestClient, bo: TestClient, cy: TestClient }
-
-pub fn three_firms() -> Cast {
-  cast = Cast {
-    spot: add_type("Spot"),
-    ann: founder("ann", "Arc"),
-    bo: founder("bo", "Beam"),
-    cy: founder("cy", "Cue"),
-  }
-
-  set_stock(cast.bo, cast.spot, 20)
-  set_stock(cast.cy, cast.spot, 8)
-  cast
-}
-
-pub const indoors: Note = "Indoors, Leeds Grand"
-pub const outdoors: Note = "Outdoors, Whitby beach"
-
-// Ann is at Apex, which has asked for 10 spots to use indoors. Bo is at Beam, which has 17, and Cy
-// is at Cue, which has 4. This also gives the request's id.
-pub fn indoor_job() -> (Cast, Text) {
-  spot = add_type("Spot")
-  (ann, bo, cy) = (founder("ann", "Apex"), founder("bo", "Beam"), founder("cy", "Cue"))
-  set_stock(bo, spot, 17)
-  set_stock(cy, spot, 4)
-  need = NewRequest { equipment_id: spot, quantity: 10, dates: days(10, 12), note: indoors }
-  id = ann.send(Server.requests.post(need))
-  (Cast { spot, ann, bo, cy }, id)
-}
-
-fn shown_to(member: TestClient) -> List<PartnerRequest> {
-  (member.send(Server.board.overview()) else panic("they have no firm")).partner_requests
-}
-
-// What the member's firm could spare for each request that it's shown.
-pub fn spares(member: TestClient) -> List<Int> { shown_to(member).map(it => it.spare) }
 
 test "a partner is shown what's free on each day, and the lowest" with test_tabs {
   play(() => {
@@ -125,37 +84,6 @@ test "a request leaves the board when it's closed or too late, or either firm is
 }
 
 // ## Offers
-
-pub fn offering(request_id: Str, quantity: Quantity, seen: Note = "") -> ExportCall<()> {
-  Server.lending.offer(request_id, Seen.of(seen), Terms { quantity, note: "" })
-}
-
-pub fn revising(
-  request_id: Str,
-  was: Quantity,
-  now: Quantity,
-  seen: Note = "",
-) -> ExportCall<Terms> {
-  change = Edit.of(Terms { quantity: was, note: "" }, Terms { quantity: now, note: "" })
-  Server.lending.revise(request_id, Seen.of(seen), change)
-}
-
-// The member's firm's offer, as its board shows it now.
-pub fn own_offer(member: TestClient, request_id: Str) -> OwnOffer {
-  shown_to(member).first_where(it => it.id == request_id)?.offer else panic("there's no such offer")
-}
-
-pub fn taking_back(request_id: Str, shown: OwnOffer) -> ExportCall<()> {
-  Server.lending.withdraw(request_id, Seen.of(shown.revision))
-}
-
-pub fn withdraw_offer(member: TestClient, request_id: Str) {
-  member.send(taking_back(request_id, own_offer(member, request_id)))
-}
-
-pub fn offer_states(member: TestClient) -> List<OfferState> {
-  shown_to(member).filter_map(it => it.offer?.state)
-}
 
 test "a partner makes an offer, changes it and withdraws it" with test_tabs {
   play(() => {

@@ -1,25 +1,14 @@
-import calls { Seen }
 import test_tabs { css }
-import server/scenarios { TestClient, wait }
-import ./borrowing { accepting, filled }
-import ./lending { Cast, Terms, offering, spares, three_firms }
+import server/scenarios { wait }
+import ./lending { Terms }
 import ./main { play }
-import ./requests { ask, close_request }
-import ./rows { Note, Quantity }
-import ./shelf { days }
+import ./requests
+import ./rows { Note }
+import ./helpers/casts { Cast, three_firms }
+import ./helpers/deals { accepting, ask, close_request, filled, first_loan, lend, spares }
+import ./helpers/in_march { days }
 
 with scenarios
-
-// Has the lender offer this many, and the asker accept them all.
-pub fn lend(lender: TestClient, asker: TestClient, request_id: Str, quantity: Quantity) {
-  note = asker.send(Server.requests.one(request_id)).note
-  lender.send(offering(request_id, quantity, seen: note))
-  asker.send(accepting(asker, request_id, lender.send(Server.firms.mine()).name, quantity))
-}
-
-pub fn first_loan(member: TestClient) -> ListedLoan {
-  copy member.send(Server.loans.list(false))[0]
-}
 
 test "each firm sees its side of a loan, and a third sees none of it" with test_tabs {
   play(() => {

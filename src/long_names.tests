@@ -2,20 +2,18 @@
 import calls { Edit, Seen }
 import test_tabs { BrowserTab, css }
 import server/scenarios
-import ./account { joined, signed_in }
-import ./bookings { job }
-import ./colleagues { ask_to_join_firm }
-import ./dispatch { sending }
-import ./equipment { add_type }
-import ./extensions { ask_that_clashes, keeping }
-import ./firms { details_of, founder }
+import ./bookings
+import ./firms
 import ./lending { Terms }
-import ./loans { lend }
 import ./main { play }
-import ./requests { NewRequest, rewording }
+import ./requests { NewRequest }
 import ./rows { FirmDetails, Name, Note, Phone }
-import ./shelf { days }
-import ./stock { set_stock }
+import ./helpers/accounts { ask_to_join_firm, details_of, founder, joined, signed_in }
+import ./helpers/casts { ask_that_clashes }
+import ./helpers/deals { lend, rewording }
+import ./helpers/in_march { days }
+import ./helpers/sent_loans { keeping, sending }
+import ./helpers/shelves { add_type, job, set_stock }
 
 with scenarios
 

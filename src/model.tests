@@ -2,28 +2,27 @@
 // shown with a plain model. That's written from NOTES.md, and shares no code with the server.
 import calls { Edit, Seen }
 import server/scenarios { Checkpoint, TestClient, checkpoint, wait }
-import ./account { signed_in }
 import ./admissions
 import ./board
 import ./bookings { BookingDetails, Line }
-import ./borrowing { Proposal, offer_from }
+import ./borrowing { Proposal }
 import ./dispatch
-import ./equipment { add_type }
 import ./extensions { Ask }
-import ./firms { applicant, founder }
-import ./lending {
-  OfferState, OwnOffer, PartnerRequest, offering, own_offer, revising, taking_back,
-}
+import ./lending { OfferState, OwnOffer, PartnerRequest }
 import ./loans { ListedLoan }
 import ./main { play }
-import ./notices { inbox, quiet_checkpoint }
-import ./people { id_of }
+import ./people
 import ./planning
 import ./reminders { LastReminder }
-import ./requests { NewRequest, amending, close_request, rewording }
+import ./requests { NewRequest }
 import ./rows { Count, Note }
-import ./shelf { days, march }
-import ./stock { owned_by, set_stock }
+import ./helpers/accounts { applicant, founder, id_of, signed_in }
+import ./helpers/deals {
+  amending, close_request, offer_from, offering, own_offer, revising, rewording, taking_back,
+}
+import ./helpers/in_march { days, march }
+import ./helpers/shelves { add_type, owned_by, set_stock }
+import ./helpers/watching { inbox, quiet_checkpoint }
 
 type FirmNumber = Int where 0 <= it <= 2
 type TypeNumber = Int where 0 <= it <= 1

@@ -1,25 +1,23 @@
 import calls { Edit }
 import test_tabs
-import server/scenarios { Checkpoint, checkpoint, last_as_reply, wait }
-import ./account { joined, signed_in }
-import ./bookings { book }
-import ./borrowing { accepting, offer_from }
-import ./colleagues { ask_to_join_firm, colleague, id_of_colleague }
-import ./lending { Cast, indoor_job, indoors, offer_states, offering, outdoors, three_firms }
-import ./loans { first_loan, lend }
+import server/scenarios { checkpoint, last_as_reply, wait }
+import ./account
+import ./borrowing
+import ./colleagues
+import ./loans
 import ./main { play }
-import ./requests { Amendment, amending, ask, rewording }
-import ./shelf { days }
 import ./people
+import ./requests { Amendment }
+import ./helpers/accounts { ask_to_join_firm, colleague, id_of_colleague, joined, signed_in }
+import ./helpers/casts { Cast, indoor_job, indoors, outdoors, three_firms }
+import ./helpers/deals {
+  accepting, amending, ask, first_loan, lend, offer_from, offer_states, offering, rewording,
+}
+import ./helpers/in_march { days }
+import ./helpers/shelves { book }
+import ./helpers/watching { inbox, quiet_checkpoint }
 
 with scenarios
-
-// The first line of each mail that this person has been sent.
-pub fn inbox(since: Checkpoint, name: Str) -> List<Text> {
-  wait(20s)
-  since.outgoing_calls("MAIL {name}@example.com")
-    .map(call => copy last_as_reply([call]).body.lines()[0])
-}
 
 test "a need is mailed only to the people of the firms that can help" {
   play(() => {
@@ -82,12 +80,6 @@ test "someone who turns mail off gets none" with test_tabs {
 }
 
 // ## A change of note
-
-// Lets the mail that's queued go first.
-pub fn quiet_checkpoint() -> Checkpoint {
-  wait(20s)
-  checkpoint()
-}
 
 test "a lender's people are mailed when its offer is put on hold, and the asker when it confirms"
     with test_tabs {

@@ -1,12 +1,11 @@
-import test_tabs { css, wait }
-import server/scenarios
-import ./bookings { book, job }
-import ./equipment { add_type }
-import ./lending { Cast, three_firms }
-import ./loans { lend }
+import test_tabs { css }
+import server/scenarios { wait }
+import ./bookings
 import ./main { play }
-import ./requests { ask }
-import ./shelf { days }
+import ./helpers/casts { Cast, three_firms }
+import ./helpers/deals { ask, lend }
+import ./helpers/in_march { days }
+import ./helpers/shelves { add_type, book, job }
 
 with scenarios
 

@@ -3,24 +3,29 @@
 import calls { Edit, Seen }
 import server/scenarios { TestClient, anonymous }
 import server/two_worlds
-import ./account { joined, signed_in }
 import ./admissions
-import ./borrowing { accepting }
-import ./colleagues { ask_to_join_firm, colleague, id_of_colleague }
-import ./dispatch { checking_in, sending, writing_off }
-import ./extensions { Ask, agreeing, keeping, withdrawing }
-import ./firms { applicant, details_of, founder }
-import ./reminders
-import ./reset
-import ./bookings { job }
-import ./lending { Cast, Terms, offering, revising, three_firms, withdraw_offer }
-import ./loans { Tracking, first_loan, lend }
+import ./bookings
+import ./colleagues
+import ./dispatch
+import ./extensions { Ask }
+import ./firms
+import ./lending { Terms }
+import ./loans { Tracking }
 import ./main { play }
-import ./requests { NewRequest, ask }
-import ./shelf { days, march }
-import ./stock { set_stock }
 import ./planning
+import ./reminders
+import ./requests { NewRequest }
+import ./reset
 import ./rows { Count, Note }
+import ./stock
+import ./helpers/accounts {
+  applicant, ask_to_join_firm, colleague, details_of, founder, id_of_colleague, joined, signed_in,
+}
+import ./helpers/casts { Cast, three_firms }
+import ./helpers/deals { accepting, ask, first_loan, lend, offering, revising, withdraw_offer }
+import ./helpers/in_march { days, march }
+import ./helpers/sent_loans { agreeing, checking_in, keeping, sending, withdrawing, writing_off }
+import ./helpers/shelves { job, set_stock }
 
 with scenarios
 

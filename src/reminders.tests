@@ -1,44 +1,23 @@
-import calls { ExportCall, Seen }
+import calls { ExportCall }
 import tasks
 import test_tabs { css }
 import server/scenarios { Checkpoint, TestClient, becomes_true, kill, last_as_reply, start, wait }
-import ./account { joined, signed_in }
+import ./account
 import ./admissions
-import ./bookings { book }
-import ./borrowing { accepting, offer_from }
-import ./colleagues { ask_to_join_firm, colleague }
-import ./dispatch { wait_until }
-import ./equipment { add_type }
-import ./firms { applicant, details_of, founder }
-import ./lending { offering, withdraw_offer }
-import ./loans { first_loan, lend }
+import ./borrowing
+import ./firms
+import ./loans
 import ./main { play, play_in }
-import ./notices { inbox, quiet_checkpoint }
-import ./requests { amending, ask, close_request }
-import ./shelf { days, march }
-import ./stock { set_stock }
+import ./helpers/accounts { applicant, ask_to_join_firm, colleague, details_of, joined, signed_in }
+import ./helpers/casts { Need, posted_need }
+import ./helpers/deals {
+  amending, ask, close_request, first_loan, lend, offer_from, offering, withdraw_offer,
+}
+import ./helpers/in_march { days, march, wait_until }
+import ./helpers/shelves { book, set_stock }
+import ./helpers/watching { inbox, quiet_checkpoint }
 
 with scenarios
-
-// Ann is at Apex, which has asked for 10 spots for March 10 to 12. Bo is at Beam, Cy at Cue and Di
-// at Dim, which have 20 each. `id` is the request's.
-pub data Need {
-  spot: Text,
-  id: Text,
-  ann: TestClient,
-  bo: TestClient,
-  cy: TestClient,
-  di: TestClient,
-}
-
-pub fn posted_need() -> Need {
-  (spot, ann) = (add_type("Spot"), founder("ann", "Apex"))
-  (bo, cy, di) = (founder("bo", "Beam"), founder("cy", "Cue"), founder("di", "Dim"))
-  for partner in [copy bo, copy cy, copy di] { set_stock(partner, spot, 20) }
-  id = ask(ann, spot, 10, days(10, 12))
-  wait(20s)
-  Need { spot, id, ann, bo, cy, di }
-}
 
 fn reminding(id: Str) -> ExportCall<()> { Server.reminders.remind(id) }
 

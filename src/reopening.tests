@@ -2,20 +2,21 @@
 import calls { Edit }
 import test_tabs
 import server/scenarios { Checkpoint, TestClient, last_as_reply }
-import ./account { signed_in }
+import ./account
 import ./admissions
-import ./borrowing { accepting, offer_from }
-import ./colleagues { colleague }
-import ./dispatch { wait_until }
-import ./firms { applicant }
-import ./lending { offering }
-import ./loans { first_loan, lend }
+import ./borrowing
+import ./loans
 import ./main { play }
-import ./notices { inbox, quiet_checkpoint }
-import ./reminders { Need, posted_need }
-import ./requests { Amendment, amending, close_request, rewording }
+import ./requests { Amendment }
 import ./rows { Note, Quantity }
-import ./stock { set_stock }
+import ./helpers/accounts { applicant, colleague, signed_in }
+import ./helpers/casts { Need, posted_need }
+import ./helpers/deals {
+  accepting, amending, close_request, first_loan, lend, offer_from, offering, rewording,
+}
+import ./helpers/in_march { wait_until }
+import ./helpers/shelves { set_stock }
+import ./helpers/watching { inbox, quiet_checkpoint }
 
 with scenarios
 

@@ -1,41 +1,13 @@
-import calls { ExportCall }
 import test_tabs { css }
-import server/scenarios { TestClient, wait }
-import ./account { signed_in }
-import ./equipment { add_type }
-import ./firms { applicant, founder }
-import ./main { play, play_in }
-import ./shelf { days }
+import server/scenarios { wait }
 import ./admissions
+import ./main { play, play_in }
+import ./helpers/accounts { applicant, founder, signed_in }
+import ./helpers/deals { amending, ask, posting }
+import ./helpers/in_march { days }
+import ./helpers/shelves { add_type }
 
 with scenarios
-
-fn posting(equipment_id: Str, quantity: Quantity, dates: Dates) -> ExportCall<Text> {
-  Server.requests.post(NewRequest { equipment_id, quantity, dates, note: "" })
-}
-
-// Posts a request, and returns its id.
-pub fn ask(member: TestClient, equipment_id: Str, quantity: Quantity, dates: Dates) -> Text {
-  member.send(posting(equipment_id, quantity, dates))
-}
-
-pub fn close_request(member: TestClient, id: Str) {
-  member.send(Server.requests.close(Seen.of(member.send(Server.requests.one(id)))))
-}
-
-pub fn amending(id: Str, was: Quantity, now: Quantity, note: Note = "") -> ExportCall<Amendment> {
-  Server.requests.amend(
-    id,
-    Edit.of(Amendment { quantity: was, note }, Amendment { quantity: now, note }),
-  )
-}
-
-// Changes the note, from the request as the member is shown it now.
-pub fn rewording(member: TestClient, id: Str, note: Note) -> ExportCall<Amendment> {
-  shown = member.send(Server.requests.one(id))
-  was = Amendment { quantity: shown.quantity, note: shown.note }
-  Server.requests.amend(id, Edit.of(was, Amendment { ..was, note }))
-}
 
 test "a firm posts a need, changes it and closes it" with test_tabs {
   play(() => {

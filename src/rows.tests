@@ -1,4 +1,4 @@
-import ./shelf { days }
+import ./helpers/in_march { days }
 
 test "an older offer counts as made on the note that its request had at the upgrade" (
   note: Note,

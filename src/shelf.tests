@@ -1,10 +1,6 @@
 import time
 import ../share/dates { Day }
-
-pub fn march(day: Int) -> Day { time.Date.of(2027, 3, day) else panic("not a day in March") }
-
-// From one day of March 2027 to another.
-pub fn days(first: Int, last: Int) -> Dates { Dates { first: march(first), last: march(last) } }
+import ./helpers/in_march { days }
 
 pub fn hold(quantity: Quantity, first: Int, last: Int) -> Hold {
   Hold { dates: days(first, last), quantity }

@@ -1,4 +1,5 @@
-import ./shelf { Span, days, hold, march }
+import ./shelf { Span, hold }
+import ./helpers/in_march { days, march }
 
 fn shortage(quantity: Int, first: Int, last: Int) -> Shortage {
   Shortage { first_day: march(first).day_number(), last_day: march(last).day_number(), quantity }

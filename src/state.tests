@@ -1,7 +1,7 @@
 // These tests break each rule on purpose. The mutations never do, so nothing else would notice if a
 // rule were weakened or removed.
 import ./rows { FirmDetails, Lot, Name, Note, Quantity, Standing }
-import ./shelf { days, march }
+import ./helpers/in_march { days, march }
 
 const coordinator = Role.coordinator.rank()
 

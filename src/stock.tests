@@ -1,27 +1,14 @@
 import test_tabs { BrowserTab, css }
 import server/scenarios { TestClient, becomes_true, wait }
-import ./account { signed_in }
-import ./bookings { book }
-import ./colleagues { colleague }
-import ./equipment { add_type }
-import ./firms { founder }
-import ./lending { Cast, three_firms }
-import ./loans { lend }
-import ./main { play }
-import ./reminders { Need, posted_need }
-import ./requests { ask }
-import ./shelf { days }
 import ./board
+import ./main { play }
+import ./helpers/accounts { colleague, founder, signed_in }
+import ./helpers/casts { Cast, Need, posted_need, three_firms }
+import ./helpers/deals { ask, lend }
+import ./helpers/in_march { days }
+import ./helpers/shelves { add_type, book, owned_by, set_stock }
 
 with scenarios
-
-pub fn owned_by(member: TestClient, equipment_id: Str) -> Count {
-  member.send(Server.stock.list()).first_where(it => it.id == equipment_id)?.owned else 0
-}
-
-pub fn set_stock(member: TestClient, equipment_id: Str, owned: Count) {
-  _ = member.send(Server.stock.set(equipment_id, Edit.of(owned_by(member, equipment_id), owned)))
-}
 
 test "a firm enters its stock, and a partner's stays its own" with test_tabs {
   play(() => {
