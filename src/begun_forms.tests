@@ -8,7 +8,7 @@ import ./main { play }
 import ./requests
 import ./rows { Quantity }
 import ./helpers/accounts { applicant, signed_in }
-import ./helpers/casts { Need, posted_need }
+import ./helpers/casts { Cast, posted_need }
 import ./helpers/deals {
   amending, filled, lend, offer_from, offering, revising, rewording, withdraw_offer,
 }
@@ -26,7 +26,7 @@ fn offer_by(firm: Str, asker: TestClient, id: Str) -> Proposal? {
 
 test "terms that are typed beside a suggested 4 are offered for 4" with test_tabs {
   play(() => {
-    Need { id, ann, bo, cy, .. } = posted_need()
+    (Cast { ann, bo, cy, .. }, id) = posted_need()
     _ = ann.send(amending(id, 10, 4))
     (tab, untouched) = (bo.open_tab("/"), cy.open_tab("/"))
     tab.type("Terms", "£40 the lot")
@@ -46,7 +46,7 @@ test "terms that are typed beside a suggested 4 are offered for 4" with test_tab
 
 test "a reload never puts the terms back beside another quantity" with test_tabs {
   play(() => {
-    Need { id, ann, bo, .. } = posted_need()
+    (Cast { ann, bo, .. }, id) = posted_need()
     (tab, needed) = (bo.open_tab("/"), each(Quantity(10), 20))
     tab.type("Terms", "£40 the lot")
     _ = ann.send(amending(id, 10, needed))
@@ -59,7 +59,7 @@ test "a reload never puts the terms back beside another quantity" with test_tabs
 
 test "a 3 that's typed beside an offer of 10 is still 3 after the offer has dipped" with test_tabs {
   play(() => {
-    Need { spot, id, ann, bo, .. } = posted_need()
+    (Cast { spot, ann, bo, .. }, id) = posted_need()
     bo.send(offering(id, 10))
     tab = ann.open_tab("/requests/{id}")
     tab.type("How many from Beam", "3")
@@ -92,16 +92,16 @@ type Upset =
   | reworded_for_a_while
   | suspended_for_a_while
 
-fn Need.ask_for(self, quantity: Quantity) {
-  _ = @ann.send(amending(@id, @ann.send(Server.requests.one(@id)).quantity, quantity))
+fn Cast.ask_for(self, id: Str, quantity: Quantity) {
+  _ = @ann.send(amending(id, @ann.send(Server.requests.one(id)).quantity, quantity))
 }
 
-fn Need.suffer(self, upset: Upset, tab: BrowserTab) {
+fn Cast.suffer(self, id: Str, upset: Upset, tab: BrowserTab) {
   match upset {
-    :need(quantity) => @ask_for(quantity)
+    :need(quantity) => @ask_for(id, quantity)
     :need_while_away(quantity) => {
       tab.click("Calendar")
-      @ask_for(quantity)
+      @ask_for(id, quantity)
       tab.back()
     }
     :stock_dips(owned) => {
@@ -110,8 +110,8 @@ fn Need.suffer(self, upset: Upset, tab: BrowserTab) {
       set_stock(@bo, @spot, 20)
     }
     :filled_for_a_while => {
-      @ask_for(10)
-      lend(@cy, @ann, @id, 10)
+      @ask_for(id, 10)
+      lend(@cy, @ann, id, 10)
       wait(moment)
       @cy.send(
         Server.loans.cancel(
@@ -120,9 +120,9 @@ fn Need.suffer(self, upset: Upset, tab: BrowserTab) {
       )
     }
     :reworded_for_a_while => {
-      _ = @ann.send(rewording(@ann, @id, "Outdoors"))
+      _ = @ann.send(rewording(@ann, id, "Outdoors"))
       wait(moment)
-      _ = @ann.send(rewording(@ann, @id, ""))
+      _ = @ann.send(rewording(@ann, id, ""))
     }
     :suspended_for_a_while => {
       signed_in("admin").send(Server.admissions.suspend(applicant("Beam")))
@@ -158,12 +158,12 @@ test "a begun offer is for the quantity that was there or was typed" (
 ) with test_tabs {
   set_time_limit(5m)
   play(() => {
-    need = posted_need()
-    tab = need.bo.open_tab("/")
+    (cast, id) = posted_need()
+    tab = cast.bo.open_tab("/")
     meant = begin(tab, typing)
-    for upset in upsets { need.suffer(upset, tab) }
+    for upset in upsets { cast.suffer(id, upset, tab) }
     insist(tab, "Offer")
-    expect offer_by("Beam", need.ann, need.id) is some(made) and made.quantity == meant
+    expect offer_by("Beam", cast.ann, id) is some(made) and made.quantity == meant
   })
 }
 
@@ -173,15 +173,15 @@ test "a begun change to an offer is for that quantity too, unless its form has c
 ) with test_tabs {
   set_time_limit(5m)
   play(() => {
-    need = posted_need()
-    need.bo.send(offering(need.id, 10))
-    (tab, first) = (need.bo.open_tab("/"), offer_by("Beam", need.ann, need.id))
+    (cast, id) = posted_need()
+    cast.bo.send(offering(id, 10))
+    (tab, first) = (cast.bo.open_tab("/"), offer_by("Beam", cast.ann, id))
     tab.click("Change")
     meant = begin(tab, typing)
-    for upset in upsets { need.suffer(upset, tab) }
+    for upset in upsets { cast.suffer(id, upset, tab) }
     is_open = tab.is_visible("Send")
     insist(tab, "Send")
-    made = offer_by("Beam", need.ann, need.id) else never
+    made = offer_by("Beam", cast.ann, id) else never
     expect if is_open { made != first and made.quantity == meant } else { made == first }
   })
 }
@@ -191,21 +191,21 @@ type Offered = Int where 8 <= it <= 10
 // What else can become of an offer while its asker is deciding.
 type OfferUpset = revised(Offered) | made_afresh | declined_and_renewed | other(Upset)
 
-fn Need.suffer_offer(self, upset: OfferUpset, tab: BrowserTab) {
-  was = (offer_by("Beam", @ann, @id) else never).quantity
+fn Cast.suffer_offer(self, id: Str, upset: OfferUpset, tab: BrowserTab) {
+  was = (offer_by("Beam", @ann, id) else never).quantity
   match upset {
-    :revised(quantity) => _ = @bo.send(revising(@id, was, quantity))
+    :revised(quantity) => _ = @bo.send(revising(id, was, quantity))
     :made_afresh => {
-      withdraw_offer(@bo, @id)
+      withdraw_offer(@bo, id)
       wait(moment)
-      @bo.send(offering(@id, 10))
+      @bo.send(offering(id, 10))
     }
     :declined_and_renewed => {
-      @ann.send(Server.borrowing.decline(offer_from(@ann, @id, "Beam")))
+      @ann.send(Server.borrowing.decline(offer_from(@ann, id, "Beam")))
       wait(moment)
-      _ = @bo.send(revising(@id, was, 10))
+      _ = @bo.send(revising(id, was, 10))
     }
-    :other(other) => @suffer(other, tab)
+    :other(other) => @suffer(id, other, tab)
   }
 
   wait(moment)
@@ -217,12 +217,12 @@ test "a begun acceptance is for the quantity that was typed" (upsets: [OfferUpse
   set_time_limit(5m)
   typed = each(3, 8)
   play(() => {
-    need = posted_need()
-    need.bo.send(offering(need.id, 8))
-    tab = need.ann.open_tab("/requests/{need.id}")
+    (cast, id) = posted_need()
+    cast.bo.send(offering(id, 8))
+    tab = cast.ann.open_tab("/requests/{id}")
     tab.type("How many from Beam", "{typed}")
-    for upset in upsets { need.suffer_offer(upset, tab) }
+    for upset in upsets { cast.suffer_offer(id, upset, tab) }
     insist(tab, "Accept from Beam")
-    expect filled(need.ann, need.id) == typed
+    expect filled(cast.ann, id) == typed
   })
 }

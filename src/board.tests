@@ -5,7 +5,7 @@ import ./main { play }
 import ./rows { Name }
 import ./helpers/accounts { ask_to_join_firm, joined }
 import ./helpers/casts { Cast, three_firms }
-import ./helpers/deals { ask, first_loan, lend, offering }
+import ./helpers/deals { ask, first_loan, first_request, lend, offering }
 import ./helpers/in_march { days }
 import ./helpers/shelves { add_type, book, job, set_stock }
 
@@ -24,7 +24,7 @@ test "a booking that empties the shelves leads to a request, and loans end the s
     tab.click("Ask for Spot")
     expect tab.value("Equipment") == "Spot"
     tab.click("Post the request")
-    id = copy cy.send(Server.requests.list(false))[0].request.id
+    id = first_request(cy)
     lend(bo, cy, id, 5)
     bo.send(offering(id, 7))
     tab.visit("/")
@@ -60,10 +60,10 @@ test "the board lists the next five trips, in order" with test_tabs {
     expect bo.open_tab("/").texts(css(".trips li div > *"))[..6] == [
       "2 × Spot",
       "Thu, Mar 4",
-      "Goes out to Arc",
+      "Goes out to Apex",
       "1 × Spot",
       "Mon, Mar 8",
-      "Comes back from Arc",
+      "Comes back from Apex",
     ]
 
     trips = ann.open_tab("/").texts(css(".trips small:last-child"))

@@ -9,7 +9,7 @@ with scenarios
 
 test "a firm adds a booking of two types, edits it and deletes it" with test_tabs {
   play(() => {
-    (spot, wash, ann) = (add_type("Spot"), add_type("Wash"), founder("ann", "Arc"))
+    (spot, wash, ann) = (add_type("Spot"), add_type("Wash"), founder("ann", "Apex"))
     set_stock(ann, spot, 9)
     set_stock(ann, wash, 6)
     tab = ann.open_tab("/bookings")
@@ -42,7 +42,7 @@ test "a firm adds a booking of two types, edits it and deletes it" with test_tab
 
 test "dates that can't be right are explained" with test_tabs {
   play(() => {
-    (_, tab) = (add_type("Spot"), founder("ann", "Arc").open_tab("/bookings/new"))
+    (_, tab) = (add_type("Spot"), founder("ann", "Apex").open_tab("/bookings/new"))
     tab.type("Job", "Tosca")
     tab.type("Type 1", "Spot")
     tab.type("How many 1", "12")
@@ -62,7 +62,7 @@ test "dates that can't be right are explained" with test_tabs {
 
 test "a booking needs some equipment, each type once, and no type that's newly retired" {
   play(() => {
-    (spot, ann) = (add_type("Spot"), founder("ann", "Arc"))
+    (spot, ann) = (add_type("Spot"), founder("ann", "Apex"))
     gala = job(spot, 2, days(10, 12))
     expect ann.send(Server.bookings.add(BookingDetails { ..gala, lines: [] })) fails e
       and e.message == "Add the equipment that the job needs."
@@ -84,7 +84,7 @@ test "a booking needs some equipment, each type once, and no type that's newly r
 
 test "a booking moves to the past after its last day" {
   play(() => {
-    (spot, ann) = (add_type("Spot"), founder("ann", "Arc"))
+    (spot, ann) = (add_type("Spot"), founder("ann", "Apex"))
     book(ann, spot, 2, days(1, 2))
     wait(24h)
     expect ann.send(Server.bookings.list(false)).size == 1
@@ -96,7 +96,7 @@ test "a booking moves to the past after its last day" {
 
 test "a partner can't reach a booking by its id, and a colleague who is behind can't delete it" {
   play(() => {
-    (spot, ann, bo) = (add_type("Spot"), founder("ann", "Arc"), founder("bo", "Beam"))
+    (spot, ann, bo) = (add_type("Spot"), founder("ann", "Apex"), founder("bo", "Beam"))
     id = ann.send(Server.bookings.add(job(spot, 2, days(10, 12))))
     seen = ann.send(Server.bookings.one(id))
     change = Server.bookings.update(id, Edit.of(seen.details, job(spot, 9, days(10, 12))))

@@ -110,7 +110,7 @@ test "a screen that's behind can't accept an offer once things have changed" {
       "closed" => close_request(ann, id)
       "too late" => wait(15h)
       "no longer lend" => signed_in("admin").send(Server.admissions.suspend(applicant("Cue")))
-      else => signed_in("admin").send(Server.admissions.suspend(applicant("Arc")))
+      else => signed_in("admin").send(Server.admissions.suspend(applicant("Apex")))
     }
 
     expect ann.send(too_late) fails e and e.message.contains(reason)

@@ -7,9 +7,10 @@ import ./borrowing
 import ./main { play, play_in }
 import ./planning
 import ./helpers/accounts { applicant, colleague, signed_in }
-import ./helpers/casts { Tour, agreed_loan, sent_loan }
+import ./helpers/casts { Cast, agreed_loan, sent_loan }
 import ./helpers/deals {
-  accepting, ask, filled, first_loan, lend, offer_states, offering, past_loan, spares,
+  accepting, ask, filled, first_loan, first_request, lend, offer_states, offering, past_loan,
+  spares,
 }
 import ./helpers/in_march { days, march, wait_until }
 import ./helpers/sent_loans { checking_in, sending, shown, writing_off }
@@ -24,7 +25,7 @@ with scenarios
 
 test "only the lender marks a loan as sent, once, and then nobody can cancel it" with test_tabs {
   play(() => {
-    Tour { ann, bo, cy, .. } = agreed_loan()
+    Cast { ann, bo, cy, .. } = agreed_loan()
     wait_until(8)
     expect bo.send(sending(bo)) fails e and e.message.contains("before its first transport day")
     expect bo.send(checking_in(bo, 1)) fails e and e.message.contains("hasn't been marked as sent")
@@ -55,7 +56,7 @@ test "only the lender marks a loan as sent, once, and then nobody can cancel it"
 
 test "a loan can be marked as sent up to its return day, unless it's canceled" {
   play(() => {
-    Tour { ann, bo, .. } = agreed_loan()
+    Cast { ann, bo, .. } = agreed_loan()
     is_canceled = each(false, true)
     if is_canceled { ann.send(Server.loans.cancel(first_loan(ann).id)) }
     wait_until(13)
@@ -70,7 +71,7 @@ test "a loan can be marked as sent up to its return day, unless it's canceled" {
 
 test "a suspended lender can mark a loan as sent" {
   play(() => {
-    Tour { bo, .. } = agreed_loan()
+    Cast { bo, .. } = agreed_loan()
     signed_in("admin").send(Server.admissions.suspend(applicant("Beam")))
     wait_until(9)
     bo.send(sending(bo))
@@ -79,7 +80,7 @@ test "a suspended lender can mark a loan as sent" {
 
 test "of a mark and a cancellation that come at once, exactly one goes through" {
   play(() => {
-    Tour { ann, bo, .. } = agreed_loan()
+    Cast { ann, bo, .. } = agreed_loan()
     wait_until(9)
     (firms, calls) = ([copy bo, copy ann], [sending(bo), Server.loans.cancel(first_loan(ann).id)])
     simulate(only: [], () => {
@@ -94,7 +95,7 @@ test "of a mark and a cancellation that come at once, exactly one goes through" 
 
 test "a loan that nobody marks goes by its dates" with test_tabs {
   play(() => {
-    Tour { ann, bo, .. } = agreed_loan()
+    Cast { ann, bo, .. } = agreed_loan()
     wait_until(11)
     for call in [checking_in(bo, 1), writing_off(bo, 1)] {
       expect bo.send(call) fails e and e.message.contains("hasn't been marked as sent")
@@ -112,7 +113,7 @@ test "a loan that nobody marks goes by its dates" with test_tabs {
 
 test "a sent loan is finished and past once all of it is checked in, even early" with test_tabs {
   play(() => {
-    Tour { ann, bo, .. } = sent_loan()
+    Cast { ann, bo, .. } = sent_loan()
     wait_until(each(9, 13))
     bo.send(checking_in(bo, 10))
     for member in [ann, bo] {
@@ -131,7 +132,8 @@ test "a sent loan is finished and past once all of it is checked in, even early"
 test "lights count as lent through the day that they're checked in, but not as borrowed"
     with test_tabs {
   play(() => {
-    Tour { ann, bo, apex_need, .. } = sent_loan()
+    Cast { ann, bo, .. } = sent_loan()
+    apex_need = first_request(ann)
     wait_until(11)
     (since, tab) = (quiet_checkpoint(), bo.open_tab("/loans"))
     tab.click("Check in: Spot with Apex")
@@ -161,7 +163,7 @@ test "lights count as lent through the day that they're checked in, but not as b
 
 test "of two check-ins that were both shown the same loan, one is refused" {
   play(() => {
-    Tour { bo, .. } = sent_loan()
+    Cast { bo, .. } = sent_loan()
     wait_until(11)
     bo.send(checking_in(bo, 4))
     call = checking_in(bo, 3)
@@ -176,7 +178,7 @@ test "of two check-ins that were both shown the same loan, one is refused" {
 
 test "a check-in is stopped if the loan changes while its form is open" with test_tabs {
   play(() => {
-    Tour { bo, .. } = sent_loan()
+    Cast { bo, .. } = sent_loan()
     tab = bo.open_tab("/loans")
     tab.click("Check in: Spot with Apex")
     tab.type("How many came back", "3")
@@ -189,7 +191,7 @@ test "a check-in is stopped if the loan changes while its form is open" with tes
 
 test "an open form stays with its loan when the one above it finishes" with test_tabs {
   play(() => {
-    Tour { spot, bo, cy, .. } = sent_loan()
+    Cast { spot, bo, cy, .. } = sent_loan()
     lend(bo, cy, ask(cy, spot, 5, days(10, 11)), 5)
     second = copy bo.send(Server.loans.list(false))[1]
     bo.send(Server.dispatch.mark_sent(Seen.of(second.tracking)))
@@ -207,7 +209,7 @@ test "an open form stays with its loan when the one above it finishes" with test
 
 test "a check-in is saved whole and once, even if the server crashes or its disk fails" {
   play(() => {
-    Tour { bo, .. } = sent_loan()
+    Cast { bo, .. } = sent_loan()
     (same_call, call) = (bo.with_header("idempotency-key", "first"), checking_in(bo, 4))
     _ = simulate(() => same_call.post_call(call))
     same_call.send(call)
@@ -221,7 +223,8 @@ fn a_year_on(day: Int) -> Day { march(day).plus_days(366) else never }
 
 test "late lights aren't spare, however far ahead, until they're checked in" {
   play(() => {
-    Tour { spot, bo, cy, cue_need, .. } = sent_loan()
+    Cast { spot, bo, cy, .. } = sent_loan()
+    cue_need = first_request(cy)
     bo.send(offering(cue_need, 17))
     _ = ask(cy, spot, 17, Dates { first: a_year_on(20), last: a_year_on(22) })
     wait_until(13)
@@ -250,7 +253,7 @@ test "late lights aren't spare, however far ahead, until they're checked in" {
 test "both boards show how many lights are late and for how long, and nobody is mailed"
     with test_tabs {
   play(() => {
-    Tour { ann, bo, cy, .. } = sent_loan()
+    Cast { ann, bo, cy, .. } = sent_loan()
     wait_until(13)
     bo.send(checking_in(bo, 8))
     expect late_shown(ann).is_empty() and late_shown(bo).is_empty()
@@ -274,7 +277,7 @@ test "both boards show how many lights are late and for how long, and nobody is 
 
 test "lights become late when the return day ends in the server's time zone" {
   play_in("JST-9", () => {
-    Tour { bo, .. } = sent_loan()
+    Cast { bo, .. } = sent_loan()
     wait_until(13)  // It's just after 18:00 there.
     wait(5h)
     expect spares(bo) == [17]
@@ -287,7 +290,7 @@ test "lights become late when the return day ends in the server's time zone" {
 
 test "a firm whose lights are all late isn't shown a request, or mailed about it" {
   play(() => {
-    Tour { spot, ann, bo, cy, .. } = sent_loan()
+    Cast { spot, ann, bo, cy } = sent_loan()
     set_stock(bo, spot, 10)
     wait_until(14)
     since = quiet_checkpoint()
@@ -299,7 +302,7 @@ test "a firm whose lights are all late isn't shown a request, or mailed about it
 
 test "a shortage of late lights has no end date, so Ask leaves the last day blank" with test_tabs {
   play(() => {
-    Tour { spot, ann, bo, .. } = sent_loan()
+    Cast { spot, ann, bo, .. } = sent_loan()
     wait_until(14)
     set_stock(bo, spot, 4)
     expect shortfalls_shown(bo) == ["6 × Spot", "Sun, Mar 14 onward, with no end date"]
@@ -319,7 +322,8 @@ test "a shortage of late lights has no end date, so Ask leaves the last day blan
 
 test "a lender that's short of late lights is as short once it writes them off" with test_tabs {
   play(() => {
-    Tour { spot, ann, bo, cy, cue_need, .. } = sent_loan()
+    Cast { spot, ann, bo, cy } = sent_loan()
+    cue_need = first_request(cy)
     lend(bo, cy, cue_need, 17)
     cues_loan = first_loan(cy)
     wait_until(13)
@@ -351,7 +355,7 @@ test "a lender that's short of late lights is as short once it writes them off" 
 
 test "stock stops at 0, and the borrower is told the same whatever it was" with test_tabs {
   play(() => {
-    Tour { spot, ann, bo, .. } = sent_loan()
+    Cast { spot, ann, bo, .. } = sent_loan()
     wait_until(14)
     (owned, left) = each((Count(4), 0), (Count(17), 7))
     set_stock(bo, spot, owned)
@@ -369,7 +373,7 @@ test "stock stops at 0, and the borrower is told the same whatever it was" with 
 
 test "lights that are written off count as neither lent nor borrowed from that day" {
   play(() => {
-    Tour { ann, bo, .. } = sent_loan()
+    Cast { ann, bo, .. } = sent_loan()
     wait_until(11)
     bo.send(writing_off(bo, 3))
     expect figures(bo, 9, 14).map(it => it.lent) == [10, 10, 7, 7, 7, 0]
@@ -383,7 +387,7 @@ test "lights that are written off count as neither lent nor borrowed from that d
 test "a write-off is stopped if the loan or the stock changes while its form is open"
     with test_tabs {
   play(() => {
-    Tour { spot, bo, .. } = sent_loan()
+    Cast { spot, bo, .. } = sent_loan()
     tab = bo.open_tab("/loans")
     tab.click("Write off: Spot with Apex")
     tab.type("How many are lost", "3")
@@ -401,7 +405,7 @@ test "a write-off is stopped if the loan or the stock changes while its form is 
 
 test "lights that are checked in and written off at once are only counted as one of those" {
   play(() => {
-    Tour { spot, bo, .. } = sent_loan()
+    Cast { spot, bo, .. } = sent_loan()
     (people, calls) = ([copy bo, colleague(bo, "di")], [checking_in(bo, 6), writing_off(bo, 6)])
     simulate(only: [], () => {
       _ = tasks.map_index(2, i => people[i].post_call(calls[i]))

@@ -7,8 +7,8 @@ import ./main { play }
 import ./requests
 import ./rows { Quantity }
 import ./helpers/accounts { applicant, colleague, signed_in }
-import ./helpers/casts { Need, Tour, agreed_loan, ask_that_clashes, sent_loan }
-import ./helpers/deals { accepting, filled, first_loan, offering, past_loan, spares }
+import ./helpers/casts { Cast, agreed_loan, ask_that_clashes, sent_loan }
+import ./helpers/deals { accepting, filled, first_loan, first_request, offering, past_loan, spares }
 import ./helpers/in_march { days, march, wait_until }
 import ./helpers/sent_loans { agreeing, checking_in, declining, keeping, withdrawing, writing_off }
 import ./helpers/shelves { book, figures, set_stock }
@@ -31,7 +31,7 @@ fn suspend(firm: Str) {
 test "a borrower asks, asks again and withdraws, and the lender is mailed each time"
     with test_tabs {
   play(() => {
-    Tour { ann, bo, .. } = sent_loan()
+    Cast { ann, bo, .. } = sent_loan()
     colleague(bo, "di").send(Server.account.set_wants_mail(false))
     bo.send(checking_in(bo, 3))
     (since, tab) = (quiet_checkpoint(), ann.open_tab("/loans"))
@@ -60,7 +60,7 @@ test "a borrower asks, asks again and withdraws, and the lender is mailed each t
 
 test "only the borrower asks or withdraws, and only the lender declines" with test_tabs {
   play(() => {
-    Tour { ann, bo, cy, .. } = sent_loan()
+    Cast { ann, bo, cy, .. } = sent_loan()
     ann.send(keeping(ann, 15))
     for (member, call) in [
       (bo, keeping(bo, 16)),
@@ -82,7 +82,7 @@ test "only the borrower asks or withdraws, and only the lender declines" with te
 
 test "a late Withdraw or Decline leaves a new ask, though it's for the same day" {
   play(() => {
-    Tour { ann, bo, .. } = sent_loan()
+    Cast { ann, bo, .. } = sent_loan()
     ann.send(keeping(ann, 15))
     (member, late) = if each(true, false) {
       (copy ann, withdrawing(ann, 15))
@@ -104,7 +104,7 @@ test "a late Withdraw or Decline leaves a new ask, though it's for the same day"
 
 test "an ask is for a later last day, within two years, whatever the lender has" {
   play(() => {
-    Tour { spot, ann, bo, .. } = sent_loan()
+    Cast { spot, ann, bo, .. } = sent_loan()
     set_stock(bo, spot, 0)
     book(bo, spot, 99, days(9, 31))
     expect ann.send(keeping(ann, 12)) fails e and e.message.contains("after the loan's last day")
@@ -119,7 +119,7 @@ test "an ask is for a later last day, within two years, whatever the lender has"
 
 test "a loan that nobody has marked can't be extended" {
   play(() => {
-    Tour { ann, .. } = agreed_loan()
+    Cast { ann, .. } = agreed_loan()
     wait_until(11)
     expect ann.send(keeping(ann, 15)) fails e and e.message.contains("hasn't been marked as sent")
   })
@@ -127,7 +127,7 @@ test "a loan that nobody has marked can't be extended" {
 
 test "an ask lapses, with no mail, once its date has passed or nothing is out" {
   play(() => {
-    Tour { ann, bo, .. } = sent_loan()
+    Cast { ann, bo, .. } = sent_loan()
     ann.send(keeping(ann, 14))
     wait_until(14)
     expect asked_until(bo) == march(14)
@@ -147,7 +147,7 @@ test "an ask lapses, with no mail, once its date has passed or nothing is out" {
 
 test "while either firm is suspended nobody asks, but they can take the other steps" {
   play(() => {
-    Tour { ann, bo, .. } = sent_loan()
+    Cast { ann, bo, .. } = sent_loan()
     ann.send(keeping(ann, 15))
     suspend(each("Apex", "Beam"))
     expect ann.send(keeping(ann, 16)) fails e and e.message.contains("is suspended")
@@ -159,7 +159,7 @@ test "while either firm is suspended nobody asks, but they can take the other st
 
 test "a check-in is refused if an ask has come and gone since the page showed the loan" {
   play(() => {
-    Tour { ann, bo, .. } = sent_loan()
+    Cast { ann, bo, .. } = sent_loan()
     call = each(checking_in(bo, 1), writing_off(bo, 1))
     ann.send(keeping(ann, 15))
     if each(true, false) { ann.send(withdrawing(ann, 15)) }
@@ -171,7 +171,8 @@ test "a check-in is refused if an ask has come and gone since the page showed th
 
 test "a lender can agree up to the day before its next loan travels" with test_tabs {
   play(() => {
-    Tour { ann, bo, cy, apex_need, cue_need, .. } = sent_loan()
+    Cast { ann, bo, cy, .. } = sent_loan()
+    (apex_need, cue_need) = (first_request(ann), first_request(cy))
     bo.send(offering(cue_need, 17))
     wait_until(11)
     ann.send(keeping(ann, 18))
@@ -208,8 +209,8 @@ test "a lender can agree up to the day before its next loan travels" with test_t
 
 test "Agree is disabled until the ask is one that the lender can spare" with test_tabs {
   play(() => {
-    Need { ann, bo, .. } = ask_that_clashes()
-    (tab, agree) = (bo.open_tab("/loans"), "Agree: Spot with Arc Lighting")
+    Cast { ann, bo, .. } = ask_that_clashes()
+    (tab, agree) = (bo.open_tab("/loans"), "Agree: Spot with Apex")
     expect tab.is_visible("You can't spare them") and tab.is_disabled(agree)
 
     ann.send(keeping(ann, 17))
@@ -222,10 +223,10 @@ test "Agree is disabled until the ask is one that the lender can spare" with tes
 
 test "a lender that's asked to confirm is stopped if it can no longer spare them" with test_tabs {
   play(() => {
-    Need { ann, bo, .. } = ask_that_clashes()
+    Cast { ann, bo, .. } = ask_that_clashes()
     ann.send(keeping(ann, 16))
     tab = bo.open_tab("/loans")
-    tab.click("Agree: Spot with Arc Lighting")
+    tab.click("Agree: Spot with Apex")
     ann.send(keeping(ann, 18))
     expect becomes_true(15s, () => not tab.is_visible("Extend the loan"))
     expect first_loan(ann).dates == days(10, 12)
@@ -234,7 +235,8 @@ test "a lender that's asked to confirm is stopped if it can no longer spare them
 
 test "of an agreement and an acceptance that need the same lights at once, one goes through" {
   play(() => {
-    Tour { ann, bo, cy, cue_need, .. } = sent_loan()
+    Cast { ann, bo, cy, .. } = sent_loan()
+    cue_need = first_request(cy)
     bo.send(offering(cue_need, 17))
     wait_until(11)
     ann.send(keeping(ann, 18))
@@ -250,7 +252,7 @@ test "of an agreement and an acceptance that need the same lights at once, one g
 test "a late loan is extended once both firms are admitted, and is then no longer late"
     with test_tabs {
   play(() => {
-    Tour { ann, bo, .. } = sent_loan()
+    Cast { ann, bo, .. } = sent_loan()
     wait_until(15)
     expect late_shown(bo) == ["10 × Spot, 2 days late from Apex"] and spares(bo) == [7]
     expect ann.send(keeping(ann, 14)) fails e and e.message == "That day has passed."
@@ -282,7 +284,7 @@ test "only the added days from today on have to fit, and late lights are counted
     (15, 18, 8, true),
   )
   play(() => {
-    Tour { spot, ann, bo, .. } = sent_loan()
+    Cast { spot, ann, bo, .. } = sent_loan()
     book(bo, spot, Quantity(booked), days(booked_on, booked_on))
     wait_until(today)
     expect can_spare_them(bo) is none
@@ -298,7 +300,7 @@ test "only the added days from today on have to fit, and late lights are counted
 
 test "agreeing is refused if the ask or the loan has changed since the page showed it" {
   play(() => {
-    Tour { ann, bo, .. } = sent_loan()
+    Cast { ann, bo, .. } = sent_loan()
     ann.send(keeping(ann, 14))
     call = agreeing(bo)
     match each("replaced", "withdrawn", "checked in", "lapsed") {

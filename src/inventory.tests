@@ -2,7 +2,7 @@
 import ../share/dates { Day, date_of }
 import ./rows { BookingLine, Lot, Stock, period_days }
 
-type Firm = arc | beam
+type Firm = apex | beam
 type Kind = spot | wash
 
 // A day at the edge of a period, or a day or two from it.
@@ -29,7 +29,7 @@ data Drawn { use: Use, firm: Firm, kind: Kind, quantity: Quantity, start: Edge, 
 
 fn state_with(drawn: [Drawn]) -> State {
   var db = State {}
-  db.stock.put(("arc", "spot"), Private("arc", Stock { owned: 99_999 }))
+  db.stock.put(("apex", "spot"), Private("apex", Stock { owned: 99_999 }))
   for i, it in drawn {
     (firm_id, dates) = (Text(it.firm.name), dates_from(it.start.day(), it.length))
     if it.use == :booked {
@@ -43,7 +43,7 @@ fn state_with(drawn: [Drawn]) -> State {
       db.loans.put("{i}", Loan {
         request_id: "need",
         lender_id: firm_id,
-        borrower_id: if it.firm == :arc { "beam" } else { "arc" },
+        borrower_id: if it.firm == :apex { "beam" } else { "apex" },
         equipment_id: it.kind.name,
         dates,
         quantity: it.quantity,
@@ -67,20 +67,20 @@ test "a firm's shelf and its spare match a plain count of rows that are years ap
   drawn: List<Drawn>,
   from: Edge,
 ) {
-  (db, arc, first) = (state_with(drawn), private_rows.read_as("arc"), from.day())
-  found = shelf(db, arc, "spot", first, first)
+  (db, apex, first) = (state_with(drawn), private_rows.read_as("apex"), from.day())
+  found = shelf(db, apex, "spot", first, first)
   for day in [first, first + 1, first + period_days, first + 900] {
-    expect found.booked_on(day) == spots_on(drawn, :booked, :arc, day)
-    expect found.lent_on(day) == spots_on(drawn, :lent, :arc, day, transport_days: 1)
+    expect found.booked_on(day) == spots_on(drawn, :booked, :apex, day)
+    expect found.lent_on(day) == spots_on(drawn, :lent, :apex, day, transport_days: 1)
     expect found.borrowed_on(day) == spots_on(drawn, :lent, :beam, day)
   }
 
   taken_by_day = List.filled_by(5, i => {
     day = first - 1 + i
-    spots_on(drawn, :booked, :arc, day) + spots_on(drawn, :lent, :arc, day, transport_days: 1)
+    spots_on(drawn, :booked, :apex, day) + spots_on(drawn, :lent, :apex, day, transport_days: 1)
   })
 
-  expect spare(db, arc, "spot", dates_from(first, :short), first)
+  expect spare(db, apex, "spot", dates_from(first, :short), first)
     == max(0, 99_999 - (taken_by_day.max() else 0))
 }
 
@@ -90,7 +90,7 @@ data Sent { start: Edge, length: Length, back: Edge?, lost: Edge? }
 fn Sent.loan(self) -> Loan {
   Loan {
     request_id: "need",
-    lender_id: "arc",
+    lender_id: "apex",
     borrower_id: "beam",
     equipment_id: "spot",
     dates: dates_from(@start.day(), @length),
@@ -116,13 +116,13 @@ test "sent loans count for as long as their lights stay out" (
 ) {
   var db = state_with([])
   for i, it in sent { db.loans.put("{i}", it.loan()) }
-  (arc, first, today) = (private_rows.read_as("arc"), from.day(), now.day())
-  found = shelf(db, arc, "spot", first, today)
+  (apex, first, today) = (private_rows.read_as("apex"), from.day(), now.day())
+  found = shelf(db, apex, "spot", first, today)
   for day in [first, first + 1, first + period_days, first + 9000] {
     expect found.lent_on(day) == sent.sum(it => it.lent_on(day, today))
   }
 
   lent_by_day = List.filled_by(5, i => sent.sum(it => it.lent_on(first - 1 + i, today)))
-  expect spare(db, arc, "spot", dates_from(first, :short), today)
+  expect spare(db, apex, "spot", dates_from(first, :short), today)
     == 99_999 - (lent_by_day.max() else 0)
 }

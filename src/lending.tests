@@ -73,7 +73,7 @@ test "a request leaves the board when it's closed or too late, or either firm is
     Cast { spot, ann, bo, .. } = three_firms()
     id = ask(ann, spot, 16, days(2, 3))
     expect spares(bo) == [20]
-    match each("closed", "late", "Arc", "Beam") {
+    match each("closed", "late", "Apex", "Beam") {
       "closed" => close_request(ann, id)
       "late" => wait(15h)
       firm => signed_in("admin").send(Server.admissions.suspend(applicant(firm)))
@@ -96,7 +96,7 @@ test "a partner makes an offer, changes it and withdraws it" with test_tabs {
     tab.type("Terms", "$20 each")
     tab.click("Offer")
     expect tab.texts(css(".offer .two-lines > *"))
-      == ["You offered 16", "$20 each", "Waiting for Arc"]
+      == ["You offered 16", "$20 each", "Waiting for Apex"]
 
     tab.click("Change")
     tab.type("How many", "12")
@@ -185,7 +185,7 @@ test "a firm that has made an offer is told what has become of it" with test_tab
     tab = cy.open_tab("/")
     expect tab.is_visible("You can no longer spare that many") and not tab.is_visible("Change")
 
-    signed_in("admin").send(Server.admissions.suspend(applicant("Arc")))
+    signed_in("admin").send(Server.admissions.suspend(applicant("Apex")))
     expect offer_states(cy) == [:on_hold]
     close_request(ann, id)
     expect becomes_true(15s, () => tab.is_visible("The request is closed"))

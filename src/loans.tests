@@ -26,7 +26,7 @@ test "each firm sees its side of a loan, and a third sees none of it" with test_
       "Travels on Mar 9 and Mar 13",
     ]
     expect ann.open_tab(each("/loans", "/requests/{id}")).texts(css("td .two-lines > *")) == shown
-    expect bo.open_tab("/loans").is_visible("To Arc")
+    expect bo.open_tab("/loans").is_visible("To Apex")
     expect cy.open_tab("/loans").is_visible("There are no loans here.")
     expect cy.send(Server.loans.cancel(first_loan(ann).id)) fails e and e.kind is :not_found
     expect bo.send(Server.loans.for_request(id)) fails e and e.kind is :not_found
@@ -41,7 +41,7 @@ test "canceling a loan frees the lender's stock and opens the request again" wit
     expect spares(cy).is_empty()
 
     tab = bo.open_tab("/loans")
-    tab.click("Cancel Spot with Arc")
+    tab.click("Cancel Spot with Apex")
     tab.click("Cancel the loan")
     expect tab.is_visible("You canceled") and ann.open_tab("/loans").is_visible("They canceled")
     expect filled(ann, id) == 0 and spares(bo) == [20] and spares(cy) == [8]

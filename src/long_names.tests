@@ -9,7 +9,7 @@ import ./main { play }
 import ./requests { NewRequest }
 import ./rows { FirmDetails, Name, Note, Phone }
 import ./helpers/accounts { ask_to_join_firm, details_of, founder, joined, signed_in }
-import ./helpers/casts { ask_that_clashes }
+import ./helpers/casts { Cast, ask_that_clashes }
 import ./helpers/deals { lend, rewording }
 import ./helpers/in_march { days }
 import ./helpers/sent_loans { keeping, sending }
@@ -34,11 +34,11 @@ test "the longest names and notes stay inside their cards and the window" with t
   set_time_limit(5m)
   play(() => {
     filler = each("Wide words", "Widestword")
-    (arc, beam) = (Name("A" + filler.repeat(8)[1..]), Name("B" + filler.repeat(8)[1..]))
+    (apex, beam) = (Name("A" + filler.repeat(8)[1..]), Name("B" + filler.repeat(8)[1..]))
     note = Note(filler.repeat(50))
-    (spot, ann, bo) = (add_type(arc), founder("ann", arc), founder("bo", beam))
-    details = FirmDetails { name: arc, town: beam, phone: Phone(filler.repeat(3)) }
-    _ = ann.send(Server.firms.update(Edit.of(details_of(arc), details)))
+    (spot, ann, bo) = (add_type(apex), founder("ann", apex), founder("bo", beam))
+    details = FirmDetails { name: apex, town: beam, phone: Phone(filler.repeat(3)) }
+    _ = ann.send(Server.firms.update(Edit.of(details_of(apex), details)))
     set_stock(bo, spot, 20)
     booking_id = ann.send(Server.bookings.add(job(spot, 30, days(2, 9), beam)))
     need = NewRequest { equipment_id: spot, quantity: 9, dates: days(2, 4), note }
@@ -67,7 +67,7 @@ test "the longest names and notes stay inside their cards and the window" with t
     phone.close()
 
     newcomer = joined("di")
-    ask_to_join_firm(newcomer, arc)
+    ask_to_join_firm(newcomer, apex)
     check_screens_fit(newcomer.open_tab("/"), ["/"])
   })
 }
@@ -76,7 +76,8 @@ test "the longest names and notes stay inside their cards and the window" with t
 // word is split.
 test "on a phone, no partner's name is split inside a word" with test_tabs {
   play(() => {
-    (tab, names) = (ask_that_clashes().bo.open_tab("/loans"), css(".firm-card .two-lines > span"))
+    Cast { bo, .. } = ask_that_clashes(names: ["Arc Lighting", "Beam", "Cue Productions"])
+    (tab, names) = (bo.open_tab("/loans"), css(".firm-card .two-lines > span"))
     expect tab.texts(names) == ["To Arc Lighting", "To Cue Productions"]
     tab.resize(560, 800)  // The rows are already cards here, and the first name is on one line.
     line_height = tab.bounding_boxes(names)[0].height

@@ -245,7 +245,7 @@ fn Model.state_of(self, offer: Offered) -> OfferState {
 
 // ## Taking a step in both
 
-const firm_names: [Str] = ["Arc", "Beam", "Cue"]
+const firm_names: [Str] = ["Apex", "Beam", "Cue"]
 const founders: [Str] = ["ann", "bo", "cy"]
 
 data World { firms: List<TestClient>, kinds: List<Text> }
@@ -672,7 +672,7 @@ fn check_mail(since: Checkpoint, earlier: Model, model: Model) {
 fn play_steps(steps: [Step]) {
   play(() => {
     var world = World {
-      firms: [founder("ann", "Arc"), founder("bo", "Beam"), founder("cy", "Cue")],
+      firms: [founder("ann", "Apex"), founder("bo", "Beam"), founder("cy", "Cue")],
       kinds: [add_type("Spot"), add_type("Wash")],
     }
 
@@ -697,7 +697,7 @@ fn play_steps(steps: [Step]) {
   })
 }
 
-// Arc and Cue need spots on days that meet, and Beam has offered the same ones to both. Without
+// Apex and Cue need spots on days that meet, and Beam has offered the same ones to both. Without
 // such a start, most steps would find nothing to act on.
 const opening: List<Step> = [
   :ask(Use { firm: 0, kind: 0, quantity: 6, start: 3, length: 2 }),
@@ -728,7 +728,7 @@ test "it matches while offers wait through each kind of change" with scenarios {
     :disable_and_enable(firm: 1),
     :suspend_or_readmit(firm: 1),
 
-    // Arc takes part of Beam's offer, which leaves too few for Cue until it cancels.
+    // Apex takes part of Beam's offer, which leaves too few for Cue until it cancels.
     :accept(offer: 0, quantity: 3),
     :accept(offer: 0, quantity: 1),
     :amend(request: 0, quantity: 2),
@@ -758,7 +758,7 @@ test "it matches while offers wait through each kind of change" with scenarios {
 
 test "it matches while a request's note changes" with scenarios {
   steps: List<Step> = [
-    // Arc's new note holds up both of its offers, and only Beam offers again.
+    // Apex's new note holds up both of its offers, and only Beam offers again.
     :reword(request: 0, note: 1),
     :accept(offer: 0, quantity: 1),
     :lend(firm: 1, request: 0, quantity: 2),
@@ -780,14 +780,14 @@ test "it matches while a request's note changes" with scenarios {
 
 test "it matches while partners are reminded" with scenarios {
   steps: List<Step> = [
-    // Everyone has answered Arc, until Beam dismisses its declined offer.
+    // Everyone has answered Apex, until Beam dismisses its declined offer.
     :decline(offer: 0),
     :remind(request: 0),
     :withdraw(offer: 0),
     :remind(request: 0),
     :remind(request: 0),
 
-    // Only Arc hasn't answered Cue, and it's counted even once it has none to spare.
+    // Only Apex hasn't answered Cue, and it's counted even once it has none to spare.
     :accept(offer: 0, quantity: 2),
     :cancel(loan: 0, is_by_lender: true),
     :remind(request: 1),
@@ -795,7 +795,7 @@ test "it matches while partners are reminded" with scenarios {
     :sleep,
     :remind(request: 1),
 
-    // With Arc suspended, neither firm has a reminder to send.
+    // With Apex suspended, neither firm has a reminder to send.
     :sleep,
     :suspend_or_readmit(firm: 0),
     :remind(request: 0),
@@ -805,7 +805,7 @@ test "it matches while partners are reminded" with scenarios {
   play_steps(opening + steps)
 }
 
-// Beam fills Arc's request with one spot, while Cue's offer waits.
+// Beam fills Apex's request with one spot, while Cue's offer waits.
 const filled: List<Step> = [:amend(request: 0, quantity: 1), :accept(offer: 0, quantity: 1)]
 
 // Few steps fill that request or open it again, so these are drawn more often.
@@ -833,7 +833,7 @@ test "it matches while a request is filled and opens again" (steps: [FillStep; 1
   play_steps(opening + filled + steps.map(it => it.step()))
 }
 
-// Beam and Cue each send Arc some spots for March 2, so those are late from March 4.
+// Beam and Cue each send Apex some spots for March 2, so those are late from March 4.
 const sent: List<Step> = [
   :ask(Use { firm: 0, kind: 0, quantity: 6, start: 1, length: 1 }),
   :lend(firm: 1, request: 2, quantity: 3),

@@ -30,7 +30,7 @@ test "a need is mailed only to the people of the firms that can help" {
     since = checkpoint()
     _ = ask(ann, spot, 16, days(10, 12))
     for name in ["bo", "di"] {
-      expect inbox(since, name) == ["Arc needs 16 × Spot, Mar 10 to Mar 12, 2027."]
+      expect inbox(since, name) == ["Apex needs 16 × Spot, Mar 10 to Mar 12, 2027."]
     }
 
     for name in ["ann", "cy", "ed", "flo"] { expect inbox(since, name).is_empty() }
@@ -49,7 +49,7 @@ test "an offer, its acceptance and a cancellation are each mailed to the other f
       .contains("https://app.example/requests/{id}")
 
     ann.send(accepting(ann, id, "Beam", 9))
-    expect inbox(since, "bo") == ["Arc has accepted 9 × Spot, Mar 10, 2027."]
+    expect inbox(since, "bo") == ["Apex has accepted 9 × Spot, Mar 10, 2027."]
     bo.send(Server.loans.cancel(first_loan(bo).id))
     expect inbox(since, "ann")[1] == "Beam has canceled the loan of 9 × Spot, Mar 10, 2027."
     expect inbox(since, "cy").is_empty()

@@ -19,9 +19,9 @@ import ./reset
 import ./rows { Count, Note }
 import ./stock
 import ./helpers/accounts {
-  applicant, ask_to_join_firm, colleague, details_of, founder, id_of_colleague, joined, signed_in,
+  applicant, ask_to_join_firm, colleague, details_of, id_of_colleague, joined, signed_in,
 }
-import ./helpers/casts { Cast, three_firms }
+import ./helpers/casts { Cast, stocked_firm, three_firms }
 import ./helpers/deals { accepting, ask, first_loan, lend, offering, revising, withdraw_offer }
 import ./helpers/in_march { days, march }
 import ./helpers/sent_loans { agreeing, checking_in, keeping, sending, withdrawing, writing_off }
@@ -176,8 +176,7 @@ test "a rival can't tell who lent to a request, or on what terms" {
   set_time_limit(5m)
   two_worlds.run(play, worlds => {
     Cast { spot, ann, bo, cy } = three_firms()
-    (di, id) = (founder("di", "Dim"), ask(ann, spot, 30, days(10, 12)))
-    set_stock(di, spot, 9)
+    (di, id) = (stocked_firm("di", "Dim", spot, 9), ask(ann, spot, 30, days(10, 12)))
     lend(cy, ann, id, 2)
     cy.send(offering(id, 3))
     bo.send(Server.lending.offer(id, Seen.of(Note("")), Terms { quantity: 20, note: "Free" }))
@@ -199,7 +198,7 @@ test "a rival can't tell who lent to a request, or on what terms" {
 
 // ## Sent loans
 
-// Beam has sent Arc 10 spots for March 2, and Arc has asked to keep them until March 12.
+// Beam has sent Apex 10 spots for March 2, and Apex has asked to keep them until March 12.
 fn loan_with_an_ask() -> Cast {
   cast = three_firms()
   Cast { spot, ann, bo, .. } = copy cast

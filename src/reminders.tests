@@ -9,7 +9,7 @@ import ./firms
 import ./loans
 import ./main { play, play_in }
 import ./helpers/accounts { applicant, ask_to_join_firm, colleague, details_of, joined, signed_in }
-import ./helpers/casts { Need, posted_need }
+import ./helpers/casts { Cast, posted_need, stocked_firm }
 import ./helpers/deals {
   amending, ask, close_request, first_loan, lend, offer_from, offering, withdraw_offer,
 }
@@ -18,6 +18,13 @@ import ./helpers/shelves { book, set_stock }
 import ./helpers/watching { inbox, quiet_checkpoint }
 
 with scenarios
+
+// Apex's need, with a third partner to count. Di is at Dim, which also owns 20.
+fn three_partners() -> (Cast, Text) {
+  (cast, id) = posted_need()
+  _ = stocked_firm("di", "Dim", cast.spot, 20)
+  (cast, id)
+}
 
 fn reminding(id: Str) -> ExportCall<()> { Server.reminders.remind(id) }
 
@@ -37,7 +44,7 @@ fn check_reminded(since: Checkpoint, names: [Str], needed: Int) {
 
 test "a reminder tells the partners that haven't answered how many are still needed" {
   play(() => {
-    Need { id, ann, bo, .. } = posted_need()
+    (Cast { ann, bo, .. }, id) = three_partners()
     expect last_shown(ann, id) is none
     lend(bo, ann, id, 4)
     since = quiet_checkpoint()
@@ -57,7 +64,7 @@ test "a reminder tells the partners that haven't answered how many are still nee
 
 test "of two reminders at once, one is refused and each partner is mailed once" {
   play(() => {
-    Need { id, ann, .. } = posted_need()
+    (Cast { ann, .. }, id) = three_partners()
     people = [copy ann, if each(true, false) { copy ann } else { colleague(ann, "ed") }]
     since = quiet_checkpoint()
     simulate(only: [], () => {
@@ -70,7 +77,7 @@ test "of two reminders at once, one is refused and each partner is mailed once" 
 
 test "each request has one reminder a day, even if it's changed" {
   play(() => {
-    Need { spot, id, ann, .. } = posted_need()
+    (Cast { spot, ann, .. }, id) = three_partners()
     ann.send(reminding(id))
     _ = ann.send(amending(id, 10, 12))
     expect ann.send(reminding(id)) fails e and e.message.contains("already had its reminder")
@@ -90,7 +97,7 @@ test "each request has one reminder a day, even if it's changed" {
 
 test "a reminder's day is the board's, and not UTC's or 24 hours" {
   play_in("PST8", () => {
-    Need { id, ann, .. } = posted_need()
+    (Cast { ann, .. }, id) = three_partners()
     wait(12h)
     ann.send(reminding(id))
     wait(10h)  // It's 07:00 on March 2 in UTC, and still March 1 on the board.
@@ -103,7 +110,8 @@ test "a reminder's day is the board's, and not UTC's or 24 hours" {
 
 test "a declined offer is an answer and a withdrawn one isn't, and mail that's off is counted" {
   play(() => {
-    Need { id, ann, bo, cy, di, .. } = posted_need()
+    (Cast { ann, bo, cy, .. }, id) = three_partners()
+    di = signed_in("di")
     bo.send(offering(id, 4))
     ann.send(Server.borrowing.decline(offer_from(ann, id, "Beam")))
     cy.send(offering(id, 3))
@@ -118,7 +126,7 @@ test "a declined offer is an answer and a withdrawn one isn't, and mail that's o
 
 test "a canceled loan is an answer, and a request that's filled or too late has no reminder" {
   play(() => {
-    Need { id, ann, bo, .. } = posted_need()
+    (Cast { ann, bo, .. }, id) = three_partners()
     lend(bo, ann, id, 10)
     expect ann.send(reminding(id)) fails e and e.message == "This request has been filled."
 
@@ -139,7 +147,8 @@ test "a canceled loan is an answer, and a request that's filled or too late has 
 
 test "a reminder is refused if every partner has answered, which doesn't use up the day" {
   play(() => {
-    Need { id, ann, bo, cy, di, .. } = posted_need()
+    (Cast { ann, bo, cy, .. }, id) = three_partners()
+    di = signed_in("di")
     for partner in [bo, cy, copy di] { partner.send(offering(id, 2)) }
     since = quiet_checkpoint()
     expect ann.send(reminding(id)) fails e and e.message.starts_with("Every partner has answered")
@@ -155,7 +164,7 @@ test "a reminder is refused if every partner has answered, which doesn't use up 
 
 test "only an admitted asker reminds, only admitted partners, and not once it has closed" {
   play(() => {
-    Need { id, ann, bo, .. } = posted_need()
+    (Cast { ann, bo, .. }, id) = three_partners()
     (admin, asking) = (signed_in("admin"), joined("ed"))
     ask_to_join_firm(asking, "Apex")
     joined("flo").send(Server.firms.register(details_of("Flood")))
@@ -183,7 +192,8 @@ test "only an admitted asker reminds, only admitted partners, and not once it ha
 
 test "a partner that can spare none isn't mailed, though it's counted" {
   play(() => {
-    Need { spot, id, ann, bo, cy, di } = posted_need()
+    (Cast { spot, ann, bo, cy }, id) = three_partners()
+    di = signed_in("di")
     set_stock(bo, spot, 0)
     book(cy, spot, 20, days(13, 13))
     book(di, spot, 20, days(9, 9))
@@ -205,7 +215,7 @@ test "a partner that can spare none isn't mailed, though it's counted" {
 test "the page shows the asker's people the last reminder, and says why another is refused"
     with test_tabs {
   play(() => {
-    Need { id, ann, bo, cy, .. } = posted_need()
+    (Cast { ann, bo, cy, .. }, id) = three_partners()
     lend(bo, ann, id, 4)
     (tab, colleagues_tab) =
       (ann.open_tab("/requests/{id}"), colleague(ann, "ed").open_tab("/requests/{id}"))
@@ -234,7 +244,7 @@ test "the page shows the asker's people the last reminder, and says why another 
 test "a request that's no longer open has no button, and still shows its last reminder"
     with test_tabs {
   play(() => {
-    Need { id, ann, bo, .. } = posted_need()
+    (Cast { ann, bo, .. }, id) = three_partners()
     ann.send(reminding(id))
     match each("filled", "closed", "late") {
       "filled" => lend(bo, ann, id, 10)

@@ -10,7 +10,7 @@ import ./main { play }
 import ./requests { Amendment }
 import ./rows { Note, Quantity }
 import ./helpers/accounts { applicant, colleague, signed_in }
-import ./helpers/casts { Need, posted_need }
+import ./helpers/casts { Cast, posted_need, stocked_firm }
 import ./helpers/deals {
   accepting, amending, close_request, first_loan, lend, offer_from, offering, rewording,
 }
@@ -28,11 +28,11 @@ const open_again = "Apex's request for Spot, Mar 10 to Mar 12, 2027 is open agai
 const confirm_it = "Apex has changed its note since you offered 4 × Spot, Mar 10 to Mar 12, 2027."
 
 // Cue has offered 4, and Beam has then lent all 10.
-fn filled_need() -> Need {
-  need = posted_need()
-  need.cy.send(offering(need.id, 4))
-  lend(need.bo, need.ann, need.id, 10)
-  need
+fn filled_need() -> (Cast, Text) {
+  (cast, id) = posted_need()
+  cast.cy.send(offering(id, 4))
+  lend(cast.bo, cast.ann, id, 10)
+  (cast, id)
 }
 
 // Cancels the member's first loan, and gives a checkpoint from just before.
@@ -42,16 +42,17 @@ fn cancel_by(member: TestClient) -> Checkpoint {
   since
 }
 
-fn Need.amend(self, quantity: Quantity, note: Note) {
-  shown = @ann.send(Server.requests.one(@id))
+fn amend(ann: TestClient, id: Str, quantity: Quantity, note: Note) {
+  shown = ann.send(Server.requests.one(id))
   was = Amendment { quantity: shown.quantity, note: shown.note }
-  _ = @ann.send(Server.requests.amend(@id, Edit.of(was, Amendment { quantity, note })))
+  _ = ann.send(Server.requests.amend(id, Edit.of(was, Amendment { quantity, note })))
 }
 
 test "a lender's board says that its offer may come back, while the request is filled"
     with test_tabs {
   play(() => {
-    Need { id, ann, bo, cy, di, .. } = posted_need()
+    (Cast { spot, ann, bo, cy }, id) = posted_need()
+    di = stocked_firm("di", "Dim", spot, 20)
     cy.send(offering(id, 4))
     di.send(offering(id, 2))
     ann.send(Server.borrowing.decline(offer_from(ann, id, "Dim")))
@@ -66,7 +67,8 @@ test "a lender's board says that its offer may come back, while the request is f
 
 test "a cancellation that opens a request again is mailed to those with an offer on it" {
   play(() => {
-    Need { id, ann, bo, cy, di, .. } = posted_need()
+    (Cast { spot, ann, bo, cy }, id) = posted_need()
+    di = stocked_firm("di", "Dim", spot, 20)
     _ = colleague(cy, "ed")
     cy.send(offering(id, 4))
     di.send(offering(id, 2))
@@ -84,7 +86,7 @@ test "a cancellation that opens a request again is mailed to those with an offer
 
 test "a lender whose offer is on hold over the note is asked to confirm instead" with test_tabs {
   play(() => {
-    Need { id, ann, bo, cy, .. } = filled_need()
+    (Cast { ann, bo, cy, .. }, id) = filled_need()
     since = quiet_checkpoint()
     _ = ann.send(rewording(ann, id, "Outdoors"))
     expect inbox(since, "cy").is_empty()
@@ -97,15 +99,16 @@ test "a lender whose offer is on hold over the note is asked to confirm instead"
 
 test "raising a filled need sends one mail, and raising an open one sends none" {
   play(() => {
-    need = posted_need()
-    for lender in [copy need.cy, copy need.di] { lender.send(offering(need.id, 4)) }
-    need.di.send(Server.account.set_wants_mail(false))
-    lend(need.bo, need.ann, need.id, 10)
+    (Cast { spot, ann, bo, cy }, id) = posted_need()
+    di = stocked_firm("di", "Dim", spot, 20)
+    for lender in [cy, copy di] { lender.send(offering(id, 4)) }
+    di.send(Server.account.set_wants_mail(false))
+    lend(bo, ann, id, 10)
     (while_filled, note) = (each(Note(""), "Outdoors", "Indoors"), each(Note(""), "Outdoors"))
-    need.amend(10, while_filled)
+    amend(ann, id, 10, while_filled)
     since = quiet_checkpoint()
     for quantity in [Quantity(12), 14] {
-      need.amend(quantity, note)
+      amend(ann, id, quantity, note)
       expect inbox(since, "cy") == [if note == "" { open_again } else { confirm_it }]
     }
 
@@ -115,7 +118,7 @@ test "raising a filled need sends one mail, and raising an open one sends none" 
 
 test "nobody is told of a request that's closed or was already open, or if either is suspended" {
   play(() => {
-    Need { id, ann, bo, .. } = filled_need()
+    (Cast { ann, bo, .. }, id) = filled_need()
     match each("closed", "open", "Apex", "Cue") {
       "closed" => close_request(ann, id)
       "open" => _ = ann.send(amending(id, 10, 11))
@@ -129,7 +132,7 @@ test "nobody is told of a request that's closed or was already open, or if eithe
 // Otherwise it would miss the news, and its offer could be accepted once it had the lights again.
 test "a lender is told even if it can't spare its offer just then" {
   play(() => {
-    Need { spot, bo, cy, .. } = filled_need()
+    (Cast { spot, bo, cy, .. }, _) = filled_need()
     set_stock(cy, spot, 0)
     expect inbox(cancel_by(bo), "cy") == [open_again]
   })

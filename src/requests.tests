@@ -11,7 +11,7 @@ with scenarios
 
 test "a firm posts a need, changes it and closes it" with test_tabs {
   play(() => {
-    (_, tab) = (add_type("Spot"), founder("ann", "Arc").open_tab("/requests"))
+    (_, tab) = (add_type("Spot"), founder("ann", "Apex").open_tab("/requests"))
     tab.click("Post a need")
     tab.type("Equipment", "Spot")
     tab.type("How many", "16")
@@ -38,7 +38,7 @@ test "a firm posts a need, changes it and closes it" with test_tabs {
 
 test "a request can start tomorrow but not today, and runs out after its transport day" {
   play(() => {
-    (spot, ann) = (add_type("Spot"), founder("ann", "Arc"))
+    (spot, ann) = (add_type("Spot"), founder("ann", "Apex"))
     expect ann.send(posting(spot, 4, days(1, 3))) fails e and e.message.contains("start tomorrow")
     id = ask(ann, spot, 4, days(2, 3))
     wait(14h)
@@ -51,7 +51,7 @@ test "a request can start tomorrow but not today, and runs out after its transpo
 
 test "a partner can't open, change or close a request as its own" {
   play(() => {
-    (spot, ann, bo) = (add_type("Spot"), founder("ann", "Arc"), founder("bo", "Beam"))
+    (spot, ann, bo) = (add_type("Spot"), founder("ann", "Apex"), founder("bo", "Beam"))
     id = ask(ann, spot, 4, days(10, 12))
     closing = Server.requests.close(Seen.of(ann.send(Server.requests.one(id))))
     expect bo.send(Server.requests.one(id)) fails e and e.kind is :not_found
@@ -62,11 +62,11 @@ test "a partner can't open, change or close a request as its own" {
 
 test "a suspended firm can't ask, and nobody can ask for a retired type" {
   play(() => {
-    (spot, ann, admin) = (add_type("Spot"), founder("ann", "Arc"), signed_in("admin"))
-    admin.send(Server.admissions.suspend(applicant("Arc")))
+    (spot, ann, admin) = (add_type("Spot"), founder("ann", "Apex"), signed_in("admin"))
+    admin.send(Server.admissions.suspend(applicant("Apex")))
     expect ann.send(posting(spot, 4, days(10, 12))) fails e and e.message.contains("suspended")
 
-    admin.send(Server.admissions.admit(applicant("Arc")))
+    admin.send(Server.admissions.admit(applicant("Apex")))
     admin.send(Server.equipment.set_retired(spot, true))
     expect ann.send(posting(spot, 4, days(10, 12))) fails e and e.message.contains("retired")
   })
@@ -74,7 +74,7 @@ test "a suspended firm can't ask, and nobody can ask for a retired type" {
 
 test "tomorrow is the board's tomorrow, and not UTC's" {
   play_in("PST8", () => {
-    (spot, ann) = (add_type("Spot"), founder("ann", "Arc"))
+    (spot, ann) = (add_type("Spot"), founder("ann", "Apex"))
     wait(22h)  // It's 07:00 on March 2 in UTC, and still March 1 on the board.
     _ = ask(ann, spot, 4, days(2, 3))
     wait(1h)

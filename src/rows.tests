@@ -5,7 +5,7 @@ test "an older offer counts as made on the note that its request had at the upgr
   later: Note,
 ) {
   upgraded = Request.upgrade(RequestV1 {
-    asker_id: "arc",
+    asker_id: "apex",
     equipment_id: "spot",
     dates: days(10, 12),
     quantity: 10,

@@ -14,7 +14,7 @@ fn seat(firm_id: Str, is_confirmed: Bool = true) -> Seat {
 }
 
 const need = Request {
-  asker_id: "arc",
+  asker_id: "apex",
   equipment_id: "spot",
   dates: days(10, 12),
   quantity: 10,
@@ -25,16 +25,16 @@ fn offer_of(quantity: Quantity, is_declined: Bool = false) -> Offer {
   Offer { quantity, note: "", made_at: Moment.epoch(), is_declined, request_note: need.note }
 }
 
-// Ann works at Arc, which needs ten spots, Bo at Beam and Cy at Cue. Those have eight each, and
-// Beam has offered six. Di has only asked to join Arc.
+// Ann works at Apex, which needs ten spots, Bo at Beam and Cy at Cue. Those have eight each, and
+// Beam has offered six. Di has only asked to join Apex.
 fn sample_state() -> State {
   var sample = State {}
-  for (user_id, firm_id) in [("ann", "arc"), ("bo", "beam"), ("cy", "cue")] {
+  for (user_id, firm_id) in [("ann", "apex"), ("bo", "beam"), ("cy", "cue")] {
     sample.firms.insert(firm_id, firm(Name(firm_id)))
     sample.seats.insert(user_id, seat(firm_id))
   }
 
-  sample.seats.insert("di", seat("arc", is_confirmed: false))
+  sample.seats.insert("di", seat("apex", is_confirmed: false))
   sample.requests.insert("need", need)
   sample.stock.insert(("beam", "spot"), Private("beam", Stock { owned: 8 }))
   sample.stock.insert(("cue", "spot"), Private("cue", Stock { owned: 8 }))
@@ -88,49 +88,49 @@ test "only a coordinator changes the equipment list, and no type is removed" {
 test "only a coordinator admits or suspends a firm" {
   expect allows("ed", db => db.firms.put("new", firm("New", :waiting)))
   expect refuses("admits", "ed", db => db.firms.put("new", firm("New")))
-  expect refuses("admits", "ann", db => db.firms.put("arc", firm("arc", :suspended)))
-  expect allows("zoe", coordinator, db => db.firms.put("arc", firm("arc", :suspended)))
+  expect refuses("admits", "ann", db => db.firms.put("apex", firm("apex", :suspended)))
+  expect allows("zoe", coordinator, db => db.firms.put("apex", firm("apex", :suspended)))
 }
 
 test "only a firm's people change its details, and an admitted firm isn't removed" {
-  expect allows("ann", db => db.firms.put("arc", firm("Arclight")))
-  expect refuses("details", each("bo", "di"), coordinator, db => db.firms.put("arc", firm("X")))
-  expect refuses("details", "ann", coordinator, db => db.firms.remove("arc"))
+  expect allows("ann", db => db.firms.put("apex", firm("Apex Lights")))
+  expect refuses("details", each("bo", "di"), coordinator, db => db.firms.put("apex", firm("X")))
+  expect refuses("details", "ann", coordinator, db => db.firms.remove("apex"))
 }
 
 test "only its founder or a coordinator removes a waiting firm, and no firm goes back to waiting" {
   var before = sample_state()
-  before.firms.put("arc", firm("arc", :waiting))
-  expect broken_rule(before, "ann", 0, db => db.firms.remove("arc")) is none
-  expect broken_rule(before, "zoe", coordinator, db => db.firms.remove("arc")) is none
-  expect broken_rule(before, each("bo", "di"), 0, db => db.firms.remove("arc")) is some(rule)
+  before.firms.put("apex", firm("apex", :waiting))
+  expect broken_rule(before, "ann", 0, db => db.firms.remove("apex")) is none
+  expect broken_rule(before, "zoe", coordinator, db => db.firms.remove("apex")) is none
+  expect broken_rule(before, each("bo", "di"), 0, db => db.firms.remove("apex")) is some(rule)
     and rule.contains("its founder")
   expect refuses(
     "back to waiting",
     "zoe",
     coordinator,
-    db => db.firms.put("arc", firm("arc", :waiting)),
+    db => db.firms.put("apex", firm("apex", :waiting)),
   )
 }
 
 test "only a firm's people let someone into it" {
-  expect allows("ann", db => db.seats.put("di", seat("arc")))
-  expect refuses("let someone", each("bo", "di"), db => db.seats.put("di", seat("arc")))
-  expect refuses("let someone", "zoe", coordinator, db => db.seats.put("zoe", seat("arc")))
+  expect allows("ann", db => db.seats.put("di", seat("apex")))
+  expect refuses("let someone", each("bo", "di"), db => db.seats.put("di", seat("apex")))
+  expect refuses("let someone", "zoe", coordinator, db => db.seats.put("zoe", seat("apex")))
 }
 
 test "people take their own seats, and only a colleague takes one away" {
-  expect allows("ed", db => db.seats.put("ed", seat("arc", is_confirmed: false)))
-  expect refuses("own seats", "ann", db => db.seats.put("ed", seat("arc")))
+  expect allows("ed", db => db.seats.put("ed", seat("apex", is_confirmed: false)))
+  expect refuses("own seats", "ann", db => db.seats.put("ed", seat("apex")))
   expect allows(each("ann", "di"), db => db.seats.remove("di"))
   expect refuses("own seats", each("bo", "di"), coordinator, db => db.seats.remove("ann"))
 }
 
 test "a firm's last person can't leave" {
   expect refuses("last person", "ann", db => db.seats.remove("ann"))
-  expect refuses("last person", "ann", db => db.seats.put("ann", seat("arc", is_confirmed: false)))
+  expect refuses("last person", "ann", db => db.seats.put("ann", seat("apex", is_confirmed: false)))
   expect allows("ann", db => {
-    db.seats.put("di", seat("arc"))
+    db.seats.put("di", seat("apex"))
     db.seats.remove("ann")
   })
 }
@@ -138,7 +138,7 @@ test "a firm's last person can't leave" {
 test "a colleague whose account is disabled doesn't count as staying" {
   var before = sample_state(), tx = saved_state.fake_tx("ann", Moment.epoch())
   di = members.add_account(edit tx, "di@example.com", members.no_password(), database).id
-  before.seats.put(di, seat("arc"))
+  before.seats.put(di, seat("apex"))
   var after = copy before
   after.seats.remove("ann")
   expect rules.someone_stays(before, after, tx.members)
@@ -169,24 +169,24 @@ test "a firm is only admitted if someone there can sign in" {
 }
 
 test "only a firm's people change its stock" {
-  row = Private("arc", Stock { owned: 3 })
-  expect allows("ann", db => db.stock.put(("arc", "spot"), row))
+  row = Private("apex", Stock { owned: 3 })
+  expect allows("ann", db => db.stock.put(("apex", "spot"), row))
   expect refuses(
     "its stock",
     each("bo", "di"),
     coordinator,
-    db => db.stock.put(("arc", "spot"), row),
+    db => db.stock.put(("apex", "spot"), row),
   )
-  expect refuses("its stock", "ann", db => db.stock.put(("arc", "spot"), Private("beam", Stock {
+  expect refuses("its stock", "ann", db => db.stock.put(("apex", "spot"), Private("beam", Stock {
     owned: 3,
   })))
 }
 
 test "only a firm's people change its bookings" {
   gala = Booking { title: "Gala", dates: days(10, 12), lines: [] }
-  expect allows("ann", db => db.bookings.put(("arc", "1"), Private("arc", gala)))
-  expect refuses("bookings", "bo", db => db.bookings.put(("arc", "1"), Private("arc", gala)))
-  expect refuses("bookings", "bo", db => db.bookings.put(("beam", "1"), Private("arc", gala)))
+  expect allows("ann", db => db.bookings.put(("apex", "1"), Private("apex", gala)))
+  expect refuses("bookings", "bo", db => db.bookings.put(("apex", "1"), Private("apex", gala)))
+  expect refuses("bookings", "bo", db => db.bookings.put(("beam", "1"), Private("apex", gala)))
 }
 
 test "only the asker changes a request, and never its type or dates" {
@@ -234,7 +234,7 @@ test "only the lender words an offer, and only the asker declines it" {
     each("ann", "cy"),
     db => db.offers.put(("need", "beam"), offer_of(7)),
   )
-  expect refuses("words an offer", "ann", db => db.offers.put(("need", "arc"), offer_of(1)))
+  expect refuses("words an offer", "ann", db => db.offers.put(("need", "apex"), offer_of(1)))
   expect allows("ann", db => db.offers.put(("need", "beam"), offer_of(6, is_declined: true)))
   expect refuses(
     "words an offer",
@@ -263,7 +263,7 @@ fn loan_of(quantity: Quantity, lender_id: Str = "beam") -> Loan {
   Loan {
     request_id: "need",
     lender_id,
-    borrower_id: "arc",
+    borrower_id: "apex",
     equipment_id: "spot",
     dates: days(10, 12),
     quantity,
@@ -343,7 +343,7 @@ test "a loan is only agreed on the note that its lender offered on" {
 
 test "a loan's note isn't changed, even as it's canceled" {
   expect refuses_after(db => force_loan(edit db, loan_of(6)), "by canceling", "ann", db => {
-    db.loans.put("beam", Loan { ..loan_of(6), canceled_by: "arc", request_note: "Outdoors" })
+    db.loans.put("beam", Loan { ..loan_of(6), canceled_by: "apex", request_note: "Outdoors" })
     db.requests.put("need", need)
   })
 }
@@ -379,11 +379,11 @@ test "only one of its firms cancels a loan, and that changes nothing else" {
   var before = sample_state()
   force_loan(edit before, loan_of(6))
   (user_id, canceled_by, quantity, is_allowed) = each(
-    ("ann", "arc", 6, true),
+    ("ann", "apex", 6, true),
     ("bo", "beam", 6, true),
     ("cy", "cue", 6, false),
     ("ann", "beam", 6, false),
-    ("ann", "arc", 5, false),
+    ("ann", "apex", 5, false),
   )
   outcome = broken_rule(before, user_id, 0, db => {
     db.loans.put("beam", Loan { ..loan_of(quantity), canceled_by })
@@ -407,7 +407,7 @@ test "a loan is never removed, and canceling it is final" {
 }
 
 test "only admitted firms ask, offer and accept, but a suspended one can back out" {
-  firm_id = each("arc", "beam")
+  firm_id = each("apex", "beam")
   var before = sample_state()
   before.firms.put(firm_id, firm(Name(firm_id), :suspended))
   refusal = some(Text("only admitted firms ask, offer and accept"))
@@ -415,7 +415,7 @@ test "only admitted firms ask, offer and accept, but a suspended one can back ou
   expect broken_rule(before, "ann", 0, db => force_loan(edit db, loan_of(6))) == refusal
   amending =
     broken_rule(before, "ann", 0, db => db.requests.put("need", Request { ..need, quantity: 11 }))
-  expect amending == if firm_id == "arc" { refusal } else { none }
+  expect amending == if firm_id == "apex" { refusal } else { none }
 
   expect broken_rule(before, "bo", 0, db => db.offers.remove(("need", "beam"))) is none
   expect broken_rule(before, "ann", 0, db => db.requests.put("need", closed_need)) is none
@@ -503,7 +503,7 @@ test "only the lender extends a loan, and only to the day that's being asked for
 }
 
 test "a loan isn't extended, or asked to be, while either firm is suspended" {
-  firm_id = each("arc", "beam")
+  firm_id = each("apex", "beam")
   (user_id, loan) = each(("bo", extended_to(15)), ("ann", Loan { ..asking_for(16), ask_number: 1 }))
   expect refuses_after(
     db => {
@@ -557,7 +557,7 @@ test "only an admitted asker reminds partners, and only of an open request" {
   expect rule_for_reminder(before, each("bo", "di", "zoe"), 9, 9).contains("reminds partners")
   expect rule_for_reminder(before, "ann", 10, 10).contains("reminds partners")
   match each("suspended", "closed", "filled", "unknown") {
-    "suspended" => before.firms.put("arc", firm("arc", :suspended))
+    "suspended" => before.firms.put("apex", firm("apex", :suspended))
     "closed" => before.requests.put("need", closed_need)
     "filled" => before.requests.put("need", Request { ..need, filled: 10 })
     else => before.requests.remove("need")

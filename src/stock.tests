@@ -3,7 +3,7 @@ import server/scenarios { TestClient, becomes_true, wait }
 import ./board
 import ./main { play }
 import ./helpers/accounts { colleague, founder, signed_in }
-import ./helpers/casts { Cast, Need, posted_need, three_firms }
+import ./helpers/casts { Cast, posted_need, three_firms }
 import ./helpers/deals { ask, lend }
 import ./helpers/in_march { days }
 import ./helpers/shelves { add_type, book, owned_by, set_stock }
@@ -12,7 +12,7 @@ with scenarios
 
 test "a firm enters its stock, and a partner's stays its own" with test_tabs {
   play(() => {
-    (spot, ann, bo) = (add_type("Spot"), founder("ann", "Arc"), founder("bo", "Beam"))
+    (spot, ann, bo) = (add_type("Spot"), founder("ann", "Apex"), founder("bo", "Beam"))
     tab = ann.open_tab("/stock")
     tab.type("How many Spot", "24")
     tab.press("tab")
@@ -27,7 +27,7 @@ test "a firm enters its stock, and a partner's stays its own" with test_tabs {
 
 test "a count from a screen that's behind doesn't undo a colleague's" {
   play(() => {
-    (spot, ann) = (add_type("Spot"), founder("ann", "Arc"))
+    (spot, ann) = (add_type("Spot"), founder("ann", "Apex"))
     set_stock(colleague(ann, "di"), spot, 12)
     expect ann.send(Server.stock.set(spot, Edit.of(0, 8))) fails e and e.code == "changed_elsewhere"
     expect owned_by(ann, spot) == 12
@@ -37,7 +37,7 @@ test "a count from a screen that's behind doesn't undo a colleague's" {
 test "a retired type that isn't needed stays only on the lists of firms that own it"
     with test_tabs {
   play(() => {
-    (spot, wash, ann) = (add_type("Spot"), add_type("Wash"), founder("ann", "Arc"))
+    (spot, wash, ann) = (add_type("Spot"), add_type("Wash"), founder("ann", "Apex"))
     set_stock(ann, spot, 2)
     for id in [spot, wash] {
       signed_in("admin").send(Server.equipment.set_retired(id, true))
@@ -49,7 +49,7 @@ test "a retired type that isn't needed stays only on the lists of firms that own
 
 test "a slip to 0 can be undone for a retired type that's still booked" with test_tabs {
   play(() => {
-    (spot, ann) = (add_type("Spot"), founder("ann", "Arc"))
+    (spot, ann) = (add_type("Spot"), founder("ann", "Apex"))
     set_stock(ann, spot, 10)
     book(ann, spot, 8, days(10, 12))
     signed_in("admin").send(Server.equipment.set_retired(spot, true))
@@ -86,7 +86,7 @@ test "a firm can enter a count for whatever it's short of, however that came abo
 test "a coordinator has no stock list to see, and stock needs a listed type" {
   play(() => {
     expect signed_in("admin").send(Server.stock.list()) fails e and e.kind is :forbidden
-    expect founder("ann", "Arc").send(Server.stock.set("nothing", Edit.of(0, 1))) fails e
+    expect founder("ann", "Apex").send(Server.stock.set("nothing", Edit.of(0, 1))) fails e
       and e.message == "That isn't on the equipment list."
   })
 }
@@ -103,7 +103,7 @@ fn typing_spots(member: TestClient, text: Str) -> BrowserTab {
 
 test "a number is saved if the screen is left by Back" with test_tabs {
   play(() => {
-    Need { spot, bo, .. } = posted_need()
+    (Cast { spot, bo, .. }, _) = posted_need()
     tab = typing_spots(bo, "5")
     tab.back()
     expect becomes_true(5s, () => tab.is_visible("You can spare 5"))
@@ -113,7 +113,7 @@ test "a number is saved if the screen is left by Back" with test_tabs {
 
 test "someone who leaves a number that can't be saved is told, and may stay" with test_tabs {
   play(() => {
-    Need { spot, bo, .. } = posted_need()
+    (Cast { spot, bo, .. }, _) = posted_need()
     tab = typing_spots(bo, "-3")
     tab.back()
     expect tab.is_visible("Your number for Spot hasn't been saved")
@@ -132,7 +132,7 @@ test "someone who leaves a number that can't be saved is told, and may stay" wit
 
 test "going Back with nothing changed saves nothing, and gives no warning" with test_tabs {
   play(() => {
-    Need { bo, .. } = posted_need()
+    (Cast { bo, .. }, _) = posted_need()
     tab = typing_spots(bo, "5")
     tab.type("How many Spot", "20")
     tab.back()
@@ -154,7 +154,7 @@ test "however its field goes, a typed number is either saved or the person is to
   set_time_limit(5m)
   (exit, trouble, typed) = (each(Exit.all), each(Trouble.all), each("0", "-3"))
   play(() => {
-    (spot, ann) = (add_type("Spot"), founder("ann", "Arc"))
+    (spot, ann) = (add_type("Spot"), founder("ann", "Apex"))
     di = colleague(ann, "di")
     set_stock(ann, spot, 20)
     if exit == :next_page {

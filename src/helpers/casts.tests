@@ -1,108 +1,85 @@
-// The set-ups that scenes begin with.
-import calls { Edit }
+// The set-ups that scenes begin with. Each builds on `three_firms`.
 import server/scenarios { TestClient, wait }
-import ../firms
-import ../requests { NewRequest }
-import ../rows { Note }
-import ./accounts { details_of, founder }
-import ./deals { ask, lend }
+import ../rows { Count, Name, Note }
+import ./accounts { founder }
+import ./deals { ask, lend, posting }
 import ./in_march { days, wait_until }
 import ./sent_loans { keeping, sending }
 import ./shelves { add_type, book, set_stock }
 
-// Ann is at Arc, which has no spots. Bo is at Beam, which has 20, and Cy is at Cue, which has 8.
+// Ann is at Apex, Bo at Beam and Cy at Cue. `spot` is the id of the only type of equipment.
 pub data Cast { spot: Text, ann: TestClient, bo: TestClient, cy: TestClient }
 
-pub fn three_firms() -> Cast {
-  cast = Cast {
-    spot: add_type("Spot"),
-    ann: founder("ann", "Arc"),
-    bo: founder("bo", "Beam"),
-    cy: founder("cy", "Cue"),
-  }
+const usual_names: [Name] = ["Apex", "Beam", "Cue"]
 
-  set_stock(cast.bo, cast.spot, 20)
-  set_stock(cast.cy, cast.spot, 8)
-  cast
+// Returns the founder of a new firm that owns this many. With none, it has never entered any stock.
+pub fn stocked_firm(person: Str, firm: Name, equipment_id: Str, owned: Count) -> TestClient {
+  client = founder(person, firm)
+  if owned > 0 { set_stock(client, equipment_id, owned) }
+  client
+}
+
+// Apex owns no spots.
+pub fn three_firms(
+  beam_owns: Count = 20,
+  cue_owns: Count = 8,
+  names: [Name] = usual_names,
+) -> Cast {
+  spot = add_type("Spot")
+  Cast {
+    spot,
+    ann: founder("ann", names[0]),
+    bo: stocked_firm("bo", names[1], spot, beam_owns),
+    cy: stocked_firm("cy", names[2], spot, cue_owns),
+  }
+}
+
+// ## With a request
+
+// Apex has asked for 10 spots for March 10 to 12, and the mail about that has gone. This also gives
+// the request's id.
+pub fn posted_need(beam_owns: Count = 20, cue_owns: Count = 20, note: Note = "") -> (Cast, Text) {
+  cast = three_firms(beam_owns, cue_owns)
+  id = cast.ann.send(posting(cast.spot, 10, days(10, 12), note))
+  wait(20s)
+  (cast, id)
 }
 
 pub const indoors: Note = "Indoors, Leeds Grand"
-
 pub const outdoors: Note = "Outdoors, Whitby beach"
 
-// Ann is at Apex, which has asked for 10 spots to use indoors. Bo is at Beam, which has 17, and Cy
-// is at Cue, which has 4. This also gives the request's id.
-pub fn indoor_job() -> (Cast, Text) {
-  spot = add_type("Spot")
-  (ann, bo, cy) = (founder("ann", "Apex"), founder("bo", "Beam"), founder("cy", "Cue"))
-  set_stock(bo, spot, 17)
-  set_stock(cy, spot, 4)
-  need = NewRequest { equipment_id: spot, quantity: 10, dates: days(10, 12), note: indoors }
-  id = ann.send(Server.requests.post(need))
-  (Cast { spot, ann, bo, cy }, id)
-}
+pub fn indoor_job() -> (Cast, Text) { posted_need(beam_owns: 17, cue_owns: 4, note: indoors) }
 
-// Ann is at Apex, which has asked for 10 spots for March 10 to 12. Bo is at Beam, Cy at Cue and Di
-// at Dim, which have 20 each. `id` is the request's.
-pub data Need {
-  spot: Text,
-  id: Text,
-  ann: TestClient,
-  bo: TestClient,
-  cy: TestClient,
-  di: TestClient,
-}
+// ## With a loan
 
-pub fn posted_need() -> Need {
-  (spot, ann) = (add_type("Spot"), founder("ann", "Apex"))
-  (bo, cy, di) = (founder("bo", "Beam"), founder("cy", "Cue"), founder("di", "Dim"))
-  for partner in [copy bo, copy cy, copy di] { set_stock(partner, spot, 20) }
-  id = ask(ann, spot, 10, days(10, 12))
-  wait(20s)
-  Need { spot, id, ann, bo, cy, di }
-}
-
-// Ann is at Apex, which has booked 10 spots for March 10 to 12. Bo is at Beam, which owns 17 and
-// has agreed to lend it those. Cy is at Cue, which has asked for 17 for March 20 to 22.
-pub data Tour {
-  spot: Text,
-  ann: TestClient,
-  bo: TestClient,
-  cy: TestClient,
-  apex_need: Text,
-  cue_need: Text,
-}
-
-pub fn agreed_loan() -> Tour {
-  spot = add_type("Spot")
-  (ann, bo, cy) = (founder("ann", "Apex"), founder("bo", "Beam"), founder("cy", "Cue"))
-  set_stock(bo, spot, 17)
+// Apex has booked 10 spots for March 10 to 12, and Beam, which owns 17, has agreed to lend it
+// those. Cue has asked for 17 for March 20 to 22.
+pub fn agreed_loan() -> Cast {
+  cast = three_firms(beam_owns: 17, cue_owns: 0)
+  Cast { spot, ann, bo, cy } = copy cast
   book(ann, spot, 10, days(10, 12))
-  apex_need = ask(ann, spot, 10, days(10, 12))
-  lend(bo, ann, apex_need, 10)
-  cue_need = ask(cy, spot, 17, days(20, 22))
-  Tour { spot, ann, bo, cy, apex_need, cue_need }
+  lend(bo, ann, ask(ann, spot, 10, days(10, 12)), 10)
+  _ = ask(cy, spot, 17, days(20, 22))
+  cast
 }
 
 // The same on March 9, once Beam has marked the loan as sent.
-pub fn sent_loan() -> Tour {
-  tour = agreed_loan()
+pub fn sent_loan() -> Cast {
+  cast = agreed_loan()
   wait_until(9)
-  tour.bo.send(sending(tour.bo))
-  tour
+  cast.bo.send(sending(cast.bo))
+  cast
 }
 
-// It's March 9. Beam has sent Arc Lighting 10 of its 20 spots, and has promised Cue Productions all
-// 20 for March 20 to 22. Arc Lighting asks to keep them until March 18.
-pub fn ask_that_clashes() -> Need {
-  need = posted_need()
-  Need { spot, id, ann, bo, cy, .. } = copy need
-  _ = ann.send(Server.firms.update(Edit.of(details_of("Apex"), details_of("Arc Lighting"))))
-  _ = cy.send(Server.firms.update(Edit.of(details_of("Cue"), details_of("Cue Productions"))))
-  lend(bo, ann, id, 10)
+// It's March 9. Beam has sent Apex 10 of its 20 spots, and has promised Cue all 20 for March 20 to
+// 22. Apex asks to keep them until March 18.
+pub fn ask_that_clashes(names: [Name] = usual_names) -> Cast {
+  cast = three_firms(cue_owns: 20, names: names)
+  Cast { spot, ann, bo, cy } = copy cast
+  lend(bo, ann, ask(ann, spot, 10, days(10, 12)), 10)
   lend(bo, cy, ask(cy, spot, 20, days(20, 22)), 20)
   wait_until(9)
   bo.send(sending(bo))
   ann.send(keeping(ann, 18))
-  need
+  cast
 }

@@ -13,13 +13,23 @@ import ../rows { Note, Quantity }
 
 // ## Requests
 
-pub fn posting(equipment_id: Str, quantity: Quantity, dates: Dates) -> ExportCall<Text> {
-  Server.requests.post(NewRequest { equipment_id, quantity, dates, note: "" })
+pub fn posting(
+  equipment_id: Str,
+  quantity: Quantity,
+  dates: Dates,
+  note: Note = "",
+) -> ExportCall<Text> {
+  Server.requests.post(NewRequest { equipment_id, quantity, dates, note })
 }
 
 // Posts a request, and returns its id.
 pub fn ask(member: TestClient, equipment_id: Str, quantity: Quantity, dates: Dates) -> Text {
   member.send(posting(equipment_id, quantity, dates))
+}
+
+// The id of the member's soonest current request.
+pub fn first_request(member: TestClient) -> Text {
+  copy member.send(Server.requests.list(false))[0].request.id
 }
 
 pub fn close_request(member: TestClient, id: Str) {
