@@ -4,7 +4,6 @@ import server/scenarios { TestClient, anonymous }
 import server/two_worlds
 import ./admissions
 import ./bookings
-import ./borrowing
 import ./colleagues
 import ./equipment { TypeDetails }
 import ./firms
@@ -15,15 +14,10 @@ import ./people
 import ./reminders
 import ./requests { Amendment }
 import ./rows { Name, Note }
-import ./helpers/accounts {
-  applicant, ask_to_join_firm, colleague, details_of, founder, id_of_colleague, invited, joined,
-  signed_in,
-}
-import ./helpers/deals { ask, first_loan, lend, offer_from, withdraw_offer }
+import ./helpers/accounts { applicant, ask_to_join_firm, colleague, details_of, founder, id_of_colleague, invited, joined, signed_in }
+import ./helpers/deals { ask, decline_offer, first_loan, lend, withdraw_offer }
 import ./helpers/in_march { days }
-import ./helpers/sent_loans {
-  agreeing, checking_in, declining, keeping, sending, withdrawing, writing_off,
-}
+import ./helpers/sent_loans { agreeing, checking_in, declining, keeping, sending, withdrawing, writing_off }
 import ./helpers/shelves { add_type, job, set_stock }
 
 // This fails if a user can see or change what's another's, or use what's only for staff. It finds
@@ -136,7 +130,7 @@ fn trade(name: Str, asker: TestClient, lender: TestClient) {
   asker.send(Server.reminders.remind(id))
   terms = Terms { quantity: 2, note: Note("From {name}") }
   lender.send(Server.lending.offer(id, Seen.of(noted.note), terms))
-  asker.send(Server.borrowing.decline(offer_from(asker, id, "{name} hire")))
+  decline_offer(asker, id, "{name} hire")
   _ = lender.send(Server.lending.revise(id, Seen.of(noted.note), Edit.of(terms, terms)))
   withdraw_offer(lender, id)
   for _ in 0..2 { lend(lender, asker, id, 1) }

@@ -5,7 +5,8 @@ import ./colleagues
 import ./main { play }
 import ./people
 import ./helpers/accounts {
-  applicant, ask_to_join_firm, colleague, details_of, founder, id_of, joined, signed_in,
+  admit_firm, applicant, ask_to_join_firm, colleague, details_of, founder, id_of, joined, signed_in,
+  suspend_firm,
 }
 import ./helpers/casts { Cast, indoor_job, indoors }
 import ./helpers/deals { accepting, filled, first_loan, lend, offering }
@@ -58,7 +59,7 @@ test "a waiting firm isn't admitted while its founder is disabled" {
     admin = signed_in("admin")
     joined("bo").send(Server.firms.register(details_of("Beam")))
     expect admin.send(Server.people.set_disabled(id_of(admin, "bo"), true)) is none
-    expect admin.send(Server.admissions.admit(applicant("Beam"))) fails e
+    expect admit_firm("Beam") fails e
       and e.message == "Nobody at Beam can sign in. Enable one of its people first."
     expect standing_of("Beam") == :waiting
   })
@@ -73,7 +74,7 @@ test "whatever crosses with disabling someone, a firm is only left admitted if s
     other = each("disable", "leave", "readmit")
     if other == "readmit" {
       _ = admin.send(Server.people.set_disabled(di_id, true))
-      admin.send(Server.admissions.suspend(applicant("Beam")))
+      suspend_firm("Beam")
     }
 
     seen = applicant("Beam")

@@ -1,16 +1,13 @@
 // Once someone has begun a form, nobody else's change alters the quantity that it sends.
 import test_tabs { BrowserTab }
-import server/scenarios { TestClient, becomes_true, wait }
-import ./admissions
-import ./borrowing { Proposal }
+import server/scenarios { becomes_true, wait }
 import ./loans
 import ./main { play }
-import ./requests
 import ./rows { Quantity }
-import ./helpers/accounts { applicant, signed_in }
+import ./helpers/accounts { admit_firm, suspend_firm }
 import ./helpers/casts { Cast, posted_need }
 import ./helpers/deals {
-  amending, filled, lend, offer_from, offering, revising, rewording, withdraw_offer,
+  amending, decline_offer, filled, lend, offer_from, offering, revising, withdraw_offer,
 }
 import ./helpers/shelves { set_stock }
 
@@ -19,28 +16,22 @@ with scenarios
 // Long enough for an open page to draw a change.
 const moment = 3s
 
-// The firm's offer, if the asker is shown one.
-fn offer_by(firm: Str, asker: TestClient, id: Str) -> Proposal? {
-  asker.send(Server.borrowing.offers(id)).first_where(it => it.lender.name == firm)?.proposal
-}
-
 test "terms that are typed beside a suggested 4 are offered for 4" with test_tabs {
   play(() => {
     (Cast { ann, bo, cy, .. }, id) = posted_need()
-    _ = ann.send(amending(id, 10, 4))
+    _ = ann.send(amending(ann, id, quantity: 4))
     (tab, untouched) = (bo.open_tab("/"), cy.open_tab("/"))
     tab.type("Terms", "£40 the lot")
-    _ = ann.send(amending(id, 4, 20))
+    _ = ann.send(amending(ann, id, quantity: 20))
     expect becomes_true(15s, () => tab.is_visible("20 × Spot"))
     wait(3s)
     tab.click("Offer")
-    expect offer_by("Beam", ann, id) is some(made)
-      and made.quantity == 4
-      and made.note == "£40 the lot"
+    made = offer_from(ann, id, "Beam").value
+    expect made.quantity == 4 and made.note == "£40 the lot"
 
     expect untouched.value("How many") == "20"
     untouched.click("Offer")
-    expect offer_by("Cue", ann, id)?.quantity == 20
+    expect offer_from(ann, id, "Cue").value.quantity == 20
   })
 }
 
@@ -49,7 +40,7 @@ test "a reload never puts the terms back beside another quantity" with test_tabs
     (Cast { ann, bo, .. }, id) = posted_need()
     (tab, needed) = (bo.open_tab("/"), each(Quantity(10), 20))
     tab.type("Terms", "£40 the lot")
-    _ = ann.send(amending(id, 10, needed))
+    _ = ann.send(amending(ann, id, quantity: needed))
     wait(3s)
     tab.reload()
     expect tab.value("How many") == "{needed}"
@@ -92,16 +83,12 @@ type Upset =
   | reworded_for_a_while
   | suspended_for_a_while
 
-fn Cast.ask_for(self, id: Str, quantity: Quantity) {
-  _ = @ann.send(amending(id, @ann.send(Server.requests.one(id)).quantity, quantity))
-}
-
 fn Cast.suffer(self, id: Str, upset: Upset, tab: BrowserTab) {
   match upset {
-    :need(quantity) => @ask_for(id, quantity)
+    :need(quantity) => _ = @ann.send(amending(@ann, id, quantity: quantity))
     :need_while_away(quantity) => {
       tab.click("Calendar")
-      @ask_for(id, quantity)
+      _ = @ann.send(amending(@ann, id, quantity: quantity))
       tab.back()
     }
     :stock_dips(owned) => {
@@ -110,7 +97,7 @@ fn Cast.suffer(self, id: Str, upset: Upset, tab: BrowserTab) {
       set_stock(@bo, @spot, 20)
     }
     :filled_for_a_while => {
-      @ask_for(id, 10)
+      _ = @ann.send(amending(@ann, id, quantity: 10))
       lend(@cy, @ann, id, 10)
       wait(moment)
       @cy.send(
@@ -120,14 +107,14 @@ fn Cast.suffer(self, id: Str, upset: Upset, tab: BrowserTab) {
       )
     }
     :reworded_for_a_while => {
-      _ = @ann.send(rewording(@ann, id, "Outdoors"))
+      _ = @ann.send(amending(@ann, id, note: "Outdoors"))
       wait(moment)
-      _ = @ann.send(rewording(@ann, id, ""))
+      _ = @ann.send(amending(@ann, id, note: ""))
     }
     :suspended_for_a_while => {
-      signed_in("admin").send(Server.admissions.suspend(applicant("Beam")))
+      suspend_firm("Beam")
       wait(moment)
-      signed_in("admin").send(Server.admissions.admit(applicant("Beam")))
+      admit_firm("Beam")
     }
   }
 
@@ -163,7 +150,7 @@ test "a begun offer is for the quantity that was there or was typed" (
     meant = begin(tab, typing)
     for upset in upsets { cast.suffer(id, upset, tab) }
     insist(tab, "Offer")
-    expect offer_by("Beam", cast.ann, id) is some(made) and made.quantity == meant
+    expect offer_from(cast.ann, id, "Beam").value.quantity == meant
   })
 }
 
@@ -175,13 +162,13 @@ test "a begun change to an offer is for that quantity too, unless its form has c
   play(() => {
     (cast, id) = posted_need()
     cast.bo.send(offering(id, 10))
-    (tab, first) = (cast.bo.open_tab("/"), offer_by("Beam", cast.ann, id))
+    (tab, first) = (cast.bo.open_tab("/"), offer_from(cast.ann, id, "Beam").value)
     tab.click("Change")
     meant = begin(tab, typing)
     for upset in upsets { cast.suffer(id, upset, tab) }
     is_open = tab.is_visible("Send")
     insist(tab, "Send")
-    made = offer_by("Beam", cast.ann, id) else never
+    made = offer_from(cast.ann, id, "Beam").value
     expect if is_open { made != first and made.quantity == meant } else { made == first }
   })
 }
@@ -192,7 +179,7 @@ type Offered = Int where 8 <= it <= 10
 type OfferUpset = revised(Offered) | made_afresh | declined_and_renewed | other(Upset)
 
 fn Cast.suffer_offer(self, id: Str, upset: OfferUpset, tab: BrowserTab) {
-  was = (offer_by("Beam", @ann, id) else never).quantity
+  was = offer_from(@ann, id, "Beam").value.quantity
   match upset {
     :revised(quantity) => _ = @bo.send(revising(id, was, quantity))
     :made_afresh => {
@@ -201,7 +188,7 @@ fn Cast.suffer_offer(self, id: Str, upset: OfferUpset, tab: BrowserTab) {
       @bo.send(offering(id, 10))
     }
     :declined_and_renewed => {
-      @ann.send(Server.borrowing.decline(offer_from(@ann, id, "Beam")))
+      decline_offer(@ann, id, "Beam")
       wait(moment)
       _ = @bo.send(revising(id, was, 10))
     }

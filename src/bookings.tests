@@ -1,9 +1,9 @@
 import test_tabs { css }
 import server/scenarios { wait }
 import ./main { play }
-import ./helpers/accounts { colleague, founder, signed_in }
+import ./helpers/accounts { colleague, founder }
 import ./helpers/in_march { days }
-import ./helpers/shelves { add_type, book, job, set_stock }
+import ./helpers/shelves { add_type, book, job, retire_type, set_stock }
 
 with scenarios
 
@@ -76,7 +76,7 @@ test "a booking needs some equipment, each type once, and no type that's newly r
     expect ann.send(Server.bookings.add(same_id)) fails e and e.message.contains("id of its own")
 
     id = ann.send(Server.bookings.add(gala))
-    signed_in("admin").send(Server.equipment.set_retired(spot, true))
+    retire_type(spot)
     expect ann.send(Server.bookings.add(gala)) fails e and e.message.contains("has been retired")
     _ = ann.send(Server.bookings.update(id, Edit.of(gala, job(spot, 3, days(10, 12)))))
   })

@@ -1,9 +1,8 @@
 import test_tabs { css }
 import server/scenarios { wait }
-import ./admissions
 import ./main { play }
 import ./requests
-import ./helpers/accounts { applicant, signed_in }
+import ./helpers/accounts { suspend_firm }
 import ./helpers/casts { Cast, three_firms }
 import ./helpers/deals {
   accepting, amending, ask, close_request, filled, offer_from, offer_states, offering, revising,
@@ -55,10 +54,10 @@ test "nobody accepts more than was offered or is needed, or asks for fewer than 
     expect ann.send(accepting(ann, id, "Cue", 7)) fails e and e.message == "They only offered 6."
     ann.send(accepting(ann, id, "Cue", 6))
     expect ann.send(accepting(ann, id, "Beam", 5)) fails e and e.message == "You only need 4 more."
-    expect ann.send(amending(id, 10, 5)) fails e
+    expect ann.send(amending(ann, id, quantity: 5)) fails e
       and e.message.starts_with("You've already accepted 6.")
 
-    _ = ann.send(amending(id, 10, 6))
+    _ = ann.send(amending(ann, id, quantity: 6))
     expect offer_states(bo) == [:filled]
   })
 }
@@ -109,8 +108,8 @@ test "a screen that's behind can't accept an offer once things have changed" {
       "withdrawn" => withdraw_offer(cy, id)
       "closed" => close_request(ann, id)
       "too late" => wait(15h)
-      "no longer lend" => signed_in("admin").send(Server.admissions.suspend(applicant("Cue")))
-      else => signed_in("admin").send(Server.admissions.suspend(applicant("Apex")))
+      "no longer lend" => suspend_firm("Cue")
+      else => suspend_firm("Apex")
     }
 
     expect ann.send(too_late) fails e and e.message.contains(reason)

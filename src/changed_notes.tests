@@ -8,7 +8,7 @@ import ./main { play }
 import ./requests
 import ./helpers/accounts { colleague }
 import ./helpers/casts { Cast, indoor_job, indoors, outdoors }
-import ./helpers/deals { accepting, amending, filled, offer_states, offering, rewording }
+import ./helpers/deals { accepting, amending, filled, offer_states, offering }
 import ./helpers/shelves { set_stock }
 
 with scenarios
@@ -18,7 +18,7 @@ test "none of an offer can be accepted once the note has changed" with test_tabs
     (Cast { ann, bo, .. }, id) = indoor_job()
     bo.open_tab("/").click("Offer")
     from_old_page = accepting(ann, id, "Beam", each(10, 1))
-    _ = ann.send(rewording(ann, id, outdoors))
+    _ = ann.send(amending(ann, id, note: outdoors))
     expect ann.send(from_old_page) fails e
       and e.kind is :invalid
       and e.message == "Your note has changed, so Beam has to confirm its offer first."
@@ -29,7 +29,7 @@ test "none of an offer can be accepted once the note has changed" with test_tabs
     expect tab.is_visible("Waiting for Beam to confirm your new note")
     expect not tab.is_visible("Accept from Beam")
     tab.click("Decline Beam")
-    _ = ann.send(rewording(ann, id, indoors))
+    _ = ann.send(amending(ann, id, note: indoors))
     expect offer_states(bo) == [:declined]
   })
 }
@@ -40,12 +40,12 @@ test "an offer stands again once the note is exactly as it was, whatever the qua
     (Cast { ann, bo, .. }, id) = indoor_job()
     bo.open_tab("/").click("Offer")
     for note in [outdoors, "", "indoors, Leeds Grand", "Indoors, Leeds Grand "] {
-      _ = ann.send(rewording(ann, id, note))
+      _ = ann.send(amending(ann, id, note: note))
       expect offer_states(bo) == [:note_changed]
     }
 
-    _ = ann.send(rewording(ann, id, indoors))
-    _ = ann.send(amending(id, 10, 12, indoors))
+    _ = ann.send(amending(ann, id, note: indoors))
+    _ = ann.send(amending(ann, id, quantity: 12))
     ann.send(accepting(ann, id, "Beam", 10))
   })
 }
@@ -54,7 +54,7 @@ test "when a note is changed as an offer is accepted, any loan is on the old not
   play(() => {
     (Cast { ann, bo, .. }, id) = indoor_job()
     bo.send(offering(id, 10, seen: indoors))
-    (accept, reword) = (accepting(ann, id, "Beam", 10), rewording(ann, id, outdoors))
+    (accept, reword) = (accepting(ann, id, "Beam", 10), amending(ann, id, note: outdoors))
     di = colleague(ann, "di")
     simulate(only: [], () => {
       replies =
@@ -76,7 +76,7 @@ test "an offer that crosses with a change of note is refused" with test_tabs {
     tab = bo.open_tab("/")
     tab.set_network(:late_request(2s))
     tab.click("Offer")
-    _ = ann.send(rewording(ann, id, outdoors))
+    _ = ann.send(amending(ann, id, note: outdoors))
     wait(15s)
     expect ann.send(Server.borrowing.offers(id)).is_empty()
     expect tab.is_visible(outdoors)
@@ -97,7 +97,7 @@ test "a note that changes while a lender is typing stops their next press" with 
     }
 
     tab.type("How many", "7")
-    _ = ann.send(rewording(ann, id, outdoors))
+    _ = ann.send(amending(ann, id, note: outdoors))
     expect becomes_true(15s, () => tab.is_visible(outdoors))
     tab.click(button)
     expect not ann.send(Server.borrowing.offers(id)).any(it => it.stands)
@@ -124,7 +124,7 @@ test "a lender can see where its lights are going once the request is filled" wi
     ann.send(accepting(ann, id, "Beam", 10))
     expect bo.open_tab("/loans").has_text(css("tbody"), indoors)
 
-    _ = ann.send(rewording(ann, id, outdoors))
+    _ = ann.send(amending(ann, id, note: outdoors))
     for member in [ann, bo] {
       expect member.open_tab("/loans").texts(css(".agreed")) == ["Request's note: {indoors}"]
     }
@@ -139,7 +139,7 @@ test "a lender sees both notes and confirms, and the loan has the new one" with 
     tab = bo.open_tab("/")
     tab.type("Terms", "£20 a day")
     tab.click("Offer")
-    _ = ann.send(rewording(ann, id, outdoors))
+    _ = ann.send(amending(ann, id, note: outdoors))
     expect becomes_true(15s, () => tab.is_visible("On hold, since the note has changed"))
     expect tab.texts(css(".notes dt")) == ["The note that you offered on", "The note now"]
     expect tab.texts(css(".notes dd")) == ["Indoors, Leeds Grand", "Outdoors, Whitby beach"]
@@ -162,7 +162,7 @@ test "each loan keeps the note that it was agreed on, also after a restart" with
     bo.send(offering(id, 6, seen: indoors))
     cy.send(offering(id, 4, seen: indoors))
     ann.send(accepting(ann, id, "Beam", 6))
-    _ = ann.send(rewording(ann, id, "Outdoors"))
+    _ = ann.send(amending(ann, id, note: "Outdoors"))
     cy.open_tab("/").click("Confirm")
     ann.send(accepting(ann, id, "Cue", 4))
     if each(false, true) {
@@ -182,7 +182,7 @@ test "confirming has the limits of any offer, and the lender can withdraw instea
   play(() => {
     (Cast { spot, ann, bo, .. }, id) = indoor_job()
     bo.send(offering(id, 10, seen: indoors))
-    _ = ann.send(rewording(ann, id, ""))
+    _ = ann.send(amending(ann, id, note: ""))
     tab = bo.open_tab("/")
     expect tab.texts(css(".notes dd")) == ["Indoors, Leeds Grand", "No note"]
     tab.set_network(:late_request(2s))
@@ -190,8 +190,8 @@ test "confirming has the limits of any offer, and the lender can withdraw instea
     reason = each("You can only spare 9", "They only need 8 more.", "Read the new one")
     match reason {
       "You can only spare 9" => set_stock(bo, spot, 9)
-      "They only need 8 more." => _ = ann.send(amending(id, 10, 8))
-      else => _ = ann.send(rewording(ann, id, outdoors))
+      "They only need 8 more." => _ = ann.send(amending(ann, id, quantity: 8))
+      else => _ = ann.send(amending(ann, id, note: outdoors))
     }
 
     expect becomes_true(15s, () => tab.has_text(css("body"), reason))

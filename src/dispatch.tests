@@ -2,11 +2,10 @@ import tasks
 import test_tabs { css }
 import server/scenarios { kill, start, wait }
 import ../share/dates { Dates, Day }
-import ./admissions
 import ./borrowing
 import ./main { play, play_in }
 import ./planning
-import ./helpers/accounts { applicant, colleague, signed_in }
+import ./helpers/accounts { colleague, signed_in, suspend_firm }
 import ./helpers/casts { Cast, agreed_loan, sent_loan }
 import ./helpers/deals {
   accepting, ask, filled, first_loan, first_request, lend, offer_states, offering, past_loan,
@@ -72,7 +71,7 @@ test "a loan can be marked as sent up to its return day, unless it's canceled" {
 test "a suspended lender can mark a loan as sent" {
   play(() => {
     Cast { bo, .. } = agreed_loan()
-    signed_in("admin").send(Server.admissions.suspend(applicant("Beam")))
+    suspend_firm("Beam")
     wait_until(9)
     bo.send(sending(bo))
   })

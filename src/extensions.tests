@@ -2,11 +2,10 @@ import tasks
 import test_tabs { css }
 import server/scenarios { TestClient, becomes_true }
 import ./account
-import ./admissions
 import ./main { play }
 import ./requests
 import ./rows { Quantity }
-import ./helpers/accounts { applicant, colleague, signed_in }
+import ./helpers/accounts { admit_firm, colleague, suspend_firm }
 import ./helpers/casts { Cast, agreed_loan, ask_that_clashes, sent_loan }
 import ./helpers/deals { accepting, filled, first_loan, first_request, offering, past_loan, spares }
 import ./helpers/in_march { days, march, wait_until }
@@ -21,10 +20,6 @@ fn can_spare_them(member: TestClient) -> Bool? {
 }
 
 fn asked_until(member: TestClient) -> Day? { first_loan(member).tracking.asked_until }
-
-fn suspend(firm: Str) {
-  signed_in("admin").send(Server.admissions.suspend(applicant(firm)))
-}
 
 // ## Asking
 
@@ -149,7 +144,7 @@ test "while either firm is suspended nobody asks, but they can take the other st
   play(() => {
     Cast { ann, bo, .. } = sent_loan()
     ann.send(keeping(ann, 15))
-    suspend(each("Apex", "Beam"))
+    suspend_firm(each("Apex", "Beam"))
     expect ann.send(keeping(ann, 16)) fails e and e.message.contains("is suspended")
     if each(true, false) { ann.send(withdrawing(ann, 15)) } else { bo.send(declining(bo, 15)) }
     bo.send(checking_in(bo, 1))
@@ -259,10 +254,10 @@ test "a late loan is extended once both firms are admitted, and is then no longe
     ann.send(keeping(ann, 16))
 
     firm = each("Beam", "Apex")
-    suspend(firm)
+    suspend_firm(firm)
     expect bo.send(agreeing(bo)) fails e and e.message.contains("is suspended")
     bo.send(checking_in(bo, 3))
-    signed_in("admin").send(Server.admissions.admit(applicant(firm)))
+    admit_firm(firm)
     bo.send(agreeing(bo))
     expect late_shown(ann).is_empty() and late_shown(bo).is_empty() and spares(bo) == [17]
     expect figures(ann, 15, 17).map(it => it.borrowed) == [7, 7, 0]

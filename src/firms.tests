@@ -4,7 +4,9 @@ import ./account
 import ./admissions
 import ./equipment
 import ./main { play }
-import ./helpers/accounts { applicant, details_of, founder, joined, signed_in }
+import ./helpers/accounts {
+  admit_firm, applicant, details_of, founder, joined, signed_in, suspend_firm,
+}
 
 with scenarios
 
@@ -59,15 +61,15 @@ test "a firm that has been admitted can't be withdrawn or turned down" {
 
 test "a person has one firm, and a name belongs to one firm until it's suspended" {
   play(() => {
-    (ann, bo, admin) = (founder("ann", "Apex"), joined("bo"), signed_in("admin"))
+    (ann, bo) = (founder("ann", "Apex"), joined("bo"))
     expect ann.send(Server.firms.register(details_of("Beam"))) fails e
       and e.message.starts_with("You already belong to a firm")
     expect bo.send(Server.firms.register(details_of("APEX"))) fails e
       and e.message == "Another firm already has that name."
 
-    admin.send(Server.admissions.suspend(applicant("Apex")))
+    suspend_firm("Apex")
     bo.send(Server.firms.register(details_of("APEX")))
-    expect admin.send(Server.admissions.admit(applicant("Apex"))) fails e
+    expect admit_firm("Apex") fails e
       and e.message.starts_with("Another firm has taken this one's name")
   })
 }

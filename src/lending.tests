@@ -1,12 +1,11 @@
 import test_tabs { css }
 import server/scenarios { becomes_true, wait }
-import ./admissions
 import ./borrowing
 import ./main { play }
-import ./helpers/accounts { applicant, colleague, founder, signed_in }
-import ./helpers/casts { Cast, indoor_job, indoors, three_firms }
+import ./helpers/accounts { colleague, founder, suspend_firm }
+import ./helpers/casts { Cast, indoor_job, three_firms }
 import ./helpers/deals {
-  accepting, amending, ask, close_request, lend, offer_from, offer_states, offering, revising,
+  accepting, amending, ask, close_request, decline_offer, lend, offer_states, offering, revising,
   spares,
 }
 import ./helpers/in_march { days }
@@ -76,7 +75,7 @@ test "a request leaves the board when it's closed or too late, or either firm is
     match each("closed", "late", "Apex", "Beam") {
       "closed" => close_request(ann, id)
       "late" => wait(15h)
-      firm => signed_in("admin").send(Server.admissions.suspend(applicant(firm)))
+      firm => suspend_firm(firm)
     }
 
     expect spares(bo).is_empty()
@@ -116,10 +115,10 @@ test "the form suggests the need, and is empty if the firm can't spare all of it
     tab.click("Offer")
     expect ann.send(Server.borrowing.offers(id)).is_empty()
 
-    _ = ann.send(amending(id, 10, 17, indoors))
+    _ = ann.send(amending(ann, id, quantity: 17))
     left_open = bo.open_tab("/")
     expect left_open.value("How many") == "17"
-    _ = ann.send(amending(id, 17, each(18, 999), indoors))
+    _ = ann.send(amending(ann, id, quantity: each(18, 999)))
     expect bo.open_tab("/").value("How many") == ""
     expect becomes_true(15s, () => left_open.value("How many") == "")
   })
@@ -185,7 +184,7 @@ test "a firm that has made an offer is told what has become of it" with test_tab
     tab = cy.open_tab("/")
     expect tab.is_visible("You can no longer spare that many") and not tab.is_visible("Change")
 
-    signed_in("admin").send(Server.admissions.suspend(applicant("Apex")))
+    suspend_firm("Apex")
     expect offer_states(cy) == [:on_hold]
     close_request(ann, id)
     expect becomes_true(15s, () => tab.is_visible("The request is closed"))
@@ -201,9 +200,7 @@ test "a late Dismiss or Withdraw leaves a colleague's new offer, though it looks
     (di, id) = (colleague(bo, "di"), ask(ann, spot, 4, days(10, 12)))
     bo.send(offering(id, 4))
     button = each("Dismiss", "Withdraw")
-    if button == "Dismiss" {
-      ann.send(Server.borrowing.decline(offer_from(ann, id, "Beam")))
-    }
+    if button == "Dismiss" { decline_offer(ann, id, "Beam") }
 
     (slow, quick) = (bo.open_tab("/"), di.open_tab("/"))
     slow.set_network(:late_request(5s))

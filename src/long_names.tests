@@ -10,7 +10,7 @@ import ./requests { NewRequest }
 import ./rows { FirmDetails, Name, Note, Phone }
 import ./helpers/accounts { ask_to_join_firm, details_of, founder, joined, signed_in }
 import ./helpers/casts { Cast, ask_that_clashes }
-import ./helpers/deals { lend, rewording }
+import ./helpers/deals { amending, lend }
 import ./helpers/in_march { days }
 import ./helpers/sent_loans { keeping, sending }
 import ./helpers/shelves { add_type, job, set_stock }
@@ -50,7 +50,7 @@ test "the longest names and notes stay inside their cards and the window" with t
     check_screens_fit(ann.open_tab("/"), own + ["/requests/{id}", "/bookings/{booking_id}"])
     check_screens_fit(bo.open_tab("/"), ["/", "/firm"])
 
-    _ = ann.send(rewording(ann, id, Note("A" + filler.repeat(50)[1..])))
+    _ = ann.send(amending(ann, id, note: Note("A" + filler.repeat(50)[1..])))
     check_screens_fit(ann.open_tab("/"), ["/requests/{id}"])
     check_screens_fit(bo.open_tab("/"), ["/"])
     check_screens_fit(signed_in("admin").open_tab("/"), ["/", "/equipment", "/firms", "/people"])

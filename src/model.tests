@@ -2,7 +2,6 @@
 // shown with a plain model. That's written from NOTES.md, and shares no code with the server.
 import calls { Edit, Seen }
 import server/scenarios { Checkpoint, TestClient, checkpoint, wait }
-import ./admissions
 import ./board
 import ./bookings { BookingDetails, Line }
 import ./borrowing { Proposal }
@@ -14,12 +13,10 @@ import ./main { play }
 import ./people
 import ./planning
 import ./reminders { LastReminder }
-import ./requests { NewRequest }
+import ./requests { Amendment, NewRequest }
 import ./rows { Count, Note }
-import ./helpers/accounts { applicant, founder, id_of, signed_in }
-import ./helpers/deals {
-  amending, close_request, offer_from, offering, own_offer, revising, rewording, taking_back,
-}
+import ./helpers/accounts { admit_firm, founder, id_of, signed_in, suspend_firm }
+import ./helpers/deals { close_request, offer_from, offering, own_offer, revising, taking_back }
 import ./helpers/in_march { days, march }
 import ./helpers/shelves { add_type, owned_by, set_stock }
 import ./helpers/watching { inbox, quiet_checkpoint }
@@ -294,22 +291,18 @@ fn World.ask(self, edit model: Model, use: Use) {
   }
 }
 
-fn World.amend(self, edit model: Model, need: Int, quantity: Few) {
-  Need { id, entry, note, is_closed, .. } = copy model.needs[need]
+// The change starts from the model's quantity and note, so it's refused if the server has others.
+fn World.amend(self, edit model: Model, need: Int, quantity: Few? = none, note: Note? = none) {
+  Need { id, entry, is_closed, .. } = copy model.needs[need]
+  was = Amendment { quantity: entry.quantity, note: model.needs[need].note }
+  amended = Amendment { quantity: quantity else entry.quantity, note: note else was.note }
   is_possible = not is_closed
     and model.is_in_time(need)
     and not model.is_suspended[entry.firm]
-    and quantity >= model.filled(need)
-  if @tries(entry.firm, amending(id, entry.quantity, quantity, note), is_possible) {
-    model.needs[need].entry.quantity = quantity
-  }
-}
-
-fn World.reword(self, edit model: Model, need: Int, note: Note) {
-  Need { id, entry, is_closed, .. } = copy model.needs[need]
-  is_possible = not is_closed and model.is_in_time(need) and not model.is_suspended[entry.firm]
-  if @tries(entry.firm, rewording(@firms[entry.firm], id, note), is_possible) {
-    model.needs[need].note = note
+    and amended.quantity >= model.filled(need)
+  if @tries(entry.firm, Server.requests.amend(id, Edit.of(was, amended)), is_possible) {
+    model.needs[need].entry.quantity = amended.quantity
+    model.needs[need].note = amended.note
   }
 }
 
@@ -467,8 +460,7 @@ fn World.disable_and_enable(edit self, edit model: Model, firm: Int) {
   told = admin.send(Server.people.set_disabled(id, true))
   expect if model.is_suspended[firm] { told is none } else { told == firm_names[firm] }
   model.is_suspended[firm] = true
-  expect admin.send(Server.admissions.admit(applicant(firm_names[firm]))) fails e
-    and e.kind is :invalid
+  expect admit_firm(firm_names[firm]) fails e and e.kind is :invalid
   expect admin.send(Server.people.set_disabled(id, false)) is none
   @firms[firm] = signed_in(founders[firm])
 }
@@ -494,7 +486,7 @@ fn World.take_step(edit self, edit model: Model, step: Step) {
     }
     :ask(use) => @ask(edit model, use)
     :amend(number, quantity) if needs > 0 => @amend(edit model, number % needs, quantity)
-    :reword(number, note) if needs > 0 => @reword(edit model, number % needs, notes[note])
+    :reword(number, note) if needs > 0 => @amend(edit model, number % needs, note: notes[note])
     :close(number) if needs > 0 => {
       edit need = model.needs[number % needs]
       close_request(@firms[need.entry.firm], need.id)
@@ -547,11 +539,8 @@ fn World.take_step(edit self, edit model: Model, step: Step) {
       @agree(edit model, number % lent)
     }
     :suspend_or_readmit(firm) => {
-      seen = applicant(firm_names[firm])
       is_suspended = model.is_suspended[firm]
-      signed_in("admin").send(
-        if is_suspended { Server.admissions.admit(seen) } else { Server.admissions.suspend(seen) }
-      )
+      if is_suspended { admit_firm(firm_names[firm]) } else { suspend_firm(firm_names[firm]) }
       model.is_suspended[firm] = not is_suspended
     }
     :disable_and_enable(firm) => @disable_and_enable(edit model, firm)

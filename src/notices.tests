@@ -1,17 +1,14 @@
-import calls { Edit }
 import test_tabs
 import server/scenarios { checkpoint, last_as_reply, wait }
 import ./account
-import ./borrowing
 import ./colleagues
 import ./loans
 import ./main { play }
 import ./people
-import ./requests { Amendment }
 import ./helpers/accounts { ask_to_join_firm, colleague, id_of_colleague, joined, signed_in }
 import ./helpers/casts { Cast, indoor_job, indoors, outdoors, three_firms }
 import ./helpers/deals {
-  accepting, amending, ask, first_loan, lend, offer_from, offer_states, offering, rewording,
+  accepting, amending, ask, decline_offer, first_loan, lend, offer_states, offering,
 }
 import ./helpers/in_march { days }
 import ./helpers/shelves { book }
@@ -89,7 +86,7 @@ test "a lender's people are mailed when its offer is put on hold, and the asker 
     colleague(bo, "ed").send(Server.account.set_wants_mail(false))
     bo.send(offering(id, 10, seen: indoors))
     since = quiet_checkpoint()
-    _ = ann.send(rewording(ann, id, outdoors))
+    _ = ann.send(amending(ann, id, note: outdoors))
     for name in ["bo", "di"] {
       expect inbox(since, name)
         == ["Apex has changed its note since you offered 10 × Spot, Mar 10 to Mar 12, 2027."]
@@ -106,12 +103,12 @@ test "only a change that puts an offer on hold is mailed, and a declined one sta
     (Cast { ann, bo, cy, .. }, id) = indoor_job()
     bo.send(offering(id, 10, seen: indoors))
     cy.send(offering(id, 4, seen: indoors))
-    ann.send(Server.borrowing.decline(offer_from(ann, id, "Cue")))
+    decline_offer(ann, id, "Cue")
     since = quiet_checkpoint()
-    _ = ann.send(amending(id, 10, 12, indoors))
+    _ = ann.send(amending(ann, id, quantity: 12))
     expect inbox(since, "bo").is_empty()
     for (note, mails) in [(outdoors, 1), (rows.Note(""), 1), (indoors, 1), (outdoors, 2)] {
-      _ = ann.send(rewording(ann, id, note))
+      _ = ann.send(amending(ann, id, note: note))
       expect inbox(since, "bo").size == mails
     }
 
@@ -126,10 +123,8 @@ test "a change of note is only mailed if it leaves the request open" {
     lent = each(rows.Quantity(6), 10)
     lend(bo, ann, id, lent)
     since = quiet_checkpoint()
-    amended = Amendment { quantity: each(lent, 12), note: outdoors }
-    _ = ann.send(
-      Server.requests.amend(id, Edit.of(Amendment { quantity: 10, note: indoors }, amended))
-    )
-    expect inbox(since, "cy").size == if amended.quantity == 12 { 1 } else { 0 }
+    needed = each(lent, 12)
+    _ = ann.send(amending(ann, id, quantity: needed, note: outdoors))
+    expect inbox(since, "cy").size == if needed == 12 { 1 } else { 0 }
   })
 }

@@ -3,15 +3,15 @@ import tasks
 import test_tabs { css }
 import server/scenarios { Checkpoint, TestClient, becomes_true, kill, last_as_reply, start, wait }
 import ./account
-import ./admissions
-import ./borrowing
 import ./firms
 import ./loans
 import ./main { play, play_in }
-import ./helpers/accounts { applicant, ask_to_join_firm, colleague, details_of, joined, signed_in }
+import ./helpers/accounts {
+  admit_firm, ask_to_join_firm, colleague, details_of, joined, signed_in, suspend_firm,
+}
 import ./helpers/casts { Cast, posted_need, stocked_firm }
 import ./helpers/deals {
-  amending, ask, close_request, first_loan, lend, offer_from, offering, withdraw_offer,
+  amending, ask, close_request, decline_offer, first_loan, lend, offering, withdraw_offer,
 }
 import ./helpers/in_march { days, march, wait_until }
 import ./helpers/shelves { book, set_stock }
@@ -79,7 +79,7 @@ test "each request has one reminder a day, even if it's changed" {
   play(() => {
     (Cast { spot, ann, .. }, id) = three_partners()
     ann.send(reminding(id))
-    _ = ann.send(amending(id, 10, 12))
+    _ = ann.send(amending(ann, id, quantity: 12))
     expect ann.send(reminding(id)) fails e and e.message.contains("already had its reminder")
 
     second = ask(ann, spot, 1, days(20, 20))
@@ -113,7 +113,7 @@ test "a declined offer is an answer and a withdrawn one isn't, and mail that's o
     (Cast { ann, bo, cy, .. }, id) = three_partners()
     di = signed_in("di")
     bo.send(offering(id, 4))
-    ann.send(Server.borrowing.decline(offer_from(ann, id, "Beam")))
+    decline_offer(ann, id, "Beam")
     cy.send(offering(id, 3))
     withdraw_offer(cy, id)
     di.send(Server.account.set_wants_mail(false))
@@ -173,7 +173,7 @@ test "only an admitted asker reminds, only admitted partners, and not once it ha
       expect outsider.send(reminding(id)) fails e and e.kind is :forbidden
     }
 
-    admin.send(Server.admissions.suspend(applicant("Dim")))
+    suspend_firm("Dim")
     since = quiet_checkpoint()
     ann.send(reminding(id))
     check_reminded(since, ["bo", "cy"], 10)
@@ -181,10 +181,10 @@ test "only an admitted asker reminds, only admitted partners, and not once it ha
     expect last_shown(bo, id) fails e and e.kind is :not_found
 
     wait_until(2)
-    admin.send(Server.admissions.suspend(applicant("Apex")))
+    suspend_firm("Apex")
     expect ann.send(reminding(id)) fails e and e.message.contains("suspended your firm")
     expect last_shown(ann, id) == (1, 2)
-    admin.send(Server.admissions.admit(applicant("Apex")))
+    admit_firm("Apex")
     close_request(ann, id)
     expect ann.send(reminding(id)) fails e and e.message == "This request has been closed."
   })

@@ -1,18 +1,14 @@
 // An offer on a filled request can still become a loan, so its lender has to know.
-import calls { Edit }
 import test_tabs
 import server/scenarios { Checkpoint, TestClient, last_as_reply }
 import ./account
-import ./admissions
-import ./borrowing
 import ./loans
 import ./main { play }
-import ./requests { Amendment }
 import ./rows { Note, Quantity }
-import ./helpers/accounts { applicant, colleague, signed_in }
+import ./helpers/accounts { colleague, suspend_firm }
 import ./helpers/casts { Cast, posted_need, stocked_firm }
 import ./helpers/deals {
-  accepting, amending, close_request, first_loan, lend, offer_from, offering, rewording,
+  accepting, amending, close_request, decline_offer, first_loan, lend, offering,
 }
 import ./helpers/in_march { wait_until }
 import ./helpers/shelves { set_stock }
@@ -42,12 +38,6 @@ fn cancel_by(member: TestClient) -> Checkpoint {
   since
 }
 
-fn amend(ann: TestClient, id: Str, quantity: Quantity, note: Note) {
-  shown = ann.send(Server.requests.one(id))
-  was = Amendment { quantity: shown.quantity, note: shown.note }
-  _ = ann.send(Server.requests.amend(id, Edit.of(was, Amendment { quantity, note })))
-}
-
 test "a lender's board says that its offer may come back, while the request is filled"
     with test_tabs {
   play(() => {
@@ -55,7 +45,7 @@ test "a lender's board says that its offer may come back, while the request is f
     di = stocked_firm("di", "Dim", spot, 20)
     cy.send(offering(id, 4))
     di.send(offering(id, 2))
-    ann.send(Server.borrowing.decline(offer_from(ann, id, "Dim")))
+    decline_offer(ann, id, "Dim")
     expect not cy.open_tab("/").is_visible(may_come_back)
     lend(bo, ann, id, 10)
     expect cy.open_tab("/").is_visible(may_come_back)
@@ -72,7 +62,7 @@ test "a cancellation that opens a request again is mailed to those with an offer
     _ = colleague(cy, "ed")
     cy.send(offering(id, 4))
     di.send(offering(id, 2))
-    ann.send(Server.borrowing.decline(offer_from(ann, id, "Dim")))
+    decline_offer(ann, id, "Dim")
     lend(bo, ann, id, 10)
     wait_until(9)
     since = cancel_by(if each(true, false) { bo } else { copy ann })
@@ -88,7 +78,7 @@ test "a lender whose offer is on hold over the note is asked to confirm instead"
   play(() => {
     (Cast { ann, bo, cy, .. }, id) = filled_need()
     since = quiet_checkpoint()
-    _ = ann.send(rewording(ann, id, "Outdoors"))
+    _ = ann.send(amending(ann, id, note: "Outdoors"))
     expect inbox(since, "cy").is_empty()
     expect inbox(cancel_by(bo), "cy") == [confirm_it]
     expect ann.send(accepting(ann, id, "Cue", 4)) fails e and e.message.contains("has to confirm")
@@ -105,10 +95,10 @@ test "raising a filled need sends one mail, and raising an open one sends none" 
     di.send(Server.account.set_wants_mail(false))
     lend(bo, ann, id, 10)
     (while_filled, note) = (each(Note(""), "Outdoors", "Indoors"), each(Note(""), "Outdoors"))
-    amend(ann, id, 10, while_filled)
+    _ = ann.send(amending(ann, id, note: while_filled))
     since = quiet_checkpoint()
     for quantity in [Quantity(12), 14] {
-      amend(ann, id, quantity, note)
+      _ = ann.send(amending(ann, id, quantity, note))
       expect inbox(since, "cy") == [if note == "" { open_again } else { confirm_it }]
     }
 
@@ -121,8 +111,8 @@ test "nobody is told of a request that's closed or was already open, or if eithe
     (Cast { ann, bo, .. }, id) = filled_need()
     match each("closed", "open", "Apex", "Cue") {
       "closed" => close_request(ann, id)
-      "open" => _ = ann.send(amending(id, 10, 11))
-      firm => signed_in("admin").send(Server.admissions.suspend(applicant(firm)))
+      "open" => _ = ann.send(amending(ann, id, quantity: 11))
+      firm => suspend_firm(firm)
     }
 
     expect inbox(cancel_by(bo), "cy").is_empty()

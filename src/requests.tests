@@ -1,11 +1,10 @@
 import test_tabs { css }
 import server/scenarios { wait }
-import ./admissions
 import ./main { play, play_in }
-import ./helpers/accounts { applicant, founder, signed_in }
+import ./helpers/accounts { admit_firm, founder, suspend_firm }
 import ./helpers/deals { amending, ask, posting }
 import ./helpers/in_march { days }
-import ./helpers/shelves { add_type }
+import ./helpers/shelves { add_type, retire_type }
 
 with scenarios
 
@@ -45,7 +44,8 @@ test "a request can start tomorrow but not today, and runs out after its transpo
     expect ann.send(Server.requests.one(id)).status == :open
     wait(1h)
     expect ann.send(Server.requests.one(id)).status == :expired
-    expect ann.send(amending(id, 4, 5)) fails e and e.message.starts_with("That request is over.")
+    expect ann.send(amending(ann, id, quantity: 5)) fails e
+      and e.message.starts_with("That request is over.")
   })
 }
 
@@ -55,19 +55,19 @@ test "a partner can't open, change or close a request as its own" {
     id = ask(ann, spot, 4, days(10, 12))
     closing = Server.requests.close(Seen.of(ann.send(Server.requests.one(id))))
     expect bo.send(Server.requests.one(id)) fails e and e.kind is :not_found
-    expect bo.send(amending(id, 4, 5)) fails e and e.kind is :not_found
+    expect bo.send(amending(ann, id, quantity: 5)) fails e and e.kind is :not_found
     expect bo.send(closing) fails e and e.kind is :not_found
   })
 }
 
 test "a suspended firm can't ask, and nobody can ask for a retired type" {
   play(() => {
-    (spot, ann, admin) = (add_type("Spot"), founder("ann", "Apex"), signed_in("admin"))
-    admin.send(Server.admissions.suspend(applicant("Apex")))
+    (spot, ann) = (add_type("Spot"), founder("ann", "Apex"))
+    suspend_firm("Apex")
     expect ann.send(posting(spot, 4, days(10, 12))) fails e and e.message.contains("suspended")
 
-    admin.send(Server.admissions.admit(applicant("Apex")))
-    admin.send(Server.equipment.set_retired(spot, true))
+    admit_firm("Apex")
+    retire_type(spot)
     expect ann.send(posting(spot, 4, days(10, 12))) fails e and e.message.contains("retired")
   })
 }

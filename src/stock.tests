@@ -6,7 +6,7 @@ import ./helpers/accounts { colleague, founder, signed_in }
 import ./helpers/casts { Cast, posted_need, three_firms }
 import ./helpers/deals { ask, lend }
 import ./helpers/in_march { days }
-import ./helpers/shelves { add_type, book, owned_by, set_stock }
+import ./helpers/shelves { add_type, book, owned_by, retire_type, set_stock }
 
 with scenarios
 
@@ -39,10 +39,7 @@ test "a retired type that isn't needed stays only on the lists of firms that own
   play(() => {
     (spot, wash, ann) = (add_type("Spot"), add_type("Wash"), founder("ann", "Apex"))
     set_stock(ann, spot, 2)
-    for id in [spot, wash] {
-      signed_in("admin").send(Server.equipment.set_retired(id, true))
-    }
-
+    for id in [spot, wash] { retire_type(id) }
     expect ann.open_tab("/stock").texts(css(".type-name")) == ["Spot Retired"]
   })
 }
@@ -52,7 +49,7 @@ test "a slip to 0 can be undone for a retired type that's still booked" with tes
     (spot, ann) = (add_type("Spot"), founder("ann", "Apex"))
     set_stock(ann, spot, 10)
     book(ann, spot, 8, days(10, 12))
-    signed_in("admin").send(Server.equipment.set_retired(spot, true))
+    retire_type(spot)
     tab = ann.open_tab("/stock")
     for count in ["0", "10"] {
       tab.type("How many Spot", count)
@@ -72,7 +69,7 @@ test "a firm can enter a count for whatever it's short of, however that came abo
     if each(false, true) { book(cy, spot, 1, days(3, 3)) }
     owned: Count = each(0, 1)
     set_stock(cy, spot, owned)
-    signed_in("admin").send(Server.equipment.set_retired(spot, true))
+    retire_type(spot)
 
     // The last of those is over after March 3.
     for _ in 1..=4 {
@@ -177,7 +174,7 @@ test "however its field goes, a typed number is either saved or the person is to
       :search => tab.type("Search", "Hazer")
       :next_page => tab.press_in("Next page", "enter")
       :last_of_retired => {
-        signed_in("admin").send(Server.equipment.set_retired(spot, true))
+        retire_type(spot)
         tab.press("enter")
         wait(1s)
         tab.back()

@@ -1,9 +1,7 @@
 // People, and the firms that they work at.
 import calls { Seen }
 import test_tabs { BrowserTab }
-import server/scenarios {
-  Checkpoint, Reply, TestClient, anonymous, as_user, becomes_true, checkpoint, last_as_reply,
-}
+import server/scenarios { Checkpoint, Reply, TestClient, anonymous, as_user, becomes_true, checkpoint, last_as_reply }
 import ../../share/joining { anyone_may_join }
 import ../account
 import ../admissions { Applicant }
@@ -73,11 +71,16 @@ pub fn applicant(name: Str) -> Seen<Applicant> {
   Seen.of((listed.first_where(it => it.firm.details.name == name) else panic("not listed")).firm)
 }
 
+// This also readmits a firm that's suspended.
+pub fn admit_firm(firm: Str) { signed_in("admin").send(Server.admissions.admit(applicant(firm))) }
+
+pub fn suspend_firm(firm: Str) { signed_in("admin").send(Server.admissions.suspend(applicant(firm))) }
+
 // Returns the founder of a new firm that has been admitted.
 pub fn founder(person: Str, firm: Name) -> TestClient {
   client = joined(person)
   client.send(Server.firms.register(details_of(firm)))
-  signed_in("admin").send(Server.admissions.admit(applicant(firm)))
+  admit_firm(firm)
   client
 }
 

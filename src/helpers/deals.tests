@@ -36,18 +36,17 @@ pub fn close_request(member: TestClient, id: Str) {
   member.send(Server.requests.close(Seen.of(member.send(Server.requests.one(id)))))
 }
 
-pub fn amending(id: Str, was: Quantity, now: Quantity, note: Note = "") -> ExportCall<Amendment> {
-  Server.requests.amend(
-    id,
-    Edit.of(Amendment { quantity: was, note }, Amendment { quantity: now, note }),
-  )
-}
-
-// Changes the note, from the request as the member is shown it now.
-pub fn rewording(member: TestClient, id: Str, note: Note) -> ExportCall<Amendment> {
-  shown = member.send(Server.requests.one(id))
+// Changes the quantity, the note or both, from the request as the asker is shown it now.
+pub fn amending(
+  asker: TestClient,
+  id: Str,
+  quantity: Quantity? = none,
+  note: Note? = none,
+) -> ExportCall<Amendment> {
+  shown = asker.send(Server.requests.one(id))
   was = Amendment { quantity: shown.quantity, note: shown.note }
-  Server.requests.amend(id, Edit.of(was, Amendment { ..was, note }))
+  amended = Amendment { quantity: quantity else was.quantity, note: note else was.note }
+  Server.requests.amend(id, Edit.of(was, amended))
 }
 
 pub fn filled(asker: TestClient, request_id: Str) -> Int {
@@ -107,6 +106,10 @@ pub fn accepting(
   quantity: Quantity,
 ) -> ExportCall<()> {
   Server.borrowing.accept(offer_from(asker, request_id, firm), quantity)
+}
+
+pub fn decline_offer(asker: TestClient, request_id: Str, firm: Str) {
+  asker.send(Server.borrowing.decline(offer_from(asker, request_id, firm)))
 }
 
 // ## Loans

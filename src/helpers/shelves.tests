@@ -16,6 +16,10 @@ pub fn add_type(name: Name, category: Category = :moving) -> Text {
   signed_in("admin").send(Server.equipment.add(TypeDetails { name, category }))
 }
 
+pub fn retire_type(equipment_id: Str) {
+  signed_in("admin").send(Server.equipment.set_retired(equipment_id, true))
+}
+
 pub fn owned_by(member: TestClient, equipment_id: Str) -> Count {
   member.send(Server.stock.list()).first_where(it => it.id == equipment_id)?.owned else 0
 }
