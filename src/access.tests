@@ -14,10 +14,15 @@ import ./people
 import ./reminders
 import ./requests { Amendment }
 import ./rows { Name, Note }
-import ./helpers/accounts { applicant, ask_to_join_firm, colleague, details_of, founder, id_of_colleague, invited, joined, signed_in }
+import ./helpers/accounts {
+  applicant, ask_to_join_firm, colleague, details_of, founder, id_of_colleague, invited, joined,
+  signed_in,
+}
 import ./helpers/deals { ask, decline_offer, first_loan, lend, withdraw_offer }
 import ./helpers/in_march { days }
-import ./helpers/sent_loans { agreeing, checking_in, declining, keeping, sending, withdrawing, writing_off }
+import ./helpers/sent_loans {
+  agreeing, checking_in, declining, keeping, sending, withdrawing, writing_off,
+}
 import ./helpers/shelves { add_type, job, set_stock }
 
 // This fails if a user can see or change what's another's, or use what's only for staff. It finds

@@ -1,4 +1,3 @@
-import tasks
 import test_tabs { css }
 import server/scenarios
 import ./colleagues
@@ -10,6 +9,7 @@ import ./helpers/accounts {
 }
 import ./helpers/casts { Cast, indoor_job, indoors }
 import ./helpers/deals { accepting, filled, first_loan, lend, offering }
+import ./helpers/races { race, went_through }
 
 with scenarios
 
@@ -77,16 +77,14 @@ test "whatever crosses with disabling someone, a firm is only left admitted if s
       suspend_firm("Beam")
     }
 
-    seen = applicant("Beam")
-    simulate(only: [], () => {
-      replies = tasks.map_index(2, i => match other {
-        _ if i == 0 => admin.post_call(Server.people.set_disabled(bo_id, true))
-        "disable" => admin.post_call(Server.people.set_disabled(di_id, true))
-        "leave" => di.post_call(Server.colleagues.remove(di_id))
-        else => admin.post_call(Server.admissions.admit(seen))
-      })
+    crossing = match other {
+      "disable" => admin.new_call(Server.people.set_disabled(di_id, true))
+      "leave" => di.new_call(Server.colleagues.remove(di_id))
+      else => admin.new_call(Server.admissions.admit(applicant("Beam")))
+    }
 
-      expect replies[0].status() == 200 and replies[1].status() < 500
+    race(admin.new_call(Server.people.set_disabled(bo_id, true)), crossing, replies => {
+      expect went_through(replies[0])
       is_di_there = di.post_call(Server.firms.mine()).status() == 200
       expect standing_of("Beam") == if is_di_there { :admitted } else { :suspended }
     })

@@ -1,5 +1,4 @@
 // What happens between people: two acting at once, a reply that's lost, a crash and a restart.
-import tasks
 import test_tabs { css }
 import server/scenarios { becomes_true, kill, start, wait }
 import ./bookings
@@ -10,6 +9,7 @@ import ./helpers/accounts { colleague }
 import ./helpers/casts { Cast, three_firms }
 import ./helpers/deals { accepting, ask, filled, first_loan, lend, offering, revising, spares }
 import ./helpers/in_march { days }
+import ./helpers/races { race, went_through }
 import ./helpers/shelves { job }
 
 with scenarios
@@ -22,11 +22,9 @@ test "of two askers who accept the same lights at once, only one gets them" {
     (first, second) = (ask(ann, spot, 15, days(10, 12)), ask(cy, spot, 15, days(14, 16)))
     bo.send(offering(first, 15))
     bo.send(offering(second, 15))
-    (askers, calls) =
-      ([copy ann, copy cy], [accepting(ann, first, "Beam", 15), accepting(cy, second, "Beam", 15)])
-    simulate(only: [], () => {
-      replies = tasks.map_index(2, i => askers[i].post_call(calls[i]))
-      expect replies.count(reply => reply.status() == 200) == 1
+    (for_apex, for_cue) = (accepting(ann, first, "Beam", 15), accepting(cy, second, "Beam", 15))
+    race(ann.new_call(for_apex), cy.new_call(for_cue), replies => {
+      expect replies.count(went_through) == 1
       expect replies.count(reply => reply.contains("Beam can no longer lend")) == 1
       expect filled(ann, first) + filled(cy, second) == 15
       expect bo.send(Server.loans.list(false)).size == 1
@@ -40,13 +38,9 @@ test "of two colleagues who accept different offers at once, the second can't ov
     id = ask(ann, spot, 10, days(10, 12))
     bo.send(offering(id, 8))
     cy.send(offering(id, 8))
-    (askers, calls) = (
-      [copy ann, colleague(ann, "di")],
-      [accepting(ann, id, "Beam", 8), accepting(ann, id, "Cue", 8)],
-    )
-    simulate(only: [], () => {
-      replies = tasks.map_index(2, i => askers[i].post_call(calls[i]))
-      expect replies.count(reply => reply.status() == 200) == 1
+    (from_beam, from_cue) = (accepting(ann, id, "Beam", 8), accepting(ann, id, "Cue", 8))
+    race(ann.new_call(from_beam), colleague(ann, "di").new_call(from_cue), replies => {
+      expect replies.count(went_through) == 1
       expect replies.count(reply => reply.contains("You only need 2 more.")) == 1
       expect filled(ann, id) == 8
     })
@@ -58,10 +52,9 @@ test "an offer that two colleagues accept at once makes one loan" {
     Cast { spot, ann, bo, .. } = three_firms()
     id = ask(ann, spot, 10, days(10, 12))
     bo.send(offering(id, 4))
-    (askers, call) = ([copy ann, colleague(ann, "di")], accepting(ann, id, "Beam", 4))
-    simulate(only: [], () => {
-      replies = tasks.map_index(2, i => askers[i].post_call(call))
-      expect replies.count(reply => reply.status() == 200) == 1 and filled(ann, id) == 4
+    call = accepting(ann, id, "Beam", 4)
+    race(ann.new_call(call), colleague(ann, "di").new_call(call), replies => {
+      expect replies.count(went_through) == 1 and filled(ann, id) == 4
     })
   })
 }
@@ -71,14 +64,7 @@ test "when an offer is changed as it's accepted, just one of the two happens" {
     Cast { spot, ann, bo, .. } = three_firms()
     id = ask(ann, spot, 20, days(10, 12))
     bo.send(offering(id, 10))
-    call = accepting(ann, id, "Beam", 10)
-    simulate(only: [], () => {
-      _ = tasks.map_index(2, i => if i == 0 {
-        ann.post_call(call)
-      } else {
-        bo.post_call(revising(id, 10, 6))
-      })
-
+    race(ann.new_call(accepting(ann, id, "Beam", 10)), bo.new_call(revising(id, 10, 6)), _ => {
       offered = ann.send(Server.borrowing.offers(id)).sum(it => it.proposal.quantity)
       expect (filled(ann, id), offered) is (10, 0) | (0, 6)
     })
@@ -91,10 +77,9 @@ test "a loan that both firms cancel at once is only taken off the request once" 
     id = ask(ann, spot, 20, days(10, 12))
     lend(bo, ann, id, 4)
     lend(cy, ann, id, 7)
-    (firms, call) = ([copy ann, copy bo], Server.loans.cancel(first_loan(bo).id))
-    simulate(only: [], () => {
-      replies = tasks.map_index(2, i => firms[i].post_call(call))
-      expect replies.count(reply => reply.status() == 200) == 1 and filled(ann, id) == 7
+    call = Server.loans.cancel(first_loan(bo).id)
+    race(ann.new_call(call), bo.new_call(call), replies => {
+      expect replies.count(went_through) == 1 and filled(ann, id) == 7
     })
   })
 }

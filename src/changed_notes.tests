@@ -1,5 +1,4 @@
 // A firm only lends for the job that it was shown, however the request's note is changed.
-import tasks
 import test_tabs { css }
 import server/scenarios { becomes_true, kill, start, wait }
 import ./borrowing
@@ -9,6 +8,7 @@ import ./requests
 import ./helpers/accounts { colleague }
 import ./helpers/casts { Cast, indoor_job, indoors, outdoors }
 import ./helpers/deals { accepting, amending, filled, offer_states, offering }
+import ./helpers/races { race, went_through }
 import ./helpers/shelves { set_stock }
 
 with scenarios
@@ -55,13 +55,10 @@ test "when a note is changed as an offer is accepted, any loan is on the old not
     (Cast { ann, bo, .. }, id) = indoor_job()
     bo.send(offering(id, 10, seen: indoors))
     (accept, reword) = (accepting(ann, id, "Beam", 10), amending(ann, id, note: outdoors))
-    di = colleague(ann, "di")
-    simulate(only: [], () => {
-      replies =
-        tasks.map_index(2, i => if i == 0 { ann.post_call(accept) } else { di.post_call(reword) })
+    race(ann.new_call(accept), colleague(ann, "di").new_call(reword), replies => {
       notes = bo.send(Server.loans.list(false)).map(it => copy it.request_note)
-      expect replies[1].status() == 200
-      if replies[0].status() == 200 {
+      expect went_through(replies[1])
+      if went_through(replies[0]) {
         expect notes == [some(Text(indoors))]
       } else {
         expect replies[0].contains("has to confirm") and notes.is_empty()

@@ -2,7 +2,9 @@ import test_tabs { css }
 import server/scenarios { becomes_true }
 import ./main { play }
 import ./people
-import ./helpers/accounts { ask_to_join_firm, colleague, founder, id_of_colleague, joined, signed_in }
+import ./helpers/accounts {
+  ask_to_join_firm, colleague, founder, id_of_colleague, joined, signed_in,
+}
 
 with scenarios
 

@@ -1,4 +1,3 @@
-import tasks
 import test_tabs { css }
 import server/scenarios { kill, start, wait }
 import ../share/dates { Dates, Day }
@@ -12,6 +11,7 @@ import ./helpers/deals {
   spares,
 }
 import ./helpers/in_march { days, march, wait_until }
+import ./helpers/races { race, went_through }
 import ./helpers/sent_loans { checking_in, sending, shown, writing_off }
 import ./helpers/shelves { figures, owned_by, set_stock }
 import ./helpers/watching {
@@ -81,13 +81,12 @@ test "of a mark and a cancellation that come at once, exactly one goes through" 
   play(() => {
     Cast { ann, bo, .. } = agreed_loan()
     wait_until(9)
-    (firms, calls) = ([copy bo, copy ann], [sending(bo), Server.loans.cancel(first_loan(ann).id)])
-    simulate(only: [], () => {
-      statuses = tasks.map_index(2, i => firms[i].post_call(calls[i]).status())
+    canceling = Server.loans.cancel(first_loan(ann).id)
+    race(bo.new_call(sending(bo)), ann.new_call(canceling), replies => {
       loan = first_loan(bo)
-      expect statuses.count(it => it == 200) == 1 and statuses.all(it => it < 500)
-      expect (loan.tracking.sent_on is not none) == (statuses[0] == 200)
-      expect (loan.stage == :canceled_by_them) == (statuses[1] == 200)
+      expect replies.count(went_through) == 1
+      expect (loan.tracking.sent_on is not none) == went_through(replies[0])
+      expect (loan.stage == :canceled_by_them) == went_through(replies[1])
     })
   })
 }
@@ -166,9 +165,8 @@ test "of two check-ins that were both shown the same loan, one is refused" {
     wait_until(11)
     bo.send(checking_in(bo, 4))
     call = checking_in(bo, 3)
-    simulate(only: [], () => {
-      replies = tasks.map_index(2, _ => bo.post_call(call))
-      expect replies.count(it => it.status() == 200) == 1
+    race(bo.new_call(call), bo.new_call(call), replies => {
+      expect replies.count(went_through) == 1
       expect replies.count(it => it.contains("That loan has changed")) == 1
       expect (first_loan(bo).tracking.out, first_loan(bo).tracking.back) == (3, 7)
     })
@@ -405,9 +403,7 @@ test "a write-off is stopped if the loan or the stock changes while its form is 
 test "lights that are checked in and written off at once are only counted as one of those" {
   play(() => {
     Cast { spot, bo, .. } = sent_loan()
-    (people, calls) = ([copy bo, colleague(bo, "di")], [checking_in(bo, 6), writing_off(bo, 6)])
-    simulate(only: [], () => {
-      _ = tasks.map_index(2, i => people[i].post_call(calls[i]))
+    race(bo.new_call(checking_in(bo, 6)), colleague(bo, "di").new_call(writing_off(bo, 6)), _ => {
       Tracking { out, back, lost, .. } = first_loan(bo).tracking
       expect (out, back, lost, owned_by(bo, spot)) is (4, 6, 0, 17) | (4, 0, 6, 11)
     })

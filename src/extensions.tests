@@ -1,4 +1,3 @@
-import tasks
 import test_tabs { css }
 import server/scenarios { TestClient, becomes_true }
 import ./account
@@ -9,6 +8,7 @@ import ./helpers/accounts { admit_firm, colleague, suspend_firm }
 import ./helpers/casts { Cast, agreed_loan, ask_that_clashes, sent_loan }
 import ./helpers/deals { accepting, filled, first_loan, first_request, offering, past_loan, spares }
 import ./helpers/in_march { days, march, wait_until }
+import ./helpers/races { race, went_through }
 import ./helpers/sent_loans { agreeing, checking_in, declining, keeping, withdrawing, writing_off }
 import ./helpers/shelves { book, figures, set_stock }
 import ./helpers/watching { inbox, late_shown, quiet_checkpoint, texts_at }
@@ -235,10 +235,8 @@ test "of an agreement and an acceptance that need the same lights at once, one g
     bo.send(offering(cue_need, 17))
     wait_until(11)
     ann.send(keeping(ann, 18))
-    (firms, calls) = ([copy bo, copy cy], [agreeing(bo), accepting(cy, cue_need, "Beam", 17)])
-    simulate(only: [], () => {
-      statuses = tasks.map_index(2, i => firms[i].post_call(calls[i]).status())
-      expect statuses.count(it => it == 200) == 1 and statuses.all(it => it < 500)
+    race(bo.new_call(agreeing(bo)), cy.new_call(accepting(cy, cue_need, "Beam", 17)), replies => {
+      expect replies.count(went_through) == 1
       expect (first_loan(ann).dates.last.day, filled(cy, cue_need)) is (18, 0) | (12, 17)
     })
   })

@@ -18,7 +18,9 @@ import ./requests { NewRequest }
 import ./reset
 import ./rows { Count, Note }
 import ./stock
-import ./helpers/accounts { applicant, ask_to_join_firm, colleague, details_of, id_of_colleague, joined, signed_in }
+import ./helpers/accounts {
+  applicant, ask_to_join_firm, colleague, details_of, id_of_colleague, joined, signed_in,
+}
 import ./helpers/casts { Cast, stocked_firm, three_firms }
 import ./helpers/deals { accepting, ask, first_loan, lend, offering, revising, withdraw_offer }
 import ./helpers/in_march { days, march }

@@ -1,5 +1,4 @@
 import calls { ExportCall }
-import tasks
 import test_tabs { css }
 import server/scenarios { Checkpoint, TestClient, becomes_true, kill, last_as_reply, start, wait }
 import ./account
@@ -14,6 +13,7 @@ import ./helpers/deals {
   amending, ask, close_request, decline_offer, first_loan, lend, offering, withdraw_offer,
 }
 import ./helpers/in_march { days, march, wait_until }
+import ./helpers/races { race, went_through }
 import ./helpers/shelves { book, set_stock }
 import ./helpers/watching { inbox, quiet_checkpoint }
 
@@ -65,11 +65,10 @@ test "a reminder tells the partners that haven't answered how many are still nee
 test "of two reminders at once, one is refused and each partner is mailed once" {
   play(() => {
     (Cast { ann, .. }, id) = three_partners()
-    people = [copy ann, if each(true, false) { copy ann } else { colleague(ann, "ed") }]
+    other = if each(true, false) { copy ann } else { colleague(ann, "ed") }
     since = quiet_checkpoint()
-    simulate(only: [], () => {
-      statuses = tasks.map_index(2, i => people[i].post_call(reminding(id)).status())
-      expect statuses.count(it => it == 200) == 1 and statuses.all(it => it < 500)
+    race(ann.new_call(reminding(id)), other.new_call(reminding(id)), replies => {
+      expect replies.count(went_through) == 1
       check_reminded(since, ["bo", "cy", "di"], 10)
     })
   })

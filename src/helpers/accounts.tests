@@ -1,7 +1,9 @@
 // People, and the firms that they work at.
 import calls { Seen }
 import test_tabs { BrowserTab }
-import server/scenarios { Checkpoint, Reply, TestClient, anonymous, as_user, becomes_true, checkpoint, last_as_reply }
+import server/scenarios {
+  Checkpoint, Reply, TestClient, anonymous, as_user, becomes_true, checkpoint, last_as_reply,
+}
 import ../../share/joining { anyone_may_join }
 import ../account
 import ../admissions { Applicant }
@@ -72,9 +74,13 @@ pub fn applicant(name: Str) -> Seen<Applicant> {
 }
 
 // This also readmits a firm that's suspended.
-pub fn admit_firm(firm: Str) { signed_in("admin").send(Server.admissions.admit(applicant(firm))) }
+pub fn admit_firm(firm: Str) {
+  signed_in("admin").send(Server.admissions.admit(applicant(firm)))
+}
 
-pub fn suspend_firm(firm: Str) { signed_in("admin").send(Server.admissions.suspend(applicant(firm))) }
+pub fn suspend_firm(firm: Str) {
+  signed_in("admin").send(Server.admissions.suspend(applicant(firm)))
+}
 
 // Returns the founder of a new firm that has been admitted.
 pub fn founder(person: Str, firm: Name) -> TestClient {
