@@ -5,7 +5,7 @@ import ./borrowing
 import ./main { play, play_in }
 import ./planning
 import ./helpers/accounts { colleague, signed_in, suspend_firm }
-import ./helpers/casts { Cast, agreed_loan, sent_loan }
+import ./helpers/casts { Cast, agreed_loan, filled_and_sent, sent_loan }
 import ./helpers/deals {
   accepting, ask, filled, first_loan, first_request, lend, offer_states, offering, past_loan,
   spares,
@@ -378,6 +378,20 @@ test "lights that are written off count as neither lent nor borrowed from that d
     expect ann.send(Server.dispatch.owned(first_loan(ann).id)) fails e and e.kind is :forbidden
     expect ann.send(Server.dispatch.write_off(shown(ann), Seen.of(Count(0)), 1)) fails e
       and e.kind is :forbidden
+  })
+}
+
+test "lights that are checked in and written off on one day each count in their own way" {
+  play(() => {
+    Cast { spot, ann, bo, .. } = filled_and_sent()
+    wait_until(11)
+    bo.send(checking_in(bo, 2))
+    bo.send(writing_off(bo, 3))
+    bo.send(checking_in(bo, 1))
+    Tracking { out, back, lost, .. } = first_loan(bo).tracking
+    expect (out, back, lost) == (4, 3, 3) and owned_by(bo, spot) == 17
+    expect figures(bo, 9, 14).map(it => it.lent) == [10, 10, 7, 4, 4, 0]
+    expect figures(ann, 10, 13).map(it => it.borrowed) == [10, 4, 4, 0]
   })
 }
 

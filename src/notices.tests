@@ -1,16 +1,19 @@
 import test_tabs
+import time
 import server/scenarios { checkpoint, last_as_reply, wait }
+import ../share/dates { Day }
 import ./account
 import ./colleagues
 import ./loans
 import ./main { play }
 import ./people
 import ./helpers/accounts { ask_to_join_firm, colleague, id_of_colleague, joined, signed_in }
-import ./helpers/casts { Cast, indoor_job, indoors, outdoors, three_firms }
+import ./helpers/casts { Cast, filled_and_sent, indoor_job, indoors, outdoors, three_firms }
 import ./helpers/deals {
   accepting, amending, ask, decline_offer, first_loan, lend, offer_states, offering,
 }
 import ./helpers/in_march { days }
+import ./helpers/sent_loans { agreeing, checking_in, keeping }
 import ./helpers/shelves { book }
 import ./helpers/watching { inbox, quiet_checkpoint }
 
@@ -31,6 +34,29 @@ test "a need is mailed only to the people of the firms that can help" {
     }
 
     for name in ["ann", "cy", "ed", "flo"] { expect inbox(since, name).is_empty() }
+  })
+}
+
+test "a need that runs into another year is mailed with both years" {
+  play(() => {
+    Cast { spot, ann, .. } = three_firms(cue_owns: 20)
+    first: Day = time.Date.of(2027, 12, 30) else never
+    since = checkpoint()
+    _ = ask(ann, spot, 10, Dates { first, last: first.plus_days(3) else never })
+    for name in ["bo", "cy"] {
+      expect inbox(since, name) == ["Apex needs 10 × Spot, Dec 30, 2027 to Jan 2, 2028."]
+    }
+  })
+}
+
+test "mail about an extended loan has the loan's dates, and not the request's" {
+  play(() => {
+    Cast { ann, bo, .. } = filled_and_sent()
+    ann.send(keeping(ann, 15))
+    bo.send(agreeing(bo))
+    since = quiet_checkpoint()
+    bo.send(checking_in(bo, 4))
+    expect inbox(since, "ann") == ["Beam has checked in 4 × Spot, Mar 10 to Mar 15, 2027."]
   })
 }
 

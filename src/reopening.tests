@@ -5,14 +5,14 @@ import ./account
 import ./loans
 import ./main { play }
 import ./rows { Note, Quantity }
-import ./helpers/accounts { colleague, suspend_firm }
+import ./helpers/accounts { admit_firm, colleague, suspend_firm }
 import ./helpers/casts { Cast, posted_need, stocked_firm }
 import ./helpers/deals {
   accepting, amending, close_request, decline_offer, first_loan, lend, offering,
 }
 import ./helpers/in_march { wait_until }
 import ./helpers/shelves { set_stock }
-import ./helpers/watching { inbox, quiet_checkpoint }
+import ./helpers/watching { inbox, quiet_checkpoint, texts_at }
 
 with scenarios
 
@@ -125,5 +125,22 @@ test "a lender is told even if it can't spare its offer just then" {
     (Cast { spot, bo, cy, .. }, _) = filled_need()
     set_stock(cy, spot, 0)
     expect inbox(cancel_by(bo), "cy") == [open_again]
+  })
+}
+
+test "a suspended lender is mailed once about a new note, and is shown that once it's readmitted"
+    with test_tabs {
+  play(() => {
+    (Cast { ann, cy, .. }, id) = filled_need()
+    suspend_firm("Cue")
+    since = quiet_checkpoint()
+    _ = ann.send(amending(ann, id, quantity: 12, note: "Outdoors"))
+    expect inbox(since, "cy") == [confirm_it]
+    expect texts_at(cy, "/", ".offer .status") == ["On hold while a firm is suspended"]
+
+    readmitted = quiet_checkpoint()
+    admit_firm("Cue")
+    expect texts_at(cy, "/", ".offer .status") == ["On hold, since the note has changed"]
+    for name in ["ann", "bo", "cy"] { expect inbox(readmitted, name).is_empty() }
   })
 }

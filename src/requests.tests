@@ -1,10 +1,16 @@
 import test_tabs { css }
 import server/scenarios { wait }
+import ./loans
 import ./main { play, play_in }
+import ./reminders
 import ./helpers/accounts { admit_firm, founder, suspend_firm }
-import ./helpers/deals { amending, ask, posting }
+import ./helpers/casts { Cast, posted_need }
+import ./helpers/deals {
+  accepting, amending, ask, close_request, first_loan, lend, offering, posting,
+}
 import ./helpers/in_march { days }
 import ./helpers/shelves { add_type, retire_type }
+import ./helpers/watching { texts_at }
 
 with scenarios
 
@@ -79,5 +85,27 @@ test "tomorrow is the board's tomorrow, and not UTC's" {
     _ = ask(ann, spot, 4, days(2, 3))
     wait(1h)
     expect ann.send(posting(spot, 4, days(2, 3))) fails e and e.message.contains("start tomorrow")
+  })
+}
+
+test "a filled request that's closed counts as filled until a loan is canceled" with test_tabs {
+  play(() => {
+    (Cast { ann, bo, cy, .. }, id) = posted_need()
+    cy.send(offering(id, 4))
+    (accept, remind) = (accepting(ann, id, "Cue", 4), Server.reminders.remind(id))
+    lend(bo, ann, id, 10)
+    for is_closed in [false, true] {
+      if is_closed { close_request(ann, id) }
+      expect texts_at(ann, "/requests/{id}", ".standing") == ["Filled"]
+      expect ann.send(accept) fails e and e.message == "This request has just been filled."
+      expect ann.send(remind) fails e and e.message == "This request has been filled."
+    }
+
+    expect texts_at(cy, "/", ".offer .status") == ["The request is closed"]
+    bo.send(Server.loans.cancel(first_loan(bo).id))
+    expect texts_at(ann, "/requests/{id}", ".standing") == ["Closed"]
+    for call in [accept, remind] {
+      expect ann.send(call) fails e and e.message == "This request has been closed."
+    }
   })
 }

@@ -71,6 +71,15 @@ pub fn sent_loan() -> Cast {
   cast
 }
 
+// It's March 9. Beam has lent all 10 of `posted_need`, and has marked them as sent.
+pub fn filled_and_sent() -> Cast {
+  (cast, id) = posted_need()
+  lend(cast.bo, cast.ann, id, 10)
+  wait_until(9)
+  cast.bo.send(sending(cast.bo))
+  cast
+}
+
 // It's March 9. Beam has sent Apex 10 of its 20 spots, and has promised Cue all 20 for March 20 to
 // 22. Apex asks to keep them until March 18.
 pub fn ask_that_clashes(names: [Name] = usual_names) -> Cast {
