@@ -7,13 +7,18 @@ import ./colleagues
 import ./loans
 import ./main { play }
 import ./people
+import ./reminders
 import ./helpers/accounts { ask_to_join_firm, colleague, id_of_colleague, joined, signed_in }
-import ./helpers/casts { Cast, filled_and_sent, indoor_job, indoors, outdoors, three_firms }
-import ./helpers/deals {
-  accepting, amending, ask, decline_offer, first_loan, lend, offer_states, offering,
+import ./helpers/casts {
+  Cast, agreed_loan, filled_and_sent, indoor_job, indoors, outdoors, three_firms,
 }
-import ./helpers/in_march { days }
-import ./helpers/sent_loans { agreeing, checking_in, keeping }
+import ./helpers/deals {
+  accepting, amending, ask, decline_offer, first_loan, first_request, lend, offer_states, offering,
+}
+import ./helpers/in_march { days, wait_until }
+import ./helpers/sent_loans {
+  agreeing, checking_in, declining, keeping, sending, withdrawing, writing_off,
+}
 import ./helpers/shelves { book }
 import ./helpers/watching { inbox, quiet_checkpoint }
 
@@ -153,4 +158,103 @@ test "a change of note is only mailed if it leaves the request open" {
     _ = ann.send(amending(ann, id, quantity: needed, note: outdoors))
     expect inbox(since, "cy").size == if needed == 12 { 1 } else { 0 }
   })
+}
+
+// ## Every event
+
+// Checks the whole of the one mail that this person gets when the step is taken.
+fn check_letter(name: Str, subject: Str, advice: Str, path: Str, step: fn()) {
+  since = quiet_checkpoint()
+  step()
+  expect inbox(since, name).size == 1
+  expect last_as_reply(since.outgoing_calls("MAIL {name}@example.com")).body.lines() == [
+    "{subject}.",
+    "",
+    "{advice} https://app.example{path}",
+    "",
+    "You can turn these emails off at https://app.example/account",
+  ]
+}
+
+const spots = "Spot, Mar 10 to Mar 12, 2027"
+
+test "each mail about a request says what happened, what to do and where" {
+  play(() => {
+    Cast { spot, ann, bo, cy } = three_firms()
+    to_offer = "You have some free. To make an offer, go to"
+    check_letter("bo", "Apex needs 6 × {spots}", to_offer, "", () => {
+      _ = ask(ann, spot, 6, days(10, 12))
+    })
+
+    id = first_request(ann)
+    check_letter("bo", "Reminder: Apex needs 6 × {spots}", to_offer, "", () => {
+      ann.send(Server.reminders.remind(id))
+    })
+
+    to_decide = "To accept or decline, go to"
+    check_letter("ann", "Cue offers 4 × {spots}", to_decide, "/requests/{id}", () => {
+      cy.send(offering(id, 4))
+    })
+
+    check_letter("bo", "Apex has accepted 6 × {spots}", "The loan is agreed. See", "/loans", () => {
+      lend(bo, ann, id, 6)
+    })
+
+    check_letter(
+      "cy",
+      "Apex's request for {spots} is open again, and your offer of 4 is still on it",
+      "They can accept it unless you withdraw it. To see it, go to",
+      "",
+      () => { _ = ann.send(amending(ann, id, quantity: 10)) },
+    )
+    check_letter(
+      "cy",
+      "Apex has changed its note since you offered 4 × {spots}",
+      "That has put your offer on hold. To read both notes, and confirm or withdraw it, go to",
+      "",
+      () => { _ = ann.send(amending(ann, id, note: outdoors)) },
+    )
+    check_letter("ann", "Beam has canceled the loan of 6 × {spots}", "See", "/loans", () => {
+      bo.send(Server.loans.cancel(first_loan(bo).id))
+    })
+  })
+}
+
+test "each mail about a sent loan says what happened, what to do and where" {
+  play(() => {
+    Cast { ann, bo, .. } = agreed_loan()
+    wait_until(9)
+    check_letter("ann", "Beam has sent 10 × {spots}", "See", "/loans", () => bo.send(sending(bo)))
+    check_letter("ann", "Beam has checked in 2 × {spots}", "See", "/loans", () => {
+      bo.send(checking_in(bo, 2))
+    })
+
+    check_letter("ann", "Beam has written off 1 × {spots}", "See", "/loans", () => {
+      bo.send(writing_off(bo, 1))
+    })
+
+    kept = "7 × Spot until Mar 15, 2027"
+    check_letter("bo", "Apex asks to keep {kept}", "To agree or decline, go to", "/loans", () => {
+      ann.send(keeping(ann, 15))
+    })
+
+    (name, subject, advice, member, answer) = each(
+      ("bo", "Apex no longer asks to keep", "See", ann, withdrawing(ann, 15)),
+      ("ann", "Beam has declined to lend", "The loan's dates stand. See", bo, declining(bo, 15)),
+      ("ann", "Beam has agreed to lend", "The loan is extended. See", bo, agreeing(bo)),
+    )
+    check_letter(name, "{subject} {kept}", advice, "/loans", () => member.send(answer))
+  })
+}
+
+test "mail that an earlier build has queued still opens" {
+  (saved, event) = each(
+    (`{"need":20878}`, Event.need(20_878)),
+    (`{"note_changed":4}`, :note_changed(4)),
+    (
+      `{"asked":{"quantity":7,"last_day":20892}}`,
+      :asked(Extension { quantity: 7, last_day: 20_892 }),
+    ),
+  )
+  expect json.decode_saved<Event>(saved) == event
 }
