@@ -6,10 +6,10 @@ import ../share/losses { stock_after_loss }
 import ./access
 import ./calendar
 import ./commitments
-import ./loans { Tracking, is_lenders_to_move }
 import ./rows { Count, Loan, Lot, Quantity, total, with_lot }
 import ./state { State }
 import ./stock
+import ./tracking { Tracking, is_lenders_to_move, save_step, unchanged_loan }
 
 export mutation mark_sent(
   user: User,
@@ -28,7 +28,7 @@ export mutation mark_sent(
   claim if succeeds { db.loans.row(seen.value.loan_id)?.sent_on == day }
 
   (viewer, today) = (access.viewer(db, user), calendar.today(tx.now, zone))
-  loan = loans.unchanged_loan(db, viewer, seen, today)
+  loan = unchanged_loan(db, viewer, seen, today)
   if loan.canceled_by is not none { fail calls.invalid("That loan has been canceled.") }
   if loan.sent_on is not none {
     fail calls.invalid("That loan has already been marked as sent.")
@@ -43,11 +43,11 @@ export mutation mark_sent(
   }
 
   sent = Loan { ..loan, sent_on: today }
-  loans.save_step(edit db, edit tx, viewer, seen.value.loan_id, sent, :sent(loan.quantity), today)
+  save_step(edit db, edit tx, viewer, seen.value.loan_id, sent, :sent(loan.quantity), today)
 }
 
 fn check_are_out(loan: Loan, quantity: Quantity) {
-  loans.check_some_are_out(loan)
+  tracking.check_some_are_out(loan)
   if quantity > loan.out() {
     fail calls.invalid("That's more than the {loan.out()} still out.", field: "quantity")
   }
@@ -71,18 +71,10 @@ export mutation check_in(
   }
 
   (viewer, today) = (access.viewer(db, user), calendar.today(tx.now, zone))
-  loan = loans.unchanged_loan(db, viewer, seen, today)
+  loan = unchanged_loan(db, viewer, seen, today)
   check_are_out(loan, quantity)
   counted = Loan { ..loan, back: with_lot(loan.back, Lot { day: today, quantity }) }
-  loans.save_step(
-    edit db,
-    edit tx,
-    viewer,
-    seen.value.loan_id,
-    counted,
-    :checked_in(quantity),
-    today,
-  )
+  save_step(edit db, edit tx, viewer, seen.value.loan_id, counted, :checked_in(quantity), today)
 }
 
 // How many the lender owns of the loan's type, so that it can be shown what a write-off would
@@ -122,7 +114,7 @@ export mutation write_off(
   }
 
   (viewer, today) = (access.viewer(db, user), calendar.today(tx.now, zone))
-  loan = loans.unchanged_loan(db, viewer, seen, today)
+  loan = unchanged_loan(db, viewer, seen, today)
   check_are_out(loan, quantity)
   seen_owned.check_unchanged(
     viewer.owned(db, loan.equipment_id),
@@ -130,13 +122,5 @@ export mutation write_off(
   )
   stock.save(edit db, viewer, loan.equipment_id, stock_after_loss(seen_owned.value, quantity))
   counted = Loan { ..loan, lost: with_lot(loan.lost, Lot { day: today, quantity }) }
-  loans.save_step(
-    edit db,
-    edit tx,
-    viewer,
-    seen.value.loan_id,
-    counted,
-    :written_off(quantity),
-    today,
-  )
+  save_step(edit db, edit tx, viewer, seen.value.loan_id, counted, :written_off(quantity), today)
 }

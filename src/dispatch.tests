@@ -2,6 +2,7 @@ import test_tabs { css }
 import server/scenarios { kill, start, wait }
 import ../share/dates { Dates, Day }
 import ./borrowing
+import ./loans
 import ./main { play, play_in }
 import ./planning
 import ./helpers/accounts { colleague, signed_in, suspend_firm }

@@ -6,10 +6,10 @@ import ../share/dates { Dates, Day }
 import ./access
 import ./calendar
 import ./commitments { free }
-import ./loans { Tracking, is_lenders_to_move }
 import ./notices { Extension }
 import ./rows { Loan, can_be_extended }
 import ./state { State }
+import ./tracking { Tracking, is_lenders_to_move, save_step, unchanged_loan }
 
 fn extension_of(loan: Loan, last: Day) -> Extension {
   Extension { quantity: loan.out(), last_day: last.day_number() }
@@ -37,7 +37,7 @@ export mutation ask(
 
   (viewer, today) = (access.viewer(db, user), calendar.today(tx.now, zone))
   loan = access.borrowed_loan(db, viewer, id)
-  loans.check_some_are_out(loan)
+  tracking.check_some_are_out(loan)
   access.check_may_extend(db, loan)
   if last.day_number() <= loan.dates.last_day() {
     fail calls.invalid("Choose a day after the loan's last day.", field: "last")
@@ -49,7 +49,7 @@ export mutation ask(
   }
 
   asking = Loan { ..loan, asked_until: last, ask_number: loan.ask_number + 1 }
-  loans.save_step(edit db, edit tx, viewer, id, asking, :asked(extension_of(loan, last)), today)
+  save_step(edit db, edit tx, viewer, id, asking, :asked(extension_of(loan, last)), today)
 }
 
 fn waiting_ask(loan: Loan, today: Int) -> Day {
@@ -79,7 +79,7 @@ export mutation withdraw(
   loan = access.borrowed_loan(db, viewer, id)
   seen.check_unchanged(Ask { last: waiting_ask(loan, today), number: loan.ask_number })
   event = notices.Event.withdrew(extension_of(loan, seen.value.last))
-  loans.save_step(edit db, edit tx, viewer, id, Loan { ..loan, asked_until: none }, event, today)
+  save_step(edit db, edit tx, viewer, id, Loan { ..loan, asked_until: none }, event, today)
 }
 
 export mutation decline(
@@ -96,7 +96,7 @@ export mutation decline(
   loan = access.lent_loan(db, viewer, id)
   seen.check_unchanged(Ask { last: waiting_ask(loan, today), number: loan.ask_number })
   event = notices.Event.declined(extension_of(loan, seen.value.last))
-  loans.save_step(edit db, edit tx, viewer, id, Loan { ..loan, asked_until: none }, event, today)
+  save_step(edit db, edit tx, viewer, id, Loan { ..loan, asked_until: none }, event, today)
 }
 
 // ## Agreeing
@@ -144,7 +144,7 @@ export mutation agree(
   claim if succeeds { commitments.leaves_nobody_short(old db, db, day) }
 
   (viewer, today) = (access.viewer(db, user), calendar.today(tx.now, zone))
-  loan = loans.unchanged_loan(db, viewer, seen, today)
+  loan = unchanged_loan(db, viewer, seen, today)
   last = waiting_ask(loan, today)
   access.check_may_extend(db, loan)
   dates = Dates { ..loan.dates, last }
@@ -154,5 +154,5 @@ export mutation agree(
 
   event = notices.Event.agreed(extension_of(loan, last))
   extended = Loan { ..loan, dates, asked_until: none }
-  loans.save_step(edit db, edit tx, viewer, seen.value.loan_id, extended, event, today)
+  save_step(edit db, edit tx, viewer, seen.value.loan_id, extended, event, today)
 }

@@ -1,15 +1,16 @@
 // The loans that a firm has agreed, as the lender or as the borrower.
-import calls { Seen }
+import calls
 import fields
 import server/backend { Now, ServerZone, Tx, User }
-import ../share/dates { Dates, Day }
+import ../share/dates { Dates }
 import ./access { Viewer }
 import ./calendar
 import ./equipment
 import ./firms
-import ./notices { Event, News }
-import ./rows { FirmDetails, Loan, Request, Stamp, total }
+import ./notices { News }
+import ./rows { FirmDetails, Loan, Request }
 import ./state { State }
+import ./tracking { Tracking }
 
 pub type Direction = borrowing | lending
 
@@ -22,19 +23,6 @@ pub type Stage =
   | finished
   | canceled_by_us
   | canceled_by_them
-
-// How far a loan has got. A step is refused if this isn't as the page showed it, and `revision`
-// catches what has changed and changed back.
-pub data Tracking {
-  loan_id: Text,
-  revision: Int,
-  sent_on: Int?,
-  out: Int,
-  back: Int,
-  lost: Int,
-  asked_until: Day?,
-  ask_number: Int,
-}
 
 // `note` has the lender's terms, and `request_note` is the asker's note that it was agreed on.
 pub data ListedLoan {
@@ -51,10 +39,6 @@ pub data ListedLoan {
 }
 
 pub ListedLoan is fields.Fields
-
-fn partner_id(loan: Loan, viewer: Viewer) -> Text {
-  if loan.lender_id == viewer.firm_id { loan.borrower_id } else { loan.lender_id }
-}
 
 // A sent loan is over once none is out. Any other goes by its dates.
 fn is_over(loan: Loan, today: Int) -> Bool {
@@ -73,30 +57,11 @@ fn stage_of(loan: Loan, viewer: Viewer, today: Int) -> Stage {
   if today < loan.dates.back_day() { :on_loan } else { :coming_back }
 }
 
-pub fn Tracking.new(id: Str, loan: Loan, today: Int) -> Tracking {
-  // The steps and their claims both rely on this, so only its own would notice a slip in it.
-  claim result.revision == loan.revision and result.asked_until == loan.ask(today)
-  claim result.out == loan.out()
-    and result.back == total(loan.back)
-    and result.lost == total(loan.lost)
-
-  Tracking {
-    loan_id: id,
-    revision: loan.revision,
-    sent_on: loan.sent_on,
-    out: loan.out(),
-    back: total(loan.back),
-    lost: total(loan.lost),
-    asked_until: loan.ask(today),
-    ask_number: loan.ask_number,
-  }
-}
-
 fn ListedLoan.new(db: State, viewer: Viewer, id: Str, loan: Loan, today: Int) -> ListedLoan {
   ListedLoan {
     id,
     direction: if loan.lender_id == viewer.firm_id { :lending } else { :borrowing },
-    partner: firms.find(db, partner_id(loan, viewer)).details,
+    partner: firms.find(db, loan.partner_of(viewer.firm_id)).details,
     equipment: equipment.name_of(db, loan.equipment_id),
     quantity: loan.quantity,
     dates: loan.dates,
@@ -173,46 +138,6 @@ export mutation cancel(user: User, edit db: State, edit tx: Tx, zone: ServerZone
     event: :canceled(loan.quantity),
   }
 
-  notices.tell_firm(db, edit tx, partner_id(loan, viewer), news)
+  notices.tell_firm(db, edit tx, loan.partner_of(viewer.firm_id), news)
   notices.tell_lenders(db, edit tx, loan.request_id, previous, request, today)
-}
-
-// ## What the steps of a sent loan share
-
-// Whether the user works for the loan's lender, and the loan is still as they were shown it.
-pub spec fn is_lenders_to_move(db: State, user_id: Text, seen: Tracking, today: Int) -> Bool {
-  db.loans.row(seen.loan_id) is some(saved)
-    and access.firm_of(db, user_id) == saved.lender_id
-    and seen == Tracking(seen.loan_id, saved, today)
-}
-
-// The loan that the viewer's firm lends, if it's still as the page showed it.
-pub fn unchanged_loan(db: State, viewer: Viewer, seen: Seen<Tracking>, today: Int) -> Loan {
-  loan = access.lent_loan(db, viewer, seen.value.loan_id)
-  seen.check_unchanged(
-    Tracking(seen.value.loan_id, loan, today),
-    message: "That loan has changed since it was shown. Look at it again first.",
-  )
-  loan
-}
-
-pub fn check_some_are_out(loan: Loan) {
-  if loan.sent_on is none { fail calls.invalid("That loan hasn't been marked as sent.") }
-  if loan.out() == 0 { fail calls.invalid("None of that loan is still out.") }
-}
-
-// Saves a loan that has taken a step, and mails the other firm.
-pub fn save_step(
-  edit db: State,
-  edit tx: Tx,
-  viewer: Viewer,
-  id: Str,
-  loan: Loan,
-  event: Event,
-  today: Int,
-) {
-  db.loans.put(id, Loan { ..loan, revision: loan.revision + 1 })
-  db.stamp = Stamp { at: tx.now, day: today }
-  news = News { request_id: loan.request_id, from_firm_id: viewer.firm_id, event, loan_id: id }
-  notices.tell_firm(db, edit tx, partner_id(loan, viewer), news)
 }

@@ -15,6 +15,7 @@ import ./planning
 import ./reminders { LastReminder }
 import ./requests { Amendment, NewRequest }
 import ./rows { Count, Note }
+import ./tracking { Tracking }
 import ./helpers/accounts { admit_firm, founder, id_of, signed_in, suspend_firm }
 import ./helpers/deals { close_request, offer_from, offering, own_offer, revising, taking_back }
 import ./helpers/in_march { days, march }
@@ -386,7 +387,7 @@ fn World.loans(self, firm: Int) -> List<ListedLoan> {
 }
 
 // As its lender is shown it now.
-fn World.seen(self, loan: Lent) -> Seen<loans.Tracking> {
+fn World.seen(self, loan: Lent) -> Seen<Tracking> {
   Seen.of((@loans(loan.entry.firm).first_where(it => it.id == loan.id) else never).tracking)
 }
 

@@ -10,7 +10,7 @@ import ./dispatch
 import ./extensions { Ask }
 import ./firms
 import ./lending { Terms }
-import ./loans { Tracking }
+import ./loans
 import ./main { play }
 import ./planning
 import ./reminders
@@ -18,6 +18,7 @@ import ./requests { NewRequest }
 import ./reset
 import ./rows { Count, Note }
 import ./stock
+import ./tracking { Tracking }
 import ./helpers/accounts {
   applicant, ask_to_join_firm, colleague, details_of, id_of_colleague, joined, signed_in,
 }

@@ -259,6 +259,11 @@ pub fn can_be_extended(dates: Dates, last: Day) -> Bool {
   dates.last_day() < last.day_number() < dates.first_day() + max_days
 }
 
+// The id of the loan's other firm.
+pub fn Loan.partner_of(self, firm_id: Str) -> Text {
+  if @lender_id == firm_id { @borrower_id } else { @lender_id }
+}
+
 // How many have been sent, and are neither back nor lost.
 pub fn Loan.out(self) -> Int {
   // Every light that was sent is exactly one of out, back or lost.

@@ -9,11 +9,12 @@ import ./borrowing { Proposal }
 import ./calendar
 import ./dispatch
 import ./extensions { Ask }
-import ./loans { Tracking }
+import ./loans
 import ./reminders
 import ./requests { Amendment, NewRequest, OwnRequest }
 import ./rows { Quantity }
 import ./state { State }
+import ./tracking { Tracking }
 
 pub type Probe =
   | add_booking(BookingDetails)

@@ -3,8 +3,9 @@ import calls { Seen }
 import widgets/dialog
 import ../../share/losses { stock_after_loss }
 import ../../src/dispatch
-import ../../src/loans { ListedLoan, Tracking }
+import ../../src/loans { ListedLoan }
 import ../../src/rows { Count, Quantity }
+import ../../src/tracking { Tracking }
 import ./layout { Field }
 
 // Tells one row's buttons from another's.

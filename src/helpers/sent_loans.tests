@@ -3,8 +3,8 @@ import calls { ExportCall, Seen }
 import server/scenarios { TestClient }
 import ../dispatch
 import ../extensions { Ask }
-import ../loans { Tracking }
 import ../rows { Quantity }
+import ../tracking { Tracking }
 import ./deals { first_loan }
 import ./in_march { march }
 
