@@ -99,9 +99,7 @@ export query overview(user: User, db: State, now: Now, zone: ServerZone) -> Over
     has_stock: db.stock.count_under(viewer.firm_id) > 0,
     people_asking: access.seats(db, viewer).count(((_, seat)) => not seat.is_confirmed),
     late_loans: current.filter(it => it.stage == :late),
-    asks_to_answer: current.count(
-      it => it.direction == :lending and it.tracking.asked_until is not none
-    ),
+    asks_to_answer: current.count(it => it.direction == :lending and it.tracking.ask is not none),
     shortfalls: shortfalls(db, viewer, today),
     open_requests: requests.listed(db, viewer, today, false)
       .filter(it => it.request.status == :open),

@@ -3,11 +3,11 @@ import calls { Seen }
 import server/backend { Now, ServerZone, Tx, User }
 import server/private_rows { read_as }
 import ../share/dates { Dates, Day }
-import ./access
+import ./access { Viewer }
 import ./calendar
 import ./commitments { free }
-import ./notices { Extension }
-import ./rows { Loan, can_be_extended }
+import ./notices { Event, Extension }
+import ./rows { Ask, Loan, can_be_extended }
 import ./state { State }
 import ./tracking { Tracking, is_lenders_to_move, save_step, unchanged_loan }
 
@@ -52,17 +52,37 @@ export mutation ask(
   save_step(edit db, edit tx, viewer, id, asking, :asked(extension_of(loan, last)), today)
 }
 
-fn waiting_ask(loan: Loan, today: Int) -> Day {
+fn waiting_ask(loan: Loan, today: Int) -> Ask {
   loan.ask(today) else fail calls.invalid("That ask has been withdrawn or answered, or has lapsed.")
 }
 
-// An ask as it was shown. A later one has another number, even if it's for the same day.
-pub data Ask { last: Day, number: Int }
+// ## Withdrawing and declining
 
 spec fn is_as_shown(db: State, id: Text, seen: Ask) -> Bool {
   db.loans.row(id) is some(loan)
     and loan.asked_until == seen.last
     and loan.ask_number == seen.number
+}
+
+// The two differ only in which of the loan's firms does it, and so in what the other is told.
+fn drop_ask(
+  edit db: State,
+  edit tx: Tx,
+  viewer: Viewer,
+  id: Str,
+  loan: Loan,
+  seen: Seen<Ask>,
+  today: Int,
+) {
+  seen.check_unchanged(waiting_ask(loan, today))
+  dropped = extension_of(loan, seen.value.last)
+  event: Event = if viewer.firm_id == loan.borrower_id {
+    :withdrew(dropped)
+  } else {
+    :declined(dropped)
+  }
+
+  save_step(edit db, edit tx, viewer, id, Loan { ..loan, asked_until: none }, event, today)
 }
 
 export mutation withdraw(
@@ -76,10 +96,7 @@ export mutation withdraw(
   claim if succeeds { is_as_shown(old db, id, seen.value) }
 
   (viewer, today) = (access.viewer(db, user), calendar.today(tx.now, zone))
-  loan = access.borrowed_loan(db, viewer, id)
-  seen.check_unchanged(Ask { last: waiting_ask(loan, today), number: loan.ask_number })
-  event = notices.Event.withdrew(extension_of(loan, seen.value.last))
-  save_step(edit db, edit tx, viewer, id, Loan { ..loan, asked_until: none }, event, today)
+  drop_ask(edit db, edit tx, viewer, id, access.borrowed_loan(db, viewer, id), seen, today)
 }
 
 export mutation decline(
@@ -93,10 +110,7 @@ export mutation decline(
   claim if succeeds { is_as_shown(old db, id, seen.value) }
 
   (viewer, today) = (access.viewer(db, user), calendar.today(tx.now, zone))
-  loan = access.lent_loan(db, viewer, id)
-  seen.check_unchanged(Ask { last: waiting_ask(loan, today), number: loan.ask_number })
-  event = notices.Event.declined(extension_of(loan, seen.value.last))
-  save_step(edit db, edit tx, viewer, id, Loan { ..loan, asked_until: none }, event, today)
+  drop_ask(edit db, edit tx, viewer, id, access.lent_loan(db, viewer, id), seen, today)
 }
 
 // ## Agreeing
@@ -105,7 +119,7 @@ export mutation decline(
 export query can_spare(user: User, db: State, now: Now, zone: ServerZone, id: Text) -> Bool? {
   (viewer, today) = (access.viewer(db, user), calendar.today(now, zone))
   loan = access.lent_loan(db, viewer, id)
-  viewer.can_extend(db, loan, Dates { ..loan.dates, last: try loan.ask(today) }, today)
+  viewer.can_extend(db, loan, Dates { ..loan.dates, last: try loan.ask(today)?.last }, today)
 }
 
 // Whether the lender would own all that it had promised on each added day from today on, with the
@@ -134,10 +148,10 @@ export mutation agree(
       and (old db).loans.row(seen.value.loan_id) is some(saved)
       and (old db).firms.row(saved.lender_id)?.standing == :admitted
       and (old db).firms.row(saved.borrower_id)?.standing == :admitted
-      and seen.value.asked_until is some(asked)
-      and would_fit(old db, saved, asked, day))
+      and seen.value.ask is some(asked)
+      and would_fit(old db, saved, asked.last, day))
   claim if succeeds {
-    db.loans.row(seen.value.loan_id)?.dates.last == seen.value.asked_until
+    db.loans.row(seen.value.loan_id)?.dates.last == seen.value.ask?.last
   }
 
   // This is the harm that mustn't happen, and says nothing of which days are tested.
@@ -145,14 +159,14 @@ export mutation agree(
 
   (viewer, today) = (access.viewer(db, user), calendar.today(tx.now, zone))
   loan = unchanged_loan(db, viewer, seen, today)
-  last = waiting_ask(loan, today)
+  last = waiting_ask(loan, today).last
   access.check_may_extend(db, loan)
   dates = Dates { ..loan.dates, last }
   if not viewer.can_extend(db, loan, dates, today) {
     fail calls.invalid("You can't spare them for that long, counting the new return day.")
   }
 
-  event = notices.Event.agreed(extension_of(loan, last))
+  event = Event.agreed(extension_of(loan, last))
   extended = Loan { ..loan, dates, asked_until: none }
   save_step(edit db, edit tx, viewer, seen.value.loan_id, extended, event, today)
 }

@@ -19,7 +19,7 @@ fn can_spare_them(member: TestClient) -> Bool? {
   member.send(Server.extensions.can_spare(first_loan(member).id))
 }
 
-fn asked_until(member: TestClient) -> Day? { first_loan(member).tracking.asked_until }
+fn asked_until(member: TestClient) -> Day? { first_loan(member).tracking.ask?.last }
 
 // ## Asking
 
@@ -132,7 +132,7 @@ test "an ask lapses, with no mail, once its date has passed or nothing is out" {
       expect asked_until(ann) is none and inbox(since, "ann").is_empty()
     } else {
       bo.send(checking_in(bo, 10))
-      expect past_loan(ann).tracking.asked_until is none and inbox(since, "ann").size == 1
+      expect past_loan(ann).tracking.ask is none and inbox(since, "ann").size == 1
     }
 
     expect bo.send(decline) fails e and e.message.contains("has lapsed")

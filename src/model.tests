@@ -6,7 +6,7 @@ import ./board
 import ./bookings { BookingDetails, Line }
 import ./borrowing { Proposal }
 import ./dispatch
-import ./extensions { Ask }
+import ./extensions
 import ./lending { OfferState, OwnOffer, PartnerRequest }
 import ./loans { ListedLoan }
 import ./main { play }
@@ -14,7 +14,7 @@ import ./people
 import ./planning
 import ./reminders { LastReminder }
 import ./requests { Amendment, NewRequest }
-import ./rows { Count, Note }
+import ./rows { Ask, Count, Note }
 import ./tracking { Tracking }
 import ./helpers/accounts { admit_firm, founder, id_of, signed_in, suspend_firm }
 import ./helpers/deals { close_request, offer_from, offering, own_offer, revising, taking_back }
@@ -108,6 +108,7 @@ data Lent {
   lights: List<Light>,
   sent_on: Int? = none,
   asked: Int? = none,
+  ask_count: Int = 0,
 }
 
 fn Lent.out(self) -> Int { @lights.count(it => it == :out) }
@@ -424,9 +425,10 @@ fn World.keep(self, edit model: Model, position: Int, until: Ahead) {
     and last > loan.entry.last
     and last >= model.today
     and model.can_deal(loan.entry.firm, loan.need)
-  earlier = Seen.of(Ask { last: march(last), number: @seen(loan).value.ask_number })
+  earlier = Seen.of(Ask { last: march(last), number: loan.ask_count })
   if @tries(model.asker(loan.need), Server.extensions.ask(loan.id, march(last)), is_possible) {
     model.lent[position].asked = last
+    model.lent[position].ask_count += 1
 
     // A press that was meant for the ask before does nothing to this one, even for the same day.
     _ = @tries(model.asker(loan.need), Server.extensions.withdraw(loan.id, earlier), false)
@@ -436,7 +438,7 @@ fn World.keep(self, edit model: Model, position: Int, until: Ahead) {
 
 fn World.drop_ask(self, edit model: Model, position: Int, is_by_lender: Bool) {
   loan = copy model.lent[position]
-  seen = Seen.of(Ask { last: march(loan.asked else 31), number: @seen(loan).value.ask_number })
+  seen = Seen.of(Ask { last: march(loan.asked else 31), number: loan.ask_count })
   (firm, call) = if is_by_lender {
     (loan.entry.firm, Server.extensions.decline(loan.id, seen))
   } else {
@@ -622,7 +624,8 @@ fn World.check_loans(self, model: Model, firm: Int) {
     expect found.request_note == loan.note
       and found.dates == days(loan.entry.first, loan.entry.last)
     expect found.tracking.sent_on == loan.sent_on.map(day => march(day).day_number())
-    expect found.tracking.asked_until == loan.asked.map(march)
+    expect found.tracking.ask
+      == loan.asked.map(day => Ask { last: march(day), number: loan.ask_count })
     expect (found.tracking.out, found.tracking.back, found.tracking.lost)
       == (
         loan.out(),

@@ -34,7 +34,8 @@ pub type Event =
   | reminder(today: Int)
   | reopened(quantity: Int)
 
-// How many a borrower would keep, and the number of the last day.
+// What a mail says of an ask: how many lights were out then, and the number of the last day. It
+// isn't an `Ask`, since that has no quantity, and mail that's queued has this layout.
 pub data Extension { quantity: Int, last_day: Int }
 
 // What one firm has done about a request. A step of a sent loan names that loan.

@@ -7,7 +7,7 @@ import ./admissions
 import ./bookings
 import ./colleagues
 import ./dispatch
-import ./extensions { Ask }
+import ./extensions
 import ./firms
 import ./lending { Terms }
 import ./loans
@@ -16,7 +16,7 @@ import ./planning
 import ./reminders
 import ./requests { NewRequest }
 import ./reset
-import ./rows { Count, Note }
+import ./rows { Ask, Count, Note }
 import ./stock
 import ./tracking { Tracking }
 import ./helpers/accounts {
@@ -56,12 +56,11 @@ fn probe_steps(outsider: TestClient, id: Str) {
     out: 0,
     back: 0,
     lost: 0,
-    asked_until: none,
-    ask_number: 0,
+    ask: none,
   }
 
   seen = Seen.of(listed.first()?.tracking else guessed)
-  asked = Ask { last: march(12), number: seen.value.ask_number }
+  asked = Ask { last: march(12), number: seen.value.ask?.number else 0 }
   _ = outsider.post_call(Server.extensions.decline(seen.value.loan_id, Seen.of(asked)))
   _ = outsider.post_call(Server.extensions.agree(seen))
   _ = outsider.post_call(Server.dispatch.mark_sent(seen))

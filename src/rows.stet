@@ -248,7 +248,7 @@ pub data Loan {
   lost: List<Lot> = [],
   asked_until: Day? = none,  // This may have lapsed, so read it through `ask`.
   revision: Int = 0,         // how many steps it has been through, from being sent on
-  ask_number: Int = 0,       // tells the latest ask from an earlier one for the same day
+  ask_number: Int = 0,       // This is saved apart from its ask, since the count outlasts that.
 }
   where lender_id != borrower_id,
     total(back) + total(lost) <= quantity,
@@ -275,15 +275,22 @@ pub fn Loan.out(self) -> Int {
 
 pub fn Loan.is_late(self, today: Int) -> Bool { @out() > 0 and today > @dates.back_day() }
 
-// The last day that the borrower is asking for, unless that has passed or nothing is out.
-pub fn Loan.ask(self, today: Int) -> Day? {
+// A borrower's ask to keep what's out until a later last day. The next ask has another number, even
+// if it's for the same day.
+pub data Ask { last: Day, number: Int }
+
+// The ask that's waiting for an answer. It lapses once its day has passed or nothing is out.
+pub fn Loan.ask(self, today: Int) -> Ask? {
   // The rules and the code both rely on this, so only its own claims would notice a slip in it.
-  claim result is none or result == @asked_until
+  claim if result is some(waiting) {
+    waiting.last == @asked_until and waiting.number == @ask_number
+  }
+
   claim (result is not none)
     == (@asked_until is some(day) and today <= day.day_number() and @out() > 0)
 
   last = try @asked_until
-  if today <= last.day_number() and @out() > 0 { last } else { none }
+  if today <= last.day_number() and @out() > 0 { Ask { last, number: @ask_number } } else { none }
 }
 
 // The first day from today on that an extension would add. The return day is lent already.

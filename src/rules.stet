@@ -274,7 +274,7 @@ fn drops_ask(previous: Loan, loan: Loan, today: Int) -> Bool {
 }
 
 fn is_extension(before: State, previous: Loan, loan: Loan, today: Int) -> Bool {
-  previous.ask(today) == loan.dates.last
+  previous.ask(today)?.last == loan.dates.last
     and loan.dates.first == previous.dates.first
     and loan == Loan { ..previous, dates: loan.dates, asked_until: none }
     and before.is_admitted(loan.lender_id)

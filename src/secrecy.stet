@@ -8,11 +8,11 @@ import ./bookings { BookingDetails }
 import ./borrowing { Proposal }
 import ./calendar
 import ./dispatch
-import ./extensions { Ask }
+import ./extensions
 import ./loans
 import ./reminders
 import ./requests { Amendment, NewRequest, OwnRequest }
-import ./rows { Quantity }
+import ./rows { Ask, Quantity }
 import ./state { State }
 import ./tracking { Tracking }
 

@@ -2,10 +2,9 @@
 // and extensions.stet.
 import calls { Seen }
 import server/backend { Tx }
-import ../share/dates { Day }
 import ./access { Viewer }
 import ./notices { Event, News }
-import ./rows { Loan, Stamp, total }
+import ./rows { Ask, Loan, Stamp, total }
 import ./state { State }
 
 // A step is refused if this isn't as the page showed it, and `revision`
@@ -17,13 +16,12 @@ pub data Tracking {
   out: Int,
   back: Int,
   lost: Int,
-  asked_until: Day?,
-  ask_number: Int,
+  ask: Ask?,
 }
 
 pub fn Tracking.new(id: Str, loan: Loan, today: Int) -> Tracking {
   // The steps and their claims both rely on this, so only its own would notice a slip in it.
-  claim result.revision == loan.revision and result.asked_until == loan.ask(today)
+  claim result.revision == loan.revision and result.ask == loan.ask(today)
   claim result.out == loan.out()
     and result.back == total(loan.back)
     and result.lost == total(loan.lost)
@@ -35,8 +33,7 @@ pub fn Tracking.new(id: Str, loan: Loan, today: Int) -> Tracking {
     out: loan.out(),
     back: total(loan.back),
     lost: total(loan.lost),
-    asked_until: loan.ask(today),
-    ask_number: loan.ask_number,
+    ask: loan.ask(today),
   }
 }
 

@@ -1,9 +1,9 @@
 // A borrower's ask to keep a loan's lights for longer, and the lender's answer.
 import calls
 import widgets/dialog
-import ../../share/dates { Day }
-import ../../src/extensions { Ask }
+import ../../src/extensions
 import ../../src/loans { ListedLoan }
+import ../../src/rows { Ask }
 import ./layout { Field }
 import ./loan_steps { loan_name }
 import ./wording { day_text }
@@ -25,7 +25,7 @@ pub view AskButton(loan: ListedLoan, today: Int) {
         <h2>"Ask to keep {loan.tracking.out} × {loan.equipment}"</h2>
         <p class="muted">
           "The last day stays {day_text(loan.dates.last_day(), today)} until {loan.partner.name} agrees."
-          if loan.tracking.asked_until is not none { " This replaces your earlier ask." }
+          if loan.tracking.ask is not none { " This replaces your earlier ask." }
         </p>
         <Field label="New last day" name="last" type="date" required autofocus/>
         <footer>
@@ -38,9 +38,9 @@ pub view AskButton(loan: ListedLoan, today: Int) {
 }
 
 // An ask that's waiting for an answer.
-pub view WaitingAsk(loan: ListedLoan, last: Day, today: Int) {
-  live decision = calls.deciding_on(Ask { last, number: loan.tracking.ask_number })
-  live until = day_text(last.day_number(), today)
+pub view WaitingAsk(loan: ListedLoan, ask: Ask, today: Int) {
+  live decision = calls.deciding_on(ask)
+  live until = day_text(ask.last.day_number(), today)
 
   <div class="ask">
     if loan.direction == :borrowing {
@@ -56,13 +56,13 @@ pub view WaitingAsk(loan: ListedLoan, last: Day, today: Int) {
       </div>
     } else {
       <span>"They ask to keep {loan.tracking.out} until {@until}"</span>
-      <LendersAnswer loan={loan} last={last} until={@until}/>
+      <LendersAnswer loan={loan} ask={ask} until={@until}/>
     }
   </div>
 }
 
-view LendersAnswer(loan: ListedLoan, last: Day, until: Str) {
-  live decision = calls.deciding_on(Ask { last, number: loan.tracking.ask_number })
+view LendersAnswer(loan: ListedLoan, ask: Ask, until: Str) {
+  live decision = calls.deciding_on(ask)
   live can_spare = Server.extensions.can_spare(loan.id)
 
   match @can_spare {

@@ -44,8 +44,8 @@ pub view LoanTable(listed: List<ListedLoan>, today: Int) {
         "dates.first" => <div class="two-lines">
           <span>{dates_text(loan.dates, today)}</span>
           <small>{transport_text(loan.dates)}</small>
-          if loan.tracking.asked_until is some(last) {
-            <WaitingAsk loan={loan} last={last} today={today}/>
+          if loan.tracking.ask is some(ask) {
+            <WaitingAsk loan={loan} ask={ask} today={today}/>
           }
         </div>
         "stage" => <Status loan={loan} today={today}/>

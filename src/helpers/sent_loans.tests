@@ -2,8 +2,8 @@
 import calls { ExportCall, Seen }
 import server/scenarios { TestClient }
 import ../dispatch
-import ../extensions { Ask }
-import ../rows { Quantity }
+import ../extensions
+import ../rows { Ask, Quantity }
 import ../tracking { Tracking }
 import ./deals { first_loan }
 import ./in_march { march }
@@ -27,8 +27,9 @@ pub fn keeping(member: TestClient, day: Int) -> ExportCall<()> {
   Server.extensions.ask(first_loan(member).id, march(day))
 }
 
+// An ask for this day, with the number of the one that's waiting, if any.
 fn seen_ask(member: TestClient, day: Int) -> Seen<Ask> {
-  Seen.of(Ask { last: march(day), number: first_loan(member).tracking.ask_number })
+  Seen.of(Ask { last: march(day), number: first_loan(member).tracking.ask?.number else 0 })
 }
 
 pub fn withdrawing(member: TestClient, day: Int) -> ExportCall<()> {
