@@ -14,7 +14,7 @@ import server/members
 import server/private_rows
 import server/saved_state
 import ./access
-import ./notices
+import ./lending_mail
 import ./people
 import ./routes
 import ./secrecy  // so that its claims are proved
@@ -29,7 +29,7 @@ claim never uses private_rows.read_as except [
 ]
 
 // That one needs no user, so no export may call it.
-claim never uses access.should_hear_of except [notices.send_queued]
+claim never uses access.should_hear_of except [lending_mail.send_queued]
 
 // That one claims to leave no admitted firm newly without anyone who can sign in.
 claim never uses members.disable except [people.set_disabled]

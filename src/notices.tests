@@ -1,7 +1,7 @@
 import test_tabs
 import time
 import server/scenarios { checkpoint, last_as_reply, wait }
-import ../share/dates { Day }
+import ../share/dates { Dates, Day }
 import ./account
 import ./colleagues
 import ./loans
@@ -250,7 +250,7 @@ test "each mail about a sent loan says what happened, what to do and where" {
 test "mail that an earlier build has queued still opens" {
   (saved, event) = each(
     (`{"need":20878}`, Event.need(20_878)),
-    (`{"note_changed":4}`, :note_changed(4)),
+    (`{"note_changed":4}`, :on_hold(4)),
     (
       `{"asked":{"quantity":7,"last_day":20892}}`,
       :asked(Extension { quantity: 7, last_day: 20_892 }),

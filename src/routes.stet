@@ -13,8 +13,8 @@ import ./equipment
 import ./extensions
 import ./firms
 import ./lending
+import ./lending_mail
 import ./loans
-import ./notices
 import ./people
 import ./planning
 import ./reminders
@@ -53,7 +53,7 @@ pub fn add(edit router: backend.Router) {
   backend.add_sign_out(edit router, database)
   router.background(() => account_mail.send_codes(database))
   router.background(() => account_mail.send_links(database))
-  router.background(() => notices.send_queued())
+  router.background(() => lending_mail.send_queued())
 }
 
 // Says who sent each request.
