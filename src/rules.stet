@@ -1,15 +1,45 @@
-// The tests that `State.rules` makes of each change. `user_id` is whoever is making it.
+// The tests that `State.rules` makes of each change, in the same order. `user_id` is whoever is
+// making it.
 import server/members { Members }
-import server/private_rows { Reader }
+import server/private_rows { read_as }
 import ./inventory
-import ./rows { Loan, Lot, Offer, Quantity, Request, total, with_lot }
+import ./rows { Loan, Lot, Quantity, Request, total, with_lot }
 import ./state { State }
 
-// ## Firms and their people
+// ## The date
+
+// No rule goes by the date when an offer is removed or declined, or a loan is canceled.
+pub fn records_its_date(before: State, after: State, now: Moment) -> Bool {
+  if after.stamp.at == now { return true }
+  after.offers.all_changes(before.offers, (_, _, offer) => offer?.is_declined != false)
+    and after.loans.all_changes(before.loans, (_, _, loan) => loan?.canceled_by is not none)
+    and after.reminders.all_changes(before.reminders, (_, _, _) => false)
+}
+
+// ## Names and equipment
+
+pub fn only_own_name(before: State, after: State, user_id: Str, is_coordinator: Bool) -> Bool {
+  is_coordinator or after.names.all_changes(before.names, (member_id, _, _) => member_id == user_id)
+}
+
+pub fn only_coordinator_lists(before: State, after: State, is_coordinator: Bool) -> Bool {
+  after.equipment.all_changes(before.equipment, (_, _, row) => is_coordinator and row is not none)
+}
+
+// ## Firms
 
 pub fn only_coordinator_admits(before: State, after: State, is_coordinator: Bool) -> Bool {
   after.firms.all_changes(before.firms, (_, old_firm, new_firm) => {
     is_coordinator or (old_firm?.standing else :waiting) == (new_firm?.standing else :waiting)
+  })
+}
+
+// A rule can't tell which accounts a change has disabled, so `people.set_disabled` has a claim.
+pub fn someone_is_there(before: State, after: State, accounts: Members) -> Bool {
+  after.firms.all_changes(before.firms, (id, old_firm, new_firm) => {
+    new_firm?.standing != :admitted
+      or old_firm?.standing == :admitted
+      or after.has_active_person(accounts, id)
   })
 }
 
@@ -37,6 +67,8 @@ pub fn only_founder_withdraws(
     is_coordinator or before.works_at(user_id, id)
   })
 }
+
+// ## A firm's people
 
 // Someone is confirmed in a firm by founding it, or by one of its people.
 pub fn only_colleagues_let_in(before: State, after: State, user_id: Str) -> Bool {
@@ -67,15 +99,6 @@ pub fn someone_stays(before: State, after: State, accounts: Members) -> Bool {
   })
 }
 
-// A rule can't tell which accounts a change has disabled, so `people.set_disabled` has a claim.
-pub fn someone_is_there(before: State, after: State, accounts: Members) -> Bool {
-  after.firms.all_changes(before.firms, (id, old_firm, new_firm) => {
-    new_firm?.standing != :admitted
-      or old_firm?.standing == :admitted
-      or after.has_active_person(accounts, id)
-  })
-}
-
 // ## Stock and bookings
 
 pub fn only_own_stock(before: State, after: State, user_id: Str) -> Bool {
@@ -90,7 +113,7 @@ pub fn only_own_bookings(before: State, after: State, user_id: Str) -> Bool {
   })
 }
 
-// ## Requests, offers and loans
+// ## Requests and their reminders
 
 // `filled` is left to the invariant that ties it to the loans, since a lender may cancel one.
 pub fn only_own_requests(before: State, after: State, user_id: Str) -> Bool {
@@ -125,37 +148,24 @@ pub fn only_current_types(before: State, after: State) -> Bool {
   )
 }
 
-// A suspended firm may still close a request, withdraw or decline an offer, and cancel a loan.
-pub fn only_admitted_trade(before: State, after: State) -> Bool {
-  asks = after.requests.all_changes(before.requests, (_, old_request, new_request) => {
-    request = new_request else return true
-    before.is_admitted(request.asker_id)
-      or (old_request?.quantity == request.quantity and old_request?.note == request.note)
-  })
-
-  offers = after.offers.all_changes(before.offers, ((request_id, lender_id), _, new_offer) => {
-    if new_offer?.is_declined != false { return true }
-    before.is_admitted(lender_id)
-      and before.requests.get(request_id) is some(request)
-      and before.is_admitted(request.asker_id)
-  })
-
-  accepts = after.loans.all_changes(before.loans, (_, old_loan, new_loan) => {
-    (none, some(loan)) = (old_loan, new_loan) else return true
-    before.is_admitted(loan.lender_id) and before.is_admitted(loan.borrower_id)
-  })
-
-  asks and offers and accepts
-}
-
-pub fn offers_are_needed(before: State, after: State) -> Bool {
-  after.offers.all_changes(before.offers, ((request_id, _), _, new_offer) => {
-    offer = new_offer else return true
+pub fn only_asker_reminds(before: State, after: State, user_id: Str, today: Int) -> Bool {
+  after.reminders.all_changes(before.reminders, (request_id, _, _) => {
     request = before.requests.get(request_id) else return false
-    offer.is_declined
-      or (not request.is_closed and request.filled + offer.quantity <= request.quantity)
+    before.works_at(user_id, request.asker_id)
+      and before.is_admitted(request.asker_id)
+      and request.status(today) == :open
   })
 }
+
+// Removing a reminder or backdating it would free the day for another.
+pub fn one_reminder_a_day(before: State, after: State, today: Int) -> Bool {
+  after.reminders.all_changes(before.reminders, (_, old_reminder, new_reminder) => {
+    if old_reminder is some(previous) and previous.day >= today { return false }
+    new_reminder?.day == today
+  })
+}
+
+// ## Offers
 
 // The asker may also remove an offer, which is what accepting it does.
 pub fn only_own_offers(before: State, after: State, user_id: Str) -> Bool {
@@ -169,25 +179,42 @@ pub fn only_own_offers(before: State, after: State, user_id: Str) -> Bool {
   })
 }
 
-pub fn is_spare(
-  before: State,
-  lender: Reader,
-  request_id: Str,
-  new_offer: Offer?,
-  today: Int,
-) -> Bool {
-  offer = new_offer else return true
-  request = before.requests.get(request_id) else return false
-  offer.is_declined
-    or offer.quantity <= inventory.spare(before, lender, request.equipment_id, request.dates, today)
+pub fn offers_are_spare(before: State, after: State, today: Int) -> Bool {
+  after.offers.all_changes(before.offers, ((request_id, lender_id), _, new_offer) => {
+    offer = new_offer else return true
+    request = before.requests.get(request_id) else return false
+    lender = read_as(lender_id)
+    offer.is_declined
+      or offer.quantity
+        <= inventory.spare(before, lender, request.equipment_id, request.dates, today)
+  })
 }
 
-// No rule goes by the date when an offer is removed or declined, or a loan is canceled.
-pub fn needs_no_date(before: State, after: State) -> Bool {
-  after.offers.all_changes(before.offers, (_, _, offer) => offer?.is_declined != false)
-    and after.loans.all_changes(before.loans, (_, _, loan) => loan?.canceled_by is not none)
-    and after.reminders.all_changes(before.reminders, (_, _, _) => false)
+pub fn offers_are_needed(before: State, after: State) -> Bool {
+  after.offers.all_changes(before.offers, ((request_id, _), _, new_offer) => {
+    offer = new_offer else return true
+    request = before.requests.get(request_id) else return false
+    offer.is_declined
+      or (not request.is_closed and request.filled + offer.quantity <= request.quantity)
+  })
 }
+
+// `only_own_offers` sees to it that only the lender saves an offer that isn't declined.
+pub fn offers_keep_their_notes(before: State, after: State) -> Bool {
+  recorded = after.offers.all_changes(before.offers, ((request_id, _), old_offer, new_offer) => {
+    offer = new_offer else return true
+    if offer.is_declined { return offer.request_note == old_offer?.request_note }
+    before.requests.get(request_id) is some(request) and offer.request_note == request.note
+  })
+
+  older = after.requests.all_changes(before.requests, (_, old_request, new_request) => {
+    old_request?.note_at_upgrade == new_request?.note_at_upgrade
+  })
+
+  recorded and older
+}
+
+// ## Loans
 
 pub fn loans_are_agreed(before: State, after: State, user_id: Str, today: Int) -> Bool {
   after.loans.all_changes(before.loans, (_, old_loan, new_loan) => {
@@ -223,7 +250,38 @@ fn is_cancellation(before: State, user_id: Str, previous: Loan, loan: Loan) -> B
     and (firm_id == loan.lender_id or firm_id == loan.borrower_id)
 }
 
-// ## The steps of a sent loan
+// `loans_are_agreed` sees to it that a loan's note never changes afterward.
+pub fn loans_are_for_the_job_shown(before: State, after: State) -> Bool {
+  after.loans.all_changes(before.loans, (_, old_loan, new_loan) => {
+    (none, some(loan)) = (old_loan, new_loan) else return true
+    request = after.requests.get(loan.request_id) else return false
+    offer = before.offers.get((loan.request_id, loan.lender_id)) else return false
+    offer.made_on(request) == request.note and loan.request_note == request.note
+  })
+}
+
+// Two loans in one change could each fit by themselves, so it may only make one.
+pub fn new_loans_are_spare(before: State, after: State, today: Int) -> Bool {
+  after.loans.size() <= before.loans.size() + 1
+    and after.loans.all_changes(before.loans, (_, old_loan, new_loan) => {
+      (none, some(loan)) = (old_loan, new_loan) else return true
+      lender = read_as(loan.lender_id)
+      loan.quantity <= inventory.spare(before, lender, loan.equipment_id, loan.dates, today)
+    })
+}
+
+// This goes by the rows as the change leaves them, so it holds however many loans that extends.
+pub fn added_days_are_spare(before: State, after: State, today: Int) -> Bool {
+  after.loans.all_changes(before.loans, (_, old_loan, new_loan) => {
+    (some(previous), some(loan)) = (old_loan, new_loan) else return true
+    lender = read_as(loan.lender_id)
+    from_day = max(previous.first_added_day(today), loan.dates.out_day())
+    loan.dates == previous.dates
+      or inventory.has_free(after, lender, loan.equipment_id, loan.dates, from_day, 0, today)
+  })
+}
+
+// ## The steps of a sent loan, which `loans_are_agreed` allows
 
 fn is_step(before: State, user_id: Str, previous: Loan, saved: Loan, today: Int) -> Bool {
   if saved.revision - 1 != previous.revision { return false }
@@ -281,61 +339,27 @@ fn is_extension(before: State, previous: Loan, loan: Loan, today: Int) -> Bool {
     and before.is_admitted(loan.borrower_id)
 }
 
-// This goes by the rows as the change leaves them, so it holds however many loans that extends.
-pub fn has_added_days(
-  after: State,
-  lender: Reader,
-  previous: Loan,
-  loan: Loan,
-  today: Int,
-) -> Bool {
-  from_day = max(previous.first_added_day(today), loan.dates.out_day())
-  loan.dates == previous.dates
-    or inventory.has_free(after, lender, loan.equipment_id, loan.dates, from_day, 0, today)
-}
+// ## Suspension
 
-// ## Reminders
+// A suspended firm may still close a request, withdraw or decline an offer, and cancel a loan.
+pub fn only_admitted_trade(before: State, after: State) -> Bool {
+  asks = after.requests.all_changes(before.requests, (_, old_request, new_request) => {
+    request = new_request else return true
+    before.is_admitted(request.asker_id)
+      or (old_request?.quantity == request.quantity and old_request?.note == request.note)
+  })
 
-pub fn only_asker_reminds(before: State, after: State, user_id: Str, today: Int) -> Bool {
-  after.reminders.all_changes(before.reminders, (request_id, _, _) => {
-    request = before.requests.get(request_id) else return false
-    before.works_at(user_id, request.asker_id)
+  offers = after.offers.all_changes(before.offers, ((request_id, lender_id), _, new_offer) => {
+    if new_offer?.is_declined != false { return true }
+    before.is_admitted(lender_id)
+      and before.requests.get(request_id) is some(request)
       and before.is_admitted(request.asker_id)
-      and request.status(today) == :open
-  })
-}
-
-// Removing a reminder or backdating it would free the day for another.
-pub fn one_reminder_a_day(before: State, after: State, today: Int) -> Bool {
-  after.reminders.all_changes(before.reminders, (_, old_reminder, new_reminder) => {
-    if old_reminder is some(previous) and previous.day >= today { return false }
-    new_reminder?.day == today
-  })
-}
-
-// ## The request's note
-
-// `only_own_offers` sees to it that only the lender saves an offer that isn't declined.
-pub fn offers_keep_their_notes(before: State, after: State) -> Bool {
-  recorded = after.offers.all_changes(before.offers, ((request_id, _), old_offer, new_offer) => {
-    offer = new_offer else return true
-    if offer.is_declined { return offer.request_note == old_offer?.request_note }
-    before.requests.get(request_id) is some(request) and offer.request_note == request.note
   })
 
-  older = after.requests.all_changes(before.requests, (_, old_request, new_request) => {
-    old_request?.note_at_upgrade == new_request?.note_at_upgrade
-  })
-
-  recorded and older
-}
-
-// `loans_are_agreed` sees to it that a loan's note never changes afterward.
-pub fn loans_are_for_the_job_shown(before: State, after: State) -> Bool {
-  after.loans.all_changes(before.loans, (_, old_loan, new_loan) => {
+  accepts = after.loans.all_changes(before.loans, (_, old_loan, new_loan) => {
     (none, some(loan)) = (old_loan, new_loan) else return true
-    request = after.requests.get(loan.request_id) else return false
-    offer = before.offers.get((loan.request_id, loan.lender_id)) else return false
-    offer.made_on(request) == request.note and loan.request_note == request.note
+    before.is_admitted(loan.lender_id) and before.is_admitted(loan.borrower_id)
   })
+
+  asks and offers and accepts
 }

@@ -5,7 +5,6 @@ import server/private_rows { Private }
 import server/saved_state
 import server/store
 import ./commitments
-import ./inventory
 import ./roles { Role }
 import ./rows {
   Booking, BookingIndexes, Equipment, EquipmentIndexes, Firm, FirmIndexes, Loan, LoanIndexes, Offer,
@@ -55,10 +54,10 @@ pub State is saved_state.Stored {
   // This runs after every change, whichever mutation, job or sign-up made it. If a rule is broken,
   // nothing is saved. `stet prove` shows that no mutation breaks one that has a `proved require`.
   fn rules(before: State, after: State, edit tx: saved_state.Tx) {
-    // A new table won't compile until it's listed here. rules.stet tests those that have a `_`.
+    // A new table won't compile until it's listed here, so that it isn't left without rules.
     State {
-      names,
-      equipment,
+      names: _,
+      equipment: _,
       firms: _,
       seats: _,
       stock: _,
@@ -67,168 +66,25 @@ pub State is saved_state.Stored {
       offers: _,
       loans: _,
       reminders: _,
-      stamp,
+      stamp: _,
     } = after
 
-    is_coordinator = tx.role >= Role.coordinator.rank()
-
-    only_own_name = names.all_changes(before.names, (member_id, _, _) => member_id == tx.user_id)
-    tx.guard_rule("only a coordinator can set someone else's name", only_own_name or is_coordinator)
-
-    kept_equipment = tx.keeps_rule(
-      "only a coordinator changes the equipment list, and no type is removed",
-      equipment.all_changes(before.equipment, (_, _, row) => is_coordinator and row is not none),
-    )
-    proved require kept_equipment
-
-    kept_admissions = tx.keeps_rule(
-      "only a coordinator admits or suspends a firm",
-      rules.only_coordinator_admits(before, after, is_coordinator),
-    )
-    proved require kept_admissions
-
-    kept_details = tx.keeps_rule(
-      "only a firm's people change its details, and an admitted firm isn't removed",
-      rules.only_own_details(before, after, tx.user_id),
-    )
-    proved require kept_details
-
-    kept_firms = tx.keeps_rule(
-      "only its founder or a coordinator removes a waiting firm, and no firm goes back to waiting",
-      rules.only_founder_withdraws(before, after, tx.user_id, is_coordinator),
-    )
-    proved require kept_firms
-
-    kept_seats = tx.keeps_rule(
-      "only a firm's people let someone into it",
-      rules.only_colleagues_let_in(before, after, tx.user_id),
-    )
-    proved require kept_seats
-
-    kept_own_seats = tx.keeps_rule(
-      "people take their own seats, and only a colleague takes one away",
-      rules.only_colleagues_remove(before, after, tx.user_id),
-    )
-    proved require kept_own_seats
-
-    kept_someone = tx.keeps_rule(
-      "a firm's last person who can sign in can't leave",
-      rules.someone_stays(before, after, tx.members),
-    )
-    proved require kept_someone
-
-    kept_staffed = tx.keeps_rule(
-      "a firm is only admitted if someone there can sign in",
-      rules.someone_is_there(before, after, tx.members),
-    )
-    proved require kept_staffed
-
-    kept_stock = tx.keeps_rule(
-      "only a firm's people change its stock or its bookings",
-      rules.only_own_stock(before, after, tx.user_id)
-        and rules.only_own_bookings(before, after, tx.user_id),
-    )
-    proved require kept_stock
-
-    kept_requests = tx.keeps_rule(
-      "only the asker changes a request, and never its type or dates",
-      rules.only_own_requests(before, after, tx.user_id),
-    )
-    proved require kept_requests
-
-    kept_closed = tx.keeps_rule("closing a request is final", rules.closing_is_final(before, after))
-    proved require kept_closed
-
-    kept_types = tx.keeps_rule(
-      "a new request is for a type that's on the list, and isn't retired",
-      rules.only_current_types(before, after),
-    )
-    proved require kept_types
-
+    // The other rules take today's date from the stamp. This one also has to stay in this function,
+    // which only passes its helpers' `proved require`s on to the mutations if it has one itself.
     kept_stamp = tx.keeps_rule(
       "a change that goes by the date records it",
-      stamp.at == tx.now or rules.needs_no_date(before, after),
+      rules.records_its_date(before, after, tx.now),
     )
     proved require kept_stamp
 
-    kept_offers = tx.keeps_rule(
-      "only the lender words an offer, and only the asker declines it",
-      rules.only_own_offers(before, after, tx.user_id),
-    )
-    proved require kept_offers
-
-    kept_within_spare = tx.keeps_rule(
-      "nobody offers more than they can spare",
-      after.offers.all_changes(before.offers, ((request_id, lender_id), _, offer) => {
-        rules.is_spare(before, private_rows.read_as(lender_id), request_id, offer, stamp.day)
-      }),
-    )
-    proved require kept_within_spare
-
-    kept_needed = tx.keeps_rule(
-      "nobody offers more than is still needed",
-      rules.offers_are_needed(before, after),
-    )
-    proved require kept_needed
-
-    kept_agreement = tx.keeps_rule(
-      "a loan comes from an offer that the asker accepts, and only changes by canceling or a step",
-      rules.loans_are_agreed(before, after, tx.user_id, stamp.day),
-    )
-    proved require kept_agreement
-
-    kept_offer_notes = tx.keeps_rule(
-      "an offer keeps the note that it was made on, until its lender offers again",
-      rules.offers_keep_their_notes(before, after),
-    )
-    proved require kept_offer_notes
-
-    kept_loan_notes = tx.keeps_rule(
-      "a loan is only agreed on the note that its lender offered on",
-      rules.loans_are_for_the_job_shown(before, after),
-    )
-    proved require kept_loan_notes
-
-    // Two loans in one change could each fit by themselves, so it may only make one.
-    kept_lenders_whole = tx.keeps_rule(
-      "a loan never overbooks its lender",
-      after.loans.size() <= before.loans.size() + 1
-        and after.loans.all_changes(before.loans, (_, old_loan, new_loan) => {
-          loan = new_loan else return true
-          lender = private_rows.read_as(loan.lender_id)
-          old_loan is not none
-            or loan.quantity
-              <= inventory.spare(before, lender, loan.equipment_id, loan.dates, stamp.day)
-        }),
-    )
-    proved require kept_lenders_whole
-
-    kept_added_days = tx.keeps_rule(
-      "extending a loan never overbooks its lender",
-      after.loans.all_changes(before.loans, (_, old_loan, new_loan) => {
-        (some(previous), some(loan)) = (old_loan, new_loan) else return true
-        rules.has_added_days(after, private_rows.read_as(loan.lender_id), previous, loan, stamp.day)
-      }),
-    )
-    proved require kept_added_days
-
-    kept_suspension = tx.keeps_rule(
-      "only admitted firms ask, offer and accept",
-      rules.only_admitted_trade(before, after),
-    )
-    proved require kept_suspension
-
-    kept_reminders = tx.keeps_rule(
-      "only an admitted asker reminds partners, and only of an open request",
-      rules.only_asker_reminds(before, after, tx.user_id, stamp.day),
-    )
-    proved require kept_reminders
-
-    kept_one_a_day = tx.keeps_rule(
-      "a request has one reminder a day",
-      rules.one_reminder_a_day(before, after, stamp.day),
-    )
-    proved require kept_one_a_day
+    keep_names_and_equipment(before, after, edit tx)
+    keep_firms(before, after, edit tx)
+    keep_people(before, after, edit tx)
+    keep_stock_and_bookings(before, after, edit tx)
+    keep_requests_and_reminders(before, after, edit tx)
+    keep_offers(before, after, edit tx)
+    keep_loans(before, after, edit tx)
+    keep_suspension(before, after, edit tx)
   }
 
   // A Request's type keeps `filled` within its quantity, so with this it's never overfilled.
@@ -269,4 +125,165 @@ pub fn State.has_active_person(self, accounts: Members, firm_id: Str) -> Bool {
 
   seats = @seats.all_with_key(it => it.firm, firm_id).to_list()
   seats.any(it => it.1.is_confirmed and accounts.get(it.0)?.disabled != true)
+}
+
+// ## The rules
+// Each has its name here, and its test in rules.stet.
+
+fn is_coordinator(tx: saved_state.Tx) -> Bool { tx.role >= Role.coordinator.rank() }
+
+fn keep_names_and_equipment(before: State, after: State, edit tx: saved_state.Tx) {
+  // This one isn't proved, and is only checked on each save.
+  tx.guard_rule(
+    "only a coordinator can set someone else's name",
+    rules.only_own_name(before, after, tx.user_id, is_coordinator(tx)),
+  )
+
+  kept_equipment = tx.keeps_rule(
+    "only a coordinator changes the equipment list, and no type is removed",
+    rules.only_coordinator_lists(before, after, is_coordinator(tx)),
+  )
+  proved require kept_equipment
+}
+
+fn keep_firms(before: State, after: State, edit tx: saved_state.Tx) {
+  kept_admissions = tx.keeps_rule(
+    "only a coordinator admits or suspends a firm",
+    rules.only_coordinator_admits(before, after, is_coordinator(tx)),
+  )
+  proved require kept_admissions
+
+  kept_staffed = tx.keeps_rule(
+    "a firm is only admitted if someone there can sign in",
+    rules.someone_is_there(before, after, tx.members),
+  )
+  proved require kept_staffed
+
+  kept_details = tx.keeps_rule(
+    "only a firm's people change its details, and an admitted firm isn't removed",
+    rules.only_own_details(before, after, tx.user_id),
+  )
+  proved require kept_details
+
+  kept_firms = tx.keeps_rule(
+    "only its founder or a coordinator removes a waiting firm, and no firm goes back to waiting",
+    rules.only_founder_withdraws(before, after, tx.user_id, is_coordinator(tx)),
+  )
+  proved require kept_firms
+}
+
+fn keep_people(before: State, after: State, edit tx: saved_state.Tx) {
+  kept_seats = tx.keeps_rule(
+    "only a firm's people let someone into it",
+    rules.only_colleagues_let_in(before, after, tx.user_id),
+  )
+  proved require kept_seats
+
+  kept_own_seats = tx.keeps_rule(
+    "people take their own seats, and only a colleague takes one away",
+    rules.only_colleagues_remove(before, after, tx.user_id),
+  )
+  proved require kept_own_seats
+
+  kept_someone = tx.keeps_rule(
+    "a firm's last person who can sign in can't leave",
+    rules.someone_stays(before, after, tx.members),
+  )
+  proved require kept_someone
+}
+
+fn keep_stock_and_bookings(before: State, after: State, edit tx: saved_state.Tx) {
+  kept_stock = tx.keeps_rule(
+    "only a firm's people change its stock or its bookings",
+    rules.only_own_stock(before, after, tx.user_id)
+      and rules.only_own_bookings(before, after, tx.user_id),
+  )
+  proved require kept_stock
+}
+
+fn keep_requests_and_reminders(before: State, after: State, edit tx: saved_state.Tx) {
+  kept_requests = tx.keeps_rule(
+    "only the asker changes a request, and never its type or dates",
+    rules.only_own_requests(before, after, tx.user_id),
+  )
+  proved require kept_requests
+
+  kept_closed = tx.keeps_rule("closing a request is final", rules.closing_is_final(before, after))
+  proved require kept_closed
+
+  kept_types = tx.keeps_rule(
+    "a new request is for a type that's on the list, and isn't retired",
+    rules.only_current_types(before, after),
+  )
+  proved require kept_types
+
+  kept_reminders = tx.keeps_rule(
+    "only an admitted asker reminds partners, and only of an open request",
+    rules.only_asker_reminds(before, after, tx.user_id, after.stamp.day),
+  )
+  proved require kept_reminders
+
+  kept_one_a_day = tx.keeps_rule(
+    "a request has one reminder a day",
+    rules.one_reminder_a_day(before, after, after.stamp.day),
+  )
+  proved require kept_one_a_day
+}
+
+fn keep_offers(before: State, after: State, edit tx: saved_state.Tx) {
+  kept_offers = tx.keeps_rule(
+    "only the lender words an offer, and only the asker declines it",
+    rules.only_own_offers(before, after, tx.user_id),
+  )
+  proved require kept_offers
+
+  kept_within_spare = tx.keeps_rule(
+    "nobody offers more than they can spare",
+    rules.offers_are_spare(before, after, after.stamp.day),
+  )
+  proved require kept_within_spare
+
+  kept_needed =
+    tx.keeps_rule("nobody offers more than is still needed", rules.offers_are_needed(before, after))
+  proved require kept_needed
+
+  kept_notes = tx.keeps_rule(
+    "an offer keeps the note that it was made on, until its lender offers again",
+    rules.offers_keep_their_notes(before, after),
+  )
+  proved require kept_notes
+}
+
+fn keep_loans(before: State, after: State, edit tx: saved_state.Tx) {
+  kept_agreement = tx.keeps_rule(
+    "a loan comes from an offer that the asker accepts, and only changes by canceling or a step",
+    rules.loans_are_agreed(before, after, tx.user_id, after.stamp.day),
+  )
+  proved require kept_agreement
+
+  kept_notes = tx.keeps_rule(
+    "a loan is only agreed on the note that its lender offered on",
+    rules.loans_are_for_the_job_shown(before, after),
+  )
+  proved require kept_notes
+
+  kept_lenders_whole = tx.keeps_rule(
+    "a loan never overbooks its lender",
+    rules.new_loans_are_spare(before, after, after.stamp.day),
+  )
+  proved require kept_lenders_whole
+
+  kept_added_days = tx.keeps_rule(
+    "extending a loan never overbooks its lender",
+    rules.added_days_are_spare(before, after, after.stamp.day),
+  )
+  proved require kept_added_days
+}
+
+fn keep_suspension(before: State, after: State, edit tx: saved_state.Tx) {
+  kept_suspension = tx.keeps_rule(
+    "only admitted firms ask, offer and accept",
+    rules.only_admitted_trade(before, after),
+  )
+  proved require kept_suspension
 }
