@@ -7,7 +7,7 @@ import ./calendar
 import ./commitments { can_spare }
 import ./firms
 import ./notices { News }
-import ./rows { FirmDetails, Loan, Note, Offer, Quantity, Request, Stamp }
+import ./rows { FirmDetails, Loan, Note, Offer, Quantity, Request }
 import ./state { State }
 
 // What a decision is about. If the lender has changed any of it, the asker has to look again.
@@ -168,7 +168,7 @@ export mutation accept(
     fail calls.invalid("{lender} can no longer lend what it offered.")
   }
 
-  db.stamp = Stamp { at: tx.now, day: today }
+  db.record_day(tx, today)
   db.offers.remove((request_id, lender_id))
   db.requests.put(request_id, Request { ..request, filled: request.filled + quantity })
   db.loans.insert(tx.new_id(), Loan {

@@ -28,7 +28,7 @@ type Use = booked | lent | canceled
 data Drawn { use: Use, firm: Firm, kind: Kind, quantity: Quantity, start: Edge, length: Length }
 
 fn state_with(drawn: [Drawn]) -> State {
-  var db = State {}
+  var db = state.empty_state()
   db.stock.put(("apex", "spot"), Private("apex", Stock { owned: 99_999 }))
   for i, it in drawn {
     (firm_id, dates) = (Text(it.firm.name), dates_from(it.start.day(), it.length))

@@ -7,7 +7,7 @@ import ./calendar
 import ./equipment
 import ./firms
 import ./notices { News }
-import ./rows { FirmDetails, Note, Offer, Quantity, Request, Stamp }
+import ./rows { FirmDetails, Note, Offer, Quantity, Request }
 import ./state { State }
 
 pub data Terms { quantity: Quantity, note: Note }
@@ -178,7 +178,7 @@ fn save_offer(
     revision: tx.new_id(),
   }
 
-  db.stamp = Stamp { at: tx.now, day: today }
+  db.record_day(tx, today)
   db.offers.put((request_id, viewer.firm_id), offer)
   news = News { request_id, from_firm_id: viewer.firm_id, event: :offer(terms.quantity) }
   notices.tell_firm(db, edit tx, request.asker_id, news)

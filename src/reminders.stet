@@ -5,7 +5,7 @@ import ./access
 import ./calendar
 import ./commitments { has_yet_to_answer }
 import ./notices { News }
-import ./rows { Reminder, Request, Stamp }
+import ./rows { Reminder, Request }
 import ./state { State }
 
 pub data LastReminder { day: Int, partner_count: Int }
@@ -73,7 +73,7 @@ export mutation remind(
     fail calls.invalid("Every partner has answered, so there's nobody to remind.")
   }
 
-  db.stamp = Stamp { at: tx.now, day: today }
+  db.record_day(tx, today)
   db.reminders.put(request_id, Reminder { day: today, partner_count: partner_ids.size })
 
   // As when the need was posted, the notices for those that can't help are dropped later.

@@ -332,5 +332,5 @@ pub LoanIndexes is store.Indexes<Text, Loan> {
 
 // ## The date
 
-// The day on which a change was made. The rules can't read the time zone, so they go by this.
+// The time and the day of the latest change to go by the date.
 pub data Stamp { at: Moment = Moment.epoch(), day: Int = 0 }

@@ -29,7 +29,7 @@ pub type State {
   pub loans: store.Table<Text, Loan, store.InMemory, LoanIndexes> = store.Table(),
   pub reminders: store.Table<Text, Reminder> = store.Table(),  // by request
 
-  pub stamp: Stamp = Stamp {},  // that of the latest change to go by the date
+  pub readonly stamp: Stamp = Stamp {},  // set by `record_day`
 }
 
 pub State is store.Tables
@@ -101,6 +101,11 @@ pub State is saved_state.Stored {
       checks.keeps_rule("a request is filled by just the sum of its loans", loans_add_up)
     proved require kept_totals
   }
+}
+
+// The rules can't read the time zone, so a change that goes by the date has to tell them the day.
+pub fn State.record_day(edit self, tx: saved_state.Tx, today: Int) {
+  @stamp = Stamp { at: tx.now, day: today }
 }
 
 pub fn State.works_at(self, user_id: Str, firm_id: Str) -> Bool {

@@ -5,6 +5,9 @@ import ./helpers/in_march { days, march }
 
 const coordinator = Role.coordinator.rank()
 
+// Only this module can build a State, since the stamp is read-only.
+pub fn empty_state() -> State { State {} }
+
 fn firm(name: Name, standing: Standing = :admitted) -> Firm {
   Firm { details: FirmDetails { name, town: "Leeds", phone: "0113 496" }, standing }
 }

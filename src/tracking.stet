@@ -4,7 +4,7 @@ import calls { Seen }
 import server/backend { Tx }
 import ./access { Viewer }
 import ./notices { Event, News }
-import ./rows { Ask, Loan, Stamp, total }
+import ./rows { Ask, Loan, total }
 import ./state { State }
 
 // A step is refused if this isn't as the page showed it, and `revision`
@@ -70,7 +70,7 @@ pub fn save_step(
   today: Int,
 ) {
   db.loans.put(id, Loan { ..loan, revision: loan.revision + 1 })
-  db.stamp = Stamp { at: tx.now, day: today }
+  db.record_day(tx, today)
   news = News { request_id: loan.request_id, from_firm_id: viewer.firm_id, event, loan_id: id }
   notices.tell_firm(db, edit tx, loan.partner_of(viewer.firm_id), news)
 }
