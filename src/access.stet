@@ -284,7 +284,7 @@ pub fn offer_stands(
   request = db.requests.get(request_id) else return false
   offer = db.offers.get((request_id, lender_id)) else return false
   if request.asker_id != viewer.firm_id or not db.is_admitted(lender_id) { return false }
-  if offer.is_on_other_note(request) { return false }
+  if offer.is_on_hold(request) { return false }
   lender = private_rows.read_as(lender_id)
   offer.quantity <= inventory.spare(db, lender, request.equipment_id, request.dates, today)
 }

@@ -20,14 +20,9 @@ pub data Proposal {
   revision: Text,
 }
 
-// `stands` is all that an asker ever learns of a lender's stock. It's false while the offer is
-// waiting for its lender to confirm a change of note.
-pub data ReceivedOffer {
-  proposal: Proposal,
-  lender: FirmDetails,
-  stands: Bool,
-  needs_confirming: Bool,
-}
+// `stands` is all that an asker ever learns of a lender's stock. It's false while the offer is on
+// hold, waiting for its lender to confirm a change of note.
+pub data ReceivedOffer { proposal: Proposal, lender: FirmDetails, stands: Bool, is_on_hold: Bool }
 
 fn Proposal.new(request_id: Str, lender_id: Str, offer: Offer) -> Proposal {
   Proposal {
@@ -56,7 +51,7 @@ pub fn waiting_offers(
     proposal: Proposal(request_id, lender_id, offer),
     lender: firms.find(db, lender_id).details,
     stands: access.offer_stands(db, viewer, request_id, lender_id, today),
-    needs_confirming: offer.is_on_other_note(request),
+    is_on_hold: offer.is_on_hold(request),
   })
 }
 
@@ -161,7 +156,7 @@ export mutation accept(
   check_can_take(request, offer, quantity, today)
   if not access.offer_stands(db, viewer, request_id, lender_id, today) {
     lender = firms.find(db, lender_id).details.name
-    if offer.is_on_other_note(request) {
+    if offer.is_on_hold(request) {
       fail calls.invalid("Your note has changed, so {lender} has to confirm its offer first.")
     }
 

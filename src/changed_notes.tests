@@ -41,7 +41,7 @@ test "an offer stands again once the note is exactly as it was, whatever the qua
     bo.open_tab("/").click("Offer")
     for note in [outdoors, "", "indoors, Leeds Grand", "Indoors, Leeds Grand "] {
       _ = ann.send(amending(ann, id, note: note))
-      expect offer_states(bo) == [:note_changed]
+      expect offer_states(bo) == [:on_hold]
     }
 
     _ = ann.send(amending(ann, id, note: indoors))
@@ -192,7 +192,7 @@ test "confirming has the limits of any offer, and the lender can withdraw instea
     }
 
     expect becomes_true(15s, () => tab.has_text(css("body"), reason))
-    expect offer_states(bo) == [:note_changed]
+    expect offer_states(bo) == [:on_hold]
     tab.click("Withdraw")
     expect offer_states(bo).is_empty()
   })

@@ -12,9 +12,10 @@ import ./state { State }
 
 pub data Terms { quantity: Quantity, note: Note }
 
-// An offer is `too_many` if its firm has less to spare than when it was made, and `on_hold` while
-// either firm is suspended.
-pub type OfferState = waiting | declined | too_many | filled | closed | on_hold | note_changed
+// An offer is `too_many` if its firm has less to spare than when it was made, `suspended` while
+// either firm is, and `on_hold` while the request has another note than the one that it was made
+// on.
+pub type OfferState = waiting | declined | too_many | filled | closed | suspended | on_hold
 
 // `earlier_note` is the note that the offer was made on, if the request now has another.
 pub data OwnOffer { terms: Terms, state: OfferState, earlier_note: Note?, revision: Text }
@@ -47,8 +48,11 @@ fn offer_state(
   if offer.is_declined { return :declined }
   if request.is_closed { return :closed }
   if request.still_needed() == 0 { return :filled }
-  if not db.is_admitted(viewer.firm_id) or not db.is_admitted(request.asker_id) { return :on_hold }
-  if offer.is_on_other_note(request) { return :note_changed }
+  if not db.is_admitted(viewer.firm_id) or not db.is_admitted(request.asker_id) {
+    return :suspended
+  }
+
+  if offer.is_on_hold(request) { return :on_hold }
   if offer.quantity > viewer.spare_for(db, request, today) { :too_many } else { :waiting }
 }
 
@@ -80,7 +84,7 @@ fn PartnerRequest.new(
     offer: access.find_own_offer(db, viewer, id).map(offer => OwnOffer {
       terms: Terms(offer),
       state: offer_state(db, viewer, request, offer, today),
-      earlier_note: if offer.is_on_other_note(request) { offer.made_on(request) } else { none },
+      earlier_note: if offer.is_on_hold(request) { offer.made_on(request) } else { none },
       revision: offer.revision,
     }),
   }

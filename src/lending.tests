@@ -185,7 +185,7 @@ test "a firm that has made an offer is told what has become of it" with test_tab
     expect tab.is_visible("You can no longer spare that many") and not tab.is_visible("Change")
 
     suspend_firm("Apex")
-    expect offer_states(cy) == [:on_hold]
+    expect offer_states(cy) == [:suspended]
     close_request(ann, id)
     expect becomes_true(15s, () => tab.is_visible("The request is closed"))
     tab.click("Dismiss")

@@ -225,11 +225,11 @@ fn Model.find_offer(self, firm: Int, need: Int) -> Int? {
   @offers.find_where(it => it.firm == firm and it.need == need)
 }
 
-fn Model.needs_confirming(self, offer: Offered) -> Bool { offer.note != @needs[offer.need].note }
+fn Model.is_on_hold(self, offer: Offered) -> Bool { offer.note != @needs[offer.need].note }
 
 fn Model.stands(self, offer: Offered) -> Bool {
   not @is_suspended[offer.firm]
-    and not @needs_confirming(offer)
+    and not @is_on_hold(offer)
     and offer.quantity <= @spare(offer.firm, offer.need)
 }
 
@@ -237,8 +237,8 @@ fn Model.state_of(self, offer: Offered) -> OfferState {
   if offer.is_declined { return :declined }
   if @needs[offer.need].is_closed { return :closed }
   if @left(offer.need) == 0 { return :filled }
-  if not @can_deal(offer.firm, offer.need) { return :on_hold }
-  if @needs_confirming(offer) { return :note_changed }
+  if not @can_deal(offer.firm, offer.need) { return :suspended }
+  if @is_on_hold(offer) { return :on_hold }
   if @stands(offer) { :waiting } else { :too_many }
 }
 
@@ -609,7 +609,7 @@ fn World.check_offers(self, model: Model, need: Int) {
     model.offers.filter(it => it.need == need and not it.is_declined and model.is_open(need))
   expect shown.map(it => (Text(it.lender.name), Int(it.proposal.quantity), it.stands))
     == waiting.map(it => (Text(firm_names[it.firm]), Int(it.quantity), model.stands(it)))
-  expect shown.map(it => it.needs_confirming) == waiting.map(it => model.needs_confirming(it))
+  expect shown.map(it => it.is_on_hold) == waiting.map(it => model.is_on_hold(it))
 }
 
 fn World.check_loans(self, model: Model, firm: Int) {
@@ -653,8 +653,8 @@ fn check_mail(since: Checkpoint, earlier: Model, model: Model) {
     for offer in model.offers {
       if offer.firm != firm or offer.is_declined or not model.is_open(offer.need) { continue }
       is_back = earlier.left(offer.need) == 0 and model.can_deal(firm, offer.need)
-      is_held = model.needs_confirming(offer)
-      if is_back or (is_held and not earlier.needs_confirming(offer)) { expected.push(is_held) }
+      is_on_hold = model.is_on_hold(offer)
+      if is_back or (is_on_hold and not earlier.is_on_hold(offer)) { expected.push(is_on_hold) }
     }
 
     told = inbox(since, name).filter(it => it.contains("open again") or it.contains("its note"))

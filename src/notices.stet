@@ -83,9 +83,9 @@ fn event_for(
   is_back = previous.status(today) == :filled
     and db.is_admitted(request.asker_id)
     and db.is_admitted(lender_id)
-  is_newly_on_hold = offer.is_on_other_note(request) and not offer.is_on_other_note(previous)
+  is_newly_on_hold = offer.is_on_hold(request) and not offer.is_on_hold(previous)
   if not is_back and not is_newly_on_hold { return none }
-  if offer.is_on_other_note(request) { :on_hold(offer.quantity) } else { :reopened(offer.quantity) }
+  if offer.is_on_hold(request) { :on_hold(offer.quantity) } else { :reopened(offer.quantity) }
 }
 
 // Tells the lenders whose offers a change to a request has brought back or put on hold.

@@ -200,8 +200,9 @@ pub fn Offer.made_on(self, request: Request) -> Note? {
   if @request_note is none { request.note_at_upgrade } else { @request_note }
 }
 
-// While this is true, none of the offer can be accepted.
-pub fn Offer.is_on_other_note(self, request: Request) -> Bool { @made_on(request) != request.note }
+// Whether the request's note has changed since. None of the offer can be accepted until it's
+// confirmed, or the note is changed back.
+pub fn Offer.is_on_hold(self, request: Request) -> Bool { @made_on(request) != request.note }
 
 // Some of a loan's lights, and the number of the day on which they were accounted for.
 pub data Lot { day: Int, quantity: Quantity }

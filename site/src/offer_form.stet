@@ -118,12 +118,12 @@ view OfferSummary(request: PartnerRequest, offer: OwnOffer, on.edit) {
           </small>
         }
         :closed => <span class="status">"The request is closed"</span>
-        :on_hold => <span class="status warning">"On hold while a firm is suspended"</span>
-        :note_changed => <span class="status warning">"On hold, since the note has changed"</span>
+        :suspended => <span class="status warning">"On hold while a firm is suspended"</span>
+        :on_hold => <span class="status warning">"On hold, since the note has changed"</span>
       }
     </div>
     <div class="row actions end">
-      if offer.state == :note_changed { <ConfirmButton request={request} terms={offer.terms}/> }
+      if offer.state == :on_hold { <ConfirmButton request={request} terms={offer.terms}/> }
       if request.most > 0 {
         <button class="small" on.click={on.edit()}>
           if offer.state == :declined { "Offer again" } else { "Change" }

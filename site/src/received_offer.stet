@@ -41,7 +41,7 @@ pub view ReceivedOfferCard(offer: ReceivedOffer, still_needed: Int) {
       />
       if offer.stands {
         <button class="primary" aria-label="Accept from {@lender}">"Accept"</button>
-      } else if offer.needs_confirming {
+      } else if offer.is_on_hold {
         <span class="status warning">"Waiting for {@lender} to confirm your new note"</span>
       } else {
         <span class="status danger">"No longer available"</span>
