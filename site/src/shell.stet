@@ -3,20 +3,18 @@ import avatar { Avatar }
 import icons { Icon }
 import router
 import ../../src/account
-import ../../src/stock
 import ./layout { Layout }
+import ./stock_field
 
 pub view Shell(children: view()) in Layout {
   live me = await Server.account.me()
 
   task live { await Server.follow_changes() }
 
-  // Pressing this may have just sent a stock figure. If that fails, Stock has to be there to ask.
   action sign_out() {
     skip if running
 
-    await until Server.stock.set.pending.is_empty()
-    await next_draw()
+    await stock_field.until_saves_end()
     Server.sign_out("/")
   }
 
