@@ -7,7 +7,8 @@ import ./rows { Quantity }
 import ./helpers/accounts { admit_firm, suspend_firm }
 import ./helpers/casts { Cast, posted_need }
 import ./helpers/deals {
-  amending, decline_offer, filled, lend, offer_from, offering, revising, withdraw_offer,
+  amending, decline_offer, filled, lend, offer_from, offer_states, offering, revising,
+  withdraw_offer,
 }
 import ./helpers/shelves { set_stock }
 
@@ -149,6 +150,26 @@ test "a begun offer is for the quantity that was there or was typed" (
     tab = cast.bo.open_tab("/")
     meant = begin(tab, typing)
     for upset in upsets { cast.suffer(id, upset, tab) }
+    insist(tab, "Offer")
+    expect offer_from(cast.ann, id, "Beam").value.quantity == meant
+  })
+}
+
+// If the reply is lost, the offer can be gone again before the page sees it, so the form stays.
+test "a begun offer never takes the quantity that was typed for the one before" with test_tabs {
+  play(() => {
+    (cast, id) = posted_need()
+    tab = cast.bo.open_tab("/")
+    tab.type("How many", "3")
+    tab.set_network(:lost_reply(1))
+    tab.click("Offer")
+    expect becomes_true(10s, () => not offer_states(cast.bo).is_empty())
+    withdraw_offer(cast.bo, id)
+    _ = cast.ann.send(amending(cast.ann, id, quantity: each(Quantity(10), 7)))
+    wait(30s)
+
+    meant = begin(tab, :terms)
+    cast.suffer(id, :filled_for_a_while, tab)
     insist(tab, "Offer")
     expect offer_from(cast.ann, id, "Beam").value.quantity == meant
   })

@@ -64,6 +64,7 @@ view OfferForm(request: PartnerRequest) {
     on.submit={
       await Server.lending.offer(request.id, @note.seen, form)
       @quantity.finish()
+      form.reset()
       toasts.show("Your offer has gone to {request.asker.name}.", kind: :success)
     }
   >

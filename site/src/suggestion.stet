@@ -27,7 +27,11 @@ pub helper suggestion(form_name: Text, latest: Text) {
   }
 
   // For when the form has done its job, so that the next one starts afresh.
-  pub fn finish() { @held = none }
+  pub fn finish() {
+    @earlier = none
+    @held = none
+    @typed = none
+  }
 
   task set_aside_at_exit {
     on_exit(() => {
