@@ -55,12 +55,13 @@ view OfferForm(request: PartnerRequest) {
     if request.spare >= request.still_needed { "{request.still_needed}" } else { "" },
   )
 
-  // The key keeps a reload from putting the terms back beside another suggestion.
+  // Terms are typed with the quantity beside them in mind. So typing them begins the form too, and
+  // the key keeps a reload from putting them back beside another suggestion.
   // allow(unchecked-edit): It only suggests a quantity, and the server won't replace an offer.
   <form
     class="terms"
     key={(request.id, @quantity.suggested)}
-    on.input={@quantity.hold()}
+    on.input={@quantity.begin()}
     on.submit={
       await Server.lending.offer(request.id, @note.seen, form)
       @quantity.finish()
@@ -72,7 +73,7 @@ view OfferForm(request: PartnerRequest) {
       label="How many"
       name="quantity"
       inputmode="numeric"
-      value={@quantity.initial}
+      value={@quantity.field_default}
       on.input={@quantity.enter(value)}
       required
     />

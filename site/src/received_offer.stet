@@ -20,6 +20,8 @@ pub view ReceivedOfferCard(offer: ReceivedOffer, still_needed: Int) {
       if not @proposal.note.is_blank() { <span>{@proposal.note}</span> }
       <small><RelativeTime at={@proposal.made_at} is_past={true}/></small>
     </div>
+    // Unlike the offer form, this has no field but the quantity. So nothing else begins it, and its
+    // key needn't tie other typing to the suggestion.
     // allow(unchecked-edit): It only suggests a quantity, and the offer itself goes as a Seen.
     <form
       key={@name}
@@ -34,7 +36,7 @@ pub view ReceivedOfferCard(offer: ReceivedOffer, still_needed: Int) {
         name="quantity"
         aria-label="How many from {@lender}"
         inputmode="numeric"
-        value={@quantity.initial}
+        value={@quantity.field_default}
         on.input={@quantity.enter(value)}
         hidden={not offer.stands}
         required
