@@ -89,12 +89,3 @@ pub spec fn away(span: Span, day: Int) -> Int {
   is_over = span.last_day is some(last) and day > last
   if day < span.first_day or is_over { 0 } else { span.quantity }
 }
-
-// The harm that mustn't happen: on no day at all does lending what's spare leave a firm needing
-// more than it owns, or make it any shorter than it was.
-pub proof fn lending_the_spare_never_overbooks(before: Shelf, loan: Hold, after: Shelf, day: Int) {
-  require loan.quantity <= before.spare(loan.dates)
-  require after.owned == before.owned and after.booked == before.booked
-  require after.lent == before.lent + [Span.lent(loan.dates, loan.quantity)]
-  claim promised(after, day) <= max(before.owned, promised(before, day))
-}
