@@ -41,7 +41,7 @@ pub data Overview {
 // What the firm would still lack from tomorrow on, if these open requests were all filled.
 fn left_unasked(take shelf: Shelf, requests: [(Text, Request)], today: Int) -> List<Shortage> {
   for (_, request) in requests {
-    shelf.borrowed.push(Span.borrowed(request.dates, request.still_needed()))
+    shelf.borrowed.push(Span.on(request.dates, request.still_needed()))
   }
 
   shortages.find(shelf, today + 1)

@@ -6,7 +6,7 @@ import server/private_rows { Private, Reader }
 import ../share/dates { Dates, max_days }
 import ./commitments { booked_by, can_spare, free, lent_by, lent_on }
 import ./rows { Booking, Count, Loan, Quantity, open_period, period_of, total }
-import ./shelf { Hold, Shelf, Span, away, promised, taken }
+import ./shelf { Shelf, Span, away, promised }
 import ./state { State }
 
 pub fn opened<T: Copy + Owned>(row: Private<T>, reader: Reader) -> T {
@@ -73,7 +73,7 @@ fn borrowed_parts(loan: Loan) -> List<Span> {
     quantity: it.quantity,
   })
 
-  if rest_of(loan) is some(quantity) { parts.push(Span.borrowed(loan.dates, quantity)) }
+  if rest_of(loan) is some(quantity) { parts.push(Span.on(loan.dates, quantity)) }
   parts
 }
 
@@ -147,7 +147,7 @@ pub fn shelf_to_lend(
 
   // Whatever has begun by the last of these days ends within `max_days` of it, or is left open.
   (first, last) = (period_of(dates.out_day()), period_of(dates.back_day() + max_days + 1))
-  var booked = List<Hold>(), lent = List<Span>()
+  var booked = List<Span>(), lent = List<Span>()
   for period in first..=last {
     invariant has_booked(booked, db, reader, equipment_id, first, period)
     invariant has_lent(lent, db, reader.owner, equipment_id, first, period, today)
@@ -164,22 +164,22 @@ pub fn shelf_to_lend(
   Shelf { owned: owned(db, reader, equipment_id), booked, lent: lent + open }
 }
 
-fn booked_in(db: State, reader: Reader, equipment_id: Str, period: Int) -> List<Hold> {
+fn booked_in(db: State, reader: Reader, equipment_id: Str, period: Int) -> List<Span> {
   claim has_booked(result, db, reader, equipment_id, period, period + 1)
 
   found = bookings_in(db, reader, equipment_id, period)
-  var holds = List<Hold>()
+  var spans = List<Span>()
   for at, entry in found {
     invariant every day: Int {
-      holds.sum(hold => taken(hold, day))
+      spans.sum(span => away(span, day))
         == found[..at].sum(it => booked_by(it.1, reader, equipment_id, day))
     }
 
-    holds.append(holds_of(entry.1, reader, equipment_id))
+    spans.append(booked_parts(entry.1, reader, equipment_id))
   }
 
   proof found_bookings_add_up(found, db, reader, equipment_id, period)
-  holds
+  spans
 }
 
 fn bookings_in(db: State, reader: Reader, equipment_id: Str, period: Int) -> List<BookingEntry> {
@@ -205,14 +205,14 @@ fn bookings_in(db: State, reader: Reader, equipment_id: Str, period: Int) -> Lis
   found
 }
 
-fn holds_of(row: Private<Booking>, reader: Reader, equipment_id: Str) -> List<Hold> {
+fn booked_parts(row: Private<Booking>, reader: Reader, equipment_id: Str) -> List<Span> {
   claim every day: Int {
-    result.sum(hold => taken(hold, day)) == booked_by(row, reader, equipment_id, day)
+    result.sum(span => away(span, day)) == booked_by(row, reader, equipment_id, day)
   }
 
   booking = row.read(reader) else panic("the index has each booking under its owner")
   lines = booking.lines.filter(line => line.equipment_id == equipment_id)
-  lines.map(line => Hold { dates: booking.dates, quantity: line.quantity })
+  lines.map(line => Span.on(booking.dates, line.quantity))
 }
 
 fn lent_in(db: State, firm_id: Str, equipment_id: Str, period: Int, today: Int) -> List<Span> {
@@ -245,7 +245,7 @@ pub fn shelf(db: State, reader: Reader, equipment_id: Str, from_day: Int, today:
   borrowed = db.loans.all_by(it => it.borrowed).under(of_type).from(start).values()
   Shelf {
     owned: owned(db, reader, equipment_id),
-    booked: bookings.flat_map(row => holds_of(row, reader, equipment_id)),
+    booked: bookings.flat_map(row => booked_parts(row, reader, equipment_id)),
     lent: lent.flat_map(loan => lent_parts(loan, today)),
     borrowed: borrowed.flat_map(borrowed_parts),
   }

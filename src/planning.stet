@@ -5,7 +5,7 @@ import ../share/dates { Dates, Day, calendar_days, date_of }
 import ./access
 import ./calendar
 import ./equipment
-import ./shelf { Shelf }
+import ./shelf { Shelf, Span }
 import ./state { State }
 
 // `left` is what's owned or borrowed, less what's booked or lent.
@@ -57,9 +57,10 @@ export query available(
   var shelf = viewer.shelf(db, equipment_id, dates.first_day(), today)
   if booking_id is some(id) {
     booking = viewer.booking(db, id)
-    quantity = booking.quantity_of(equipment_id)
-    own = shelf.booked.find_where(it => it.dates == booking.dates and it.quantity == quantity)
-    if own is some(position) { _ = shelf.booked.remove(position) }
+    own = booking.quantity_of(equipment_id).map(quantity => Span.on(booking.dates, quantity))
+    if shelf.booked.find_where(it => it == own) is some(position) {
+      _ = shelf.booked.remove(position)
+    }
   }
 
   shelf.least_left(dates, today)

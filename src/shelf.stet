@@ -2,40 +2,35 @@
 import ../share/dates { Dates }
 import ./rows { Count, Quantity }
 
-// Some equipment that's spoken for by a booking.
-pub data Hold { dates: Dates, quantity: Quantity }
-
-// Some of a loan's lights, and the days on which they count. Late ones have no last day.
+// Some lights that are booked or on loan, and the days on which they count. Late ones have no last
+// day.
 pub data Span { first_day: Int, last_day: Int?, quantity: Quantity }
+
+// A booking or a borrower has its equipment on just these dates.
+pub fn Span.on(dates: Dates, quantity: Quantity) -> Span {
+  Span { first_day: dates.first_day(), last_day: dates.last_day(), quantity }
+}
 
 // A lender is without its equipment on the transport days too.
 pub fn Span.lent(dates: Dates, quantity: Quantity) -> Span {
   Span { first_day: dates.out_day(), last_day: dates.back_day(), quantity }
 }
 
-pub fn Span.borrowed(dates: Dates, quantity: Quantity) -> Span {
-  Span { first_day: dates.first_day(), last_day: dates.last_day(), quantity }
-}
-
 // All that a firm has and has promised of one type.
 pub data Shelf {
   owned: Count = 0,
-  booked: List<Hold> = [],
+  booked: List<Span> = [],
   lent: List<Span> = [],
   borrowed: List<Span> = [],
 }
 
-fn in_use_on(holds: [Hold], day: Int) -> Int {
-  holds.sum(it => if it.dates.first_day() <= day <= it.dates.last_day() { it.quantity } else { 0 })
-}
-
-fn on_loan_on(spans: [Span], day: Int) -> Int {
+fn total_on(spans: [Span], day: Int) -> Int {
   spans.sum(it => if it.first_day <= day <= (it.last_day else day) { it.quantity } else { 0 })
 }
 
-pub fn Shelf.booked_on(self, day: Int) -> Int { in_use_on(@booked, day) }
-pub fn Shelf.borrowed_on(self, day: Int) -> Int { on_loan_on(@borrowed, day) }
-pub fn Shelf.lent_on(self, day: Int) -> Int { on_loan_on(@lent, day) }
+pub fn Shelf.booked_on(self, day: Int) -> Int { total_on(@booked, day) }
+pub fn Shelf.borrowed_on(self, day: Int) -> Int { total_on(@borrowed, day) }
+pub fn Shelf.lent_on(self, day: Int) -> Int { total_on(@lent, day) }
 
 // This is negative if the firm has promised more than it owns. It leaves out what's borrowed, so
 // that nobody lends on a partner's equipment.
@@ -74,17 +69,10 @@ pub fn Shelf.spare(self, dates: Dates) -> Int {
 
 // What a firm needs on a day, in the brief's terms. It shares no code with what it checks.
 pub spec fn promised(shelf: Shelf, day: Int) -> Int {
-  shelf.booked.sum(hold => taken(hold, day)) + shelf.lent.sum(span => away(span, day))
+  shelf.booked.sum(span => away(span, day)) + shelf.lent.sum(span => away(span, day))
 }
 
-// By a booking.
-pub spec fn taken(hold: Hold, day: Int) -> Int {
-  is_too_early = day < hold.dates.first.day_number()
-  is_too_late = day > hold.dates.last.day_number()
-  if is_too_early or is_too_late { 0 } else { hold.quantity }
-}
-
-// On a loan.
+// How many of the span's lights are off the shelf on this day.
 pub spec fn away(span: Span, day: Int) -> Int {
   is_over = span.last_day is some(last) and day > last
   if day < span.first_day or is_over { 0 } else { span.quantity }

@@ -35,15 +35,11 @@ pub fn find(shelf: Shelf, from_day: Int) -> List<Shortage> {
   found
 }
 
-// `from_day`, and each later day on which a hold begins or has just ended, in order. Going by these
+// `from_day`, and each later day on which a span begins or has just ended, in order. Going by these
 // keeps the work small however far ahead a booking is.
 fn days_of_change(shelf: Shelf, from_day: Int) -> List<Int> {
   var days: List<Int> = [from_day]
-  for hold in shelf.booked {
-    days.extend([hold.dates.first_day(), hold.dates.last_day() + 1])
-  }
-
-  for span in shelf.lent + shelf.borrowed {
+  for span in shelf.booked + shelf.lent + shelf.borrowed {
     days.push(span.first_day)
     if span.last_day is some(last) { days.push(last + 1) }
   }

@@ -1,4 +1,4 @@
-import ./shelf { Span, hold }
+import ./shelf { Span }
 import ./helpers/in_march { days, march }
 
 fn shortage(quantity: Int, first: Int, last: Int) -> Shortage {
@@ -6,10 +6,10 @@ fn shortage(quantity: Int, first: Int, last: Int) -> Shortage {
 }
 
 test "overlapping bookings make one shortage, and borrowing splits it" {
-  var shelf = Shelf { owned: 10, booked: [hold(12, 5, 15), hold(4, 8, 9)] }
+  var shelf = Shelf { owned: 10, booked: [Span.on(days(5, 15), 12), Span.on(days(8, 9), 4)] }
   expect find(shelf, march(1).day_number()) == [shortage(6, 5, 15)]
   expect find(shelf, march(10).day_number()) == [shortage(2, 10, 15)]
-  shelf.borrowed.push(Span.borrowed(days(8, 9), 6))
+  shelf.borrowed.push(Span.on(days(8, 9), 6))
   expect find(shelf, march(1).day_number()) == [shortage(2, 5, 7), shortage(2, 10, 15)]
 }
 
@@ -27,7 +27,7 @@ test "shortages and the spare match a plain count of each day" (
     (first, last) = (it.start * 2, it.start * 2 + it.length - 1)
     match it.kind {
       :booked => {
-        shelf.booked.push(hold(it.quantity, first, last))
+        shelf.booked.push(Span.on(days(first, last), it.quantity))
         for day in first..=last { own_left[day] -= it.quantity }
       }
       :lent => {
@@ -35,7 +35,7 @@ test "shortages and the spare match a plain count of each day" (
         for day in (first - 1)..=(last + 1) { own_left[day] -= it.quantity }
       }
       :borrowed => {
-        shelf.borrowed.push(Span.borrowed(days(first, last), it.quantity))
+        shelf.borrowed.push(Span.on(days(first, last), it.quantity))
         for day in first..=last { extra[day] += it.quantity }
       }
     }
@@ -53,6 +53,5 @@ test "shortages and the spare match a plain count of each day" (
   }
 
   expect find(shelf, march(from).day_number()) == expected
-  expect shelf.spare(hold(1, from + 1, from + 3).dates)
-    == max(0, own_left[from..=from + 4].min() else 0)
+  expect shelf.spare(days(from + 1, from + 3)) == max(0, own_left[from..=from + 4].min() else 0)
 }

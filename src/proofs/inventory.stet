@@ -3,9 +3,9 @@ part of inventory
 
 type BookingEntry = ((Text, Text), Private<Booking>)
 
-// Whether on each day, these holds add up to the bookings that end from one period up to another.
+// Whether on each day, these spans add up to the bookings that end from one period up to another.
 spec fn has_booked(
-  holds: [Hold],
+  spans: [Span],
   db: State,
   reader: Reader,
   equipment_id: Str,
@@ -13,7 +13,7 @@ spec fn has_booked(
   to: Int,
 ) -> Bool {
   every day: Int {
-    holds.sum(hold => taken(hold, day))
+    spans.sum(span => away(span, day))
       == db.bookings.entries().sum(it => booked_between(it.1, reader, equipment_id, day, from, to))
   }
 }
@@ -148,7 +148,7 @@ proof fn found_loans_add_up(
 
 // A booking that ends before `first` is over, and one that ends after `last` hasn't begun.
 proof fn other_periods_add_nothing(
-  booked: [Hold],
+  booked: [Span],
   db: State,
   reader: Reader,
   equipment_id: Str,
@@ -160,7 +160,7 @@ proof fn other_periods_add_nothing(
   require last == period_of(dates.back_day() + max_days + 1)
   require has_booked(booked, db, reader, equipment_id, first, last + 1)
   claim every day in dates.out_day()..=dates.back_day() {
-    booked.sum(hold => taken(hold, day))
+    booked.sum(span => away(span, day))
       == db.bookings.entries().sum(it => booked_by(it.1, reader, equipment_id, day))
   } by {
     sum_same(
