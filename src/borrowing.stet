@@ -7,6 +7,7 @@ import ./calendar
 import ./commitments { can_spare }
 import ./firms
 import ./notices { News }
+import ./requests
 import ./rows { FirmDetails, Loan, Note, Offer, Quantity, Request }
 import ./state { State }
 
@@ -80,13 +81,7 @@ fn check_can_take(request: Request, offer: Offer, quantity: Quantity, today: Int
       and quantity <= offer.quantity
       and request.filled + quantity <= request.quantity)
 
-  match request.status(today) {
-    :filled => fail calls.invalid("This request has just been filled.")
-    :closed => fail calls.invalid("This request has been closed.")
-    :expired => fail calls.invalid("It's too late, since the transport day has passed.")
-    :open => {}
-  }
-
+  requests.check_is_open(request, today, if_filled: "This request has just been filled.")
   if quantity > offer.quantity {
     fail calls.invalid("They only offered {offer.quantity}.", field: "quantity")
   }

@@ -1,7 +1,6 @@
 import test_tabs { css }
 import server/scenarios { wait }
 import ./main { play }
-import ./requests
 import ./helpers/accounts { suspend_firm }
 import ./helpers/casts { Cast, three_firms }
 import ./helpers/deals {

@@ -12,9 +12,9 @@ import ./loans { ListedLoan }
 import ./main { play }
 import ./people
 import ./planning
-import ./reminders { LastReminder }
+import ./reminders
 import ./requests { Amendment, NewRequest }
-import ./rows { Ask, Count, Note }
+import ./rows { Ask, Count, Note, Reminder }
 import ./tracking { Tracking }
 import ./helpers/accounts { admit_firm, founder, id_of, signed_in, suspend_firm }
 import ./helpers/deals { close_request, offer_from, offering, own_offer, revising, taking_back }
@@ -84,7 +84,7 @@ data Need {
   note: Note = "",
   is_closed: Bool = false,
   lenders: List<Int> = [],  // including those whose loans were canceled
-  reminder: LastReminder? = none,
+  reminder: Reminder? = none,
 }
 
 data Offered {
@@ -318,7 +318,7 @@ fn World.remind(self, edit model: Model, need: Int) {
   is_possible = model.is_open(need) and reminder?.day != day and not silent.is_empty()
   since = quiet_checkpoint()
   if @tries(entry.firm, Server.reminders.remind(id), is_possible) {
-    model.needs[need].reminder = LastReminder { day, partner_count: silent.size }
+    model.needs[need].reminder = Reminder { day, partner_count: silent.size }
   }
 
   expect @firms[entry.firm].send(Server.reminders.last(id)) == model.needs[need].reminder

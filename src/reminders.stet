@@ -5,23 +5,12 @@ import ./access
 import ./calendar
 import ./commitments { has_yet_to_answer }
 import ./notices { News }
-import ./rows { Reminder, Request }
+import ./requests
+import ./rows { Reminder }
 import ./state { State }
 
-pub data LastReminder { day: Int, partner_count: Int }
-
-export query last(user: User, db: State, request_id: Text) -> LastReminder? {
-  saved = try access.last_reminder(db, access.viewer(db, user), request_id)
-  LastReminder { day: saved.day, partner_count: saved.partner_count }
-}
-
-fn check_is_open(request: Request, today: Int) {
-  match request.status(today) {
-    :filled => fail calls.invalid("This request has been filled.")
-    :closed => fail calls.invalid("This request has been closed.")
-    :expired => fail calls.invalid("It's too late, since the transport day has passed.")
-    :open => {}
-  }
+export query last(user: User, db: State, request_id: Text) -> Reminder? {
+  access.last_reminder(db, access.viewer(db, user), request_id)
 }
 
 spec fn may_remind(db: State, firm_id: Text, request_id: Text, today: Int) -> Bool {
@@ -63,7 +52,8 @@ export mutation remind(
   }
 
   (viewer, today) = (access.trader(db, user), calendar.today(tx.now, zone))
-  check_is_open(access.own_request(db, viewer, request_id), today)
+  request = access.own_request(db, viewer, request_id)
+  requests.check_is_open(request, today, if_filled: "This request has been filled.")
   if access.last_reminder(db, viewer, request_id) is some(earlier) and earlier.day >= today {
     fail calls.invalid("This request has already had its reminder for today.")
   }

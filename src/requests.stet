@@ -47,6 +47,17 @@ pub fn OwnRequest.new(db: State, id: Str, request: Request, today: Int) -> OwnRe
   }
 }
 
+// Refuses a call that needs the request to be open. Its callers have their own words for a filled
+// one.
+pub fn check_is_open(request: Request, today: Int, if_filled: Str) {
+  match request.status(today) {
+    :filled => fail calls.invalid(if_filled)
+    :closed => fail calls.invalid("This request has been closed.")
+    :expired => fail calls.invalid("It's too late, since the transport day has passed.")
+    :open => {}
+  }
+}
+
 // A request is over once nothing more can come of it, and its own dates have no more loans to run.
 fn is_over(request: Request, today: Int) -> Bool {
   request.status(today) != :open and (request.filled == 0 or request.dates.back_day() < today)

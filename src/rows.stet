@@ -1,4 +1,5 @@
 // The rows that the server saves. A form shows the message that follows each `where`.
+import json { Json }
 import unicode
 import server/private_rows { Private }
 import server/store
@@ -177,6 +178,9 @@ pub RequestIndexes is store.Indexes<Text, Request> {
 
 // A request's latest reminder: the number of its day, and how many partners it was for.
 pub data Reminder { day: Int, partner_count: Int }
+
+// The asker is sent the whole row, so don't add a field that it mustn't see.
+pub Reminder is Json
 
 // An offer holds nothing back, so the lender's stock is tested again when it's accepted. `note` has
 // the lender's terms. An older offer has no `request_note`, so read that through `made_on`.

@@ -1,4 +1,4 @@
-// The fields that the forms for bookings, requests and offers share.
+// The fields that the forms for bookings and requests share.
 import editing { Draft }
 import text_search
 import widgets/combobox { Option }
