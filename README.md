@@ -26,6 +26,11 @@ An admin appoints more coordinators under People, and can demote or disable any 
 - Checking in and writing off are final, and only the lender's word counts. If lost lights turn up, raise the stock by hand.
 - A reload starts an offer's form or an acceptance afresh if its suggested quantity has changed, and only quotes what had been typed.
 - A firm's new name needs no approval, so it can look just like a partner's, and a suspended firm can take the very same name. Being told that a name is taken also shows a newcomer that such a firm has registered.
+- A borrower isn't told that its lender has become short or been suspended. A loan stays late while nobody at its lender can sign in.
+- Anyone who is let into a firm can remove its founder. Nobody is mailed about an ask to join.
+- Renaming a type renames it in agreed loans. A retired type that's at 0 usually has to be restored before its stock can be raised.
+- With bad mail settings, mail about lending is thrown away.
+- The calendar's past goes by today's stock.
 
 ## What's proved
 The proofs are about the server's decisions, and these gaps apply to all of them.
