@@ -62,8 +62,8 @@ README.md gives more, under "Its limits". Days begin and end in the server's tim
 - A suspended firm can't ask, remind, offer or accept, and no loan of its own can be extended or
   asked to be. It keeps its records and its agreed loans, and can take their other steps.
 - Disabling an admitted firm's last person who can sign in suspends that firm, and the coordinator is
-  told so. Someone who has only asked to join doesn't count. Only the coordinator readmits it, and a
-  firm is only admitted or readmitted while someone there can sign in.
+  told so. Someone who has only asked to join doesn't count. A firm is only admitted or readmitted
+  while someone there can sign in, and enabling them doesn't readmit it.
 
 ### Equipment, stock and bookings
 - No two equipment types have the same name, whatever their capitals.
@@ -135,7 +135,8 @@ README.md gives more, under "Its limits". Days begin and end in the server's tim
   Withdrawing or declining is refused for any ask but the one shown, even one for the same date.
 
 ### Mail
-Mail about lending goes to each of a firm's people who hasn't turned it off, and only for these:
+Mail about lending goes to each of a firm's people who hasn't turned it off. It gives the other firm,
+the type, how many and the dates, and is only sent for these:
 - **A need or a reminder,** if the firm can help with it then. A reminder says that it's one. Both give
   how many are still needed as they're sent, and link to the board.
 - **What the other firm does** in making, changing, confirming or accepting an offer, in canceling a

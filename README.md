@@ -1,18 +1,32 @@
 # Who Has Spare Lights
 
-A borrowing board for stage lighting firms. Each firm privately keeps its stock and its bookings, and sees on a calendar where it will run short. When it posts a need, only the partners who have that equipment free on those dates see it, allowing a transport day on either side. They make offers, and the asker accepts them until the need is filled. Once a day, it can remind those that haven't answered. Under Loans, the lender then marks the lights as sent, and checks them in or writes them off, and the borrower can ask to keep them longer. Any that are late show on both boards, and aren't lent again.
+This is a borrowing board for stage lighting firms, which borrow from each other when a big show empties their shelves. Each firm privately keeps its stock and its bookings, and sees on a calendar where it will run short. When it posts a need, only the partners who have that equipment free on those dates see it, allowing a transport day on either side. They make offers, and the asker accepts them until the need is filled. Once a day, it can remind those that haven't answered.
 
-## Starting it
+An accepted offer is a loan. The lender marks its lights as sent, and later checks them in or writes them off. The borrower can ask to keep them longer. Any that are late show on both firms' boards, and aren't lent again.
 
-    ADMIN_EMAIL=you@example.com ADMIN_PASSWORD=… stet run --watch
+A coordinator keeps the list of equipment types, and decides which firms take part. NOTES.md has who may do what, and the other rules.
 
-Open http://127.0.0.1:8081. This needs Node 22.15 or later, and prints the mail that it would send, including the codes to join.
+## From a new server to an agreed loan
 
-1. Sign in as the admin, who is also a coordinator, and start the list under Equipment.
-2. In other browsers, create two accounts and register a firm with each. Admit them under Firms.
-3. Enter stock for one firm, and post a need for the other.
+You need Stet, and Node 22.15 or later. Start the server from this folder:
 
-An admin appoints more coordinators under People, and can demote or disable any other admin. NOTES.md has who may do what, and the other rules.
+    ADMIN_EMAIL=admin@example.com ADMIN_PASSWORD=spare-lights-demo stet run --watch
+
+The first build takes a little while. Once it prints "Open http://127.0.0.1:8081", go there. The server sends no mail when it's run this way, and prints each one in the terminal instead.
+
+You'll play three people in one browser. Sign out after each step, with the button beside your name, and use the password `spare-lights-demo` for everyone.
+
+1. **Ann registers Apex.** Press Create an account, and join as Ann, with ann@example.com. Enter the code that the terminal prints, which looks like `8prd-ib49-nwwb`. Register a firm called Apex, with any town and phone number.
+2. **Bo registers Beam** in the same way, with bo@example.com.
+3. **The coordinator lets them in.** Sign in as admin@example.com. Under Equipment, press Add common types. Under Firms, admit Apex and Beam.
+4. **Bo enters what Beam has.** Under Stock, type 20 beside PAR 64, and press Tab to save it. Under Bookings, add a job called Gala, which takes 12 of PAR 64 from June 13 to June 15, 2030.
+5. **Ann asks for lights.** Press Post a need, and ask for 10 of PAR 64 from June 10 to June 12, 2030.
+6. **Bo makes an offer.** His board shows "10 × PAR 64" and "You can spare 8". Beam has 20 free until June 12, but the lights would travel back on June 13, when the Gala leaves only 8. Type 8 under How many, and press Offer.
+7. **Ann accepts it.** Her board shows "1 offer" beside the request. Open that, and press Accept. The request now has 10 asked for, 8 agreed and 2 still to find.
+
+Under Loans, Ann now has "8 × PAR 64" from Beam, which is Agreed and travels on Jun 9 and Jun 13. She was never shown Beam's stock or its Gala.
+
+The admin is a coordinator who can also appoint more of them under People, and demote or disable any other admin.
 
 ## Its limits
 - A firm may overbook itself, even after it has agreed to lend. The loan stands, and only that firm is shown that it's short.
@@ -33,99 +47,68 @@ An admin appoints more coordinators under People, and can demote or disable any 
 - The calendar's past goes by today's stock.
 
 ## What's proved
-The proofs are about the server's decisions, and these gaps apply to all of them.
-- **The page** is only tested, including that it shows the server's figures and sends back what it showed.
-- **Today's date** is taken as given. Working it out from the server's time zone is only tested.
-- **Mail** has some proved limits on who may get it, given below. That it's queued for the right firm, says the right thing and is sent is only tested.
-- **Stet's store** is trusted to return the rows that were saved, and to save one change at a time. Nothing is proved about a call that crashes.
 
-### What's spare, and who is shown what
-- A firm's spare quantity is what it owns, less its bookings and what counts as lent, on the worst day of the loan, including the transport days.
-- Lent lights count through their return day. Those that are checked in count through the day recorded for that, and those that are written off stop counting on the day recorded. That the day recorded is today is only tested.
-- Lights that were marked as sent and are late are never spare, however far ahead the dates are.
-- A firm can help with a partner's request if it's open, both firms are admitted, and the firm can spare at least one.
-- A firm's list of partners' requests has just those that it can help with or has an offer on, until their first transport day ends. Each has the right spare quantity, and the right limit on what it may offer. The list's order and its other figures are only tested.
-- The functions that fetch a firm's requests, offers, loans and people give only those that it may see. That every query goes through them is only tested.
-- Mail about lending that's queued for a firm is only addressed to that firm's people. One about a need, including a reminder, also requires that the firm can help. Deadlines and lateness go by the day that it was queued, so a delayed mail may be out of date.
+`stet prove` shows that the statements in this section hold for every input. They're about the server's decisions. They take today's date as given, and trust Stet's store to save one change at a time and to return what was saved. They say nothing of a call that crashes, or of the changes that an earlier build made.
 
-### Offering, accepting and canceling
-- A new offer goes through exactly when the firm can help, has no offer on the request already, can spare that many, offers no more than is still needed, and was shown the note that the request has now. Changing or confirming an offer needs that note too.
-- The asker can accept exactly when the request is open, both firms are admitted, and it takes no more than was offered or is needed. The offer also has to be as it was shown, not declined, and made on the request's present note, and its lender has to be able to spare all of it.
-- A firm's Dismiss or Withdraw goes through exactly when its offer has the revision that was shown, and removes no other. That each new offer gets a revision of its own is only tested.
-- Only a firm with an offer on a request, which isn't declined, is picked to be told that it has opened again or has a new note, and that news is in the asker's name. Which of those are told, and when, is only tested.
-- Accepting never makes a firm short on any day, or shorter than it already was.
-- Either of a loan's firms can cancel it, once, exactly when it isn't marked as sent and its first transport day hasn't ended.
+### Nobody lends what they don't have
+- What a firm can spare is what it owns, less its bookings and what counts as lent, on the worst day of the loan, including the transport days. Late lights are never spare.
+- No offer or new loan is for more than its lender can spare, or for more than the request still needs.
+- Accepting an offer or agreeing to extend a loan never makes a firm short on any day, or shorter than it already was.
+- A firm's board lists just the partners' requests that it can help with or has an offer on, until their first transport day ends. Each shows the right spare quantity, and their order is only tested.
 
-### Reminding partners
-- An admitted asker can remind exactly when its request is open and has had no reminder today or later, and some admitted partner hasn't answered. An answer is an offer that's still there, even a declined one, or a loan, even a canceled one.
-- A reminder is saved with today's date and the number of those partners, and no other firm is picked to be told.
-- It changes no request, offer or loan.
+### A deal is what both firms agreed
+- A loan only comes from an offer that the asker accepted. It's for that type and those dates, for no more than was offered, and on the note that the lender offered on.
+- A request counts as filled by exactly the sum of its loans that haven't been canceled. Closing it is final.
+- Either firm can cancel a loan until it's sent or its first transport day ends. Otherwise it only changes by being sent, checked in, written off or extended, or by an ask to extend it. Only an ask can be taken back.
+- Every light that was sent is exactly one of out, back or lost. A write-off lowers the lender's stock by as many, stopping at 0.
+- An offer is only accepted if it's still as the caller says it was shown, and the same goes for a loan that's sent, checked in, written off or extended. Withdrawing an offer, or withdrawing or declining an ask, only removes the one that the caller names. That each new offer is named differently from the last is only tested.
+- A request has at most one reminder a day, which changes no request, offer or loan.
 
-### Following a loan
-- Every light that was sent is exactly one of out, back or lost.
-- Only the lender's people can send, check in, write off or agree to extend, and only if the loan and any ask to extend it are as they were shown.
-- They can mark a loan as sent exactly when it's neither canceled nor sent, from its first transport day to its return day.
-- They can check in or write off any number that are still out, and just that many move. A write-off also needs the stock to be as it was shown, and lowers it by as many, stopping at 0.
-- The borrower can ask to extend exactly when both firms are admitted, some lights are out, and it asks for a later last day that hasn't passed and keeps the loan within two years.
-- The lender can agree exactly when an ask is waiting, both firms are admitted, and it can do without the lights on each added day from today on. That moves the last day to the one asked for, and never makes a firm short on any day, or shorter than it already was.
-- An ask is only withdrawn or declined if it has the day and the number that were shown, and each new ask gets the next number.
+Refusing everything wouldn't pass, since the proofs also say exactly when these calls go through: making, withdrawing and accepting an offer, reminding, canceling, sending, checking in, writing off, asking to extend and agreeing to that.
 
-That an ask can be withdrawn or declined, what the lender is told it can spare for one, and what a borrower counts as borrowed are only tested.
-
-### Every change
-These are proved for every call that changes something, and the server also checks them on each save. Where they depend on the date, they take the call's word for it. They aren't proved of what an earlier build saved, where only the sum of each request's loans is checked.
-- No offer or new loan is for more than its lender can spare when it's saved, and no save makes more than one loan.
-- A request counts as filled by exactly the sum of its loans that haven't been canceled. That this is never more than was asked for is proved for accepting, and checked on every other change.
-- A loan comes from an offer that the lender made and the asker accepted, for that type and those dates, and for no more than was offered.
-- Either firm may cancel a loan until it's sent. Otherwise only its lender's and borrower's steps above change it, and none is undone, except that an ask can be replaced, withdrawn or declined.
-- A loan is only extended to the day that's being asked for, while both firms are admitted, and if the lender then owns all that it has promised on each added day from today on.
-- A new loan is only agreed while its request has the note that its offer was made on, and it keeps that note for good. Only the lender changes which note an offer is on, by offering again. That the upgrade gives older offers their request's note is only tested.
-- No offer is for more than is needed when it's made. Closing a request is final, and a new one is never for a retired type.
-- Only an admitted asker's people save a reminder, only for an open request, and never twice in a day.
-- A suspended firm doesn't ask, offer or accept, and nobody offers to it or accepts from it.
-- Only a firm's own people change its stock, bookings, requests and details, or let someone into it. The last of them whose account isn't disabled can't leave.
-- Only a coordinator changes the equipment list, or admits or suspends a firm. A firm is only admitted or readmitted if it has someone whose account isn't disabled. Only a waiting firm is ever removed, by its founder or a coordinator.
-
-One more is only checked on each save: nobody but a coordinator sets someone else's name.
-
-### Disabling an account
-Disabling or enabling someone never leaves an admitted firm newly without anyone who can sign in, and changes no firm that still has someone. The compiler checks that no other code disables an account.
-
-The proof assumes that Stet's library shuts out just the person that it's asked to. That's only tested, as are the coordinator's message, and that withdrawing an invitation can't remove one of a firm's people.
+### Only the right people act
+- Only a firm's own people change its details, stock, bookings and requests, or let someone into it. Only a lender makes an offer, and only the asker declines or accepts it.
+- Only a loan's lender sends it, checks it in, writes it off or extends it, and only its borrower asks to extend it.
+- Only a coordinator changes the equipment list, or admits or suspends a firm.
+- A suspended firm doesn't ask, remind, offer, accept or extend, and nobody offers to it or accepts from it.
+- A firm is only admitted while someone there can sign in, and the last such person can't leave. Disabling them never leaves it admitted, provided that Stet's library disables nobody else, which is only tested.
 
 ### Stock and bookings stay private
-- No firm's stock or bookings make any difference to the reply, or the refusal, when someone:
-  - adds a booking;
+- No firm's stock or bookings make any difference to the reply when someone:
+  - adds a booking, or declines an offer;
   - posts, reads, changes or closes a request, reminds partners of it, or reads its last reminder;
-  - declines an offer;
   - lists or cancels loans, marks one as sent, or checks lights in;
   - makes, withdraws or declines an ask to extend.
 - Whatever quantity an asker tries to accept, all that the reply tells it about them is whether the lender can still spare the whole offer.
+- Only four functions can get the right to read stock and bookings. One serves a firm's own people, one tells an asker whether an offer stands, one decides whether to mail a firm about a need, and one checks each save. That guards the numbers, job names and exact dates, but not which types a firm has entered or booked, or roughly when. That no reply shows those is only tested.
+- The functions that fetch a firm's requests, offers, loans and people give only those that it may see. That every query goes through them is only tested.
 
-The other calls are only tested for this, including the board and the lists of requests and offers. And each proof is about one reply, so an asker can still work out what a lender can spare by agreeing and canceling loans.
+Each of these proofs is about one reply, so the limits above on what an asker can work out still apply.
 
-The compiler also checks that only four functions can get the right to read stock and bookings: one for a firm's own people, one that tells an asker whether an offer still stands, one that decides whether to mail a firm about a need, and the checks on each save. That protects the numbers, job names and exact dates. That no reply shows which types a firm has entered or booked, or roughly when, is only tested.
+### Mail goes to the right people
+- The address that's chosen for a firm's mail is that of one of its people who hasn't turned mail off. For a need or a reminder, the firm also has to be able to help, going by the date on which that was queued.
+- A reminder is only meant for partners that haven't answered. News that an offer is back or on hold is only meant for a firm with an offer that isn't declined. That it's then queued for those firms is only tested.
 
 ## What's only tested
-- That replies give nothing away. Scenes are played twice, with different stock, bookings, offers, requests or loans, and outsiders have to be sent the same bytes. The outsiders include partners, the coordinator, someone who has asked to join the firm and someone who has left it. Setting a password and turning down a firm are only tried where they're refused. How long a reply takes isn't compared, and nor is when an open page is told to refresh.
-- That each firm's board, offers, loans, late lights, shortages and calendar match a plain model, after each of a generated series of steps. Those change stock, bookings, requests and their notes, reminders, offers, loans and each of their steps, suspensions and accounts, in any order. The model also says who is mailed that an offer is back or on hold, and that a press meant for an earlier offer or ask is refused.
-- That a typed stock figure is saved or its person is told, for seven ways of leaving its field, also offline or after a colleague's save. And that a begun offer or acceptance keeps its quantity through a generated series of other people's changes.
-- That the offer form suggests the need or nothing, which changes of note are mailed, and the mail for each step of a loan.
-- A firm's own planning: the calendar, shortages and what's left to ask for, what a booking's form says is free, and finding the rows for them.
-- That other good calls go through, that each refusal explains itself, and the rules for a booking's dates and types.
-- Two people acting at once, lost replies, crashes and restarts.
-- Everything on the page.
+- **The page** is only tested, including that it shows the server's figures, sends back what it showed, and keeps what someone has typed.
+- **Today's date** is only tested to be right for the server's time zone, and to be the one that a check-in or a write-off is recorded under.
+- **The privacy of every other call,** including the board and the lists of requests and offers, is tested by playing scenes twice with different secrets. Outsiders have to be sent the same bytes. That leaves out how long a reply takes and when an open page is told to refresh, and only tries setting a password or turning down a firm where it's refused.
+- **A firm's own planning,** which is its calendar, its shortages and what a booking's form says is free, is compared with plain counts. A plain model also checks each firm's board, offers and loans after every one of a generated series of steps.
+- **Mail** is tested for when it's sent, what it says and where it links.
+- **Scenes** also try two people acting at once, lost replies, crashes and restarts, that the other good calls go through, and that each refusal explains itself.
+
+Two rules aren't proved, but are checked on every save: that nobody but a coordinator sets someone else's name, and that no change leaves a request with more agreed than it asks for. The second is proved for accepting an offer.
 
 `stet test` runs the tests, and `--scripts` also opens the built server's page in Chromium. Three tests of the layout need Chromium too, and `--skip-without-chromium` leaves them out.
 
 ## Finding your way
-- src/rows.stet has what's saved, and src/state.stet and src/rules.stet have the rules for it.
-- src/shelf.stet works out what's spare, from the rows that src/inventory.stet gathers. src/commitments.stet says what that should come to, and src/proofs/ shows that it does.
-- src/reminders.stet has reminders, and src/notices.stet writes and sends the mail about lending.
-- src/dispatch.stet has sending, checking in and writing off, and src/extensions.stet has the asks to keep lights longer.
-- site/src/suggestion.stet holds a form's suggested quantity once someone has begun to type.
+- src/rows.stet has what's saved. src/state.stet names the rules for it, and src/rules.stet tests them.
 - src/access.stet says who may see and do what. Most other files in src/ export what the screens in site/src/ call.
-- src/secrecy.stet has the proofs about privacy, src/privacy.tests its scenes, and src/model.tests the model.
+- src/shelf.stet works out what's spare, from the rows that src/inventory.stet gathers. src/commitments.stet says what that should come to, and src/proofs/ shows that it does.
+- src/dispatch.stet has sending, checking in and writing off, src/extensions.stet has the asks to keep lights longer, and src/tracking.stet has what they share.
+- src/notices.stet queues the mail about lending, src/letters.stet words it, and src/lending_mail.stet sends it.
+- site/src/stock_field.stet keeps a typed stock figure from being lost, and site/src/suggestion.stet keeps a form's quantity once someone has begun to type.
+- src/secrecy.stet has the proofs about privacy, src/privacy.tests its scenes, and src/model.tests the model. src/helpers/ has the set-ups and the helpers that tests share.
 
 The page uses Stet's data table, dialogs, toasts, tabs, menus, tooltips, combobox and icons. The lists of people are plain lists, since each row is just a name and its buttons.
 
@@ -138,4 +121,4 @@ For a hosting service, run `stet release --verify --target x86_64-linux-gnu` and
 - SMTP is the mail relay's HOST:PORT, and SMTP_LOGIN is user:password@HOST if it needs a login. MAIL_FROM is the sender's address, and SITE_URL is where a mail's links lead.
 - TZ is the time zone in which the board's days begin and end, such as Europe/London. Without it, that's the machine's.
 
-Take a backup before you upgrade from an earlier build, since going back needs one. Older offers and asks can still be withdrawn afterward, requests that are open can have a reminder, and loans that are under way can be marked as sent. No upgrade suspends a firm, so have the coordinator suspend any whose people were all disabled under an earlier build.
+Take a backup before you upgrade from an earlier build, since going back needs one. Older offers and asks can still be withdrawn afterward, requests that are open can have a reminder, and loans that are under way can be marked as sent. An offer from before notes were recorded counts as made on its request's note at the upgrade, and a loan from then shows none. No upgrade suspends a firm, so have the coordinator suspend any whose people were all disabled under an earlier build.
