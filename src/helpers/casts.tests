@@ -1,5 +1,5 @@
 // The set-ups that scenes begin with. Each builds on `three_firms`.
-import server/scenarios { TestClient, wait }
+import server/scenarios { TestClient }
 import ../rows { Count, Name, Note }
 import ./accounts { founder }
 import ./deals { ask, lend, posting }
@@ -36,12 +36,10 @@ pub fn three_firms(
 
 // ## With a request
 
-// Apex has asked for 10 spots for March 10 to 12, and the mail about that has gone. This also gives
-// the request's id.
+// Apex has asked for 10 spots for March 10 to 12. This also gives the request's id.
 pub fn posted_need(beam_owns: Count = 20, cue_owns: Count = 20, note: Note = "") -> (Cast, Text) {
   cast = three_firms(beam_owns, cue_owns)
   id = cast.ann.send(posting(cast.spot, 10, days(10, 12), note))
-  wait(20s)
   (cast, id)
 }
 
